@@ -1,0 +1,34 @@
+// relay --listen HOST:PORT
+//
+// Lets many tools share slow machine controllers. TOOL_TOKENS and CONTROLLER_TOKENS say who may
+// connect, and README.md describes the protocol.
+
+import cli
+import net
+import tasks
+import server/config
+import server/listener
+import ./hub { Shared }
+import ./session
+
+data Options is cli.Cli {
+  listen: net.Address,  // where tools and controllers connect
+}
+
+// The exit code is 2 for a bad option or setting, and 1 for any other failure.
+fn main() {
+  Options { listen: address } = cli.read<Options>("relay")
+  settings = session.Settings { controller_tokens: config.tokens_from_env("CONTROLLER_TOKENS") }
+
+  with Shared = hub.new() {
+    has_listened = listener.serve(
+      address.host,
+      address.port,
+      session.options,
+      port => Console.line("listening on {address.line_with_port(port)}"),
+      connection => session.serve(edit connection, settings),
+      session.send_goodbye,
+    )
+    if not has_listened { tasks.quit(1) }
+  }
+}

@@ -1,0 +1,56 @@
+// The start and end of every connection: who is calling, and what they're told when it closes.
+import net
+import tasks
+import server/auth_throttle
+import server/config
+import server/listener
+import ./controller
+import ./frames
+import ./wire { Goodbye }
+
+pub data Settings { controller_tokens: config.Tokens }
+
+pub const options: listener.Options = listener.Options {
+  files_per_connection: 0,
+  request_read_timeout: 60s,
+  shutdown_timeout: 10s,
+}
+
+pub fn serve(edit connection: listener.Connection, settings: Settings) fails listener.EndReason {
+  sign_in_and_serve(edit connection, settings) catch Goodbye(reason) {
+    connection.send(wire.goodbye(reason))
+  }
+}
+
+fn sign_in_and_serve(edit connection: listener.Connection, settings: Settings) {
+  connection.mark_idle()
+  body = frames.read(edit connection, wire.max_hello_size)
+  hello = wire.parse_hello(body) else fail Goodbye.bad_frame
+  match hello {
+    :controller(token) => {
+      name = token_owner(connection, token, settings.controller_tokens)
+      controller.serve(edit connection, name)
+    }
+  }
+}
+
+fn token_owner(connection: listener.Connection, token: Str, tokens: config.Tokens) -> Text {
+  match auth_throttle.verify_token_text(connection.socket, token, tokens) {
+    :valid(name) => name
+    :invalid => fail Goodbye.bad_token
+    :try_later => fail Goodbye.full
+  }
+}
+
+// The listener calls this when a connection ends for a reason of its own.
+pub fn send_goodbye(socket: net.Conn, ending: listener.EndReason) {
+  reason: Goodbye = match ending {
+    :full => :full
+    :idle => :too_slow
+    :draining => :shutting_down
+    :too_long => :bad_frame
+    :stopped(_) | :closed | :aborted => return
+  }
+
+  _ = Net.write(socket, wire.goodbye(reason))
+}
