@@ -1,14 +1,16 @@
 // Serves the connection of a controller that has signed in.
 import shared_state
 import server/listener
+import ./frames
 import ./hub { SessionId, Shared }
+import ./layout { Layout }
 import ./wire { Goodbye }
 
 // However the connection ends, even in a panic, its Attachment is dropped and detaches it.
 unique type Attachment { name: Text, session: SessionId } cleanup detach(name, session)
 
-fn attach(name: Str) -> Attachment {
-  session = shared_state.change(Shared, (state, tx) => state.attach(edit tx, name))
+fn attach(name: Str, layout: Layout) -> Attachment {
+  session = shared_state.change(Shared, (state, tx) => state.attach(edit tx, name, layout))
   Attachment { name, session }
 }
 
@@ -17,7 +19,8 @@ fn detach(name: Str, session: SessionId) {
 }
 
 pub fn serve(edit connection: listener.Connection, name: Str) {
-  attachment = attach(name)
+  layout = wire.parse_layout(frames.read(edit connection)) else fail Goodbye.bad_layout
+  attachment = attach(name, layout)
   connection.send(wire.welcome())
   loop {
     connection.mark_idle()

@@ -2,13 +2,14 @@
 // state stays as it was and the other connections carry on.
 import shared_state { SharedState, Table, Tx, Visitor }
 import tasks
+import ./layout { Layout }
 
 pub shared port Shared = SharedState<Hub>
 
 // Identifies one connection, and is never used again.
 pub type SessionId = distinct Int
 
-data Controller { session: SessionId }
+data Controller { session: SessionId, layout: Layout }
 
 pub type Hub { controllers: Table<Text, Controller> = Table(), session_count: Int = 0 }
 
@@ -30,10 +31,10 @@ fn Hub.new_session(edit self) -> SessionId {
 
 // A controller that dials in again replaces its old connection, which may be dead without anyone
 // having noticed.
-pub fn Hub.attach(edit self, edit tx: Tx, name: Str) -> SessionId {
+pub fn Hub.attach(edit self, edit tx: Tx, name: Str, layout: Layout) -> SessionId {
   if @controllers.get(name)?.session is some(earlier) { @detach(edit tx, name, earlier) }
   session = @new_session()
-  @controllers.put(name, Controller { session })
+  @controllers.put(name, Controller { session, layout })
   session
 }
 

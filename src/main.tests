@@ -42,8 +42,13 @@ fn send(connection: Str, bodies: [Text]) -> List<Text> {
 
 fn receive(connection: Str) -> List<Text> { send(connection, []) }
 
+fn declare(connection: Str, layout: Str) -> List<Text> {
+  send(connection, ["02 {codec.hex(press_token)}", layout])
+}
+
+// The press reads at most 8 cells, forbids 0x20 and 0x21, and has pairs at 0x07 and 0x12.
 fn dial_in(connection: Str) {
-  expect send(connection, ["02 {codec.hex(press_token)}"]) == ["80"]
+  expect declare(connection, "03 0008 0001 0020 0021 0007 0012") == ["80"]
 }
 
 // ## Connecting
@@ -69,6 +74,23 @@ test "a controller that dials in again replaces its old connection" with scenari
     dial_in("second")
     expect receive("first") == ["ff04", "closed"]
     expect receive("second") == []
+  })
+}
+
+test "a bad layout is refused, and leaves the connected controller alone" with scenarios {
+  with_relay(() => {
+    dial_in("press")
+    layouts = [
+      "04 0008 0000",                 // another kind of frame
+      "03 0000 0000",                 // no largest read
+      "03 7d01 0000",                 // a read whose answer wouldn't fit in a frame
+      "03 0008 0001 0020",            // half a gap
+      "03 0008 0001 0021 0020",       // a backward gap
+      "03 0008 0000 00",              // half an address
+      "03 0008 0001 0020 0021 0021",  // a pair that's half forbidden
+    ]
+    for i, layout in layouts { expect declare("bad-{i}", layout) == ["ff03", "closed"] }
+    expect receive("press") == []
   })
 }
 

@@ -1,0 +1,80 @@
+// What a controller declares about its cells, and which reads that makes legal.
+import ./span { Boundary, Span }
+
+// The answer to a larger read wouldn't fit in a frame.
+pub type ReadSize = Int where 1 <= it <= 32_000
+
+// A pair is a value that spans two cells, and is named by the first of them.
+pub type Layout {
+  pub readonly max_read: ReadSize,
+  pub readonly gaps: List<Span>,
+  pub readonly pairs: Set<Int>,
+}
+  // Every pair can be read whole, unless all of it is forbidden.
+  claim every first in @pairs {
+    0 <= first < span.cell_count - 1 and not @pairs.has(first + 1) and @max_read >= 2
+  }
+
+  claim every gap in @gaps {
+    not @pairs.has(gap.start - 1) and not @pairs.has(gap.end - 1)
+  }
+
+// Returns none if some pair could never be read whole. The gaps may overlap, and neither list has
+// to be in order.
+pub fn Layout.declare(max_read: ReadSize, take gaps: List<Span>, take pairs: Set<Int>) -> Layout? {
+  claim if result is some(layout) {
+    layout.max_read == max_read and layout.gaps == old gaps and layout.pairs == old pairs
+  }
+
+  if max_read < 2 and not pairs.is_empty() { return none }
+  if pairs.any(first => not (0 <= first < span.cell_count - 1) or pairs.has(first + 1)) {
+    return none
+  }
+
+  if gaps.any(gap => pairs.has(gap.start - 1) or pairs.has(gap.end - 1)) { return none }
+  Layout { max_read, gaps, pairs }
+}
+
+// ## The rules, cell by cell
+
+pub spec fn Layout.has_no_forbidden_cell(self, cells: Span) -> Bool {
+  every gap in @gaps {
+    every cell in cells.start..cells.end { not (gap.start <= cell < gap.end) }
+  }
+}
+
+pub spec fn Layout.has_only_whole_pairs(self, cells: Span) -> Bool {
+  every first in @pairs {
+    (cells.start <= first < cells.end) == (cells.start <= first + 1 < cells.end)
+  }
+}
+
+pub spec fn Layout.is_legal_read(self, cells: Span) -> Bool {
+  cells.end - cells.start <= @max_read
+    and @has_no_forbidden_cell(cells)
+    and @has_only_whole_pairs(cells)
+}
+
+// ## Reads
+
+pub fn Layout.touches_gap(self, cells: Span) -> Bool {
+  claim result == not @has_no_forbidden_cell(cells)
+
+  @gaps.any(gap => gap.overlaps(cells))
+}
+
+pub fn Layout.is_inside_pair(self, at: Boundary) -> Bool { @pairs.has(at - 1) }
+
+// Returns the first read that it would take to fetch `cells`. It may have one cell more at either
+// end, to make a pair whole.
+pub fn Layout.first_piece(self, cells: Span) -> Span {
+  proved require @has_no_forbidden_cell(cells)
+  claim @is_legal_read(result)
+  claim result.has(cells.start)
+
+  start = if @is_inside_pair(cells.start) { cells.start - 1 } else { cells.start }
+  end = if @is_inside_pair(cells.end) { cells.end + 1 } else { cells.end }
+  limit = start + @max_read
+  if end <= limit { return Span { start, end } }
+  Span { start, end: if @is_inside_pair(limit) { limit - 1 } else { limit } }
+}
