@@ -2,8 +2,9 @@
 import shared_state
 import server/listener
 import ./frames
-import ./hub { SessionId, Shared }
+import ./hub { Shared }
 import ./layout { Layout }
+import ./messages { SessionId }
 import ./wire { Goodbye }
 
 // However the connection ends, even in a panic, its Attachment is dropped and detaches it.

@@ -3,13 +3,12 @@
 import shared_state { SharedState, Table, Tx, Visitor }
 import tasks
 import ./layout { Layout }
+import ./line { Line }
+import ./messages { SessionId }
 
 pub shared port Shared = SharedState<Hub>
 
-// Identifies one connection, and is never used again.
-pub type SessionId = distinct Int
-
-data Controller { session: SessionId, layout: Layout }
+data Controller { session: SessionId, line: Line }
 
 pub type Hub { controllers: Table<Text, Controller> = Table(), session_count: Int = 0 }
 
@@ -34,7 +33,7 @@ fn Hub.new_session(edit self) -> SessionId {
 pub fn Hub.attach(edit self, edit tx: Tx, name: Str, layout: Layout) -> SessionId {
   if @controllers.get(name)?.session is some(earlier) { @detach(edit tx, name, earlier) }
   session = @new_session()
-  @controllers.put(name, Controller { session, layout })
+  @controllers.put(name, Controller { session, line: Line(layout) })
   session
 }
 

@@ -1,0 +1,79 @@
+import ./messages { Outcome, SessionId }
+import ./span { Boundary }
+
+fn cells(start: Boundary, end: Boundary) -> Span { Span { start, end } }
+
+fn ticket(tag: u32) -> Ticket { Ticket { tool: SessionId(1), tag } }
+
+fn reply(tag: u32, take outcome: Outcome) -> Reply { Reply { ticket: ticket(tag), outcome } }
+
+// It reads at most 4 cells, forbids cell 20, and has a pair at 13 and 14.
+fn new_line() -> Line {
+  Line(Layout.declare(4, [cells(20, 21)], Set.of([13])) else panic("a valid layout"))
+}
+
+// Expects the next trip to fetch these cells, and answers that each holds 100 plus its address.
+fn Line.fetch(edit self, start: Boundary, end: Boundary) -> List<Reply> {
+  expect @start_trip() == :fetch(cells(start, end))
+  @finish_trip(:fetched(List.filled_by(end - start, i => u16(100 + start + i))))
+}
+
+// ## Reads
+
+test "nearby reads share a trip, and each gets its own cells" {
+  var line = new_line()
+  line.add_read(ticket(1), cells(3, 5))
+  line.add_read(ticket(2), cells(1, 2))
+  expect line.fetch(1, 5) == [reply(1, :cells([103, 104])), reply(2, :cells([101]))]
+  expect line.start_trip() is none
+}
+
+test "half of a pair is cut from a read of the whole pair" {
+  var line = new_line()
+  line.add_read(ticket(1), cells(14, 15))
+  expect line.fetch(13, 15) == [reply(1, :cells([114]))]
+}
+
+test "a long read takes several trips, and isn't cut inside a pair" {
+  var line = new_line()
+  line.add_read(ticket(1), cells(10, 16))
+  expect line.fetch(10, 13) == []
+  expect line.fetch(13, 16) == [reply(1, :cells([110, 111, 112, 113, 114, 115]))]
+}
+
+test "long reads that overlap share their trips, but a short read isn't spread over two" {
+  var line = new_line()
+  line.add_read(ticket(1), cells(0, 8))
+  line.add_read(ticket(2), cells(1, 8))
+  line.add_read(ticket(3), cells(3, 5))
+  expect line.fetch(0, 4) == []
+  expect line.fetch(4, 8).map(each => each.ticket.tag) == [1, 2]
+  expect line.fetch(3, 5) == [reply(3, :cells([103, 104]))]
+}
+
+test "a read doesn't join a trip that has set out" {
+  var line = new_line()
+  line.add_read(ticket(1), cells(0, 1))
+  expect line.start_trip() == :fetch(cells(0, 1))
+  line.add_read(ticket(2), cells(0, 1))
+  expect line.start_trip() is none
+  expect line.finish_trip(:fetched([7])) == [reply(1, :cells([7]))]
+  expect line.fetch(0, 1) == [reply(2, :cells([100]))]
+}
+
+test "a read is refused if it touches a gap, or the line is full" {
+  var line = new_line()
+  expect line.add_read(ticket(1), cells(19, 22)) fails :forbidden
+  for _ in 0..4096 { line.add_read(ticket(1), cells(19, 20)) }
+  expect line.add_read(ticket(2), cells(19, 20)) fails :busy
+  expect line.fetch(19, 20).size == 4096
+}
+
+test "an answer has to have as many cells as were asked for" {
+  var line = new_line()
+  expect line.finish_trip(:fetched([7])) fails WrongAnswer {}
+  line.add_read(ticket(1), cells(0, 2))
+  _ = line.start_trip()
+  expect line.finish_trip(:fetched(each([7], [7, 8, 9]))) fails WrongAnswer {}
+  expect line.abandon() == [reply(1, :failed(:offline))]
+}

@@ -1,0 +1,61 @@
+// One caller's read, which may take several trips to fill.
+import ./layout { Layout }
+import ./messages { Ticket }
+import ./span { Span }
+
+pub data WaitingRead {
+  ticket: Ticket,
+  wanted: Span,
+  cells: List<u16> = [],    // The values so far, from the first wanted cell on.
+  is_aboard: Bool = false,  // Whether the trip that's under way set out to fetch cells for it.
+} where cells.size <= wanted.end - wanted.start
+
+pub fn WaitingRead.next_cell(self) -> Int { @wanted.start + @cells.size }
+
+pub fn WaitingRead.is_complete(self) -> Bool { @next_cell() == @wanted.end }
+
+fn WaitingRead.missing(self) -> Span {
+  require not @is_complete()
+
+  Span { start: @next_cell(), end: @wanted.end }
+}
+
+// What the controller would be asked next, if this read were the only one.
+pub fn WaitingRead.next_piece(self, layout: Layout) -> Span {
+  proved require not @is_complete() and layout.has_no_forbidden_cell(@wanted)
+  claim layout.is_legal_read(result) and result.has(@next_cell())
+
+  layout.first_piece(@missing())
+}
+
+// A read that fits in one trip is never spread over two, so its cells are all from one moment. A
+// longer one takes whatever a trip has for it.
+pub fn WaitingRead.can_use(self, layout: Layout, fetched: Span) -> Bool {
+  proved require layout.has_no_forbidden_cell(@wanted)
+
+  fetched.has(@next_cell())
+    and (fetched.end >= @wanted.end or layout.first_piece(@wanted).end < @wanted.end)
+}
+
+// Whether `filled` is this read's cells so far, and then the wanted cells that follow them, each
+// with the value that was fetched from its own address.
+pub spec fn WaitingRead.is_continued_by(self, filled: [u16], fetched: Span, values: [u16]) -> Bool {
+  filled.size == min(@wanted.end, fetched.end) - @wanted.start
+    and filled.starts_with(@cells)
+    and every i in @cells.size..filled.size {
+      values.get(@wanted.start + i - fetched.start) == filled[i]
+    }
+}
+
+// Returns this read as it is once the controller has sent `values` for the cells in `fetched`.
+pub fn WaitingRead.after_fetch(self, fetched: Span, values: [u16]) -> WaitingRead {
+  proved require values.size == fetched.size()
+  proved require if @is_aboard { fetched.has(@next_cell()) }
+  claim result == WaitingRead { ..self, cells: result.cells, is_aboard: false }
+  claim if @is_aboard { @is_continued_by(result.cells, fetched, values) } else { result == self }
+
+  if not @is_aboard { return self }
+  from = @next_cell() - fetched.start
+  to = min(@wanted.end, fetched.end) - fetched.start
+  WaitingRead { ..self, cells: @cells + values[from..to], is_aboard: false }
+}
