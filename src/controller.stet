@@ -4,7 +4,8 @@ import server/listener
 import ./frames
 import ./hub { Shared }
 import ./layout { Layout }
-import ./messages { SessionId }
+import ./line
+import ./messages { Answer, SessionId, Trip }
 import ./wire { Goodbye }
 
 // However the connection ends, even in a panic, its Attachment is dropped and detaches it.
@@ -23,17 +24,40 @@ pub fn serve(edit connection: listener.Connection, name: Str) {
   layout = wire.parse_layout(frames.read(edit connection)) else fail Goodbye.bad_layout
   attachment = attach(name, layout)
   connection.send(wire.welcome())
+  attachment.make_trips(edit connection) catch hub.Replaced(_) { fail Goodbye.replaced }
+}
+
+fn Attachment.make_trips(self, edit connection: listener.Connection) {
+  var trip_number: u32 = 0
+  loop {
+    trip = @wait_for_trip(edit connection)
+    trip_number = trip_number +% 1
+    connection.send(wire.trip(trip_number, trip))
+    body = frames.read(edit connection)
+    @finish_trip(wire.parse_answer(trip_number, body) else fail Goodbye.bad_frame)
+  }
+}
+
+fn Attachment.wait_for_trip(self, edit connection: listener.Connection) -> Trip {
   loop {
     connection.mark_idle()
     event = connection.wait_for_input_or(
-      hub.wakeup(attachment.session),
+      hub.wakeup(@session),
       forever,
-      () => shared_state.read(Shared, state => not state.is_attached(name, attachment.session)),
+      () => shared_state.read(Shared, state => state.needs_attention(@name, @session)),
     )
-    match event {
-      :input => fail Goodbye.bad_frame  // A controller speaks only when it's asked.
-      :condition_met => fail Goodbye.replaced
-      :timed_out => {}
-    }
+    if event is :input { fail Goodbye.bad_frame }  // A controller speaks only when it's asked.
+
+    started = shared_state.change(Shared, (state, _) => state.start_trip(@name, @session))
+    if started is some(trip) { return trip }
+  }
+}
+
+fn Attachment.finish_trip(self, answer: Answer) {
+  shared_state.change(
+    Shared,
+    (state, tx) => state.finish_trip(edit tx, @name, @session, answer),
+  ) catch line.WrongAnswer(_) {
+    fail Goodbye.bad_frame
   }
 }

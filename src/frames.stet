@@ -8,3 +8,11 @@ pub fn read(edit connection: listener.Connection, max_size: Int = wire.max_body_
   if size > max_size { fail Goodbye.bad_frame }
   connection.read_exact(size)
 }
+
+// Returns the body of the next frame if all of it has arrived, without waiting.
+pub fn take_buffered(edit connection: listener.Connection) -> List<u8>? {
+  end = 2 + Int(try connection.buffered().be16(0))
+  body = copy (try connection.buffered().slice(2, end))
+  connection.skip(end)
+  body
+}

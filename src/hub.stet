@@ -4,15 +4,22 @@ import shared_state { SharedState, Table, Tx, Visitor }
 import tasks
 import ./layout { Layout }
 import ./line { Line }
-import ./messages { SessionId }
+import ./messages { Answer, Failure, Reply, Request, SessionId, Ticket, Trip }
 
 pub shared port Shared = SharedState<Hub>
 
 data Controller { session: SessionId, line: Line }
 
-pub type Hub { controllers: Table<Text, Controller> = Table(), session_count: Int = 0 }
+pub type Hub {
+  controllers: Table<Text, Controller> = Table(),
+  outboxes: Table<SessionId, List<Reply>> = Table(),  // What each tool has yet to be sent.
+  session_count: Int = 0,
+}
 
-fn Hub.visit_tables(edit self, edit visitor: Visitor) { @controllers.visit(edit visitor) }
+fn Hub.visit_tables(edit self, edit visitor: Visitor) {
+  @controllers.visit(edit visitor)
+  @outboxes.visit(edit visitor)
+}
 
 pub fn new() -> SharedState<Hub> { shared_state.new(Hub {}, Hub.visit_tables) }
 
@@ -26,6 +33,47 @@ fn Hub.new_session(edit self) -> SessionId {
   SessionId(@session_count)
 }
 
+// ## Tools
+
+pub fn Hub.add_tool(edit self) -> SessionId {
+  tool = @new_session()
+  @outboxes.put(tool, [])
+  tool
+}
+
+pub fn Hub.remove_tool(edit self, tool: SessionId) { @outboxes.remove(tool) }
+
+pub fn Hub.submit(edit self, edit tx: Tx, tool: SessionId, request: Request) {
+  ticket = Ticket { tool, tag: request.tag }
+  @enqueue(edit tx, ticket, request) catch failure {
+    @deliver(edit tx, [Reply { ticket, outcome: :failed(failure) }])
+  }
+}
+
+fn Hub.enqueue(edit self, edit tx: Tx, ticket: Ticket, request: Request) fails Failure {
+  edit controller = @controllers.get_to_edit(request.controller) else fail :offline
+  match request.action {
+    :read(start, count) => controller.line.add_read(ticket, messages.requested_cells(start, count))
+  }
+
+  tx.wake_all(wakeup(controller.session))
+}
+
+fn Hub.deliver(edit self, edit tx: Tx, take replies: List<Reply>) {
+  for reply in take replies {
+    tool = reply.ticket.tool
+    edit outbox = @outboxes.get_to_edit(tool) else continue  // The tool has left.
+    outbox.push(reply)
+    tx.wake_all(wakeup(tool))
+  }
+}
+
+pub fn Hub.has_replies(self, tool: SessionId) -> Bool { not @outboxes.at(tool).is_empty() }
+
+pub fn Hub.take_replies(edit self, tool: SessionId) -> List<Reply> {
+  replace(edit @outboxes.at_to_edit(tool), [])
+}
+
 // ## Controllers
 
 // A controller that dials in again replaces its old connection, which may be dead without anyone
@@ -37,13 +85,36 @@ pub fn Hub.attach(edit self, edit tx: Tx, name: Str, layout: Layout) -> SessionI
   session
 }
 
-pub fn Hub.is_attached(self, name: Str, session: SessionId) -> Bool {
+fn Hub.is_attached(self, name: Str, session: SessionId) -> Bool {
   @controllers.get(name)?.session == session
 }
 
 // Does nothing if the session has already been detached.
 pub fn Hub.detach(edit self, edit tx: Tx, name: Str, session: SessionId) {
   if not @is_attached(name, session) { return }
+  @deliver(edit tx, @controllers.at(name).line.abandon())
   @controllers.remove(name)
   tx.wake_all(wakeup(session))
+}
+
+// The controller has dialed in again, so this session no longer speaks for it.
+pub data Replaced {}
+
+fn Hub.line_to_edit(edit self, name: Str, session: SessionId) -> edit Line fails Replaced {
+  if not @is_attached(name, session) { fail Replaced {} }
+  @controllers.at_to_edit(name).line
+}
+
+// Whether a controller's session has a trip to start, or has been replaced.
+pub fn Hub.needs_attention(self, name: Str, session: SessionId) -> Bool {
+  not @is_attached(name, session) or @controllers.at(name).line.can_start_trip()
+}
+
+pub fn Hub.start_trip(edit self, name: Str, session: SessionId) -> Trip? {
+  @line_to_edit(name, session).start_trip()
+}
+
+pub fn Hub.finish_trip(edit self, edit tx: Tx, name: Str, session: SessionId, answer: Answer) {
+  replies = @line_to_edit(name, session).finish_trip(answer)
+  @deliver(edit tx, replies)
 }

@@ -18,7 +18,10 @@ data Options is cli.Cli {
 // The exit code is 2 for a bad option or setting, and 1 for any other failure.
 fn main() {
   Options { listen: address } = cli.read<Options>("relay")
-  settings = session.Settings { controller_tokens: config.tokens_from_env("CONTROLLER_TOKENS") }
+  settings = session.Settings {
+    tool_tokens: config.tokens_from_env("TOOL_TOKENS"),
+    controller_tokens: config.tokens_from_env("CONTROLLER_TOKENS"),
+  }
 
   with Shared = hub.new() {
     has_listened = listener.serve(

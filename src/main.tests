@@ -1,14 +1,21 @@
 // These tests run the real main on a simulated network and clock. They write each frame's body in
 // hex, as README.md gives it, and use none of the relay's own code to read or write one.
 import codec
-import server/scenarios { checkpoint, send_sigterm, write_bytes }
+import tasks
+import server/scenarios { checkpoint, close, send_sigterm, write_bytes }
 
 const press_token = "press-token-0123456789"
+const tool_token = "tool-token-0123456789"
 
 fn with_relay(scenario: fn()) {
   scenarios.run(
     main,
-    settings: ["--listen", "127.0.0.1:8090", "CONTROLLER_TOKENS=press:{press_token}"],
+    settings: [
+      "--listen",
+      "127.0.0.1:8090",
+      "TOOL_TOKENS=panel:{tool_token}",
+      "CONTROLLER_TOKENS=press:{press_token}",
+    ],
     scenario,
   )
 }
@@ -51,12 +58,46 @@ fn dial_in(connection: Str) {
   expect declare(connection, "03 0008 0001 0020 0021 0007 0012") == ["80"]
 }
 
+fn sign_in(connection: Str) {
+  expect send(connection, ["01 {codec.hex(tool_token)}"]) == ["80"]
+}
+
+// Starts the relay with the press dialed in, and the tools "a" and "b" signed in.
+fn with_press(scenario: fn()) {
+  with_relay(() => {
+    dial_in("press")
+    sign_in("a")
+    sign_in("b")
+    scenario()
+  })
+}
+
+// A request to the press.
+fn request(kind: Str, tag: Int, rest: Str) -> Text { "{kind} {tag.hex(8)} 05 7072657373 {rest}" }
+
+fn read(tag: Int, start_and_count: Str) -> Text { request("10", tag, start_and_count) }
+
+// Sends frames, and expects exactly these to come back.
+fn exchange(connection: Str, bodies: [Text], expected: [Text]) {
+  expect send(connection, bodies) == expected.map(body => body.replace(" ", ""))
+}
+
+fn expect_frames(connection: Str, expected: [Text]) { exchange(connection, [], expected) }
+
 // ## Connecting
 
 test "a controller needs its token" with scenarios {
   with_relay(() => {
     expect send("stranger", ["02 {codec.hex("guess")}"]) == ["ff02", "closed"]
     dial_in("press")
+  })
+}
+
+test "a tool's token and a controller's can't stand in for each other" with scenarios {
+  with_relay(() => {
+    expect send("a", ["01 {codec.hex(press_token)}"]) == ["ff02", "closed"]
+    expect send("b", ["02 {codec.hex(tool_token)}"]) == ["ff02", "closed"]
+    expect send("c", [read(1, "0000 0001")]) == ["ff01", "closed"]
   })
 }
 
@@ -102,5 +143,97 @@ test "a shutdown doesn't wait for an idle connection" with scenarios {
     expect since.exit_codes() == [0]
     expect checkpoint().at - since.at < 3000
     expect receive("press") == ["ff07", "closed"]
+  })
+}
+
+// ## Reads
+
+test "reads that wait for a busy controller share its next trip" with scenarios {
+  with_press(() => {
+    exchange("a", [read(1, "0030 0001")], [])
+    exchange("a", [read(2, "0000 0002")], [])
+    exchange("b", [read(2, "0004 0001")], [])
+    expect_frames("press", ["a0 00000001 0030 0001"])
+    exchange("press", ["20 00000001 beef"], ["a0 00000002 0000 0005"])
+    exchange("press", ["20 00000002 1000 1001 1002 1003 1004"], [])
+    expect_frames("a", ["90 00000001 beef", "90 00000002 1000 1001"])
+    expect_frames("b", ["90 00000002 1004"])
+  })
+}
+
+test "tools that read at once with the same tag each get their own cell" with scenarios {
+  with_press(() => {
+    exchange("a", [read(1, "0030 0001")], [])
+    for i in 0..3 { sign_in("tool-{i}") }
+    _ = simulate(only: [], () => tasks.map_index(3, i => send("tool-{i}", [
+      read(1, "000{i} 0001"),
+    ])))
+    expect_frames("press", ["a0 00000001 0030 0001"])
+    exchange("press", ["20 00000001 beef"], ["a0 00000002 0000 0003"])
+    exchange("press", ["20 00000002 1000 1001 1002"], [])
+    for i in 0..3 { expect_frames("tool-{i}", ["90 00000001 100{i}"]) }
+  })
+}
+
+test "a read that can't be made is refused, and the controller isn't asked" with scenarios {
+  with_press(() => {
+    exchange("a", ["10 00000001 01 78 0000 0001"], ["9f 00000001 01"])
+    exchange("a", [read(2, "0000 0000")], ["9f 00000002 02"])
+    exchange("a", [read(3, "ffff 0002")], ["9f 00000003 02"])
+    exchange("a", [read(4, "0100 0801")], ["9f 00000004 02"])
+    exchange("a", [read(5, "0021 0001")], ["9f 00000005 03"])
+    expect_frames("press", [])
+  })
+}
+
+test "a reply doesn't wait for the rest of a later request" with scenarios {
+  with_press(() => {
+    second = framed(read(2, "ffff 0001"))
+    expect send_bytes("a", concat([framed(read(1, "0000 0001")), second[..5]])) == []
+    expect_frames("press", ["a0 00000001 0000 0001"])
+    exchange("press", ["20 00000001 beef"], [])
+    expect_frames("a", ["90 00000001 beef"])
+    expect send_bytes("a", second[5..]) == []
+    expect_frames("press", ["a0 00000002 ffff 0001"])
+  })
+}
+
+test "a malformed request closes the tool's connection" with scenarios {
+  with_press(() => {
+    exchange("a", [read(1, "0000 0001 00")], ["ff 01", "closed"])
+    exchange("b", [request("77", 1, "")], ["ff 01", "closed"])
+    expect_frames("press", [])
+  })
+}
+
+test "a controller that answers wrongly is dropped, and its answer isn't used" with scenarios {
+  with_press(() => {
+    exchange("a", [read(1, "0000 0001")], [])
+    expect_frames("press", ["a0 00000001 0000 0001"])
+    answer = each("20 00000002 beef", "20 00000001 beef beef", "20 00000001 be", "77 00000001")
+    exchange("press", [answer], ["ff 01", "closed"])
+    expect_frames("a", ["9f 00000001 01"])
+  })
+}
+
+test "the reads for a controller that leaves are told so" with scenarios {
+  with_press(() => {
+    exchange("a", [read(1, "0000 0001"), read(2, "0030 0001")], [])
+    close("press")
+    expect_frames("a", ["9f 00000001 01", "9f 00000002 01"])
+    exchange("a", [read(3, "0000 0001")], ["9f 00000003 01"])
+  })
+}
+
+test "a late answer on a replaced connection reaches nobody" with scenarios {
+  with_press(() => {
+    exchange("a", [read(1, "0000 0001")], [])
+    expect_frames("press", ["a0 00000001 0000 0001"])
+    dial_in("again")
+    exchange("a", [read(2, "0000 0001")], ["9f 00000001 01"])
+    expect_frames("again", ["a0 00000001 0000 0001"])
+    exchange("press", ["20 00000001 dead"], ["ff 04", "closed"])
+    exchange("again", ["20 00000001 beef"], [])
+    expect_frames("a", ["90 00000002 beef"])
   })
 }

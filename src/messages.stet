@@ -6,11 +6,23 @@ pub type SessionId = distinct Int
 
 // ## With a tool
 
+pub const max_cells_per_request = 2048
+
+// The cells that a request names, unless there are none, too many, or some that don't exist.
+pub fn requested_cells(start: u16, count: Size) -> Span fails Failure {
+  if count > max_cells_per_request { fail :bad_range }
+  Span.counted(start, count) else fail :bad_range
+}
+
+pub type Action = read(start: u16, count: u16)
+pub data Request { tag: u32, controller: Text, action: Action }
+
 // Where a reply goes. The tool chooses the tag.
 pub data Ticket { tool: SessionId, tag: u32 }
 
 pub table Failure | code: u8 {
   offline         | 1
+  bad_range       | 2
   forbidden       | 3
   busy            | 5
 }

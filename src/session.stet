@@ -6,9 +6,10 @@ import server/config
 import server/listener
 import ./controller
 import ./frames
+import ./tool
 import ./wire { Goodbye }
 
-pub data Settings { controller_tokens: config.Tokens }
+pub data Settings { tool_tokens: config.Tokens, controller_tokens: config.Tokens }
 
 pub const options: listener.Options = listener.Options {
   files_per_connection: 0,
@@ -27,6 +28,10 @@ fn sign_in_and_serve(edit connection: listener.Connection, settings: Settings) {
   body = frames.read(edit connection, wire.max_hello_size)
   hello = wire.parse_hello(body) else fail Goodbye.bad_frame
   match hello {
+    :tool(token) => {
+      _ = token_owner(connection, token, settings.tool_tokens)
+      tool.serve(edit connection)
+    }
     :controller(token) => {
       name = token_owner(connection, token, settings.controller_tokens)
       controller.serve(edit connection, name)

@@ -2,6 +2,7 @@
 // first byte says what kind of message it is. Numbers are big-endian.
 import cursor
 import ./layout { Layout, ReadSize }
+import ./messages { Action, Answer, Reply, Request, Trip }
 import ./span { Span }
 
 pub const max_body_size = 0xffff
@@ -20,12 +21,29 @@ pub table Goodbye | code: u8 {
 
 fn frame(body: [u8]) -> List<u8> { concat([u16(body.size).be_bytes(), body]) }
 
+fn numbered_frame(kind: u8, number: u32, rest: [u8]) -> List<u8> {
+  frame(concat([[kind], number.be_bytes(), rest]))
+}
+
+fn cell_bytes(values: [u16]) -> List<u8> {
+  var bytes = List<u8>()
+  for value in values { bytes.put_be16(value) }
+  bytes
+}
+
+fn read_cells_to_end(edit input: cursor.Cursor) -> List<u16> {
+  var values = List<u16>()
+  while not input.is_at_end() { values.push(input.be16()) }
+  values
+}
+
 // ## Signing in
 
-pub type Hello = controller(token: Text)
+pub type Hello = tool(token: Text) | controller(token: Text)
 
 pub fn parse_hello(body: [u8]) -> Hello? {
   match try body.first() {
+    0x01 => :tool(try body[1..].utf8())
     0x02 => :controller(try body[1..].utf8())
     else => none
   }
@@ -54,3 +72,54 @@ pub fn parse_layout(body: [u8]) -> Layout? {
 pub fn welcome() -> List<u8> { frame([0x80]) }
 
 pub fn goodbye(reason: Goodbye) -> List<u8> { frame([0xff, reason.code]) }
+
+// ## With a tool
+
+pub fn parse_request(body: [u8]) -> Request? {
+  var input = cursor.new(body)
+  {
+    kind = input.u8()
+    tag = input.be32()
+    name_size = input.u8()
+    controller = try input.bytes(name_size).utf8()
+    action: Action = match kind {
+      0x10 => :read(input.be16(), input.be16())
+      else => return none
+    }
+
+    if input.is_at_end() { Request { tag, controller, action } } else { none }
+  } catch cursor.Error(_) {
+    none
+  }
+}
+
+pub fn reply(reply: Reply) -> List<u8> {
+  tag = reply.ticket.tag
+  match reply.outcome {
+    :cells(values) => numbered_frame(0x90, tag, cell_bytes(values))
+    :failed(failure) => numbered_frame(0x9f, tag, [failure.code])
+  }
+}
+
+// ## With a controller
+
+pub fn trip(number: u32, trip: Trip) -> List<u8> {
+  match trip {
+    :fetch(cells) => numbered_frame(0xa0, number, cell_bytes([u16(cells.start), u16(cells.size())]))
+  }
+}
+
+// Returns none if the frame is malformed, or answers some trip other than this one.
+pub fn parse_answer(trip_number: u32, body: [u8]) -> Answer? {
+  var input = cursor.new(body)
+  {
+    kind = input.u8()
+    if input.be32() != trip_number { return none }
+    match kind {
+      0x20 => :fetched(read_cells_to_end(edit input))
+      else => none
+    }
+  } catch cursor.Error(_) {
+    none
+  }
+}
