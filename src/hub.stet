@@ -54,6 +54,8 @@ fn Hub.enqueue(edit self, edit tx: Tx, ticket: Ticket, request: Request) fails F
   edit controller = @controllers.get_to_edit(request.controller) else fail :offline
   match request.action {
     :read(start, count) => controller.line.add_read(ticket, messages.requested_cells(start, count))
+    :write(start, values) =>
+      controller.line.add_write(ticket, messages.requested_cells(start, values.size), values)
   }
 
   tx.wake_all(wakeup(controller.session))

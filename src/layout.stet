@@ -55,7 +55,7 @@ pub spec fn Layout.is_legal_read(self, cells: Span) -> Bool {
     and @has_only_whole_pairs(cells)
 }
 
-// ## Reads
+// ## The same rules, as the relay tests them
 
 pub fn Layout.touches_gap(self, cells: Span) -> Bool {
   claim result == not @has_no_forbidden_cell(cells)
@@ -63,7 +63,13 @@ pub fn Layout.touches_gap(self, cells: Span) -> Bool {
   @gaps.any(gap => gap.overlaps(cells))
 }
 
-pub fn Layout.is_inside_pair(self, at: Boundary) -> Bool { @pairs.has(at - 1) }
+fn Layout.is_inside_pair(self, at: Boundary) -> Bool { @pairs.has(at - 1) }
+
+pub fn Layout.splits_pair(self, cells: Span) -> Bool {
+  claim result == not @has_only_whole_pairs(cells)
+
+  @is_inside_pair(cells.start) or @is_inside_pair(cells.end)
+}
 
 // Returns the first read that it would take to fetch `cells`. It may have one cell more at either
 // end, to make a pair whole.

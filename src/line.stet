@@ -1,16 +1,24 @@
 // The requests that wait for one controller, and the one trip that may be under way. Nothing here
 // waits or uses a port.
+//
+// Writes go in the order they arrived. A read is due once the writes that arrived before it have
+// finished, and the next write goes only when no read is due. So only reads that arrived between
+// the same two writes are ever combined.
 import ./layout { Layout }
-import ./messages { Answer, Failure, Reply, Ticket, Trip }
+import ./messages { Answer, Failure, Outcome, Reply, Ticket, Trip }
 import ./plan
 import ./span { Span }
 import ./waiting_read { WaitingRead }
 
 pub const max_waiting = 4096
 
+data WaitingWrite { ticket: Ticket, cells: Span, values: List<u16> }
+
 pub type Line {
   layout: Layout,
-  reads: List<WaitingRead> = [],  // Oldest first.
+  reads: List<WaitingRead> = [],    // Oldest first.
+  writes: List<WaitingWrite> = [],  // Oldest first. One stays here until the controller answers it.
+  writes_finished: Int = 0,
   trip: Trip? = none,
 }
   claim every read in @reads {
@@ -29,9 +37,32 @@ pub type Line {
     if read.is_aboard { @trip is some(:fetch(cells)) and cells.has(read.next_cell()) }
   }
 
+  // No write overtakes a read.
+  claim every read in @reads {
+    @writes_finished <= read.writes_before <= @writes_finished + @writes.size
+  }
+
+  claim if @trip is some(:store(_, _)) {
+    every read in @reads { read.writes_before > @writes_finished }
+  }
+
+  // No read overtakes a write: it's given no cells until every earlier write has finished.
+  claim every read in @reads {
+    if read.is_aboard or not read.cells.is_empty() { read.writes_before == @writes_finished }
+  }
+
+  // No write overtakes another.
+  claim if @trip is some(:store(cells, values)) {
+    @writes.first() is some(write) and write.cells == cells and write.values == values
+  }
+
+  claim every write in @writes {
+    @layout.has_no_forbidden_cell(write.cells) and @layout.has_only_whole_pairs(write.cells)
+  }
+
 pub fn Line.new(take layout: Layout) -> Line { Line { layout } }
 
-fn Line.waiting_count(self) -> Size { @reads.size }
+fn Line.waiting_count(self) -> Size { @reads.size + @writes.size }
 
 // ## Requests arrive
 
@@ -40,12 +71,36 @@ pub fn Line.add_read(edit self, ticket: Ticket, wanted: Span) fails Failure {
 
   // It doesn't join a trip that's under way, whose cells may have been fetched before it was sent.
   claim if succeeds {
-    @reads == old @reads + [WaitingRead { ticket, wanted, cells: [], is_aboard: false }]
+    @reads
+      == old @reads + [
+        WaitingRead {
+          ticket,
+          wanted,
+          writes_before: @writes_finished + @writes.size,
+          cells: [],
+          is_aboard: false,
+        },
+      ]
   }
 
   if @layout.touches_gap(wanted) { fail :forbidden }
   if @waiting_count() >= max_waiting { fail :busy }
-  @reads.push(WaitingRead { ticket, wanted })
+  @reads.push(WaitingRead { ticket, wanted, writes_before: @writes_finished + @writes.size })
+}
+
+pub fn Line.add_write(edit self, ticket: Ticket, cells: Span, values: [u16]) fails Failure {
+  require values.size == cells.size()
+  claim succeeds
+    == (@layout.has_no_forbidden_cell(cells)
+      and @layout.has_only_whole_pairs(cells)
+      and old @waiting_count() < max_waiting)
+  claim @writes
+    == if succeeds { old @writes + [WaitingWrite { ticket, cells, values }] } else { old @writes }
+
+  if @layout.touches_gap(cells) { fail :forbidden }
+  if @layout.splits_pair(cells) { fail :splits_pair }
+  if @waiting_count() >= max_waiting { fail :busy }
+  @writes.push(WaitingWrite { ticket, cells, values })
 }
 
 // ## A trip sets out
@@ -59,8 +114,18 @@ pub fn Line.start_trip(edit self) -> Trip? {
   claim @trip == if result is none { old @trip } else { result }
 
   if not @can_start_trip() { return none }
-  cells = plan.next_read(@layout, @reads.map(read => read.next_piece(@layout)))
-  @reads = @reads.map(read => WaitingRead { ..read, is_aboard: read.can_use(@layout, cells) })
+  due = @reads.filter(read => read.writes_before == @writes_finished)
+  if due.is_empty() {
+    @trip = :store(@writes[0].cells, @writes[0].values)
+    return @trip
+  }
+
+  cells = plan.next_read(@layout, due.map(read => read.next_piece(@layout)))
+  @reads = @reads.map(read => WaitingRead {
+    ..read,
+    is_aboard: read.writes_before == @writes_finished and read.can_use(@layout, cells),
+  })
+
   @trip = :fetch(cells)
   @trip
 }
@@ -75,8 +140,19 @@ pub fn Line.finish_trip(edit self, answer: Answer) -> List<Reply> fails WrongAns
   match (@trip, answer) {
     (some(:fetch(fetched)), :fetched(values)) if values.size == fetched.size() =>
       @share_out(fetched, values)
+    (some(:store(_, _)), :stored) => [@finish_write(:written)]
     else => fail WrongAnswer {}
   }
+}
+
+fn Line.finish_write(edit self, take outcome: Outcome) -> Reply {
+  proved require @trip is some(:store(_, _))
+  claim result.ticket == (old @writes)[0].ticket and @writes == (old @writes)[1..]
+
+  write = @writes.remove(0)
+  @writes_finished += 1
+  @trip = none
+  Reply { ticket: write.ticket, outcome }
 }
 
 fn Line.share_out(edit self, fetched: Span, values: [u16]) -> List<Reply> {
@@ -104,5 +180,14 @@ fn Line.share_out(edit self, fetched: Span, values: [u16]) -> List<Reply> {
 
 // Returns a reply for every request that's still waiting.
 pub fn Line.abandon(self) -> List<Reply> {
-  @reads.map(read => Reply { ticket: read.ticket, outcome: :failed(:offline) })
+  claim result.size == @waiting_count()
+
+  // A write that has been sent may have happened, so it's never said to have failed.
+  claim if @trip is some(:store(_, _)) {
+    result[0] == Reply { ticket: @writes[0].ticket, outcome: :failed(:unconfirmed) }
+  }
+
+  var replies = @writes.map(write => Reply { ticket: write.ticket, outcome: :failed(:offline) })
+  if @trip is some(:store(_, _)) { replies[0].outcome = :failed(:unconfirmed) }
+  replies + @reads.map(read => Reply { ticket: read.ticket, outcome: :failed(:offline) })
 }

@@ -1,4 +1,4 @@
-import ./messages { Outcome, SessionId }
+import ./messages { SessionId }
 import ./span { Boundary }
 
 fn cells(start: Boundary, end: Boundary) -> Span { Span { start, end } }
@@ -76,4 +76,45 @@ test "an answer has to have as many cells as were asked for" {
   _ = line.start_trip()
   expect line.finish_trip(:fetched(each([7], [7, 8, 9]))) fails WrongAnswer {}
   expect line.abandon() == [reply(1, :failed(:offline))]
+}
+
+// ## Writes
+
+// Expects the next trip to be this write, and confirms it.
+fn Line.store(edit self, start: Boundary, values: [u16]) -> List<Reply> {
+  expect @start_trip() == :store(cells(start, start + values.size), values)
+  @finish_trip(:stored)
+}
+
+test "reads aren't combined across a write, even one to other cells" {
+  var line = new_line()
+  line.add_read(ticket(1), cells(0, 1))
+  line.add_write(ticket(2), cells(30, 31), [7])
+  line.add_read(ticket(3), cells(0, 1))
+  line.add_read(ticket(4), cells(1, 2))
+  line.add_write(ticket(5), cells(1, 2), [8])
+  line.add_write(ticket(6), cells(0, 1), [9])
+  expect line.fetch(0, 1) == [reply(1, :cells([100]))]
+  expect line.store(30, [7]) == [reply(2, :written)]
+  expect line.fetch(0, 2) == [reply(3, :cells([100])), reply(4, :cells([101]))]
+  expect line.store(1, [8]) == [reply(5, :written)]
+  expect line.store(0, [9]) == [reply(6, :written)]
+}
+
+test "a write waits for the whole of a long read" {
+  var line = new_line()
+  line.add_read(ticket(1), cells(0, 5))
+  expect line.fetch(0, 4) == []
+  line.add_write(ticket(2), cells(4, 5), [7])
+  expect line.fetch(4, 5).size == 1
+  expect line.store(4, [7]) == [reply(2, :written)]
+}
+
+test "a write is refused if it touches a gap or half of a pair" {
+  var line = new_line()
+  expect line.add_write(ticket(1), cells(19, 21), [1, 2]) fails :forbidden
+  expect line.add_write(ticket(1), cells(12, 14), [1, 2]) fails :splits_pair
+  expect line.add_write(ticket(1), cells(14, 15), [1]) fails :splits_pair
+  line.add_write(ticket(1), cells(13, 15), [1, 2])
+  expect line.store(13, [1, 2]) == [reply(1, :written)]
 }

@@ -77,6 +77,8 @@ fn request(kind: Str, tag: Int, rest: Str) -> Text { "{kind} {tag.hex(8)} 05 707
 
 fn read(tag: Int, start_and_count: Str) -> Text { request("10", tag, start_and_count) }
 
+fn write(tag: Int, start_and_values: Str) -> Text { request("11", tag, start_and_values) }
+
 // Sends frames, and expects exactly these to come back.
 fn exchange(connection: Str, bodies: [Text], expected: [Text]) {
   expect send(connection, bodies) == expected.map(body => body.replace(" ", ""))
@@ -235,5 +237,50 @@ test "a late answer on a replaced connection reaches nobody" with scenarios {
     exchange("press", ["20 00000001 dead"], ["ff 04", "closed"])
     exchange("again", ["20 00000001 beef"], [])
     expect_frames("a", ["90 00000002 beef"])
+  })
+}
+
+// ## Writes
+
+test "a write is confirmed by the controller, and a later read is fetched afresh" with scenarios {
+  with_press(() => {
+    exchange("a", [read(1, "0007 0002"), write(2, "0007 1234 5678")], [])
+    expect_frames("press", ["a0 00000001 0007 0002"])
+    exchange("press", ["20 00000001 0000 0000"], ["a1 00000002 0007 1234 5678"])
+    expect_frames("a", ["90 00000001 0000 0000"])
+    exchange("press", ["21 00000002"], [])
+    expect_frames("a", ["91 00000002"])
+
+    exchange("b", [read(1, "0007 0002")], [])
+    expect_frames("press", ["a0 00000003 0007 0002"])
+    exchange("press", ["20 00000003 1234 5678"], [])
+    expect_frames("b", ["90 00000001 1234 5678"])
+  })
+}
+
+test "a write that can't be made is refused, and the controller isn't asked" with scenarios {
+  with_press(() => {
+    exchange("a", [write(1, "0000")], ["9f 00000001 02"])
+    exchange("a", [write(2, "ffff 0001 0002")], ["9f 00000002 02"])
+    exchange("a", [write(3, "001f 0001 0002")], ["9f 00000003 03"])
+    exchange("a", [write(4, "0008 0001")], ["9f 00000004 04"])
+    exchange("a", [write(5, "0000 00")], ["ff 01", "closed"])
+    expect_frames("press", [])
+  })
+}
+
+test "a write that was sent but not answered is unconfirmed, and isn't sent again" with scenarios {
+  with_press(() => {
+    exchange("a", [write(1, "0000 1111"), write(2, "0000 2222")], [])
+    expect_frames("press", ["a1 00000001 0000 1111"])
+    match each("leaves", "answers a read", "dials in again") {
+      "leaves" => close("press")
+      "answers a read" => exchange("press", ["20 00000001 1111"], ["ff 01", "closed"])
+      else => {}
+    }
+
+    dial_in("again")
+    expect_frames("a", ["9f 00000001 06", "9f 00000002 01"])
+    expect_frames("again", [])
   })
 }

@@ -14,7 +14,7 @@ pub fn requested_cells(start: u16, count: Size) -> Span fails Failure {
   Span.counted(start, count) else fail :bad_range
 }
 
-pub type Action = read(start: u16, count: u16)
+pub type Action = read(start: u16, count: u16) | write(start: u16, values: List<u16>)
 pub data Request { tag: u32, controller: Text, action: Action }
 
 // Where a reply goes. The tool chooses the tag.
@@ -24,14 +24,16 @@ pub table Failure | code: u8 {
   offline         | 1
   bad_range       | 2
   forbidden       | 3
+  splits_pair     | 4
   busy            | 5
+  unconfirmed     | 6  // The write was sent to the controller, and may or may not have happened.
 }
 
-pub type Outcome = cells(List<u16>) | failed(Failure)
+pub type Outcome = cells(List<u16>) | written | failed(Failure)
 pub data Reply { ticket: Ticket, outcome: Outcome }
 
 // ## With a controller
 
 // One request to a controller.
-pub type Trip = fetch(Span)
-pub type Answer = fetched(List<u16>)
+pub type Trip = fetch(Span) | store(Span, List<u16>)
+pub type Answer = fetched(List<u16>) | stored

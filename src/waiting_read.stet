@@ -6,6 +6,7 @@ import ./span { Span }
 pub data WaitingRead {
   ticket: Ticket,
   wanted: Span,
+  writes_before: Int,       // How many writes the line had accepted when this read arrived.
   cells: List<u16> = [],    // The values so far, from the first wanted cell on.
   is_aboard: Bool = false,  // Whether the trip that's under way set out to fetch cells for it.
 } where cells.size <= wanted.end - wanted.start

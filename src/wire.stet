@@ -84,6 +84,7 @@ pub fn parse_request(body: [u8]) -> Request? {
     controller = try input.bytes(name_size).utf8()
     action: Action = match kind {
       0x10 => :read(input.be16(), input.be16())
+      0x11 => :write(input.be16(), read_cells_to_end(edit input))
       else => return none
     }
 
@@ -97,6 +98,7 @@ pub fn reply(reply: Reply) -> List<u8> {
   tag = reply.ticket.tag
   match reply.outcome {
     :cells(values) => numbered_frame(0x90, tag, cell_bytes(values))
+    :written => numbered_frame(0x91, tag, [])
     :failed(failure) => numbered_frame(0x9f, tag, [failure.code])
   }
 }
@@ -106,6 +108,8 @@ pub fn reply(reply: Reply) -> List<u8> {
 pub fn trip(number: u32, trip: Trip) -> List<u8> {
   match trip {
     :fetch(cells) => numbered_frame(0xa0, number, cell_bytes([u16(cells.start), u16(cells.size())]))
+    :store(cells, values) =>
+      numbered_frame(0xa1, number, concat([u16(cells.start).be_bytes(), cell_bytes(values)]))
   }
 }
 
@@ -117,6 +121,7 @@ pub fn parse_answer(trip_number: u32, body: [u8]) -> Answer? {
     if input.be32() != trip_number { return none }
     match kind {
       0x20 => :fetched(read_cells_to_end(edit input))
+      0x21 if input.is_at_end() => :stored
       else => none
     }
   } catch cursor.Error(_) {
