@@ -71,16 +71,11 @@ pub fn Line.add_read(edit self, ticket: Ticket, wanted: Span) fails Failure {
 
   // It doesn't join a trip that's under way, whose cells may have been fetched before it was sent.
   claim if succeeds {
-    @reads
-      == old @reads + [
-        WaitingRead {
-          ticket,
-          wanted,
-          writes_before: @writes_finished + @writes.size,
-          cells: [],
-          is_aboard: false,
-        },
-      ]
+    @reads.last() is some(read)
+      and @reads == old @reads + [read]
+      and (read.ticket == ticket and read.wanted == wanted)
+      and read.writes_before == @writes_finished + @writes.size
+      and (read.cells.is_empty() and not read.is_aboard)
   }
 
   if @layout.touches_gap(wanted) { fail :forbidden }
@@ -120,7 +115,8 @@ pub fn Line.start_trip(edit self) -> Trip? {
     return @trip
   }
 
-  cells = plan.next_read(@layout, due.map(read => read.next_piece(@layout)))
+  planned = if due[0].goes_alone { [due[0]] } else { due.filter(read => not read.goes_alone) }
+  cells = plan.next_read(@layout, planned.map(read => read.next_piece(@layout)))
   @reads = @reads.map(read => WaitingRead {
     ..read,
     is_aboard: read.writes_before == @writes_finished and read.can_use(@layout, cells),
@@ -140,7 +136,9 @@ pub fn Line.finish_trip(edit self, answer: Answer) -> List<Reply> fails WrongAns
   match (@trip, answer) {
     (some(:fetch(fetched)), :fetched(values)) if values.size == fetched.size() =>
       @share_out(fetched, values)
+    (some(:fetch(asked)), :refused(code)) => @share_refusal(asked, code)
     (some(:store(_, _)), :stored) => [@finish_write(:written)]
+    (some(:store(_, _)), :refused(code)) => [@finish_write(:refused(code))]
     else => fail WrongAnswer {}
   }
 }
@@ -174,6 +172,22 @@ fn Line.share_out(edit self, fetched: Span, values: [u16]) -> List<Reply> {
   served
     .filter(read => read.is_complete())
     .map(read => Reply { ticket: read.ticket, outcome: :cells(read.cells) })
+}
+
+// The controller may have objected to someone else's cells, or to ones that nobody wanted. So the
+// refusal goes only to reads that would have asked exactly the same, and the others try again.
+fn Line.share_refusal(edit self, asked: Span, code: u8) -> List<Reply> {
+  proved require @trip == :fetch(asked)
+
+  refused = @reads.filter(read => read.asked_for(@layout, asked))
+  @reads = @reads.filter(read => not read.asked_for(@layout, asked)).map(read => WaitingRead {
+    ..read,
+    is_aboard: false,
+    goes_alone: read.goes_alone or read.is_aboard,
+  })
+
+  @trip = none
+  refused.map(read => Reply { ticket: read.ticket, outcome: :refused(code) })
 }
 
 // ## The controller leaves

@@ -118,3 +118,31 @@ test "a write is refused if it touches a gap or half of a pair" {
   line.add_write(ticket(1), cells(13, 15), [1, 2])
   expect line.store(13, [1, 2]) == [reply(1, :written)]
 }
+
+// ## Refusals
+
+fn Line.refuse(edit self, start: Boundary, end: Boundary) -> List<Reply> {
+  expect @start_trip() == :fetch(cells(start, end))
+  @finish_trip(:refused(2))
+}
+
+test "one caller's bad cell doesn't spoil the reads that shared its trip" {
+  var line = new_line()
+  line.add_read(ticket(1), cells(0, 1))
+  line.add_read(ticket(2), cells(3, 4))
+  line.add_read(ticket(3), cells(3, 4))
+  line.add_read(ticket(4), cells(0, 4))
+  line.add_write(ticket(5), cells(0, 1), [7])
+  expect line.refuse(0, 4) == [reply(4, :refused(2))]
+  expect line.fetch(0, 1) == [reply(1, :cells([100]))]
+  expect line.refuse(3, 4) == [reply(2, :refused(2)), reply(3, :refused(2))]
+  expect line.store(0, [7]) == [reply(5, :written)]
+}
+
+test "a long read that's refused partway gets no cells" {
+  var line = new_line()
+  line.add_read(ticket(1), cells(0, 6))
+  expect line.fetch(0, 4) == []
+  expect line.refuse(4, 6) == [reply(1, :refused(2))]
+  expect line.start_trip() is none
+}

@@ -284,3 +284,15 @@ test "a write that was sent but not answered is unconfirmed, and isn't sent agai
     expect_frames("again", [])
   })
 }
+
+// ## Refusals
+
+test "a controller's refusal is passed on with its code, and the line carries on" with scenarios {
+  with_press(() => {
+    exchange("a", [write(1, "0000 1111"), read(2, "0000 0001")], [])
+    expect_frames("press", ["a1 00000001 0000 1111"])
+    exchange("press", ["2e 00000001 0b"], ["a0 00000002 0000 0001"])
+    exchange("press", ["2e 00000002 0c"], [])
+    expect_frames("a", ["9e 00000001 0b", "9e 00000002 0c"])
+  })
+}

@@ -29,11 +29,11 @@ pub table Failure | code: u8 {
   unconfirmed     | 6  // The write was sent to the controller, and may or may not have happened.
 }
 
-pub type Outcome = cells(List<u16>) | written | failed(Failure)
+pub type Outcome = cells(List<u16>) | written | refused(code: u8) | failed(Failure)
 pub data Reply { ticket: Ticket, outcome: Outcome }
 
 // ## With a controller
 
 // One request to a controller.
 pub type Trip = fetch(Span) | store(Span, List<u16>)
-pub type Answer = fetched(List<u16>) | stored
+pub type Answer = fetched(List<u16>) | stored | refused(code: u8)

@@ -6,9 +6,10 @@ import ./span { Span }
 pub data WaitingRead {
   ticket: Ticket,
   wanted: Span,
-  writes_before: Int,       // How many writes the line had accepted when this read arrived.
-  cells: List<u16> = [],    // The values so far, from the first wanted cell on.
-  is_aboard: Bool = false,  // Whether the trip that's under way set out to fetch cells for it.
+  writes_before: Int,        // How many writes the line had accepted when this read arrived.
+  cells: List<u16> = [],     // The values so far, from the first wanted cell on.
+  is_aboard: Bool = false,   // Whether the trip that's under way set out to fetch cells for it.
+  goes_alone: Bool = false,  // Whether the controller has refused a trip that it shared.
 } where cells.size <= wanted.end - wanted.start
 
 pub fn WaitingRead.next_cell(self) -> Int { @wanted.start + @cells.size }
@@ -36,6 +37,13 @@ pub fn WaitingRead.can_use(self, layout: Layout, fetched: Span) -> Bool {
 
   fetched.has(@next_cell())
     and (fetched.end >= @wanted.end or layout.first_piece(@wanted).end < @wanted.end)
+}
+
+// Whether the trip that's under way is just what this read would have sent by itself.
+pub fn WaitingRead.asked_for(self, layout: Layout, trip: Span) -> Bool {
+  proved require not @is_complete() and layout.has_no_forbidden_cell(@wanted)
+
+  @is_aboard and @next_piece(layout) == trip
 }
 
 // Whether `filled` is this read's cells so far, and then the wanted cells that follow them, each

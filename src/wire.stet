@@ -99,6 +99,7 @@ pub fn reply(reply: Reply) -> List<u8> {
   match reply.outcome {
     :cells(values) => numbered_frame(0x90, tag, cell_bytes(values))
     :written => numbered_frame(0x91, tag, [])
+    :refused(code) => numbered_frame(0x9e, tag, [code])
     :failed(failure) => numbered_frame(0x9f, tag, [failure.code])
   }
 }
@@ -119,11 +120,14 @@ pub fn parse_answer(trip_number: u32, body: [u8]) -> Answer? {
   {
     kind = input.u8()
     if input.be32() != trip_number { return none }
-    match kind {
+    answer: Answer = match kind {
       0x20 => :fetched(read_cells_to_end(edit input))
-      0x21 if input.is_at_end() => :stored
-      else => none
+      0x21 => :stored
+      0x2e => :refused(input.u8())
+      else => return none
     }
+
+    if input.is_at_end() { answer } else { none }
   } catch cursor.Error(_) {
     none
   }
