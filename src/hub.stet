@@ -45,17 +45,18 @@ pub fn Hub.remove_tool(edit self, tool: SessionId) { @outboxes.remove(tool) }
 
 pub fn Hub.submit(edit self, edit tx: Tx, tool: SessionId, request: Request) {
   ticket = Ticket { tool, tag: request.tag }
-  @enqueue(edit tx, ticket, request) catch failure {
+  @accept(edit tx, ticket, request) catch failure {
     @deliver(edit tx, [Reply { ticket, outcome: :failed(failure) }])
   }
 }
 
-fn Hub.enqueue(edit self, edit tx: Tx, ticket: Ticket, request: Request) fails Failure {
+fn Hub.accept(edit self, edit tx: Tx, ticket: Ticket, request: Request) fails Failure {
   edit controller = @controllers.get_to_edit(request.controller) else fail :offline
   match request.action {
     :read(start, count) => controller.line.add_read(ticket, messages.requested_cells(start, count))
     :write(start, values) =>
       controller.line.add_write(ticket, messages.requested_cells(start, values.size), values)
+    :stats => return @deliver(edit tx, [Reply { ticket, outcome: :stats(controller.line.stats) }])
   }
 
   tx.wake_all(wakeup(controller.session))

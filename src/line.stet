@@ -5,7 +5,7 @@
 // finished, and the next write goes only when no read is due. So only reads that arrived between
 // the same two writes are ever combined.
 import ./layout { Layout }
-import ./messages { Answer, Failure, Outcome, Reply, Ticket, Trip }
+import ./messages { Answer, Failure, Outcome, Reply, Stats, Ticket, Trip }
 import ./plan
 import ./span { Span }
 import ./waiting_read { WaitingRead }
@@ -20,6 +20,7 @@ pub type Line {
   writes: List<WaitingWrite> = [],  // Oldest first. One stays here until the controller answers it.
   writes_finished: Int = 0,
   trip: Trip? = none,
+  pub readonly stats: Stats = Stats {},
 }
   claim every read in @reads {
     not read.is_complete() and @layout.has_no_forbidden_cell(read.wanted)
@@ -150,6 +151,7 @@ fn Line.finish_write(edit self, take outcome: Outcome) -> Reply {
   write = @writes.remove(0)
   @writes_finished += 1
   @trip = none
+  @stats.trips += 1
   Reply { ticket: write.ticket, outcome }
 }
 
@@ -167,8 +169,17 @@ fn Line.share_out(edit self, fetched: Span, values: [u16]) -> List<Reply> {
   }
 
   served = @reads.map(read => read.after_fetch(fetched, values))
+  var trips_replaced = 0
+  for at, read in @reads {
+    if read.is_aboard {
+      trips_replaced += read.trips_alone(@layout) - served[at].trips_alone(@layout)
+    }
+  }
+
   @reads = served.filter(read => not read.is_complete())
   @trip = none
+  @stats.trips += 1
+  @stats.saved += trips_replaced - 1
   served
     .filter(read => read.is_complete())
     .map(read => Reply { ticket: read.ticket, outcome: :cells(read.cells) })
@@ -187,6 +198,8 @@ fn Line.share_refusal(edit self, asked: Span, code: u8) -> List<Reply> {
   })
 
   @trip = none
+  @stats.trips += 1
+  @stats.saved += refused.size - 1  // If everyone has to try again, the trip was wasted.
   refused.map(read => Reply { ticket: read.ticket, outcome: :refused(code) })
 }
 

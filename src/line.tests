@@ -146,3 +146,35 @@ test "a long read that's refused partway gets no cells" {
   expect line.refuse(4, 6) == [reply(1, :refused(2))]
   expect line.start_trip() is none
 }
+
+// ## Trips saved
+
+test "a trip saves what its reads would have taken one by one, less itself" {
+  var line = new_line()
+  for _ in 0..3 { line.add_read(ticket(1), cells(0, 1)) }
+  line.add_write(ticket(2), cells(0, 1), [7])
+  _ = line.fetch(0, 1)
+  _ = line.store(0, [7])
+  expect line.stats == Stats { trips: 2, saved: 2 }
+}
+
+test "long reads save trips only by sharing them" {
+  var line = new_line()
+  line.add_read(ticket(1), cells(0, 8))
+  line.add_read(ticket(2), cells(1, 9))
+  _ = line.fetch(0, 4)
+  expect line.stats == Stats { trips: 1, saved: 0 }
+  _ = line.fetch(4, 8)
+  _ = line.fetch(8, 9)
+  expect line.stats == Stats { trips: 3, saved: 1 }
+}
+
+test "a shared trip that's refused counts against the savings" {
+  var line = new_line()
+  line.add_read(ticket(1), cells(0, 1))
+  line.add_read(ticket(2), cells(2, 3))
+  _ = line.refuse(0, 3)
+  _ = line.fetch(0, 1)
+  _ = line.fetch(2, 3)
+  expect line.stats == Stats { trips: 3, saved: -1 }
+}

@@ -296,3 +296,24 @@ test "a controller's refusal is passed on with its code, and the line carries on
     expect_frames("a", ["9e 00000001 0b", "9e 00000002 0c"])
   })
 }
+
+// ## Trips saved
+
+test "any tool can see the trips made and saved, without waiting in line" with scenarios {
+  with_press(() => {
+    exchange("a", [read(1, "0000 0001"), read(2, "0001 0001"), read(3, "0002 0001")], [])
+    expect_frames("press", ["a0 00000001 0000 0003"])
+    exchange("b", [request("12", 1, "")], ["92 00000001 0000000000000000 0000000000000000"])
+    exchange("press", ["20 00000001 1000 1001 1002"], [])
+    exchange("b", [request("12", 2, "")], ["92 00000002 0000000000000001 0000000000000002"])
+  })
+}
+
+test "a loss is sent as a negative number" with scenarios {
+  with_press(() => {
+    exchange("a", [read(1, "0000 0001"), read(2, "0002 0001")], [])
+    expect_frames("press", ["a0 00000001 0000 0003"])
+    exchange("press", ["2e 00000001 01"], ["a0 00000002 0000 0001"])
+    exchange("b", [request("12", 1, "")], ["92 00000001 0000000000000001 ffffffffffffffff"])
+  })
+}

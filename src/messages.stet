@@ -14,7 +14,7 @@ pub fn requested_cells(start: u16, count: Size) -> Span fails Failure {
   Span.counted(start, count) else fail :bad_range
 }
 
-pub type Action = read(start: u16, count: u16) | write(start: u16, values: List<u16>)
+pub type Action = read(start: u16, count: u16) | write(start: u16, values: List<u16>) | stats
 pub data Request { tag: u32, controller: Text, action: Action }
 
 // Where a reply goes. The tool chooses the tag.
@@ -29,7 +29,12 @@ pub table Failure | code: u8 {
   unconfirmed     | 6  // The write was sent to the controller, and may or may not have happened.
 }
 
-pub type Outcome = cells(List<u16>) | written | refused(code: u8) | failed(Failure)
+pub data Stats {
+  trips: Size = 0,  // How many the controller has answered.
+  saved: Int = 0,   // How many more it would have taken to relay each request by itself.
+}
+
+pub type Outcome = cells(List<u16>) | written | stats(Stats) | refused(code: u8) | failed(Failure)
 pub data Reply { ticket: Ticket, outcome: Outcome }
 
 // ## With a controller

@@ -30,6 +30,21 @@ pub fn WaitingRead.next_piece(self, layout: Layout) -> Span {
   layout.first_piece(@missing())
 }
 
+// How many more trips it would take, if this read were the only one.
+pub fn WaitingRead.trips_alone(self, layout: Layout) -> Size {
+  proved require layout.has_no_forbidden_cell(@wanted)
+
+  var trips: Size = 0, next = @next_cell()
+  while next < @wanted.end {
+    invariant next >= @wanted.start
+
+    next = layout.first_piece(Span { start: next, end: @wanted.end }).end
+    trips += 1
+  }
+
+  trips
+}
+
 // A read that fits in one trip is never spread over two, so its cells are all from one moment. A
 // longer one takes whatever a trip has for it.
 pub fn WaitingRead.can_use(self, layout: Layout, fetched: Span) -> Bool {

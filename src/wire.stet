@@ -85,6 +85,7 @@ pub fn parse_request(body: [u8]) -> Request? {
     action: Action = match kind {
       0x10 => :read(input.be16(), input.be16())
       0x11 => :write(input.be16(), read_cells_to_end(edit input))
+      0x12 => :stats
       else => return none
     }
 
@@ -99,6 +100,10 @@ pub fn reply(reply: Reply) -> List<u8> {
   match reply.outcome {
     :cells(values) => numbered_frame(0x90, tag, cell_bytes(values))
     :written => numbered_frame(0x91, tag, [])
+    :stats(stats) => numbered_frame(0x92, tag, concat([
+      u64(stats.trips).be_bytes(),
+      u64.wrap(stats.saved).be_bytes(),
+    ]))
     :refused(code) => numbered_frame(0x9e, tag, [code])
     :failed(failure) => numbered_frame(0x9f, tag, [failure.code])
   }
