@@ -1,5 +1,6 @@
 // Serves the connection of a controller that has signed in.
 import shared_state
+import tasks
 import server/listener
 import ./frames
 import ./hub { Shared }
@@ -20,20 +21,28 @@ fn detach(name: Str, session: SessionId) {
   shared_state.change(Shared, (state, tx) => state.detach(edit tx, name, session))
 }
 
-pub fn serve(edit connection: listener.Connection, name: Str) {
+pub fn serve(edit connection: listener.Connection, name: Str, answer_timeout: Duration) {
   layout = wire.parse_layout(frames.read(edit connection)) else fail Goodbye.bad_layout
   attachment = attach(name, layout)
   connection.send(wire.welcome())
-  attachment.make_trips(edit connection) catch hub.Replaced(_) { fail Goodbye.replaced }
+  connection.idle_timeout = forever  // It's silent until it's asked, and then has `answer_timeout`.
+  attachment.make_trips(edit connection, answer_timeout) catch hub.Replaced(_) {
+    fail Goodbye.replaced
+  }
 }
 
-fn Attachment.make_trips(self, edit connection: listener.Connection) {
+fn Attachment.make_trips(self, edit connection: listener.Connection, answer_timeout: Duration) {
   var trip_number: u32 = 0
   loop {
     trip = @wait_for_trip(edit connection)
     trip_number = trip_number +% 1
-    connection.send(wire.trip(trip_number, trip))
-    body = frames.read(edit connection)
+
+    // A timeout ends the connection, since a controller that's still busy can't be asked again.
+    body = tasks.limit_waits(answer_timeout, () => {
+      connection.send(wire.trip(trip_number, trip))
+      frames.read(edit connection)
+    })
+
     @finish_trip(wire.parse_answer(trip_number, body) else fail Goodbye.bad_frame)
   }
 }

@@ -85,6 +85,7 @@ pub fn Hub.attach(edit self, edit tx: Tx, name: Str, layout: Layout) -> SessionI
   if @controllers.get(name)?.session is some(earlier) { @detach(edit tx, name, earlier) }
   session = @new_session()
   @controllers.put(name, Controller { session, line: Line(layout) })
+  tx.log_after_commit("controller {name} is online")
   session
 }
 
@@ -97,6 +98,7 @@ pub fn Hub.detach(edit self, edit tx: Tx, name: Str, session: SessionId) {
   if not @is_attached(name, session) { return }
   @deliver(edit tx, @controllers.at(name).line.abandon())
   @controllers.remove(name)
+  tx.log_after_commit("controller {name} is offline")
   tx.wake_all(wakeup(session))
 }
 

@@ -1,4 +1,4 @@
-// relay --listen HOST:PORT
+// relay --listen HOST:PORT [--timeout 5s]
 //
 // Lets many tools share slow machine controllers. TOOL_TOKENS and CONTROLLER_TOKENS say who may
 // connect, and README.md describes the protocol.
@@ -12,15 +12,18 @@ import ./hub { Shared }
 import ./session
 
 data Options is cli.Cli {
-  listen: net.Address,  // where tools and controllers connect
+  listen: net.Address,     // where tools and controllers connect
+  timeout: Duration = 5s,  // how long a controller has to answer
 }
 
 // The exit code is 2 for a bad option or setting, and 1 for any other failure.
 fn main() {
-  Options { listen: address } = cli.read<Options>("relay")
+  Options { listen: address, timeout } = cli.read<Options>("relay")
+  if timeout <= 0s { fail cli.invalid("relay", "--timeout has to be more than 0") }
   settings = session.Settings {
     tool_tokens: config.tokens_from_env("TOOL_TOKENS"),
     controller_tokens: config.tokens_from_env("CONTROLLER_TOKENS"),
+    answer_timeout: timeout,
   }
 
   with Shared = hub.new() {

@@ -2,7 +2,7 @@
 // hex, as README.md gives it, and use none of the relay's own code to read or write one.
 import codec
 import tasks
-import server/scenarios { checkpoint, close, send_sigterm, write_bytes }
+import server/scenarios { checkpoint, close, send_sigterm, start, wait, write_bytes }
 
 const press_token = "press-token-0123456789"
 const tool_token = "tool-token-0123456789"
@@ -315,5 +315,46 @@ test "a loss is sent as a negative number" with scenarios {
     expect_frames("press", ["a0 00000001 0000 0003"])
     exchange("press", ["2e 00000001 01"], ["a0 00000002 0000 0001"])
     exchange("b", [request("12", 1, "")], ["92 00000001 0000000000000001 ffffffffffffffff"])
+  })
+}
+
+// ## Slow peers
+
+test "a controller that doesn't finish its answer in five seconds is dropped" with scenarios {
+  with_press(() => {
+    exchange("a", [write(1, "0000 1111"), read(2, "0000 0001")], [])
+    expect_frames("press", ["a1 00000001 0000 1111"])
+    wait(4s)
+    expect send_bytes("press", from_hex(each("", "0005 21"))) == []
+    expect_frames("a", [])
+    wait(500ms)
+    expect_frames("a", ["9f 00000001 06", "9f 00000002 01"])
+    expect_frames("press", ["ff 05", "closed"])
+  })
+}
+
+test "--timeout gives a controller longer" with scenarios {
+  with_relay(() => {
+    send_sigterm()
+    start(["--listen", "127.0.0.1:8090", "--timeout", "2m"])
+    dial_in("press")
+    sign_in("a")
+    exchange("a", [write(1, "0000 1111")], [])
+    expect_frames("press", ["a1 00000001 0000 1111"])
+    wait(110s)
+    exchange("press", ["21 00000001"], [])
+    expect_frames("a", ["91 00000001"])
+  })
+}
+
+test "silence is fine once signed in, but not before, or partway through a frame" with scenarios {
+  with_press(() => {
+    expect_frames("stranger", [])
+    expect send_bytes("b", from_hex("00")) == []
+    wait(5m)
+    expect_frames("stranger", ["ff 05", "closed"])
+    expect_frames("b", ["ff 05", "closed"])
+    exchange("a", [read(1, "0000 0001")], [])
+    expect_frames("press", ["a0 00000001 0000 0001"])
   })
 }

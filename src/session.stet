@@ -9,7 +9,11 @@ import ./frames
 import ./tool
 import ./wire { Goodbye }
 
-pub data Settings { tool_tokens: config.Tokens, controller_tokens: config.Tokens }
+pub data Settings {
+  tool_tokens: config.Tokens,
+  controller_tokens: config.Tokens,
+  answer_timeout: Duration,
+}
 
 pub const options: listener.Options = listener.Options {
   files_per_connection: 0,
@@ -34,7 +38,7 @@ fn sign_in_and_serve(edit connection: listener.Connection, settings: Settings) {
     }
     :controller(token) => {
       name = token_owner(connection, token, settings.controller_tokens)
-      controller.serve(edit connection, name)
+      controller.serve(edit connection, name, settings.answer_timeout)
     }
   }
 }
