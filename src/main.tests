@@ -358,3 +358,18 @@ test "silence is fine once signed in, but not before, or partway through a frame
     expect_frames("press", ["a0 00000001 0000 0001"])
   })
 }
+
+test "a tool's 257th request waits for room, and doesn't hold up another tool" with scenarios {
+  with_press(() => {
+    exchange("b", [read(1, "0030 0001")], [])
+    expect_frames("press", ["a0 00000001 0030 0001"])
+    exchange("a", List.filled_by(300, i => read(i, "0000 0001")), [])
+    exchange("b", [read(2, "0001 0001")], [])
+    exchange("press", ["20 00000001 1000"], ["a0 00000002 0000 0002"])
+    exchange("press", ["20 00000002 2000 2001"], ["a0 00000003 0000 0001"])
+    expect_frames("b", ["90 00000001 1000", "90 00000002 2001"])
+    expect_frames("a", List.filled_by(256, i => "90 {i.hex(8)} 2000"))
+    exchange("press", ["20 00000003 3000"], [])
+    expect_frames("a", List.filled_by(44, i => "90 {(256 + i).hex(8)} 3000"))
+  })
+}

@@ -7,8 +7,12 @@ import ./hub { Shared }
 import ./messages { SessionId }
 import ./wire { Goodbye }
 
+// A tool's further requests stay unread until it has been sent some replies. That bounds its
+// outbox, and its share of a controller's line.
+const max_unanswered = 256
+
 // However the connection ends, even in a panic, its Tool is dropped and its outbox removed.
-unique type Tool { session: SessionId } cleanup leave(session)
+unique type Tool { session: SessionId, unanswered: Size = 0 } cleanup leave(session)
 
 fn join() -> Tool {
   Tool { session: shared_state.change(Shared, (state, _) => state.add_tool()) }
@@ -19,14 +23,27 @@ fn leave(session: SessionId) {
 }
 
 pub fn serve(edit connection: listener.Connection) {
-  tool = join()
+  var tool = join()
   connection.send(wire.welcome())
   loop {
-    connection.mark_idle()
-    event =
-      connection.wait_for_more_input_or(hub.wakeup(tool.session), forever, () => tool.has_replies())
-    if event is :input { tool.submit_requests(edit connection) }
     tool.send_replies(edit connection)
+    tool.submit_requests(edit connection)
+    tool.wait(edit connection)
+  }
+}
+
+fn Tool.may_submit(self) -> Bool { @unanswered < max_unanswered }
+
+// Waits for a reply, or for more input if there's room for it.
+fn Tool.wait(self, edit connection: listener.Connection) {
+  wakeup = hub.wakeup(@session)
+  if @unanswered == 0 { connection.mark_idle() }
+  if @may_submit() {
+    _ = connection.wait_for_more_input_or(wakeup, forever, () => @has_replies())
+  } else {
+    connection.flush()
+    event = connection.wait_for(wakeup, forever, () => @has_replies())
+    if event is :peer_closed { fail listener.EndReason.closed }
   }
 }
 
@@ -34,15 +51,17 @@ fn Tool.has_replies(self) -> Bool {
   shared_state.read(Shared, state => state.has_replies(@session))
 }
 
-fn Tool.submit_requests(self, edit connection: listener.Connection) {
-  while frames.take_buffered(edit connection) is some(body) {
+fn Tool.submit_requests(edit self, edit connection: listener.Connection) {
+  while @may_submit() and frames.take_buffered(edit connection) is some(body) {
     request = wire.parse_request(body) else fail Goodbye.bad_frame
     shared_state.change(Shared, (state, tx) => state.submit(edit tx, @session, request))
+    @unanswered += 1
   }
 }
 
-fn Tool.send_replies(self, edit connection: listener.Connection) {
+fn Tool.send_replies(edit self, edit connection: listener.Connection) {
   if not @has_replies() { return }
   replies = shared_state.change(Shared, (state, _) => state.take_replies(@session))
+  @unanswered -= replies.size
   connection.send(replies.flat_map(reply => wire.reply(reply)))
 }
