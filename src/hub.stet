@@ -41,7 +41,12 @@ pub fn Hub.add_tool(edit self) -> SessionId {
   tool
 }
 
-pub fn Hub.remove_tool(edit self, tool: SessionId) { @outboxes.remove(tool) }
+pub fn Hub.remove_tool(edit self, tool: SessionId) {
+  @outboxes.remove(tool)
+  for name in @controllers.keys_where((_, controller) => controller.line.has_reads_of(tool)) {
+    @controllers.at_to_edit(name).line.forget_reads_of(tool)
+  }
+}
 
 pub fn Hub.submit(edit self, edit tx: Tx, tool: SessionId, request: Request) {
   ticket = Ticket { tool, tag: request.tag }

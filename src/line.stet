@@ -5,7 +5,7 @@
 // finished, and the next write goes only when no read is due. So only reads that arrived between
 // the same two writes are ever combined.
 import ./layout { Layout }
-import ./messages { Answer, Failure, Outcome, Reply, Stats, Ticket, Trip }
+import ./messages { Answer, Failure, Outcome, Reply, SessionId, Stats, Ticket, Trip }
 import ./plan
 import ./span { Span }
 import ./waiting_read { WaitingRead }
@@ -179,7 +179,7 @@ fn Line.share_out(edit self, fetched: Span, values: [u16]) -> List<Reply> {
   @reads = served.filter(read => not read.is_complete())
   @trip = none
   @stats.trips += 1
-  @stats.saved += trips_replaced - 1
+  if trips_replaced > 0 { @stats.saved += trips_replaced - 1 }  // It's 0 if the callers have left.
   served
     .filter(read => read.is_complete())
     .map(read => Reply { ticket: read.ticket, outcome: :cells(read.cells) })
@@ -203,7 +203,16 @@ fn Line.share_refusal(edit self, asked: Span, code: u8) -> List<Reply> {
   refused.map(read => Reply { ticket: read.ticket, outcome: :refused(code) })
 }
 
-// ## The controller leaves
+// ## A tool or the controller leaves
+
+// Nobody wants the tool's reads any more. Its writes were accepted, and still go ahead.
+pub fn Line.forget_reads_of(edit self, tool: SessionId) {
+  @reads.retain(read => read.ticket.tool != tool)
+}
+
+pub fn Line.has_reads_of(self, tool: SessionId) -> Bool {
+  @reads.any(read => read.ticket.tool == tool)
+}
 
 // Returns a reply for every request that's still waiting.
 pub fn Line.abandon(self) -> List<Reply> {

@@ -1,4 +1,3 @@
-import ./messages { SessionId }
 import ./span { Boundary }
 
 fn cells(start: Boundary, end: Boundary) -> Span { Span { start, end } }

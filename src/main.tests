@@ -373,3 +373,22 @@ test "a tool's 257th request waits for room, and doesn't hold up another tool" w
     expect_frames("a", List.filled_by(44, i => "90 {(256 + i).hex(8)} 3000"))
   })
 }
+
+// ## Leaving
+
+test "a tool that leaves has its reads dropped, and its writes made" with scenarios {
+  with_press(() => {
+    reads = List.filled_by(each(1, 255), i => read(i, "0100 0800"))
+    exchange("a", [read(0, "0030 0001")], [])
+    expect_frames("press", ["a0 00000001 0030 0001"])
+    exchange("a", [write(999, "0000 1111")] + reads, [])
+    exchange("b", [read(1, "0000 0001")], [])
+    close("a")
+    wait(100ms)
+    exchange("press", ["20 00000001 beef"], ["a1 00000002 0000 1111"])
+    exchange("press", ["21 00000002"], ["a0 00000003 0000 0001"])
+    exchange("press", ["20 00000003 1111"], [])
+    expect_frames("b", ["90 00000001 1111"])
+    exchange("b", [request("12", 2, "")], ["92 00000002 0000000000000003 0000000000000000"])
+  })
+}
