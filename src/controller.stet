@@ -49,16 +49,16 @@ fn Attachment.make_trips(self, edit connection: listener.Connection, answer_time
 
 fn Attachment.wait_for_trip(self, edit connection: listener.Connection) -> Trip {
   loop {
-    connection.mark_idle()
+    started = shared_state.change(Shared, (state, _) => state.start_trip(@name, @session))
+    if started is some(trip) { return trip }
+
+    connection.mark_idle()  // Only now that nothing is waiting may a shutdown end the connection.
     event = connection.wait_for_input_or(
       hub.wakeup(@session),
       forever,
       () => shared_state.read(Shared, state => state.needs_attention(@name, @session)),
     )
     if event is :input { fail Goodbye.bad_frame }  // A controller speaks only when it's asked.
-
-    started = shared_state.change(Shared, (state, _) => state.start_trip(@name, @session))
-    if started is some(trip) { return trip }
   }
 }
 

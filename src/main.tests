@@ -392,3 +392,20 @@ test "a tool that leaves has its reads dropped, and its writes made" with scenar
     exchange("b", [request("12", 2, "")], ["92 00000002 0000000000000003 0000000000000000"])
   })
 }
+
+test "a shutdown lets the requests that were accepted finish" with scenarios {
+  with_press(() => {
+    exchange("a", [write(1, "0000 1111"), read(2, "0000 0001")], [])
+    expect_frames("press", ["a1 00000001 0000 1111"])
+    since = checkpoint()
+    _ = tasks.all(send_sigterm, () => {
+      wait(1s)
+      exchange("a", [write(3, "0000 2222")], [])  // This one is too late.
+      exchange("press", ["21 00000001"], ["a0 00000002 0000 0001"])
+      exchange("press", ["20 00000002 1111"], ["ff 07", "closed"])
+      expect_frames("a", ["91 00000001", "90 00000002 1111", "ff 07", "closed"])
+    })
+
+    expect since.exit_codes() == [0]
+  })
+}

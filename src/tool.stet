@@ -32,12 +32,16 @@ pub fn serve(edit connection: listener.Connection) {
   }
 }
 
-fn Tool.may_submit(self) -> Bool { @unanswered < max_unanswered }
+fn Tool.may_submit(self) -> Bool { @unanswered < max_unanswered and not listener.is_draining() }
 
 // Waits for a reply, or for more input if there's room for it.
 fn Tool.wait(self, edit connection: listener.Connection) {
   wakeup = hub.wakeup(@session)
-  if @unanswered == 0 { connection.mark_idle() }
+  if @unanswered == 0 {
+    connection.mark_idle()
+    if listener.is_draining() { fail listener.EndReason.draining }
+  }
+
   if @may_submit() {
     _ = connection.wait_for_more_input_or(wakeup, forever, () => @has_replies())
   } else {
