@@ -61,9 +61,31 @@ pub type Line {
     @layout.has_no_forbidden_cell(write.cells) and @layout.has_only_whole_pairs(write.cells)
   }
 
+  // A waiting read is never altered, except by being given cells.
+  claim every method except [add_read, finish_trip, share_out] {
+    every read in @reads {
+      any was in old @reads { read.is_same_request(was) and read.cells == was.cells }
+    }
+  }
+
+  // Writes leave the line only from the front, once the controller has answered them.
+  claim every method except [add_write, finish_trip, finish_write] {
+    @writes == old @writes and @writes_finished == old @writes_finished
+  }
+
 pub fn Line.new(take layout: Layout) -> Line { Line { layout } }
 
 fn Line.waiting_count(self) -> Size { @reads.size + @writes.size }
+
+spec fn Line.replies_owed(self, ticket: Ticket) -> Int {
+  @reads.count(read => read.ticket == ticket) + @writes.count(write => write.ticket == ticket)
+}
+
+// Whether each reply that was owed before has either been given, or is still owed.
+spec fn Line.keeps_count_of(self, ticket: Ticket, before: Line, given: [Reply]) -> Bool {
+  given.count(reply => reply.ticket == ticket) + @replies_owed(ticket)
+    == before.replies_owed(ticket)
+}
 
 // ## Requests arrive
 
@@ -79,6 +101,8 @@ pub fn Line.add_read(edit self, ticket: Ticket, wanted: Span) fails Failure {
       and (read.cells.is_empty() and not read.is_aboard)
   }
 
+  claim if fails { @reads == old @reads }
+
   if @layout.touches_gap(wanted) { fail :forbidden }
   if @waiting_count() >= max_waiting { fail :busy }
   @reads.push(WaitingRead { ticket, wanted, writes_before: @writes_finished + @writes.size })
@@ -92,6 +116,7 @@ pub fn Line.add_write(edit self, ticket: Ticket, cells: Span, values: [u16]) fai
       and old @waiting_count() < max_waiting)
   claim @writes
     == if succeeds { old @writes + [WaitingWrite { ticket, cells, values }] } else { old @writes }
+  claim @reads == old @reads
 
   if @layout.touches_gap(cells) { fail :forbidden }
   if @layout.splits_pair(cells) { fail :splits_pair }
@@ -108,6 +133,11 @@ pub fn Line.start_trip(edit self) -> Trip? {
   claim (result is not none) == (old @trip is none and old @waiting_count() > 0)
   claim if result is some(:fetch(cells)) { @layout.is_legal_read(cells) }
   claim @trip == if result is none { old @trip } else { result }
+  claim every ticket: Ticket { @replies_owed(ticket) == (old self).replies_owed(ticket) }
+
+  // A read boards only as a trip sets out, and no trip sets out for nobody.
+  claim if result is none { @reads == old @reads }
+  claim if result is some(:fetch(_)) { @reads.any(read => read.is_aboard) }
 
   if not @can_start_trip() { return none }
   due = @reads.filter(read => read.writes_before == @writes_finished)
@@ -134,6 +164,28 @@ pub data WrongAnswer {}
 
 // Returns the replies that the answer completes.
 pub fn Line.finish_trip(edit self, answer: Answer) -> List<Reply> fails WrongAnswer {
+  // No request is lost, or answered twice.
+  claim if succeeds {
+    every ticket: Ticket { @keeps_count_of(ticket, old self, result) }
+  }
+
+  // A write is confirmed only when the controller has stored it.
+  claim if succeeds {
+    every reply in result {
+      if reply.outcome is :written {
+        answer is :stored
+          and old @trip is some(:store(_, _))
+          and reply.ticket == (old @writes)[0].ticket
+      }
+    }
+  }
+
+  claim if succeeds and old @trip is some(:store(_, _)) {
+    @writes == (old @writes)[1..] and @writes_finished == old @writes_finished + 1
+  } else {
+    @writes == old @writes and @writes_finished == old @writes_finished
+  }
+
   match (@trip, answer) {
     (some(:fetch(fetched)), :fetched(values)) if values.size == fetched.size() =>
       @share_out(fetched, values)
@@ -146,7 +198,6 @@ pub fn Line.finish_trip(edit self, answer: Answer) -> List<Reply> fails WrongAns
 
 fn Line.finish_write(edit self, take outcome: Outcome) -> Reply {
   proved require @trip is some(:store(_, _))
-  claim result.ticket == (old @writes)[0].ticket and @writes == (old @writes)[1..]
 
   write = @writes.remove(0)
   @writes_finished += 1
@@ -157,56 +208,94 @@ fn Line.finish_write(edit self, take outcome: Outcome) -> Reply {
 
 fn Line.share_out(edit self, fetched: Span, values: [u16]) -> List<Reply> {
   proved require @trip == :fetch(fetched) and values.size == fetched.size()
+  claim every ticket: Ticket { @keeps_count_of(ticket, old self, result) }
 
   // Each reply has exactly the cells that its own caller asked for.
   claim every reply in result {
-    reply.outcome is :cells(cells) and any read in old @reads {
-      read.is_aboard
-        and read.ticket == reply.ticket
-        and cells.size == read.wanted.size()
-        and read.is_continued_by(cells, fetched, values)
+    reply.outcome is :cells(cells) and any was in old @reads {
+      was.is_aboard
+        and was.ticket == reply.ticket
+        and cells.size == was.wanted.size()
+        and was.is_continued_by(cells, fetched, values)
     }
   }
 
-  served = @reads.map(read => read.after_fetch(fetched, values))
-  var trips_replaced = 0
+  // So does a read that needs more trips, as far as it has got.
+  claim every read in @reads {
+    any was in old @reads {
+      read == was
+        or (was.is_aboard
+          and read.is_same_request(was)
+          and was.is_continued_by(read.cells, fetched, values))
+    }
+  }
+
+  var replies = List<Reply>(), waiting = List<WaitingRead>(), trips_replaced = 0
   for at, read in @reads {
-    if read.is_aboard {
-      trips_replaced += read.trips_alone(@layout) - served[at].trips_alone(@layout)
+    invariant every ticket: Ticket {
+      replies.count(reply => reply.ticket == ticket) + waiting.count(each => each.ticket == ticket)
+        == @reads[..at].count(each => each.ticket == ticket)
+    }
+
+    trips_replaced += read.trips_replaced_by(@layout, fetched)
+    served = read.after_fetch(fetched, values)
+    if served.is_complete() {
+      replies.push(Reply { ticket: served.ticket, outcome: :cells(served.cells) })
+    } else {
+      waiting.push(served)
     }
   }
 
-  @reads = served.filter(read => not read.is_complete())
+  @reads = waiting
   @trip = none
   @stats.trips += 1
   if trips_replaced > 0 { @stats.saved += trips_replaced - 1 }  // It's 0 if the callers have left.
-  served
-    .filter(read => read.is_complete())
-    .map(read => Reply { ticket: read.ticket, outcome: :cells(read.cells) })
+  replies
 }
 
 // The controller may have objected to someone else's cells, or to ones that nobody wanted. So the
 // refusal goes only to reads that would have asked exactly the same, and the others try again.
 fn Line.share_refusal(edit self, asked: Span, code: u8) -> List<Reply> {
   proved require @trip == :fetch(asked)
+  claim every ticket: Ticket { @keeps_count_of(ticket, old self, result) }
+  claim every reply in result { reply.outcome == :refused(code) }
 
-  refused = @reads.filter(read => read.asked_for(@layout, asked))
-  @reads = @reads.filter(read => not read.asked_for(@layout, asked)).map(read => WaitingRead {
-    ..read,
-    is_aboard: false,
-    goes_alone: read.goes_alone or read.is_aboard,
-  })
+  var replies = List<Reply>(), waiting = List<WaitingRead>()
+  for at, read in @reads {
+    invariant every ticket: Ticket {
+      replies.count(reply => reply.ticket == ticket) + waiting.count(each => each.ticket == ticket)
+        == @reads[..at].count(each => each.ticket == ticket)
+    }
 
+    invariant every each in waiting {
+      not each.is_aboard
+        and any was in @reads { each.is_same_request(was) and each.cells == was.cells }
+    }
+
+    if read.asked_for(@layout, asked) {
+      replies.push(Reply { ticket: read.ticket, outcome: :refused(code) })
+    } else {
+      waiting.push(WaitingRead {
+        ..read,
+        is_aboard: false,
+        goes_alone: read.goes_alone or read.is_aboard,
+      })
+    }
+  }
+
+  @reads = waiting
   @trip = none
   @stats.trips += 1
-  @stats.saved += refused.size - 1  // If everyone has to try again, the trip was wasted.
-  refused.map(read => Reply { ticket: read.ticket, outcome: :refused(code) })
+  @stats.saved += replies.size - 1  // If everyone has to try again, the trip was wasted.
+  replies
 }
 
 // ## A tool or the controller leaves
 
 // Nobody wants the tool's reads any more. Its writes were accepted, and still go ahead.
 pub fn Line.forget_reads_of(edit self, tool: SessionId) {
+  claim @reads == (old @reads).filter(read => read.ticket.tool != tool)
+
   @reads.retain(read => read.ticket.tool != tool)
 }
 
@@ -216,7 +305,9 @@ pub fn Line.has_reads_of(self, tool: SessionId) -> Bool {
 
 // Returns a reply for every request that's still waiting.
 pub fn Line.abandon(self) -> List<Reply> {
-  claim result.size == @waiting_count()
+  claim every ticket: Ticket {
+    result.count(reply => reply.ticket == ticket) == @replies_owed(ticket)
+  }
 
   // A write that has been sent may have happened, so it's never said to have failed.
   claim if @trip is some(:store(_, _)) {

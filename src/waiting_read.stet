@@ -30,11 +30,11 @@ pub fn WaitingRead.next_piece(self, layout: Layout) -> Span {
   layout.first_piece(@missing())
 }
 
-// How many more trips it would take, if this read were the only one.
-pub fn WaitingRead.trips_alone(self, layout: Layout) -> Size {
-  proved require layout.has_no_forbidden_cell(@wanted)
+// How many trips it would take to fetch the cells from `first` on, if this read were the only one.
+fn WaitingRead.trips_alone(self, layout: Layout, first: Int) -> Size {
+  proved require layout.has_no_forbidden_cell(@wanted) and first >= @wanted.start
 
-  var trips: Size = 0, next = @next_cell()
+  var trips: Size = 0, next = first
   while next < @wanted.end {
     invariant next >= @wanted.start
 
@@ -43,6 +43,15 @@ pub fn WaitingRead.trips_alone(self, layout: Layout) -> Size {
   }
 
   trips
+}
+
+// How many of this read's own trips the one that's under way stands in for.
+pub fn WaitingRead.trips_replaced_by(self, layout: Layout, fetched: Span) -> Int {
+  proved require layout.has_no_forbidden_cell(@wanted)
+  proved require if @is_aboard { fetched.has(@next_cell()) }
+
+  if not @is_aboard { return 0 }
+  @trips_alone(layout, @next_cell()) - @trips_alone(layout, fetched.end)
 }
 
 // A read that fits in one trip is never spread over two, so its cells are all from one moment. A
@@ -69,6 +78,10 @@ pub spec fn WaitingRead.is_continued_by(self, filled: [u16], fetched: Span, valu
     and every i in @cells.size..filled.size {
       values.get(@wanted.start + i - fetched.start) == filled[i]
     }
+}
+
+pub spec fn WaitingRead.is_same_request(self, other: WaitingRead) -> Bool {
+  @ticket == other.ticket and @wanted == other.wanted and @writes_before == other.writes_before
 }
 
 // Returns this read as it is once the controller has sent `values` for the cells in `fetched`.
