@@ -1,0 +1,187 @@
+// Runs the built relay on real sockets, with many tools at once and the largest messages. The
+// program's path is in PROGRAM, and a free port is in PORT.
+import exec
+import net
+import settings
+import tasks
+import unix
+import server/listener { Connection }
+
+const tool_token: Literal = "tool-token-0123456789"
+const controller_token: Literal = "press-token-0123456789"
+
+// ## The controller's cells
+//
+// Tools write the cells below 4,096. Above those are 8,193 pairs, each of which holds the number of
+// the trip that read it, and then 12,286 gaps, on every other cell. That fills a layout's frame.
+
+const max_read = 125
+const first_pair = 4096
+const pair_count = 8193
+const first_gap = 32_768
+const gap_count = 12_286
+
+fn is_inside_pair(at: Int) -> Bool {
+  first_pair < at < first_pair + 2 * pair_count and at % 2 == 1
+}
+
+fn check(holds: Bool, rule: Str) {
+  if not holds { panic("broken: {rule}") }
+}
+
+// ## Frames
+
+fn words(values: [Int]) -> List<u8> { values.flat_map(value => copy u16(value).be_bytes()[..]) }
+
+fn words_of(bytes: [u8]) -> List<Int> {
+  List.filled_by(bytes.size / 2, i => Int(bytes[2 * i]) * 256 + bytes[2 * i + 1])
+}
+
+fn frame(body: [u8]) -> List<u8> { concat([words([body.size]), body]) }
+
+fn read_frame(edit connection: Connection) -> List<u8> {
+  connection.read_exact(words_of(connection.read_exact(2))[0])
+}
+
+fn request(kind: u8, tag: Int, fields: [Int]) -> List<u8> {
+  frame(concat([[kind], words([0, tag]), [5], "press", words(fields)]))
+}
+
+// Returns what follows the tag of the next reply.
+fn read_reply(edit connection: Connection, kind: u8) -> List<u8> {
+  body = read_frame(edit connection)
+  check(body[0] == kind, "a reply is of the right kind")
+  copy body[5..]
+}
+
+fn with_connection<E>(port: net.Port, hello: [u8], use: fn(edit Connection) fails E) {
+  socket = net.connect("127.0.0.1", port)
+  var connection = listener.wrap_outgoing(socket.id(), 120s)
+  connection.send(hello)
+  check(read_frame(edit connection) == [0x80], "the relay welcomes a good token")
+  use(edit connection)
+}
+
+// ## The controller
+
+fn controller_hello() -> List<u8> {
+  gaps = List.filled_by(2 * gap_count, i => first_gap + i / 2 * 2)
+  pairs = List.filled_by(pair_count, i => first_pair + 2 * i)
+  layout = concat([[0x03], words([max_read, gap_count] + gaps + pairs)])
+  check(layout.size == 0xffff, "the layout is the largest")
+  concat([frame(concat([[0x02], controller_token])), frame(layout)])
+}
+
+fn answer_trips(edit connection: Connection) {
+  var memory = List.filled(first_pair, 0)
+  loop {
+    body = read_frame(edit connection) catch _ { return }
+    _ = tasks.sleep(1ms)
+    [_, trip, start, ..] = words_of(body[1..]) else panic("a short request")
+    rest = words_of(body[7..])
+    if body[0] == 0xa1 {
+      for i, value in rest { memory[start + i] = value }
+      connection.send(frame(concat([[0x21], body[1..5]])))
+      continue
+    }
+
+    count = rest[0]
+    check(count <= max_read, "no read is too large")
+    check(not is_inside_pair(start) and not is_inside_pair(start + count), "no read cuts a pair")
+    check(start + count <= first_gap or (count == 1 and start % 2 == 1), "no read touches a gap")
+    values =
+      List.filled_by(count, i => if start + i < first_pair { memory[start + i] } else { trip })
+    connection.send(frame(concat([[0x20], body[1..5], words(values)])))
+  }
+}
+
+// ## The tools
+
+fn with_tools<E>(port: net.Port, count: Size, use: concurrent fn(Int, edit Connection) fails E) {
+  hello = frame(concat([[0x01], tool_token]))
+  _ = tasks.map_index(count, i => with_connection(port, hello, (edit tool) => use(i, edit tool)))
+}
+
+fn check_pairs(start: Int, count: Int, values: [Int]) {
+  check(values.size == count, "a reply has as many cells as were asked for")
+  for i in 1..count {
+    if is_inside_pair(start + i) { check(values[i - 1] == values[i], "a pair is from one read") }
+  }
+}
+
+// Each tool writes a cell of its own, reads it back, and polls cells that the others poll too.
+fn write_and_poll(index: Int, edit tool: Connection) {
+  for round in 1..=5 {
+    tool.send(request(0x11, 0, [index, round]))
+    _ = read_reply(edit tool, 0x91)
+    tool.send(request(0x10, 1, [index, 1]))
+    check(words_of(read_reply(edit tool, 0x90)) == [round], "a read sees a confirmed write")
+    tool.send(request(0x10, 2, [first_pair + index, 200]))
+    check_pairs(first_pair + index, 200, words_of(read_reply(edit tool, 0x90)))
+    tool.send(request(0x10, 3, [first_gap + 1 + index % 4 * 2, 1]))
+    _ = read_reply(edit tool, 0x90)
+  }
+}
+
+// Sixteen of these fill the line with the longest reads.
+fn flood(index: Int, edit tool: Connection) {
+  tool.send(List
+    .filled_by(256, tag => tag)
+    .flat_map(tag => request(0x10, tag, [first_pair + index, 2048])))
+  for _ in 0..256 {
+    check_pairs(first_pair + index, 2048, words_of(read_reply(edit tool, 0x90)))
+  }
+}
+
+fn write_the_most(edit tool: Connection) {
+  values = List.filled_by(2048, i => 65_535 - i)
+  tool.send(concat([request(0x11, 0, [2048] + values), request(0x10, 1, [2048, 2048])]))
+  _ = read_reply(edit tool, 0x91)
+  check(words_of(read_reply(edit tool, 0x90)) == values, "a read sees the write before it")
+}
+
+fn check_savings(edit tool: Connection) {
+  tool.send(request(0x12, 0, []))
+  stats = read_reply(edit tool, 0x92)
+  (some(trips), some(saved)) = (stats.be64(0), stats.be64(8)) else panic("short stats")
+  Console.print("{trips} trips, and {saved} saved")
+  check(10 * trips < saved < 1_000_000, "most trips are saved")
+}
+
+fn run_tools(port: net.Port) {
+  with_tools(port, 100, (index, edit tool) => write_and_poll(index, edit tool))
+  with_tools(port, 16, (index, edit tool) => flood(index, edit tool))
+  with_tools(port, 1, (_, edit tool) => write_the_most(edit tool))
+  with_tools(port, 1, (_, edit tool) => check_savings(edit tool))
+}
+
+fn main() {
+  program = Env.get("PROGRAM") else panic("PROGRAM isn't set")
+  port = settings.port("PORT") else panic("PORT isn't set")
+  command = exec.any_program(program, ["--listen", "127.0.0.1:{port}", "--timeout", "60s"])
+  tokens = [
+    exec.EnvVar { name: "TOOL_TOKENS", value: "panel:{tool_token}" },
+    exec.EnvVar { name: "CONTROLLER_TOKENS", value: "press:{controller_token}" },
+  ]
+  :started(relay) = exec.start(command, exec.Start {
+    output: :pipe,
+    error: :inherit,
+    settings: tokens,
+  }) else panic("the relay didn't start")
+
+  if Exec.stream(relay, :output)?.next() is none { panic("the relay didn't start") }
+
+  with_connection(port, controller_hello(), (edit controller) => {
+    tasks.cancel_when_with(
+      edit controller,
+      () => run_tools(port),
+      (edit lent) => {
+        answer_trips(edit lent) catch e { panic("the controller was cut off: {e}") }
+      },
+    )
+  })
+
+  // On Windows, :term is a kill.
+  stopped = exec.stop(relay, :term, 10s)
+  check(stopped is :exited(0) or Process.system() is :windows, "the relay stops cleanly")
+}
