@@ -12,10 +12,11 @@ import ./waiting_read { WaitingRead }
 
 pub const max_waiting = 4096
 
-data WaitingWrite { ticket: Ticket, cells: Span, values: List<u16> }
+data WaitingWrite { ticket: Ticket, cells: Span, values: Frozen<List<u16>> }
 
+// Each change to the shared state copies the line, so its large parts are Frozen.
 pub type Line {
-  layout: Layout,
+  layout: Frozen<Layout>,
   reads: List<WaitingRead> = [],    // Oldest first.
   writes: List<WaitingWrite> = [],  // Oldest first. One stays here until the controller answers it.
   writes_finished: Int = 0,
@@ -73,7 +74,7 @@ pub type Line {
     @writes == old @writes and @writes_finished == old @writes_finished
   }
 
-pub fn Line.new(take layout: Layout) -> Line { Line { layout } }
+pub fn Line.new(take layout: Layout) -> Line { Line { layout: Frozen.of(layout) } }
 
 fn Line.waiting_count(self) -> Size { @reads.size + @writes.size }
 
@@ -108,20 +109,26 @@ pub fn Line.add_read(edit self, ticket: Ticket, wanted: Span) fails Failure {
   @reads.push(WaitingRead { ticket, wanted, writes_before: @writes_finished + @writes.size })
 }
 
-pub fn Line.add_write(edit self, ticket: Ticket, cells: Span, values: [u16]) fails Failure {
+pub fn Line.add_write(edit self, ticket: Ticket, cells: Span, take values: List<u16>)
+    fails Failure {
   require values.size == cells.size()
   claim succeeds
     == (@layout.has_no_forbidden_cell(cells)
       and @layout.has_only_whole_pairs(cells)
       and old @waiting_count() < max_waiting)
   claim @writes
-    == if succeeds { old @writes + [WaitingWrite { ticket, cells, values }] } else { old @writes }
+    == if succeeds {
+      old @writes + [WaitingWrite { ticket, cells, values: Frozen.of(values) }]
+    } else {
+      old @writes
+    }
+
   claim @reads == old @reads
 
   if @layout.touches_gap(cells) { fail :forbidden }
   if @layout.splits_pair(cells) { fail :splits_pair }
   if @waiting_count() >= max_waiting { fail :busy }
-  @writes.push(WaitingWrite { ticket, cells, values })
+  @writes.push(WaitingWrite { ticket, cells, values: Frozen.of(values) })
 }
 
 // ## A trip sets out

@@ -177,3 +177,26 @@ test "a shared trip that's refused counts against the savings" {
   _ = line.fetch(2, 3)
   expect line.stats == Stats { trips: 3, saved: -1 }
 }
+
+fn Line.drain(edit self) {
+  while @start_trip() is some(:fetch(asked)) {
+    _ = @finish_trip(:fetched(List.filled(asked.size(), u16(0))))
+  }
+}
+
+type Small = Int where 1 <= it <= 10
+
+test "trips made and saved add up to the trips of each read by itself" (reads: [(Small, Small)]) {
+  var together = new_line(), trips_apart = 0
+  for (start, count) in reads {
+    together.add_read(ticket(1), cells(start, start + count))
+    var apart = new_line()
+    apart.add_read(ticket(1), cells(start, start + count))
+    apart.drain()
+    trips_apart += apart.stats.trips
+  }
+
+  together.drain()
+  expect together.stats.saved >= 0
+  expect together.stats.trips + together.stats.saved == trips_apart
+}

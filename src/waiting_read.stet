@@ -6,9 +6,9 @@ import ./span { Span }
 pub data WaitingRead {
   ticket: Ticket,
   wanted: Span,
-  writes_before: Int,        // How many writes the line had accepted when this read arrived.
-  cells: List<u16> = [],     // The values so far, from the first wanted cell on.
-  is_aboard: Bool = false,   // Whether the trip that's under way set out to fetch cells for it.
+  writes_before: Int,  // How many writes the line had accepted when this read arrived.
+  cells: Frozen<List<u16>> = Frozen.of([]),  // The values so far, from the first wanted cell on.
+  is_aboard: Bool = false,  // Whether the trip that's under way set out to fetch cells for it.
   goes_alone: Bool = false,  // Whether the controller has refused a trip that it shared.
 } where cells.size <= wanted.end - wanted.start
 
@@ -30,28 +30,36 @@ pub fn WaitingRead.next_piece(self, layout: Layout) -> Span {
   layout.first_piece(@missing())
 }
 
-// How many trips it would take to fetch the cells from `first` on, if this read were the only one.
-fn WaitingRead.trips_alone(self, layout: Layout, first: Int) -> Size {
-  proved require layout.has_no_forbidden_cell(@wanted) and first >= @wanted.start
-
-  var trips: Size = 0, next = first
-  while next < @wanted.end {
-    invariant next >= @wanted.start
-
-    next = layout.first_piece(Span { start: next, end: @wanted.end }).end
-    trips += 1
-  }
-
-  trips
-}
-
-// How many of this read's own trips the one that's under way stands in for.
+// How many fewer trips this read would need by itself, once it has the cells in `fetched`.
 pub fn WaitingRead.trips_replaced_by(self, layout: Layout, fetched: Span) -> Int {
   proved require layout.has_no_forbidden_cell(@wanted)
   proved require if @is_aboard { fetched.has(@next_cell()) }
 
   if not @is_aboard { return 0 }
-  @trips_alone(layout, @next_cell()) - @trips_alone(layout, fetched.end)
+
+  // Follow its trips from both places until they meet, after which they're the same.
+  var without = @next_cell(), with_fetched = min(fetched.end, @wanted.end), difference = 0
+  while without != with_fetched {
+    invariant @wanted.start <= without <= @wanted.end
+      and @wanted.start <= with_fetched <= @wanted.end
+
+    if without < with_fetched {
+      without = @reach_from(layout, without)
+      difference += 1
+    } else {
+      with_fetched = @reach_from(layout, with_fetched)
+      difference -= 1
+    }
+  }
+
+  difference
+}
+
+// How far one trip of its own would take this read, from `start`.
+fn WaitingRead.reach_from(self, layout: Layout, start: Int) -> Int {
+  proved require layout.has_no_forbidden_cell(@wanted) and @wanted.has(start)
+
+  min(layout.first_piece(Span { start, end: @wanted.end }).end, @wanted.end)
 }
 
 // A read that fits in one trip is never spread over two, so its cells are all from one moment. A
@@ -94,5 +102,5 @@ pub fn WaitingRead.after_fetch(self, fetched: Span, values: [u16]) -> WaitingRea
   if not @is_aboard { return self }
   from = @next_cell() - fetched.start
   to = min(@wanted.end, fetched.end) - fetched.start
-  WaitingRead { ..self, cells: @cells + values[from..to], is_aboard: false }
+  WaitingRead { ..self, cells: Frozen.of(@cells[..] + values[from..to]), is_aboard: false }
 }

@@ -124,13 +124,20 @@ fn write_and_poll(index: Int, edit tool: Connection) {
 }
 
 // Sixteen of these fill the line with the longest reads.
-fn flood(index: Int, edit tool: Connection) {
+fn flood_reads(index: Int, edit tool: Connection) {
   tool.send(List
     .filled_by(256, tag => tag)
     .flat_map(tag => request(0x10, tag, [first_pair + index, 2048])))
   for _ in 0..256 {
     check_pairs(first_pair + index, 2048, words_of(read_reply(edit tool, 0x90)))
   }
+}
+
+// Sixteen of these fill it with the longest writes.
+fn flood_writes(edit tool: Connection) {
+  write = request(0x11, 0, List.filled(1 + 2048, 0))
+  for _ in 0..256 { tool.send(write) }
+  for _ in 0..256 { _ = read_reply(edit tool, 0x91) }
 }
 
 fn write_the_most(edit tool: Connection) {
@@ -150,9 +157,10 @@ fn check_savings(edit tool: Connection) {
 
 fn run_tools(port: net.Port) {
   with_tools(port, 100, (index, edit tool) => write_and_poll(index, edit tool))
-  with_tools(port, 16, (index, edit tool) => flood(index, edit tool))
-  with_tools(port, 1, (_, edit tool) => write_the_most(edit tool))
+  with_tools(port, 16, (index, edit tool) => flood_reads(index, edit tool))
   with_tools(port, 1, (_, edit tool) => check_savings(edit tool))
+  with_tools(port, 16, (_, edit tool) => flood_writes(edit tool))
+  with_tools(port, 1, (_, edit tool) => write_the_most(edit tool))
 }
 
 fn main() {
