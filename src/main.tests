@@ -374,6 +374,21 @@ test "a tool's 257th request waits for room, and doesn't hold up another tool" w
   })
 }
 
+test "a tool that stops reading doesn't hold up another" with scenarios {
+  with_relay(() => {
+    expect declare("press", "03 0800 0000") == ["80"]
+    sign_in("a")
+    sign_in("b")
+    exchange("a", List.filled_by(100, i => read(i, "0000 0800")), [])
+    expect_frames("press", ["a0 00000001 0000 0800"])
+    exchange("press", ["20 00000001 {"1000".repeat(2048)}"], [])  // That's 400 KB for a.
+    exchange("b", [read(1, "0000 0001")], [])
+    expect_frames("press", ["a0 00000002 0000 0001"])
+    exchange("press", ["20 00000002 2000"], [])
+    expect_frames("b", ["90 00000001 2000"])
+  })
+}
+
 // ## Leaving
 
 test "a tool that leaves has its reads dropped, and its writes made" with scenarios {

@@ -42,6 +42,8 @@ fn read_cells_to_end(edit input: cursor.Cursor) -> List<u16> {
 pub type Hello = tool(token: Text) | controller(token: Text)
 
 pub fn parse_hello(body: [u8]) -> Hello? {
+  claim never panics
+
   match try body.first() {
     0x01 => :tool(try body[1..].utf8())
     0x02 => :controller(try body[1..].utf8())
@@ -51,6 +53,8 @@ pub fn parse_hello(body: [u8]) -> Hello? {
 
 // Returns none if the frame is malformed, or the layout contradicts itself.
 pub fn parse_layout(body: [u8]) -> Layout? {
+  claim never panics
+
   var input = cursor.new(body), gaps = List<Span>(), pairs = Set<Int>()
   {
     if input.u8() != 0x03 { return none }
@@ -76,6 +80,8 @@ pub fn goodbye(reason: Goodbye) -> List<u8> { frame([0xff, reason.code]) }
 // ## With a tool
 
 pub fn parse_request(body: [u8]) -> Request? {
+  claim never panics
+
   var input = cursor.new(body)
   {
     kind = input.u8()
@@ -121,6 +127,8 @@ pub fn trip(number: u32, trip: Trip) -> List<u8> {
 
 // Returns none if the frame is malformed, or answers some trip other than this one.
 pub fn parse_answer(trip_number: u32, body: [u8]) -> Answer? {
+  claim never panics
+
   var input = cursor.new(body)
   {
     kind = input.u8()
