@@ -62,6 +62,8 @@ pub type Line {
     @layout.has_no_forbidden_cell(write.cells) and @layout.has_only_whole_pairs(write.cells)
   }
 
+  claim every method { identical(@layout, old @layout) }
+
   // A waiting read is never altered, except by being given cells.
   claim every method except [add_read, finish_trip, share_out] {
     every read in @reads {
@@ -74,7 +76,11 @@ pub type Line {
     @writes == old @writes and @writes_finished == old @writes_finished
   }
 
-pub fn Line.new(take layout: Layout) -> Line { Line { layout: Frozen.of(layout) } }
+pub fn Line.new(take layout: Layout) -> Line {
+  claim result.layout.value == old layout
+
+  Line { layout: Frozen.of(layout) }
+}
 
 fn Line.waiting_count(self) -> Size { @reads.size + @writes.size }
 
