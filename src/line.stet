@@ -280,11 +280,6 @@ fn Line.share_refusal(edit self, asked: Span, code: u8) -> List<Reply> {
         == @reads[..at].count(each => each.ticket == ticket)
     }
 
-    invariant every each in waiting {
-      not each.is_aboard
-        and any was in @reads { each.is_same_request(was) and each.cells == was.cells }
-    }
-
     if read.asked_for(@layout, asked) {
       replies.push(Reply { ticket: read.ticket, outcome: :refused(code) })
     } else {

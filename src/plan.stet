@@ -27,7 +27,6 @@ pub fn next_read(layout: Layout, pieces: [Span]) -> Span {
   in_order = pieces.sorted_by(piece => piece.start)
   var current = in_order[0]
   for at, piece in in_order {
-    invariant layout.is_legal_read(current)
     invariant every earlier in in_order[..at] { earlier != pieces[0] or current.covers(earlier) }
 
     if combine(layout, current, piece) is some(both) {

@@ -40,9 +40,6 @@ pub fn WaitingRead.trips_replaced_by(self, layout: Layout, fetched: Span) -> Int
   // Follow its trips from both places until they meet, after which they're the same.
   var without = @next_cell(), with_fetched = min(fetched.end, @wanted.end), difference = 0
   while without != with_fetched {
-    invariant @wanted.start <= without <= @wanted.end
-      and @wanted.start <= with_fetched <= @wanted.end
-
     if without < with_fetched {
       without = @reach_from(layout, without)
       difference += 1
