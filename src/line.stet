@@ -175,8 +175,52 @@ pub fn Line.start_trip(edit self) -> Trip? {
 // The controller's answer isn't one to the request that it was sent.
 pub data WrongAnswer {}
 
+// Whether these are all the cells that this caller asked for: the ones that it had, and then the
+// ones that the answer gives for the trip that's under way.
+spec fn Line.completes_read(self, answer: Answer, ticket: Ticket, cells: [u16]) -> Bool {
+  @trip is some(:fetch(fetched)) and answer is :fetched(values) and any read in @reads {
+    read.is_aboard
+      and read.ticket == ticket
+      and cells.size == read.wanted.end - read.wanted.start
+      and read.is_continued_by(cells, fetched, values)
+  }
+}
+
+// Whether `later` is one of these reads, with the cells that the answer has for it and no others.
+spec fn Line.carries_over(self, answer: Answer, later: WaitingRead) -> Bool {
+  any read in @reads {
+    later.is_same_request(read)
+      and if read.is_aboard and @trip is some(:fetch(fetched)) and answer is :fetched(values) {
+        read.is_continued_by(later.cells, fetched, values)
+      } else {
+        later.cells == read.cells
+      }
+  }
+}
+
 // Returns the replies that the answer completes.
 pub fn Line.finish_trip(edit self, answer: Answer) -> List<Reply> fails WrongAnswer {
+  // An answer is taken if it fits the trip, which it ends. Any other changes nothing.
+  claim succeeds == match (old @trip, answer) {
+    (some(:fetch(cells)), :fetched(values)) => values.size == cells.end - cells.start
+    (some(:store(_, _)), :stored) | (some(_), :refused(_)) => true
+    else => false
+  }
+
+  claim if succeeds { @trip is none } else { identical(self, old self) }
+
+  // A caller gets exactly its own cells, each with the value that was fetched from that address.
+  claim if succeeds {
+    every reply in result {
+      if reply.outcome is :cells(cells) { (old self).completes_read(answer, reply.ticket, cells) }
+    }
+  }
+
+  // So does a read that needs more trips, as far as it has got.
+  claim if succeeds {
+    every read in @reads { (old self).carries_over(answer, read) }
+  }
+
   // No request is lost, or answered twice.
   claim if succeeds {
     every ticket: Ticket { @keeps_count_of(ticket, old self, result) }
@@ -236,7 +280,7 @@ fn Line.share_out(edit self, fetched: Span, values: [u16]) -> List<Reply> {
   // So does a read that needs more trips, as far as it has got.
   claim every read in @reads {
     any was in old @reads {
-      read == was
+      (read == was and not was.is_aboard)
         or (was.is_aboard
           and read.is_same_request(was)
           and was.is_continued_by(read.cells, fetched, values))
