@@ -62,6 +62,9 @@ pub type Line {
     @layout.has_no_forbidden_cell(write.cells) and @layout.has_only_whole_pairs(write.cells)
   }
 
+  // The controller is sent a start and the values, so those have to end where the cells do.
+  claim every write in @writes { write.values.size == write.cells.end - write.cells.start }
+
   claim every method { identical(@layout, old @layout) }
 
   // A waiting read is never altered, except by being given cells.
@@ -76,8 +79,14 @@ pub type Line {
     @writes == old @writes and @writes_finished == old @writes_finished
   }
 
+  // A trip is under way until it's answered, so a write that was sent is never taken for unsent.
+  claim every method except [start_trip, finish_trip, finish_write, share_out, share_refusal] {
+    @trip == old @trip
+  }
+
 pub fn Line.new(take layout: Layout) -> Line {
   claim result.layout.value == old layout
+  claim result.reads.is_empty() and result.writes.is_empty() and result.trip is none
 
   Line { layout: Frozen.of(layout) }
 }
@@ -237,6 +246,13 @@ pub fn Line.finish_trip(edit self, answer: Answer) -> List<Reply> fails WrongAns
     }
   }
 
+  // The caller of a write is told just what the controller said, and nobody else is told anything.
+  claim if succeeds and old @trip is some(:store(_, _)) {
+    result is [reply]
+      and reply.ticket == (old @writes)[0].ticket
+      and reply.outcome == if answer is :refused(code) { :refused(code) } else { :written }
+  }
+
   claim if succeeds and old @trip is some(:store(_, _)) {
     @writes == (old @writes)[1..] and @writes_finished == old @writes_finished + 1
   } else {
@@ -364,6 +380,11 @@ pub fn Line.abandon(self) -> List<Reply> {
   // A write that has been sent may have happened, so it's never said to have failed.
   claim if @trip is some(:store(_, _)) {
     result[0] == Reply { ticket: @writes[0].ticket, outcome: :failed(:unconfirmed) }
+  }
+
+  // Nothing else is said to have happened, or left in doubt.
+  claim every at, reply in result {
+    (at == 0 and @trip is some(:store(_, _))) or reply.outcome == :failed(:offline)
   }
 
   var replies = @writes.map(write => Reply { ticket: write.ticket, outcome: :failed(:offline) })
