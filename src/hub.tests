@@ -120,6 +120,12 @@ fn World.take_replies(edit self) -> List<(Sent, Outcome)> {
   answered
 }
 
+// A read that starts or ends inside a pair needs room for the other half.
+fn World.fits_in_one_trip(self, sent: Sent) -> Bool {
+  other_halves = pairs.count(first => first + 1 == sent.start or first + 1 == sent.end)
+  sent.end - sent.start + other_halves <= @max_read
+}
+
 fn World.check_reply(self, sent: Sent, outcome: Outcome) {
   if sent.is_write {
     expect outcome == :written and @writes_done == sent.writes_before + 1
@@ -132,7 +138,9 @@ fn World.check_reply(self, sent: Sent, outcome: Outcome) {
       == List.filled_by(sent.end - sent.start, i => sent.start + i)
     expect origins.all(origin => origin.writes == sent.writes_before)
     for i in 1..origins.size {
-      if pairs.has(origins[i - 1].cell) { expect origins[i - 1].trip == origins[i].trip }
+      if pairs.has(origins[i - 1].cell) or @fits_in_one_trip(sent) {
+        expect origins[i - 1].trip == origins[i].trip
+      }
     }
   }
 }

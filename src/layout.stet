@@ -55,6 +55,12 @@ pub spec fn Layout.is_legal_read(self, cells: Span) -> Bool {
     and @has_only_whole_pairs(cells)
 }
 
+pub spec fn Layout.fits_in_one_read(self, cells: Span) -> Bool {
+  any read: Span {
+    @is_legal_read(read) and read.start <= cells.start and cells.end <= read.end
+  }
+}
+
 // ## The same rules, as the relay tests them
 
 pub fn Layout.touches_gap(self, cells: Span) -> Bool {
@@ -77,6 +83,7 @@ pub fn Layout.first_piece(self, cells: Span) -> Span {
   proved require @has_no_forbidden_cell(cells)
   claim @is_legal_read(result)
   claim result.has(cells.start)
+  claim result.covers(cells) == @fits_in_one_read(cells)
 
   start = if @is_inside_pair(cells.start) { cells.start - 1 } else { cells.start }
   end = if @is_inside_pair(cells.end) { cells.end + 1 } else { cells.end }

@@ -35,6 +35,14 @@ pub type Line {
     read.cells.is_empty() or not @layout.pairs.has(read.next_cell() - 1)
   }
 
+  // A read that fits in one trip is never part done, so all of its cells come from one.
+  claim every read in @reads {
+    if @layout.fits_in_one_read(read.wanted) {
+      read.cells.is_empty()
+        and if read.is_aboard and @trip is some(:fetch(cells)) { read.wanted.end <= cells.end }
+    }
+  }
+
   claim every read in @reads {
     if read.is_aboard { @trip is some(:fetch(cells)) and cells.has(read.next_cell()) }
   }
