@@ -61,6 +61,15 @@ pub spec fn Layout.fits_in_one_read(self, cells: Span) -> Bool {
   }
 }
 
+// Whether `read` has only cells that are in `wanted`, or whose other half is.
+pub spec fn Layout.has_nothing_extra(self, read: Span, wanted: Span) -> Bool {
+  every cell in read.start..read.end {
+    wanted.has(cell)
+      or (@pairs.has(cell) and wanted.has(cell + 1))
+      or (@pairs.has(cell - 1) and wanted.has(cell - 1))
+  }
+}
+
 // ## The same rules, as the relay tests them
 
 pub fn Layout.touches_gap(self, cells: Span) -> Bool {
@@ -82,7 +91,7 @@ pub fn Layout.splits_pair(self, cells: Span) -> Bool {
 pub fn Layout.first_piece(self, cells: Span) -> Span {
   proved require @has_no_forbidden_cell(cells)
   claim @is_legal_read(result)
-  claim result.has(cells.start)
+  claim result.has(cells.start) and @has_nothing_extra(result, cells)
   claim result.covers(cells) == @fits_in_one_read(cells)
 
   start = if @is_inside_pair(cells.start) { cells.start - 1 } else { cells.start }

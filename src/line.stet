@@ -215,6 +215,13 @@ spec fn Line.carries_over(self, answer: Answer, later: WaitingRead) -> Bool {
   }
 }
 
+// Whether the trip that's under way has no cell that this caller's read could do without.
+spec fn Line.is_trip_of(self, ticket: Ticket) -> Bool {
+  @trip is some(:fetch(asked)) and any read in @reads {
+    read.is_aboard and read.ticket == ticket and @layout.has_nothing_extra(asked, read.wanted)
+  }
+}
+
 // Returns the replies that the answer completes.
 pub fn Line.finish_trip(edit self, answer: Answer) -> List<Reply> fails WrongAnswer {
   // An answer is taken if it fits the trip, which it ends. Any other changes nothing.
@@ -236,6 +243,16 @@ pub fn Line.finish_trip(edit self, answer: Answer) -> List<Reply> fails WrongAns
   // So does a read that needs more trips, as far as it has got.
   claim if succeeds {
     every read in @reads { (old self).carries_over(answer, read) }
+  }
+
+  // A read that gets no cells was refused by the controller, and not over someone else's cells.
+  claim if succeeds and old @trip is some(:fetch(_)) {
+    every reply in result {
+      reply.outcome is :cells(_)
+        or (answer is :refused(code)
+          and reply.outcome == :refused(code)
+          and (old self).is_trip_of(reply.ticket))
+    }
   }
 
   // No request is lost, or answered twice.
@@ -339,7 +356,9 @@ fn Line.share_out(edit self, fetched: Span, values: [u16]) -> List<Reply> {
 fn Line.share_refusal(edit self, asked: Span, code: u8) -> List<Reply> {
   proved require @trip == :fetch(asked)
   claim every ticket: Ticket { @keeps_count_of(ticket, old self, result) }
-  claim every reply in result { reply.outcome == :refused(code) }
+  claim every reply in result {
+    reply.outcome == :refused(code) and (old self).is_trip_of(reply.ticket)
+  }
 
   var replies = List<Reply>(), waiting = List<WaitingRead>()
   for at, read in @reads {
