@@ -77,6 +77,11 @@ fn World.start_trip(edit self) {
     :fetch(cells) => {
       expect cells.end - cells.start <= @max_read and not (cells.start <= gap < cells.end)
       expect not splits_a_pair(cells.start, cells.end)
+      oldest = @unanswered.first_where(sent => not sent.is_write) else panic("a trip for nobody")
+      expect cells.start < oldest.end and oldest.start < cells.end
+      if @fits_in_one_trip(oldest) {
+        expect cells.start <= oldest.start and oldest.end <= cells.end
+      }
     }
     :store(_, _) => { expect trip == @accepted_writes[@writes_done] }
   }

@@ -56,6 +56,11 @@ pub type Line {
     every read in @reads { read.writes_before > @writes_finished }
   }
 
+  // No read stands ahead of one that waits for fewer writes.
+  claim every later in 0..@reads.size {
+    every earlier in 0..later { @reads[earlier].writes_before <= @reads[later].writes_before }
+  }
+
   // No read overtakes a write: it's given no cells until every earlier write has finished.
   claim every read in @reads {
     if read.is_aboard or not read.cells.is_empty() { read.writes_before == @writes_finished }
@@ -79,6 +84,13 @@ pub type Line {
   claim every method except [add_read, finish_trip, share_out] {
     every read in @reads {
       any was in old @reads { read.is_same_request(was) and read.cells == was.cells }
+    }
+  }
+
+  // A read boards only as a trip sets out, so it never gets cells from before it arrived.
+  claim every method except [start_trip] {
+    every read in @reads {
+      if read.is_aboard { (old @reads).has(read) }
     }
   }
 
@@ -168,6 +180,11 @@ pub fn Line.start_trip(edit self) -> Trip? {
   // A read boards only as a trip sets out, and no trip sets out for nobody.
   claim if result is none { @reads == old @reads }
   claim if result is some(:fetch(_)) { @reads.any(read => read.is_aboard) }
+
+  // Busy cells can't keep the read at the front waiting.
+  claim if result is some(:fetch(_)) {
+    @reads[0].is_aboard and @reads[0].ticket == (old @reads)[0].ticket
+  }
 
   if not @can_start_trip() { return none }
   due = @reads.filter(read => read.writes_before == @writes_finished)
