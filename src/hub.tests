@@ -4,10 +4,10 @@ import ./layout { ReadSize }
 import ./messages { Action, Outcome }
 import ./span { Span }
 
-// ## The controller
+// ## The controllers
 
-// It has 16 cells that anyone uses. Cell 10 is a gap, and it may also refuse to read cell 5, which
-// it hasn't declared. Its pairs begin at 2, 7 and 11.
+// Each has 16 cells that anyone uses. Cell 10 is a gap, and it may also refuse to read cell 5,
+// which it hasn't declared. Its pairs begin at 2, 7 and 11.
 const cell_count = 16
 const gap = 10
 const bad_cell = 5
@@ -25,14 +25,20 @@ data Origin { cell: Int, trip: Int, writes: Int }
 // An accepted request, with the number of writes that were accepted before it.
 data Sent { ticket: Ticket, start: Int, end: Int, is_write: Bool, writes_before: Int }
 
-type World {
-  max_read: ReadSize,
-  has_bad_cell: Bool,
+type Relay {
   hub: Hub = Hub {},
   tx: Tx = Tx.for_test(),
-  session: SessionId = SessionId(0),
   tools: List<SessionId> = [],
   next_tag: u32 = 0,
+}
+
+// One controller and its requests. Nothing that happens to another makes any difference to it.
+type Machine {
+  name: Text,
+  max_read: ReadSize,
+  has_bad_cell: Bool,
+  session: SessionId = SessionId(0),
+  is_online: Bool = false,
   unanswered: List<Sent> = [],
   accepted_writes: List<Trip> = [],
   writes_done: Size = 0,
@@ -41,37 +47,62 @@ type World {
   origins: List<Origin> = [],  // Indexed by the value.
 }
 
-fn World.dial_in(edit self) {
+fn Machine.dial_in(edit self, edit relay: Relay) {
+  earlier = @session
   layout = Layout.declare(@max_read, [Span { start: gap, end: gap + 1 }], Set.of(pairs))
-  @session = @hub.attach(edit @tx, "press", layout else panic("a valid layout"))
+  @session = relay.hub.attach(edit relay.tx, @name, layout else panic("a valid layout"))
+  @is_online = true
+  @check_abandoned(edit relay)
+
+  // The earlier connection no longer speaks for it, and its end changes nothing.
+  expect relay.hub.start_trip(@name, earlier) fails Replaced {}
+  expect relay.hub.finish_trip(edit relay.tx, @name, earlier, :stored) fails Replaced {}
+  relay.hub.detach(edit relay.tx, @name, earlier)
 }
 
-fn World.send(edit self, tool: SessionId, start: Int, end: Int, is_write: Bool) {
-  @next_tag += 1
-  values = List.filled(end - start, u16(@next_tag))
+fn Machine.hang_up(edit self, edit relay: Relay) {
+  relay.hub.detach(edit relay.tx, @name, @session)
+  @is_online = false
+  @check_abandoned(edit relay)
+}
+
+fn Machine.send(
+  edit self,
+  edit relay: Relay,
+  tool: SessionId,
+  start: Int,
+  end: Int,
+  is_write: Bool,
+) {
+  relay.next_tag += 1
+  tag = relay.next_tag
+  values = List.filled(end - start, u16(tag))
   action: Action = if is_write {
     :write(u16(start), values)
   } else {
     :read(u16(start), u16(end - start))
   }
 
-  @hub.submit(edit @tx, tool, Request { tag: @next_tag, controller: "press", action })
+  relay.hub.submit(edit relay.tx, tool, Request { tag, controller: @name, action })
 
-  outcomes = @hub.take_replies(tool).map(reply => reply.outcome)
-  if start <= gap < end {
+  outcomes = relay.hub.take_replies(tool).map(reply => reply.outcome)
+  if not @is_online {
+    expect outcomes == [:failed(:offline)]
+  } else if start <= gap < end {
     expect outcomes == [:failed(:forbidden)]
   } else if is_write and splits_a_pair(start, end) {
     expect outcomes == [:failed(:splits_pair)]
   } else {
     expect outcomes == []
-    ticket = Ticket { tool, tag: @next_tag }
+    ticket = Ticket { tool, tag }
     @unanswered.push(Sent { ticket, start, end, is_write, writes_before: @accepted_writes.size })
     if is_write { @accepted_writes.push(:store(Span { start, end }, values)) }
   }
 }
 
-fn World.start_trip(edit self) {
-  trip = @hub.start_trip("press", @session) else return
+fn Machine.start_trip(edit self, edit relay: Relay) {
+  if not @is_online { return }
+  trip = relay.hub.start_trip(@name, @session) else return
   expect @trip is none
   match trip {
     :fetch(cells) => {
@@ -90,7 +121,7 @@ fn World.start_trip(edit self) {
   @trip_count += 1
 }
 
-fn World.answer_trip(edit self) {
+fn Machine.answer_trip(edit self, edit relay: Relay) {
   answer: Answer = match (@trip.take() else return) {
     :fetch(cells) if @has_bad_cell and cells.start <= bad_cell < cells.end => :refused(2)
     :fetch(cells) => {
@@ -107,15 +138,15 @@ fn World.answer_trip(edit self) {
     }
   }
 
-  @hub.finish_trip(edit @tx, "press", @session, answer)
-  for (sent, outcome) in @take_replies() { @check_reply(sent, outcome) }
+  relay.hub.finish_trip(edit relay.tx, @name, @session, answer)
+  for (sent, outcome) in @take_replies(edit relay) { @check_reply(sent, outcome) }
 }
 
 // Pairs each reply with its request, which mustn't have had one before.
-fn World.take_replies(edit self) -> List<(Sent, Outcome)> {
+fn Machine.take_replies(edit self, edit relay: Relay) -> List<(Sent, Outcome)> {
   var answered = List<(Sent, Outcome)>()
-  for tool in @tools {
-    for reply in @hub.take_replies(tool) {
+  for tool in relay.tools {
+    for reply in relay.hub.take_replies(tool) {
       expect reply.ticket.tool == tool
       at = @unanswered.find_where(sent => sent.ticket == reply.ticket) else panic("a stray reply")
       answered.push((@unanswered.remove(at), reply.outcome))
@@ -126,12 +157,12 @@ fn World.take_replies(edit self) -> List<(Sent, Outcome)> {
 }
 
 // A read that starts or ends inside a pair needs room for the other half.
-fn World.fits_in_one_trip(self, sent: Sent) -> Bool {
+fn Machine.fits_in_one_trip(self, sent: Sent) -> Bool {
   other_halves = pairs.count(first => first + 1 == sent.start or first + 1 == sent.end)
   sent.end - sent.start + other_halves <= @max_read
 }
 
-fn World.check_reply(self, sent: Sent, outcome: Outcome) {
+fn Machine.check_reply(self, sent: Sent, outcome: Outcome) {
   if sent.is_write {
     expect outcome == :written and @writes_done == sent.writes_before + 1
   } else if @has_bad_cell and sent.start <= bad_cell < sent.end {
@@ -150,10 +181,9 @@ fn World.check_reply(self, sent: Sent, outcome: Outcome) {
   }
 }
 
-fn World.redial(edit self) {
+fn Machine.check_abandoned(edit self, edit relay: Relay) {
   is_writing = @trip.take() is some(:store(_, _))
-  @dial_in()
-  for (sent, outcome) in @take_replies() {
+  for (sent, outcome) in @take_replies(edit relay) {
     was_sent = is_writing and sent.is_write and sent.writes_before == @writes_done
     expect outcome == :failed(if was_sent { :unconfirmed } else { :offline })
   }
@@ -162,15 +192,16 @@ fn World.redial(edit self) {
   @accepted_writes.truncate(@writes_done)
 }
 
-fn World.replace_tool(edit self, index: Size) {
+fn Relay.replace_tool(edit self, index: Size, edit machines: [Machine]) {
   tool = @tools[index]
   @hub.remove_tool(tool)
-  @unanswered.retain(sent => sent.ticket.tool != tool)
+  for edit machine in machines { machine.unanswered.retain(sent => sent.ticket.tool != tool) }
   @tools[index] = @hub.add_tool()
 }
 
 // ## The test
 
+type MachineIndex = Int where 0 <= it < 2
 type ToolIndex = Int where 0 <= it < 3
 type Cell = Int where 0 <= it < cell_count
 type Count = Int where 1 <= it <= 9
@@ -183,40 +214,49 @@ type Step =
   | answer_trip
   | whole_trip
   | tool_leaves(ToolIndex)
-  | redial
+  | hang_up
+  | dial_in
 
 test "every request gets the answer that it would get if each went alone, in order" (
-  max_read: MaxRead,
+  max_reads: (MaxRead, MaxRead),
   has_bad_cell: Bool,
-  steps: List<Step>,
+  steps: List<(MachineIndex, Step)>,
 ) {
-  var world = World { max_read, has_bad_cell }
-  world.dial_in()
-  for _ in 0..3 { world.tools.push(world.hub.add_tool()) }
+  var relay = Relay {}
+  var machines = [
+    Machine { name: "press", max_read: max_reads.0, has_bad_cell },
+    Machine { name: "lathe", max_read: max_reads.1, has_bad_cell: false },
+  ]
+  for edit machine in machines { machine.dial_in(edit relay) }
+  for _ in 0..3 { relay.tools.push(relay.hub.add_tool()) }
 
-  for step in steps {
+  for (index, step) in steps {
+    edit machine = machines[index]
     match step {
       :read(reads) => for (tool, start, count) in reads {
-        world.send(world.tools[tool], start, start + count, is_write: false)
+        machine.send(edit relay, relay.tools[tool], start, start + count, is_write: false)
       }
       :write(tool, start, count) =>
-        world.send(world.tools[tool], start, start + count, is_write: true)
-      :start_trip => world.start_trip()
-      :answer_trip => world.answer_trip()
+        machine.send(edit relay, relay.tools[tool], start, start + count, is_write: true)
+      :start_trip => machine.start_trip(edit relay)
+      :answer_trip => machine.answer_trip(edit relay)
       :whole_trip => {
-        world.start_trip()
-        world.answer_trip()
+        machine.start_trip(edit relay)
+        machine.answer_trip(edit relay)
       }
-      :tool_leaves(tool) => world.replace_tool(tool)
-      :redial => world.redial()
+      :tool_leaves(tool) => relay.replace_tool(tool, edit machines)
+      :hang_up => machine.hang_up(edit relay)
+      :dial_in => machine.dial_in(edit relay)
     }
   }
 
-  // Every request needs at most one trip for each cell, and one that's refused and tried again.
-  for _ in 0..=10 * world.next_tag {
-    world.start_trip()
-    world.answer_trip()
-  }
+  for edit machine in machines {
+    // Every request needs at most one trip for each cell, and one that's refused and tried again.
+    for _ in 0..=10 * relay.next_tag {
+      machine.start_trip(edit relay)
+      machine.answer_trip(edit relay)
+    }
 
-  expect world.unanswered == [] and world.writes_done == world.accepted_writes.size
+    expect machine.unanswered == [] and machine.writes_done == machine.accepted_writes.size
+  }
 }

@@ -5,6 +5,7 @@ import tasks
 import server/scenarios { checkpoint, close, send_sigterm, start, wait, write_bytes }
 
 const press_token = "press-token-0123456789"
+const lathe_token = "lathe-token-0123456789"
 const tool_token = "tool-token-0123456789"
 
 fn with_relay(scenario: fn()) {
@@ -14,7 +15,7 @@ fn with_relay(scenario: fn()) {
       "--listen",
       "127.0.0.1:8090",
       "TOOL_TOKENS=panel:{tool_token}",
-      "CONTROLLER_TOKENS=press:{press_token}",
+      "CONTROLLER_TOKENS=press:{press_token},lathe:{lathe_token}",
     ],
     scenario,
   )
@@ -315,6 +316,75 @@ test "a loss is sent as a negative number" with scenarios {
     expect_frames("press", ["a0 00000001 0000 0003"])
     exchange("press", ["2e 00000001 01"], ["a0 00000002 0000 0001"])
     exchange("b", [request("12", 1, "")], ["92 00000001 0000000000000001 ffffffffffffffff"])
+  })
+}
+
+// ## Two controllers
+
+// The lathe reads at most 2 cells, and forbids none.
+fn dial_in_lathe() {
+  expect send("lathe", ["02 {codec.hex(lathe_token)}", "03 0002 0000"]) == ["80"]
+}
+
+fn to_lathe(kind: Str, tag: Int, rest: Str) -> Text { "{kind} {tag.hex(8)} 05 6c61746865 {rest}" }
+
+test "each controller has its own line, layout and counts" with scenarios {
+  with_press(() => {
+    dial_in_lathe()
+    exchange("a", [write(1, "0000 1111"), read(2, "0020 0001")], ["9f 00000002 03"])
+    expect_frames("press", ["a1 00000001 0000 1111"])
+
+    // The lathe doesn't wait for the press's write.
+    exchange("a", [to_lathe("10", 3, "0020 0003")], [])
+    expect_frames("lathe", ["a0 00000001 0020 0002"])
+    exchange("lathe", ["20 00000001 2020 2021"], ["a0 00000002 0022 0001"])
+    exchange("lathe", ["20 00000002 2022"], [])
+    expect_frames("a", ["90 00000003 2020 2021 2022"])
+
+    exchange("press", ["21 00000001"], [])
+    expect_frames("a", ["91 00000001"])
+    exchange("b", [request("12", 1, "")], ["92 00000001 0000000000000001 0000000000000000"])
+    exchange("b", [to_lathe("12", 2, "")], ["92 00000002 0000000000000002 0000000000000000"])
+  })
+}
+
+test "losing one controller leaves another's requests alone" with scenarios {
+  with_press(() => {
+    dial_in_lathe()
+    exchange("a", [read(1, "0000 0001")], [])
+    expect_frames("press", ["a0 00000001 0000 0001"])
+    wait(3s)
+    exchange("a", [to_lathe("11", 2, "0000 2222"), to_lathe("10", 3, "0000 0001")], [])
+    expect_frames("lathe", ["a1 00000001 0000 2222"])
+    match each("leaves", "answers wrongly", "is too slow", "dials in again") {
+      "leaves" => close("press")
+      "answers wrongly" => exchange("press", ["21 00000001"], ["ff 01", "closed"])
+      "is too slow" => wait(2s)
+      else => dial_in("again")
+    }
+
+    expect_frames("a", ["9f 00000001 01"])
+    exchange("lathe", ["21 00000001"], ["a0 00000002 0000 0001"])
+    exchange("lathe", ["20 00000002 2222"], [])
+    expect_frames("a", ["91 00000002", "90 00000003 2222"])
+  })
+}
+
+test "controllers that answer at once each reach their own callers" with scenarios {
+  with_press(() => {
+    dial_in_lathe()
+    exchange("a", [read(1, "0000 0001")], [])
+    exchange("b", [to_lathe("10", 1, "0000 0001")], [])
+    for name in ["press", "lathe"] { expect_frames(name, ["a0 00000001 0000 0001"]) }
+    _ = simulate(
+      only: [],
+      () => tasks.all(
+        () => exchange("press", ["20 00000001 1111"], []),
+        () => exchange("lathe", ["20 00000001 2222"], []),
+      ),
+    )
+    expect_frames("a", ["90 00000001 1111"])
+    expect_frames("b", ["90 00000001 2222"])
   })
 }
 
