@@ -15,6 +15,8 @@ pub type Hub {
   outboxes: Table<SessionId, List<Reply>> = Table(),  // What each tool has yet to be sent.
   session_count: Int = 0,
 }
+  // No id is given out twice, or a new tool could get the reply to a write of one that has left.
+  claim every method except [line_to_edit] { @session_count >= old @session_count }
 
 fn Hub.visit_tables(edit self, edit visitor: Visitor) {
   @controllers.visit(edit visitor)
@@ -33,15 +35,62 @@ fn Hub.new_session(edit self) -> SessionId {
   SessionId(@session_count)
 }
 
+// ## Terms for the claims
+
+// Whether every controller but this one is as it was, with all of its requests.
+spec fn Hub.keeps_others(self, before: Hub, name: Str) -> Bool {
+  every other: Text {
+    other == name or identical(@controllers.get(other), before.controllers.get(other))
+  }
+}
+
+// Whether each tool that's connected has been given those of `replies` that are its own, once each
+// and in order, and nothing else.
+spec fn Hub.has_delivered(self, before: Hub, replies: [Reply]) -> Bool {
+  every tool: SessionId {
+    match before.outboxes.get(tool) {
+      some(outbox) => @outboxes.get(tool) is some(now)
+        and now == outbox + replies.filter(reply => reply.ticket.tool == tool)
+      none => @outboxes.get(tool) is none
+    }
+  }
+}
+
+spec fn Hub.keeps_other_outboxes(self, before: Hub, tool: SessionId) -> Bool {
+  every other: SessionId {
+    other == tool or @outboxes.get(other) == before.outboxes.get(other)
+  }
+}
+
+spec fn Hub.has_line(self, name: Str, line: Line) -> Bool {
+  @controllers.get(name) is some(controller) and identical(controller.line, line)
+}
+
+// How many replies this controller's line owes to this ticket.
+spec fn Hub.owes(self, name: Str, ticket: Ticket) -> Int {
+  if @controllers.get(name) is some(controller) { controller.line.replies_owed(ticket) } else { 0 }
+}
+
+spec fn is_good_range(start: Int, count: Int) -> Bool {
+  1 <= count <= 2048 and start + count <= 65_536
+}
+
 // ## Tools
 
 pub fn Hub.add_tool(edit self) -> SessionId {
+  claim old @session_count < Int(result) <= @session_count
+  claim @outboxes.get(result) is some([]) and @keeps_other_outboxes(old self, result)
+  claim identical(@controllers, old @controllers)
+
   tool = @new_session()
   @outboxes.put(tool, [])
   tool
 }
 
 pub fn Hub.remove_tool(edit self, tool: SessionId) {
+  claim @outboxes.get(tool) is none and @keeps_other_outboxes(old self, tool)
+  claim before Line.forget_reads_of(_, forgotten) { forgotten == tool }
+
   @outboxes.remove(tool)
   for name in @controllers.keys_where((_, controller) => controller.line.has_reads_of(tool)) {
     @controllers.at_to_edit(name).line.forget_reads_of(tool)
@@ -49,6 +98,48 @@ pub fn Hub.remove_tool(edit self, tool: SessionId) {
 }
 
 pub fn Hub.submit(edit self, edit tx: Tx, tool: SessionId, request: Request) {
+  spec sender = Ticket { tool, tag: request.tag }
+  spec name = request.controller
+  claim @keeps_others(old self, name)
+
+  // A request joins the line of the controller that it names, just as its caller sent it.
+  claim before Line.add_read(line, queued, cells) {
+    (old self).has_line(name, line)
+      and queued == sender
+      and request.action is :read(start, count)
+      and is_good_range(start, count)
+      and (cells.start == start and cells.end == start + count)
+  }
+
+  claim before Line.add_write(line, queued, cells, stored) {
+    (old self).has_line(name, line)
+      and queued == sender
+      and request.action is :write(start, values)
+      and is_good_range(start, values.size)
+      and (cells.start == start and stored == values)
+  }
+
+  // The line gets its say on any request for 1 to 2,048 cells that exist.
+  claim if (old @controllers).has(name) {
+    match request.action {
+      :read(start, count) => if is_good_range(start, count) { Line.add_read called }
+      :write(start, values) => if is_good_range(start, values.size) { Line.add_write called }
+      :stats => true
+    }
+  }
+
+  // It either joins a line once, or is answered at once and has no effect.
+  claim Line.add_read.calls.size + Line.add_write.calls.size <= 1
+  claim if Line.add_read returned _ or Line.add_write returned _ {
+    identical(@outboxes, old @outboxes) and @owes(name, sender) == (old self).owes(name, sender) + 1
+  } else {
+    identical(@controllers.get(name), (old @controllers).get(name)) and any reply: Reply {
+      reply.ticket == sender
+        and (reply.outcome is :failed(_) or reply.outcome is :stats(_))
+        and @has_delivered(old self, [reply])
+    }
+  }
+
   ticket = Ticket { tool, tag: request.tag }
   @accept(edit tx, ticket, request) catch failure {
     @deliver(edit tx, [Reply { ticket, outcome: :failed(failure) }])
@@ -68,6 +159,9 @@ fn Hub.accept(edit self, edit tx: Tx, ticket: Ticket, request: Request) fails Fa
 }
 
 fn Hub.deliver(edit self, edit tx: Tx, take replies: List<Reply>) {
+  claim @has_delivered(old self, old replies)
+  claim identical(@controllers, old @controllers)
+
   for reply in take replies {
     tool = reply.ticket.tool
     edit outbox = @outboxes.get_to_edit(tool) else continue  // The tool has left.
@@ -79,6 +173,10 @@ fn Hub.deliver(edit self, edit tx: Tx, take replies: List<Reply>) {
 pub fn Hub.has_replies(self, tool: SessionId) -> Bool { not @outboxes.at(tool).is_empty() }
 
 pub fn Hub.take_replies(edit self, tool: SessionId) -> List<Reply> {
+  claim (old @outboxes).get(tool) == result
+  claim @outboxes.get(tool) is some([]) and @keeps_other_outboxes(old self, tool)
+  claim identical(@controllers, old @controllers)
+
   replace(edit @outboxes.at_to_edit(tool), [])
 }
 
@@ -87,6 +185,14 @@ pub fn Hub.take_replies(edit self, tool: SessionId) -> List<Reply> {
 // A controller that dials in again replaces its old connection, which may be dead without anyone
 // having noticed.
 pub fn Hub.attach(edit self, edit tx: Tx, name: Str, layout: Layout) -> SessionId {
+  claim @keeps_others(old self, name)
+  claim old @session_count < Int(result) <= @session_count
+  claim @controllers.get(name)?.session == result and @has_line(name, Line(layout))
+  claim match (old @controllers).get(name) {
+    some(earlier) => @has_delivered(old self, earlier.line.abandon())
+    none => identical(@outboxes, old @outboxes)
+  }
+
   if @controllers.get(name)?.session is some(earlier) { @detach(edit tx, name, earlier) }
   session = @new_session()
   @controllers.put(name, Controller { session, line: Line(layout) })
@@ -100,6 +206,13 @@ fn Hub.is_attached(self, name: Str, session: SessionId) -> Bool {
 
 // Does nothing if the session has already been detached.
 pub fn Hub.detach(edit self, edit tx: Tx, name: Str, session: SessionId) {
+  claim @keeps_others(old self, name)
+  claim if (old @controllers).get(name) is some(controller) and controller.session == session {
+    @controllers.get(name) is none and @has_delivered(old self, controller.line.abandon())
+  } else {
+    identical(self, old self)
+  }
+
   if not @is_attached(name, session) { return }
   @deliver(edit tx, @controllers.at(name).line.abandon())
   @controllers.remove(name)
@@ -121,10 +234,40 @@ pub fn Hub.needs_attention(self, name: Str, session: SessionId) -> Bool {
 }
 
 pub fn Hub.start_trip(edit self, name: Str, session: SessionId) -> Trip? {
+  claim @keeps_others(old self, name) and identical(@outboxes, old @outboxes)
+  claim fails == ((old @controllers).get(name)?.session != session)
+  claim Line.start_trip.calls.size <= 1
+  claim before Line.start_trip(line) {
+    (old @controllers).get(name)?.session == session and (old self).has_line(name, line)
+  }
+
+  claim if succeeds {
+    any Line.start_trip(_) returned trip { result == trip }
+      and @controllers.get(name) is some(controller)
+      and not controller.line.can_start_trip()
+  }
+
   @line_to_edit(name, session).start_trip()
 }
 
 pub fn Hub.finish_trip(edit self, edit tx: Tx, name: Str, session: SessionId, answer: Answer) {
+  claim @keeps_others(old self, name)
+  claim Line.finish_trip.calls.size <= 1
+  claim before Line.finish_trip(line, given) {
+    (old @controllers).get(name)?.session == session
+      and (old self).has_line(name, line)
+      and given == answer
+  }
+
+  claim if succeeds {
+    any Line.finish_trip(_, _) returned replies {
+      @has_delivered(old self, replies) and every ticket: Ticket {
+        @owes(name, ticket) + replies.count(reply => reply.ticket == ticket)
+          == (old self).owes(name, ticket)
+      }
+    }
+  }
+
   replies = @line_to_edit(name, session).finish_trip(answer)
   @deliver(edit tx, replies)
 }

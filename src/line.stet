@@ -113,7 +113,7 @@ pub fn Line.new(take layout: Layout) -> Line {
 
 fn Line.waiting_count(self) -> Size { @reads.size + @writes.size }
 
-spec fn Line.replies_owed(self, ticket: Ticket) -> Int {
+pub spec fn Line.replies_owed(self, ticket: Ticket) -> Int {
   @reads.count(read => read.ticket == ticket) + @writes.count(write => write.ticket == ticket)
 }
 
