@@ -1,5 +1,6 @@
 // Runs random requests, answers and departures through the hub, and checks the rules in NOTES.md
 // against a model that knows nothing about how reads are combined.
+import sim
 import ./layout { ReadSize }
 import ./messages { Action, Outcome }
 import ./span { Span }
@@ -259,4 +260,56 @@ test "every request gets the answer that it would get if each went alone, in ord
 
     expect machine.unanswered == [] and machine.writes_done == machine.accepted_writes.size
   }
+}
+
+// ## The cost of a change
+//
+// A change copies the line that it edits, and holds up every connection meanwhile. So it mustn't
+// copy the cells in that line, or the layout.
+
+type Load = writes | half_done_reads | gaps
+
+// Returns a hub with one controller, 64 waiting requests, and `size` of whatever the load is.
+fn loaded_hub(load: Load, size: u16) -> Hub {
+  var hub = Hub {}, tx = Tx.for_test()
+  gaps = List.filled_by(if load is :gaps { size } else { 0 }, i => Span {
+    start: 9000 + i,
+    end: 9001 + i,
+  })
+
+  layout = Layout.declare(ReadSize(size - 1), gaps, Set()) else panic("a valid layout")
+  session = hub.attach(edit tx, "press", layout)
+  tool = hub.add_tool()
+  action: Action = if load is :writes {
+    :write(0, List.filled(size, u16(0)))
+  } else {
+    :read(0, size)
+  }
+
+  for tag in 0..64 {
+    hub.submit(edit tx, tool, Request { tag: u32(tag), controller: "press", action })
+  }
+
+  if load is :half_done_reads {
+    _ = hub.start_trip("press", session)
+    hub.finish_trip(edit tx, "press", session, :fetched(List.filled(size - 1, u16(0))))
+  }
+
+  expect not hub.has_replies(tool)
+  hub
+}
+
+fn bytes_to_add_a_read(take hub: Hub) -> Int {
+  request = Request { tag: 0, controller: "press", action: :read(0, 1) }
+  with Shared = shared_state.new(hub, Hub.visit_tables) {
+    tool = shared_state.change(Shared, (state, _) => state.add_tool())
+    sim.bytes_allocated(
+      () => shared_state.change(Shared, (state, tx) => state.submit(edit tx, tool, request))
+    )
+  }
+}
+
+test "a change copies no more for long requests or a large layout than for small ones" {
+  load = each(Load.all)
+  expect bytes_to_add_a_read(loaded_hub(load, 2048)) == bytes_to_add_a_read(loaded_hub(load, 2))
 }

@@ -133,9 +133,9 @@ fn flood_reads(index: Int, edit tool: Connection) {
   }
 }
 
-// Sixteen of these fill it with the longest writes.
-fn flood_writes(edit tool: Connection) {
-  write = request(0x11, 0, List.filled(1 + 2048, 0))
+// Sixteen of these fill it with writes.
+fn flood_writes(edit tool: Connection, cell_count: Size) {
+  write = request(0x11, 0, List.filled(1 + cell_count, 0))
   for _ in 0..256 { tool.send(write) }
   for _ in 0..256 { _ = read_reply(edit tool, 0x91) }
 }
@@ -155,11 +155,26 @@ fn check_savings(edit tool: Connection) {
   check(10 * trips < saved < 1_000_000, "most trips are saved")
 }
 
+fn time_write_flood(port: net.Port, cell_count: Size) -> Duration {
+  start = Clock.monotonic()
+  with_tools(port, 16, (_, edit tool) => flood_writes(edit tool, cell_count))
+  Clock.monotonic() - start
+}
+
+// Long writes once stalled the relay, since each change to the line copied all their values. They
+// are timed against short ones, so that this holds on a slow machine too.
+fn check_write_floods(port: net.Port) {
+  shortest = time_write_flood(port, 1)
+  longest = time_write_flood(port, 2048)
+  Console.print("a line of the shortest writes took {shortest}, and of the longest {longest}")
+  check(longest < shortest * 3, "the longest writes don't stall the relay")
+}
+
 fn run_tools(port: net.Port) {
   with_tools(port, 100, (index, edit tool) => write_and_poll(index, edit tool))
   with_tools(port, 16, (index, edit tool) => flood_reads(index, edit tool))
   with_tools(port, 1, (_, edit tool) => check_savings(edit tool))
-  with_tools(port, 16, (_, edit tool) => flood_writes(edit tool))
+  check_write_floods(port)
   with_tools(port, 1, (_, edit tool) => write_the_most(edit tool))
 }
 
