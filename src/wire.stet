@@ -2,7 +2,7 @@
 // first byte says what kind of message it is. Numbers are big-endian.
 import cursor
 import ./layout { Layout, ReadSize }
-import ./messages { Action, Answer, Reply, Request, Trip }
+import ./messages { Action, Answer, Outcome, Reply, Request, Trip }
 import ./span { Span }
 
 pub const max_body_size = 0xffff
@@ -19,13 +19,33 @@ pub table Goodbye | code: u8 {
   shutting_down   | 7
 }
 
-fn frame(body: [u8]) -> List<u8> { concat([u16(body.size).be_bytes(), body]) }
+// ## Fields, as README.md writes them
+
+spec fn field(number: Int, size: Size) -> [u8] { big_endian_bytes(number, size) }
+
+spec fn value_fields(values: [u16]) -> [u8] { values.flat_map(value => field(value, 2)) }
+
+pub spec fn is_frame_of(bytes: [u8], body: [u8]) -> Bool {
+  body.size <= 0xffff and bytes == field(body.size, 2) + body
+}
+
+// ## Fields, as the relay writes and reads them
+
+fn frame(body: [u8]) -> List<u8> {
+  claim is_frame_of(result, body)
+
+  concat([u16(body.size).be_bytes(), body])
+}
 
 fn numbered_frame(kind: u8, number: u32, rest: [u8]) -> List<u8> {
+  claim is_frame_of(result, [kind] + field(number, 4) + rest)
+
   frame(concat([[kind], number.be_bytes(), rest]))
 }
 
 fn cell_bytes(values: [u16]) -> List<u8> {
+  claim result == value_fields(values)
+
   var bytes = List<u8>()
   for value in values { bytes.put_be16(value) }
   bytes
@@ -101,7 +121,20 @@ pub fn parse_request(body: [u8]) -> Request? {
   }
 }
 
+spec fn reply_body(tag: u32, outcome: Outcome) -> [u8] {
+  match outcome {
+    :cells(values) => [0x90] + field(tag, 4) + value_fields(values)
+    :written => [0x91] + field(tag, 4)
+    :stats(stats) =>
+      [0x92] + field(tag, 4) + field(stats.trips, 8) + field(stats.saved.floor_mod(1 << 64), 8)
+    :refused(code) => [0x9e] + field(tag, 4) + [code]
+    :failed(failure) => [0x9f] + field(tag, 4) + [failure.code]
+  }
+}
+
 pub fn reply(reply: Reply) -> List<u8> {
+  claim is_frame_of(result, reply_body(reply.ticket.tag, reply.outcome))
+
   tag = reply.ticket.tag
   match reply.outcome {
     :cells(values) => numbered_frame(0x90, tag, cell_bytes(values))
@@ -117,7 +150,18 @@ pub fn reply(reply: Reply) -> List<u8> {
 
 // ## With a controller
 
+spec fn trip_body(number: u32, trip: Trip) -> [u8] {
+  match trip {
+    :fetch(cells) =>
+      [0xa0] + field(number, 4) + field(cells.start, 2) + field(cells.end - cells.start, 2)
+    :store(cells, values) =>
+      [0xa1] + field(number, 4) + field(cells.start, 2) + value_fields(values)
+  }
+}
+
 pub fn trip(number: u32, trip: Trip) -> List<u8> {
+  claim is_frame_of(result, trip_body(number, trip))
+
   match trip {
     :fetch(cells) => numbered_frame(0xa0, number, cell_bytes([u16(cells.start), u16(cells.size())]))
     :store(cells, values) =>
