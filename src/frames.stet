@@ -2,8 +2,19 @@
 import server/listener
 import ./wire { Goodbye }
 
+// Whether the input that was taken between these two points is one whole frame, with this body.
+spec fn takes_frame(before: [u8], after: [u8], body: [u8]) -> Bool {
+  after.size == before.size + 2 + body.size
+    and after.be16(before.size) == u16.of(body.size)
+    and after[before.size + 2..] == body
+}
+
 // Waits for a whole frame, and returns its body.
 pub fn read(edit connection: listener.Connection, max_size: Int = wire.max_body_size) -> List<u8> {
+  claim if succeeds {
+    takes_frame(old connection.consumed, connection.consumed, result)
+  }
+
   size = connection.read_exact(2).be16(0) else panic("two bytes were read")
   if size > max_size { fail Goodbye.bad_frame }
   connection.read_exact(size)
@@ -11,6 +22,11 @@ pub fn read(edit connection: listener.Connection, max_size: Int = wire.max_body_
 
 // Returns the body of the next frame if all of it has arrived, without waiting.
 pub fn take_buffered(edit connection: listener.Connection) -> List<u8>? {
+  claim match result {
+    some(body) => takes_frame(old connection.consumed, connection.consumed, body)
+    none => connection.consumed == old connection.consumed
+  }
+
   end = 2 + Int(try connection.buffered().be16(0))
   body = copy (try connection.buffered().slice(2, end))
   connection.skip(end)

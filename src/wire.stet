@@ -25,7 +25,17 @@ spec fn field(number: Int, size: Size) -> [u8] { big_endian_bytes(number, size) 
 
 spec fn value_fields(values: [u16]) -> [u8] { values.flat_map(value => field(value, 2)) }
 
-pub spec fn is_frame_of(bytes: [u8], body: [u8]) -> Bool {
+// The two-byte number at this position, or -1 if the body is too short.
+spec fn number_at(body: [u8], at: Int) -> Int {
+  if body.be16(at) is some(number) { number } else { -1 }
+}
+
+// Whether `bytes` are just these values, two bytes each.
+spec fn holds_values(bytes: [u8], values: [u16]) -> Bool {
+  bytes.size == 2 * values.size and every i, value in values { bytes.be16(2 * i) == value }
+}
+
+spec fn is_frame_of(bytes: [u8], body: [u8]) -> Bool {
   body.size <= 0xffff and bytes == field(body.size, 2) + body
 }
 
@@ -52,8 +62,20 @@ fn cell_bytes(values: [u16]) -> List<u8> {
 }
 
 fn read_cells_to_end(edit input: cursor.Cursor) -> List<u16> {
+  claim succeeds == (old input.rest.size % 2 == 0)
+  claim if succeeds {
+    input.rest.is_empty() and holds_values(old input.rest, result)
+  }
+
   var values = List<u16>()
-  while not input.is_at_end() { values.push(input.be16()) }
+  while not input.is_at_end() {
+    invariant 2 * values.size <= old input.rest.size
+      and input.rest == (old input.rest)[2 * values.size..]
+    invariant holds_values((old input.rest)[..2 * values.size], values)
+
+    values.push(input.be16())
+  }
+
   values
 }
 
@@ -63,6 +85,8 @@ pub type Hello = tool(token: Text) | controller(token: Text)
 
 pub fn parse_hello(body: [u8]) -> Hello? {
   claim never panics
+  claim if result is some(:tool(token)) { body == [0x01] + token.bytes }
+  claim if result is some(:controller(token)) { body == [0x02] + token.bytes }
 
   match try body.first() {
     0x01 => :tool(try body[1..].utf8())
@@ -71,22 +95,59 @@ pub fn parse_hello(body: [u8]) -> Hello? {
   }
 }
 
+// Whether `layout` has the largest read, and just the gaps and pairs, that `body` declares.
+spec fn spells_layout(body: [u8], layout: Layout) -> Bool {
+  pairs_at = 5 + 4 * layout.gaps.size
+  if body.size < pairs_at or (body.size - pairs_at) % 2 != 0 { return false }
+  body[0] == 0x03
+    and number_at(body, 1) == layout.max_read
+    and number_at(body, 3) == layout.gaps.size
+    and every i, gap in layout.gaps {
+      number_at(body, 5 + 4 * i) == gap.start and number_at(body, 7 + 4 * i) == gap.end - 1
+    }
+    and every first: Int {
+      layout.pairs.has(first)
+        == any i in 0..(body.size - pairs_at) / 2 { number_at(body, pairs_at + 2 * i) == first }
+    }
+}
+
 // Returns none if the frame is malformed, or the layout contradicts itself.
 pub fn parse_layout(body: [u8]) -> Layout? {
   claim never panics
+  claim if result is some(layout) { spells_layout(body, layout) }
 
   var input = cursor.new(body), gaps = List<Span>(), pairs = Set<Int>()
   {
     if input.u8() != 0x03 { return none }
     max_read = try ReadSize.of(input.be16())
-    for _ in 0..input.be16() {
+    for done in 0..input.be16() {
+      invariant gaps.size == done
+        and 5 + 4 * done <= body.size
+        and input.rest == body[5 + 4 * done..]
+      invariant every i, gap in gaps {
+        number_at(body, 5 + 4 * i) == gap.start and number_at(body, 7 + 4 * i) == gap.end - 1
+      }
+
       first = input.be16()
       last = input.be16()
       if last < first { return none }
       gaps.push(Span { start: first, end: Int(last) + 1 })
     }
 
-    while not input.is_at_end() { pairs.add(input.be16()) }
+    spec pairs_at = 5 + 4 * gaps.size
+    spec var pair_count = 0
+    while not input.is_at_end() {
+      invariant 0 <= pair_count
+        and pairs_at + 2 * pair_count <= body.size
+        and input.rest == body[pairs_at + 2 * pair_count..]
+      invariant every first: Int {
+        pairs.has(first) == any i in 0..pair_count { number_at(body, pairs_at + 2 * i) == first }
+      }
+
+      pairs.add(input.be16())
+      spec pair_count += 1
+    }
+
     Layout.declare(max_read, gaps, pairs)
   } catch cursor.Error(_) {
     none
@@ -99,8 +160,30 @@ pub fn goodbye(reason: Goodbye) -> List<u8> { frame([0xff, reason.code]) }
 
 // ## With a tool
 
+spec fn spells_request(body: [u8], request: Request) -> Bool {
+  name = request.controller.bytes
+  if body.size < 6 + name.size { return false }
+  rest = body[6 + name.size..]
+  body.be32(1) == request.tag
+    and body[5] == name.size
+    and body[6..6 + name.size] == name
+    and match request.action {
+      :read(start, count) =>
+        body[0] == 0x10 and rest.size == 4 and rest.be16(0) == start and rest.be16(2) == count
+      :write(start, values) => body[0] == 0x11
+        and rest.size >= 2
+        and rest.be16(0) == start
+        and holds_values(rest[2..], values)
+      :stats => body[0] == 0x12 and rest.is_empty()
+    }
+}
+
 pub fn parse_request(body: [u8]) -> Request? {
   claim never panics
+  claim if result is some(request) { spells_request(body, request) }
+  claim every request: Request {
+    if spells_request(body, request) { result is not none }
+  }
 
   var input = cursor.new(body)
   {
@@ -169,9 +252,21 @@ pub fn trip(number: u32, trip: Trip) -> List<u8> {
   }
 }
 
+spec fn spells_answer(body: [u8], trip_number: u32, answer: Answer) -> Bool {
+  body.size >= 5 and body.be32(1) == trip_number and match answer {
+    :fetched(values) => body[0] == 0x20 and holds_values(body[5..], values)
+    :stored => body[0] == 0x21 and body.size == 5
+    :refused(code) => body[0] == 0x2e and body[5..] == [code]
+  }
+}
+
 // Returns none if the frame is malformed, or answers some trip other than this one.
 pub fn parse_answer(trip_number: u32, body: [u8]) -> Answer? {
   claim never panics
+  claim if result is some(answer) { spells_answer(body, trip_number, answer) }
+  claim every answer: Answer {
+    if spells_answer(body, trip_number, answer) { result is not none }
+  }
 
   var input = cursor.new(body)
   {
