@@ -11,17 +11,24 @@ pub type Layout {
   pub readonly pairs: Set<Int>,
 }
   // Every pair can be read whole, unless all of it is forbidden.
-  claim every first in @pairs {
-    0 <= first < span.cell_count - 1 and not @pairs.has(first + 1) and @max_read >= 2
-  }
+  claim every first in @pairs { is_good_pair(first, @max_read, @gaps, @pairs) }
 
-  claim every gap in @gaps {
-    not @pairs.has(gap.start - 1) and not @pairs.has(gap.end - 1)
-  }
+spec fn is_in_gap(cell: Int, gaps: [Span]) -> Bool {
+  any gap in gaps { gap.start <= cell < gap.end }
+}
+
+spec fn is_good_pair(first: Int, max_read: Int, gaps: [Span], pairs: Set<Int>) -> Bool {
+  0 <= first < 65_535
+    and not pairs.has(first + 1)
+    and max_read >= 2
+    and is_in_gap(first, gaps) == is_in_gap(first + 1, gaps)
+}
 
 // Returns none if some pair could never be read whole. The gaps may overlap, and neither list has
 // to be in order.
 pub fn Layout.declare(max_read: ReadSize, take gaps: List<Span>, take pairs: Set<Int>) -> Layout? {
+  claim (result is not none)
+    == every first in old pairs { is_good_pair(first, max_read, old gaps, old pairs) }
   claim if result is some(layout) {
     layout.max_read == max_read and layout.gaps == old gaps and layout.pairs == old pairs
   }
@@ -31,8 +38,35 @@ pub fn Layout.declare(max_read: ReadSize, take gaps: List<Span>, take pairs: Set
     return none
   }
 
-  if gaps.any(gap => pairs.has(gap.start - 1) or pairs.has(gap.end - 1)) { return none }
+  is_forbidden = forbidden_cells(gaps)
+  if pairs.any(first => is_forbidden[first] != is_forbidden[first + 1]) { return none }
   Layout { max_read, gaps, pairs }
+}
+
+// Marks each cell once, however many gaps it's in, so that no layout takes long to check.
+fn forbidden_cells(gaps: [Span]) -> List<Bool> {
+  claim result.size == span.cell_count
+  claim every cell, is_marked in result { is_marked == is_in_gap(cell, gaps) }
+
+  in_order = gaps.sorted_by(gap => gap.start)
+  var marks = List.filled(span.cell_count, false), reached = 0
+  for at, gap in in_order {
+    invariant every cell, is_marked in marks { is_marked == is_in_gap(cell, in_order[..at]) }
+    invariant reached == 0 or any earlier in in_order[..at] { earlier.end == reached }
+
+    from = max(gap.start, reached)
+    for next in from..gap.end {
+      invariant every cell, is_marked in marks {
+        is_marked == (is_in_gap(cell, in_order[..at]) or from <= cell < next)
+      }
+
+      marks[next] = true
+    }
+
+    reached = max(reached, gap.end)
+  }
+
+  marks
 }
 
 // ## The rules, cell by cell

@@ -9,12 +9,19 @@ test "gaps and pairs may come in any order, and a gap may hide a whole pair" {
   expect declare(2, [cells(9, 20), cells(0, 12)], [65_534, 10, 20, 22, 20]) is not none
 }
 
+test "gaps that meet or overlap may hide a pair between them" {
+  expect declare(2, [cells(4, 5), cells(5, 6)], [4]) is not none
+  expect declare(2, [cells(0, 5), cells(3, 9)], [4]) is not none
+  expect declare(2, [cells(5, 7), cells(0, 9)], [4]) is not none
+}
+
 test "a layout is refused if a pair could never be read whole" {
   expect declare(1, [], [4]) is none
   expect declare(8, [], [4, 5]) is none
   expect declare(8, [], [65_535]) is none
   expect declare(8, [cells(5, 9)], [4]) is none
   expect declare(8, [cells(0, 5)], [4]) is none
+  expect declare(8, [cells(0, 5), cells(6, 9)], [4]) is none
 }
 
 test "a piece is as long as it can be without cutting a pair" {
