@@ -104,6 +104,24 @@ test "a tool's token and a controller's can't stand in for each other" with scen
   })
 }
 
+test "no token is logged or sent back, whether it's right or wrong" with scenarios {
+  with_relay(() => {
+    since = checkpoint()
+    dial_in("press")
+    sign_in("a")
+    almost = tool_token[..tool_token.size - 1]
+    for i, token in ["", almost, "{tool_token}0", press_token] {
+      expect send("guess-{i}", ["01 {codec.hex(token)}"]) == ["ff02", "closed"]
+    }
+
+    send_sigterm()
+    expect since.was_logged("controller press is online")
+    for token in [almost, press_token, lathe_token] {
+      expect not since.was_logged(token) and not since.output().contains(token)
+    }
+  })
+}
+
 test "a first frame that isn't a hello closes the connection" with scenarios {
   with_relay(() => {
     expect send("empty", [""]) == ["ff01", "closed"]

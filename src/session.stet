@@ -6,6 +6,7 @@ import server/config
 import server/listener
 import ./controller
 import ./frames
+import ./hub
 import ./tool
 import ./wire { Goodbye }
 
@@ -22,6 +23,21 @@ pub const options: listener.Options = listener.Options {
 }
 
 pub fn serve(edit connection: listener.Connection, settings: Settings) fails listener.EndReason {
+  // A connection is served only as the owner of the token in its first frame.
+  claim before tool.serve(_) {
+    last wire.parse_hello returned some(:tool(sent))
+      and last auth_throttle.verify_token_text(_, token, tokens) returned :valid(_)
+      and (token == sent and identical(tokens, settings.tool_tokens))
+  }
+
+  claim before controller.serve(_, name, _) {
+    last wire.parse_hello returned some(:controller(sent))
+      and last auth_throttle.verify_token_text(_, token, tokens) returned :valid(owner)
+      and (token == sent and identical(tokens, settings.controller_tokens) and name == owner)
+  }
+
+  claim never uses hub.Shared except [tool.serve, controller.serve]
+
   sign_in_and_serve(edit connection, settings) catch Goodbye(reason) {
     connection.send(wire.goodbye(reason))
   }
