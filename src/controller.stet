@@ -48,6 +48,9 @@ fn Attachment.make_trips(self, edit connection: listener.Connection, answer_time
 }
 
 fn Attachment.wait_for_trip(self, edit connection: listener.Connection) -> Trip {
+  // Anything that it has sent already would be taken for the answer to the next trip.
+  if connection.buffered_size() > 0 { fail Goodbye.bad_frame }
+
   loop {
     started = shared_state.change(Shared, (state, _) => state.start_trip(@name, @session))
     if started is some(trip) { return trip }

@@ -237,6 +237,10 @@ test "a controller that answers wrongly is dropped, and its answer isn't used" w
   })
 }
 
+test "a controller that speaks when it hasn't been asked is dropped" with scenarios {
+  with_press(() => exchange("press", ["20 00000001 beef"], ["ff 01", "closed"]))
+}
+
 test "the reads for a controller that leaves are told so" with scenarios {
   with_press(() => {
     exchange("a", [read(1, "0000 0001"), read(2, "0030 0001")], [])
@@ -301,6 +305,16 @@ test "a write that was sent but not answered is unconfirmed, and isn't sent agai
     dial_in("again")
     expect_frames("a", ["9f 00000001 06", "9f 00000002 01"])
     expect_frames("again", [])
+  })
+}
+
+test "a write isn't sent to a controller that has said more than it was asked" with scenarios {
+  with_press(() => {
+    exchange("a", [write(1, "0000 1111"), write(2, "0000 2222")], [])
+    expect_frames("press", ["a1 00000001 0000 1111"])
+    extra = each("21 00000001", "21 00000002")  // It repeats itself, or answers ahead.
+    exchange("press", ["21 00000001", extra], ["ff 01", "closed"])
+    expect_frames("a", ["91 00000001", "9f 00000002 01"])
   })
 }
 
