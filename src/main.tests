@@ -231,7 +231,13 @@ test "a controller that answers wrongly is dropped, and its answer isn't used" w
   with_press(() => {
     exchange("a", [read(1, "0000 0001")], [])
     expect_frames("press", ["a0 00000001 0000 0001"])
-    answer = each("20 00000002 beef", "20 00000001 beef beef", "20 00000001 be", "77 00000001")
+    answer = each(
+      "20 00000002 beef",
+      "20 00000001 beef beef",
+      "20 00000001 be",
+      "2e 00000001 01 00",
+      "77 00000001",
+    )
     exchange("press", [answer], ["ff 01", "closed"])
     expect_frames("a", ["9f 00000001 01"])
   })
@@ -285,6 +291,10 @@ test "a write that can't be made is refused, and the controller isn't asked" wit
   with_press(() => {
     exchange("a", [write(1, "0000")], ["9f 00000001 02"])
     exchange("a", [write(2, "ffff 0001 0002")], ["9f 00000002 02"])
+    for count in [2049, 32_761] {  // The second fills a frame.
+      exchange("a", [write(2, "0100" + "0000".repeat(count))], ["9f 00000002 02"])
+    }
+
     exchange("a", [write(3, "001f 0001 0002")], ["9f 00000003 03"])
     exchange("a", [write(4, "0008 0001")], ["9f 00000004 04"])
     exchange("a", [write(5, "0000 00")], ["ff 01", "closed"])
@@ -339,6 +349,17 @@ test "any tool can see the trips made and saved, without waiting in line" with s
     exchange("b", [request("12", 1, "")], ["92 00000001 0000000000000000 0000000000000000"])
     exchange("press", ["20 00000001 1000 1001 1002"], [])
     exchange("b", [request("12", 2, "")], ["92 00000002 0000000000000001 0000000000000002"])
+  })
+}
+
+test "the counts start again when a controller dials in" with scenarios {
+  with_press(() => {
+    exchange("a", [read(1, "0000 0001"), read(2, "0001 0001")], [])
+    expect_frames("press", ["a0 00000001 0000 0002"])
+    exchange("press", ["20 00000001 1000 1001"], [])
+    exchange("b", [request("12", 1, "")], ["92 00000001 0000000000000001 0000000000000001"])
+    dial_in("again")
+    exchange("b", [request("12", 2, "")], ["92 00000002 0000000000000000 0000000000000000"])
   })
 }
 
@@ -435,12 +456,18 @@ test "a controller that doesn't finish its answer in five seconds is dropped" wi
   })
 }
 
-test "--timeout gives a controller longer" with scenarios {
+fn with_patient_relay(timeout: Str, scenario: fn()) {
   with_relay(() => {
     send_sigterm()
-    start(["--listen", "127.0.0.1:8090", "--timeout", "2m"])
+    start(["--listen", "127.0.0.1:8090", "--timeout", timeout])
     dial_in("press")
     sign_in("a")
+    scenario()
+  })
+}
+
+test "--timeout gives a controller longer" with scenarios {
+  with_patient_relay("2m", () => {
     exchange("a", [write(1, "0000 1111")], [])
     expect_frames("press", ["a1 00000001 0000 1111"])
     wait(110s)
@@ -449,13 +476,44 @@ test "--timeout gives a controller longer" with scenarios {
   })
 }
 
+test "a --timeout that no controller could meet is refused" with scenarios {
+  with_relay(() => {
+    send_sigterm()
+    expect scenarios.run_command("--listen 127.0.0.1:8090 --timeout 0s").exit_code == 2
+  })
+}
+
+test "a tool isn't taken for slow while it waits for a slow controller" with scenarios {
+  with_patient_relay("10m", () => {
+    sign_in("b")
+    exchange("b", [read(1, "0030 0001")], [])
+    expect_frames("press", ["a0 00000001 0030 0001"])
+
+    // The last of these stays half read until there's room for it.
+    requests = List.filled_by(257, i => read(i, "0000 0001")).flat_map(body => framed(body))
+    expect send_bytes("a", requests[..requests.size - 3]) == []
+    wait(30s)
+    expect send_bytes("a", requests[requests.size - 3..]) == []
+    wait(2m)
+    exchange("b", [read(2, "0000 0001")], [])
+
+    exchange("press", ["20 00000001 1000"], ["a0 00000002 0000 0001"])
+    exchange("press", ["20 00000002 2000"], ["a0 00000003 0000 0001"])
+    exchange("press", ["20 00000003 3000"], [])
+    expect_frames("a", List.filled_by(256, i => "90 {i.hex(8)} 2000") + ["90 00000100 3000"])
+    expect_frames("b", ["90 00000001 1000", "90 00000002 2000"])
+  })
+}
+
 test "silence is fine once signed in, but not before, or partway through a frame" with scenarios {
   with_press(() => {
     expect_frames("stranger", [])
     expect send_bytes("b", from_hex("00")) == []
-    wait(5m)
-    expect_frames("stranger", ["ff 05", "closed"])
-    expect_frames("b", ["ff 05", "closed"])
+    wait(58s)
+    for name in ["stranger", "b"] { expect_frames(name, []) }
+    wait(3s)
+    for name in ["stranger", "b"] { expect_frames(name, ["ff 05", "closed"]) }
+    wait(4m)
     exchange("a", [read(1, "0000 0001")], [])
     expect_frames("press", ["a0 00000001 0000 0001"])
   })
@@ -476,6 +534,25 @@ test "a tool's 257th request waits for room, and doesn't hold up another tool" w
   })
 }
 
+test "the 4,097th request for a controller is refused, and other lines carry on" with scenarios {
+  with_press(() => {
+    dial_in_lathe()
+    for tool in 0..16 {
+      sign_in("tool-{tool}")
+      expect write_bytes("tool-{tool}", framed(write(1, "0000 1111")).repeat(256), 1ms).bytes()
+        == []
+    }
+
+    exchange(
+      "a",
+      [read(1, "0000 0001"), write(2, "0000 2222")],
+      ["9f 00000001 05", "9f 00000002 05"],
+    )
+    exchange("a", [to_lathe("10", 3, "0000 0001")], [])
+    expect_frames("lathe", ["a0 00000001 0000 0001"])
+  })
+}
+
 test "a tool that stops reading doesn't hold up another" with scenarios {
   with_relay(() => {
     expect declare("press", "03 0800 0000") == ["80"]
@@ -488,6 +565,10 @@ test "a tool that stops reading doesn't hold up another" with scenarios {
     expect_frames("press", ["a0 00000002 0000 0001"])
     exchange("press", ["20 00000002 2000"], [])
     expect_frames("b", ["90 00000001 2000"])
+
+    // In the end it's dropped.
+    wait(70s)
+    expect scenarios.write_bytes_until("a", [], 1s, reply => reply.is_closed()).is_closed()
   })
 }
 
@@ -524,5 +605,17 @@ test "a shutdown lets the requests that were accepted finish" with scenarios {
     })
 
     expect since.exit_codes() == [0]
+  })
+}
+
+test "a shutdown waits up to ten seconds, and doesn't say that a write failed" with scenarios {
+  with_patient_relay("10m", () => {
+    exchange("a", [write(1, "0000 1111")], [])
+    expect_frames("press", ["a1 00000001 0000 1111"])
+    since = checkpoint()
+    send_sigterm()
+    expect since.exit_codes() == [0]
+    expect 9000 < checkpoint().at - since.at <= 10_000
+    expect_frames("a", ["ff 07", "closed"])
   })
 }
