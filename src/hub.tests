@@ -265,11 +265,11 @@ test "every request gets the answer that it would get if each went alone, in ord
 // ## The cost of a change
 //
 // A change copies the line that it edits, and holds up every connection meanwhile. So it mustn't
-// copy the cells in that line, or the layout.
+// copy the cells in that line, its layout, or anything of the other connections.
 
-type Load = writes | half_done_reads | gaps
+type Load = writes | half_done_reads | gaps | neighbors
 
-// Returns a hub with one controller, 64 waiting requests, and `size` of whatever the load is.
+// Returns a hub with 64 requests waiting for the press, and `size` of whatever the load is.
 fn loaded_hub(load: Load, size: u16) -> Hub {
   var hub = Hub {}, tx = Tx.for_test()
   gaps = List.filled_by(if load is :gaps { size } else { 0 }, i => Span {
@@ -279,6 +279,13 @@ fn loaded_hub(load: Load, size: u16) -> Hub {
 
   layout = Layout.declare(ReadSize(size - 1), gaps, Set()) else panic("a valid layout")
   session = hub.attach(edit tx, "press", layout)
+  if load is :neighbors {
+    for i in 0..size {
+      _ = hub.add_tool()
+      _ = hub.attach(edit tx, "lathe-{i}", layout)
+    }
+  }
+
   tool = hub.add_tool()
   action: Action = if load is :writes {
     :write(0, List.filled(size, u16(0)))
@@ -309,7 +316,7 @@ fn bytes_to_add_a_read(take hub: Hub) -> Int {
   }
 }
 
-test "a change copies no more for long requests or a large layout than for small ones" {
+test "a change copies no more for long requests, a large layout or many connections" {
   load = each(Load.all)
   expect bytes_to_add_a_read(loaded_hub(load, 2048)) == bytes_to_add_a_read(loaded_hub(load, 2))
 }

@@ -138,6 +138,26 @@ test "one caller's bad cell doesn't spoil the reads that shared its trip" {
   expect line.store(0, [7]) == [reply(5, :written)]
 }
 
+test "reads that shared a refused trip stay apart, even after another refusal" {
+  var line = new_line()
+  for cell in 0..3 { line.add_read(ticket(u32(cell)), cells(cell, cell + 1)) }
+  expect line.refuse(0, 3) == []
+  expect line.refuse(0, 1) == [reply(0, :refused(2))]
+  expect line.fetch(1, 2) == [reply(1, :cells([101]))]
+  expect line.fetch(2, 3) == [reply(2, :cells([102]))]
+}
+
+test "a read that shared a refused trip isn't combined with one that didn't" {
+  var line = new_line()
+  line.add_read(ticket(1), cells(0, 1))
+  line.add_read(ticket(2), cells(5, 6))
+  line.add_read(ticket(3), cells(3, 4))
+  expect line.refuse(0, 4) == []
+  expect line.fetch(0, 1) == [reply(1, :cells([100]))]
+  expect line.fetch(5, 6) == [reply(2, :cells([105]))]
+  expect line.refuse(3, 4) == [reply(3, :refused(2))]
+}
+
 test "a long read that's refused partway gets no cells" {
   var line = new_line()
   line.add_read(ticket(1), cells(0, 6))
@@ -176,6 +196,16 @@ test "a shared trip that's refused counts against the savings" {
   _ = line.fetch(0, 1)
   _ = line.fetch(2, 3)
   expect line.stats == Stats { trips: 3, saved: -1 }
+}
+
+test "a refusal is a trip, and saves some if it answers several callers" {
+  var line = new_line()
+  for _ in 0..3 { line.add_read(ticket(1), cells(0, 1)) }
+  line.add_write(ticket(2), cells(0, 1), [7])
+  _ = line.refuse(0, 1)
+  _ = line.start_trip()
+  expect line.finish_trip(:refused(3)) == [reply(2, :refused(3))]
+  expect line.stats == Stats { trips: 2, saved: 2 }
 }
 
 fn Line.drain(edit self) {

@@ -127,6 +127,7 @@ test "a first frame that isn't a hello closes the connection" with scenarios {
     expect send("empty", [""]) == ["ff01", "closed"]
     expect send("unknown", ["77"]) == ["ff01", "closed"]
     expect send_bytes("large", from_hex("0101 02")) == ["ff01", "closed"]
+    expect send("largest", ["01" + "61".repeat(255)]) == ["ff02", "closed"]  // This is a hello.
   })
 }
 
@@ -193,6 +194,17 @@ test "tools that read at once with the same tag each get their own cell" with sc
     exchange("press", ["20 00000001 beef"], ["a0 00000002 0000 0003"])
     exchange("press", ["20 00000002 1000 1001 1002"], [])
     for i in 0..3 { expect_frames("tool-{i}", ["90 00000001 100{i}"]) }
+  })
+}
+
+test "two reads can share the largest trip" with scenarios {
+  with_relay(() => {
+    expect declare("press", "03 7d00 0000") == ["80"]
+    sign_in("a")
+    exchange("a", [read(1, "0000 0001"), read(2, "7cff 0001")], [])
+    expect_frames("press", ["a0 00000001 0000 7d00"])
+    exchange("press", ["20 00000001 1111 {"0000".repeat(31_998)} 2222"], [])
+    expect_frames("a", ["90 00000001 1111", "90 00000002 2222"])
   })
 }
 
@@ -516,6 +528,25 @@ test "silence is fine once signed in, but not before, or partway through a frame
     wait(4m)
     exchange("a", [read(1, "0000 0001")], [])
     expect_frames("press", ["a0 00000001 0000 0001"])
+  })
+}
+
+test "a frame's 60 seconds don't start again with each byte" with scenarios {
+  with_press(() => {
+    for name in ["stranger", "a"] { expect send_bytes(name, from_hex("00")) == [] }
+    wait(40s)
+    for name in ["stranger", "a"] { expect send_bytes(name, from_hex("20")) == [] }
+    wait(21s)
+    for name in ["stranger", "a"] { expect_frames(name, ["ff 05", "closed"]) }
+  })
+}
+
+test "a tool's replies aren't held back by its requests that wait for room" with scenarios {
+  with_press(() => {
+    exchange("a", [write(0, "0000 1111")] + List.filled(300, read(1, "0000 0001")), [])
+    expect_frames("press", ["a1 00000001 0000 1111"])
+    exchange("press", ["21 00000001"], ["a0 00000002 0000 0001"])
+    expect_frames("a", ["91 00000000"])
   })
 }
 
