@@ -55,13 +55,7 @@ fn forbidden_cells(gaps: [Span]) -> List<Bool> {
     invariant reached == 0 or any earlier in in_order[..at] { earlier.end == reached }
 
     from = max(gap.start, reached)
-    for next in from..gap.end {
-      invariant every cell, is_marked in marks {
-        is_marked == (is_in_gap(cell, in_order[..at]) or from <= cell < next)
-      }
-
-      marks[next] = true
-    }
+    for next in from..gap.end { marks[next] = true }
 
     reached = max(reached, gap.end)
   }

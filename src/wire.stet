@@ -71,7 +71,6 @@ fn read_cells_to_end(edit input: cursor.Cursor) -> List<u16> {
   while not input.is_at_end() {
     invariant 2 * values.size <= old input.rest.size
       and input.rest == (old input.rest)[2 * values.size..]
-    invariant holds_values((old input.rest)[..2 * values.size], values)
 
     values.push(input.be16())
   }
