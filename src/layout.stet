@@ -1,4 +1,6 @@
 // What a controller declares about its cells, and which reads that makes legal.
+must only panic explicitly
+
 import ./span { Boundary, Span }
 
 // The answer to a larger read wouldn't fit in a frame.

@@ -4,6 +4,8 @@
 // Writes go in the order they arrived. A read is due once the writes that arrived before it have
 // finished, and the next write goes only when no read is due. So only reads that arrived between
 // the same two writes are ever combined.
+must only panic explicitly
+
 import ./layout { Layout }
 import ./messages { Answer, Failure, Outcome, Reply, SessionId, Stats, Ticket, Trip }
 import ./plan
@@ -19,7 +21,7 @@ pub type Line {
   layout: Frozen<Layout>,
   reads: List<WaitingRead> = [],    // Oldest first.
   writes: List<WaitingWrite> = [],  // Oldest first. One stays here until the controller answers it.
-  writes_finished: Int = 0,
+  writes_finished: Size = 0,
   trip: Trip? = none,
   pub readonly stats: Stats = Stats {},
 }
@@ -311,6 +313,10 @@ pub fn Line.finish_trip(edit self, answer: Answer) -> List<Reply> fails WrongAns
   }
 }
 
+fn add_trips(count: Int, more: Int) -> Int {
+  count.checked_add(more) else panic("a count of trips fits in 64 bits")
+}
+
 fn Line.finish_write(edit self, take outcome: Outcome) -> Reply {
   proved require @trip is some(:store(_, _))
 
@@ -352,7 +358,7 @@ fn Line.share_out(edit self, fetched: Span, values: [u16]) -> List<Reply> {
         == @reads[..at].count(each => each.ticket == ticket)
     }
 
-    trips_replaced += read.trips_replaced_by(@layout, fetched)
+    trips_replaced = add_trips(trips_replaced, read.trips_replaced_by(@layout, fetched))
     served = read.after_fetch(fetched, values)
     if served.is_complete() {
       replies.push(Reply { ticket: served.ticket, outcome: :cells(served.cells) })
@@ -364,7 +370,9 @@ fn Line.share_out(edit self, fetched: Span, values: [u16]) -> List<Reply> {
   @reads = waiting
   @trip = none
   @stats.trips += 1
-  if trips_replaced > 0 { @stats.saved += trips_replaced - 1 }  // It's 0 if the callers have left.
+
+  // It's 0 if the callers have left.
+  if trips_replaced > 0 { @stats.saved = add_trips(@stats.saved, trips_replaced - 1) }
   replies
 }
 
@@ -398,7 +406,9 @@ fn Line.share_refusal(edit self, asked: Span, code: u8) -> List<Reply> {
   @reads = waiting
   @trip = none
   @stats.trips += 1
-  @stats.saved += replies.size - 1  // If everyone has to try again, the trip was wasted.
+
+  // If everyone has to try again, the trip was wasted.
+  @stats.saved = add_trips(@stats.saved, replies.size - 1)
   replies
 }
 

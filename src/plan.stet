@@ -1,4 +1,6 @@
 // Combines the reads that callers are waiting for into as few legal ones as possible.
+must only panic explicitly
+
 import ./layout { Layout }
 import ./span { Span }
 

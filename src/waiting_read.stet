@@ -1,4 +1,6 @@
 // One caller's read, which may take several trips to fill.
+must only panic explicitly
+
 import ./layout { Layout }
 import ./messages { Ticket }
 import ./span { Span }
@@ -34,12 +36,15 @@ pub fn WaitingRead.next_piece(self, layout: Layout) -> Span {
 pub fn WaitingRead.trips_replaced_by(self, layout: Layout, fetched: Span) -> Int {
   proved require layout.has_no_forbidden_cell(@wanted)
   proved require if @is_aboard { fetched.has(@next_cell()) }
+  claim terminates
 
   if not @is_aboard { return 0 }
 
   // Follow its trips from both places until they meet, after which they're the same.
   var without = @next_cell(), with_fetched = min(fetched.end, @wanted.end), difference = 0
   while without != with_fetched {
+    decreases 2 * @wanted.end - without - with_fetched
+
     if without < with_fetched {
       without = @reach_from(layout, without)
       difference += 1
