@@ -20,10 +20,10 @@ SPEC.md is a brief, so these were decided here. The owner may want them otherwis
 - A read that fits in one trip comes from one trip. A longer one is spread over several, so only its pairs are sure to be from one moment.
 - If the controller refuses a combined read, the callers try again separately, apart from any who would have sent just that read.
 - A write that fails doesn't stop the requests after it. Wait for its reply if the next one depends on it.
-- A layout is refused if two pairs overlap, a pair is half forbidden or runs past the last cell, or it has pairs and a largest read of 1. Gaps may overlap, and nothing has to be in order.
+- A layout is refused if two pairs overlap, a pair is half forbidden or runs past the last cell, or it has pairs and a largest read of 1. Gaps may meet or overlap, even inside a pair, and nothing has to be in order.
 - Trips saved is what the requests would have taken one by one, less the trips made. A refused combined read counts against it, so it can be negative. Both counts start again when the controller dials in.
-- A controller that answers late or wrongly is disconnected. Whenever one is lost or dials in again, its waiting requests fail, and none is sent again.
-- At most 4,096 requests wait for one controller. A tool with 256 unanswered isn't read from until it has been sent some replies.
+- A controller that answers late or wrongly, or speaks unasked, is disconnected. Whenever one is lost or dials in again, its waiting requests fail, and none is sent again.
+- At most 4,096 requests wait for one controller. A tool with 256 unanswered isn't read from until it has been sent some replies. One that leaves the relay unable to send to it for 60 seconds is disconnected.
 - A tool that closes its connection, even just the sending side, has its reads dropped. Its accepted writes still go ahead.
 - A connection that has signed in may be silent for any time. Before that, or partway through a frame, it has 60 seconds.
 - On SIGTERM the relay takes no new requests, and gives the accepted ones up to 10 seconds to finish.

@@ -50,19 +50,43 @@ A controller sends nothing else, and has to stop work on an old connection befor
 Before it closes a connection, the relay sends `ff` reason:1 if it can. The reasons are 1, a bad frame; 2, a bad token; 3, a bad layout; 4, this controller has dialed in again; 5, too slow; 6, try again later; and 7, shutting down. NOTES.md has the finer rules.
 
 ## What's proved
-These hold for a controller's line of waiting requests (src/line.stet), for every layout and order of events:
-- No read that it makes touches a gap, exceeds the largest read or cuts a pair, and a long read never pauses inside a pair. No write touches a gap or half of a pair.
-- A caller gets exactly the cells it asked for, each with the value that was fetched from that address.
-- A read gets cells only from trips that set out after it arrived, and after every earlier write had finished. No write overtakes a read or another write, and one is confirmed only when the controller says that it's stored.
-- There's one trip at a time, and one can always start if none is under way and something is waiting.
-- No request is answered twice or lost, apart from the reads of a tool that has left. If the controller is lost during a write, that write is reported as unconfirmed.
+**A controller's line of waiting requests** (src/line.stet), for every layout and order of events:
+- No read that it makes touches a gap, exceeds the largest read or cuts a pair. No write touches a gap or half of a pair. A request that asks for neither is accepted unless the line is full.
+- A caller gets exactly the cells it asked for, each with the value that was fetched from that address. A read that fits in one trip comes from one, and a longer one never pauses inside a pair.
+- A read gets cells only from trips that set out after it arrived, and after every earlier write had finished. No write overtakes a read or another write.
+- A write's caller is told what the controller said: stored, or refused with its code. If the controller is lost, a write that's under way is reported as unconfirmed, and every other request as offline.
+- A read is refused only when the controller refused a trip for just its own cells and their other halves.
+- There's one trip at a time, and one can always start if none is under way and something is waiting. The read at the front is on every read trip, and any answer that fits the trip is taken.
+- No request is answered twice or lost, apart from the reads of a tool that has left.
+- Nothing in it panics, unless a count overflows.
 
-It's also proved that no frame can crash a parser.
+These know a request by its tool and its tag. So they don't tell apart two waiting requests that share both, and nor could the tool.
+
+**The hub,** which holds the lines and each tool's unsent replies (src/hub.stet):
+- A request is offered to the line that it names, just as it was sent, if that controller is online and the range is good. It either joins that line once, or is answered at once and changes no line.
+- Each of a line's replies is queued once for the tool that asked, if it's still connected, and for no other. No two connections get the same id.
+- A controller's arrival, trips and loss, and the requests for it, change no other controller's line. When it's lost or replaced, all of its requests are answered, and its old connection can no longer touch the line.
+
+**The bytes and the tokens** (src/wire.stet, src/frames.stet, src/session.stet):
+- Replies and trips are written as the tables above say, and whatever is accepted as a hello, layout, request or answer is read as they say. Every well-formed request and answer is read, and no frame can crash a parser.
+- Once it's read, a layout is refused only for the reasons in NOTES.md.
+- A connection is served only if the library's check accepted the token in its first frame, against the list for its own kind. A controller is served under that token's name.
 
 ## What's only tested
-- Everything between the sockets and the line: the bytes of each message, tokens, getting each reply to the right tool, timeouts, reconnecting and shutdown. These run on a simulated network, and the routing is also compared with a model on random requests.
-- That a batch of short reads takes the fewest trips possible, that every request gets its turn, that a refusal goes only to those who caused it, and the count of trips saved.
-- test/run.stet runs the built relay with 100 tools, the largest layout, and a line full of the longest reads and writes.
+The proofs stop at the loops in src/tool.stet and src/controller.stet, which carry messages between the sockets, the parsers and the hub. So these are tested, on a simulated network with two controllers:
+- That those loops pass each message on, wake when there's work, and send a controller one request at a time.
+- Timeouts, the limit of 256 requests for a tool, reconnecting and shutdown.
+- The welcome, the numbers of the failures and of the reasons for closing, that a good hello or layout is accepted, and that no token is logged. No test reaches reason 6, try again later.
+
+These are tested by examples, or against a model on random requests:
+- That a batch of short reads takes the fewest trips possible, that the read at the front is the oldest, and that every request gets its turn.
+- That reads try again separately after a refusal, and the count of trips made and saved.
+- That a tool that leaves has its reads dropped from every line, and disturbs nothing else.
+- That a change to the hub copies no more for long requests, a large layout or many connections.
+
+test/run.stet runs the built relay with 100 tools, the largest layout, and a line full of the longest reads and writes. It fails if the longest writes take three times as long as the shortest.
+
+It's checked at run time that a message fits in a frame, and that a tool or a controller that's looked up is there. Only a bug could fail those checks, and it would end one connection.
 
 ## The code
 In src/, `span` and `layout` say which reads are legal, `plan` combines them, and `waiting_read` and `line` keep the order and slice the answers. None of those waits. `hub` is the state that connections share, and `session`, `tool` and `controller` serve the connections, using `frames`, `wire` and `messages`.
