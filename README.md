@@ -51,11 +51,11 @@ Before it closes a connection, the relay sends `ff` reason:1 if it can. The reas
 
 ## What's proved
 **A controller's line of waiting requests** (src/line.stet), for every layout and order of events:
-- No read that it makes touches a gap, exceeds the largest read or cuts a pair. No write touches a gap or half of a pair. A request that asks for neither is accepted unless the line is full.
+- No read that it makes touches a gap, exceeds the largest read or cuts a pair. No write touches a gap or half of a pair. A request is accepted unless it touches a gap, writes half of a pair or finds the line full.
 - A caller gets exactly the cells it asked for, each with the value that was fetched from that address. A read that fits in one trip comes from one, and a longer one never pauses inside a pair.
 - A read gets cells only from trips that set out after it arrived, and after every earlier write had finished. No write overtakes a read or another write.
 - A write's caller is told what the controller said: stored, or refused with its code. If the controller is lost, a write that's under way is reported as unconfirmed, and every other request as offline.
-- A read is refused only when the controller refused a trip for just its own cells and their other halves.
+- A read is given the controller's refusal only if that trip was for just its own cells and their other halves.
 - There's one trip at a time, and one can always start if none is under way and something is waiting. The read at the front is on every read trip, and any answer that fits the trip is taken.
 - No request is answered twice or lost, apart from the reads of a tool that has left.
 - Nothing in it panics, unless a count overflows.
@@ -69,7 +69,7 @@ These know a request by its tool and its tag. So they don't tell apart two waiti
 
 **The bytes and the tokens** (src/wire.stet, src/frames.stet, src/session.stet):
 - Replies and trips are written as the tables above say, and whatever is accepted as a hello, layout, request or answer is read as they say. Every well-formed request and answer is read, and no frame can crash a parser.
-- Once it's read, a layout is refused only for the reasons in NOTES.md.
+- The check of a layout's pairs refuses just the cases in NOTES.md.
 - A connection is served only if the library's check accepted the token in its first frame, against the list for its own kind. A controller is served under that token's name.
 
 ## What's only tested
