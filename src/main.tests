@@ -488,6 +488,18 @@ test "--timeout gives a controller longer" with scenarios {
   })
 }
 
+test "--timeout also holds for a trip that follows straight on from another" with scenarios {
+  with_patient_relay("2m", () => {
+    exchange("a", [write(1, "0000 1111"), write(2, "0000 2222")], [])
+    expect_frames("press", ["a1 00000001 0000 1111"])
+    exchange("press", ["21 00000001"], ["a1 00000002 0000 2222"])
+    wait(70s)
+    expect_frames("a", ["91 00000001"])
+    exchange("press", ["21 00000002"], [])
+    expect_frames("a", ["91 00000002"])
+  })
+}
+
 test "a --timeout that no controller could meet is refused" with scenarios {
   with_relay(() => {
     send_sigterm()
