@@ -500,6 +500,38 @@ test "--timeout also holds for a trip that follows straight on from another" wit
   })
 }
 
+type AnswerSeconds = Int where 0 <= it <= 118
+type FewAnswerTimes = List<AnswerSeconds> where it.size <= 3
+
+test "every trip gets all of --timeout and no more, whatever came before it" (
+  answer_times: FewAnswerTimes,
+  are_queued: Bool,
+) with scenarios {
+  with_patient_relay("2m", () => {
+    writes = List.filled_by(answer_times.size + 1, i => write(i + 1, "0000 1111"))
+    exchange("a", if are_queued { writes } else { [writes[0]] }, [])
+    expect_frames("press", ["a1 00000001 0000 1111"])
+    for i, seconds in answer_times {
+      (this, next) = ((i + 1).hex(8), (i + 2).hex(8))
+      wait(1s * seconds)
+      if are_queued {
+        exchange("press", ["21 {this}"], ["a1 {next} 0000 1111"])
+        expect_frames("a", ["91 {this}"])
+      } else {
+        exchange("press", ["21 {this}"], [])
+        exchange("a", [writes[i + 1]], ["91 {this}"])
+        expect_frames("press", ["a1 {next} 0000 1111"])
+      }
+    }
+
+    wait(118s)
+    expect_frames("press", [])
+    wait(2s)
+    expect_frames("press", ["ff 05", "closed"])
+    expect_frames("a", ["9f {writes.size.hex(8)} 06"])
+  })
+}
+
 test "a --timeout that no controller could meet is refused" with scenarios {
   with_relay(() => {
     send_sigterm()
