@@ -532,6 +532,23 @@ test "every trip gets all of --timeout and no more, whatever came before it" (
   })
 }
 
+// Holds up the relay for ten seconds, as a busy machine might. These bytes arrive meanwhile.
+fn stall_relay_while_press_sends(bytes: [u8]) {
+  scenarios.main_host().pause(10s)
+  expect send_bytes("press", bytes) == []
+  wait(10s)
+}
+
+test "a controller that answers in time isn't blamed for the relay's own delay" with scenarios {
+  with_press(() => {
+    exchange("a", [write(1, "0000 1111")], [])
+    expect_frames("press", ["a1 00000001 0000 1111"])
+    stall_relay_while_press_sends(framed("21 00000001"))
+    expect_frames("a", ["91 00000001"])
+    expect_frames("press", [])
+  })
+}
+
 test "a --timeout that no controller could meet is refused" with scenarios {
   with_relay(() => {
     send_sigterm()
