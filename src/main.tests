@@ -549,6 +549,28 @@ test "a controller that answers in time isn't blamed for the relay's own delay" 
   })
 }
 
+test "after a delay of the relay's, an answer counts if all of it has arrived" with scenarios {
+  with_relay(() => {
+    expect declare("press", "03 7d00 0000") == ["80"]
+    sign_in("a")
+    count = each(1, 2045, 32_000)
+    exchange("a", [read(1, "0000 0001"), read(2, "{(count - 1).hex(4)} 0001")], [])
+    expect_frames("press", ["a0 00000001 0000 {count.hex(4)}"])
+
+    answer = framed("20 00000001 {"1111".repeat(count)}")
+    sent_before = each(0, 1, 2, answer.size - 1)
+    is_whole = each(true, false)
+    expect send_bytes("press", answer[..sent_before]) == []
+    stall_relay_while_press_sends(answer[sent_before..answer.size - if is_whole { 0 } else { 1 }])
+    if is_whole {
+      expect_frames("a", ["90 00000001 1111", "90 00000002 1111"])
+    } else {
+      expect_frames("a", ["9f 00000001 01", "9f 00000002 01"])
+      expect_frames("press", ["ff 05", "closed"])
+    }
+  })
+}
+
 test "a --timeout that no controller could meet is refused" with scenarios {
   with_relay(() => {
     send_sigterm()
