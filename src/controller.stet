@@ -1,6 +1,5 @@
 // Serves the connection of a controller that has signed in.
 import shared_state
-import tasks
 import server/listener
 import ./frames
 import ./hub { Shared }
@@ -26,6 +25,7 @@ pub fn serve(edit connection: listener.Connection, name: Str, answer_timeout: Du
   attachment = attach(name, layout)
   connection.send(wire.welcome())
   connection.idle_timeout = forever  // It's silent until it's asked, and then has `answer_timeout`.
+  connection.write_timeout = answer_timeout
   attachment.make_trips(edit connection, answer_timeout) catch hub.Replaced(_) {
     fail Goodbye.replaced
   }
@@ -36,13 +36,8 @@ fn Attachment.make_trips(self, edit connection: listener.Connection, answer_time
   loop {
     trip = @wait_for_trip(edit connection)
     trip_number = trip_number +% 1
-
-    // A timeout ends the connection, since a controller that's still busy can't be asked again.
-    body = tasks.limit_waits(answer_timeout, () => {
-      connection.send(wire.trip(trip_number, trip))
-      frames.read(edit connection)
-    })
-
+    connection.send(wire.trip(trip_number, trip))
+    body = @wait_for_answer(edit connection, answer_timeout)
     @finish_trip(wire.parse_answer(trip_number, body) else fail Goodbye.bad_frame)
   }
 }
@@ -62,6 +57,32 @@ fn Attachment.wait_for_trip(self, edit connection: listener.Connection) -> Trip 
       () => shared_state.read(Shared, state => state.needs_attention(@name, @session)),
     )
     if event is :input { fail Goodbye.bad_frame }  // A controller speaks only when it's asked.
+  }
+}
+
+// A timeout ends the connection, since a controller that's still busy can't be asked again.
+// `frames.read` would count the wait against the listener's own limit on a request's time.
+fn Attachment.wait_for_answer(
+  self,
+  edit connection: listener.Connection,
+  timeout: Duration,
+) -> List<u8> {
+  deadline = Clock.monotonic() + timeout
+  loop {
+    if frames.take_buffered(edit connection) is some(body) { return body }
+    time_left = max(deadline - Clock.monotonic(), 0s)
+    event = connection.wait_for_more_input_or(
+      hub.wakeup(@session),
+      time_left,
+      () => shared_state.read(Shared, state => not state.is_attached(@name, @session)),
+    )
+    match event {
+      :input => {}
+      :condition_met => fail Goodbye.replaced
+
+      // It may be the relay that was held up, so it looks once more for what has arrived.
+      :timed_out => if time_left == 0s { fail Goodbye.too_slow }
+    }
   }
 }
 

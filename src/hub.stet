@@ -200,7 +200,7 @@ pub fn Hub.attach(edit self, edit tx: Tx, name: Str, layout: Layout) -> SessionI
   session
 }
 
-fn Hub.is_attached(self, name: Str, session: SessionId) -> Bool {
+pub fn Hub.is_attached(self, name: Str, session: SessionId) -> Bool {
   @controllers.get(name)?.session == session
 }
 

@@ -268,6 +268,15 @@ test "the reads for a controller that leaves are told so" with scenarios {
   })
 }
 
+test "a connection that's replaced during a trip is told so at once" with scenarios {
+  with_press(() => {
+    exchange("a", [read(1, "0000 0001")], [])
+    expect_frames("press", ["a0 00000001 0000 0001"])
+    dial_in("again")
+    expect_frames("press", ["ff 04", "closed"])
+  })
+}
+
 test "a late answer on a replaced connection reaches nobody" with scenarios {
   with_press(() => {
     exchange("a", [read(1, "0000 0001")], [])
