@@ -349,6 +349,28 @@ test "a write isn't sent to a controller that has said more than it was asked" w
   })
 }
 
+// Has the press answer a read of `count` cells in two parts, while a write waits. It goes on to
+// confirm that write, which it hasn't been sent.
+fn answer_ahead(count: Int, first_part_size: Int) {
+  with_relay(() => {
+    expect declare("press", "03 7d00 0000") == ["80"]
+    sign_in("a")
+    reads = [read(1, "0000 0001"), read(2, "{(count - 1).hex(4)} 0001")]
+    exchange("a", reads[..] + [write(3, "0000 2222")], [])
+    expect_frames("press", ["a0 00000001 0000 {count.hex(4)}"])
+
+    answer = framed("20 00000001 {"1111".repeat(count)}")
+    expect send_bytes("press", answer[..first_part_size]) == []
+    expect send_bytes("press", answer[first_part_size..] + framed("21 00000002"))
+      == ["ff01", "closed"]
+    expect_frames("a", ["90 00000001 1111", "90 00000002 1111", "9f 00000003 01"])
+  })
+}
+
+test "bytes that follow an answer of 4 KB don't confirm the next write" with scenarios {
+  answer_ahead(2045, 1)
+}
+
 // ## Refusals
 
 test "a controller's refusal is passed on with its code, and the line carries on" with scenarios {
