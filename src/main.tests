@@ -371,6 +371,34 @@ test "bytes that follow an answer of 4 KB don't confirm the next write" with sce
   answer_ahead(2045, 1)
 }
 
+test "nor do they after an answer that ends near any likely size of buffer" with scenarios {
+  buffer_size = 1 << each(9..16)
+  answer_ahead(buffer_size / 2 - each(2..=4), each(0..=2))
+}
+
+test "a write isn't sent to a controller that has spoken or left in the meantime" with scenarios {
+  with_press(() => {
+    is_busy = each(true, false)
+    if is_busy {
+      exchange("b", [read(1, "0000 0001")], [])
+      expect_frames("press", ["a0 00000001 0000 0001"])
+    }
+
+    // The relay finds all of this at once.
+    scenarios.main_host().pause(2s)
+    exchange("a", [write(1, "0000 1111")], [])
+    if is_busy { exchange("press", ["20 00000001 beef"], []) }
+    if each("speaks", "leaves") == "leaves" {
+      close("press")
+    } else {
+      exchange("press", [if is_busy { "21 00000002" } else { "21 00000001" }], [])
+    }
+
+    wait(2s)
+    expect_frames("a", ["9f 00000001 01"])
+  })
+}
+
 // ## Refusals
 
 test "a controller's refusal is passed on with its code, and the line carries on" with scenarios {
