@@ -43,21 +43,26 @@ fn Attachment.make_trips(self, edit connection: listener.Connection, answer_time
 }
 
 fn Attachment.wait_for_trip(self, edit connection: listener.Connection) -> Trip {
-  // Anything that it has sent already would be taken for the answer to the next trip.
-  if connection.buffered_size() > 0 { fail Goodbye.bad_frame }
-
   loop {
+    @check_listening(edit connection)
     started = shared_state.change(Shared, (state, _) => state.start_trip(@name, @session))
     if started is some(trip) { return trip }
 
     connection.mark_idle()  // Only now that nothing is waiting may a shutdown end the connection.
-    event = connection.wait_for_input_or(
+    _ = connection.wait_for_input_or(
       hub.wakeup(@session),
       forever,
       () => shared_state.read(Shared, state => state.needs_attention(@name, @session)),
     )
-    if event is :input { fail Goodbye.bad_frame }  // A controller speaks only when it's asked.
   }
+}
+
+// Fails if the controller has left, or has spoken unasked. Anything that has arrived by now, even
+// if it's still in the socket, would be taken for the answer to the next trip.
+fn Attachment.check_listening(self, edit connection: listener.Connection) {
+  event = connection.wait_for(hub.wakeup(@session), 0s, () => false)
+  if connection.buffered_size() > 0 { fail Goodbye.bad_frame }
+  if event is :peer_closed { fail listener.EndReason.closed }
 }
 
 // A timeout ends the connection, since a controller that's still busy can't be asked again.
