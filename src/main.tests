@@ -792,3 +792,27 @@ test "a shutdown waits up to ten seconds, and doesn't say that a write failed" w
     expect_frames("a", ["ff 07", "closed"])
   })
 }
+
+// Sends a tool's last bytes, and lets the press confirm every write that it's sent. Returns how
+// many that was, and all that the tool was told.
+fn send_and_confirm(last_bytes: [u8]) -> (Int, List<Text>) {
+  var told = send_bytes("a", last_bytes), trips = receive("press"), confirmed = 0
+  while trips.first() is some(trip) and trip.starts_with("a1") {
+    trips = send("press", ["21 {trip[2..10]}"])
+    confirmed += 1
+  }
+
+  if not told.has("closed") { told += receive("a") }
+  (confirmed, told)
+}
+
+fn race_shutdown(last_bytes: [u8]) -> (Int, List<Text>) {
+  simulate(only: [], () => tasks.all(send_sigterm, () => send_and_confirm(last_bytes))).1
+}
+
+test "a write that's accepted just as a shutdown begins is still made" with scenarios {
+  with_press(() => {
+    outcome = race_shutdown(framed(write(1, "0000 1111")))
+    expect outcome == (0, ["ff07", "closed"]) or outcome == (1, ["9100000001", "ff07", "closed"])
+  })
+}
