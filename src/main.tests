@@ -816,3 +816,21 @@ test "a write that's accepted just as a shutdown begins is still made" with scen
     expect outcome == (0, ["ff07", "closed"]) or outcome == (1, ["9100000001", "ff07", "closed"])
   })
 }
+
+test "whenever a shutdown begins, each write is either confirmed or never taken" with scenarios {
+  with_press(() => {
+    exchange("b", [read(1, "0000 0001")], [])
+    expect_frames("press", ["a0 00000001 0000 0001"])
+    exchange("press", ["20 00000001 beef"], [])
+
+    // Of two writes, none, part of one, one, or more has arrived beforehand.
+    first = framed(write(1, "0000 1111"))
+    both = first + framed(write(2, "0000 2222"))
+    sent_before = each(0, 5, first.size, first.size + 5, both.size)
+    expect send_bytes("a", both[..sent_before]) == []
+
+    (confirmed, told) = race_shutdown(both[sent_before..])
+    expect confirmed >= sent_before / first.size
+    expect told == List.filled_by(confirmed, i => "91{(i + 1).hex(8)}") + ["ff07", "closed"]
+  })
+}
