@@ -8,6 +8,10 @@ import ./line
 import ./messages { Answer, SessionId, Trip }
 import ./wire { Goodbye }
 
+// A controller's connection watches for a shutdown itself. If it were marked as idle, the listener
+// could end it just after a request had been accepted for it.
+const shutdown_check_interval = 500ms
+
 // However the connection ends, even in a panic, its Attachment is dropped and detaches it.
 unique type Attachment { name: Text, session: SessionId } cleanup detach(name, session)
 
@@ -48,10 +52,11 @@ fn Attachment.wait_for_trip(self, edit connection: listener.Connection) -> Trip 
     started = shared_state.change(Shared, (state, _) => state.start_trip(@name, @session))
     if started is some(trip) { return trip }
 
-    connection.mark_idle()  // Only now that nothing is waiting may a shutdown end the connection.
+    // Nothing is waiting, and once a shutdown has begun nothing more is accepted.
+    if listener.is_draining() { fail Goodbye.shutting_down }
     _ = connection.wait_for_input_or(
       hub.wakeup(@session),
-      forever,
+      shutdown_check_interval,
       () => shared_state.read(Shared, state => state.needs_attention(@name, @session)),
     )
   }
