@@ -9,6 +9,7 @@ import server/listener { Connection }
 
 const tool_token: Literal = "tool-token-0123456789"
 const controller_token: Literal = "press-token-0123456789"
+const lathe_token: Literal = "lathe-token-0123456789"
 
 // ## The controller's cells
 //
@@ -43,8 +44,8 @@ fn read_frame(edit connection: Connection) -> List<u8> {
   connection.read_exact(words_of(connection.read_exact(2))[0])
 }
 
-fn request(kind: u8, tag: Int, fields: [Int]) -> List<u8> {
-  frame(concat([[kind], words([0, tag]), [5], "press", words(fields)]))
+fn request(kind: u8, tag: Int, fields: [Int], to: Str = "press") -> List<u8> {
+  frame(concat([[kind], words([0, tag]), [u8(to.size)], to, words(fields)]))
 }
 
 // Returns what follows the tag of the next reply.
@@ -170,11 +171,58 @@ fn check_write_floods(port: net.Port) {
   check(longest < shortest * 3, "the longest writes don't stall the relay")
 }
 
+// ## A full line
+//
+// The lathe never answers, so its line stays as full as it's made. It forbids cell 9.
+
+fn lathe_hello() -> List<u8> {
+  concat([
+    frame(concat([[0x02], lathe_token])),
+    frame(concat([[0x03], words([max_read, 1, 9, 9])])),
+  ])
+}
+
+// Leaves 4,096 writes waiting. The reply to the last request shows that the others were accepted.
+fn fill_lathe(port: net.Port) {
+  with_tools(port, 32, (_, edit tool) => {
+    tool.send(request(0x11, 0, [0, 0], "lathe").repeat(128) + request(0x12, 1, [], "lathe"))
+    _ = read_reply(edit tool, 0x92)
+  })
+}
+
+// Times 64 tools that each send 1,024 of a request that's answered at once.
+fn time_burst(port: net.Port, sent: [u8], reply_kind: u8) -> Duration {
+  start = Clock.monotonic()
+  with_tools(
+    port,
+    64,
+    (_, edit tool) => for _ in 0..4 {
+      tool.send(sent.repeat(256))
+      for _ in 0..256 { _ = read_reply(edit tool, reply_kind) }
+    },
+  )
+
+  Clock.monotonic() - start
+}
+
+// While the relay works on a burst, every other controller and tool waits.
+fn check_bursts(port: net.Port) {
+  with_connection(port, lathe_hello(), (edit _) => {
+    stats = request(0x12, 0, [], "lathe")
+    when_empty = time_burst(port, stats, 0x92)
+    fill_lathe(port)
+    when_full = time_burst(port, stats, 0x92)
+    Console.print("a burst took {when_empty} at an empty line, and {when_full} at a full one")
+    check(when_full < when_empty * 3 + 500ms, "a full line doesn't slow a burst of requests")
+  })
+}
+
 fn run_tools(port: net.Port) {
   with_tools(port, 100, (index, edit tool) => write_and_poll(index, edit tool))
   with_tools(port, 16, (index, edit tool) => flood_reads(index, edit tool))
   with_tools(port, 1, (_, edit tool) => check_savings(edit tool))
   check_write_floods(port)
+  check_bursts(port)
   with_tools(port, 1, (_, edit tool) => write_the_most(edit tool))
 }
 
@@ -184,7 +232,10 @@ fn main() {
   command = exec.any_program(program, ["--listen", "127.0.0.1:{port}", "--timeout", "60s"])
   tokens = [
     exec.EnvVar { name: "TOOL_TOKENS", value: "panel:{tool_token}" },
-    exec.EnvVar { name: "CONTROLLER_TOKENS", value: "press:{controller_token}" },
+    exec.EnvVar {
+      name: "CONTROLLER_TOKENS",
+      value: "press:{controller_token},lathe:{lathe_token}",
+    },
   ]
   :started(relay) = exec.start(command, exec.Start {
     output: :pipe,
