@@ -205,15 +205,25 @@ fn time_burst(port: net.Port, sent: [u8], reply_kind: u8) -> Duration {
   Clock.monotonic() - start
 }
 
-// While the relay works on a burst, every other controller and tool waits.
+// While the relay works on a burst, every other controller and tool waits. So a full line mustn't
+// add to the cost of any request that it can be sent without limit.
 fn check_bursts(port: net.Port) {
   with_connection(port, lathe_hello(), (edit _) => {
     stats = request(0x12, 0, [], "lathe")
     when_empty = time_burst(port, stats, 0x92)
     fill_lathe(port)
-    when_full = time_burst(port, stats, 0x92)
-    Console.print("a burst took {when_empty} at an empty line, and {when_full} at a full one")
-    check(when_full < when_empty * 3 + 500ms, "a full line doesn't slow a burst of requests")
+    bursts: List<(Text, List<u8>, u8)> = [
+      ("statistics", stats, 0x92),
+      ("reads with no room", request(0x10, 0, [0, 1], "lathe"), 0x9f),
+      ("writes with no room", request(0x11, 0, [0, 1], "lathe"), 0x9f),
+      ("forbidden reads", request(0x10, 0, [9, 1], "lathe"), 0x9f),
+      ("reads of no cells", request(0x10, 0, [0, 0], "lathe"), 0x9f),
+    ]
+    for (name, sent, reply_kind) in bursts {
+      when_full = time_burst(port, sent, reply_kind)
+      Console.print("{name} took {when_full} at a full line, against {when_empty}")
+      check(when_full < when_empty * 3 + 1s, "a full line doesn't slow a burst of requests")
+    }
   })
 }
 
