@@ -239,6 +239,14 @@ test "a malformed request closes the tool's connection" with scenarios {
   })
 }
 
+test "a write before a malformed request is made, and one after it isn't" with scenarios {
+  with_press(() => {
+    exchange("a", [write(1, "0000 1111"), "77", write(2, "0000 2222")], ["ff 01", "closed"])
+    expect_frames("press", ["a1 00000001 0000 1111"])
+    exchange("press", ["21 00000001"], [])
+  })
+}
+
 test "a controller that answers wrongly is dropped, and its answer isn't used" with scenarios {
   with_press(() => {
     exchange("a", [read(1, "0000 0001")], [])

@@ -4,7 +4,7 @@ import shared_state
 import server/listener
 import ./frames
 import ./hub { Shared }
-import ./messages { SessionId }
+import ./messages { Request, SessionId }
 import ./wire { Goodbye }
 
 // A tool's further requests stay unread until it has been sent some replies. That bounds its
@@ -55,12 +55,28 @@ fn Tool.has_replies(self) -> Bool {
   shared_state.read(Shared, state => state.has_replies(@session))
 }
 
+// A change copies each line that it edits, so the requests that have arrived all share one.
 fn Tool.submit_requests(edit self, edit connection: listener.Connection) {
-  while @may_submit() and frames.take_buffered(edit connection) is some(body) {
-    request = wire.parse_request(body) else fail Goodbye.bad_frame
-    shared_state.change(Shared, (state, tx) => state.submit(edit tx, @session, request))
-    @unanswered += 1
+  var requests = List<Request>(), has_bad_frame = false
+  while not has_bad_frame
+      and @may_submit()
+      and frames.take_buffered(edit connection) is some(body) {
+    if wire.parse_request(body) is some(request) {
+      requests.push(request)
+      @unanswered += 1
+    } else {
+      has_bad_frame = true
+    }
   }
+
+  if not requests.is_empty() {
+    shared_state.change(
+      Shared,
+      (state, tx) => for request in requests { state.submit(edit tx, @session, request) },
+    )
+  }
+
+  if has_bad_frame { fail Goodbye.bad_frame }
 }
 
 fn Tool.send_replies(edit self, edit connection: listener.Connection) {
