@@ -164,11 +164,27 @@ fn time_write_flood(port: net.Port, cell_count: Size) -> Duration {
 
 // Long writes once stalled the relay, since each change to the line copied all their values. They
 // are timed against short ones, so that this holds on a slow machine too.
-fn check_write_floods(port: net.Port) {
-  shortest = time_write_flood(port, 1)
+fn check_write_floods(port: net.Port, shortest: Duration) {
   longest = time_write_flood(port, 2048)
   Console.print("a line of the shortest writes took {shortest}, and of the longest {longest}")
   check(longest < shortest * 3, "the longest writes don't stall the relay")
+}
+
+// Each of these reads lies between two gaps, and so takes a trip of its own, as each write does.
+// The highest are sent first, so the relay goes past all the others to plan each trip.
+fn check_reads_between_gaps(port: net.Port, time_for_writes: Duration) {
+  start = Clock.monotonic()
+  with_tools(port, 16, (index, edit tool) => {
+    highest = first_gap + 2 * (gap_count - 256 * index) - 1
+    tool.send(
+      List.filled_by(256, i => request(0x10, 0, [highest - 2 * i, 1])).flat_map(each => each)
+    )
+    for _ in 0..256 { _ = read_reply(edit tool, 0x90) }
+  })
+
+  taken = Clock.monotonic() - start
+  Console.print("a line of reads between gaps took {taken}")
+  check(taken < time_for_writes * 3, "many gaps don't stall the relay")
 }
 
 // ## A full line
@@ -231,7 +247,9 @@ fn run_tools(port: net.Port) {
   with_tools(port, 100, (index, edit tool) => write_and_poll(index, edit tool))
   with_tools(port, 16, (index, edit tool) => flood_reads(index, edit tool))
   with_tools(port, 1, (_, edit tool) => check_savings(edit tool))
-  check_write_floods(port)
+  shortest_writes = time_write_flood(port, 1)
+  check_write_floods(port, shortest_writes)
+  check_reads_between_gaps(port, shortest_writes)
   check_bursts(port)
   with_tools(port, 1, (_, edit tool) => write_the_most(edit tool))
 }
