@@ -1,6 +1,7 @@
 // What a controller declares about its cells, and which reads that makes legal.
 must only panic explicitly
 
+import cost
 import ./span { Boundary, Span }
 
 // The answer to a larger read wouldn't fit in a frame.
@@ -104,6 +105,7 @@ pub spec fn Layout.has_nothing_extra(self, read: Span, wanted: Span) -> Bool {
 
 pub fn Layout.touches_gap(self, cells: Span) -> Bool {
   claim result == not @has_no_forbidden_cell(cells)
+  claim cost.steps() <= 200
 
   @gaps.any(gap => gap.overlaps(cells))
 }
