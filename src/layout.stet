@@ -12,12 +12,26 @@ pub type Layout {
   pub readonly max_read: ReadSize,
   pub readonly gaps: List<Span>,
   pub readonly pairs: Set<Int>,
+  merged_gaps: List<Span>,  // The same cells as `gaps`, arranged for a binary search.
 }
+  claim is_merged(@merged_gaps, @gaps)
+
   // Every pair can be read whole, unless all of it is forbidden.
   claim every first in @pairs { is_good_pair(first, @max_read, @gaps, @pairs) }
 
 spec fn is_in_gap(cell: Int, gaps: [Span]) -> Bool {
   any gap in gaps { gap.start <= cell < gap.end }
+}
+
+spec fn are_in_order_and_apart(gaps: [Span]) -> Bool {
+  every later in 0..gaps.size {
+    every earlier in 0..later { gaps[earlier].end < gaps[later].start }
+  }
+}
+
+spec fn is_merged(merged: [Span], gaps: [Span]) -> Bool {
+  are_in_order_and_apart(merged)
+    and every cell: Int { is_in_gap(cell, merged) == is_in_gap(cell, gaps) }
 }
 
 spec fn is_good_pair(first: Int, max_read: Int, gaps: [Span], pairs: Set<Int>) -> Bool {
@@ -41,29 +55,50 @@ pub fn Layout.declare(max_read: ReadSize, take gaps: List<Span>, take pairs: Set
     return none
   }
 
-  is_forbidden = forbidden_cells(gaps)
-  if pairs.any(first => is_forbidden[first] != is_forbidden[first + 1]) { return none }
-  Layout { max_read, gaps, pairs }
-}
-
-// Marks each cell once, however many gaps it's in, so that no layout takes long to check.
-fn forbidden_cells(gaps: [Span]) -> List<Bool> {
-  claim result.size == span.cell_count
-  claim every cell, is_marked in result { is_marked == is_in_gap(cell, gaps) }
-
-  in_order = gaps.sorted_by(gap => gap.start)
-  var marks = List.filled(span.cell_count, false), reached = 0
-  for at, gap in in_order {
-    invariant every cell, is_marked in marks { is_marked == is_in_gap(cell, in_order[..at]) }
-    invariant reached == 0 or any earlier in in_order[..at] { earlier.end == reached }
-
-    from = max(gap.start, reached)
-    for next in from..gap.end { marks[next] = true }
-
-    reached = max(reached, gap.end)
+  merged_gaps = merge(gaps)
+  if pairs.any(first => has_cell(merged_gaps, first) != has_cell(merged_gaps, first + 1)) {
+    return none
   }
 
-  marks
+  Layout { max_read, gaps, pairs, merged_gaps }
+}
+
+fn merge(gaps: [Span]) -> List<Span> {
+  claim is_merged(result, gaps)
+
+  in_order = gaps.sorted_by(gap => gap.start)
+  var merged = List<Span>()
+  for at, gap in in_order {
+    invariant is_merged(merged, in_order[..at])
+    invariant every made in merged {
+      every later in in_order[at..] { made.start <= later.start }
+    }
+
+    if merged.last() is some(last) and gap.start <= last.end {
+      merged[merged.size - 1] = Span { start: last.start, end: max(last.end, gap.end) }
+    } else {
+      merged.push(gap)
+    }
+  }
+
+  merged
+}
+
+// Whether any cell from `start` up to `end` is in one of these gaps.
+fn has_any_cell(merged: [Span], start: Int, end: Int) -> Bool {
+  proved require are_in_order_and_apart(merged) and start < end
+  claim result == any cell in start..end { is_in_gap(cell, merged) }
+
+  next = merged.get(merged.partition_point(gap => gap.end <= start)) else return false
+  prove if next.start < end { is_in_gap(max(start, next.start), merged) }
+  next.start < end
+}
+
+fn has_cell(merged: [Span], cell: Int) -> Bool {
+  proved require are_in_order_and_apart(merged) and cell < span.cell_count
+  claim result == is_in_gap(cell, merged)
+
+  has_any_cell(merged, cell, cell + 1)
 }
 
 // ## The rules, cell by cell
@@ -107,7 +142,7 @@ pub fn Layout.touches_gap(self, cells: Span) -> Bool {
   claim result == not @has_no_forbidden_cell(cells)
   claim cost.steps() <= 200
 
-  @gaps.any(gap => gap.overlaps(cells))
+  has_any_cell(@merged_gaps, cells.start, cells.end)
 }
 
 fn Layout.is_inside_pair(self, at: Boundary) -> Bool { @pairs.has(at - 1) }

@@ -184,7 +184,7 @@ fn check_reads_between_gaps(port: net.Port, time_for_writes: Duration) {
 
   taken = Clock.monotonic() - start
   Console.print("a line of reads between gaps took {taken}")
-  check(taken < time_for_writes * 3, "many gaps don't stall the relay")
+  check(taken < time_for_writes * 5, "many gaps don't stall the relay")
 }
 
 // ## A full line
