@@ -17,7 +17,9 @@ data Options is cli.Cli {
 }
 
 // The exit code is 2 for a bad option or setting, and 1 for any other failure.
-fn main() {
+fn main() { run(session.options) }
+
+fn run(listener_options: listener.Options) {
   Options { listen: address, timeout } = cli.read<Options>("relay")
   if timeout <= 0s { fail cli.invalid("relay", "--timeout has to be more than 0") }
   settings = session.Settings {
@@ -30,7 +32,7 @@ fn main() {
     has_listened = listener.serve(
       address.host,
       address.port,
-      session.options,
+      listener_options,
       port => Console.line("listening on {address.line_with_port(port)}"),
       connection => session.serve(edit connection, settings),
       session.send_goodbye,

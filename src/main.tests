@@ -8,18 +8,14 @@ const press_token = "press-token-0123456789"
 const lathe_token = "lathe-token-0123456789"
 const tool_token = "tool-token-0123456789"
 
-fn with_relay(scenario: fn()) {
-  scenarios.run(
-    main,
-    settings: [
-      "--listen",
-      "127.0.0.1:8090",
-      "TOOL_TOKENS=panel:{tool_token}",
-      "CONTROLLER_TOKENS=press:{press_token},lathe:{lathe_token}",
-    ],
-    scenario,
-  )
-}
+const relay_settings: [Str; 4] = [
+  "--listen",
+  "127.0.0.1:8090",
+  "TOOL_TOKENS=panel:{tool_token}",
+  "CONTROLLER_TOKENS=press:{press_token},lathe:{lathe_token}",
+]
+
+fn with_relay(scenario: fn()) { scenarios.run(main, settings: relay_settings, scenario) }
 
 // Spaces are ignored.
 fn from_hex(hex: Str) -> List<u8> { codec.from_hex(hex.replace(" ", "")) else panic("bad hex") }
@@ -165,6 +161,40 @@ test "a shutdown doesn't wait for an idle connection" with scenarios {
     expect since.exit_codes() == [0]
     expect checkpoint().at - since.at < 3000
     expect receive("press") == ["ff07", "closed"]
+  })
+}
+
+// ## A full relay
+
+// The real relay takes as many connections as fit on its machine. This one takes four.
+fn small_main() -> u8 {
+  run(listener.Options { ..session.options, max_connections: 4 }) catch _ { return 1 }
+  0
+}
+
+fn with_small_relay(scenario: fn()) {
+  scenarios.run(small_main, settings: relay_settings, scenario)
+}
+
+test "a full relay tells a newcomer to try later, and drops nobody who has signed in"
+    with scenarios {
+  with_small_relay(() => {
+    dial_in("press")
+    dial_in_lathe()
+    sign_in("a")
+    sign_in("b")
+    exchange("a", [write(1, "0000 1111")], [])
+    expect_frames("press", ["a1 00000001 0000 1111"])
+    exchange("c", ["01 {codec.hex(tool_token)}"], ["ff 06", "closed"])
+    exchange("press", ["21 00000001"], [])
+    expect_frames("a", ["91 00000001"])
+
+    wait(2m)
+    exchange("d", ["01 {codec.hex(tool_token)}"], ["ff 06", "closed"])
+    for name in ["press", "lathe", "a", "b"] { expect_frames(name, []) }
+    close("b")
+    wait(1s)
+    sign_in("e")
   })
 }
 
