@@ -198,6 +198,19 @@ test "a full relay tells a newcomer to try later, and drops nobody who has signe
   })
 }
 
+// Fills the relay with strangers who each send these bytes and stop. The press still gets in.
+fn dial_in_past_strangers(bytes: [u8]) {
+  with_small_relay(() => {
+    for i in 0..4 { expect send_bytes("stranger-{i}", bytes) == [] }
+    wait(6s)
+    dial_in("press")
+  })
+}
+
+test "strangers who send two bytes can't keep a controller out" with scenarios {
+  dial_in_past_strangers(from_hex("0014"))
+}
+
 // ## Reads
 
 test "reads that wait for a busy controller share its next trip" with scenarios {
