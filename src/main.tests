@@ -211,6 +211,11 @@ test "strangers who send two bytes can't keep a controller out" with scenarios {
   dial_in_past_strangers(from_hex("0014"))
 }
 
+test "nor can strangers who stop anywhere else in a hello" with scenarios {
+  hello = framed(each("01", "02") + "61".repeat(each(8, 255)))
+  dial_in_past_strangers(hello[..each(0, 1, 2, 3, 4, hello.size - 1)])
+}
+
 // ## Reads
 
 test "reads that wait for a busy controller share its next trip" with scenarios {
