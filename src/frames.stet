@@ -15,9 +15,13 @@ pub fn read(edit connection: listener.Connection, max_size: Int = wire.max_body_
     takes_frame(old connection.consumed, connection.consumed, result)
   }
 
-  size = connection.read_exact(2).be16(0) else panic("two bytes were read")
-  if size > max_size { fail Goodbye.bad_frame }
-  connection.read_exact(size)
+  // Nothing is taken until it's all there, since a full listener only makes room by closing a
+  // connection from which nothing has been taken.
+  loop {
+    if connection.buffered().be16(0) is some(size) and size > max_size { fail Goodbye.bad_frame }
+    if take_buffered(edit connection) is some(body) { return body }
+    connection.fill_buffer()
+  }
 }
 
 // Returns the body of the next frame if all of it has arrived, without waiting.
