@@ -131,11 +131,17 @@ pub fn Hub.submit(edit self, edit tx: Tx, tool: SessionId, request: Request) {
   // It either joins a line once, or is answered at once and has no effect.
   claim Line.add_read.calls.size + Line.add_write.calls.size <= 1
   claim if Line.add_read returned _ or Line.add_write returned _ {
-    identical(@outboxes, old @outboxes) and @owes(name, sender) == (old self).owes(name, sender) + 1
+    identical(@outboxes, old @outboxes) and every ticket: Ticket {
+      @owes(name, ticket) == (old self).owes(name, ticket) + if ticket == sender { 1 } else { 0 }
+    }
   } else {
     identical(@controllers.get(name), (old @controllers).get(name)) and any reply: Reply {
       reply.ticket == sender
-        and (reply.outcome is :failed(_) or reply.outcome is :stats(_))
+        and if request.action is :stats and (old @controllers).has(name) {
+          reply.outcome is :stats(_)
+        } else {
+          reply.outcome is :failed(failure) and failure != :unconfirmed
+        }
         and @has_delivered(old self, [reply])
     }
   }
