@@ -6,6 +6,10 @@ SPEC.md is a brief, so these were decided here. The owner may want them otherwis
 - **How near is "nearby"?** Any distance that fits in one legal read. So the relay reads cells that nobody asked for, and a controller has to declare a cell as a gap if reading it has a side effect.
 - **What if a caller names half of a two-cell value?** A read gets the half that it asked for, cut from a read of the whole value. A write is refused, since it would leave a value that nobody chose.
 - **Is there a largest write?** A controller declares only its largest read. A write is never split or combined, and the controller may refuse one that's too large for it.
+- **Can a controller be trusted to stop work on an old connection?** The relay serves a new one at once, even if a write on the old one is unanswered. If the controller still makes that write, it can undo a later one that was confirmed. The alternative is to hold the new connection back for `--timeout`.
+- **Can it be trusted to speak only when asked?** Trip numbers count up from 1, so an answer that's sent ahead, and is still on its way when the trip sets out, is taken as real. Random trip numbers would prevent that.
+- **Should long reads share more?** A read that takes several trips is filled from its low end, so it shares nothing with an older one that starts higher up. With a largest read of 125, reads of 2,048 cells from 0 and then 15 take 17 trips, but from 15 and then 0 they take 34.
+- **What about a tool that sends many writes and closes without waiting?** Only those that were accepted go ahead. Of 300 sent at once, the last 44 are dropped, with no sign. The alternative is to read such a tool to its end.
 
 ## Rules that must always hold
 1. I get exactly the cells that I asked for, and never someone else's answer.
@@ -21,9 +25,11 @@ SPEC.md is a brief, so these were decided here. The owner may want them otherwis
 - If the controller refuses a combined read, the callers try again separately, apart from any who would have sent just that read.
 - A write that fails doesn't stop the requests after it. Wait for its reply if the next one depends on it.
 - A layout is refused if two pairs overlap, a pair is half forbidden or runs past the last cell, or it has pairs and a largest read of 1. Gaps may meet or overlap, even inside a pair, and nothing has to be in order.
-- Trips saved is what the requests would have taken one by one, less the trips made. A refused combined read counts against it, so it can be negative. Both counts start again when the controller dials in.
-- A controller that answers late or wrongly, or speaks unasked, is disconnected. Whenever one is lost or dials in again, its waiting requests fail, and none is sent again.
+- Trips saved is what the requests would have taken one by one, less the trips made. A refused combined read counts against it, so it can be negative. It's only an estimate if a long read is refused partway. Both counts start again when the controller dials in.
+- A controller that answers late or wrongly, or speaks unasked, is disconnected. If the relay itself was held up, an answer that has arrived by the time it looks isn't late. Whenever one is lost or dials in again, its waiting requests fail, and none is sent again.
 - At most 4,096 requests wait for one controller. A tool with 256 unanswered isn't read from until it has been sent some replies. One that leaves the relay unable to send to it for 60 seconds is disconnected.
 - A tool that closes its connection, even just the sending side, has its reads dropped. Its accepted writes still go ahead.
 - A connection that has signed in may be silent for any time. Before that, or partway through a frame, it has 60 seconds.
+- A relay with no room for another connection closes one that has spent 5 seconds without finishing its first frame. If there's none, the newcomer is told to try again later, even if it's a controller dialing in again.
+- A token of over 255 bytes is accepted at startup, but can't be used to sign in.
 - On SIGTERM the relay takes no new requests, and gives the accepted ones up to 10 seconds to finish.

@@ -59,11 +59,12 @@ Before it closes a connection, the relay sends `ff` reason:1 if it can. The reas
 - There's one trip at a time, and one can always start if none is under way and something is waiting. The read at the front is on every read trip, and any answer that fits the trip is taken.
 - No request is answered twice or lost, apart from the reads of a tool that has left.
 - Nothing in it panics, unless a count overflows.
+- The work of choosing which reads to combine grows with how many are waiting, and not with the number of gaps.
 
 These know a request by its tool and its tag. So they don't tell apart two waiting requests that share both, and nor could the tool.
 
 **The hub,** which holds the lines and each tool's unsent replies (src/hub.stet):
-- A request is offered to the line that it names, just as it was sent, if that controller is online and the range is good. It either joins that line once, or is answered at once and changes no line.
+- A request is offered to the line that it names, just as it was sent, if that controller is online and the range is good. It either joins that line once, pushing nobody out, or is answered at once and changes no line. A write that's turned away is never reported as made or as unconfirmed.
 - Each of a line's replies is queued once for the tool that asked, if it's still connected, and for no other. No two connections get the same id.
 - A controller's arrival, trips and loss, and the requests for it, change no other controller's line. When it's lost or replaced, all of its requests are answered, and its old connection can no longer touch the line.
 
@@ -75,16 +76,17 @@ These know a request by its tool and its tag. So they don't tell apart two waiti
 ## What's only tested
 The proofs stop at the loops in src/tool.stet and src/controller.stet, which carry messages between the sockets, the parsers and the hub. So these are tested, on a simulated network with two controllers:
 - That those loops pass each message on, wake when there's work, and send a controller one request at a time.
-- Timeouts, the limit of 256 requests for a tool, reconnecting and shutdown.
-- The welcome, the numbers of the failures and of the reasons for closing, that a good hello or layout is accepted, and that no token is logged. No test reaches reason 6, try again later.
+- That a controller that has left or spoken unasked isn't sent the next trip.
+- Timeouts, even when the relay is held up, the limit of 256 requests for a tool, a full relay, reconnecting, and a shutdown that races with requests.
+- The welcome, which failure a request is turned away with, the numbers of the failures and of the reasons for closing, that a good hello or layout is accepted, and that no token is logged.
 
 These are tested by examples, or against a model on random requests:
-- That a batch of short reads takes the fewest trips possible, that the read at the front is the oldest, and that every request gets its turn.
+- That a batch of reads that each fit in one trip takes the fewest trips possible (longer ones may not), that the read at the front is the oldest, and that every request gets its turn.
 - That reads try again separately after a refusal, and the count of trips made and saved.
 - That a tool that leaves has its reads dropped from every line, and disturbs nothing else.
-- That a change to the hub copies no more for long requests, a large layout or many connections.
+- That adding a read to the hub copies no more for long requests, a large layout or many connections.
 
-test/run.stet runs the built relay with 100 tools, the largest layout, and a line full of the longest reads and writes. It fails if the longest writes take three times as long as the shortest.
+test/run.stet runs the built relay with 100 tools, the largest layout, and a line full of the longest reads and writes. It fails if long writes, many gaps or a burst of requests at a full line slow the relay down several times over.
 
 It's checked at run time that a message fits in a frame, and that a tool or a controller that's looked up is there. Only a bug could fail those checks, and it would end one connection.
 
