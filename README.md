@@ -59,7 +59,6 @@ Before it closes a connection, the relay sends `ff` reason:1 if it can. The reas
 - There's one trip at a time, and one can always start if none is under way and something is waiting. The read at the front is on every read trip, and any answer that fits the trip is taken.
 - No request is answered twice or lost, apart from the reads of a tool that has left.
 - Nothing in it panics, unless a count overflows.
-- The work of choosing which reads to combine grows with how many are waiting, and not with the number of gaps.
 
 These know a request by its tool and its tag. So they don't tell apart two waiting requests that share both, and nor could the tool.
 

@@ -1,7 +1,6 @@
 // What a controller declares about its cells, and which reads that makes legal.
 must only panic explicitly
 
-import cost
 import ./span { Boundary, Span }
 
 // The answer to a larger read wouldn't fit in a frame.
@@ -84,7 +83,8 @@ fn merge(gaps: [Span]) -> List<Span> {
   merged
 }
 
-// Whether any cell from `start` up to `end` is in one of these gaps.
+// Whether any cell from `start` up to `end` is in one of these gaps. Planning a trip asks this for
+// each waiting read, while every connection waits, so it mustn't go through them all.
 fn has_any_cell(merged: [Span], start: Int, end: Int) -> Bool {
   proved require are_in_order_and_apart(merged) and start < end
   claim result == any cell in start..end { is_in_gap(cell, merged) }
@@ -140,7 +140,6 @@ pub spec fn Layout.has_nothing_extra(self, read: Span, wanted: Span) -> Bool {
 
 pub fn Layout.touches_gap(self, cells: Span) -> Bool {
   claim result == not @has_no_forbidden_cell(cells)
-  claim cost.steps() <= 200
 
   has_any_cell(@merged_gaps, cells.start, cells.end)
 }

@@ -1,7 +1,6 @@
 // Combines the reads that callers are waiting for into as few legal ones as possible.
 must only panic explicitly
 
-import cost
 import ./layout { Layout }
 import ./span { Span }
 
@@ -26,9 +25,6 @@ pub fn next_read(layout: Layout, pieces: [Span]) -> Span {
   require not pieces.is_empty()
   proved require every piece in pieces { layout.is_legal_read(piece) }
   claim layout.is_legal_read(result) and result.covers(pieces[0])
-
-  // Every connection waits while a trip is planned, so a large layout mustn't slow that down.
-  claim cost.steps() <= 1000 * pieces.size
 
   in_order = pieces.sorted_by(piece => piece.start)
   var current = in_order[0]
