@@ -820,6 +820,31 @@ test "a tool that leaves has its reads dropped, and its writes made" with scenar
   })
 }
 
+// Writes the value i to cell i, well above the press's gap and pairs.
+fn numbered_write(i: Int) -> Text { write(i, "{(0x100 + i).hex(4)} {i.hex(4)}") }
+
+fn numbered_writes(from: Int, to: Int) -> List<Text> {
+  List.filled_by(to - from, i => numbered_write(from + i))
+}
+
+fn numbered_trip(i: Int) -> Text { "a1 {(i + 1).hex(8)} {(0x100 + i).hex(4)} {i.hex(4)}" }
+
+// The press has been sent numbered write `from`. It confirms that and the others up to `to`, and
+// returns what it's sent next.
+fn confirm_writes(from: Int, to: Int) -> List<Text> {
+  for i in from + 1..to { exchange("press", ["21 {i.hex(8)}"], [numbered_trip(i)]) }
+  send("press", ["21 {to.hex(8)}"])
+}
+
+test "a tool that sends 1,000 writes and closes has them all made" with scenarios {
+  with_press(() => {
+    exchange("a", numbered_writes(0, 1000), [])
+    close("a")
+    expect_frames("press", [numbered_trip(0)])
+    expect confirm_writes(0, 1000) == []
+  })
+}
+
 test "a shutdown lets the requests that were accepted finish" with scenarios {
   with_press(() => {
     exchange("a", [write(1, "0000 1111"), read(2, "0000 0001")], [])
