@@ -1,6 +1,7 @@
 // These tests run the real main on a simulated network and clock. They write each frame's body in
 // hex, as README.md gives it, and use none of the relay's own code to read or write one.
 import codec
+import net
 import tasks
 import server/scenarios { checkpoint, close, send_sigterm, start, wait, write_bytes }
 
@@ -25,6 +26,8 @@ fn framed(hex: Str) -> List<u8> {
   concat([u16(body.size).be_bytes(), body])
 }
 
+fn all_framed(bodies: [Text]) -> List<u8> { bodies.flat_map(body => framed(body)) }
+
 // Sends bytes, and returns the bodies that arrive within a moment, then "closed" if it was closed.
 fn send_bytes(connection: Str, bytes: [u8]) -> List<Text> {
   reply = write_bytes(connection, bytes, 200ms)
@@ -41,7 +44,7 @@ fn send_bytes(connection: Str, bytes: [u8]) -> List<Text> {
 }
 
 fn send(connection: Str, bodies: [Text]) -> List<Text> {
-  send_bytes(connection, bodies.flat_map(body => framed(body)))
+  send_bytes(connection, all_framed(bodies))
 }
 
 fn receive(connection: Str) -> List<Text> { send(connection, []) }
@@ -843,6 +846,170 @@ test "a tool that sends 1,000 writes and closes has them all made" with scenario
     expect_frames("press", [numbered_trip(0)])
     expect confirm_writes(0, 1000) == []
   })
+}
+
+type Parting = closes | stops_sending | resets
+
+// Connects a tool that sends these bytes and reads nothing. It leaves once `meanwhile` has run.
+fn send_and_leave(bytes: [u8], parting: Parting, meanwhile: fn(), afterward: fn()) {
+  socket = net.connect("127.0.0.1", scenarios.port)
+  expect Net.write(socket, framed("01 {codec.hex(tool_token)}")) is :sent
+  var welcome = List<u8>()
+  expect Net.read(socket, edit welcome, 3) is :ok(3)
+  expect Net.write(socket, bytes) is :sent
+  wait(100ms)
+  meanwhile()
+  if parting is :resets { Net.reset_on_close(socket) }
+  if parting is :stops_sending { Net.shutdown(socket) } else { Net.close(socket) }
+  wait(100ms)
+  afterward()
+}
+
+type Filler = reads | stats | forbidden_writes
+type RunLength = Int where 0 <= it <= 3
+type Runs = List<(RunLength, Filler, RunLength)> where it.size <= 3
+type LastBytes = nothing | part_of_a_write | bad_frame
+
+test "however a tool leaves, its whole writes are made in order, and nothing else is" (
+  runs: Runs,
+  last_bytes: LastBytes,
+  parting: Parting,
+  is_answered_first: Bool,
+) with scenarios {
+  var bodies = numbered_writes(0, 3), count = 3
+  for (writes, filler, fillers) in runs {
+    bodies += numbered_writes(count, count + 100 * writes)
+    count += 100 * writes
+    bodies += List.filled(100 * fillers, match filler {
+      :reads => read(0, "1388 0001")
+      :stats => request("12", 0, "")
+      :forbidden_writes => write(0, "0020 0000")
+    })
+  }
+
+  late = framed(numbered_write(count))
+  bytes = all_framed(bodies) + match last_bytes {
+    :nothing => late[..0]
+    :part_of_a_write => late[..late.size - 1]
+    :bad_frame => framed("77") + late
+  }
+
+  with_press(
+    () => send_and_leave(
+      bytes,
+      parting,
+      () => {
+        expect_frames("press", [numbered_trip(0)])
+        if is_answered_first { exchange("press", ["21 00000001"], [numbered_trip(1)]) }
+      },
+      () => {
+        expect confirm_writes(if is_answered_first { 1 } else { 0 }, count) == []
+      },
+    )
+  )
+}
+
+test "a closed tool's read and its partial last frame are left out" with scenarios {
+  with_press(() => {
+    bodies = numbered_writes(0, 300) + [read(0, "1388 0001"), numbered_write(300)]
+    expect send_bytes("a", all_framed(bodies) + framed(numbered_write(301))[..5]) == []
+    close("a")
+    expect_frames("press", [numbered_trip(0)])
+    expect confirm_writes(0, 301) == []
+  })
+}
+
+test "a tool's writes are made if the relay finds an answer and its close at once" with scenarios {
+  with_press(() => {
+    exchange("a", numbered_writes(0, 300), [])
+    expect_frames("press", [numbered_trip(0)])
+    scenarios.main_host().pause(1s)
+    exchange("press", ["21 00000001"], [])
+    close("a")
+    wait(1s)
+    expect_frames("press", [numbered_trip(1)])
+    expect confirm_writes(1, 300) == []
+  })
+}
+
+test "a closed tool has 256 requests waiting, however long the controller takes" with scenarios {
+  with_patient_relay("10m", () => {
+    sign_in("b")
+    exchange("a", [numbered_write(0)] + List.filled(100, read(0, "0000 0001")), [])
+    exchange("a", numbered_writes(1, 300), [])
+    close("a")
+    wait(5m)
+    exchange("b", [read(1, "0000 0001")], [])
+    expect_frames("press", [numbered_trip(0)])
+    expect confirm_writes(0, 256) == ["a00000010100000001"]
+    exchange("press", ["20 00000101 beef"], ["a1 00000102 0200 0100"])
+  })
+}
+
+test "tools that close at once each have their writes made in order" with scenarios {
+  with_press(() => {
+    for tool in 0..3 { sign_in("tool-{tool}") }
+    _ = tasks.map_index(3, tool => {
+      exchange("tool-{tool}", List.filled_by(300, i => write(0, "000{tool} {i.hex(4)}")), [])
+      close("tool-{tool}")
+    })
+
+    var trips = receive("press"), made = [0; 3]
+    while trips is [trip] {
+      tool = trip[10..14].to_int() else panic("a cell below 3")
+      expect trip[14..] == made[tool].hex(4)
+      made[tool] += 1
+      trips = send("press", ["21 {trip[2..10]}"])
+    }
+
+    expect made == [300; 3]
+  })
+}
+
+test "a shutdown ends the taking of a closed tool's writes" with scenarios {
+  with_press(() => {
+    dial_in_lathe()
+    for_lathe = List.filled(255, to_lathe("11", 0, "0000 2222"))
+    exchange("a", [numbered_write(0)] + for_lathe + [numbered_write(1)], [])
+    close("a")
+    expect_frames("press", [numbered_trip(0)])
+    since = checkpoint()
+    _ = tasks.all(send_sigterm, () => {
+      wait(1s)
+      exchange("press", ["21 00000001"], ["ff 07", "closed"])
+    })
+
+    expect since.exit_codes() == [0]
+  })
+}
+
+// A tool asks for a megabyte of replies, which it doesn't read, and then for a write. It leaves
+// after `delay`, and the press should then be sent `expected`.
+fn leave_while_relay_is_sending(parting: Parting, delay: Duration, expected: [u8]) {
+  with_relay(() => {
+    expect declare("press", "03 0800 0000") == ["80"]
+    sign_in("b")
+    exchange("b", [read(1, "0000 0001")], [])
+    expect_frames("press", ["a0 00000001 0000 0001"])
+    send_and_leave(
+      all_framed(List.filled(256, read(0, "0000 0800")) + [write(1, "0000 1111")]),
+      parting,
+      () => {
+        exchange("press", ["20 00000001 beef"], ["a0 00000002 0000 0800"])
+        exchange("press", ["20 00000002 {"1000".repeat(2048)}"], [])
+        wait(delay)
+      },
+      () => { expect write_bytes("press", [], 70s).bytes() == expected },
+    )
+  })
+}
+
+test "a tool that leaves while the relay can't send to it has its writes made" with scenarios {
+  leave_while_relay_is_sending(each(Parting.all), 1s, framed("a1 00000003 0000 1111"))
+}
+
+test "one that was already dropped for not reading doesn't" with scenarios {
+  leave_while_relay_is_sending(:closes, 70s, [])
 }
 
 test "a shutdown lets the requests that were accepted finish" with scenarios {

@@ -98,8 +98,10 @@ fn answer_trips(edit connection: Connection) {
 
 // ## The tools
 
+fn tool_hello() -> List<u8> { frame(concat([[0x01], tool_token])) }
+
 fn with_tools<E>(port: net.Port, count: Size, use: concurrent fn(Int, edit Connection) fails E) {
-  hello = frame(concat([[0x01], tool_token]))
+  hello = tool_hello()
   _ = tasks.map_index(count, i => with_connection(port, hello, (edit tool) => use(i, edit tool)))
 }
 
@@ -189,7 +191,7 @@ fn check_reads_between_gaps(port: net.Port, time_for_writes: Duration) {
 
 // ## A full line
 //
-// The lathe never answers, so its line stays as full as it's made. It forbids cell 9.
+// The lathe doesn't answer here, so its line stays as full as it's made. It forbids cell 9.
 
 fn lathe_hello() -> List<u8> {
   concat([
@@ -243,6 +245,28 @@ fn check_bursts(port: net.Port) {
   })
 }
 
+// ## Tools that leave
+
+type Parting = closes | stops_sending
+
+// The tool sends more writes than a line holds, and leaves before the lathe has answered any.
+fn check_parting_writes(port: net.Port, parting: Parting) {
+  with_connection(port, lathe_hello(), (edit lathe) => {
+    with_connection(port, tool_hello(), (edit tool) => {
+      tool.send(List.filled_by(5000, i => request(0x11, i, [10 + i, i], "lathe")).join([]))
+      if parting is :stops_sending { Net.shutdown(tool.socket) } else { Net.close(tool.socket) }
+      _ = tasks.sleep(500ms)
+      for i in 0..5000 {
+        body = read_frame(edit lathe)
+        check(body == concat([[0xa1], words([0, i + 1, 10 + i, i])]), "no write is lost")
+        lathe.send(frame(concat([[0x21], body[1..5]])))
+      }
+
+      lathe.flush()
+    })
+  })
+}
+
 fn run_tools(port: net.Port) {
   with_tools(port, 100, (index, edit tool) => write_and_poll(index, edit tool))
   with_tools(port, 16, (index, edit tool) => flood_reads(index, edit tool))
@@ -251,6 +275,7 @@ fn run_tools(port: net.Port) {
   check_write_floods(port, shortest_writes)
   check_reads_between_gaps(port, shortest_writes)
   check_bursts(port)
+  for parting in Parting.all { check_parting_writes(port, parting) }
   with_tools(port, 1, (_, edit tool) => write_the_most(edit tool))
 }
 
