@@ -39,6 +39,8 @@ A tool may send requests without waiting. Replies come as they're ready, with th
 
 The failures are 1, the controller is offline; 2, a bad range of cells; 3, a forbidden cell; 4, a write to half of a pair; 5, too many requests are waiting; and 6, the controller was lost after it was sent this write. **After 6 the write may or may not have happened,** and the same goes for one that's unanswered when your connection ends. After 1 to 5 it hasn't.
 
+A tool may close without waiting, and every whole write that reaches the relay is still taken, in order. **But a reset connection can lose bytes on the way.** A tool's system resets it if the tool closes with anything unread, even the welcome, or if a reply arrives after the close. Whatever it had yet to deliver is then lost, which is likely beyond about 64 KB. To send more than that, close just the sending side, and read until the relay closes. Only a reply shows that a write was made.
+
 | The relay sends a controller | The controller answers |
 |-|-|
 | Read: `a0` trip:4, start:2, count:2 | `20` trip:4, value:2… |
@@ -76,6 +78,7 @@ These know a request by its tool and its tag. So they don't tell apart two waiti
 The proofs stop at the loops in src/tool.stet and src/controller.stet, which carry messages between the sockets, the parsers and the hub. So these are tested, on a simulated network with two controllers:
 - That those loops pass each message on, wake when there's work, and send a controller one request at a time.
 - That a controller that has left or spoken unasked isn't sent the next trip.
+- That a tool that closes, stops sending or is reset has all of its whole writes made, in order.
 - Timeouts, even when the relay is held up, the limit of 256 requests for a tool, a full relay, reconnecting, and a shutdown that races with requests.
 - The welcome, which failure a request is turned away with, the numbers of the failures and of the reasons for closing, that a good hello or layout is accepted, and that no token is logged.
 

@@ -1,4 +1,5 @@
 // Reads frames from a connection.
+import net
 import server/listener
 import ./wire { Goodbye }
 
@@ -31,8 +32,33 @@ pub fn take_buffered(edit connection: listener.Connection) -> List<u8>? {
     none => connection.consumed == old connection.consumed
   }
 
-  end = 2 + Int(try connection.buffered().be16(0))
-  body = copy (try connection.buffered().slice(2, end))
-  connection.skip(end)
+  body = try first_body(connection.buffered())
+  connection.skip(2 + body.size)
   body
+}
+
+fn first_body(input: [u8]) -> List<u8>? { copy (try input.slice(2, 2 + Int(try input.be16(0)))) }
+
+// ## Once the peer has gone
+
+// The input that hasn't been taken yet. A Connection won't read after a send has failed, though
+// its socket may hold more, so this reads the socket itself.
+pub type Leftovers { socket: net.ConnId, input: List<u8>, taken: Size = 0 }
+
+pub fn Leftovers.new(connection: listener.Connection) -> Leftovers {
+  Leftovers { socket: connection.socket, input: copy connection.buffered() }
+}
+
+// Returns the body of the next frame if all of it has been read, without waiting.
+pub fn Leftovers.take_buffered(edit self) -> List<u8>? {
+  body = try first_body(@input[@taken..])
+  @taken += 2 + body.size
+  body
+}
+
+// Returns false if there's no more.
+pub fn Leftovers.fill_buffer(edit self) -> Bool {
+  @input.remove_range(0, @taken)
+  @taken = 0
+  Net.read(@socket, edit @input, wire.max_body_size) is :ok(_)
 }

@@ -92,9 +92,20 @@ pub fn Hub.remove_tool(edit self, tool: SessionId) {
   claim before Line.forget_reads_of(_, forgotten) { forgotten == tool }
 
   @outboxes.remove(tool)
+  _ = @forget_reads_of(tool)
+}
+
+// Returns how many there were. They get no replies.
+pub fn Hub.forget_reads_of(edit self, tool: SessionId) -> Int {
+  claim identical(@outboxes, old @outboxes)
+  claim before Line.forget_reads_of(_, forgotten) { forgotten == tool }
+
+  var count = 0
   for name in @controllers.keys_where((_, controller) => controller.line.has_reads_of(tool)) {
-    @controllers.at_to_edit(name).line.forget_reads_of(tool)
+    count += @controllers.at_to_edit(name).line.forget_reads_of(tool)
   }
+
+  count
 }
 
 pub fn Hub.submit(edit self, edit tx: Tx, tool: SessionId, request: Request) {

@@ -414,11 +414,15 @@ fn Line.share_refusal(edit self, asked: Span, code: u8) -> List<Reply> {
 
 // ## A tool or the controller leaves
 
-// Nobody wants the tool's reads any more. Its writes were accepted, and still go ahead.
-pub fn Line.forget_reads_of(edit self, tool: SessionId) {
+// Nobody wants the tool's reads any more, and this returns how many there were. Its writes were
+// accepted, and still go ahead.
+pub fn Line.forget_reads_of(edit self, tool: SessionId) -> Size {
   claim @reads == (old @reads).filter(read => read.ticket.tool != tool)
+  claim result == old @reads.size - @reads.size
 
+  count = @reads.size
   @reads.retain(read => read.ticket.tool != tool)
+  count - @reads.size
 }
 
 pub fn Line.has_reads_of(self, tool: SessionId) -> Bool {

@@ -1,10 +1,12 @@
 // Serves the connection of a tool that has signed in. It may send many requests without waiting,
 // and is sent each reply when that's ready.
+import net
 import shared_state
+import tasks
 import server/listener
 import ./frames
 import ./hub { Shared }
-import ./messages { Request, SessionId }
+import ./messages { Reply, Request, SessionId }
 import ./wire { Goodbye }
 
 // A tool's further requests stay unread until it has been sent some replies. That bounds its
@@ -12,7 +14,8 @@ import ./wire { Goodbye }
 const max_unanswered = 256
 
 // However the connection ends, even in a panic, its Tool is dropped and its outbox removed.
-unique type Tool { session: SessionId, unanswered: Size = 0 } cleanup leave(session)
+unique type Tool { session: SessionId, unanswered: Size = 0, has_left: Bool = false }
+  cleanup leave(session)
 
 fn join() -> Tool {
   Tool { session: shared_state.change(Shared, (state, _) => state.add_tool()) }
@@ -24,11 +27,47 @@ fn leave(session: SessionId) {
 
 pub fn serve(edit connection: listener.Connection) {
   var tool = join()
+  tool.converse(edit connection) catch listener.EndReason(ending) {
+    if is_ended_by_peer(connection, ending) { tool.take_last_writes(frames.Leftovers(connection)) }
+    fail ending
+  }
+}
+
+fn Tool.converse(edit self, edit connection: listener.Connection) {
   connection.send(wire.welcome())
   loop {
-    tool.send_replies(edit connection)
-    tool.submit_requests(edit connection)
-    tool.wait(edit connection)
+    replies = @take_replies()
+    if not replies.is_empty() {
+      connection.send(replies.flat_map(reply => wire.reply(reply)))
+    }
+
+    @submit_requests(() => frames.take_buffered(edit connection))
+    @wait(edit connection)
+  }
+}
+
+// A send is aborted if the tool has gone, but also if it's still there and has stopped reading.
+fn is_ended_by_peer(connection: listener.Connection, ending: listener.EndReason) -> Bool {
+  match ending {
+    :closed => true
+    :aborted => tasks.limit_waits(100ms, () => Net.wait_for_close(connection.socket)) is :closed
+    :full | :idle | :draining | :stopped(_) | :too_long => false
+  }
+}
+
+// The writes of a tool that has left are taken just as if it had stayed. Nothing is sent to it, so
+// its replies only serve to make room.
+fn Tool.take_last_writes(edit self, take leftovers: frames.Leftovers) {
+  @has_left = true
+  @unanswered -= shared_state.change(Shared, (state, _) => state.forget_reads_of(@session))
+  while tasks.yield_now() and not listener.is_draining() {
+    _ = @take_replies()
+    @submit_requests(() => leftovers.take_buffered())
+    if not @may_submit() {
+      _ = hub.wakeup(@session).wait_until(forever, () => @has_replies())
+    } else if not leftovers.fill_buffer() {
+      return
+    }
   }
 }
 
@@ -56,12 +95,11 @@ fn Tool.has_replies(self) -> Bool {
 }
 
 // A change copies each line that it edits, so the requests that have arrived all share one.
-fn Tool.submit_requests(edit self, edit connection: listener.Connection) {
+fn Tool.submit_requests(edit self, next_frame: fn() -> List<u8>?) {
   var requests = List<Request>(), has_bad_frame = false
-  while not has_bad_frame
-      and @may_submit()
-      and frames.take_buffered(edit connection) is some(body) {
+  while not has_bad_frame and @may_submit() and next_frame() is some(body) {
     if wire.parse_request(body) is some(request) {
+      if @has_left and request.action is not :write(_, _) { continue }
       requests.push(request)
       @unanswered += 1
     } else {
@@ -79,9 +117,9 @@ fn Tool.submit_requests(edit self, edit connection: listener.Connection) {
   if has_bad_frame { fail Goodbye.bad_frame }
 }
 
-fn Tool.send_replies(edit self, edit connection: listener.Connection) {
-  if not @has_replies() { return }
+fn Tool.take_replies(edit self) -> List<Reply> {
+  if not @has_replies() { return [] }
   replies = shared_state.change(Shared, (state, _) => state.take_replies(@session))
   @unanswered -= replies.size
-  connection.send(replies.flat_map(reply => wire.reply(reply)))
+  replies
 }
