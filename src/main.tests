@@ -121,6 +121,22 @@ test "no token is logged or sent back, whether it's right or wrong" with scenari
   })
 }
 
+// Expects the relay to refuse this value of a variable, without listening or showing the token.
+fn expect_too_long(variable: Str, value: Str, token: Str) {
+  ran = scenarios.run_command("{variable}='{value}' --listen 127.0.0.1:8090")
+  expect ran.exit_code == 2 and ran.stdout == ""
+  expect ran.stderr.contains(variable) and ran.stderr.contains("a token can be at most 255 bytes")
+  expect not ran.stderr.contains(token.first_bytes(16))
+}
+
+test "a token of 256 bytes stops the relay from starting" with scenarios {
+  with_relay(() => {
+    send_sigterm()
+    token = "k".repeat(256)
+    expect_too_long(each("TOOL_TOKENS", "CONTROLLER_TOKENS"), "press:{token}", token)
+  })
+}
+
 test "a first frame that isn't a hello closes the connection" with scenarios {
   with_relay(() => {
     expect send("empty", [""]) == ["ff01", "closed"]
