@@ -137,6 +137,37 @@ test "a token of 256 bytes stops the relay from starting" with scenarios {
   })
 }
 
+type TokenForm = pairs | json | escaped_json
+
+// Gives the token to the press, between two others. One of those has the longest name.
+fn token_list(token: Str, form: TokenForm) -> Text {
+  name = "n".repeat(255)
+  if form is :pairs {
+    return "{name}:{tool_token},press:{token},lathe:{lathe_token}"
+  }
+
+  written = if form is :json { copy token } else { token.replace("k", `\u006b`) }
+  " \{\"{tool_token}\":\"{name}\",\"{written}\":\"press\",\"{lathe_token}\":\"lathe\"}"
+}
+
+test "the relay starts just if every token can sign in, however it's written" with scenarios {
+  with_relay(() => {
+    send_sigterm()
+    size = each(254, 255, 256, 16_385)
+    token = each("kk", "é", "k:").repeat(100) + "k".repeat(size - 200)
+    value = token_list(token, each(TokenForm.all))
+    if size > 255 {
+      for variable in ["TOOL_TOKENS", "CONTROLLER_TOKENS"] {
+        expect_too_long(variable, value, token)
+      }
+    } else {
+      start(["TOOL_TOKENS={value}", "CONTROLLER_TOKENS={value}"])
+      exchange("a", ["01 {codec.hex(token)}"], ["80"])
+      exchange("press", ["02 {codec.hex(token)}", "03 0008 0000"], ["80"])
+    }
+  })
+}
+
 test "a first frame that isn't a hello closes the connection" with scenarios {
   with_relay(() => {
     expect send("empty", [""]) == ["ff01", "closed"]
