@@ -31,5 +31,5 @@ SPEC.md is a brief, so these were decided here. The owner may want them otherwis
 - A tool that closes its connection, even just the sending side, has its reads dropped and is sent no more replies. Its whole writes are taken as if it had stayed, with at most 256 waiting at once, so a later request on another connection can get ahead of the rest. A partial last frame is ignored, and a bad frame or a shutdown ends the taking.
 - A connection that has signed in may be silent for any time. Before that, or partway through a frame, it has 60 seconds.
 - A relay with no room for another connection closes one that has spent 5 seconds without finishing its first frame. If there's none, the newcomer is told to try again later, even if it's a controller dialing in again.
-- A token of over 255 bytes is accepted at startup, but can't be used to sign in.
+- If either variable has a token of over 255 bytes, the relay exits with code 2 before it listens. The message names the variable and the limit, and never shows the token.
 - On SIGTERM the relay takes no new requests, and gives the accepted ones up to 10 seconds to finish.

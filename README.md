@@ -7,7 +7,7 @@ A binary TCP relay that lets many tools share slow machine controllers. Each con
     export CONTROLLER_TOKENS=press:press-token-0123456789
     tmp/main --listen 127.0.0.1:5020
 
-Each variable is a comma-separated list of `name:token`, and tools call a controller by the name beside its token. Use random tokens, and a network that you trust, since nothing is encrypted. `--timeout 5s` sets how long a controller has to answer. Nothing is saved to disk.
+Each variable is a comma-separated list of `name:token`, and tools call a controller by the name beside its token. Use random tokens of at most 255 bytes, and a network that you trust, since nothing is encrypted. `--timeout 5s` sets how long a controller has to answer. Nothing is saved to disk.
 
 In another terminal, `python3 demo.py` plays a controller and a tool, and prints:
 
@@ -80,7 +80,7 @@ The proofs stop at the loops in src/tool.stet and src/controller.stet, which car
 - That a controller that has left or spoken unasked isn't sent the next trip.
 - That a tool that closes, stops sending or is reset has all of its whole writes made, in order.
 - Timeouts, even when the relay is held up, the limit of 256 requests for a tool, a full relay, reconnecting, and a shutdown that races with requests.
-- The welcome, which failure a request is turned away with, the numbers of the failures and of the reasons for closing, that a good hello or layout is accepted, and that no token is logged.
+- The welcome, which failure a request is turned away with, the numbers of the failures and of the reasons for closing, that a good hello or layout is accepted, that the relay starts only if every token fits in a hello, and that no token is logged.
 
 These are tested by examples, or against a model on random requests:
 - That a batch of reads that each fit in one trip takes the fewest trips possible (longer ones may not), that the read at the front is the oldest, and that every request gets its turn.
@@ -93,4 +93,4 @@ test/run.stet runs the built relay with 100 tools, the largest layout, and a lin
 It's checked at run time that a message fits in a frame, and that a tool or a controller that's looked up is there. Only a bug could fail those checks, and it would end one connection.
 
 ## The code
-In src/, `span` and `layout` say which reads are legal, `plan` combines them, and `waiting_read` and `line` keep the order and slice the answers. None of those waits. `hub` is the state that connections share, and `session`, `tool` and `controller` serve the connections, using `frames`, `wire` and `messages`.
+In src/, `span` and `layout` say which reads are legal, `plan` combines them, and `waiting_read` and `line` keep the order and slice the answers. None of those waits. `hub` is the state that connections share, and `session`, `tool` and `controller` serve the connections, using `frames`, `wire` and `messages`. `tokens` reads the two variables.

@@ -6,10 +6,10 @@
 import cli
 import net
 import tasks
-import server/config
 import server/listener
 import ./hub { Shared }
 import ./session
+import ./tokens
 
 data Options is cli.Cli {
   listen: net.Address,     // where tools and controllers connect
@@ -23,8 +23,8 @@ fn run(listener_options: listener.Options) {
   Options { listen: address, timeout } = cli.read<Options>("relay")
   if timeout <= 0s { fail cli.invalid("relay", "--timeout has to be more than 0") }
   settings = session.Settings {
-    tool_tokens: config.tokens_from_env("TOOL_TOKENS"),
-    controller_tokens: config.tokens_from_env("CONTROLLER_TOKENS"),
+    tool_tokens: tokens.from_env("TOOL_TOKENS"),
+    controller_tokens: tokens.from_env("CONTROLLER_TOKENS"),
     answer_timeout: timeout,
   }
 

@@ -6,7 +6,8 @@ import ./messages { Action, Answer, Outcome, Reply, Request, Trip }
 import ./span { Span }
 
 pub const max_body_size = 0xffff
-pub const max_hello_size = 256
+pub const max_token_size = 255
+pub const max_hello_size = 1 + max_token_size
 
 // Why the relay closes a connection.
 pub table Goodbye | code: u8 {
