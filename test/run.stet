@@ -267,6 +267,71 @@ fn check_parting_writes(port: net.Port, parting: Parting) {
   })
 }
 
+// ## Long reads that wait through many trips
+
+// Leaves these requests waiting in order, on as many connections as that takes.
+fn queue(port: net.Port, requests: [List<u8>]) -> List<(net.Conn, Connection)> {
+  var tools = List<(net.Conn, Connection)>()
+  for batch in requests.chunks(255) {
+    socket = net.connect("127.0.0.1", port)
+    var tool = listener.wrap_outgoing(socket.id(), 120s)
+    tool.send(concat([tool_hello(), batch.join([]), request(0x12, 0, [], "lathe")]))
+    _ = read_frame(edit tool)
+    _ = read_reply(edit tool, 0x92)
+    tools.push((socket, tool))
+  }
+
+  tools
+}
+
+// Answers at once that each cell holds its address, until it's sent a write.
+fn answer_reads(edit lathe: Connection) {
+  loop {
+    body = read_frame(edit lathe)
+    if body[0] == 0xa1 { return }
+    [start, count] = words_of(body[5..]) else panic("a read has two fields")
+    lathe.send(frame(concat([[0x20], body[1..5], words(List.filled_by(count, i => start + i))])))
+  }
+}
+
+// Times the reads, each a start and a count, once they're all waiting behind a write.
+fn time_reads(port: net.Port, largest_read: Int, reads: [(Int, Int)]) -> Duration {
+  layout = frame(concat([[0x03], words([largest_read, 0])]))
+  write = request(0x11, 0, [0, 0], "lathe")
+  var taken = 0s
+  with_connection(port, frame(concat([[0x02], lathe_token])) + layout, (edit lathe) => {
+    var writers = queue(port, [write])
+    var tools = queue(
+      port,
+      List.filled_by(reads.size, tag => request(0x10, tag, [reads[tag].0, reads[tag].1], "lathe")),
+    )
+    start = Clock.monotonic()
+    lathe.send(frame(concat([[0x21], read_frame(edit lathe)[1..5]])))
+    lathe.flush()
+    _ = read_reply(edit writers[0].1, 0x91)
+    writers[0].1.send(write)  // This one marks the end.
+    answer_reads(edit lathe)
+    taken = Clock.monotonic() - start
+
+    for index, batch in reads.chunks(255).list() {
+      for _ in batch {
+        fields = words_of(read_frame(edit tools[index].1)[3..])
+        (first, count) = reads[fields[0]]
+        check(fields[1..] == List.filled_by(count, i => first + i), "a read gets its own cells")
+      }
+    }
+  })
+
+  taken
+}
+
+fn check_long_reads(port: net.Port) {
+  reads = List.filled_by(2048, start => (start, 2)) + List.filled(2047, (0, 2048))
+  taken = time_reads(port, 2, reads)
+  Console.print("a line of long reads behind short ones took {taken}")
+  check(taken < 20s, "long reads don't stall the relay")
+}
+
 fn run_tools(port: net.Port) {
   with_tools(port, 100, (index, edit tool) => write_and_poll(index, edit tool))
   with_tools(port, 16, (index, edit tool) => flood_reads(index, edit tool))
@@ -275,6 +340,7 @@ fn run_tools(port: net.Port) {
   check_write_floods(port, shortest_writes)
   check_reads_between_gaps(port, shortest_writes)
   check_bursts(port)
+  check_long_reads(port)
   for parting in Parting.all { check_parting_writes(port, parting) }
   with_tools(port, 1, (_, edit tool) => write_the_most(edit tool))
 }
