@@ -284,21 +284,28 @@ fn queue(port: net.Port, requests: [List<u8>]) -> List<(net.Conn, Connection)> {
   tools
 }
 
-// Answers at once that each cell holds its address, until it's sent a write.
-fn answer_reads(edit lathe: Connection) {
+// Answers at once that each cell holds its address, until it's sent a write. Returns how many
+// reads that was.
+fn answer_reads(edit lathe: Connection) -> Int {
+  var trips = 0
   loop {
     body = read_frame(edit lathe)
-    if body[0] == 0xa1 { return }
+    if body[0] == 0xa1 { return trips }
+    trips += 1
     [start, count] = words_of(body[5..]) else panic("a read has two fields")
     lathe.send(frame(concat([[0x20], body[1..5], words(List.filled_by(count, i => start + i))])))
   }
 }
 
+data Timing { taken: Duration, trips: Int }
+
+fn Timing.per_trip(self) -> Duration { @taken / @trips }
+
 // Times the reads, each a start and a count, once they're all waiting behind a write.
-fn time_reads(port: net.Port, largest_read: Int, reads: [(Int, Int)]) -> Duration {
+fn time_reads(port: net.Port, largest_read: Int, reads: [(Int, Int)]) -> Timing {
   layout = frame(concat([[0x03], words([largest_read, 0])]))
   write = request(0x11, 0, [0, 0], "lathe")
-  var taken = 0s
+  var timing = Timing { taken: 0s, trips: 0 }
   with_connection(port, frame(concat([[0x02], lathe_token])) + layout, (edit lathe) => {
     var writers = queue(port, [write])
     var tools = queue(
@@ -310,8 +317,8 @@ fn time_reads(port: net.Port, largest_read: Int, reads: [(Int, Int)]) -> Duratio
     lathe.flush()
     _ = read_reply(edit writers[0].1, 0x91)
     writers[0].1.send(write)  // This one marks the end.
-    answer_reads(edit lathe)
-    taken = Clock.monotonic() - start
+    trips = answer_reads(edit lathe)
+    timing = Timing { taken: Clock.monotonic() - start, trips }
 
     for index, batch in reads.chunks(255).list() {
       for _ in batch {
@@ -322,14 +329,32 @@ fn time_reads(port: net.Port, largest_read: Int, reads: [(Int, Int)]) -> Duratio
     }
   })
 
-  taken
+  timing
 }
 
 fn check_long_reads(port: net.Port) {
   reads = List.filled_by(2048, start => (start, 2)) + List.filled(2047, (0, 2048))
-  taken = time_reads(port, 2, reads)
+  taken = time_reads(port, 2, reads).taken
   Console.print("a line of long reads behind short ones took {taken}")
   check(taken < 20s, "long reads don't stall the relay")
+}
+
+// Every other connection waits while a trip is planned and shared out. So that mustn't take longer
+// for reads that have many trips to go, whatever order their cells come in, or wherever they are.
+fn check_time_per_trip(port: net.Port) {
+  short = time_reads(port, 2, List.filled_by(1536, i => (i / 3, 2))).per_trip()
+  long = List.filled(1024, (63_488, 2048))
+  lines: List<(Text, Int, List<(Int, Int)>)> = [
+    ("rising", 2, List.filled_by(512, i => (63_488 + i, 2)) + long),
+    ("falling", 2, List.filled_by(512, i => (65_534 - i, 2)) + long),
+    ("scattered", 1, List.filled_by(512, i => (63_488 + i * 389 % 512 * 4, 1)) + long),
+    ("end to end", 8, List.filled_by(32, i => (63_488 - 2048 * i, 2048))),
+  ]
+  for (name, largest_read, reads) in lines {
+    taken = time_reads(port, largest_read, reads).per_trip()
+    Console.print("a trip for {name} reads took {taken}, against {short}")
+    check(taken < short * 10, "long reads don't slow each trip many times over")
+  }
 }
 
 fn run_tools(port: net.Port) {
@@ -340,6 +365,7 @@ fn run_tools(port: net.Port) {
   check_write_floods(port, shortest_writes)
   check_reads_between_gaps(port, shortest_writes)
   check_bursts(port)
+  check_time_per_trip(port)
   check_long_reads(port)
   for parting in Parting.all { check_parting_writes(port, parting) }
   with_tools(port, 1, (_, edit tool) => write_the_most(edit tool))
