@@ -88,7 +88,7 @@ These are tested by examples, or against a model on random requests:
 - That a tool that leaves has its reads dropped from every line, and disturbs nothing else.
 - That adding a read to the hub copies no more for long requests, a large layout or many connections.
 
-test/run.stet runs the built relay with 100 tools, the largest layout, and a line full of the longest reads and writes. It fails if long writes, many gaps or a burst of requests at a full line slow the relay down several times over.
+test/run.stet runs the built relay with 100 tools, the largest layout, and a line full of the longest reads and writes. It fails if long writes, many gaps, long reads that wait through many trips or a burst of requests at a full line slow the relay down several times over.
 
 It's checked at run time that a message fits in a frame, and that a tool or a controller that's looked up is there. Only a bug could fail those checks, and it would end one connection.
 

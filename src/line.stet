@@ -358,8 +358,13 @@ fn Line.share_out(edit self, fetched: Span, values: [u16]) -> List<Reply> {
         == @reads[..at].count(each => each.ticket == ticket)
     }
 
-    trips_replaced = add_trips(trips_replaced, read.trips_replaced_by(@layout, fetched))
-    served = read.after_fetch(fetched, values)
+    if not read.is_aboard {
+      waiting.push(read)
+      continue
+    }
+
+    var served = read.after_fetch(fetched, values)
+    trips_replaced = add_trips(trips_replaced, served.count_own_trips(@layout))
     if served.is_complete() {
       replies.push(Reply { ticket: served.ticket, outcome: :cells(served.cells) })
     } else {
@@ -367,12 +372,14 @@ fn Line.share_out(edit self, fetched: Span, values: [u16]) -> List<Reply> {
     }
   }
 
+  // A trip whose callers have all left is neither a saving nor a loss.
+  if @reads.any(read => read.is_aboard) {
+    @stats.saved = add_trips(@stats.saved, trips_replaced - 1)
+  }
+
   @reads = waiting
   @trip = none
   @stats.trips += 1
-
-  // It's 0 if the callers have left.
-  if trips_replaced > 0 { @stats.saved = add_trips(@stats.saved, trips_replaced - 1) }
   replies
 }
 

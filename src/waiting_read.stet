@@ -10,6 +10,7 @@ pub data WaitingRead {
   wanted: Span,
   writes_before: Int,  // How many writes the line had accepted when this read arrived.
   cells: Frozen<List<u16>> = Frozen.of([]),  // The values so far, from the first wanted cell on.
+  cells_counted: Size = 0,  // How far `count_own_trips` has got.
   is_aboard: Bool = false,  // Whether the trip that's under way set out to fetch cells for it.
   goes_alone: Bool = false,  // Whether the controller has refused a trip that it shared.
 } where cells.size <= wanted.end - wanted.start
@@ -32,36 +33,25 @@ pub fn WaitingRead.next_piece(self, layout: Layout) -> Span {
   layout.first_piece(@missing())
 }
 
-// How many fewer trips this read would need by itself, once it has the cells in `fetched`.
-pub fn WaitingRead.trips_replaced_by(self, layout: Layout, fetched: Span) -> Int {
+// By itself, this read would have made a series of trips from its low end. Returns how many more of
+// those it would have taken to get as many cells as it now has, so that each is counted once.
+pub fn WaitingRead.count_own_trips(edit self, layout: Layout) -> Int {
   proved require layout.has_no_forbidden_cell(@wanted)
-  proved require if @is_aboard { fetched.has(@next_cell()) }
+  claim self == WaitingRead { ..old self, cells_counted: @cells_counted }
   claim terminates
 
-  if not @is_aboard { return 0 }
+  var trips = 0
+  while @cells_counted < @cells.size {
+    decreases @cells.size - @cells_counted
 
-  // Follow its trips from both places until they meet, after which they're the same.
-  var without = @next_cell(), with_fetched = min(fetched.end, @wanted.end), difference = 0
-  while without != with_fetched {
-    decreases 2 * @wanted.end - without - with_fetched
-
-    if without < with_fetched {
-      without = @reach_from(layout, without)
-      difference += 1
-    } else {
-      with_fetched = @reach_from(layout, with_fetched)
-      difference -= 1
-    }
+    piece = layout.first_piece(Span { start: @wanted.start + @cells_counted, end: @wanted.end })
+    reached = min(piece.end, @wanted.end) - @wanted.start
+    if reached > @cells.size { break }
+    @cells_counted = reached
+    trips += 1
   }
 
-  difference
-}
-
-// How far one trip of its own would take this read, from `start`.
-fn WaitingRead.reach_from(self, layout: Layout, start: Int) -> Int {
-  proved require layout.has_no_forbidden_cell(@wanted) and @wanted.has(start)
-
-  min(layout.first_piece(Span { start, end: @wanted.end }).end, @wanted.end)
+  trips
 }
 
 // A read that fits in one trip is never spread over two, so its cells are all from one moment. A
@@ -97,11 +87,10 @@ pub spec fn WaitingRead.is_same_request(self, other: WaitingRead) -> Bool {
 // Returns this read as it is once the controller has sent `values` for the cells in `fetched`.
 pub fn WaitingRead.after_fetch(self, fetched: Span, values: [u16]) -> WaitingRead {
   proved require values.size == fetched.size()
-  proved require if @is_aboard { fetched.has(@next_cell()) }
+  proved require fetched.has(@next_cell())
   claim result == WaitingRead { ..self, cells: result.cells, is_aboard: false }
-  claim if @is_aboard { @is_continued_by(result.cells, fetched, values) } else { result == self }
+  claim @is_continued_by(result.cells, fetched, values)
 
-  if not @is_aboard { return self }
   from = @next_cell() - fetched.start
   to = min(@wanted.end, fetched.end) - fetched.start
   WaitingRead { ..self, cells: Frozen.of(@cells[..] + values[from..to]), is_aboard: false }
