@@ -549,6 +549,127 @@ test "a loss is sent as a negative number" with scenarios {
   })
 }
 
+// ## Long reads
+
+// Starts the relay with a press of this layout, which has yet to answer a write of b's.
+fn behind_a_write(layout: Str, scenario: fn()) {
+  with_relay(() => {
+    expect declare("press", layout) == ["80"]
+    sign_in("a")
+    sign_in("b")
+    exchange("b", [write(0, "ffff 0000")], [])
+    expect_frames("press", ["a1 00000001 ffff 0000"])
+    scenario()
+  })
+}
+
+fn read_cells(tag: Int, start: Int, count: Int) -> Text {
+  read(tag, "{start.hex(4)} {count.hex(4)}")
+}
+
+// The values of cells that each hold their own address.
+fn addresses(start: Int, count: Int) -> Text {
+  List.filled_by(count, i => (start + i).hex(4)).join("")
+}
+
+fn own_cells(tag: Int, start: Int, count: Int) -> Text { "90{tag.hex(8)}{addresses(start, count)}" }
+
+// The start and count of a read that the press was sent.
+fn cells_of(trip: Str) -> (Int, Int) {
+  [start, count] = [trip[10..14], trip[14..]].filter_map(field => field.parse_digits(16))
+    else panic("a read has two fields")
+  (Int(start), Int(count))
+}
+
+// Confirms the write, and answers every trip after it. Returns each of those, with what a was sent
+// once it had been answered.
+fn answer_all() -> List<(Text, List<Text>)> {
+  var trips = send("press", ["21 00000001"]), answered = List<(Text, List<Text>)>()
+  expect_frames("b", ["91 00000000"])
+  while trips is [trip] {
+    answer = if trip.starts_with("a1") {
+      "21 {trip[2..10]}"
+    } else {
+      (start, count) = cells_of(trip)
+      "20 {trip[2..10]} {addresses(start, count)}"
+    }
+
+    next = send("press", [answer])
+    answered.push((trip, receive("a")))
+    trips = next
+  }
+
+  answered
+}
+
+fn expect_stats(trips: Int, saved: Int) {
+  exchange("b", [request("12", 0, "")], ["92 00000000 {trips.hex(16)} {saved.hex(16)}"])
+}
+
+test "ten long reads that overlap take five trips, from high to low or low to high" with scenarios {
+  behind_a_write("03 007d 0000", () => {
+    var starts = List.filled_by(10, i => 10 * i)
+    if each(true, false) { starts.reverse() }
+    exchange("a", starts.map(start => read_cells(start, start, 500)), [])
+    answered = answer_all()
+    expect answered.size == 5
+    expect answered.flat_map(((_, replies)) => replies).sorted()
+      == starts.sorted().map(start => own_cells(start, start, 500))
+    expect_stats(6, 35)
+  })
+}
+
+test "a long read shares with an older one that starts higher, which ends first" with scenarios {
+  behind_a_write("03 007d 0000", () => {
+    exchange("a", [read_cells(1, 1000, 2048), read_cells(2, 0, 2048)], [])
+    answered = answer_all()
+    expect answered.size == 25
+    expect answered[16].1 == [own_cells(1, 1000, 2048)]
+    expect answered[24].1 == [own_cells(2, 0, 2048)]
+    expect_stats(26, 9)
+  })
+}
+
+test "a read of the same block a moment later shares all but the trip under way" with scenarios {
+  with_relay(() => {
+    expect declare("press", "03 000a 0000") == ["80"]
+    sign_in("a")
+    sign_in("b")
+    exchange("a", [read_cells(1, 0, 40)], [])
+    expect_frames("press", ["a0 00000001 0000 000a"])
+    exchange("b", [read_cells(1, 0, 40)], [])
+
+    // Each answer is filled with its trip's number.
+    values = List.filled_by(6, trip => trip.hex(4).repeat(10))
+    for trip in 1..5 {
+      next = "a0 {(trip + 1).hex(8)} {(trip % 4 * 10).hex(4)} 000a"
+      exchange("press", ["20 {trip.hex(8)} {values[trip]}"], [next])
+    }
+
+    exchange("press", ["20 00000005 {values[5]}"], [])
+    expect_frames("a", ["90 00000001 {values[1..5].join("")}"])
+    expect_frames("b", ["90 00000001 {values[5]} {values[2..5].join("")}"])
+    expect_stats(5, 3)
+  })
+}
+
+test "long reads share their trips without cutting a pair" with scenarios {
+  behind_a_write("03 000a 0000 0009", () => {
+    exchange("a", [read_cells(1, 5, 20), read_cells(2, 0, 20)], [])
+    answered = answer_all()
+    expect answered.map(((trip, _)) => cells_of(trip)) == [(0, 9), (9, 10), (19, 6)]
+    expect answered[2].1 == [own_cells(1, 5, 20), own_cells(2, 0, 20)]
+  })
+}
+
+test "long reads share nothing across a write" with scenarios {
+  behind_a_write("03 000a 0000 0009", () => {
+    exchange("a", [read_cells(1, 5, 20), write(2, "0064 1111"), read_cells(3, 0, 20)], [])
+    expect answer_all().map(((_, replies)) => replies)
+      == [[], [own_cells(1, 5, 20)], ["9100000002"], [], [], [own_cells(3, 0, 20)]]
+  })
+}
+
 // ## Two controllers
 
 // The lathe reads at most 2 cells, and forbids none.
