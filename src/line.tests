@@ -230,3 +230,124 @@ test "trips made and saved add up to the trips of each read by itself" (reads: [
   expect together.stats.saved >= 0
   expect together.stats.trips + together.stats.saved == trips_apart
 }
+
+// ## The fewest trips
+//
+// A model of a controller with 18 cells, which uses none of the line's code.
+
+type Cell = Int where 0 <= it < 18
+type MaxRead = Int where 1 <= it <= 6
+type Count = Int where 1 <= it <= 14
+
+data Model { max_read: Int, gaps: List<Span>, pairs: List<Int> }
+
+// What a read still needs: spans that each have to come from one trip.
+data Needs { tag: u32, wanted: Span, spans: List<Span> }
+
+fn Model.is_legal(self, start: Int, end: Int) -> Bool {
+  0 <= start < end <= start + @max_read
+    and end <= 65_536
+    and not @gaps.any(gap => start <= gap.start < end)
+    and not @pairs.any(first => first + 1 == start or first + 1 == end)
+}
+
+// The longest legal read from each start, if it has all of `span`.
+fn Model.reads_with(self, span: Span) -> List<Span> {
+  var reads = List<Span>()
+  for start in span.end - @max_read..=span.start {
+    ends = List.filled_by(@max_read, i => start + @max_read - i)
+    if ends.first_where(end => end >= span.end and @is_legal(start, end)) is some(end) {
+      reads.push(cells(start, end))
+    }
+  }
+
+  reads
+}
+
+fn Model.needs(self, wanted: Span) -> List<Span> {
+  if not @reads_with(wanted).is_empty() { return [wanted] }
+  List.filled_by(wanted.size(), i => cells(wanted.start + i, wanted.start + i + 1))
+}
+
+// Tries every way to fetch the first span.
+fn Model.fewest_trips(self, spans: [Span], edit known: Map<List<Span>, Int>) -> Int {
+  first = spans.first() else return 0
+  if known.get(spans) is some(fewest) { return fewest }
+  var fewest = spans.size
+  for trip in @reads_with(first) {
+    fewest = min(fewest, 1 + @fewest_trips(spans.filter(span => not trip.covers(span)), edit known))
+  }
+
+  known[spans] = fewest
+  fewest
+}
+
+fn Model.trips_for(self, reads: [Needs]) -> Int {
+  var known = Map<List<Span>, Int>()
+  @fewest_trips(reads.flat_map(read => read.spans).sorted_by(span => span.start), edit known)
+}
+
+// Answers the trip with each cell's address. It has to leave one trip fewer to make for `reads`,
+// which were waiting as it set out.
+fn Model.check_trip(self, edit line: Line, trip: Span, edit reads: List<Needs>) {
+  expect @is_legal(trip.start, trip.end) and reads[0].spans.any(span => trip.covers(span))
+  before = @trips_for(reads)
+  for edit read in reads { read.spans.retain(span => not trip.covers(span)) }
+  expect @trips_for(reads) == before - 1
+
+  expect line.finish_trip(:fetched(addresses(trip)))
+    == reads
+      .filter(read => read.spans.is_empty())
+      .map(read => reply(read.tag, :cells(addresses(read.wanted))))
+  reads.retain(read => not read.spans.is_empty())
+}
+
+fn addresses(span: Span) -> List<u16> { List.filled_by(span.size(), i => u16(span.start + i)) }
+
+type FewCells = List<Cell> where it.size <= 4
+type Arrivals = List<(Cell, Count)> where it.size <= 4
+type Rounds = List<Arrivals> where it.size <= 5
+
+test "every trip is the first of the fewest that could fetch what the reads still need" (
+  max_read: MaxRead,
+  gap: Cell?,
+  drawn_pairs: FewCells,
+  rounds: Rounds,
+) {
+  // The cells lie at either end of a controller's, or across a round number.
+  low = each(0, 2040, 65_518)
+  gaps: List<Span> = if gap is some(cell) { [cells(low + cell, low + cell + 1)] } else { [] }
+  var model = Model { max_read, gaps, pairs: [] }
+  for first in drawn_pairs {
+    pairs = model.pairs + [low + first]
+    if Layout.declare(max_read, gaps, Set.of(pairs)) is not none { model.pairs = pairs }
+  }
+
+  var line = Line(Layout.declare(max_read, gaps, Set.of(model.pairs)) else panic("a valid layout"))
+  var waiting = List<Needs>(), tag: u32 = 0, trips_apart = 0
+
+  // Each round's reads arrive while a trip is under way, if there's one to make.
+  for arrivals in rounds {
+    trip = line.start_trip()
+    var arrived = List<Needs>()
+    for (start, count) in arrivals {
+      wanted = cells(low + start, low + min(start + count, 18))
+      if gaps.any(each => wanted.covers(each)) { continue }
+      tag += 1
+      line.add_read(ticket(tag), wanted)
+      needs = Needs { tag, wanted, spans: model.needs(wanted) }
+      trips_apart += model.trips_for([needs])
+      arrived.push(needs)
+    }
+
+    if trip is some(:fetch(asked)) { model.check_trip(edit line, asked, edit waiting) }
+    waiting += arrived
+  }
+
+  while line.start_trip() is some(:fetch(asked)) {
+    model.check_trip(edit line, asked, edit waiting)
+  }
+
+  expect waiting == [] and line.stats.saved >= 0
+  expect line.stats.trips + line.stats.saved == trips_apart
+}
