@@ -54,7 +54,7 @@ Before it closes a connection, the relay sends `ff` reason:1 if it can. The reas
 ## What's proved
 **A controller's line of waiting requests** (src/line.stet), for every layout and order of events:
 - No read that it makes touches a gap, exceeds the largest read or cuts a pair. No write touches a gap or half of a pair. A request is accepted unless it touches a gap, writes half of a pair or finds the line full.
-- A caller gets exactly the cells it asked for, each with the value that was fetched from that address. A read that fits in one trip comes from one, and a longer one never pauses inside a pair.
+- A caller gets exactly the cells it asked for, each with the value that was last fetched from that address. A read that fits in one trip comes from one, and a longer one gets both halves of a pair from the same trip.
 - A read gets cells only from trips that set out after it arrived, and after every earlier write had finished. No write overtakes a read or another write.
 - A write's caller is told what the controller said: stored, or refused with its code. If the controller is lost, a write that's under way is reported as unconfirmed, and every other request as offline.
 - A read is given the controller's refusal only if that trip was for just its own cells and their other halves.
@@ -83,7 +83,7 @@ The proofs stop at the loops in src/tool.stet and src/controller.stet, which car
 - The welcome, which failure a request is turned away with, the numbers of the failures and of the reasons for closing, that a good hello or layout is accepted, that the relay starts only if every token fits in a hello, and that no token is logged.
 
 These are tested by examples, or against a model on random requests:
-- That a batch of reads that each fit in one trip takes the fewest trips possible (longer ones may not), that the read at the front is the oldest, and that every request gets its turn.
+- That reads that wait together take the fewest trips possible, long or short and in any order, that the read at the front is the oldest, and that every request gets its turn.
 - That reads try again separately after a refusal, and the count of trips made and saved.
 - That a tool that leaves has its reads dropped from every line, and disturbs nothing else.
 - That adding a read to the hub copies no more for long requests, a large layout or many connections.
@@ -93,4 +93,4 @@ test/run.stet runs the built relay with 100 tools, the largest layout, and a lin
 It's checked at run time that a message fits in a frame, and that a tool or a controller that's looked up is there. Only a bug could fail those checks, and it would end one connection.
 
 ## The code
-In src/, `span` and `layout` say which reads are legal, `plan` combines them, and `waiting_read` and `line` keep the order and slice the answers. None of those waits. `hub` is the state that connections share, and `session`, `tool` and `controller` serve the connections, using `frames`, `wire` and `messages`. `tokens` reads the two variables.
+In src/, `span` and `layout` say which reads are legal, `plan` combines them, `cell_set` tracks what each still lacks, and `waiting_read` and `line` keep the order and slice the answers. None of those waits. `hub` is the state that connections share, and `session`, `tool` and `controller` serve the connections, using `frames`, `wire` and `messages`. `tokens` reads the two variables.

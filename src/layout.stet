@@ -103,6 +103,10 @@ fn has_cell(merged: [Span], cell: Int) -> Bool {
 
 // ## The rules, cell by cell
 
+pub spec fn Layout.may_read(self, cell: Int) -> Bool {
+  0 <= cell < span.cell_count and not is_in_gap(cell, @gaps)
+}
+
 pub spec fn Layout.has_no_forbidden_cell(self, cells: Span) -> Bool {
   every gap in @gaps {
     every cell in cells.start..cells.end { not (gap.start <= cell < gap.end) }
@@ -165,4 +169,12 @@ pub fn Layout.first_piece(self, cells: Span) -> Span {
   limit = start + @max_read
   if end <= limit { return Span { start, end } }
   Span { start, end: if @is_inside_pair(limit) { limit - 1 } else { limit } }
+}
+
+// Returns the shortest read that has this cell: the cell alone, or its pair.
+pub fn Layout.piece_at(self, cell: Int) -> Span {
+  proved require @may_read(cell)
+  claim @is_legal_read(result) and result.has(cell)
+
+  @first_piece(Span { start: cell, end: cell + 1 })
 }

@@ -4,8 +4,12 @@
 // Writes go in the order they arrived. A read is due once the writes that arrived before it have
 // finished, and the next write goes only when no read is due. So only reads that arrived between
 // the same two writes are ever combined.
+//
+// A read is answered from the latest values, once each of its cells has been on a trip that it was
+// aboard. A later trip may have fetched some again, which only makes them fresher.
 must only panic explicitly
 
+import ./cell_set { CellSet }
 import ./layout { Layout }
 import ./messages { Answer, Failure, Outcome, Reply, SessionId, Stats, Ticket, Trip }
 import ./plan
@@ -23,30 +27,34 @@ pub type Line {
   writes: List<WaitingWrite> = [],  // Oldest first. One stays here until the controller answers it.
   writes_finished: Size = 0,
   trip: Trip? = none,
+  latest: Frozen<List<u16>>,  // The value that each cell had when it was last fetched.
   pub readonly stats: Stats = Stats {},
 }
-  claim every read in @reads {
-    not read.is_complete() and @layout.has_no_forbidden_cell(read.wanted)
-  }
+  claim @latest.size == span.cell_count
+  claim every read in @reads { read.is_servable(@layout) }
 
   // The controller is only ever asked for a legal read.
   claim if @trip is some(:fetch(cells)) { @layout.is_legal_read(cells) }
 
-  // A read that takes several trips never pauses between the halves of a pair.
+  // A read that takes several trips never has just one half of a pair that it wants.
   claim every read in @reads {
-    read.cells.is_empty() or not @layout.pairs.has(read.next_cell() - 1)
+    every first in @layout.pairs {
+      if read.wanted.has(first) and read.wanted.has(first + 1) {
+        read.missing.has(first) == read.missing.has(first + 1)
+      }
+    }
   }
 
   // A read that fits in one trip is never part done, so all of its cells come from one.
   claim every read in @reads {
     if @layout.fits_in_one_read(read.wanted) {
-      read.cells.is_empty()
-        and if read.is_aboard and @trip is some(:fetch(cells)) { read.wanted.end <= cells.end }
+      read.has_no_cells_yet()
+        and if read.is_aboard and @trip is some(:fetch(cells)) { cells.covers(read.wanted) }
     }
   }
 
   claim every read in @reads {
-    if read.is_aboard { @trip is some(:fetch(cells)) and cells.has(read.next_cell()) }
+    if read.is_aboard { @trip is some(:fetch(cells)) and cells.overlaps(read.wanted) }
   }
 
   // No write overtakes a read.
@@ -65,7 +73,7 @@ pub type Line {
 
   // No read overtakes a write: it's given no cells until every earlier write has finished.
   claim every read in @reads {
-    if read.is_aboard or not read.cells.is_empty() { read.writes_before == @writes_finished }
+    if read.is_aboard or not read.has_no_cells_yet() { read.writes_before == @writes_finished }
   }
 
   // No write overtakes another.
@@ -85,9 +93,14 @@ pub type Line {
   // A waiting read is never altered, except by being given cells.
   claim every method except [add_read, finish_trip, share_out] {
     every read in @reads {
-      any was in old @reads { read.is_same_request(was) and read.cells == was.cells }
+      any was in old @reads {
+        read.is_same_request(was) and identical(read.missing, was.missing)
+      }
     }
   }
+
+  // Only the controller's answers change what the cells are known to hold.
+  claim every method except [finish_trip, share_out] { @latest == old @latest }
 
   // A read boards only as a trip sets out, so it never gets cells from before it arrived.
   claim every method except [start_trip] {
@@ -110,7 +123,7 @@ pub fn Line.new(take layout: Layout) -> Line {
   claim result.layout.value == old layout
   claim result.reads.is_empty() and result.writes.is_empty() and result.trip is none
 
-  Line { layout: Frozen.of(layout) }
+  Line { layout: Frozen.of(layout), latest: Frozen.of(List.filled(span.cell_count, u16(0))) }
 }
 
 fn Line.waiting_count(self) -> Size { @reads.size + @writes.size }
@@ -136,14 +149,14 @@ pub fn Line.add_read(edit self, ticket: Ticket, wanted: Span) fails Failure {
       and @reads == old @reads + [read]
       and (read.ticket == ticket and read.wanted == wanted)
       and read.writes_before == @writes_finished + @writes.size
-      and (read.cells.is_empty() and not read.is_aboard)
+      and (read.has_no_cells_yet() and not read.is_aboard)
   }
 
   claim if fails { @reads == old @reads }
 
   if @layout.touches_gap(wanted) { fail :forbidden }
   if @waiting_count() >= max_waiting { fail :busy }
-  @reads.push(WaitingRead { ticket, wanted, writes_before: @writes_finished + @writes.size })
+  @reads.push(WaitingRead(ticket, wanted, writes_before: @writes_finished + @writes.size))
 }
 
 pub fn Line.add_write(edit self, ticket: Ticket, cells: Span, take values: List<u16>)
@@ -195,8 +208,7 @@ pub fn Line.start_trip(edit self) -> Trip? {
     return @trip
   }
 
-  planned = if due[0].goes_alone { [due[0]] } else { due.filter(read => not read.goes_alone) }
-  cells = plan.next_read(@layout, planned.map(read => read.next_piece(@layout)))
+  cells = choose_read(@layout, due)
   @reads = @reads.map(read => WaitingRead {
     ..read,
     is_aboard: read.writes_before == @writes_finished and read.can_use(@layout, cells),
@@ -206,19 +218,55 @@ pub fn Line.start_trip(edit self) -> Trip? {
   @trip
 }
 
+// Returns the read to make for those that are due, of which the oldest is first.
+fn choose_read(layout: Layout, due: [WaitingRead]) -> Span {
+  proved require not due.is_empty() and every read in due { read.is_servable(layout) }
+  proved require if layout.fits_in_one_read(due[0].wanted) { due[0].has_no_cells_yet() }
+  claim layout.is_legal_read(result) and due[0].can_use(layout, result)
+
+  if due[0].goes_alone { return due[0].next_piece(layout) }
+  var pieces = List<Span>(), loose = CellSet.new(), has_long_read = false
+  for at, read in due {
+    invariant if at == 0 { pieces.is_empty() } else { pieces.first() == due[0].least_piece(layout) }
+
+    if read.goes_alone { continue }
+    pieces.push(read.least_piece(layout))
+    if read.is_long(layout) {
+      loose.add_all(read.missing)
+      has_long_read = true
+    }
+  }
+
+  if has_long_read {
+    plan.next_read_among(layout, pieces, loose)
+  } else {
+    plan.next_read(layout, pieces)
+  }
+}
+
 // ## The controller answers
 
 // The controller's answer isn't one to the request that it was sent.
 pub data WrongAnswer {}
 
-// Whether these are all the cells that this caller asked for: the ones that it had, and then the
-// ones that the answer gives for the trip that's under way.
-spec fn Line.completes_read(self, answer: Answer, ticket: Ticket, cells: [u16]) -> Bool {
-  @trip is some(:fetch(fetched)) and answer is :fetched(values) and any read in @reads {
+// Whether `latest` has the answer's value for each cell of the trip that's under way, and is as it
+// was for every other.
+spec fn Line.is_updated_to(self, answer: Answer, latest: [u16]) -> Bool {
+  if @trip is some(:fetch(fetched)) and answer is :fetched(values) {
+    latest == @latest[..fetched.start] + values + @latest[fetched.end..]
+  } else {
+    latest == @latest
+  }
+}
+
+// Whether these are the latest values of just the cells that this caller asked for, and the trip
+// that's under way has fetched all that it still lacked.
+spec fn Line.completes_read(self, latest: [u16], ticket: Ticket, cells: [u16]) -> Bool {
+  @trip is some(:fetch(fetched)) and any read in @reads {
     read.is_aboard
       and read.ticket == ticket
-      and cells.size == read.wanted.end - read.wanted.start
-      and read.is_continued_by(cells, fetched, values)
+      and read.is_completed_by(fetched)
+      and latest.slice(read.wanted.start, read.wanted.end) == cells
   }
 }
 
@@ -226,10 +274,10 @@ spec fn Line.completes_read(self, answer: Answer, ticket: Ticket, cells: [u16]) 
 spec fn Line.carries_over(self, answer: Answer, later: WaitingRead) -> Bool {
   any read in @reads {
     later.is_same_request(read)
-      and if read.is_aboard and @trip is some(:fetch(fetched)) and answer is :fetched(values) {
-        read.is_continued_by(later.cells, fetched, values)
+      and if read.is_aboard and @trip is some(:fetch(fetched)) and answer is :fetched(_) {
+        read.is_continued_by(later, fetched)
       } else {
-        later.cells == read.cells
+        identical(later.missing, read.missing)
       }
   }
 }
@@ -252,14 +300,17 @@ pub fn Line.finish_trip(edit self, answer: Answer) -> List<Reply> fails WrongAns
 
   claim if succeeds { @trip is none } else { identical(self, old self) }
 
-  // A caller gets exactly its own cells, each with the value that was fetched from that address.
+  // A caller gets exactly its own cells, each with the value last fetched from that address.
+  claim if succeeds { (old self).is_updated_to(answer, @latest) }
   claim if succeeds {
     every reply in result {
-      if reply.outcome is :cells(cells) { (old self).completes_read(answer, reply.ticket, cells) }
+      if reply.outcome is :cells(cells) {
+        answer is :fetched(_) and (old self).completes_read(@latest, reply.ticket, cells)
+      }
     }
   }
 
-  // So does a read that needs more trips, as far as it has got.
+  // A read that needs more trips has been given just the cells that were fetched for it.
   claim if succeeds {
     every read in @reads { (old self).carries_over(answer, read) }
   }
@@ -331,26 +382,22 @@ fn Line.share_out(edit self, fetched: Span, values: [u16]) -> List<Reply> {
   proved require @trip == :fetch(fetched) and values.size == fetched.size()
   claim every ticket: Ticket { @keeps_count_of(ticket, old self, result) }
 
+  claim @latest == (old @latest)[..fetched.start] + values + (old @latest)[fetched.end..]
+
   // Each reply has exactly the cells that its own caller asked for.
   claim every reply in result {
-    reply.outcome is :cells(cells) and any was in old @reads {
-      was.is_aboard
-        and was.ticket == reply.ticket
-        and cells.size == was.wanted.size()
-        and was.is_continued_by(cells, fetched, values)
-    }
+    reply.outcome is :cells(cells) and (old self).completes_read(@latest, reply.ticket, cells)
   }
 
-  // So does a read that needs more trips, as far as it has got.
+  // A read that needs more trips has been given just the cells that were fetched for it.
   claim every read in @reads {
     any was in old @reads {
-      (read == was and not was.is_aboard)
-        or (was.is_aboard
-          and read.is_same_request(was)
-          and was.is_continued_by(read.cells, fetched, values))
+      (identical(read, was) and not was.is_aboard)
+        or (was.is_aboard and read.is_same_request(was) and was.is_continued_by(read, fetched))
     }
   }
 
+  @latest.edit_value(latest => latest[fetched.start..fetched.end].copy_from(values))
   var replies = List<Reply>(), waiting = List<WaitingRead>(), trips_replaced = 0
   for at, read in @reads {
     invariant every ticket: Ticket {
@@ -363,10 +410,11 @@ fn Line.share_out(edit self, fetched: Span, values: [u16]) -> List<Reply> {
       continue
     }
 
-    var served = read.after_fetch(fetched, values)
+    var served = read.after_fetch(fetched)
     trips_replaced = add_trips(trips_replaced, served.count_own_trips(@layout))
     if served.is_complete() {
-      replies.push(Reply { ticket: served.ticket, outcome: :cells(served.cells) })
+      cells = @latest[served.wanted.start..served.wanted.end]
+      replies.push(Reply { ticket: served.ticket, outcome: :cells(cells) })
     } else {
       waiting.push(served)
     }

@@ -45,9 +45,9 @@ test "long reads that overlap share their trips, but a short read isn't spread o
   line.add_read(ticket(1), cells(0, 8))
   line.add_read(ticket(2), cells(1, 8))
   line.add_read(ticket(3), cells(3, 5))
-  expect line.fetch(0, 4) == []
-  expect line.fetch(4, 8).map(each => each.ticket.tag) == [1, 2]
-  expect line.fetch(3, 5) == [reply(3, :cells([103, 104]))]
+  expect line.fetch(0, 3) == []
+  expect line.fetch(3, 7) == [reply(3, :cells([103, 104]))]
+  expect line.fetch(7, 8).map(each => each.ticket.tag) == [1, 2]
 }
 
 test "a read doesn't join a trip that has set out" {
@@ -164,6 +164,17 @@ test "a long read that's refused partway gets no cells" {
   expect line.fetch(0, 4) == []
   expect line.refuse(4, 6) == [reply(1, :refused(2))]
   expect line.start_trip() is none
+}
+
+test "long reads that shared a refused trip try again separately, and keep their cells" {
+  var line = new_line()
+  line.add_read(ticket(1), cells(4, 10))
+  line.add_read(ticket(2), cells(0, 12))
+  expect line.fetch(4, 8) == []
+  expect line.refuse(8, 12) == []
+  expect line.fetch(8, 10) == [reply(1, :cells([104, 105, 106, 107, 108, 109]))]
+  expect line.fetch(0, 4) == []
+  expect line.refuse(10, 12) == [reply(2, :refused(2))]
 }
 
 // ## Trips saved

@@ -1,6 +1,8 @@
 // Combines the reads that callers are waiting for into as few legal ones as possible.
 must only panic explicitly
 
+import bitset { BitSet }
+import ./cell_set { CellSet }
 import ./layout { Layout }
 import ./span { Span }
 
@@ -41,4 +43,29 @@ pub fn next_read(layout: Layout, pieces: [Span]) -> Span {
   }
 
   current
+}
+
+// Like `next_read`, but `loose` cells are needed too, each of which may come from any trip.
+//
+// Each of those is a piece of its own. But there may be tens of thousands, so this leaves out the
+// ones that can't affect the read with the oldest piece. Those are the cells beyond its reach, and
+// the cells below a stretch that no read could span.
+pub fn next_read_among(layout: Layout, pieces: [Span], loose: CellSet) -> Span {
+  require not pieces.is_empty()
+  proved require every piece in pieces { layout.is_legal_read(piece) }
+  proved require every cell: Int {
+    if loose.has(cell) { layout.may_read(cell) }
+  }
+
+  claim layout.is_legal_read(result) and result.covers(pieces[0])
+
+  var starts = BitSet.new(), nearby = copy pieces, lowest: Int = pieces[0].start
+  for piece in pieces { starts.add(piece.start) }
+  for cell in reverse 0..pieces[0].start + layout.max_read {
+    if cell <= lowest - layout.max_read { break }
+    if loose.has(cell) { nearby.push(layout.piece_at(cell)) }
+    if loose.has(cell) or starts.has(cell) { lowest = min(lowest, cell) }
+  }
+
+  next_read(layout, nearby)
 }

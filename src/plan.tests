@@ -58,3 +58,28 @@ test "no plan has fewer reads" (max_read: SmallSize, drawn: FewPieces) {
   reads = all_reads(layout_with(max_read, [cells(9, 10)]), pieces)
   expect reads.size == fewest_reads(max_read, pieces)
 }
+
+fn cells_in(spans: [Span]) -> CellSet {
+  var set = CellSet.new()
+  for each in spans { set.add_all(CellSet.of(each)) }
+  set
+}
+
+test "loose cells that are out of the oldest piece's reach can still decide its read" {
+  pieces = [cells(6, 7), cells(4, 5), cells(5, 6), cells(7, 9)]
+  expect next_read_among(layout_with(3, []), pieces, cells_in([cells(0, 4)])) == cells(6, 9)
+  expect next_read_among(layout_with(3, []), pieces, cells_in([])) == cells(4, 7)
+}
+
+test "the loose cells that are left out make no difference" (
+  max_read: SmallSize,
+  oldest: SmallCell,
+  drawn: FewPieces,
+  loose: List<SmallCell>,
+) {
+  layout = layout_with(max_read, [])
+  pieces = [cells(oldest, oldest + 1)]
+    + drawn.map(((start, size)) => cells(start, start + min(size, max_read)))
+  singles = loose.map(cell => cells(cell, cell + 1))
+  expect next_read_among(layout, pieces, cells_in(singles)) == next_read(layout, pieces + singles)
+}

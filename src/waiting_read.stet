@@ -1,36 +1,69 @@
-// One caller's read, which may take several trips to fill.
+// One caller's read, which may take several trips to fill, in any order. The line keeps the values.
 must only panic explicitly
 
+import ./cell_set { CellSet }
 import ./layout { Layout }
 import ./messages { Ticket }
-import ./span { Span }
+import ./span { Boundary, Span }
 
 pub data WaitingRead {
   ticket: Ticket,
   wanted: Span,
-  writes_before: Int,  // How many writes the line had accepted when this read arrived.
-  cells: Frozen<List<u16>> = Frozen.of([]),  // The values so far, from the first wanted cell on.
-  cells_counted: Size = 0,  // How far `count_own_trips` has got.
-  is_aboard: Bool = false,  // Whether the trip that's under way set out to fetch cells for it.
+  writes_before: Int,        // How many writes the line had accepted when this read arrived.
+  missing: Frozen<CellSet>,  // The wanted cells that no trip has fetched for it yet.
+  cells_counted: Size = 0,   // How far `count_own_trips` has got.
+  is_aboard: Bool = false,   // Whether the trip that's under way set out to fetch cells for it.
   goes_alone: Bool = false,  // Whether the controller has refused a trip that it shared.
-} where cells.size <= wanted.end - wanted.start
-
-pub fn WaitingRead.next_cell(self) -> Int { @wanted.start + @cells.size }
-
-pub fn WaitingRead.is_complete(self) -> Bool { @next_cell() == @wanted.end }
-
-fn WaitingRead.missing(self) -> Span {
-  require not @is_complete()
-
-  Span { start: @next_cell(), end: @wanted.end }
 }
 
-// What the controller would be asked next, if this read were the only one.
+pub fn WaitingRead.new(ticket: Ticket, wanted: Span, writes_before: Int) -> WaitingRead {
+  WaitingRead { ticket, wanted, writes_before, missing: Frozen.of(CellSet.of(wanted)) }
+}
+
+pub spec fn WaitingRead.has_no_cells_yet(self) -> Bool {
+  every cell in @wanted.start..@wanted.end { @missing.has(cell) }
+}
+
+// The lowest cell that's missing, or the end of the read if none is.
+fn WaitingRead.next_cell(self) -> Boundary { @missing.first_from(@wanted.start) else @wanted.end }
+
+pub fn WaitingRead.is_complete(self) -> Bool {
+  claim result == every cell in @wanted.start..@wanted.end { not @missing.has(cell) }
+
+  @next_cell() >= @wanted.end
+}
+
+// Whether it still lacks some cells, all of which it wants and may read.
+pub spec fn WaitingRead.is_servable(self, layout: Layout) -> Bool {
+  not @is_complete() and layout.has_no_forbidden_cell(@wanted) and every cell: Int {
+    if @missing.has(cell) { @wanted.has(cell) }
+  }
+}
+
+// A read that fits in one trip is never spread over two, so its cells are all from one moment. A
+// long one takes whatever any trip has for it.
+pub fn WaitingRead.is_long(self, layout: Layout) -> Bool {
+  proved require layout.has_no_forbidden_cell(@wanted)
+  claim result == not layout.fits_in_one_read(@wanted)
+
+  layout.first_piece(@wanted).end < @wanted.end
+}
+
+// What the controller is asked next, if this read goes alone.
 pub fn WaitingRead.next_piece(self, layout: Layout) -> Span {
   proved require not @is_complete() and layout.has_no_forbidden_cell(@wanted)
   claim layout.is_legal_read(result) and result.has(@next_cell())
 
-  layout.first_piece(@missing())
+  layout.first_piece(Span { start: @next_cell(), end: @wanted.end })
+}
+
+// The least that a trip has to fetch to give this read its next cell.
+pub fn WaitingRead.least_piece(self, layout: Layout) -> Span {
+  proved require not @is_complete() and layout.has_no_forbidden_cell(@wanted)
+  claim layout.is_legal_read(result) and result.has(@next_cell())
+  claim if layout.fits_in_one_read(@wanted) { result.covers(@wanted) }
+
+  if @is_long(layout) { layout.piece_at(@next_cell()) } else { layout.first_piece(@wanted) }
 }
 
 // By itself, this read would have made a series of trips from its low end. Returns how many more of
@@ -40,13 +73,14 @@ pub fn WaitingRead.count_own_trips(edit self, layout: Layout) -> Int {
   claim self == WaitingRead { ..old self, cells_counted: @cells_counted }
   claim terminates
 
+  received = @wanted.size() - @missing.count()
   var trips = 0
-  while @cells_counted < @cells.size {
-    decreases @cells.size - @cells_counted
+  while @cells_counted < received {
+    decreases received - @cells_counted
 
     piece = layout.first_piece(Span { start: @wanted.start + @cells_counted, end: @wanted.end })
     reached = min(piece.end, @wanted.end) - @wanted.start
-    if reached > @cells.size { break }
+    if reached > received { break }
     @cells_counted = reached
     trips += 1
   }
@@ -54,13 +88,11 @@ pub fn WaitingRead.count_own_trips(edit self, layout: Layout) -> Int {
   trips
 }
 
-// A read that fits in one trip is never spread over two, so its cells are all from one moment. A
-// longer one takes whatever a trip has for it.
 pub fn WaitingRead.can_use(self, layout: Layout, fetched: Span) -> Bool {
   proved require layout.has_no_forbidden_cell(@wanted)
 
-  fetched.has(@next_cell())
-    and (fetched.end >= @wanted.end or layout.first_piece(@wanted).end < @wanted.end)
+  if not @is_long(layout) { return fetched.covers(@wanted) }
+  @missing.first_from(fetched.start) is some(cell) and cell < fetched.end
 }
 
 // Whether the trip that's under way is just what this read would have sent by itself.
@@ -70,28 +102,25 @@ pub fn WaitingRead.asked_for(self, layout: Layout, trip: Span) -> Bool {
   @is_aboard and @next_piece(layout) == trip
 }
 
-// Whether `filled` is this read's cells so far, and then the wanted cells that follow them, each
-// with the value that was fetched from its own address.
-pub spec fn WaitingRead.is_continued_by(self, filled: [u16], fetched: Span, values: [u16]) -> Bool {
-  filled.size == min(@wanted.end, fetched.end) - @wanted.start
-    and filled.starts_with(@cells)
-    and every i in @cells.size..filled.size {
-      values.get(@wanted.start + i - fetched.start) == filled[i]
-    }
+// Whether `later` lacks what this read lacks, apart from the cells that were fetched.
+pub spec fn WaitingRead.is_continued_by(self, later: WaitingRead, fetched: Span) -> Bool {
+  every cell: Int {
+    later.missing.has(cell) == (@missing.has(cell) and not fetched.has(cell))
+  }
+}
+
+pub spec fn WaitingRead.is_completed_by(self, fetched: Span) -> Bool {
+  every cell in @wanted.start..@wanted.end { fetched.has(cell) or not @missing.has(cell) }
 }
 
 pub spec fn WaitingRead.is_same_request(self, other: WaitingRead) -> Bool {
   @ticket == other.ticket and @wanted == other.wanted and @writes_before == other.writes_before
 }
 
-// Returns this read as it is once the controller has sent `values` for the cells in `fetched`.
-pub fn WaitingRead.after_fetch(self, fetched: Span, values: [u16]) -> WaitingRead {
-  proved require values.size == fetched.size()
-  proved require fetched.has(@next_cell())
-  claim result == WaitingRead { ..self, cells: result.cells, is_aboard: false }
-  claim @is_continued_by(result.cells, fetched, values)
+// Returns this read as it is once the cells in `fetched` have come.
+pub fn WaitingRead.after_fetch(self, fetched: Span) -> WaitingRead {
+  claim result.is_same_request(self) and not result.is_aboard
+  claim @is_continued_by(result, fetched)
 
-  from = @next_cell() - fetched.start
-  to = min(@wanted.end, fetched.end) - fetched.start
-  WaitingRead { ..self, cells: Frozen.of(@cells[..] + values[from..to]), is_aboard: false }
+  WaitingRead { ..self, missing: Frozen.of(@missing.without(fetched)), is_aboard: false }
 }
