@@ -69,13 +69,14 @@ These know a request by its tool and its tag. So they don't tell apart two waiti
 - Each of a line's replies is queued once for the tool that asked, if it's still connected, and for no other. No two connections get the same id.
 - A controller's arrival, trips and loss, and the requests for it, change no other controller's line. When it's lost or replaced, all of its requests are answered, and its old connection can no longer touch the line.
 
-**The bytes and the tokens** (src/wire.stet, src/frames.stet, src/session.stet):
+**The bytes and the tokens** (src/wire.stet, src/frames.stet, src/session.stet, src/controller.stet):
 - Replies and trips are written as the tables above say, and whatever is accepted as a hello, layout, request or answer is read as they say. Every well-formed request and answer is read, and no frame can crash a parser.
+- A connection's trips are numbered from 1, through all four bytes, and each answer is checked against its own trip's number.
 - The check of a layout's pairs refuses just the cases in NOTES.md.
 - A connection is served only if the library's check accepted the token in its first frame, against the list for its own kind. A controller is served under that token's name.
 
 ## What's only tested
-The proofs stop at the loops in src/tool.stet and src/controller.stet, which carry messages between the sockets, the parsers and the hub. So these are tested, on a simulated network with two controllers:
+Apart from trip numbers, the proofs stop at the loops in src/tool.stet and src/controller.stet, which carry messages between the sockets, the parsers and the hub. So these are tested, on a simulated network with two controllers:
 - That those loops pass each message on, wake when there's work, and send a controller one request at a time.
 - That a controller that has left or spoken unasked isn't sent the next trip.
 - That a tool that closes, stops sending or is reset has all of its whole writes made, in order.
@@ -88,7 +89,7 @@ These are tested by examples, or against a model on random requests:
 - That a tool that leaves has its reads dropped from every line, and disturbs nothing else.
 - That adding a read to the hub copies no more for long requests, a large layout or many connections.
 
-test/run.stet runs the built relay with 100 tools, the largest layout, and a line full of the longest reads and writes. It fails if long writes, many gaps, long reads that wait through many trips or a burst of requests at a full line slow the relay down several times over.
+test/run.stet runs the built relay with 100 tools, the largest layout, a line full of the longest reads and writes, tools that leave 5,000 writes behind, and 70,000 numbered trips. It fails if long writes, many gaps, long reads that wait through many trips or a burst of requests at a full line slow the relay down several times over.
 
 It's checked at run time that a message fits in a frame, and that a tool or a controller that's looked up is there. Only a bug could fail those checks, and it would end one connection.
 

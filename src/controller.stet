@@ -36,8 +36,14 @@ pub fn serve(edit connection: listener.Connection, name: Str, answer_timeout: Du
 }
 
 fn Attachment.make_trips(self, edit connection: listener.Connection, answer_timeout: Duration) {
+  // Trips are numbered from 1, through all four bytes, and an answer has to have its trip's number.
+  claim before wire.trip(number, _) { number == (wire.trip.calls.size + 1) % (1 << 32) }
+  claim before wire.parse_answer(number, _) { number == wire.trip.calls.size % (1 << 32) }
+
   var trip_number: u32 = 0
   loop {
+    invariant trip_number == wire.trip.calls.size % (1 << 32)
+
     trip = @wait_for_trip(edit connection)
     trip_number = trip_number +% 1
     connection.send(wire.trip(trip_number, trip))

@@ -267,6 +267,25 @@ fn check_parting_writes(port: net.Port, parting: Parting) {
   })
 }
 
+// ## Trip numbers
+
+fn check_trip_numbers(port: net.Port) {
+  with_connection(port, lathe_hello(), (edit lathe) => {
+    with_connection(port, tool_hello(), (edit tool) => {
+      for batch in 0..280 {
+        tool.send(request(0x11, 0, [0, 0], "lathe").repeat(250))
+        for i in 1..=250 {
+          body = read_frame(edit lathe)
+          check(body.be32(1) == u32(250 * batch + i), "trips are numbered from 1 to 70,000")
+          lathe.send(frame(concat([[0x21], body[1..5]])))
+        }
+
+        for _ in 0..250 { _ = read_reply(edit tool, 0x91) }
+      }
+    })
+  })
+}
+
 // ## Long reads that wait through many trips
 
 // Leaves these requests waiting in order, on as many connections as that takes.
@@ -365,6 +384,7 @@ fn run_tools(port: net.Port) {
   check_write_floods(port, shortest_writes)
   check_reads_between_gaps(port, shortest_writes)
   check_bursts(port)
+  check_trip_numbers(port)
   check_time_per_trip(port)
   check_long_reads(port)
   for parting in Parting.all { check_parting_writes(port, parting) }
