@@ -1,13 +1,7 @@
 # Notes
 
 ## Open questions
-SPEC.md is a brief, so these were decided here. The owner may want them otherwise.
-- **Who may connect?** The spec doesn't say, but a write moves a machine, so every tool and controller needs a token. Any tool may read and write any controller.
-- **How near is "nearby"?** Any distance that fits in one legal read. So the relay reads cells that nobody asked for, and a controller has to declare a cell as a gap if reading it has a side effect.
-- **What if a caller names half of a two-cell value?** A read gets the half that it asked for, cut from a read of the whole value. A write is refused, since it would leave a value that nobody chose.
-- **Is there a largest write?** A controller declares only its largest read. A write is never split or combined, and the controller may refuse one that's too large for it.
-- **Can a controller be trusted to stop work on an old connection?** The relay serves a new one at once, even if a write on the old one is unanswered. If the controller still makes that write, it can undo a later one that was confirmed. The alternative is to hold the new connection back for `--timeout`.
-- **Can it be trusted to speak only when asked?** Trip numbers count up from 1, so an answer that's sent ahead, and is still on its way when the trip sets out, is taken as real. Random trip numbers would prevent that.
+None.
 
 ## Rules that must always hold
 1. I get exactly the cells that I asked for, and never someone else's answer.
@@ -21,13 +15,19 @@ SPEC.md is a brief, so these were decided here. The owner may want them otherwis
 9. Reads that wait together take the fewest trips, in whatever order they came.
 
 ## Other rules
+- Every tool and controller needs a token, and any tool may read and write any controller.
+- Reads are combined over any distance that fits in one legal read, so cells that nobody asked for may be read. A controller has to declare a cell as a gap if reading it has a side effect.
+- Half of a pair may be read, and is cut from a read of the whole pair. It can't be written.
+- A write is never split or combined. The controller may refuse one that's too large for it.
+- A controller is trusted to stop work on an old connection. A new one is served at once, even if a write on the old one is unanswered.
+- A controller is trusted to speak only when asked. Trip numbers count up from 1, so an answer that's sent ahead, and is still on its way when the trip sets out, is taken as real.
 - A read never waits for company. It goes as soon as the controller is free, and the oldest waiting read is always on the next read trip.
 - Reads that wait between the same two writes take the fewest trips that could fetch what they still need, while the controller refuses nothing and nothing more arrives. No read uses a trip that set out before it arrived.
 - A read that fits in one trip comes from one trip. A longer one is spread over several, in any order, so only its pairs are sure to be from one moment. It can be on more trips than it would have taken alone.
 - If the controller refuses a combined read, the callers try again separately, apart from any who would have sent just that read.
 - A write that fails doesn't stop the requests after it. Wait for its reply if the next one depends on it.
 - A layout is refused if two pairs overlap, a pair is half forbidden or runs past the last cell, or it has pairs and a largest read of 1. Gaps may meet or overlap, even inside a pair, and nothing has to be in order.
-- Trips saved is what the requests would have taken one by one, less the trips made. A refused combined read counts against it, so it can be negative. It can be a little low while long reads are part done, and stays so if their tools leave. It's only an estimate if a long read is refused partway. Both counts start again when the controller dials in.
+- Trips saved is what the requests would have taken one by one, less the trips made. A refused combined read counts against it, so it can be negative. It can be a little low while long reads are part done, and stays so if their tools leave. It may be an estimate if a long read is refused partway. Both counts start again when the controller dials in.
 - A controller that answers late or wrongly, or speaks unasked, is disconnected. If the relay itself was held up, an answer that has arrived by the time it looks isn't late. Whenever one is lost or dials in again, its waiting requests fail, and none is sent again.
 - At most 4,096 requests wait for one controller. A tool with 256 unanswered isn't read from until it has been sent some replies. One that leaves the relay unable to send to it for 60 seconds is disconnected, and no more of its writes are taken unless it had closed by then.
 - A tool that closes its connection, even just the sending side, has its reads dropped and is sent no more replies. Its whole writes are taken as if it had stayed, with at most 256 waiting at once, so a later request on another connection can get ahead of the rest. A partial last frame is ignored, and a bad frame or a shutdown ends the taking.
