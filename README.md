@@ -54,7 +54,7 @@ Before it closes a connection, the relay sends `ff` reason:1 if it can. The reas
 ## What's proved
 **A controller's line of waiting requests** (src/line.stet), for every layout and order of events:
 - No read that it makes touches a gap, exceeds the largest read or cuts a pair. No write touches a gap or half of a pair. A request is accepted unless it touches a gap, writes half of a pair or finds the line full.
-- A caller gets exactly the cells it asked for, each with the value that was last fetched from that address. A read that fits in one trip comes from one, and a longer one gets both halves of a pair from the same trip.
+- A caller gets exactly the cells it asked for, each with the value that was fetched from that address. A read that fits in one trip comes from one, and a longer one gets both halves of a pair from the same trip.
 - A read gets cells only from trips that set out after it arrived, and after every earlier write had finished. No write overtakes a read or another write.
 - A write's caller is told what the controller said: stored, or refused with its code. If the controller is lost, a write that's under way is reported as unconfirmed, and every other request as offline.
 - A read is given the controller's refusal only if that trip was for just its own cells and their other halves.

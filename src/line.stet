@@ -5,8 +5,8 @@
 // finished, and the next write goes only when no read is due. So only reads that arrived between
 // the same two writes are ever combined.
 //
-// A read is answered from the latest values, once each of its cells has been on a trip that it was
-// aboard. A later trip may have fetched some again, which only makes them fresher.
+// A long read is answered from the values that the line keeps, once each of its cells has been on a
+// trip that it was aboard. A later trip may have replaced some, which only makes them fresher.
 must only panic explicitly
 
 import ./cell_set { CellSet }
@@ -27,7 +27,7 @@ pub type Line {
   writes: List<WaitingWrite> = [],  // Oldest first. One stays here until the controller answers it.
   writes_finished: Size = 0,
   trip: Trip? = none,
-  latest: Frozen<List<u16>>,  // The value that each cell had when it was last fetched.
+  latest: Frozen<List<u16>>,  // Each cell's value, as it was last fetched for a long read.
   pub readonly stats: Stats = Stats {},
 }
   claim @latest.size == span.cell_count
@@ -249,24 +249,34 @@ fn choose_read(layout: Layout, due: [WaitingRead]) -> Span {
 // The controller's answer isn't one to the request that it was sent.
 pub data WrongAnswer {}
 
-// Whether `latest` has the answer's value for each cell of the trip that's under way, and is as it
-// was for every other.
-spec fn Line.is_updated_to(self, answer: Answer, latest: [u16]) -> Bool {
-  if @trip is some(:fetch(fetched)) and answer is :fetched(values) {
-    latest == @latest[..fetched.start] + values + @latest[fetched.end..]
-  } else {
-    latest == @latest
-  }
+// The values that are kept, with the ones that were just fetched in their places.
+spec fn Line.latest_with(self, fetched: Span, values: [u16]) -> [u16] {
+  @latest[..fetched.start] + values + @latest[fetched.end..]
 }
 
-// Whether these are the latest values of just the cells that this caller asked for, and the trip
-// that's under way has fetched all that it still lacked.
-spec fn Line.completes_read(self, latest: [u16], ticket: Ticket, cells: [u16]) -> Bool {
-  @trip is some(:fetch(fetched)) and any read in @reads {
+// Whether some read that's aboard takes cells from other trips too.
+fn Line.is_part_of_long_read(self, fetched: Span) -> Bool {
+  claim result == any read in @reads {
+    read.is_aboard and not (fetched.has(read.wanted.start) and fetched.has(read.wanted.end - 1))
+  }
+
+  @reads.any(read => read.is_aboard and not fetched.covers(read.wanted))
+}
+
+// Whether these are just the cells that this caller asked for: the ones that it had, and the ones
+// that were just fetched, which are all that it still lacked.
+spec fn Line.completes_read(
+  self,
+  fetched: Span,
+  values: [u16],
+  ticket: Ticket,
+  cells: [u16],
+) -> Bool {
+  any read in @reads {
     read.is_aboard
       and read.ticket == ticket
       and read.is_completed_by(fetched)
-      and latest.slice(read.wanted.start, read.wanted.end) == cells
+      and @latest_with(fetched, values)[read.wanted.start..read.wanted.end] == cells
   }
 }
 
@@ -300,14 +310,25 @@ pub fn Line.finish_trip(edit self, answer: Answer) -> List<Reply> fails WrongAns
 
   claim if succeeds { @trip is none } else { identical(self, old self) }
 
-  // A caller gets exactly its own cells, each with the value last fetched from that address.
-  claim if succeeds { (old self).is_updated_to(answer, @latest) }
+  // A caller gets exactly its own cells, each with the value that was fetched from that address.
   claim if succeeds {
     every reply in result {
       if reply.outcome is :cells(cells) {
-        answer is :fetched(_) and (old self).completes_read(@latest, reply.ticket, cells)
+        old @trip is some(:fetch(fetched))
+          and answer is :fetched(values)
+          and (old self).completes_read(fetched, values, reply.ticket, cells)
       }
     }
+  }
+
+  // A trip's values are kept for a read that takes several, and nothing else changes what's kept.
+  claim if succeeds
+      and old @trip is some(:fetch(fetched))
+      and answer is :fetched(values)
+      and (old self).is_part_of_long_read(fetched) {
+    @latest == (old self).latest_with(fetched, values)
+  } else {
+    @latest == old @latest
   }
 
   // A read that needs more trips has been given just the cells that were fetched for it.
@@ -382,11 +403,17 @@ fn Line.share_out(edit self, fetched: Span, values: [u16]) -> List<Reply> {
   proved require @trip == :fetch(fetched) and values.size == fetched.size()
   claim every ticket: Ticket { @keeps_count_of(ticket, old self, result) }
 
-  claim @latest == (old @latest)[..fetched.start] + values + (old @latest)[fetched.end..]
+  claim @latest
+    == if (old self).is_part_of_long_read(fetched) {
+      (old self).latest_with(fetched, values)
+    } else {
+      old @latest
+    }
 
   // Each reply has exactly the cells that its own caller asked for.
   claim every reply in result {
-    reply.outcome is :cells(cells) and (old self).completes_read(@latest, reply.ticket, cells)
+    reply.outcome is :cells(cells)
+      and (old self).completes_read(fetched, values, reply.ticket, cells)
   }
 
   // A read that needs more trips has been given just the cells that were fetched for it.
@@ -397,7 +424,11 @@ fn Line.share_out(edit self, fetched: Span, values: [u16]) -> List<Reply> {
     }
   }
 
-  @latest.edit_value(latest => latest[fetched.start..fetched.end].copy_from(values))
+  // Keeping them copies every cell's value, which would be most of the work of a short read.
+  if @is_part_of_long_read(fetched) {
+    @latest.edit_value(latest => latest[fetched.start..fetched.end].copy_from(values))
+  }
+
   var replies = List<Reply>(), waiting = List<WaitingRead>(), trips_replaced = 0
   for at, read in @reads {
     invariant every ticket: Ticket {
@@ -413,7 +444,13 @@ fn Line.share_out(edit self, fetched: Span, values: [u16]) -> List<Reply> {
     var served = read.after_fetch(fetched)
     trips_replaced = add_trips(trips_replaced, served.count_own_trips(@layout))
     if served.is_complete() {
-      cells = @latest[served.wanted.start..served.wanted.end]
+      Span { start, end } = served.wanted
+      cells = if fetched.covers(served.wanted) {
+        values[start - fetched.start..end - fetched.start]
+      } else {
+        @latest[start..end]
+      }
+
       replies.push(Reply { ticket: served.ticket, outcome: :cells(cells) })
     } else {
       waiting.push(served)
