@@ -53,8 +53,11 @@ pub type Line {
     }
   }
 
+  // A read is aboard only if the trip has a cell that it lacks.
   claim every read in @reads {
-    if read.is_aboard { @trip is some(:fetch(cells)) and cells.overlaps(read.wanted) }
+    if read.is_aboard {
+      @trip is some(:fetch(cells)) and any cell in cells.start..cells.end { read.missing.has(cell) }
+    }
   }
 
   // No write overtakes a read.
