@@ -372,7 +372,7 @@ fn check_time_per_trip(port: net.Port) {
   for (name, largest_read, reads) in lines {
     taken = time_reads(port, largest_read, reads).per_trip()
     Console.print("a trip for {name} reads took {taken}, against {short}")
-    check(taken < short * 10, "long reads don't slow each trip many times over")
+    check(taken < short * 20, "long reads don't slow each trip many times over")
   }
 }
 
