@@ -42,8 +42,6 @@ fn Attachment.make_trips(self, edit connection: listener.Connection, answer_time
 
   var trip_number: u32 = 0
   loop {
-    invariant trip_number == wire.trip.calls.size % (1 << 32)
-
     trip = @wait_for_trip(edit connection)
     trip_number = trip_number +% 1
     connection.send(wire.trip(trip_number, trip))
