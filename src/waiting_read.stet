@@ -119,7 +119,7 @@ pub spec fn WaitingRead.is_same_request(self, other: WaitingRead) -> Bool {
 
 // Returns this read as it is once the cells in `fetched` have come.
 pub fn WaitingRead.after_fetch(self, fetched: Span) -> WaitingRead {
-  claim result.is_same_request(self) and not result.is_aboard
+  claim identical(result, WaitingRead { ..self, missing: result.missing, is_aboard: false })
   claim @is_continued_by(result, fetched)
 
   WaitingRead { ..self, missing: Frozen.of(@missing.without(fetched)), is_aboard: false }
