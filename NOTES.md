@@ -30,7 +30,7 @@ None.
 - Trips saved is what the requests would have taken one by one, less the trips made. A refused combined read counts against it, so it can be negative. It can be a little low while long reads are part done, and stays so if their tools leave. It may be an estimate if a long read is refused partway. Both counts start again when the controller dials in.
 - A controller that answers late or wrongly, or speaks unasked, is disconnected. If the relay itself was held up, an answer that has arrived by the time it looks isn't late. Whenever one is lost or dials in again, its waiting requests fail, and none is sent again.
 - At most 4,096 requests wait for one controller. A tool with 256 unanswered isn't read from until it has been sent some replies. One that leaves the relay unable to send to it for 60 seconds is disconnected, and no more of its writes are taken unless it had closed by then.
-- A tool that closes its connection, even just the sending side, has its reads dropped and is sent no more replies. Its whole writes are taken as if it had stayed, with at most 256 waiting at once, so a later request on another connection can get ahead of the rest. A partial last frame is ignored, and a bad frame or a shutdown ends the taking.
+- A tool that closes its connection, even just the sending side, has its reads dropped and is sent no more replies. Its whole writes are taken as if it had stayed, with at most 256 waiting at once. So one can still fail, unreported, and a later request on another connection can get ahead of the rest. A partial last frame is ignored, and a bad frame or a shutdown ends the taking.
 - A connection that has signed in may be silent for any time. Before that, or partway through a frame, it has 60 seconds.
 - A relay with no room for another connection closes one that has spent 5 seconds without finishing its first frame. If there's none, the newcomer is told to try again later, even if it's a controller dialing in again.
 - If either variable has a token of over 255 bytes, the relay exits with code 2 before it listens. The message names the variable and the limit, and never shows the token.

@@ -79,7 +79,7 @@ These know a request by its tool and its tag. So they don't tell apart two waiti
 Apart from trip numbers, the proofs stop at the loops in src/tool.stet and src/controller.stet, which carry messages between the sockets, the parsers and the hub. So these are tested, on a simulated network with two controllers:
 - That those loops pass each message on, wake when there's work, and send a controller one request at a time.
 - That a controller that has left or spoken unasked isn't sent the next trip.
-- That a tool that closes, stops sending or is reset has all of its whole writes made, in order.
+- That a tool that closes, stops sending or is reset has every whole write that reached the relay taken, in order.
 - Timeouts, even when the relay is held up, the limit of 256 requests for a tool, a full relay, reconnecting, and a shutdown that races with requests.
 - The welcome, which failure a request is turned away with, the numbers of the failures and of the reasons for closing, that a good hello or layout is accepted, that the relay starts only if every token fits in a hello, and that no token is logged.
 
@@ -89,7 +89,7 @@ These are tested by examples, or against a model on random requests:
 - That a tool that leaves has its reads dropped from every line, and disturbs nothing else.
 - That adding a read to the hub copies no more for long requests, a large layout or many connections.
 
-test/run.stet runs the built relay with 100 tools, the largest layout, a line full of the longest reads and writes, tools that leave 5,000 writes behind, and 70,000 numbered trips. It fails if long writes, many gaps, long reads that wait through many trips or a burst of requests at a full line slow the relay down several times over.
+test/run.stet runs the built relay with 100 tools, the largest layout, a line full of the longest reads and writes, tools that leave 5,000 writes behind, and 70,000 numbered trips. It fails if long writes, many gaps, long reads that wait through many trips or a burst of requests at a full line slow the relay down many times over.
 
 It's checked at run time that a message fits in a frame, and that a tool or a controller that's looked up is there. Only a bug could fail those checks, and it would end one connection.
 
