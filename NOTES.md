@@ -1,7 +1,8 @@
 # Notes
 
 ## Open questions
-None.
+- Is a controller offline for a moment when it dials in again over a live connection? The relay says yes, as it does to waiting reads: its watches get failure 1, and then their new results.
+- May two watches that the controller refuses share a trip? The relay lets them if each would have sent just that read, so that many dashboards on one bad cell take one trip.
 
 ## Rules that must always hold
 1. I get exactly the cells that I asked for, and never someone else's answer.
@@ -13,6 +14,9 @@ None.
 7. Closing my connection loses none of the writes that reached the relay, and they're made in the order I sent them.
 8. However its trips are shared, my read has exactly my cells, each pair from one trip, and nothing fetched before an earlier write.
 9. Reads that wait together take the fewest trips, in whatever order they came.
+10. My watch is never left wrong: if its cells stop changing and I keep reading, my last update comes to show them, or says why it can't.
+11. My watch never goes backward, and once I've been told that my write is stored, no later update on that connection has data from before it.
+12. However many watches there are, my read or write waits for at most one fetch of each.
 
 ## Other rules
 - Every tool and controller needs a token, and any tool may read and write any controller.
@@ -34,4 +38,15 @@ None.
 - A connection that has signed in may be silent for any time. Before that, or partway through a frame, it has 60 seconds.
 - A relay with no room for another connection closes one that has spent 5 seconds without finishing its first frame. If there's none, the newcomer is told to try again later, even if it's a controller dialing in again.
 - If either variable has a token of over 255 bytes, the relay exits with code 2 before it listens. The message names the variable and the limit, and never shows the token.
-- On SIGTERM the relay takes no new requests, and gives the accepted ones up to 10 seconds to finish.
+- On SIGTERM the relay takes no new requests, and gives the accepted ones up to 10 seconds to finish. It ends every watch, and doesn't wait for a trip that no request needs. A tool that's owed only news of its watches, and isn't reading, is reset after half a second.
+
+## Other rules for watches
+- A watch is turned away with the first failure that applies: 2, a bad range; 7, a period under 10 ms; 8, its connection has a watch with that tag; 5, its connection has 1,024 watches, or all tools together have 4,096 on that name. Any name may be watched, and a watch may have the same tag as a request.
+- Watches and their fetches don't count toward the limits on waiting requests. But a tool also isn't read from while it has yet to be sent the replies to 256 watches and stops.
+- A watch falls due when it starts, when its controller dials in, at each multiple of its period since the relay started, and when a write to any of its cells is stored. It then joins the back of the line as a read, under every rule for reads, and counts as one in trips saved.
+- Watches that fall due together all join before the next trip is chosen. One whose last fetch is unfinished skips that turn, which is never made up.
+- A watch's first result is always sent, and a later one only if it differs from the last update sent. Values are all of the watch's cells, from one fetch.
+- For a tool that reads slowly, the relay keeps only each watch's newest unsent result, beyond about 64 KB that it has begun to send. That takes the place of the one it replaces, so it can come before the reply to a write that it shows. The tool's requests are still taken meanwhile, and the 60 seconds for sending apply.
+- A watch's result is failure 1 as soon as its controller is offline, and failure 3 while the layout forbids one of its cells. Neither ends it.
+- If the controller refuses a watch's own read, the result is that refusal. Until it gets values or the controller dials in again, it's fetched separately: it shares a trip only with reads that would have sent just the same one.
+- A watch ends when it's stopped, or when its tool closes, even just the sending side. No further trip sets out for it. A result that's unsent at a stop still comes before the stop's reply. A watch among a closed tool's remaining frames is dropped, like a read.
