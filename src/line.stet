@@ -7,6 +7,8 @@
 //
 // A long read is answered from the values that the line keeps, once each of its cells has been on a
 // trip that it was aboard. A later trip may have replaced some, which only makes them fresher.
+//
+// A watch's fetch is a read like any other, but it takes up none of the room for requests.
 must only panic explicitly
 
 import ./cell_set { CellSet }
@@ -25,6 +27,7 @@ pub type Line {
   layout: Frozen<Layout>,
   reads: List<WaitingRead> = [],    // Oldest first.
   writes: List<WaitingWrite> = [],  // Oldest first. One stays here until the controller answers it.
+  fetching: Set<Ticket> = Set(),    // The watches that have a fetch among the reads.
   writes_finished: Size = 0,
   trip: Trip? = none,
   latest: Frozen<List<u16>>,  // Each cell's value, as it was last fetched for a long read.
@@ -94,7 +97,7 @@ pub type Line {
   claim every method { identical(@layout, old @layout) }
 
   // A waiting read is never altered, except by being given cells.
-  claim every method except [add_read, finish_trip, share_out] {
+  claim every method except [add_read, add_fetch, finish_trip, share_out] {
     every read in @reads {
       any was in old @reads {
         read.is_same_request(was) and identical(read.missing, was.missing)
@@ -129,7 +132,9 @@ pub fn Line.new(take layout: Layout) -> Line {
   Line { layout: Frozen.of(layout), latest: Frozen.of(List.filled(span.cell_count, u16(0))) }
 }
 
-fn Line.waiting_count(self) -> Size { @reads.size + @writes.size }
+pub fn Line.is_empty(self) -> Bool { @reads.is_empty() and @writes.is_empty() }
+
+fn Line.waiting_count(self) -> Int { @reads.size - @fetching.size + @writes.size }
 
 pub spec fn Line.replies_owed(self, ticket: Ticket) -> Int {
   @reads.count(read => read.ticket == ticket) + @writes.count(write => write.ticket == ticket)
@@ -184,13 +189,21 @@ pub fn Line.add_write(edit self, ticket: Ticket, cells: Span, take values: List<
   @writes.push(WaitingWrite { ticket, cells, values: Frozen.of(values) })
 }
 
+// A watch has fallen due. It skips this turn if its last fetch is unfinished.
+pub fn Line.add_fetch(edit self, ticket: Ticket, wanted: Span) fails Failure {
+  if @layout.touches_gap(wanted) { fail :forbidden }
+  if @fetching.has(ticket) { return }
+  @fetching.add(ticket)
+  @reads.push(WaitingRead(ticket, wanted, writes_before: @writes_finished + @writes.size))
+}
+
 // ## A trip sets out
 
-pub fn Line.can_start_trip(self) -> Bool { @trip is none and @waiting_count() > 0 }
+pub fn Line.can_start_trip(self) -> Bool { @trip is none and not @is_empty() }
 
 // Returns what to ask the controller, or none if nothing is waiting or it has yet to answer.
 pub fn Line.start_trip(edit self) -> Trip? {
-  claim (result is not none) == (old @trip is none and old @waiting_count() > 0)
+  claim (result is not none) == (old @trip is none and old @reads.size + old @writes.size > 0)
   claim if result is some(:fetch(cells)) { @layout.is_legal_read(cells) }
   claim @trip == if result is none { old @trip } else { result }
   claim every ticket: Ticket { @replies_owed(ticket) == (old self).replies_owed(ticket) }
@@ -455,6 +468,7 @@ fn Line.share_out(edit self, fetched: Span, values: [u16]) -> List<Reply> {
       }
 
       replies.push(Reply { ticket: served.ticket, outcome: :cells(cells) })
+      @fetching.swap_remove(served.ticket)
     } else {
       waiting.push(served)
     }
@@ -489,6 +503,7 @@ fn Line.share_refusal(edit self, asked: Span, code: u8) -> List<Reply> {
 
     if read.asked_for(@layout, asked) {
       replies.push(Reply { ticket: read.ticket, outcome: :refused(code) })
+      @fetching.swap_remove(read.ticket)
     } else {
       waiting.push(WaitingRead {
         ..read,
@@ -507,7 +522,14 @@ fn Line.share_refusal(edit self, asked: Span, code: u8) -> List<Reply> {
   replies
 }
 
-// ## A tool or the controller leaves
+// ## A watch ends, or a tool or the controller leaves
+
+pub fn Line.forget_fetch(edit self, ticket: Ticket) {
+  if not @fetching.has(ticket) { return }
+  at = @reads.find_last_where(read => read.ticket == ticket) else panic("the fetch is waiting")
+  _ = @reads.remove(at)
+  @fetching.swap_remove(ticket)
+}
 
 // Nobody wants the tool's reads any more, and this returns how many there were. Its writes were
 // accepted, and still go ahead.
@@ -517,6 +539,7 @@ pub fn Line.forget_reads_of(edit self, tool: SessionId) -> Size {
 
   count = @reads.size
   @reads.retain(read => read.ticket.tool != tool)
+  @fetching.retain(ticket => ticket.tool != tool)
   count - @reads.size
 }
 

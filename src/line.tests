@@ -177,6 +177,54 @@ test "long reads that shared a refused trip try again separately, and keep their
   expect line.refuse(10, 12) == [reply(2, :refused(2))]
 }
 
+// ## The fetches of watches
+
+fn watch(tag: u32) -> Ticket { Ticket { ..ticket(tag), is_watch: true } }
+
+fn found(tag: u32, take outcome: Outcome) -> Reply { Reply { ticket: watch(tag), outcome } }
+
+test "a fetch shares a trip as a read does, even with a read that has its tag" {
+  var line = new_line()
+  line.add_fetch(watch(1), cells(0, 1))
+  line.add_read(ticket(1), cells(2, 3))
+  expect line.add_fetch(watch(2), cells(19, 21)) fails :forbidden
+  expect line.fetch(0, 3) == [found(1, :cells([100])), reply(1, :cells([102]))]
+  expect line.stats == Stats { trips: 1, saved: 1 }
+}
+
+test "a watch skips its turns until its last fetch has finished, and then goes to the back" {
+  var line = new_line()
+  line.add_fetch(watch(1), cells(0, 6))
+  expect line.fetch(0, 4) == []
+  line.add_write(ticket(2), cells(0, 1), [7])
+  line.add_fetch(watch(1), cells(0, 6))
+  expect line.refuse(4, 6) == [found(1, :refused(2))]
+  line.add_fetch(watch(1), cells(0, 6))
+  expect line.store(0, [7]) == [reply(2, :written)]
+  expect line.fetch(0, 4) == [] and line.fetch(4, 6).size == 1
+  expect line.start_trip() is none
+}
+
+test "fetches neither take nor need the room for requests" {
+  var line = new_line()
+  line.add_fetch(watch(1), cells(0, 1))
+  for _ in 0..4096 { line.add_read(ticket(1), cells(0, 1)) }
+  line.add_fetch(watch(2), cells(0, 1))
+  expect line.add_read(ticket(2), cells(0, 1)) fails :busy
+  expect line.fetch(0, 1).size == 4098
+}
+
+test "a fetch that's forgotten gives nothing to a new watch with its tag" {
+  var line = new_line()
+  line.add_fetch(watch(1), cells(0, 1))
+  line.add_read(ticket(1), cells(0, 1))
+  _ = line.start_trip()
+  line.forget_fetch(watch(1))
+  line.add_fetch(watch(1), cells(9, 10))
+  expect line.finish_trip(:fetched([7])) == [reply(1, :cells([7]))]
+  expect line.fetch(9, 10) == [found(1, :cells([109]))]
+}
+
 // ## Trips saved
 
 test "a trip saves what its reads would have taken one by one, less itself" {

@@ -17,8 +17,8 @@ pub fn requested_cells(start: u16, count: Size) -> Span fails Failure {
 pub type Action = read(start: u16, count: u16) | write(start: u16, values: List<u16>) | stats
 pub data Request { tag: u32, controller: Text, action: Action }
 
-// Where a reply goes. The tool chooses the tag.
-pub data Ticket { tool: SessionId, tag: u32 }
+// Where a reply goes. The tool chooses the tag, and may give a watch the same one as a request.
+pub data Ticket { tool: SessionId, tag: u32, is_watch: Bool = false }
 
 pub table Failure | code: u8 {
   offline         | 1
