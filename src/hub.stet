@@ -5,6 +5,7 @@ import tasks
 import ./layout { Layout }
 import ./line { Line }
 import ./messages { Answer, Failure, Reply, Request, SessionId, Ticket, Trip }
+import ./outbox { Outbox }
 
 pub shared port Shared = SharedState<Hub>
 
@@ -12,7 +13,7 @@ data Controller { session: SessionId, line: Line }
 
 pub type Hub {
   controllers: Table<Text, Controller> = Table(),
-  outboxes: Table<SessionId, List<Reply>> = Table(),  // What each tool has yet to be sent.
+  outboxes: Table<SessionId, Outbox> = Table(),
   session_count: Int = 0,
 }
   // No id is given out twice, or a new tool could get the reply to a write of one that has left.
@@ -49,8 +50,8 @@ spec fn Hub.keeps_others(self, before: Hub, name: Str) -> Bool {
 spec fn Hub.has_delivered(self, before: Hub, replies: [Reply]) -> Bool {
   every tool: SessionId {
     match before.outboxes.get(tool) {
-      some(outbox) => @outboxes.get(tool) is some(now)
-        and now == outbox + replies.filter(reply => reply.ticket.tool == tool)
+      some(was) => @outboxes.get(tool) is some(now)
+        and now.replies() == was.replies() + replies.filter(reply => reply.ticket.tool == tool)
       none => @outboxes.get(tool) is none
     }
   }
@@ -58,7 +59,7 @@ spec fn Hub.has_delivered(self, before: Hub, replies: [Reply]) -> Bool {
 
 spec fn Hub.keeps_other_outboxes(self, before: Hub, tool: SessionId) -> Bool {
   every other: SessionId {
-    other == tool or @outboxes.get(other) == before.outboxes.get(other)
+    other == tool or identical(@outboxes.get(other), before.outboxes.get(other))
   }
 }
 
@@ -79,11 +80,11 @@ spec fn is_good_range(start: Int, count: Int) -> Bool {
 
 pub fn Hub.add_tool(edit self) -> SessionId {
   claim old @session_count < Int(result) <= @session_count
-  claim @outboxes.get(result) is some([]) and @keeps_other_outboxes(old self, result)
+  claim identical(@outboxes.get(result), Outbox()) and @keeps_other_outboxes(old self, result)
   claim identical(@controllers, old @controllers)
 
   tool = @new_session()
-  @outboxes.put(tool, [])
+  @outboxes.put(tool, Outbox())
   tool
 }
 
@@ -181,8 +182,8 @@ fn Hub.deliver(edit self, edit tx: Tx, take replies: List<Reply>) {
 
   for reply in take replies {
     tool = reply.ticket.tool
-    edit outbox = @outboxes.get_to_edit(tool) else continue  // The tool has left.
-    outbox.push(reply)
+    edit unsent = @outboxes.get_to_edit(tool) else continue  // The tool has left.
+    unsent.add_reply(reply)
     tx.wake_all(wakeup(tool))
   }
 }
@@ -190,11 +191,13 @@ fn Hub.deliver(edit self, edit tx: Tx, take replies: List<Reply>) {
 pub fn Hub.has_replies(self, tool: SessionId) -> Bool { not @outboxes.at(tool).is_empty() }
 
 pub fn Hub.take_replies(edit self, tool: SessionId) -> List<Reply> {
-  claim (old @outboxes).get(tool) == result
-  claim @outboxes.get(tool) is some([]) and @keeps_other_outboxes(old self, tool)
+  claim (old @outboxes).get(tool) is some(was)
+    and @outboxes.get(tool) is some(now)
+    and was.replies() == result + now.replies()
+  claim @keeps_other_outboxes(old self, tool)
   claim identical(@controllers, old @controllers)
 
-  replace(edit @outboxes.at_to_edit(tool), [])
+  @outboxes.at_to_edit(tool).take_batch()
 }
 
 // ## Controllers

@@ -34,7 +34,17 @@ pub data Stats {
   saved: Int = 0,   // How many more it would have taken to relay each request by itself.
 }
 
-pub type Outcome = cells(List<u16>) | written | stats(Stats) | refused(code: u8) | failed(Failure)
+// A watch's result.
+pub type Finding = values(Frozen<List<u16>>) | failed(Failure) | refused(code: u8)
+
+pub type Outcome =
+  | cells(List<u16>)
+  | written
+  | stats(Stats)
+  | refused(code: u8)
+  | failed(Failure)
+  | update(Finding)
+
 pub data Reply { ticket: Ticket, outcome: Outcome }
 
 // ## With a controller

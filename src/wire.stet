@@ -2,7 +2,7 @@
 // first byte says what kind of message it is. Numbers are big-endian.
 import cursor
 import ./layout { Layout, ReadSize }
-import ./messages { Action, Answer, Outcome, Reply, Request, Trip }
+import ./messages { Action, Answer, Finding, Outcome, Reply, Request, Trip }
 import ./span { Span }
 
 pub const max_body_size = 0xffff
@@ -204,6 +204,24 @@ pub fn parse_request(body: [u8]) -> Request? {
   }
 }
 
+spec fn finding_fields(finding: Finding) -> [u8] {
+  match finding {
+    :values(values) => [0x00] + value_fields(values)
+    :failed(failure) => [0x01, failure.code]
+    :refused(code) => [0x02, code]
+  }
+}
+
+fn finding_bytes(finding: Finding) -> List<u8> {
+  claim result == finding_fields(finding)
+
+  match finding {
+    :values(values) => concat([[0x00], cell_bytes(values)])
+    :failed(failure) => [0x01, failure.code]
+    :refused(code) => [0x02, code]
+  }
+}
+
 spec fn reply_body(tag: u32, outcome: Outcome) -> [u8] {
   match outcome {
     :cells(values) => [0x90] + field(tag, 4) + value_fields(values)
@@ -212,6 +230,7 @@ spec fn reply_body(tag: u32, outcome: Outcome) -> [u8] {
       [0x92] + field(tag, 4) + field(stats.trips, 8) + field(stats.saved.floor_mod(1 << 64), 8)
     :refused(code) => [0x9e] + field(tag, 4) + [code]
     :failed(failure) => [0x9f] + field(tag, 4) + [failure.code]
+    :update(finding) => [0x95] + field(tag, 4) + finding_fields(finding)
   }
 }
 
@@ -228,6 +247,7 @@ pub fn reply(reply: Reply) -> List<u8> {
     ]))
     :refused(code) => numbered_frame(0x9e, tag, [code])
     :failed(failure) => numbered_frame(0x9f, tag, [failure.code])
+    :update(finding) => numbered_frame(0x95, tag, finding_bytes(finding))
   }
 }
 
