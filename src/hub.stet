@@ -4,8 +4,11 @@ import shared_state { SharedState, Table, Tx, Visitor }
 import tasks
 import ./layout { Layout }
 import ./line { Line }
-import ./messages { Answer, Failure, Reply, Request, SessionId, Ticket, Trip }
+import ./messages {
+  Answer, Failure, Finding, Outcome, Reply, Request, SessionId, Ticket, Trip, WatchRequest,
+}
 import ./outbox { Outbox }
+import ./watch { Watch }
 
 pub shared port Shared = SharedState<Hub>
 
@@ -14,6 +17,7 @@ data Controller { session: SessionId, line: Line }
 pub type Hub {
   controllers: Table<Text, Controller> = Table(),
   outboxes: Table<SessionId, Outbox> = Table(),
+  watches: Table<Text, List<Watch>> = Table(),  // Oldest first, by their controller's name.
   session_count: Int = 0,
 }
   // No id is given out twice, or a new tool could get the reply to a write of one that has left.
@@ -22,6 +26,7 @@ pub type Hub {
 fn Hub.visit_tables(edit self, edit visitor: Visitor) {
   @controllers.visit(edit visitor)
   @outboxes.visit(edit visitor)
+  @watches.visit(edit visitor)
 }
 
 pub fn new() -> SharedState<Hub> { shared_state.new(Hub {}, Hub.visit_tables) }
@@ -92,6 +97,7 @@ pub fn Hub.remove_tool(edit self, tool: SessionId) {
   claim @outboxes.get(tool) is none and @keeps_other_outboxes(old self, tool)
   claim before Line.forget_reads_of(_, forgotten) { forgotten == tool }
 
+  @end_watches_of(tool)
   @outboxes.remove(tool)
   _ = @forget_reads_of(tool)
 }
@@ -176,16 +182,25 @@ fn Hub.accept(edit self, edit tx: Tx, ticket: Ticket, request: Request) fails Fa
   tx.wake_all(wakeup(controller.session))
 }
 
+// A line's answer to a fetch becomes its watch's result.
 fn Hub.deliver(edit self, edit tx: Tx, take replies: List<Reply>) {
   claim @has_delivered(old self, old replies)
   claim identical(@controllers, old @controllers)
 
   for reply in take replies {
-    tool = reply.ticket.tool
-    edit unsent = @outboxes.get_to_edit(tool) else continue  // The tool has left.
-    unsent.add_reply(reply)
-    tx.wake_all(wakeup(tool))
+    if reply.ticket.is_watch {
+      @report(edit tx, reply.ticket, finding_of(take reply.outcome))
+    } else {
+      @queue_reply(edit tx, reply)
+    }
   }
+}
+
+fn Hub.queue_reply(edit self, edit tx: Tx, take reply: Reply) {
+  tool = reply.ticket.tool
+  edit unsent = @outboxes.get_to_edit(tool) else return  // The tool has left.
+  unsent.add_reply(reply)
+  tx.wake_all(wakeup(tool))
 }
 
 pub fn Hub.has_replies(self, tool: SessionId) -> Bool { not @outboxes.at(tool).is_empty() }
@@ -198,6 +213,86 @@ pub fn Hub.take_replies(edit self, tool: SessionId) -> List<Reply> {
   claim identical(@controllers, old @controllers)
 
   @outboxes.at_to_edit(tool).take_batch()
+}
+
+// ## Watches
+
+fn Hub.watches_on(self, name: Str) -> [Watch] {
+  if @watches.get(name) is some(watches) { watches } else { [] }
+}
+
+pub fn Hub.start_watch(edit self, edit tx: Tx, tool: SessionId, request: WatchRequest) {
+  ticket = Ticket { tool, tag: request.tag, is_watch: true }
+  added = @add_watch(ticket, request) catch failure {
+    return @queue_reply(edit tx, Reply { ticket, outcome: :failed(failure) })
+  }
+
+  @queue_reply(edit tx, Reply { ticket, outcome: :watching })
+  @fall_due(edit tx, request.controller, [added])
+}
+
+fn Hub.add_watch(edit self, ticket: Ticket, request: WatchRequest) -> Watch fails Failure {
+  added = Watch(ticket, request)
+  if @outboxes.at(ticket.tool).controller_of(ticket) is not none { fail :tag_in_use }
+  if @outboxes.at(ticket.tool).watch_count() >= watch.max_per_tool { fail :busy }
+  if @watches_on(request.controller).size >= watch.max_per_controller { fail :busy }
+  @outboxes.at_to_edit(ticket.tool).add_watch(ticket, request.controller)
+  @watches.get_or_insert(request.controller, []).push(added)
+  added
+}
+
+pub fn Hub.stop_watch(edit self, edit tx: Tx, tool: SessionId, tag: u32) {
+  ticket = Ticket { tool, tag, is_watch: true }
+  @end_watch(ticket)
+  @queue_reply(edit tx, Reply { ticket, outcome: :stopped })
+}
+
+// The newest go first, since those are the quickest to find and remove.
+pub fn Hub.end_watches_of(edit self, tool: SessionId) {
+  for ticket in reverse @outboxes.at(tool).watches() { @end_watch(ticket) }
+}
+
+fn Hub.end_watch(edit self, ticket: Ticket) {
+  name: Text = @outboxes.at(ticket.tool).controller_of(ticket) else return
+  @outboxes.at_to_edit(ticket.tool).remove_watch(ticket)
+  edit watches = @watches.at_to_edit(name)
+  at = watches.find_last_where(each => each.ticket == ticket) else panic("a watch is listed")
+  _ = watches.remove(at)
+  if watches.is_empty() { @watches.remove(name) }
+  if edit @controllers.get_to_edit(name) is some(controller) {
+    controller.line.forget_fetch(ticket)
+  }
+}
+
+// Each of these watches joins the line, or else is told why it can't.
+fn Hub.fall_due(edit self, edit tx: Tx, name: Str, due: [Watch]) {
+  for each in due {
+    @add_fetch(name, each) catch failure { @report(edit tx, each.ticket, :failed(failure)) }
+  }
+
+  if not due.is_empty() and @controllers.get(name)?.session is some(session) {
+    tx.wake_all(wakeup(session))
+  }
+}
+
+fn Hub.add_fetch(edit self, name: Str, due: Watch) fails Failure {
+  edit controller = @controllers.get_to_edit(name) else fail :offline
+  controller.line.add_fetch(due.ticket, due.cells)
+}
+
+fn finding_of(take outcome: Outcome) -> Finding {
+  match take outcome {
+    :cells(values) => :values(Frozen.of(values))
+    :refused(code) => :refused(code)
+    :failed(failure) => :failed(failure)
+    :written | :stats(_) | :watching | :update(_) | :stopped => panic("a fetch is a read")
+  }
+}
+
+fn Hub.report(edit self, edit tx: Tx, ticket: Ticket, take finding: Finding) {
+  if @outboxes.at(ticket.tool).newest(ticket) == finding { return }
+  @outboxes.at_to_edit(ticket.tool).post(ticket, finding)
+  tx.wake_all(wakeup(ticket.tool))
 }
 
 // ## Controllers
@@ -217,6 +312,7 @@ pub fn Hub.attach(edit self, edit tx: Tx, name: Str, layout: Layout) -> SessionI
   session = @new_session()
   @controllers.put(name, Controller { session, line: Line(layout) })
   tx.log_after_commit("controller {name} is online")
+  @fall_due(edit tx, name, copy @watches_on(name))
   session
 }
 
@@ -236,6 +332,7 @@ pub fn Hub.detach(edit self, edit tx: Tx, name: Str, session: SessionId) {
   if not @is_attached(name, session) { return }
   @deliver(edit tx, @controllers.at(name).line.abandon())
   @controllers.remove(name)
+  for each in copy @watches_on(name) { @report(edit tx, each.ticket, :failed(:offline)) }
   tx.log_after_commit("controller {name} is offline")
   tx.wake_all(wakeup(session))
 }

@@ -1250,3 +1250,141 @@ test "whenever a shutdown begins, each write is either confirmed or never taken"
     expect told == List.filled_by(confirmed, i => "91{(i + 1).hex(8)}") + ["ff07", "closed"]
   })
 }
+
+// ## Starting and ending a watch
+
+fn watch_cells(tag: Int, start: Int, count: Int, period: Int) -> Text {
+  request("13", tag, "{start.hex(4)} {count.hex(4)} {period.hex(4)}")
+}
+
+// A watch whose period doesn't come round during a test.
+fn watch(tag: Int, start: Int, count: Int = 1) -> Text { watch_cells(tag, start, count, 60_000) }
+
+fn stop(tag: Int) -> Text { "14 {tag.hex(8)}" }
+
+fn watching(tag: Int) -> Text { "93{tag.hex(8)}" }
+
+fn update(tag: Int, result: Str) -> Text { "95{tag.hex(8)}{result.replace(" ", "")}" }
+
+test "a watch gets its first values, and isn't taken for a read with its tag" with scenarios {
+  with_press(() => {
+    exchange("a", [watch(7, 0, 2), read(7, "0003 0001")], ["93 00000007"])
+    expect_frames("press", ["a0 00000001 0000 0004"])
+    exchange("press", ["20 00000001 1000 1001 1002 1003"], [])
+    expect_frames("a", ["95 00000007 00 1000 1001", "90 00000007 1003"])
+    expect_stats(1, 1)
+    exchange("a", [stop(7), stop(7)], ["94 00000007", "94 00000007"])
+  })
+}
+
+test "a watch follows its controller as that comes, goes and changes its layout" with scenarios {
+  with_relay(() => {
+    sign_in("a")
+    exchange("a", [watch(1, 5)], [watching(1), update(1, "01 01")])
+    for has_gap in [false, true, false] {
+      if has_gap {
+        expect declare("press", "03 007d 0001 0005 0005") == ["80"]
+        expect_frames("a", [update(1, "01 03")])
+        expect_frames("press", [])
+      } else {
+        expect declare("press", "03 007d 0000") == ["80", "a00000000100050001"]
+        exchange("press", ["20 00000001 0005"], [])
+        expect_frames("a", [update(1, "00 0005")])
+      }
+
+      close("press")
+      expect_frames("a", [update(1, "01 01")])
+    }
+  })
+}
+
+test "a watch is fetched again when its controller replaces its connection" with scenarios {
+  with_press(() => {
+    exchange("a", [watch(1, 0)], [watching(1)])
+    expect_frames("press", ["a0 00000001 0000 0001"])
+    expect declare("again", "03 0008 0000") == ["80", "a00000000100000001"]
+    exchange("again", ["20 00000001 beef"], [])
+    expect_frames("a", [update(1, "01 01"), update(1, "00 beef")])
+  })
+}
+
+test "a watch is turned away with the first failure that applies" with scenarios {
+  with_press(() => {
+    exchange("a", [watch(1, 0)], [watching(1)])
+    for (start, count) in [(0, 0), (0, 2049), (65_535, 2)] {
+      exchange("a", [watch_cells(1, start, count, 9)], ["9f 00000001 02"])
+    }
+
+    exchange("a", [watch_cells(1, 0, 1, each(0, 9))], ["9f 00000001 07"])
+    exchange("a", [watch_cells(1, 5, 1, 10)], ["9f 00000001 08"])
+    exchange("a", [to_lathe("13", 1, "0000 0001 000a")], ["9f 00000001 08"])
+
+    // The first goes on, and its tag is free once it's stopped.
+    expect_frames("press", ["a0 00000001 0000 0001"])
+    exchange("press", ["20 00000001 beef"], [])
+    exchange("a", [], [update(1, "00 beef")])
+    exchange("a", [stop(1), watch(1, 0)], ["94 00000001", watching(1)])
+    expect_frames("press", ["a0 00000002 0000 0001"])
+    exchange("press", ["20 00000002 beef"], [])
+    exchange("a", [], [update(1, "00 beef")])
+  })
+}
+
+test "a malformed watch or stop closes the tool's connection" with scenarios {
+  with_press(() => {
+    body = each(request("13", 1, "0000 0001"), watch(1, 0) + "00", "14 000001", stop(1) + "00")
+    exchange("a", [body], ["ff 01", "closed"])
+  })
+}
+
+test "a tool has 1,024 watches and a name 4,096, which leave room for requests" with scenarios {
+  with_patient_relay("10m", () => {
+    for tool in 0..4 {
+      sign_in("tool-{tool}")
+      exchange(
+        "tool-{tool}",
+        List.filled_by(1025, i => watch(i, 0))
+          + [watch(0, 0), to_lathe("13", 1024, "0000 0001 000a")],
+        List.filled_by(1024, watching) + ["9f 00000400 05", "9f 00000000 08", "9f 00000400 05"],
+      )
+    }
+
+    exchange("tool-0", [write(1, "0000 1111"), read(2, "0000 0001")], [])
+    exchange("a", [watch(1, 0), read(2, "0000 0001")], ["9f 00000001 05"])
+    exchange("a", [to_lathe("13", 3, "0000 0001 000a")], [watching(3), update(3, "01 01")])
+    expect_frames("press", ["a0 00000001 0000 0001"])
+    exchange("press", ["20 00000001 1000"], ["a0 00000002 0000 0001"])
+    exchange("press", ["20 00000002 1000"], ["a1 00000003 0000 1111"])
+    exchange("press", ["21 00000003"], ["a0 00000004 0000 0001"])
+    exchange("press", ["20 00000004 1111"], [])
+    expect_frames("a", ["90 00000002 1111"])
+    expect receive("tool-0").filter(body => not body.starts_with("95"))
+      == ["9100000001", "90000000021111"]
+
+    close("tool-3")
+    wait(100ms)
+    exchange("a", [watch(1, 0)], [watching(1)])
+  })
+}
+
+test "no update follows a stop, and no trip sets out" with scenarios {
+  with_press(() => {
+    exchange("a", [watch(1, 0), watch(2, 0x30)], [watching(1), watching(2)])
+    expect_frames("press", ["a0 00000001 0000 0001"])
+    exchange("a", [stop(1), stop(2)], ["94 00000001", "94 00000002"])
+    exchange("press", ["20 00000001 beef"], [])
+    exchange("a", [watch(3, 0x20), stop(3)], [watching(3), update(3, "01 03"), "94 00000003"])
+  })
+}
+
+test "a tool that leaves has its watches ended or dropped, and its writes made" with scenarios {
+  count = each(1, 300)
+  with_press(
+    () => send_and_leave(
+      all_framed([numbered_write(0), watch(1, 0)] + numbered_writes(1, count) + [watch(2, 0x30)]),
+      each(Parting.all),
+      () => expect_frames("press", [numbered_trip(0)]),
+      () => { expect confirm_writes(0, count) == [] },
+    )
+  )
+}

@@ -16,6 +16,10 @@ pub fn requested_cells(start: u16, count: Size) -> Span fails Failure {
 
 pub type Action = read(start: u16, count: u16) | write(start: u16, values: List<u16>) | stats
 pub data Request { tag: u32, controller: Text, action: Action }
+pub data WatchRequest { tag: u32, controller: Text, start: u16, count: u16, period: u16 }
+
+// Anything that a tool may send once it has signed in.
+pub type Command = request(Request) | watch(WatchRequest) | stop(tag: u32)
 
 // Where a reply goes. The tool chooses the tag, and may give a watch the same one as a request.
 pub data Ticket { tool: SessionId, tag: u32, is_watch: Bool = false }
@@ -27,6 +31,8 @@ pub table Failure | code: u8 {
   splits_pair     | 4
   busy            | 5
   unconfirmed     | 6  // The write was sent to the controller, and may or may not have happened.
+  bad_period      | 7
+  tag_in_use      | 8
 }
 
 pub data Stats {
@@ -43,7 +49,9 @@ pub type Outcome =
   | stats(Stats)
   | refused(code: u8)
   | failed(Failure)
+  | watching
   | update(Finding)
+  | stopped
 
 pub data Reply { ticket: Ticket, outcome: Outcome }
 

@@ -6,16 +6,20 @@ import tasks
 import server/listener
 import ./frames
 import ./hub { Shared }
-import ./messages { Reply, Request, SessionId }
+import ./messages { Command, Reply, SessionId }
 import ./wire { Goodbye }
 
 // A tool's further requests stay unread until it has been sent some replies. That bounds its
-// outbox, and its share of a controller's line.
+// outbox, and its share of a controller's line. Its watches and stops are counted separately.
 const max_unanswered = 256
 
 // However the connection ends, even in a panic, its Tool is dropped and its outbox removed.
-unique type Tool { session: SessionId, unanswered: Size = 0, has_left: Bool = false }
-  cleanup leave(session)
+unique type Tool {
+  session: SessionId,
+  unanswered: Size = 0,
+  unanswered_watches: Size = 0,
+  has_left: Bool = false,
+} cleanup leave(session)
 
 fn join() -> Tool {
   Tool { session: shared_state.change(Shared, (state, _) => state.add_tool()) }
@@ -59,6 +63,7 @@ fn is_ended_by_peer(connection: listener.Connection, ending: listener.EndReason)
 // its replies only serve to make room.
 fn Tool.take_last_writes(edit self, take leftovers: frames.Leftovers) {
   @has_left = true
+  shared_state.change(Shared, (state, _) => state.end_watches_of(@session))
   @unanswered -= shared_state.change(Shared, (state, _) => state.forget_reads_of(@session))
   while tasks.yield_now() and not listener.is_draining() {
     _ = @take_replies()
@@ -71,7 +76,9 @@ fn Tool.take_last_writes(edit self, take leftovers: frames.Leftovers) {
   }
 }
 
-fn Tool.may_submit(self) -> Bool { @unanswered < max_unanswered and not listener.is_draining() }
+fn Tool.may_submit(self) -> Bool {
+  max(@unanswered, @unanswered_watches) < max_unanswered and not listener.is_draining()
+}
 
 // Waits for a reply, or for more input if there's room for it.
 fn Tool.wait(self, edit connection: listener.Connection) {
@@ -96,30 +103,44 @@ fn Tool.has_replies(self) -> Bool {
 
 // A change copies each line that it edits, so the requests that have arrived all share one.
 fn Tool.submit_requests(edit self, next_frame: fn() -> List<u8>?) {
-  var requests = List<Request>(), has_bad_frame = false
+  var commands = List<Command>(), has_bad_frame = false
   while not has_bad_frame and @may_submit() and next_frame() is some(body) {
-    if wire.parse_request(body) is some(request) {
-      if @has_left and request.action is not :write(_, _) { continue }
-      requests.push(request)
-      @unanswered += 1
+    if wire.parse_command(body) is some(command) {
+      if @has_left and not is_write(command) { continue }
+      if command is :request(_) { @unanswered += 1 } else { @unanswered_watches += 1 }
+      commands.push(command)
     } else {
       has_bad_frame = true
     }
   }
 
-  if not requests.is_empty() {
+  if not commands.is_empty() {
     shared_state.change(
       Shared,
-      (state, tx) => for request in requests { state.submit(edit tx, @session, request) },
+      (state, tx) => for command in commands {
+        match command {
+          :request(request) => state.submit(edit tx, @session, request)
+          :watch(request) => state.start_watch(edit tx, @session, request)
+          :stop(tag) => state.stop_watch(edit tx, @session, tag)
+        }
+      },
     )
   }
 
   if has_bad_frame { fail Goodbye.bad_frame }
 }
 
+fn is_write(command: Command) -> Bool {
+  command is :request(request) and request.action is :write(_, _)
+}
+
 fn Tool.take_replies(edit self) -> List<Reply> {
   if not @has_replies() { return [] }
   replies = shared_state.change(Shared, (state, _) => state.take_replies(@session))
-  @unanswered -= replies.size
+  for reply in replies {
+    if reply.outcome is :update(_) { continue }
+    if reply.ticket.is_watch { @unanswered_watches -= 1 } else { @unanswered -= 1 }
+  }
+
   replies
 }

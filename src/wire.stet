@@ -2,7 +2,7 @@
 // first byte says what kind of message it is. Numbers are big-endian.
 import cursor
 import ./layout { Layout, ReadSize }
-import ./messages { Action, Answer, Finding, Outcome, Reply, Request, Trip }
+import ./messages { Action, Answer, Command, Finding, Outcome, Reply, Request, Trip, WatchRequest }
 import ./span { Span }
 
 pub const max_body_size = 0xffff
@@ -178,7 +178,7 @@ spec fn spells_request(body: [u8], request: Request) -> Bool {
     }
 }
 
-pub fn parse_request(body: [u8]) -> Request? {
+fn parse_request(body: [u8]) -> Request? {
   claim never panics
   claim if result is some(request) { spells_request(body, request) }
   claim every request: Request {
@@ -201,6 +201,60 @@ pub fn parse_request(body: [u8]) -> Request? {
     if input.is_at_end() { Request { tag, controller, action } } else { none }
   } catch cursor.Error(_) {
     none
+  }
+}
+
+spec fn spells_watch(body: [u8], request: WatchRequest) -> Bool {
+  name = request.controller.bytes
+  body.size == 12 + name.size
+    and body[0] == 0x13
+    and body.be32(1) == request.tag
+    and body[5] == name.size
+    and body[6..6 + name.size] == name
+    and body.be16(6 + name.size) == request.start
+    and body.be16(8 + name.size) == request.count
+    and body.be16(10 + name.size) == request.period
+}
+
+fn parse_watch(body: [u8]) -> WatchRequest? {
+  claim never panics
+  claim if result is some(request) { spells_watch(body, request) }
+  claim every request: WatchRequest {
+    if spells_watch(body, request) { result is not none }
+  }
+
+  var input = cursor.new(body)
+  {
+    if input.u8() != 0x13 { return none }
+    tag = input.be32()
+    name_size = input.u8()
+    controller = try input.bytes(name_size).utf8()
+    (start, count, period) = (input.be16(), input.be16(), input.be16())
+    if input.is_at_end() { WatchRequest { tag, controller, start, count, period } } else { none }
+  } catch cursor.Error(_) {
+    none
+  }
+}
+
+spec fn spells_command(body: [u8], command: Command) -> Bool {
+  match command {
+    :request(request) => spells_request(body, request)
+    :watch(request) => spells_watch(body, request)
+    :stop(tag) => body.size == 5 and body[0] == 0x14 and body.be32(1) == tag
+  }
+}
+
+pub fn parse_command(body: [u8]) -> Command? {
+  claim never panics
+  claim if result is some(command) { spells_command(body, command) }
+  claim every command: Command {
+    if spells_command(body, command) { result is not none }
+  }
+
+  match try body.first() {
+    0x13 => :watch(try parse_watch(body))
+    0x14 => if body.size == 5 { :stop(try body.be32(1)) } else { none }
+    else => :request(try parse_request(body))
   }
 }
 
@@ -230,6 +284,8 @@ spec fn reply_body(tag: u32, outcome: Outcome) -> [u8] {
       [0x92] + field(tag, 4) + field(stats.trips, 8) + field(stats.saved.floor_mod(1 << 64), 8)
     :refused(code) => [0x9e] + field(tag, 4) + [code]
     :failed(failure) => [0x9f] + field(tag, 4) + [failure.code]
+    :watching => [0x93] + field(tag, 4)
+    :stopped => [0x94] + field(tag, 4)
     :update(finding) => [0x95] + field(tag, 4) + finding_fields(finding)
   }
 }
@@ -247,6 +303,8 @@ pub fn reply(reply: Reply) -> List<u8> {
     ]))
     :refused(code) => numbered_frame(0x9e, tag, [code])
     :failed(failure) => numbered_frame(0x9f, tag, [failure.code])
+    :watching => numbered_frame(0x93, tag, [])
+    :stopped => numbered_frame(0x94, tag, [])
     :update(finding) => numbered_frame(0x95, tag, finding_bytes(finding))
   }
 }
