@@ -13,20 +13,30 @@ import ./wire { Goodbye }
 const shutdown_check_interval = 500ms
 
 // However the connection ends, even in a panic, its Attachment is dropped and detaches it.
-unique type Attachment { name: Text, session: SessionId } cleanup detach(name, session)
+unique type Attachment {
+  name: Text,
+  session: SessionId,
+  relay_started: MonotonicTime,
+  time_kept: Duration,  // Its watches have had their turns up to this long after `relay_started`.
+} cleanup detach(name, session)
 
-fn attach(name: Str, layout: Layout) -> Attachment {
+fn attach(name: Str, layout: Layout, relay_started: MonotonicTime) -> Attachment {
   session = shared_state.change(Shared, (state, tx) => state.attach(edit tx, name, layout))
-  Attachment { name, session }
+  Attachment { name, session, relay_started, time_kept: Clock.monotonic() - relay_started }
 }
 
 fn detach(name: Str, session: SessionId) {
   shared_state.change(Shared, (state, tx) => state.detach(edit tx, name, session))
 }
 
-pub fn serve(edit connection: listener.Connection, name: Str, answer_timeout: Duration) {
+pub fn serve(
+  edit connection: listener.Connection,
+  name: Str,
+  answer_timeout: Duration,
+  relay_started: MonotonicTime,
+) {
   layout = wire.parse_layout(frames.read(edit connection)) else fail Goodbye.bad_layout
-  attachment = attach(name, layout)
+  var attachment = attach(name, layout, relay_started)
   connection.send(wire.welcome())
   connection.idle_timeout = forever  // It's silent until it's asked, and then has `answer_timeout`.
   connection.write_timeout = answer_timeout
@@ -35,7 +45,11 @@ pub fn serve(edit connection: listener.Connection, name: Str, answer_timeout: Du
   }
 }
 
-fn Attachment.make_trips(self, edit connection: listener.Connection, answer_timeout: Duration) {
+fn Attachment.make_trips(
+  edit self,
+  edit connection: listener.Connection,
+  answer_timeout: Duration,
+) {
   // Trips are numbered from 1, through all four bytes, and an answer has to have its trip's number.
   claim before wire.trip(number, _) { number == (wire.trip.calls.size + 1) % (1 << 32) }
   claim before wire.parse_answer(number, _) { number == wire.trip.calls.size % (1 << 32) }
@@ -50,9 +64,10 @@ fn Attachment.make_trips(self, edit connection: listener.Connection, answer_time
   }
 }
 
-fn Attachment.wait_for_trip(self, edit connection: listener.Connection) -> Trip {
+fn Attachment.wait_for_trip(edit self, edit connection: listener.Connection) -> Trip {
   loop {
     @check_listening(edit connection)
+    next_look = @keep_time()
     started = shared_state.change(Shared, (state, _) => state.start_trip(@name, @session))
     if started is some(trip) { return trip }
 
@@ -60,10 +75,33 @@ fn Attachment.wait_for_trip(self, edit connection: listener.Connection) -> Trip 
     if listener.is_draining() { fail Goodbye.shutting_down }
     _ = connection.wait_for_input_or(
       hub.wakeup(@session),
-      shutdown_check_interval,
+      max(next_look - Clock.monotonic(), 0s),
       () => shared_state.read(Shared, state => state.needs_attention(@name, @session)),
     )
   }
+}
+
+// Lets the watches whose turn has come fall due, and returns when to call it again.
+//
+// It's called just before a trip starts, so that they've all joined, and just before one finishes,
+// so that a turn that came during a fetch is skipped.
+fn Attachment.keep_time(edit self) -> MonotonicTime {
+  now = Clock.monotonic() - @relay_started
+  earlier = replace(edit @time_kept, now)
+  var next_turn = @next_turn(earlier)
+  if next_turn <= now {
+    shared_state.change(
+      Shared,
+      (state, tx) => state.pass_time(edit tx, @name, @session, earlier, now),
+    )
+    next_turn = @next_turn(now)
+  }
+
+  @relay_started + min(next_turn, now + shutdown_check_interval)
+}
+
+fn Attachment.next_turn(self, time: Duration) -> Duration {
+  shared_state.read(Shared, state => state.next_turn(@name, time)) else forever
 }
 
 // Fails if the controller has left, or has spoken unasked. Anything that has arrived by now, even
@@ -77,17 +115,18 @@ fn Attachment.check_listening(self, edit connection: listener.Connection) {
 // A timeout ends the connection, since a controller that's still busy can't be asked again.
 // `frames.read` would count the wait against the listener's own limit on a request's time.
 fn Attachment.wait_for_answer(
-  self,
+  edit self,
   edit connection: listener.Connection,
   timeout: Duration,
 ) -> List<u8> {
   deadline = Clock.monotonic() + timeout
   loop {
+    next_look = @keep_time()
     if frames.take_buffered(edit connection) is some(body) { return body }
-    time_left = max(deadline - Clock.monotonic(), 0s)
+    now = Clock.monotonic()
     event = connection.wait_for_more_input_or(
       hub.wakeup(@session),
-      time_left,
+      max(min(deadline, next_look) - now, 0s),
       () => shared_state.read(Shared, state => not state.is_attached(@name, @session)),
     )
     match event {
@@ -95,7 +134,7 @@ fn Attachment.wait_for_answer(
       :condition_met => fail Goodbye.replaced
 
       // It may be the relay that was held up, so it looks once more for what has arrived.
-      :timed_out => if time_left == 0s { fail Goodbye.too_slow }
+      :timed_out => if now >= deadline { fail Goodbye.too_slow }
     }
   }
 }

@@ -264,6 +264,24 @@ fn Hub.end_watch(edit self, ticket: Ticket) {
   }
 }
 
+// When a watch on this controller next falls due by the clock, if it has any.
+pub fn Hub.next_turn(self, name: Str, time: Duration) -> Duration? {
+  @watches_on(name).map(each => each.next_turn(time)).min()
+}
+
+// A watch that has had several turns in this time takes just one.
+pub fn Hub.pass_time(
+  edit self,
+  edit tx: Tx,
+  name: Str,
+  session: SessionId,
+  earlier: Duration,
+  now: Duration,
+) {
+  if not @is_attached(name, session) { return }
+  @fall_due(edit tx, name, @watches_on(name).filter(each => each.next_turn(earlier) <= now))
+}
+
 // Each of these watches joins the line, or else is told why it can't.
 fn Hub.fall_due(edit self, edit tx: Tx, name: Str, due: [Watch]) {
   for each in due {

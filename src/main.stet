@@ -26,6 +26,7 @@ fn run(listener_options: listener.Options) {
     tool_tokens: tokens.from_env("TOOL_TOKENS"),
     controller_tokens: tokens.from_env("CONTROLLER_TOKENS"),
     answer_timeout: timeout,
+    started: Clock.monotonic(),
   }
 
   with Shared = hub.new() {

@@ -1388,3 +1388,189 @@ test "a tool that leaves has its watches ended or dropped, and its writes made" 
     )
   )
 }
+
+// ## Watches, with a press that answers by itself
+
+// Cell i holds i, until that's changed.
+type FakePress {
+  changed: Map<Int, Int> = Map(),
+  filler: Int? = none,  // What every cell holds instead.
+  bad_cell: Int? = none,
+  delay: Duration = 0s,
+  trips: List<Text> = [],
+}
+
+shared port Press = FakePress { set, fill, refuse, slow_down, time_per_trip, answer, take_trips }
+
+with Press = FakePress {}
+
+fn FakePress.set(edit self, cell: Int, value: Int) { @changed[cell] = value }
+
+fn FakePress.fill(edit self, value: Int) { @filler = value }
+
+fn FakePress.refuse(edit self, cell: Int?) { @bad_cell = cell }
+
+fn FakePress.slow_down(edit self, delay: Duration) { @delay = delay }
+
+fn FakePress.time_per_trip(self) -> Duration { @delay }
+
+fn FakePress.answer(edit self, trip: Str) -> Text {
+  (start, count) = cells_of(trip)
+  if trip.starts_with("a1") {
+    @trips.push("write {start}")
+    @set(start, count)  // It's only sent writes of one cell.
+    return "21 {trip[2..10]}"
+  }
+
+  @trips.push("read {start}-{start + count - 1}")
+  if @bad_cell is some(cell) and start <= cell < start + count { return "2e {trip[2..10]} 02" }
+  if @filler is some(value) { return "20 {trip[2..10]} {value.hex(4).repeat(count)}" }
+  values = List.filled_by(count, i => (@changed.get(start + i) else start + i).hex(4))
+  "20 {trip[2..10]} {values.join("")}"
+}
+
+// The trips that it has answered since this was last called.
+fn FakePress.take_trips(edit self) -> List<Text> { replace(edit @trips, []) }
+
+// A connection that a test reads a frame at a time, without any pause.
+type Peer { socket: net.Conn, input: List<u8> = [] }
+
+fn Peer.new(hello: [Text]) -> Peer {
+  var peer = Peer { socket: net.connect("127.0.0.1", scenarios.port) }
+  peer.send(hello)
+  expect peer.next() == "80"
+  peer
+}
+
+fn Peer.send(self, bodies: [Text]) { _ = Net.write(@socket, all_framed(bodies)) }
+
+// Returns none if the connection ends.
+fn Peer.next(edit self) -> Text? {
+  loop {
+    if @input.be16(0) is some(size) and @input.size >= 2 + Int(size) {
+      body = codec.hex(@input[2..2 + Int(size)])
+      @input.remove_range(0, 2 + Int(size))
+      return body
+    }
+
+    if Net.read(@socket, edit @input, 8192) is not :ok(_) { return none }
+  }
+}
+
+fn run_press(largest_read: Int) {
+  var press = Peer(["02 {codec.hex(press_token)}", "03 {largest_read.hex(4)} 0000"]) catch e {
+    panic("the press couldn't dial in: {e}")
+  }
+
+  while press.next() is some(trip) and trip != "ff07" {
+    _ = tasks.sleep(Press.time_per_trip())
+    press.send([Press.answer(trip)])
+  }
+
+  _ = tasks.sleep(forever)
+}
+
+fn with_running_press(largest_read: Int = 125, scenario: fn()) {
+  with_relay(
+    () => tasks.cancel_when(
+      () => {
+        sign_in("a")
+        sign_in("b")
+        scenario()
+      },
+      () => run_press(largest_read),
+    )
+  )
+}
+
+fn trips_during(time: Duration) -> List<Text> {
+  _ = Press.take_trips()
+  wait(time)
+  Press.take_trips()
+}
+
+fn repeats(trips: [Text], pattern: [Text], count: Size) -> Bool {
+  trips == pattern.repeat(count) or trips == pattern.reversed().repeat(count)
+}
+
+test "a watch is read in each period, and only a change is sent" with scenarios {
+  with_running_press(() => {
+    exchange(
+      "a",
+      ["13 00000007 05 7072657373 000a 0002 0064"],
+      ["93 00000007", "95 00000007 00 000a 000b"],
+    )
+    expect repeats(trips_during(1s), ["read 10-11"], 10)
+    expect_frames("a", [])
+    Press.set(11, 99)
+    wait(1s)
+    expect_frames("a", ["95 00000007 00 000a 0063"])
+    exchange("a", ["14 00000007"], ["94 00000007"])
+    Press.set(11, 100)
+    expect trips_during(1s) == []
+    expect_frames("a", [])
+  })
+}
+
+test "watches share their trips, whenever each of them started" with scenarios {
+  with_running_press(() => {
+    _ = tasks.map_index(10, i => {
+      sign_in("tool-{i}")
+      _ = tasks.sleep(37ms * i)
+      exchange(
+        "tool-{i}",
+        [watch_cells(1, 10 * i, 2, 500)],
+        [watching(1), update(1, "00 {addresses(10 * i, 2)}")],
+      )
+    })
+
+    var asker = Peer(["01 {codec.hex(tool_token)}"])
+    before = asker.trips_saved()
+    expect repeats(trips_during(3s), ["read 0-91"], 6)
+    expect asker.trips_saved() == before + 6 * 9
+
+    exchange("a", [watch_cells(1, 100, 1, 250)], [watching(1), update(1, "00 0064")])
+    expect repeats(trips_during(3s), ["read 0-100", "read 100-100"], 6)
+  })
+}
+
+fn Peer.trips_saved(edit self) -> Int {
+  @send([request("12", 0, "")])
+  Int(@next()?.last_bytes(16).parse_digits(16) else panic("no statistics"))
+}
+
+test "a turn that comes during a watch's fetch is never made up" with scenarios {
+  with_running_press(() => {
+    Press.slow_down(150ms)
+    _ = send("a", [watch_cells(1, 0, 1, 100)])
+    wait(1s)
+    expect repeats(trips_during(2s), ["read 0-0"], 10)
+  })
+}
+
+test "a watch that falls due during a trip joins ahead of a later write" with scenarios {
+  with_press(() => {
+    exchange("a", [watch_cells(1, 0, 1, 3000)], [watching(1)])
+    expect_frames("press", ["a0 00000001 0000 0001"])
+    exchange("b", [read(1, "0030 0001")], [])
+    exchange("press", ["20 00000001 1000"], ["a0 00000002 0030 0001"])
+    wait(3s)
+    exchange("b", [write(2, "0001 1111")], [])
+    exchange("press", ["20 00000002 beef"], ["a0 00000003 0000 0001"])
+  })
+}
+
+test "a read or a write waits for at most one fetch of each watch" with scenarios {
+  with_running_press(() => {
+    Press.slow_down(50ms)
+    _ = send("a", List.filled_by(4, i => watch_cells(i, 1000 * i, 1, 10)))
+    wait(5s + 10ms * each(0..5))
+    (sent, trip) =
+      each((write(1, "1388 0005"), "write 5000"), (read_cells(1, 5000, 1), "read 5000-5000"))
+    _ = Press.take_trips()
+    _ = send("b", [sent])
+    wait(1s)
+    expect Press.take_trips().find(trip) is some(trips_before) and trips_before <= 4
+    expect Set.of(trips_during(200ms)).size == 4
+  })
+}

@@ -14,6 +14,7 @@ pub data Settings {
   tool_tokens: config.Tokens,
   controller_tokens: config.Tokens,
   answer_timeout: Duration,
+  started: MonotonicTime,
 }
 
 pub const options: listener.Options = listener.Options {
@@ -30,7 +31,7 @@ pub fn serve(edit connection: listener.Connection, settings: Settings) fails lis
       and (token == sent and identical(tokens, settings.tool_tokens))
   }
 
-  claim before controller.serve(_, name, _) {
+  claim before controller.serve(_, name, _, _) {
     last wire.parse_hello returned some(:controller(sent))
       and last auth_throttle.verify_token_text(_, token, tokens) returned :valid(owner)
       and (token == sent and identical(tokens, settings.controller_tokens) and name == owner)
@@ -54,7 +55,7 @@ fn sign_in_and_serve(edit connection: listener.Connection, settings: Settings) {
     }
     :controller(token) => {
       name = token_owner(connection, token, settings.controller_tokens)
-      controller.serve(edit connection, name, settings.answer_timeout)
+      controller.serve(edit connection, name, settings.answer_timeout, settings.started)
     }
   }
 }

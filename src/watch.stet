@@ -14,3 +14,10 @@ pub fn Watch.new(ticket: Ticket, request: WatchRequest) -> Watch fails Failure {
   cells = messages.requested_cells(request.start, request.count)
   Watch { ticket, cells, period: Period.of(request.period) else fail :bad_period }
 }
+
+// The first multiple of its period that's later than `time`, which is measured from the relay's
+// start. So watches fall due together, whenever each of them began.
+pub fn Watch.next_turn(self, time: Duration) -> Duration {
+  period = Duration.from_ms(@period)
+  time.round_down(period) + period
+}
