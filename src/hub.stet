@@ -403,6 +403,11 @@ pub fn Hub.finish_trip(edit self, edit tx: Tx, name: Str, session: SessionId, an
     }
   }
 
-  replies = @line_to_edit(name, session).finish_trip(answer)
+  edit answered = @line_to_edit(name, session)
+  written = answered.cells_being_written()
+  replies = answered.finish_trip(answer)
   @deliver(edit tx, replies)
+  if answer is :stored and written is some(cells) {
+    @fall_due(edit tx, name, @watches_on(name).filter(each => each.cells.overlaps(cells)))
+  }
 }

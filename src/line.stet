@@ -262,6 +262,11 @@ fn choose_read(layout: Layout, due: [WaitingRead]) -> Span {
 
 // ## The controller answers
 
+// The cells of the write that's under way, if one is.
+pub fn Line.cells_being_written(self) -> Span? {
+  if @trip is some(:store(cells, _)) { cells } else { none }
+}
+
 // The controller's answer isn't one to the request that it was sent.
 pub data WrongAnswer {}
 

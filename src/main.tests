@@ -1539,6 +1539,31 @@ fn Peer.trips_saved(edit self) -> Int {
   Int(@next()?.last_bytes(16).parse_digits(16) else panic("no statistics"))
 }
 
+test "a write to a watch's cells has it fetched at once" with scenarios {
+  with_running_press(() => {
+    exchange("a", [watch(1, 10, 2)], [watching(1), update(1, "00 000a 000b")])
+    _ = Press.take_trips()
+    exchange("a", [write(2, "000c 0005"), write(3, "0009 0005")], ["91 00000002", "91 00000003"])
+    exchange("a", [write(4, "000b 0005")], ["91 00000004", update(1, "00 000a 0005")])
+    exchange("a", [write(5, "000b 0005")], ["91 00000005"])
+    exchange("b", [write(1, "000a 0006")], ["91 00000001"])
+    expect_frames("a", [update(1, "00 0006 0005")])
+    expect Press.take_trips() == [
+      "write 12", "write 9", "write 11", "read 10-11", "write 11", "read 10-11", "write 10",
+      "read 10-11",
+    ]
+  })
+}
+
+test "a write that's refused doesn't" with scenarios {
+  with_press(() => {
+    exchange("a", [watch(1, 0), write(2, "0000 1111")], [watching(1)])
+    expect_frames("press", ["a0 00000001 0000 0001"])
+    exchange("press", ["20 00000001 beef"], ["a1 00000002 0000 1111"])
+    exchange("press", ["2e 00000002 01"], [])
+  })
+}
+
 test "a turn that comes during a watch's fetch is never made up" with scenarios {
   with_running_press(() => {
     Press.slow_down(150ms)

@@ -20,6 +20,8 @@ pub fn Span.has(self, cell: Int) -> Bool { @start <= cell < @end }
 
 pub fn Span.covers(self, other: Span) -> Bool { @start <= other.start and other.end <= @end }
 
+pub fn Span.overlaps(self, other: Span) -> Bool { @start < other.end and other.start < @end }
+
 expect Span.counted(65_535, 1) == Span { start: 65_535, end: 65_536 }
 expect Span.counted(65_535, 2) is none
 expect Span.counted(7, 0) is none
