@@ -295,7 +295,11 @@ fn Hub.fall_due(edit self, edit tx: Tx, name: Str, due: [Watch]) {
 
 fn Hub.add_fetch(edit self, name: Str, due: Watch) fails Failure {
   edit controller = @controllers.get_to_edit(name) else fail :offline
-  controller.line.add_fetch(due.ticket, due.cells)
+
+  // Values replace a refusal, and so does the failure that comes before a controller dials in
+  // again.
+  is_suspect = @outboxes.at(due.ticket.tool).is_refused(due.ticket)
+  controller.line.add_fetch(due.ticket, due.cells, is_suspect)
 }
 
 fn finding_of(take outcome: Outcome) -> Finding {

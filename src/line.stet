@@ -190,11 +190,13 @@ pub fn Line.add_write(edit self, ticket: Ticket, cells: Span, take values: List<
 }
 
 // A watch has fallen due. It skips this turn if its last fetch is unfinished.
-pub fn Line.add_fetch(edit self, ticket: Ticket, wanted: Span) fails Failure {
+pub fn Line.add_fetch(edit self, ticket: Ticket, wanted: Span, is_suspect: Bool = false)
+    fails Failure {
   if @layout.touches_gap(wanted) { fail :forbidden }
   if @fetching.has(ticket) { return }
   @fetching.add(ticket)
-  @reads.push(WaitingRead(ticket, wanted, writes_before: @writes_finished + @writes.size))
+  fetch = WaitingRead(ticket, wanted, writes_before: @writes_finished + @writes.size)
+  @reads.push(WaitingRead { ..fetch, goes_alone: is_suspect, is_suspect })
 }
 
 // ## A trip sets out
@@ -227,7 +229,8 @@ pub fn Line.start_trip(edit self) -> Trip? {
   cells = choose_read(@layout, due)
   @reads = @reads.map(read => WaitingRead {
     ..read,
-    is_aboard: read.writes_before == @writes_finished and read.can_use(@layout, cells),
+    is_aboard: read.writes_before == @writes_finished
+      and read.may_board(@layout, cells, due[0].is_suspect),
   })
 
   @trip = :fetch(cells)

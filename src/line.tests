@@ -225,6 +225,18 @@ test "a fetch that's forgotten gives nothing to a new watch with its tag" {
   expect line.fetch(9, 10) == [found(1, :cells([109]))]
 }
 
+test "a suspect fetch shares only with reads that would have sent just the same trip" {
+  var line = new_line()
+  line.add_fetch(watch(1), cells(0, 4), is_suspect: true)
+  line.add_read(ticket(2), cells(0, 1))
+  line.add_fetch(watch(3), cells(1, 2), is_suspect: true)
+  line.add_read(ticket(4), cells(2, 3))
+  line.add_fetch(watch(5), cells(0, 4), is_suspect: true)
+  expect line.refuse(0, 4) == [found(1, :refused(2)), found(5, :refused(2))]
+  expect line.fetch(0, 3) == [reply(2, :cells([100])), reply(4, :cells([102]))]
+  expect line.fetch(1, 2) == [found(3, :cells([101]))]
+}
+
 // ## Trips saved
 
 test "a trip saves what its reads would have taken one by one, less itself" {

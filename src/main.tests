@@ -1599,3 +1599,31 @@ test "a read or a write waits for at most one fetch of each watch" with scenario
     expect Set.of(trips_during(200ms)).size == 4
   })
 }
+
+test "a watch that's refused is fetched separately until it gets values" with scenarios {
+  with_running_press(() => {
+    Press.refuse(50)
+    exchange(
+      "a",
+      [0, 10, 50].map(cell => watch_cells(cell, cell, 1, 100)),
+      [0, 10, 50].map(watching)
+        + [update(0, "00 0000"), update(10, "00 000a"), update(50, "02 02")],
+    )
+    expect repeats(trips_during(1s), ["read 0-10", "read 50-50"], 10)
+    Press.refuse(none)
+    wait(200ms)
+    expect_frames("a", [update(50, "00 0032")])
+    expect repeats(trips_during(1s), ["read 0-50"], 10)
+  })
+}
+
+test "or until its controller dials in again" with scenarios {
+  with_press(() => {
+    exchange("a", [watch(1, 0)], [watching(1)])
+    expect_frames("press", ["a0 00000001 0000 0001"])
+    exchange("press", ["2e 00000001 09"], [])
+    exchange("a", [watch(2, 3)], [update(1, "02 09"), watching(2)])
+    if each(true, false) { close("press") }
+    expect declare("again", "03 0008 0000") == ["80", "a00000000100000004"]
+  })
+}

@@ -71,6 +71,8 @@ pub fn Outbox.newest(self, watch: Ticket) -> Finding? {
   feed.unsent else feed.sent
 }
 
+pub fn Outbox.is_refused(self, watch: Ticket) -> Bool { @newest(watch) is some(:refused(_)) }
+
 pub fn Outbox.add_watch(edit self, watch: Ticket, controller: Str) {
   require not @feeds.has(watch)
 

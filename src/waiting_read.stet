@@ -14,6 +14,7 @@ pub data WaitingRead {
   cells_counted: Size = 0,   // How far `count_own_trips` has got.
   is_aboard: Bool = false,   // Whether the trip that's under way set out to fetch cells for it.
   goes_alone: Bool = false,  // Whether the controller has refused a trip that it shared.
+  is_suspect: Bool = false,  // Whether it's for a watch whose last fetch the controller refused.
 }
 
 pub fn WaitingRead.new(ticket: Ticket, wanted: Span, writes_before: Int) -> WaitingRead {
@@ -93,6 +94,14 @@ pub fn WaitingRead.can_use(self, layout: Layout, fetched: Span) -> Bool {
 
   if not @is_long(layout) { return fetched.covers(@wanted) }
   @missing.first_from(fetched.start) is some(cell) and cell < fetched.end
+}
+
+// A suspect read is likely to be refused again, and whoever was aboard would have to try again
+// alone. So it shares only with reads that would have sent just the same trip.
+pub fn WaitingRead.may_board(self, layout: Layout, trip: Span, is_trip_suspect: Bool) -> Bool {
+  proved require not @is_complete() and layout.has_no_forbidden_cell(@wanted)
+
+  @can_use(layout, trip) and (not (@is_suspect or is_trip_suspect) or @next_piece(layout) == trip)
 }
 
 // Whether the trip that's under way is just what this read would have sent by itself.
