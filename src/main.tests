@@ -1627,3 +1627,85 @@ test "or until its controller dials in again" with scenarios {
     expect declare("again", "03 0008 0000") == ["80", "a00000000100000004"]
   })
 }
+
+// ## Watches of a tool that reads slowly
+
+const largest_watches = 24  // One update of each is more than a socket holds.
+
+// Returns a tool that reads nothing, while its watches change until the relay can send it no more.
+fn stalled_tool() -> Peer {
+  tool = Peer(["01 {codec.hex(tool_token)}"])
+  tool.send(List.filled_by(largest_watches, i => watch_cells(i, 0, 2048, 200)))
+  for value in 100..105 {
+    Press.fill(value)
+    wait(200ms)
+  }
+
+  tool
+}
+
+// Reads until nothing has come for a second.
+fn Peer.read_all(edit self) -> List<Text> {
+  var bodies = List<Text>()
+  while tasks.limit_waits(1s, () => @next()) is some(body) { bodies.push(body) }
+  bodies
+}
+
+fn filled_update(tag: Int, value: Int) -> Text { update(tag, "00 {value.hex(4).repeat(2048)}") }
+
+test "a tool that stops reading holds up nobody, and then gets each watch's newest result"
+    with scenarios {
+  with_running_press(2048, () => {
+    var tool = stalled_tool()
+    exchange("b", [read(1, "0000 0001")], ["90 00000001 0068"])
+    Press.fill(7)
+    wait(1s)
+    told = tool.read_all()
+    for tag in 0..largest_watches {
+      updates = told.filter(body => body.starts_with(update(tag, "")))
+      expect updates.size <= 3 and updates.last() == filled_update(tag, 7)
+    }
+  })
+}
+
+test "its write is made meanwhile, and no older values follow the reply" with scenarios {
+  with_running_press(2048, () => {
+    var tool = stalled_tool()
+    tool.send([write(1, "1000 0001")])
+    expect trips_during(10ms).has("write 4096")
+    Press.fill(7)
+    wait(each(0s, 1s))
+    told = tool.read_all()
+    reply_at = told.find("9100000001") else panic("no reply")
+    expect told[reply_at + 1..].all(body => body.ends_with("0007"))
+  })
+}
+
+test "no trip sets out for it once it has stopped its watches or left" with scenarios {
+  with_running_press(2048, () => {
+    var tool = stalled_tool()
+    stops = List.filled_by(largest_watches, stop)
+    (sent, last) = each((stops, "9400000017"), (["77"], "ff01"), ([], "0064"))
+    tool.send(sent)
+    if sent.is_empty() { Net.shutdown(tool.socket) }
+    wait(10ms)
+    expect trips_during(5s) == []
+    expect tool.read_all().last() is some(body) and body.ends_with(last) and tool.input == []
+  })
+}
+
+test "it's dropped after 60 seconds, unless it reads something" with scenarios {
+  with_running_press(2048, () => {
+    var tool = stalled_tool()
+    wait(55s)
+    is_reading = each(true, false)
+    if is_reading {
+      for _ in 0..2 * largest_watches { _ = tool.next() }
+    }
+
+    Press.fill(7)
+    expect trips_during(1s) != []
+    wait(5s)
+    expect (trips_during(1s) != []) == is_reading
+  })
+}

@@ -4,6 +4,7 @@ import net
 import shared_state
 import tasks
 import server/listener
+import ./backlog { Backlog, retry_interval }
 import ./frames
 import ./hub { Shared }
 import ./messages { Command, Reply, SessionId }
@@ -18,6 +19,8 @@ unique type Tool {
   session: SessionId,
   unanswered: Size = 0,
   unanswered_watches: Size = 0,
+  sending: List<Reply> = [],  // These still count as unanswered.
+  has_watched: Bool = false,
   has_left: Bool = false,
 } cleanup leave(session)
 
@@ -30,24 +33,44 @@ fn leave(session: SessionId) {
 }
 
 pub fn serve(edit connection: listener.Connection) {
+  var backlog = Backlog(connection.socket)
+  join_and_serve(edit connection, edit backlog) catch ending {
+    backlog.finish()
+    fail ending
+  }
+}
+
+fn join_and_serve(edit connection: listener.Connection, edit backlog: Backlog) {
   var tool = join()
-  tool.converse(edit connection) catch listener.EndReason(ending) {
+  tool.converse(edit connection, edit backlog) catch listener.EndReason(ending) {
     if is_ended_by_peer(connection, ending) { tool.take_last_writes(frames.Leftovers(connection)) }
     fail ending
   }
 }
 
-fn Tool.converse(edit self, edit connection: listener.Connection) {
+fn Tool.converse(edit self, edit connection: listener.Connection, edit backlog: Backlog) {
   connection.send(wire.welcome())
   loop {
-    replies = @take_replies()
-    if not replies.is_empty() {
-      connection.send(replies.flat_map(reply => wire.reply(reply)))
-    }
-
+    @send_replies(edit connection, edit backlog)
     @submit_requests(() => frames.take_buffered(edit connection))
-    @wait(edit connection)
+    @wait(edit connection, backlog)
   }
+}
+
+fn Tool.send_replies(edit self, edit connection: listener.Connection, edit backlog: Backlog) {
+  if backlog.is_empty() and @has_replies() {
+    @take_replies()
+    bytes = @sending.flat_map(reply => wire.reply(reply))
+    if @has_watched {
+      connection.flush()
+      backlog.start(bytes)
+    } else {
+      connection.send(bytes)
+    }
+  }
+
+  backlog.send_some()
+  if backlog.is_empty() { @count_as_sent() }
 }
 
 // A send is aborted if the tool has gone, but also if it's still there and has stopped reading.
@@ -66,7 +89,8 @@ fn Tool.take_last_writes(edit self, take leftovers: frames.Leftovers) {
   shared_state.change(Shared, (state, _) => state.end_watches_of(@session))
   @unanswered -= shared_state.change(Shared, (state, _) => state.forget_reads_of(@session))
   while tasks.yield_now() and not listener.is_draining() {
-    _ = @take_replies()
+    if @has_replies() { @take_replies() }
+    @count_as_sent()
     @submit_requests(() => leftovers.take_buffered())
     if not @may_submit() {
       _ = hub.wakeup(@session).wait_until(forever, () => @has_replies())
@@ -81,18 +105,32 @@ fn Tool.may_submit(self) -> Bool {
 }
 
 // Waits for a reply, or for more input if there's room for it.
-fn Tool.wait(self, edit connection: listener.Connection) {
+fn Tool.wait(self, edit connection: listener.Connection, backlog: Backlog) {
   wakeup = hub.wakeup(@session)
   if @unanswered == 0 {
     connection.mark_idle()
     if listener.is_draining() { fail listener.EndReason.draining }
   }
 
+  // There may always be more updates. So it looks for input between batches, and lets others run.
+  timeout = if not backlog.is_empty() {
+    retry_interval
+  } else if @has_watched and @has_replies() {
+    _ = tasks.yield_now()
+    0s
+  } else {
+    forever
+  }
+
   if @may_submit() {
-    _ = connection.wait_for_more_input_or(wakeup, forever, () => @has_replies())
+    _ = connection.wait_for_more_input_or(
+      wakeup,
+      timeout,
+      () => timeout == forever and @has_replies(),
+    )
   } else {
     connection.flush()
-    event = connection.wait_for(wakeup, forever, () => @has_replies())
+    event = connection.wait_for(wakeup, timeout, () => timeout == forever and @has_replies())
     if event is :peer_closed { fail listener.EndReason.closed }
   }
 }
@@ -108,6 +146,7 @@ fn Tool.submit_requests(edit self, next_frame: fn() -> List<u8>?) {
     if wire.parse_command(body) is some(command) {
       if @has_left and not is_write(command) { continue }
       if command is :request(_) { @unanswered += 1 } else { @unanswered_watches += 1 }
+      if command is :watch(_) { @has_watched = true }
       commands.push(command)
     } else {
       has_bad_frame = true
@@ -134,13 +173,13 @@ fn is_write(command: Command) -> Bool {
   command is :request(request) and request.action is :write(_, _)
 }
 
-fn Tool.take_replies(edit self) -> List<Reply> {
-  if not @has_replies() { return [] }
-  replies = shared_state.change(Shared, (state, _) => state.take_replies(@session))
-  for reply in replies {
+fn Tool.take_replies(edit self) {
+  @sending += shared_state.change(Shared, (state, _) => state.take_replies(@session))
+}
+
+fn Tool.count_as_sent(edit self) {
+  for reply in replace(edit @sending, []) {
     if reply.outcome is :update(_) { continue }
     if reply.ticket.is_watch { @unanswered_watches -= 1 } else { @unanswered -= 1 }
   }
-
-  replies
 }
