@@ -6,6 +6,7 @@ import tasks
 import server/listener
 
 const write_timeout = 60s
+const shutdown_grace = 500ms
 
 // How long to wait before trying a full socket again.
 pub const retry_interval = 10ms
@@ -37,9 +38,13 @@ pub fn Backlog.send_some(edit self) fails listener.EndReason {
 
 // A goodbye mustn't be sent partway through a frame, where it would pass for values.
 pub fn Backlog.finish(edit self) fails listener.EndReason {
+  started = Clock.monotonic()
   loop {
     @send_some()
     if @is_empty() { return }
-    if tasks.sleep(retry_interval) is not :woke { fail :aborted }
+    if listener.is_draining() and Clock.monotonic() - started >= shutdown_grace { fail :aborted }
+
+    // A shutdown may have canceled this task.
+    if as_cleanup(() => tasks.sleep(retry_interval)) is not :woke { fail :aborted }
   }
 }

@@ -81,11 +81,16 @@ fn Attachment.wait_for_trip(edit self, edit connection: listener.Connection) -> 
   }
 }
 
-// Lets the watches whose turn has come fall due, and returns when to call it again.
+// Lets the watches whose turn has come fall due, and returns when to call it again. In a shutdown,
+// it ends them all instead.
 //
 // It's called just before a trip starts, so that they've all joined, and just before one finishes,
 // so that a turn that came during a fetch is skipped.
 fn Attachment.keep_time(edit self) -> MonotonicTime {
+  if listener.is_draining() {
+    shared_state.change(Shared, (state, _) => state.end_all_watches())
+  }
+
   now = Clock.monotonic() - @relay_started
   earlier = replace(edit @time_kept, now)
   var next_turn = @next_turn(earlier)
@@ -123,6 +128,11 @@ fn Attachment.wait_for_answer(
   loop {
     next_look = @keep_time()
     if frames.take_buffered(edit connection) is some(body) { return body }
+    if listener.is_draining()
+        and shared_state.read(Shared, state => state.is_unneeded(@name, @session)) {
+      fail Goodbye.shutting_down
+    }
+
     now = Clock.monotonic()
     event = connection.wait_for_more_input_or(
       hub.wakeup(@session),

@@ -247,6 +247,12 @@ pub fn Hub.stop_watch(edit self, edit tx: Tx, tool: SessionId, tag: u32) {
   @queue_reply(edit tx, Reply { ticket, outcome: :stopped })
 }
 
+pub fn Hub.end_all_watches(edit self) {
+  for tool in @outboxes.keys_where((_, unsent) => unsent.watch_count() > 0) {
+    @end_watches_of(tool)
+  }
+}
+
 // The newest go first, since those are the quickest to find and remove.
 pub fn Hub.end_watches_of(edit self, tool: SessionId) {
   for ticket in reverse @outboxes.at(tool).watches() { @end_watch(ticket) }
@@ -370,6 +376,11 @@ fn Hub.line_to_edit(edit self, name: Str, session: SessionId) -> edit Line fails
 // Whether a controller's session has a trip to start, or has been replaced.
 pub fn Hub.needs_attention(self, name: Str, session: SessionId) -> Bool {
   not @is_attached(name, session) or @controllers.at(name).line.can_start_trip()
+}
+
+// Whether nobody is waiting for this controller, even for the trip that's under way.
+pub fn Hub.is_unneeded(self, name: Str, session: SessionId) -> Bool {
+  @is_attached(name, session) and @controllers.at(name).line.is_empty()
 }
 
 pub fn Hub.start_trip(edit self, name: Str, session: SessionId) -> Trip? {

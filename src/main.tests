@@ -1709,3 +1709,71 @@ test "it's dropped after 60 seconds, unless it reads something" with scenarios {
     expect (trips_during(1s) != []) == is_reading
   })
 }
+
+// ## Watches in a shutdown
+
+fn expect_prompt_shutdown() {
+  since = checkpoint()
+  send_sigterm()
+  expect since.exit_codes() == [0]
+  expect checkpoint().at - since.at < 2000
+}
+
+test "a shutdown doesn't wait for watches, or for a trip that's only for them" with scenarios {
+  with_patient_relay("10m", () => {
+    exchange(
+      "a",
+      List.filled_by(4, i => watch_cells(i, 1000 * i, 1, 10)),
+      List.filled_by(4, watching),
+    )
+    expect_frames("press", ["a0 00000001 0000 0001"])
+    expect_prompt_shutdown()
+    for name in ["a", "press"] { expect_frames(name, ["ff 07", "closed"]) }
+  })
+}
+
+test "a request in a shutdown waits for no more fetches, and causes none" with scenarios {
+  with_press(() => {
+    exchange("a", [watch(1, 0), watch_cells(2, 0x30, 1, 10)], [watching(1), watching(2)])
+    exchange("a", [write(3, "0000 1111")], [])
+    expect_frames("press", ["a0 00000001 0000 0001"])
+    _ = tasks.all(send_sigterm, () => {
+      wait(1s)
+      exchange("press", ["20 00000001 beef"], ["a1 00000002 0000 1111"])
+      exchange("press", ["21 00000002"], ["ff 07", "closed"])
+      expect_frames("a", ["91 00000003", "ff 07", "closed"])
+    })
+  })
+}
+
+test "a shutdown doesn't wait for a tool that has stopped reading its updates" with scenarios {
+  with_running_press(2048, () => {
+    var tool = stalled_tool()
+    match each("stays", "stops a watch", "stops sending") {
+      "stops a watch" => tool.send([stop(0)])
+      "stops sending" => Net.shutdown(tool.socket)
+      else => {}
+    }
+
+    wait(100ms)
+    expect_prompt_shutdown()
+    _ = tool.read_all()
+    expect not tool.input.contains([0xff, 0x07])
+  })
+}
+
+test "one that reads again gets whole frames and a goodbye, and longer if it's owed a reply"
+    with scenarios {
+  with_running_press(2048, () => {
+    var tool = stalled_tool()
+    is_owed = each(true, false)
+    if is_owed { tool.send([write(1, "1000 0001")]) }
+    wait(100ms)
+    (told, _) = tasks.all(() => {
+      wait(if is_owed { 5s } else { 200ms })
+      tool.read_all()
+    }, send_sigterm)
+
+    expect told.last() == "ff07" and told.has("9100000001") == is_owed and tool.input == []
+  })
+}
