@@ -38,7 +38,7 @@
 - A connection that has signed in may be silent for any time. Before that, or partway through a frame, it has 60 seconds.
 - A relay with no room for another connection closes one that has spent 5 seconds without finishing its first frame. If there's none, the newcomer is told to try again later, even if it's a controller dialing in again.
 - If either variable has a token of over 255 bytes, the relay exits with code 2 before it listens. The message names the variable and the limit, and never shows the token.
-- On SIGTERM the relay takes no new requests, and gives the accepted ones up to 10 seconds to finish. It ends every watch, and doesn't wait for a trip that no request needs. A tool that's owed only news of its watches, and isn't reading, is reset after half a second.
+- On SIGTERM the relay takes no new requests, and gives the accepted ones up to 10 seconds to finish. It ends every watch, and doesn't wait for a trip that no request needs. A tool that's behind with its updates gets half a second to catch up, and may then be reset, unless that would lose the reply to a request.
 
 ## Other rules for watches
 - A watch is turned away with the first failure that applies: 2, a bad range; 7, a period under 10 ms; 8, its connection has a watch with that tag; 5, its connection has 1,024 watches, or all tools together have 4,096 on that name. Any name may be watched, and a watch may have the same tag as a request.

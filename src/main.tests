@@ -1777,3 +1777,23 @@ test "one that reads again gets whole frames and a goodbye, and longer if it's o
     expect told.last() == "ff07" and told.has("9100000001") == is_owed and tool.input == []
   })
 }
+
+test "a shutdown doesn't reset it while a reply is still on its way" with scenarios {
+  with_running_press(2048, () => {
+    var tool = Peer(["01 {codec.hex(tool_token)}"])
+    tool.send(List.filled_by(each(8, 15, 16, 17), i => watch_cells(i, 0, 2048, 200)))
+    wait(10ms)
+    tool.send([write(1, "1000 0001")])
+    for value in 100..105 {
+      Press.fill(value)
+      wait(200ms)
+    }
+
+    (told, _) = tasks.all(() => {
+      wait(3s)
+      tool.read_all()
+    }, send_sigterm)
+
+    expect told.has("9100000001")
+  })
+}

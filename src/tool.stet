@@ -60,12 +60,11 @@ fn Tool.converse(edit self, edit connection: listener.Connection, edit backlog: 
 fn Tool.send_replies(edit self, edit connection: listener.Connection, edit backlog: Backlog) {
   if backlog.is_empty() and @has_replies() {
     @take_replies()
-    bytes = @sending.flat_map(reply => wire.reply(reply))
     if @has_watched {
       connection.flush()
-      backlog.start(bytes)
+      backlog.start(@sending)
     } else {
-      connection.send(bytes)
+      connection.send(@sending.flat_map(reply => wire.reply(reply)))
     }
   }
 

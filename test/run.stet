@@ -376,6 +376,65 @@ fn check_time_per_trip(port: net.Port) {
   }
 }
 
+// ## Watches
+
+// Fills each answer with its trip's number, until it's sent something other than a read.
+fn answer_with_trip_numbers(edit lathe: Connection) {
+  while words_of(read_frame(edit lathe)[1..]) is [high, trip, _, count] {
+    lathe.send(frame(concat([[0x20], words([high, trip]), words([trip]).repeat(count)])))
+  }
+}
+
+// Runs `use` while a lathe with a largest read of 2,048 answers at once.
+fn with_running_lathe<E>(port: net.Port, use: fn() fails E) {
+  hello = frame(concat([[0x02], lathe_token])) + frame(concat([[0x03], words([2048, 0])]))
+  with_connection(port, hello, (edit lathe) => {
+    tasks.cancel_when_with(edit lathe, use, (edit lent) => {
+      answer_with_trip_numbers(edit lent) catch _ {}
+      _ = tasks.sleep(forever)
+    })
+  })
+}
+
+fn longest_watches(from: Int, to: Int, period: Int) -> List<u8> {
+  List.filled_by(to - from, i => request(0x13, from + i, [0, 2048, period], "lathe")).join([])
+}
+
+// Sends a request for statistics between two lots of watches, and reads nothing.
+fn fall_behind(edit tool: Connection, watches_before: Int, watch_count: Int) {
+  tool.send(longest_watches(0, watches_before, 60_000))
+  _ = tasks.sleep(300ms)
+  tool.send(request(0x12, 0, [], "lathe") + longest_watches(watches_before, watch_count, 60_000))
+  _ = tasks.sleep(300ms)
+}
+
+// One tool has more unread than its own system holds, and another has more than both systems do.
+// Neither delays the shutdown.
+fn check_shutdown(port: net.Port, stop_relay: fn()) {
+  with_running_lathe(port, () => {
+    with_connection(port, tool_hello(), (edit behind) => {
+      with_connection(port, tool_hello(), (edit stalled) => {
+        fall_behind(edit behind, 50, 50)
+        fall_behind(edit stalled, 1, 1024)
+        start = Clock.monotonic()
+        stop_relay()
+        check(Clock.monotonic() - start < 2s, "watches don't delay a shutdown")
+        _ = read_past_watches(edit behind, 0x92)
+        check(read_frame(edit behind) == [0xff, 0x07], "the goodbye follows the updates")
+      })
+    })
+  })
+}
+
+// Returns the next frame of this kind.
+fn read_past_watches(edit tool: Connection, kind: u8) -> List<u8> {
+  loop {
+    body = read_frame(edit tool)
+    if body[0] == kind { return body }
+    check(body[0] is 0x93..=0x95, "a tool is sent nothing else")
+  }
+}
+
 fn run_tools(port: net.Port) {
   with_tools(port, 100, (index, edit tool) => write_and_poll(index, edit tool))
   with_tools(port, 16, (index, edit tool) => flood_reads(index, edit tool))
@@ -421,6 +480,9 @@ fn main() {
   })
 
   // On Windows, :term is a kill.
-  stopped = exec.stop(relay, :term, 10s)
-  check(stopped is :exited(0) or Process.system() is :windows, "the relay stops cleanly")
+  if Process.system() is :windows { return }
+  check_shutdown(
+    port,
+    () => check(exec.stop(relay, :term, 10s) is :exited(0), "the relay stops cleanly"),
+  )
 }
