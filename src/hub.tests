@@ -262,6 +262,195 @@ test "every request gets the answer that it would get if each went alone, in ord
   }
 }
 
+// ## Watches
+//
+// A cell's value is its address plus 32 times the number of the step that last changed it. The
+// tools know only what they sent and what they've been told.
+
+// A watch, from the `watching` that a tool has read until the `stopped`.
+data Gauge { cells: Span, last: Finding? = none, values: List<u16> = [] }
+
+type Dashboard {
+  session: SessionId,
+  asked: List<Span> = [],         // The watches whose replies it hasn't read.
+  writes: Map<u32, u16> = Map(),  // The values that it has sent, by their tags.
+  stored: List<u16> = [],
+  shown: Map<u32, Gauge> = Map(),
+}
+
+fn Dashboard.listen(edit self, edit hub: Hub) {
+  while hub.has_replies(@session) {
+    for reply in hub.take_replies(@session) {
+      tag = reply.ticket.tag
+      match reply.outcome {
+        :watching => {
+          expect @shown.put(tag, Gauge { cells: @asked.remove(0) }) is none
+        }
+        :failed(:tag_in_use) => {
+          expect @shown.has(tag)
+          _ = @asked.remove(0)
+        }
+        :stopped => @shown.swap_remove(tag)
+        :written => @stored.push(@writes[tag])
+        :update(finding) => @check_update(tag, finding)
+        else => { expect not reply.ticket.is_watch }
+      }
+    }
+  }
+}
+
+fn Dashboard.check_update(edit self, tag: u32, finding: Finding) {
+  edit shown = @shown.get(tag) else panic("an update outside its watch")
+  expect shown.last != finding
+  shown.last = finding
+  :values(values) = finding else return
+  expect values.size == shown.cells.size()
+  for i, value in values.value {
+    expect value % 32 == shown.cells.start + i
+    expect shown.values.is_empty() or value >= shown.values[i]
+    expect @stored.all(written => written % 32 != value % 32 or value >= written)
+  }
+
+  shown.values = values.value
+}
+
+type Plant {
+  relay: Relay = Relay {},
+  max_read: ReadSize,
+  session: SessionId = SessionId(0),
+  is_online: Bool = false,
+  has_gap: Bool = false,
+  has_bad_cell: Bool = false,
+  memory: List<u16> = List.filled_by(32, cell => u16(cell)),
+  trip: Trip? = none,
+  time: Duration = 0s,
+}
+
+fn Plant.dial_in(edit self, has_gap: Bool) {
+  gaps: List<Span> = if has_gap { [Span { start: gap, end: gap + 1 }] } else { [] }
+  layout = Layout.declare(@max_read, gaps, Set.of(pairs)) else panic("a valid layout")
+  @session = @relay.hub.attach(edit @relay.tx, "press", layout)
+  (@is_online, @has_gap, @trip) = (true, has_gap, none)
+}
+
+fn Plant.pass_time(edit self, time: Duration) {
+  @relay.hub.pass_time(edit @relay.tx, "press", @session, @time, @time + time)
+  @time += time
+}
+
+// Answers the trip that's under way, and starts the next. A cell's value never falls, so a write
+// of an older one leaves it as it is.
+fn Plant.next_trip(edit self) {
+  if not @is_online { return }
+  if @trip is some(trip) {
+    answer: Answer = match trip {
+      :fetch(cells) if @has_bad_cell and cells.has(bad_cell) => :refused(2)
+      :fetch(cells) => :fetched(@memory[cells.start..cells.end])
+      :store(cells, values) => {
+        @memory[cells.start] = max(@memory[cells.start], values[0])
+        :stored
+      }
+    }
+
+    @relay.hub.finish_trip(edit @relay.tx, "press", @session, answer)
+  }
+
+  @trip = @relay.hub.start_trip("press", @session)
+}
+
+fn Plant.settle(edit self) {
+  @next_trip()
+  while @trip is not none { @next_trip() }
+}
+
+fn Plant.truth(self, cells: Span) -> Finding {
+  if not @is_online { return :failed(:offline) }
+  if @has_gap and cells.has(gap) { return :failed(:forbidden) }
+  if @has_bad_cell and cells.has(bad_cell) { return :refused(2) }
+  :values(Frozen.of(copy @memory[cells.start..cells.end]))
+}
+
+type Tag = Int where 0 <= it < 3
+type Period = Int where 10 <= it <= 40
+
+type WatchStep =
+  | watch(Tag, Cell, Count, Period)
+  | stop(Tag)
+  | read(Tag, Cell, Count)
+  | write(Cell)
+  | listen
+  | leave
+  | cells_change
+  | time_passes(Period)
+  | trips(Count)
+  | starts_or_stops_refusing
+  | hang_up
+  | dial_in(has_gap: Bool)
+
+type WatchSteps = List<(ToolIndex, WatchStep)> where it.size <= 1000
+
+test "a watch never goes backward or behind a confirmed write, and is never left wrong" (
+  max_read: MaxRead,
+  steps: WatchSteps,
+) {
+  var plant = Plant { max_read }
+  plant.dial_in(false)
+  var tools = List.filled_by(3, _ => Dashboard { session: plant.relay.hub.add_tool() })
+  for at, (index, step) in steps { plant.act(edit tools[index], step, at + 1) }
+
+  plant.settle()
+  plant.pass_time(40ms)
+  plant.settle()
+  for edit tool in tools {
+    tool.listen(edit plant.relay.hub)
+    for _, shown in tool.shown { expect shown.last == plant.truth(shown.cells) }
+    for tag in 0..3 { plant.act(edit tool, :stop(tag), 0) }
+  }
+
+  plant.pass_time(40ms)
+  plant.next_trip()
+  expect plant.trip is none and plant.relay.hub.watches.is_empty()
+}
+
+fn Plant.act(edit self, edit tool: Dashboard, step: WatchStep, number: Int) {
+  match step {
+    :watch(tag, start, count, period) => {
+      tool.asked.push(Span { start, end: start + count })
+      @relay.hub.start_watch(edit @relay.tx, tool.session, WatchRequest {
+        tag: u32(tag),
+        controller: "press",
+        start: u16(start),
+        count: u16(count),
+        period: u16(period),
+      })
+    }
+    :stop(tag) => @relay.hub.stop_watch(edit @relay.tx, tool.session, u32(tag))
+    :read(tag, start, count) => @submit(tool.session, tag, :read(u16(start), u16(count)))
+    :write(cell) => {
+      tool.writes[u32(number)] = u16(32 * number + cell)
+      @submit(tool.session, number, :write(u16(cell), [u16(32 * number + cell)]))
+    }
+    :listen => tool.listen(edit @relay.hub)
+    :leave => {
+      @relay.hub.remove_tool(tool.session)
+      tool = Dashboard { session: @relay.hub.add_tool() }
+    }
+    :cells_change => @memory = List.filled_by(32, cell => u16(32 * number + cell))
+    :time_passes(time) => @pass_time(1ms * time)
+    :trips(count) => for _ in 0..count { @next_trip() }
+    :starts_or_stops_refusing => @has_bad_cell = not @has_bad_cell
+    :hang_up => {
+      @relay.hub.detach(edit @relay.tx, "press", @session)
+      (@is_online, @trip) = (false, none)
+    }
+    :dial_in(has_gap) => @dial_in(has_gap)
+  }
+}
+
+fn Plant.submit(edit self, tool: SessionId, tag: Int, take action: Action) {
+  @relay.hub.submit(edit @relay.tx, tool, Request { tag: u32(tag), controller: "press", action })
+}
+
 // ## The cost of a change
 //
 // A change copies the line that it edits, and holds up every connection meanwhile. So it mustn't
