@@ -378,17 +378,28 @@ fn check_time_per_trip(port: net.Port) {
 
 // ## Watches
 
-// Fills each answer with its trip's number, until it's sent something other than a read.
+// Fills each answer with its trip's number until it's sent a write, and then with what that stored.
 fn answer_with_trip_numbers(edit lathe: Connection) {
-  while words_of(read_frame(edit lathe)[1..]) is [high, trip, _, count] {
-    lathe.send(frame(concat([[0x20], words([high, trip]), words([trip]).repeat(count)])))
+  var stored: Int? = none
+  loop {
+    body = read_frame(edit lathe)
+    [_, trip, _, last] = words_of(body[1..]) else return
+    if body[0] == 0xa1 {
+      stored = last
+      lathe.send(frame(concat([[0x21], body[1..5]])))
+    } else {
+      lathe.send(frame(concat([[0x20], body[1..5], words([stored else trip]).repeat(last)])))
+    }
   }
 }
 
-// Runs `use` while a lathe with a largest read of 2,048 answers at once.
+// Its largest read is 2,048.
+fn gapless_lathe_hello() -> List<u8> {
+  frame(concat([[0x02], lathe_token])) + frame(concat([[0x03], words([2048, 0])]))
+}
+
 fn with_running_lathe<E>(port: net.Port, use: fn() fails E) {
-  hello = frame(concat([[0x02], lathe_token])) + frame(concat([[0x03], words([2048, 0])]))
-  with_connection(port, hello, (edit lathe) => {
+  with_connection(port, gapless_lathe_hello(), (edit lathe) => {
     tasks.cancel_when_with(edit lathe, use, (edit lent) => {
       answer_with_trip_numbers(edit lent) catch _ {}
       _ = tasks.sleep(forever)
@@ -398,6 +409,88 @@ fn with_running_lathe<E>(port: net.Port, use: fn() fails E) {
 
 fn longest_watches(from: Int, to: Int, period: Int) -> List<u8> {
   List.filled_by(to - from, i => request(0x13, from + i, [0, 2048, period], "lathe")).join([])
+}
+
+// Four tools have all the watches that a name can, as long and as frequent as they can be. Three of
+// them read nothing for a while, and the fourth always has updates waiting.
+fn check_largest_watches(port: net.Port) {
+  sevens = concat([[0x00], words([7]).repeat(2048)])
+  with_running_lathe(port, () => with_tools(port, 5, (index, edit tool) => {
+    if index == 4 { return read_and_then_write_sevens(edit tool) }
+    tool.send(longest_watches(0, 1024, 10))
+    if index == 3 { return stop_while_reading(edit tool) }
+    _ = tasks.sleep(3s)
+    var settled = Set<u32?>()
+    while settled.size < 1024 {
+      body = read_past_watches(edit tool, 0x95)
+      check(not settled.has(body.be32(1)), "a watch's last update is the cells' last values")
+      if body[5..] == sevens { settled.add(body.be32(1)) }
+    }
+  }))
+}
+
+fn read_and_then_write_sevens(edit tool: Connection) {
+  start = Clock.monotonic()
+  while Clock.monotonic() - start < 2s {
+    tool.send(request(0x10, 0, [5000, 1], "lathe"))
+    _ = read_reply(edit tool, 0x90)
+  }
+
+  tool.send(request(0x11, 0, [0, 7], "lathe"))
+  _ = read_reply(edit tool, 0x91)
+}
+
+fn stop_while_reading(edit tool: Connection) {
+  for _ in 0..1024 { _ = read_past_watches(edit tool, 0x95) }
+  for tag in 0..1024 { tool.send(stop(tag)) }
+  for _ in 0..1024 { _ = read_past_watches(edit tool, 0x94) }
+  tool.send(request(0x12, 0, [], "lathe"))
+  _ = read_reply(edit tool, 0x92)
+}
+
+fn stop(tag: Int) -> List<u8> { frame(concat([[0x14], words([0, tag])])) }
+
+// Times 64 tools that each start and stop a watch 512 times.
+fn time_watch_burst(port: net.Port) -> Duration {
+  start = Clock.monotonic()
+  with_tools(
+    port,
+    64,
+    (_, edit tool) => for _ in 0..4 {
+      tool.send((longest_watches(0, 1, 10) + stop(0)).repeat(128))
+      for _ in 0..128 { _ = read_past_watches(edit tool, 0x94) }
+    },
+  )
+
+  Clock.monotonic() - start
+}
+
+// A tool can start and stop watches without limit, while every other connection waits.
+fn check_watch_bursts(port: net.Port) {
+  with_connection(port, gapless_lathe_hello(), (edit _) => {
+    when_empty = time_watch_burst(port)
+    fill_lathe(port)
+    with_watches_waiting(port, 4, () => {
+      when_full = time_watch_burst(port)
+      Console.print("watches and stops took {when_full} at a full line, against {when_empty}")
+      check(when_full < when_empty * 3 + 1s, "a full line doesn't slow a burst of watches")
+    })
+  })
+}
+
+// Runs `use` while this many tools each have 1,000 watches.
+fn with_watches_waiting<E>(port: net.Port, tool_count: Size, use: fn() fails E) {
+  var sockets = List<net.Conn>()
+  for _ in 0..tool_count {
+    socket = net.connect("127.0.0.1", port)
+    var tool = listener.wrap_outgoing(socket.id(), 120s)
+    tool.send(tool_hello() + longest_watches(0, 1000, 10))
+    for _ in 0..=1000 { _ = read_frame(edit tool) }
+    sockets.push(socket)
+  }
+
+  use()
+  for socket in take sockets { Net.close(socket) }
 }
 
 // Sends a request for statistics between two lots of watches, and reads nothing.
@@ -447,6 +540,8 @@ fn run_tools(port: net.Port) {
   check_time_per_trip(port)
   check_long_reads(port)
   for parting in Parting.all { check_parting_writes(port, parting) }
+  check_watch_bursts(port)
+  check_largest_watches(port)
   with_tools(port, 1, (_, edit tool) => write_the_most(edit tool))
 }
 
