@@ -56,7 +56,9 @@ spec fn Hub.has_delivered(self, before: Hub, replies: [Reply]) -> Bool {
   every tool: SessionId {
     match before.outboxes.get(tool) {
       some(was) => @outboxes.get(tool) is some(now)
-        and now.replies() == was.replies() + replies.filter(reply => reply.ticket.tool == tool)
+        and now.answers()
+          == was.answers()
+            + replies.filter(reply => reply.ticket.tool == tool and not reply.ticket.is_watch)
       none => @outboxes.get(tool) is none
     }
   }
@@ -75,6 +77,10 @@ spec fn Hub.has_line(self, name: Str, line: Line) -> Bool {
 // How many replies this controller's line owes to this ticket.
 spec fn Hub.owes(self, name: Str, ticket: Ticket) -> Int {
   if @controllers.get(name) is some(controller) { controller.line.replies_owed(ticket) } else { 0 }
+}
+
+spec fn Hub.result_of(self, watched: Ticket) -> Finding? {
+  if @outboxes.get(watched.tool) is some(unsent) { unsent.newest(watched) } else { none }
 }
 
 spec fn is_good_range(start: Int, count: Int) -> Bool {
@@ -119,6 +125,7 @@ pub fn Hub.submit(edit self, edit tx: Tx, tool: SessionId, request: Request) {
   spec sender = Ticket { tool, tag: request.tag }
   spec name = request.controller
   claim @keeps_others(old self, name)
+  claim Outbox.post never called
 
   // A request joins the line of the controller that it names, just as its caller sent it.
   claim before Line.add_read(line, queued, cells) {
@@ -208,7 +215,7 @@ pub fn Hub.has_replies(self, tool: SessionId) -> Bool { not @outboxes.at(tool).i
 pub fn Hub.take_replies(edit self, tool: SessionId) -> List<Reply> {
   claim (old @outboxes).get(tool) is some(was)
     and @outboxes.get(tool) is some(now)
-    and was.replies() == result + now.replies()
+    and was.answers() == result.filter(reply => not reply.ticket.is_watch) + now.answers()
   claim @keeps_other_outboxes(old self, tool)
   claim identical(@controllers, old @controllers)
 
@@ -242,9 +249,8 @@ fn Hub.add_watch(edit self, ticket: Ticket, request: WatchRequest) -> Watch fail
 }
 
 pub fn Hub.stop_watch(edit self, edit tx: Tx, tool: SessionId, tag: u32) {
-  ticket = Ticket { tool, tag, is_watch: true }
-  @end_watch(ticket)
-  @queue_reply(edit tx, Reply { ticket, outcome: :stopped })
+  @end_watch(tool, tag)
+  @queue_reply(edit tx, Reply { ticket: Ticket { tool, tag, is_watch: true }, outcome: :stopped })
 }
 
 pub fn Hub.end_all_watches(edit self) {
@@ -255,12 +261,18 @@ pub fn Hub.end_all_watches(edit self) {
 
 // The newest go first, since those are the quickest to find and remove.
 pub fn Hub.end_watches_of(edit self, tool: SessionId) {
-  for ticket in reverse @outboxes.at(tool).watches() { @end_watch(ticket) }
+  claim @keeps_other_outboxes(old self, tool)
+
+  for ticket in reverse @outboxes.at(tool).watches() { @end_watch(tool, ticket.tag) }
 }
 
-fn Hub.end_watch(edit self, ticket: Ticket) {
-  name: Text = @outboxes.at(ticket.tool).controller_of(ticket) else return
-  @outboxes.at_to_edit(ticket.tool).remove_watch(ticket)
+fn Hub.end_watch(edit self, tool: SessionId, tag: u32) {
+  claim @keeps_other_outboxes(old self, tool) and @has_delivered(old self, [])
+  claim before Line.forget_fetch(_, forgotten) { forgotten == Ticket { tool, tag, is_watch: true } }
+
+  ticket = Ticket { tool, tag, is_watch: true }
+  name: Text = @outboxes.at(tool).controller_of(ticket) else return
+  @outboxes.at_to_edit(tool).remove_watch(ticket)
   edit watches = @watches.at_to_edit(name)
   at = watches.find_last_where(each => each.ticket == ticket) else panic("a watch is listed")
   _ = watches.remove(at)
@@ -290,6 +302,12 @@ pub fn Hub.pass_time(
 
 // Each of these watches joins the line, or else is told why it can't.
 fn Hub.fall_due(edit self, edit tx: Tx, name: Str, due: [Watch]) {
+  claim @keeps_others(old self, name) and @has_delivered(old self, [])
+  claim @controllers.get(name)?.session == (old @controllers).get(name)?.session
+  claim every ticket: Ticket {
+    ticket.is_watch or @owes(name, ticket) == (old self).owes(name, ticket)
+  }
+
   for each in due {
     @add_fetch(name, each) catch failure { @report(edit tx, each.ticket, :failed(failure)) }
   }
@@ -318,6 +336,11 @@ fn finding_of(take outcome: Outcome) -> Finding {
 }
 
 fn Hub.report(edit self, edit tx: Tx, ticket: Ticket, take finding: Finding) {
+  claim @result_of(ticket) == old finding and @has_delivered(old self, [])
+  claim every other: Ticket {
+    other == ticket or @result_of(other) == (old self).result_of(other)
+  }
+
   if @outboxes.at(ticket.tool).newest(ticket) == finding { return }
   @outboxes.at_to_edit(ticket.tool).post(ticket, finding)
   tx.wake_all(wakeup(ticket.tool))
@@ -330,10 +353,17 @@ fn Hub.report(edit self, edit tx: Tx, ticket: Ticket, take finding: Finding) {
 pub fn Hub.attach(edit self, edit tx: Tx, name: Str, layout: Layout) -> SessionId {
   claim @keeps_others(old self, name)
   claim old @session_count < Int(result) <= @session_count
-  claim @controllers.get(name)?.session == result and @has_line(name, Line(layout))
+  claim @controllers.get(name)?.session == result
+
+  // Its line is new, apart from the fetches of its watches.
+  claim Hub.fall_due called
+  claim before Hub.fall_due(hub, _, _, due) {
+    hub.has_line(name, Line(layout)) and due == (old self).watches_on(name)
+  }
+
   claim match (old @controllers).get(name) {
     some(earlier) => @has_delivered(old self, earlier.line.abandon())
-    none => identical(@outboxes, old @outboxes)
+    none => @has_delivered(old self, [])
   }
 
   if @controllers.get(name)?.session is some(earlier) { @detach(edit tx, name, earlier) }
@@ -357,10 +387,21 @@ pub fn Hub.detach(edit self, edit tx: Tx, name: Str, session: SessionId) {
     identical(self, old self)
   }
 
+  // No watch is left showing the values of a controller that's gone.
+  claim if (old self).is_attached(name, session) {
+    every each in @watches_on(name) { @result_of(each.ticket) == :failed(:offline) }
+  }
+
   if not @is_attached(name, session) { return }
   @deliver(edit tx, @controllers.at(name).line.abandon())
   @controllers.remove(name)
-  for each in copy @watches_on(name) { @report(edit tx, each.ticket, :failed(:offline)) }
+  watches = copy @watches_on(name)
+  for at, each in watches {
+    invariant every earlier in watches[..at] { @result_of(earlier.ticket) == :failed(:offline) }
+
+    @report(edit tx, each.ticket, :failed(:offline))
+  }
+
   tx.log_after_commit("controller {name} is offline")
   tx.wake_all(wakeup(session))
 }
@@ -412,8 +453,9 @@ pub fn Hub.finish_trip(edit self, edit tx: Tx, name: Str, session: SessionId, an
   claim if succeeds {
     any Line.finish_trip(_, _) returned replies {
       @has_delivered(old self, replies) and every ticket: Ticket {
-        @owes(name, ticket) + replies.count(reply => reply.ticket == ticket)
-          == (old self).owes(name, ticket)
+        ticket.is_watch
+          or @owes(name, ticket) + replies.count(reply => reply.ticket == ticket)
+            == (old self).owes(name, ticket)
       }
     }
   }

@@ -36,6 +36,10 @@ pub type Line {
   claim @latest.size == span.cell_count
   claim every read in @reads { read.is_servable(@layout) }
 
+  // A watch never has more than one fetch waiting, so a request waits for at most one of each.
+  claim has_one_fetch_each(@reads)
+  claim are_watches_among(@fetching, @reads)
+
   // The controller is only ever asked for a legal read.
   claim if @trip is some(:fetch(cells)) { @layout.is_legal_read(cells) }
 
@@ -61,6 +65,10 @@ pub type Line {
     if read.is_aboard {
       @trip is some(:fetch(cells)) and any cell in cells.start..cells.end { read.missing.has(cell) }
     }
+  }
+
+  claim every read in @reads {
+    if read.is_suspect { read.goes_alone }
   }
 
   // No write overtakes a read.
@@ -125,6 +133,32 @@ pub type Line {
     @trip == old @trip
   }
 
+spec fn has_one_fetch_each(reads: [WaitingRead]) -> Bool {
+  every ticket: Ticket {
+    if ticket.is_watch { reads.count(read => read.ticket == ticket) <= 1 }
+  }
+}
+
+spec fn are_watches_among(watches: Set<Ticket>, reads: [WaitingRead]) -> Bool {
+  watches.size == reads.count(read => read.ticket.is_watch) and every ticket: Ticket {
+    watches.has(ticket) == (ticket.is_watch and reads.count(read => read.ticket == ticket) > 0)
+  }
+}
+
+fn watches_among(reads: [WaitingRead]) -> Set<Ticket> {
+  proved require has_one_fetch_each(reads)
+  claim are_watches_among(result, reads)
+
+  var watches = Set<Ticket>()
+  for at, read in reads {
+    invariant are_watches_among(watches, reads[..at])
+
+    if read.ticket.is_watch { watches.add(read.ticket) }
+  }
+
+  watches
+}
+
 pub fn Line.new(take layout: Layout) -> Line {
   claim result.layout.value == old layout
   claim result.reads.is_empty() and result.writes.is_empty() and result.trip is none
@@ -134,7 +168,12 @@ pub fn Line.new(take layout: Layout) -> Line {
 
 pub fn Line.is_empty(self) -> Bool { @reads.is_empty() and @writes.is_empty() }
 
-fn Line.waiting_count(self) -> Int { @reads.size - @fetching.size + @writes.size }
+// How many requests are waiting.
+fn Line.waiting_count(self) -> Int {
+  claim result == @reads.count(read => not read.ticket.is_watch) + @writes.size
+
+  @reads.size - @fetching.size + @writes.size
+}
 
 pub spec fn Line.replies_owed(self, ticket: Ticket) -> Int {
   @reads.count(read => read.ticket == ticket) + @writes.count(write => write.ticket == ticket)
@@ -149,6 +188,7 @@ spec fn Line.keeps_count_of(self, ticket: Ticket, before: Line, given: [Reply]) 
 // ## Requests arrive
 
 pub fn Line.add_read(edit self, ticket: Ticket, wanted: Span) fails Failure {
+  require not ticket.is_watch
   claim succeeds == (@layout.has_no_forbidden_cell(wanted) and old @waiting_count() < max_waiting)
 
   // It doesn't join a trip that's under way, whose cells may have been fetched before it was sent.
@@ -192,6 +232,21 @@ pub fn Line.add_write(edit self, ticket: Ticket, cells: Span, take values: List<
 // A watch has fallen due. It skips this turn if its last fetch is unfinished.
 pub fn Line.add_fetch(edit self, ticket: Ticket, wanted: Span, is_suspect: Bool = false)
     fails Failure {
+  require ticket.is_watch
+  claim succeeds == @layout.has_no_forbidden_cell(wanted)
+  claim if fails { fails :forbidden }
+
+  // It joins at the back, behind every write, and not on a trip that's under way.
+  claim if succeeds and not (old @reads).any(read => read.ticket == ticket) {
+    @reads.last() is some(read)
+      and @reads == old @reads + [read]
+      and (read.ticket == ticket and read.wanted == wanted)
+      and read.writes_before == @writes_finished + @writes.size
+      and (read.has_no_cells_yet() and not read.is_aboard)
+  } else {
+    @reads == old @reads
+  }
+
   if @layout.touches_gap(wanted) { fail :forbidden }
   if @fetching.has(ticket) { return }
   @fetching.add(ticket)
@@ -242,6 +297,7 @@ fn choose_read(layout: Layout, due: [WaitingRead]) -> Span {
   proved require not due.is_empty() and every read in due { read.is_servable(layout) }
   proved require if layout.fits_in_one_read(due[0].wanted) { due[0].has_no_cells_yet() }
   claim layout.is_legal_read(result) and due[0].can_use(layout, result)
+  claim if due[0].goes_alone { result == due[0].next_piece(layout) }
 
   if due[0].goes_alone { return due[0].next_piece(layout) }
   var pieces = List<Span>(), loose = CellSet.new(), has_long_read = false
@@ -476,7 +532,6 @@ fn Line.share_out(edit self, fetched: Span, values: [u16]) -> List<Reply> {
       }
 
       replies.push(Reply { ticket: served.ticket, outcome: :cells(cells) })
-      @fetching.swap_remove(served.ticket)
     } else {
       waiting.push(served)
     }
@@ -488,6 +543,7 @@ fn Line.share_out(edit self, fetched: Span, values: [u16]) -> List<Reply> {
   }
 
   @reads = waiting
+  @fetching = watches_among(@reads)
   @trip = none
   @stats.trips += 1
   replies
@@ -511,7 +567,6 @@ fn Line.share_refusal(edit self, asked: Span, code: u8) -> List<Reply> {
 
     if read.asked_for(@layout, asked) {
       replies.push(Reply { ticket: read.ticket, outcome: :refused(code) })
-      @fetching.swap_remove(read.ticket)
     } else {
       waiting.push(WaitingRead {
         ..read,
@@ -522,6 +577,7 @@ fn Line.share_refusal(edit self, asked: Span, code: u8) -> List<Reply> {
   }
 
   @reads = waiting
+  @fetching = watches_among(@reads)
   @trip = none
   @stats.trips += 1
 
@@ -533,8 +589,15 @@ fn Line.share_refusal(edit self, asked: Span, code: u8) -> List<Reply> {
 // ## A watch ends, or a tool or the controller leaves
 
 pub fn Line.forget_fetch(edit self, ticket: Ticket) {
+  require ticket.is_watch
+  claim @reads == (old @reads).filter(read => read.ticket != ticket)
+
   if not @fetching.has(ticket) { return }
   at = @reads.find_last_where(read => read.ticket == ticket) else panic("the fetch is waiting")
+  prove @reads == @reads[..at] + [@reads[at]] + @reads[at + 1..]
+  prove @reads[..at].count(read => read.ticket == ticket) == 0
+  prove @reads[..at].filter(read => read.ticket != ticket) == @reads[..at]
+  prove @reads[at + 1..].filter(read => read.ticket != ticket) == @reads[at + 1..]
   _ = @reads.remove(at)
   @fetching.swap_remove(ticket)
 }
@@ -547,7 +610,7 @@ pub fn Line.forget_reads_of(edit self, tool: SessionId) -> Size {
 
   count = @reads.size
   @reads.retain(read => read.ticket.tool != tool)
-  @fetching.retain(ticket => ticket.tool != tool)
+  @fetching = watches_among(@reads)
   count - @reads.size
 }
 

@@ -10,7 +10,7 @@ const cells_per_batch = 32_768
 
 type Entry = reply(Reply) | update(Ticket)
 
-// One watch's results. It has a place in the queue just if one is unsent.
+// One watch's results.
 data Feed { controller: Text, sent: Finding? = none, unsent: Finding? = none }
 
 // The update to send, unless the result has gone back to what the tool was last told.
@@ -19,21 +19,70 @@ fn Feed.news(self) -> Finding? {
 }
 
 pub type Outbox { queue: List<Entry> = [], feeds: Map<Ticket, Feed> = Map() }
+  // An unsent result has just one place, so it's never forgotten and results never pile up.
+  claim every watch: Ticket {
+    @queue.count(entry => entry == :update(watch))
+      == if @feeds.get(watch) is some(feed) and feed.unsent is not none { 1 } else { 0 }
+  }
+
+  claim every watch, _ in @feeds { watch.is_watch }
 
 pub fn Outbox.new() -> Outbox { Outbox {} }
 
 pub fn Outbox.is_empty(self) -> Bool { @queue.is_empty() }
 
-pub spec fn Outbox.replies(self) -> [Reply] {
-  @queue.filter_map(entry => if entry is :reply(reply) { reply } else { none })
+spec fn answers_in(entries: [Entry]) -> [Reply] {
+  entries.filter_map(entry => if entry is :reply(reply) and not reply.ticket.is_watch {
+    reply
+  } else {
+    none
+  })
 }
+
+// The replies to reads, writes and requests for statistics.
+pub spec fn Outbox.answers(self) -> [Reply] { answers_in(@queue) }
 
 pub fn Outbox.add_reply(edit self, take reply: Reply) { @queue.push(:reply(reply)) }
 
+// Whether `batch` has this watch's update, if there's a change in what it was last sent.
+spec fn is_sent_in(
+  batch: [Reply],
+  watch: Ticket,
+  before: Map<Ticket, Feed>,
+  after: Map<Ticket, Feed>,
+) -> Bool {
+  if before.get(watch) is some(was) and after.get(watch) is some(now) and now.sent != was.sent {
+    any reply in batch {
+      reply.ticket == watch and reply.outcome is :update(finding) and now.sent == finding
+    }
+  } else {
+    true
+  }
+}
+
 // Returns the next things to send.
 pub fn Outbox.take_batch(edit self) -> List<Reply> {
+  claim (old self).answers() == result.filter(reply => not reply.ticket.is_watch) + @answers()
+  claim every watch: Ticket { @newest(watch) == (old self).newest(watch) }
+
+  // A result counts as sent only if it was.
+  claim every watch: Ticket { is_sent_in(result, watch, old @feeds, @feeds) }
+
   var batch = List<Reply>(), cell_count = 0
-  for entry in take replace(edit @queue, []) {
+  entries = replace(edit @queue, [])
+  spec all = entries
+  for at, entry in take entries {
+    invariant every watch: Ticket {
+      @queue.count(each => each == :update(watch)) + all[at..].count(each => each == :update(watch))
+        == if @feeds.get(watch) is some(feed) and feed.unsent is not none { 1 } else { 0 }
+    }
+
+    invariant cell_count >= cells_per_batch or @queue.is_empty()
+    invariant answers_in(all[..at])
+      == batch.filter(reply => not reply.ticket.is_watch) + answers_in(@queue)
+    invariant every watch: Ticket { newest_in(@feeds, watch) == newest_in(old @feeds, watch) }
+    invariant every watch: Ticket { is_sent_in(batch, watch, old @feeds, @feeds) }
+
     if cell_count >= cells_per_batch {
       @queue.push(entry)
       continue
@@ -66,21 +115,28 @@ pub fn Outbox.watches(self) -> List<Ticket> { @feeds.keys() }
 pub fn Outbox.controller_of(self, watch: Ticket) -> Str? { (try @feeds.get(watch)).controller[..] }
 
 // A watch's latest result, whether or not that has been sent.
-pub fn Outbox.newest(self, watch: Ticket) -> Finding? {
-  feed = try @feeds.get(watch)
+pub fn Outbox.newest(self, watch: Ticket) -> Finding? { newest_in(@feeds, watch) }
+
+fn newest_in(feeds: Map<Ticket, Feed>, watch: Ticket) -> Finding? {
+  feed = try feeds.get(watch)
   feed.unsent else feed.sent
 }
 
 pub fn Outbox.is_refused(self, watch: Ticket) -> Bool { @newest(watch) is some(:refused(_)) }
 
 pub fn Outbox.add_watch(edit self, watch: Ticket, controller: Str) {
-  require not @feeds.has(watch)
+  require watch.is_watch and not @feeds.has(watch)
 
   @feeds[watch] = Feed { controller }
 }
 
 pub fn Outbox.post(edit self, watch: Ticket, take finding: Finding) {
   require @feeds.has(watch)
+  claim @newest(watch) == old finding and @answers() == (old self).answers()
+  claim every other: Ticket { other == watch or @newest(other) == (old self).newest(other) }
+
+  // Nothing moves, so what's queued afterward can't get ahead of it.
+  claim @queue.has(:update(watch)) and @queue[..old @queue.size] == old @queue
 
   edit feed = @feeds[watch]
   if feed.unsent is none { @queue.push(:update(watch)) }
@@ -89,6 +145,8 @@ pub fn Outbox.post(edit self, watch: Ticket, take finding: Finding) {
 
 // A result that's unsent keeps its place.
 pub fn Outbox.remove_watch(edit self, watch: Ticket) {
+  claim not @feeds.has(watch) and @answers() == (old self).answers()
+
   feed = @feeds.swap_remove(watch) else return
   if feed.unsent is none { return }
   at = @queue.find(:update(watch)) else panic("an unsent result has a place")

@@ -11,6 +11,18 @@ type Period = Int where 10 <= it <= 0xffff
 pub data Watch { ticket: Ticket, cells: Span, period: Period }
 
 pub fn Watch.new(ticket: Ticket, request: WatchRequest) -> Watch fails Failure {
+  spec is_good_range = 1 <= request.count <= 2048 and request.start + request.count <= 65_536
+  claim if not is_good_range {
+    fails :bad_range
+  } else if request.period < 10 {
+    fails :bad_period
+  } else {
+    succeeds
+      and (result.ticket == ticket and result.period == request.period)
+      and (result.cells.start == request.start
+        and result.cells.end == request.start + request.count)
+  }
+
   cells = messages.requested_cells(request.start, request.count)
   Watch { ticket, cells, period: Period.of(request.period) else fail :bad_period }
 }
