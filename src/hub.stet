@@ -249,7 +249,7 @@ fn Hub.add_watch(edit self, ticket: Ticket, request: WatchRequest) -> Watch fail
 }
 
 pub fn Hub.stop_watch(edit self, edit tx: Tx, tool: SessionId, tag: u32) {
-  @end_watch(tool, tag)
+  @end_watch(tool, tag, keeps_unsent: true)
   @queue_reply(edit tx, Reply { ticket: Ticket { tool, tag, is_watch: true }, outcome: :stopped })
 }
 
@@ -263,16 +263,18 @@ pub fn Hub.end_all_watches(edit self) {
 pub fn Hub.end_watches_of(edit self, tool: SessionId) {
   claim @keeps_other_outboxes(old self, tool)
 
-  for ticket in reverse @outboxes.at(tool).watches() { @end_watch(tool, ticket.tag) }
+  for ticket in reverse @outboxes.at(tool).watches() {
+    @end_watch(tool, ticket.tag, keeps_unsent: false)
+  }
 }
 
-fn Hub.end_watch(edit self, tool: SessionId, tag: u32) {
+fn Hub.end_watch(edit self, tool: SessionId, tag: u32, keeps_unsent: Bool) {
   claim @keeps_other_outboxes(old self, tool) and @has_delivered(old self, [])
   claim before Line.forget_fetch(_, forgotten) { forgotten == Ticket { tool, tag, is_watch: true } }
 
   ticket = Ticket { tool, tag, is_watch: true }
   name: Text = @outboxes.at(tool).controller_of(ticket) else return
-  @outboxes.at_to_edit(tool).remove_watch(ticket)
+  @outboxes.at_to_edit(tool).remove_watch(ticket, keeps_unsent)
   edit watches = @watches.at_to_edit(name)
   at = watches.find_last_where(each => each.ticket == ticket) else panic("a watch is listed")
   _ = watches.remove(at)

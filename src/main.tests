@@ -1775,6 +1775,9 @@ test "one that reads again gets whole frames and a goodbye, and longer if it's o
     }, send_sigterm)
 
     expect told.last() == "ff07" and told.has("9100000001") == is_owed and tool.input == []
+
+    // A socket holds 16 updates and a batch as many. The unsent results aren't put ahead of those.
+    expect told.count(body => body.starts_with("95")) <= 33
   })
 }
 

@@ -143,14 +143,13 @@ pub fn Outbox.post(edit self, watch: Ticket, take finding: Finding) {
   feed.unsent = finding
 }
 
-// A result that's unsent keeps its place.
-pub fn Outbox.remove_watch(edit self, watch: Ticket) {
+pub fn Outbox.remove_watch(edit self, watch: Ticket, keeps_unsent: Bool) {
   claim not @feeds.has(watch) and @answers() == (old self).answers()
 
   feed = @feeds.swap_remove(watch) else return
   if feed.unsent is none { return }
   at = @queue.find(:update(watch)) else panic("an unsent result has a place")
-  if feed.news() is some(finding) {
+  if keeps_unsent and feed.news() is some(finding) {
     @queue[at] = :reply(Reply { ticket: watch, outcome: :update(finding) })
   } else {
     _ = @queue.remove(at)

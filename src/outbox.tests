@@ -45,13 +45,13 @@ test "a watch's last result keeps its place, and a new watch with its tag starts
   var outbox = with_watches(1)
   outbox.post(watch(0), values(1))
   outbox.add_reply(written())
-  outbox.remove_watch(watch(0))
+  outbox.remove_watch(watch(0), keeps_unsent: true)
   outbox.add_watch(watch(0), "press")
   outbox.post(watch(0), values(1))
   expect outbox.take_batch() == [update(0, values(1)), written(), update(0, values(1))]
 
   outbox.post(watch(0), values(1))
-  outbox.remove_watch(watch(0))
+  outbox.remove_watch(watch(0), keeps_unsent: true)
   expect outbox.is_empty()
 }
 
