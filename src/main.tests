@@ -1628,6 +1628,53 @@ test "or until its controller dials in again" with scenarios {
   })
 }
 
+test "a tool that watches may be silent for any time, but has 60 seconds for each frame"
+    with scenarios {
+  with_patient_relay("10m", () => {
+    exchange("a", [watch(1, 0)], [watching(1)])
+    if each(true, false) { exchange("a", [read(2, "0030 0001")], []) }
+    wait(2m)
+
+    // For a while, it's always partway through one frame or another.
+    frame = framed(stop(9))
+    expect send_bytes("a", frame[..3]) == []
+    for _ in 0..4 {
+      wait(25s)
+      expect send_bytes("a", frame[3..] + frame[..3]) == ["9400000009"]
+    }
+
+    _ = send("press", ["20 00000001 beef"])
+    wait(58s)
+    expect_frames("a", [update(1, "00 beef")])
+    wait(3s)
+    expect_frames("a", ["ff 05", "closed"])
+  })
+}
+
+test "tools that watch and write at once each see their own writes, and end with everyone's"
+    with scenarios {
+  with_running_press(() => {
+    _ = simulate(only: [], () => tasks.map_index(3, cell => {
+      var tool = Peer(["01 {codec.hex(tool_token)}"]), stored = 0, last = ""
+      tool.send(
+        [watch(0, 0, 3)] + List.filled_by(4, i => write(i + 1, "000{cell} {(101 + i).hex(4)}"))
+      )
+      for body in tool.read_all() {
+        if body.starts_with("91") {
+          stored = 100 + Int(body[2..].parse_digits(16) else panic("a tag"))
+        }
+
+        if body.starts_with("95") {
+          expect body[12 + 4 * cell..16 + 4 * cell] >= stored.hex(4)
+          last = body
+        }
+      }
+
+      expect stored == 104 and last == update(0, "00 0068 0068 0068")
+    }))
+  })
+}
+
 // ## Watches of a tool that reads slowly
 
 const largest_watches = 24  // One update of each is more than a socket holds.
