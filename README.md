@@ -1,5 +1,5 @@
 # Shared line to a controller
-A binary TCP relay that lets many tools share slow machine controllers. Each controller dials in and declares its largest read, its forbidden gaps and its two-cell values (*pairs*). The relay sends it one request (a *trip*) at a time. Reads that pile up meanwhile are combined into a few legal ones, and each caller gets its own cells back. Writes keep their order, and no read crosses one.
+A binary TCP relay that lets many tools share slow machine controllers. Each controller dials in and declares its largest read, its forbidden gaps and its two-cell values (*pairs*). The relay sends it one request (a *trip*) at a time. Reads that pile up meanwhile are combined into a few legal ones, and each caller gets its own cells back. Writes keep their order, and no read crosses one. A tool can also watch cells, and is then told when they change.
 
 ## Running it
     stet build
@@ -36,10 +36,14 @@ A tool may send requests without waiting. Replies come as they're ready, with th
 | Statistics: `12` tag:4, name | `92` tag:4, trips made:8, trips saved:8 (signed) |
 | | or `9e` tag:4, code:1, if the controller refused with that code |
 | | or `9f` tag:4, failure:1 |
+| Watch: `13` tag:4, name, start:2, count:2, period:2 in milliseconds | `93` tag:4, or `9f` tag:4, failure:1 |
+| Stop: `14` the watch's tag:4 | `94` tag:4, even if there's no such watch |
 
-The failures are 1, the controller is offline; 2, a bad range of cells; 3, a forbidden cell; 4, a write to half of a pair; 5, too many requests are waiting; and 6, the controller was lost after it was sent this write. **After 6 the write may or may not have happened,** and the same goes for one that's unanswered when your connection ends. After 1 to 5 it hasn't.
+The failures are 1, the controller is offline; 2, a bad range of cells; 3, a forbidden cell; 4, a write to half of a pair; 5, too many requests are waiting, or there are too many watches; 6, the controller was lost after it was sent this write; 7, a period under 10; and 8, this connection has a watch with that tag. **After 6 the write may or may not have happened,** and the same goes for one that's unanswered when your connection ends. After 1 to 5 it hasn't.
 
-A tool may close without waiting, and every whole write that reaches the relay is still taken, in order. **But a reset connection can lose bytes on the way.** A tool's system resets it if the tool closes with anything unread, even the welcome, or if a reply arrives after the close. Whatever it had yet to deliver is then lost, which is likely beyond about 64 KB. To send more than that, close just the sending side, and read until the relay closes. Only a reply shows that a write was made.
+Between a watch's `93` and its `94` come updates: `95` tag:4, and then `00` value:2…, or `01` failure:1, or `02` the controller's refusal code:1. The first result is always sent, and after that only changes are. Trouble doesn't end a watch, and a tool that reads slowly gets just the newest results. A watch is fetched at each multiple of its period, on one clock, so watches with the same period share their trips. It's also fetched after a write to its cells. A tool may have 1,024 watches, and a controller 4,096.
+
+A tool may close without waiting, and every whole write that reaches the relay is still taken, in order. **But a reset connection can lose bytes on the way.** A tool's system resets it if the tool closes with anything unread, even the welcome, or if a reply or an update arrives after the close. Whatever it had yet to deliver is then lost, which is likely beyond about 64 KB. To send more than that, close just the sending side, and read until the relay closes. Only a reply shows that a write was made.
 
 | The relay sends a controller | The controller answers |
 |-|-|
@@ -59,18 +63,24 @@ Before it closes a connection, the relay sends `ff` reason:1 if it can. The reas
 - A write's caller is told what the controller said: stored, or refused with its code. If the controller is lost, a write that's under way is reported as unconfirmed, and every other request as offline.
 - A read is given the controller's refusal only if that trip was for just its own cells and their other halves.
 - There's one trip at a time, and one can always start if none is under way and something is waiting. The read at the front is on every read trip, and any answer that fits the trip is taken.
-- No request is answered twice or lost, apart from the reads of a tool that has left.
+- No request is answered twice or lost, apart from the reads of a tool that has left and the fetch of a watch that has ended.
+- A watch's fetch is a read under all of these rules, but doesn't count toward a full line. A watch never has two fetches waiting, and a new one joins at the back. So at most one fetch of each is ahead of any request.
 - Nothing in it panics, unless a count overflows.
 
 These know a request by its tool and its tag. So they don't tell apart two waiting requests that share both, and nor could the tool.
 
 **The hub,** which holds the lines and each tool's unsent replies (src/hub.stet):
 - A request is offered to the line that it names, just as it was sent, if that controller is online and the range is good. It either joins that line once, pushing nobody out, or is answered at once and changes no line. A write that's turned away is never reported as made or as unconfirmed.
-- Each of a line's replies is queued once for the tool that asked, if it's still connected, and for no other. No two connections get the same id.
-- A controller's arrival, trips and loss, and the requests for it, change no other controller's line. When it's lost or replaced, all of its requests are answered, and its old connection can no longer touch the line.
+- Each of a line's replies to a request is queued once for the tool that asked, if it's still connected, and for no other. No two connections get the same id.
+- A controller's arrival, trips and loss, and the requests for it, change no other controller's line. When it's lost or replaced, all of its requests are answered, and its old connection can no longer start or finish a trip. Every watch that's listed under its name then has failure 1 as its result.
+
+**A tool's outbox and its watches** (src/outbox.stet, src/watch.stet):
+- Replies to requests are taken in order, and none is lost.
+- A watch has at most one unsent result, which is its newest and has a place in the queue. Posting it moves nothing that's queued. A watch isn't taken to have been sent a new result unless that was in a batch.
+- A watch's range and period are refused just as NOTES.md says, in that order.
 
 **The bytes and the tokens** (src/wire.stet, src/frames.stet, src/session.stet, src/controller.stet):
-- Replies and trips are written as the tables above say, and whatever is accepted as a hello, layout, request or answer is read as they say. Every well-formed request and answer is read, and no frame can crash a parser.
+- Replies, updates and trips are written as this page says, and whatever is accepted as a hello, layout, request, watch, stop or answer is read as it says. Every well-formed request, watch, stop and answer is read, and no frame can crash a parser.
 - A connection's trips are numbered from 1, through all four bytes, and each answer is checked against its own trip's number.
 - The check of a layout's pairs refuses just the cases in NOTES.md.
 - A connection is served only if the library's check accepted the token in its first frame, against the list for its own kind. A controller is served under that token's name.
@@ -81,17 +91,20 @@ Apart from trip numbers, the proofs stop at the loops in src/tool.stet and src/c
 - That a controller that has left or spoken unasked isn't sent the next trip.
 - That a tool that closes, stops sending or is reset has every whole write that reached the relay taken, in order.
 - Timeouts, even when the relay is held up, the limit of 256 requests for a tool, a full relay, reconnecting, and a shutdown that races with requests.
+- When watches fall due, their limits, and that a refused one is fetched separately.
+- That a watching tool that reads slowly holds up nobody, still has its requests, stops and close taken, and doesn't delay a shutdown.
 - The welcome, which failure a request is turned away with, the numbers of the failures and of the reasons for closing, that a good hello or layout is accepted, that the relay starts only if every token fits in a hello, and that no token is logged.
 
 These are tested by examples, or against a model on random requests:
 - That reads that wait together take the fewest trips possible, long or short and in any order, that the read at the front is the oldest, and that every request gets its turn.
 - That reads try again separately after a refusal, and the count of trips made and saved.
 - That a tool that leaves has its reads dropped from every line, and disturbs nothing else.
+- That a watch is never left wrong, never goes backward, shows nothing from before a write that its tool was told of, repeats no update, and has none outside its `93` and `94`. The proofs above cover only parts of that.
 - That adding a read to the hub copies no more for long requests, a large layout or many connections.
 
-test/run.stet runs the built relay with 100 tools, the largest layout, a line full of the longest reads and writes, tools that leave 5,000 writes behind, and 70,000 numbered trips. It fails if long writes, many gaps, long reads that wait through many trips or a burst of requests at a full line slow the relay down many times over.
+test/run.stet runs the built relay with 100 tools, the largest layout, a line full of the longest reads and writes, tools that leave 5,000 writes behind, 70,000 numbered trips, and 4,096 of the longest watches. It fails if long writes, many gaps, long reads that wait through many trips or a burst of requests or watches at a full line slow the relay down many times over.
 
-It's checked at run time that a message fits in a frame, and that a tool or a controller that's looked up is there. Only a bug could fail those checks, and it would end one connection.
+It's checked at run time that a message fits in a frame, and that a tool, a watch or a controller that's looked up is there. Only a bug could fail those checks, and it would end one connection.
 
 ## The code
-In src/, `span` and `layout` say which reads are legal, `plan` combines them, `cell_set` tracks what each still lacks, and `waiting_read` and `line` keep the order and slice the answers. None of those waits. `hub` is the state that connections share, and `session`, `tool` and `controller` serve the connections, using `frames`, `wire` and `messages`. `tokens` reads the two variables.
+In src/, `span` and `layout` say which reads are legal, `plan` combines them, `cell_set` tracks what each still lacks, and `waiting_read` and `line` keep the order and slice the answers. `watch` says when a watch's turn comes, and `outbox` holds what a tool has yet to be sent. None of those waits. `hub` is the state that connections share, and `session`, `tool` and `controller` serve the connections, using `frames`, `backlog`, `wire` and `messages`. `tokens` reads the two variables.
