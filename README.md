@@ -72,7 +72,7 @@ These know a request by its tool and its tag. So they don't tell apart two waiti
 **The hub,** which holds the lines and each tool's unsent replies (src/hub.stet):
 - A request is offered to the line that it names, just as it was sent, if that controller is online and the range is good. It either joins that line once, pushing nobody out, or is answered at once and changes no line. A write that's turned away is never reported as made or as unconfirmed.
 - Each of a line's replies to a request is queued once for the tool that asked, if it's still connected, and for no other. No two connections get the same id.
-- A controller's arrival, trips and loss, and the requests for it, change no other controller's line. When it's lost or replaced, all of its requests are answered, and its old connection can no longer start or finish a trip. Every watch that's listed under its name then has failure 1 as its result.
+- A controller's arrival, trips and loss, and the requests for it, change no other controller's line. When it's lost or replaced, all of its requests are answered, and its old connection can no longer start or finish a trip or make a watch fall due. Losing it gives failure 1 to every watch that's listed under its name.
 
 **A tool's outbox and its watches** (src/outbox.stet, src/watch.stet):
 - Replies to requests are taken in order, and none is lost.

@@ -298,6 +298,9 @@ pub fn Hub.pass_time(
   earlier: Duration,
   now: Duration,
 ) {
+  claim @keeps_others(old self, name)
+  claim if not (old self).is_attached(name, session) { identical(self, old self) }
+
   if not @is_attached(name, session) { return }
   @fall_due(edit tx, name, @watches_on(name).filter(each => each.next_turn(earlier) <= now))
 }
