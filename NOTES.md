@@ -1,8 +1,8 @@
 # Notes
 
 ## Open questions
-- Is a controller offline for a moment when it dials in again over a live connection? The relay says yes, as it does to waiting reads: its watches get failure 1, and then their new results.
-- May two watches that the controller refuses share a trip? The relay lets them if each would have sent just that read, so that many dashboards on one bad cell take one trip.
+- May a recent read be answered at once across a write? Its ticket doesn't mention writes, but rules 4, 5 and 8 forbid that, so the relay says no, even for a write to other cells. A controller that's written to often will answer few recent reads at once.
+- Does a write that the controller refused count for that? The relay says only while it waits. It changed nothing, so the values from before it may then be used again.
 
 ## Rules that must always hold
 1. I get exactly the cells that I asked for, and never someone else's answer.
@@ -17,6 +17,8 @@
 10. My watch is never left wrong: if its cells stop changing and I keep reading, my last update comes to show them, or says why it can't.
 11. My watch never goes backward, and once I've been told that my write is stored, no later update on that connection has data from before it.
 12. However many watches there are, my read or write waits for at most one fetch of each.
+13. I never get a value that's older than I allowed.
+14. My ordinary reads and my watches get their values from the controller every time.
 
 ## Other rules
 - Every tool and controller needs a token, and any tool may read and write any controller.
@@ -26,8 +28,8 @@
 - A controller is trusted to stop work on an old connection. A new one is served at once, even if a write on the old one is unanswered.
 - A controller is trusted to speak only when asked. Trip numbers count up from 1, so an answer that's sent ahead, and is still on its way when the trip sets out, is taken as real.
 - A read never waits for company. It goes as soon as the controller is free, and the oldest waiting read is always on the next read trip.
-- Reads that wait between the same two writes take the fewest trips that could fetch what they still need, while the controller refuses nothing and nothing more arrives. No read uses a trip that set out before it arrived.
-- A read that fits in one trip comes from one trip. A longer one is spread over several, in any order, so only its pairs are sure to be from one moment. It can be on more trips than it would have taken alone.
+- Reads that wait between the same two writes take the fewest trips that could fetch what they still need, while the controller refuses nothing and nothing more arrives. No read that waits uses a trip that set out before it arrived.
+- A read that waits, and fits in one trip, comes from one trip. A longer one is spread over several, in any order, so only its pairs are sure to be from one moment. It can be on more trips than it would have taken alone.
 - If the controller refuses a combined read, the callers try again separately, apart from any who would have sent just that read.
 - A write that fails doesn't stop the requests after it. Wait for its reply if the next one depends on it.
 - A layout is refused if two pairs overlap, a pair is half forbidden or runs past the last cell, or it has pairs and a largest read of 1. Gaps may meet or overlap, even inside a pair, and nothing has to be in order.
@@ -40,6 +42,14 @@
 - If either variable has a token of over 255 bytes, the relay exits with code 2 before it listens. The message names the variable and the limit, and never shows the token.
 - On SIGTERM the relay takes no new requests, and gives the accepted ones up to 10 seconds to finish. It ends every watch, and doesn't wait for a trip that no request needs. A tool that's behind with its updates gets half a second to catch up, and may then be reset, unless that would lose the reply to a request.
 
+## Other rules for recent reads
+- A recent read is answered at once, with each cell's newest value, if all of its cells were fetched less than its age ago and since the last stored write, and no write to that controller is waiting or under way. Otherwise it's an ordinary read of all of its cells, as it always is with an age of 0.
+- A value's age runs from when its trip set out to when the relay takes the request.
+- Every cell of a read trip that the controller answered with values counts, whoever it was for, and even if nobody asked for it. The cells of one answer may come from different trips, but a pair's halves don't.
+- Nothing is kept from before the controller last dialed in.
+- It fails with 1, 2 and 3 as a read does, and with 5 only if it has to join the line.
+- One that's answered at once adds to trips saved the trips that it would have taken alone.
+
 ## Other rules for watches
 - A watch is turned away with the first failure that applies: 2, a bad range; 7, a period under 10 ms; 8, its connection has a watch with that tag; 5, its connection has 1,024 watches, or all tools together have 4,096 on that name. Any name may be watched, and a watch may have the same tag as a request.
 - Watches and their fetches don't count toward the limits on waiting requests. But a tool also isn't read from while it has yet to be sent the replies to 256 watches and stops.
@@ -47,6 +57,6 @@
 - Watches that fall due together all join before the next trip is chosen. One whose last fetch is unfinished skips that turn, which is never made up.
 - A watch's first result is always sent, and a later one only if it differs from the last update sent. Values are all of the watch's cells, from one fetch.
 - For a tool that reads slowly, the relay keeps only each watch's newest unsent result, beyond about 64 KB that it has begun to send. That takes the place of the one it replaces, so it can come before the reply to a write that it shows. The tool's requests are still taken meanwhile, and the 60 seconds for sending apply.
-- A watch's result is failure 1 as soon as its controller is offline, and failure 3 while the layout forbids one of its cells. Neither ends it.
-- If the controller refuses a watch's own read, the result is that refusal. Until it gets values or the controller dials in again, it's fetched separately: it shares a trip only with reads that would have sent just the same one.
+- A watch's result is failure 1 as soon as its controller is offline, and failure 3 while the layout forbids one of its cells. Neither ends it. A controller that dials in over a live connection gives its watches failure 1 first, and then their new results.
+- If the controller refuses a watch's own read, the result is that refusal. Until it gets values or the controller dials in again, it's fetched separately: it shares a trip only with reads, or other refused watches, that would have sent just the same one.
 - A watch ends when it's stopped, or when its tool closes, even just the sending side. No further trip sets out for it. A result that's unsent at a stop still comes before the stop's reply. A watch among a closed tool's remaining frames is dropped, like a read.
