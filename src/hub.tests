@@ -509,3 +509,21 @@ test "a change copies no more for long requests, a large layout or many connecti
   load = each(Load.all)
   expect bytes_to_add_a_read(loaded_hub(load, 2048)) == bytes_to_add_a_read(loaded_hub(load, 2))
 }
+
+test "a short trip copies only a few of the values that are kept" {
+  var hub = Hub {}, setup = Tx.for_test()
+  layout = Layout.declare(1, [], Set()) else panic("a valid layout")
+  session = hub.attach(edit setup, "press", layout)
+  tool = hub.add_tool()
+  hub.submit(edit setup, tool, Request { tag: 0, controller: "press", action: :read(0, 1) })
+  _ = hub.start_trip("press", session)
+  with Shared = shared_state.new(hub, Hub.visit_tables) {
+    bytes = sim.bytes_allocated(
+      () => shared_state.change(
+        Shared,
+        (state, tx) => state.finish_trip(edit tx, "press", session, :fetched([7])),
+      )
+    )
+    expect bytes < 32_768  // One value for each cell would take four times that.
+  }
+}

@@ -12,6 +12,7 @@
 must only panic explicitly
 
 import ./cell_set { CellSet }
+import ./latest { Latest }
 import ./layout { Layout }
 import ./messages { Answer, Failure, Outcome, Reply, SessionId, Stats, Ticket, Trip }
 import ./plan
@@ -30,10 +31,9 @@ pub type Line {
   fetching: Set<Ticket> = Set(),    // The watches that have a fetch among the reads.
   writes_finished: Size = 0,
   trip: Trip? = none,
-  latest: Frozen<List<u16>>,  // Each cell's value, as it was last fetched for a long read.
+  latest: Frozen<Latest>,
   pub readonly stats: Stats = Stats {},
 }
-  claim @latest.size == span.cell_count
   claim every read in @reads { read.is_servable(@layout) }
 
   // A watch never has more than one fetch waiting, so a request waits for at most one of each.
@@ -163,7 +163,7 @@ pub fn Line.new(take layout: Layout) -> Line {
   claim result.layout.value == old layout
   claim result.reads.is_empty() and result.writes.is_empty() and result.trip is none
 
-  Line { layout: Frozen.of(layout), latest: Frozen.of(List.filled(span.cell_count, u16(0))) }
+  Line { layout: Frozen.of(layout), latest: Frozen.of(Latest()) }
 }
 
 pub fn Line.is_empty(self) -> Bool { @reads.is_empty() and @writes.is_empty() }
@@ -329,20 +329,6 @@ pub fn Line.cells_being_written(self) -> Span? {
 // The controller's answer isn't one to the request that it was sent.
 pub data WrongAnswer {}
 
-// The values that are kept, with the ones that were just fetched in their places.
-spec fn Line.latest_with(self, fetched: Span, values: [u16]) -> [u16] {
-  @latest[..fetched.start] + values + @latest[fetched.end..]
-}
-
-// Whether some read that's aboard takes cells from other trips too.
-fn Line.is_part_of_long_read(self, fetched: Span) -> Bool {
-  claim result == any read in @reads {
-    read.is_aboard and not (fetched.has(read.wanted.start) and fetched.has(read.wanted.end - 1))
-  }
-
-  @reads.any(read => read.is_aboard and not fetched.covers(read.wanted))
-}
-
 // Whether these are just the cells that this caller asked for: the ones that it had, and the ones
 // that were just fetched, which are all that it still lacked.
 spec fn Line.completes_read(
@@ -356,7 +342,12 @@ spec fn Line.completes_read(
     read.is_aboard
       and read.ticket == ticket
       and read.is_completed_by(fetched)
-      and @latest_with(fetched, values)[read.wanted.start..read.wanted.end] == cells
+      and cells.size == read.wanted.end - read.wanted.start
+      and every i, value in cells {
+        cell = read.wanted.start + i
+        value
+          == if fetched.has(cell) { values[cell - fetched.start] } else { @latest.value_of(cell) }
+      }
   }
 }
 
@@ -401,12 +392,9 @@ pub fn Line.finish_trip(edit self, answer: Answer) -> List<Reply> fails WrongAns
     }
   }
 
-  // A trip's values are kept for a read that takes several, and nothing else changes what's kept.
-  claim if succeeds
-      and old @trip is some(:fetch(fetched))
-      and answer is :fetched(values)
-      and (old self).is_part_of_long_read(fetched) {
-    @latest == (old self).latest_with(fetched, values)
+  // Every trip's values are kept, and nothing else changes what's kept.
+  claim if succeeds and old @trip is some(:fetch(fetched)) and answer is :fetched(values) {
+    @latest.is_updated(old @latest, fetched, values)
   } else {
     @latest == old @latest
   }
@@ -482,13 +470,7 @@ fn Line.finish_write(edit self, take outcome: Outcome) -> Reply {
 fn Line.share_out(edit self, fetched: Span, values: [u16]) -> List<Reply> {
   proved require @trip == :fetch(fetched) and values.size == fetched.size()
   claim every ticket: Ticket { @keeps_count_of(ticket, old self, result) }
-
-  claim @latest
-    == if (old self).is_part_of_long_read(fetched) {
-      (old self).latest_with(fetched, values)
-    } else {
-      old @latest
-    }
+  claim @latest.is_updated(old @latest, fetched, values)
 
   // Each reply has exactly the cells that its own caller asked for.
   claim every reply in result {
@@ -504,11 +486,7 @@ fn Line.share_out(edit self, fetched: Span, values: [u16]) -> List<Reply> {
     }
   }
 
-  // Keeping them copies every cell's value, which would be most of the work of a short read.
-  if @is_part_of_long_read(fetched) {
-    @latest.edit_value(latest => latest[fetched.start..fetched.end].copy_from(values))
-  }
-
+  @latest.edit_value(latest => latest.keep(fetched, values))
   var replies = List<Reply>(), waiting = List<WaitingRead>(), trips_replaced = 0
   for at, read in @reads {
     invariant every ticket: Ticket {
@@ -524,14 +502,10 @@ fn Line.share_out(edit self, fetched: Span, values: [u16]) -> List<Reply> {
     var served = read.after_fetch(fetched)
     trips_replaced = add_trips(trips_replaced, served.count_own_trips(@layout))
     if served.is_complete() {
-      Span { start, end } = served.wanted
-      cells = if fetched.covers(served.wanted) {
-        values[start - fetched.start..end - fetched.start]
-      } else {
-        @latest[start..end]
-      }
-
-      replies.push(Reply { ticket: served.ticket, outcome: :cells(cells) })
+      replies.push(Reply {
+        ticket: served.ticket,
+        outcome: :cells(@latest.values_of(served.wanted)),
+      })
     } else {
       waiting.push(served)
     }

@@ -1,0 +1,23 @@
+// The positions at and next to each end of a controller's cells, and some of its pages'.
+const edges = [0, 1, 1023, 1024, 1025, 2048, 31_999, 64_511, 64_512, 65_535, 65_536]
+
+type Edge = Int where 0 <= it < 11
+
+fn between(a: Edge, b: Edge) -> Span? {
+  if a == b { none } else { Span { start: edges[min(a, b)], end: edges[max(a, b)] } }
+}
+
+type Trips = List<(Edge, Edge)> where it.size <= 4
+
+test "each cell has what the last trip that fetched it found" (trips: Trips, asked: (Edge, Edge)) {
+  var latest = Latest(), plain = List.filled(65_536, u16(0))
+  for number, (a, b) in trips {
+    fetched = between(a, b) else continue
+    values = List.filled_by(fetched.size(), i => u16((7 * i + number + 1) % 65_521))
+    latest.keep(fetched, values)
+    for i, value in values { plain[fetched.start + i] = value }
+  }
+
+  cells = between(asked.0, asked.1) else return
+  expect latest.values_of(cells) == plain[cells.start..cells.end]
+}
