@@ -433,17 +433,20 @@ pub fn Hub.start_trip(edit self, name: Str, session: SessionId) -> Trip? {
   claim @keeps_others(old self, name) and identical(@outboxes, old @outboxes)
   claim fails == ((old @controllers).get(name)?.session != session)
   claim Line.start_trip.calls.size <= 1
-  claim before Line.start_trip(line) {
-    (old @controllers).get(name)?.session == session and (old self).has_line(name, line)
+  claim before Line.start_trip(line, now) {
+    (old @controllers).get(name)?.session == session
+      and (old self).has_line(name, line)
+      and last Clock.monotonic returned time
+      and time == now
   }
 
   claim if succeeds {
-    any Line.start_trip(_) returned trip { result == trip }
+    any Line.start_trip(_, _) returned trip { result == trip }
       and @controllers.get(name) is some(controller)
       and not controller.line.can_start_trip()
   }
 
-  @line_to_edit(name, session).start_trip()
+  @line_to_edit(name, session).start_trip(Clock.monotonic())
 }
 
 pub fn Hub.finish_trip(edit self, edit tx: Tx, name: Str, session: SessionId, answer: Answer) {

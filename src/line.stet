@@ -8,6 +8,9 @@
 // A long read is answered from the values that the line keeps, once each of its cells has been on a
 // trip that it was aboard. A later trip may have replaced some, which only makes them fresher.
 //
+// A recent read is answered at once from those values, if they're new enough and that crosses no
+// write. A write can change any cell, so the line forgets them all when one is stored.
+//
 // A watch's fetch is a read like any other, but it takes up none of the room for requests.
 must only panic explicitly
 
@@ -31,6 +34,7 @@ pub type Line {
   fetching: Set<Ticket> = Set(),    // The watches that have a fetch among the reads.
   writes_finished: Size = 0,
   trip: Trip? = none,
+  trip_set_out: MonotonicTime = MonotonicTime.distant_past(),
   latest: Frozen<Latest>,
   pub readonly stats: Stats = Stats {},
 }
@@ -114,7 +118,7 @@ pub type Line {
   }
 
   // Only the controller's answers change what the cells are known to hold.
-  claim every method except [finish_trip, share_out] { @latest == old @latest }
+  claim every method except [finish_trip, finish_write, share_out] { @latest == old @latest }
 
   // A read boards only as a trip sets out, so it never gets cells from before it arrived.
   claim every method except [start_trip] {
@@ -132,6 +136,8 @@ pub type Line {
   claim every method except [start_trip, finish_trip, finish_write, share_out, share_refusal] {
     @trip == old @trip
   }
+
+  claim every method except [start_trip] { @trip_set_out == old @trip_set_out }
 
 spec fn has_one_fetch_each(reads: [WaitingRead]) -> Bool {
   every ticket: Ticket {
@@ -162,6 +168,7 @@ fn watches_among(reads: [WaitingRead]) -> Set<Ticket> {
 pub fn Line.new(take layout: Layout) -> Line {
   claim result.layout.value == old layout
   claim result.reads.is_empty() and result.writes.is_empty() and result.trip is none
+  claim result.latest.is_blank()
 
   Line { layout: Frozen.of(layout), latest: Frozen.of(Latest()) }
 }
@@ -205,6 +212,34 @@ pub fn Line.add_read(edit self, ticket: Ticket, wanted: Span) fails Failure {
   if @layout.touches_gap(wanted) { fail :forbidden }
   if @waiting_count() >= max_waiting { fail :busy }
   @reads.push(WaitingRead(ticket, wanted, writes_before: @writes_finished + @writes.size))
+}
+
+// Whether a recent read of these cells is to be answered at once.
+pub spec fn Line.has_recent(self, wanted: Span, age: Duration, now: MonotonicTime) -> Bool {
+  @writes.is_empty() and every cell in wanted.start..wanted.end {
+    @latest.time_of(cell) is some(set_out) and now - set_out < age
+  }
+}
+
+// Returns none if it has to be an ordinary read.
+pub fn Line.read_recent(
+  edit self,
+  ticket: Ticket,
+  wanted: Span,
+  age: Duration,
+  now: MonotonicTime,
+) -> List<u16>? {
+  claim (result is not none) == (old self).has_recent(wanted, age, now)
+  claim if result is some(values) {
+    @latest.holds(wanted, values) and identical(self, Line { ..old self, stats: @stats })
+  } else {
+    identical(self, old self)
+  }
+
+  if not @writes.is_empty() or not @latest.is_recent(wanted, age, now) { return none }
+  var served = WaitingRead(ticket, wanted, writes_before: @writes_finished).after_fetch(wanted)
+  @stats.saved = add_trips(@stats.saved, served.count_own_trips(@layout))
+  @latest.values_of(wanted)
 }
 
 pub fn Line.add_write(edit self, ticket: Ticket, cells: Span, take values: List<u16>)
@@ -259,10 +294,11 @@ pub fn Line.add_fetch(edit self, ticket: Ticket, wanted: Span, is_suspect: Bool 
 pub fn Line.can_start_trip(self) -> Bool { @trip is none and not @is_empty() }
 
 // Returns what to ask the controller, or none if nothing is waiting or it has yet to answer.
-pub fn Line.start_trip(edit self) -> Trip? {
+pub fn Line.start_trip(edit self, now: MonotonicTime) -> Trip? {
   claim (result is not none) == (old @trip is none and old @reads.size + old @writes.size > 0)
   claim if result is some(:fetch(cells)) { @layout.is_legal_read(cells) }
   claim @trip == if result is none { old @trip } else { result }
+  claim @trip_set_out == if result is none { old @trip_set_out } else { now }
   claim every ticket: Ticket { @replies_owed(ticket) == (old self).replies_owed(ticket) }
 
   // A read boards only as a trip sets out, and no trip sets out for nobody.
@@ -275,6 +311,7 @@ pub fn Line.start_trip(edit self) -> Trip? {
   }
 
   if not @can_start_trip() { return none }
+  @trip_set_out = now
   due = @reads.filter(read => read.writes_before == @writes_finished)
   if due.is_empty() {
     @trip = :store(@writes[0].cells, @writes[0].values)
@@ -392,9 +429,11 @@ pub fn Line.finish_trip(edit self, answer: Answer) -> List<Reply> fails WrongAns
     }
   }
 
-  // Every trip's values are kept, and nothing else changes what's kept.
+  // Every trip's values are kept until a write is stored, and nothing else changes what's kept.
   claim if succeeds and old @trip is some(:fetch(fetched)) and answer is :fetched(values) {
-    @latest.is_updated(old @latest, fetched, values)
+    @latest.is_updated(old @latest, fetched, values, old @trip_set_out)
+  } else if succeeds and answer is :stored {
+    @latest.is_blank()
   } else {
     @latest == old @latest
   }
@@ -460,6 +499,7 @@ fn add_trips(count: Int, more: Int) -> Int {
 fn Line.finish_write(edit self, take outcome: Outcome) -> Reply {
   proved require @trip is some(:store(_, _))
 
+  if outcome is :written { @latest = Frozen.of(Latest()) }
   write = @writes.remove(0)
   @writes_finished += 1
   @trip = none
@@ -470,7 +510,7 @@ fn Line.finish_write(edit self, take outcome: Outcome) -> Reply {
 fn Line.share_out(edit self, fetched: Span, values: [u16]) -> List<Reply> {
   proved require @trip == :fetch(fetched) and values.size == fetched.size()
   claim every ticket: Ticket { @keeps_count_of(ticket, old self, result) }
-  claim @latest.is_updated(old @latest, fetched, values)
+  claim @latest.is_updated(old @latest, fetched, values, @trip_set_out)
 
   // Each reply has exactly the cells that its own caller asked for.
   claim every reply in result {
@@ -486,7 +526,7 @@ fn Line.share_out(edit self, fetched: Span, values: [u16]) -> List<Reply> {
     }
   }
 
-  @latest.edit_value(latest => latest.keep(fetched, values))
+  @latest.edit_value(latest => latest.keep(fetched, values, @trip_set_out))
   var replies = List<Reply>(), waiting = List<WaitingRead>(), trips_replaced = 0
   for at, read in @reads {
     invariant every ticket: Ticket {

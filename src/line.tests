@@ -1,3 +1,4 @@
+import tasks
 import ./span { Boundary }
 
 fn cells(start: Boundary, end: Boundary) -> Span { Span { start, end } }
@@ -6,6 +7,9 @@ fn ticket(tag: u32) -> Ticket { Ticket { tool: SessionId(1), tag } }
 
 fn reply(tag: u32, take outcome: Outcome) -> Reply { Reply { ticket: ticket(tag), outcome } }
 
+// A test's clock moves only when it sleeps.
+fn now() -> MonotonicTime { Clock.monotonic() }
+
 // It reads at most 4 cells, forbids cell 20, and has a pair at 13 and 14.
 fn new_line() -> Line {
   Line(Layout.declare(4, [cells(20, 21)], Set.of([13])) else panic("a valid layout"))
@@ -13,7 +17,7 @@ fn new_line() -> Line {
 
 // Expects the next trip to fetch these cells, and answers that each holds 100 plus its address.
 fn Line.fetch(edit self, start: Boundary, end: Boundary) -> List<Reply> {
-  expect @start_trip() == :fetch(cells(start, end))
+  expect @start_trip(now()) == :fetch(cells(start, end))
   @finish_trip(:fetched(List.filled_by(end - start, i => u16(100 + start + i))))
 }
 
@@ -24,7 +28,7 @@ test "nearby reads share a trip, and each gets its own cells" {
   line.add_read(ticket(1), cells(3, 5))
   line.add_read(ticket(2), cells(1, 2))
   expect line.fetch(1, 5) == [reply(1, :cells([103, 104])), reply(2, :cells([101]))]
-  expect line.start_trip() is none
+  expect line.start_trip(now()) is none
 }
 
 test "half of a pair is cut from a read of the whole pair" {
@@ -53,9 +57,9 @@ test "long reads that overlap share their trips, but a short read isn't spread o
 test "a read doesn't join a trip that has set out" {
   var line = new_line()
   line.add_read(ticket(1), cells(0, 1))
-  expect line.start_trip() == :fetch(cells(0, 1))
+  expect line.start_trip(now()) == :fetch(cells(0, 1))
   line.add_read(ticket(2), cells(0, 1))
-  expect line.start_trip() is none
+  expect line.start_trip(now()) is none
   expect line.finish_trip(:fetched([7])) == [reply(1, :cells([7]))]
   expect line.fetch(0, 1) == [reply(2, :cells([100]))]
 }
@@ -72,7 +76,7 @@ test "an answer has to have as many cells as were asked for" {
   var line = new_line()
   expect line.finish_trip(:fetched([7])) fails WrongAnswer {}
   line.add_read(ticket(1), cells(0, 2))
-  _ = line.start_trip()
+  _ = line.start_trip(now())
   expect line.finish_trip(:fetched(each([7], [7, 8, 9]))) fails WrongAnswer {}
   expect line.abandon() == [reply(1, :failed(:offline))]
 }
@@ -81,7 +85,7 @@ test "an answer has to have as many cells as were asked for" {
 
 // Expects the next trip to be this write, and confirms it.
 fn Line.store(edit self, start: Boundary, values: [u16]) -> List<Reply> {
-  expect @start_trip() == :store(cells(start, start + values.size), values)
+  expect @start_trip(now()) == :store(cells(start, start + values.size), values)
   @finish_trip(:stored)
 }
 
@@ -121,7 +125,7 @@ test "a write is refused if it touches a gap or half of a pair" {
 // ## Refusals
 
 fn Line.refuse(edit self, start: Boundary, end: Boundary) -> List<Reply> {
-  expect @start_trip() == :fetch(cells(start, end))
+  expect @start_trip(now()) == :fetch(cells(start, end))
   @finish_trip(:refused(2))
 }
 
@@ -163,7 +167,7 @@ test "a long read that's refused partway gets no cells" {
   line.add_read(ticket(1), cells(0, 6))
   expect line.fetch(0, 4) == []
   expect line.refuse(4, 6) == [reply(1, :refused(2))]
-  expect line.start_trip() is none
+  expect line.start_trip(now()) is none
 }
 
 test "long reads that shared a refused trip try again separately, and keep their cells" {
@@ -202,7 +206,7 @@ test "a watch skips its turns until its last fetch has finished, and then goes t
   line.add_fetch(watch(1), cells(0, 6))
   expect line.store(0, [7]) == [reply(2, :written)]
   expect line.fetch(0, 4) == [] and line.fetch(4, 6).size == 1
-  expect line.start_trip() is none
+  expect line.start_trip(now()) is none
 }
 
 test "fetches neither take nor need the room for requests" {
@@ -218,7 +222,7 @@ test "a fetch that's forgotten gives nothing to a new watch with its tag" {
   var line = new_line()
   line.add_fetch(watch(1), cells(0, 1))
   line.add_read(ticket(1), cells(0, 1))
-  _ = line.start_trip()
+  _ = line.start_trip(now())
   line.forget_fetch(watch(1))
   line.add_fetch(watch(1), cells(9, 10))
   expect line.finish_trip(:fetched([7])) == [reply(1, :cells([7]))]
@@ -235,6 +239,93 @@ test "a suspect fetch shares only with reads that would have sent just the same 
   expect line.refuse(0, 4) == [found(1, :refused(2)), found(5, :refused(2))]
   expect line.fetch(0, 3) == [reply(2, :cells([100])), reply(4, :cells([102]))]
   expect line.fetch(1, 2) == [found(3, :cells([101]))]
+}
+
+// ## Recent reads
+
+fn Line.recent(edit self, start: Boundary, end: Boundary, age: Duration = 5s) -> List<u16>? {
+  @read_recent(ticket(9), cells(start, end), age, now())
+}
+
+// A line that has just fetched cells 0 to 3, of which only the first and last were asked for.
+fn line_with_values() -> Line {
+  var line = new_line()
+  line.add_read(ticket(1), cells(0, 1))
+  line.add_fetch(watch(2), cells(3, 4))
+  _ = line.fetch(0, 4)
+  line
+}
+
+test "a recent read needs all of its cells, and gets the newest value of each" {
+  var line = line_with_values()
+  expect line.recent(1, 3) == [101, 102]
+  expect line.recent(2, 5) is none
+  line.add_read(ticket(1), cells(3, 5))
+  _ = line.start_trip(now())
+  expect line.recent(2, 4) == [102, 103]
+  _ = line.finish_trip(:fetched([7, 8]))
+  expect line.recent(2, 5) == [102, 7, 8]
+}
+
+test "a value has to be younger than the age, counting from when its trip set out" {
+  var line = line_with_values()
+  expect line.recent(0, 1, 0s) is none
+  line.add_read(ticket(1), cells(4, 5))
+  _ = tasks.sleep(1s)
+  _ = line.start_trip(now())
+  _ = tasks.sleep(400ms)
+  expect line.start_trip(now()) is none
+  _ = line.finish_trip(:fetched([7]))
+  expect line.recent(4, 5, 400ms) is none and line.recent(4, 5, 401ms) == [7]
+  expect line.recent(3, 5, 1400ms) is none and line.recent(3, 5, 1401ms) == [103, 7]
+}
+
+test "a recent read doesn't cross a write, even one to other cells" {
+  var line = line_with_values()
+  start = each(1, 30)
+  line.add_read(ticket(1), cells(0, 2))
+  line.add_write(ticket(2), cells(start, start + 1), [7])
+  expect line.recent(0, 2) is none
+  _ = line.fetch(0, 2)
+  _ = line.start_trip(now())
+  expect line.recent(0, 2) is none
+  _ = line.finish_trip(:stored)
+  expect line.recent(0, 2) is none
+  line.add_read(ticket(3), cells(0, 2))
+  _ = line.fetch(0, 2)
+  expect line.recent(0, 2) == [100, 101] and line.recent(0, 3) is none
+}
+
+test "a refused write or read leaves the values as they were, and as old" {
+  var line = line_with_values()
+  _ = tasks.sleep(1s)
+  line.add_read(ticket(1), cells(3, 5))
+  line.add_write(ticket(2), cells(0, 1), [7])
+  _ = line.refuse(3, 5)
+  _ = line.start_trip(now())
+  _ = line.finish_trip(:refused(2))
+  expect line.recent(0, 4) == [100, 101, 102, 103]
+  expect line.recent(3, 4, 1s) is none and line.recent(4, 5) is none
+}
+
+test "a trip counts even if its callers have left" {
+  var line = new_line()
+  line.add_read(ticket(1), cells(14, 15))
+  _ = line.start_trip(now())
+  _ = line.forget_reads_of(SessionId(1))
+  expect line.finish_trip(:fetched([7, 8])) == []
+  expect line.recent(13, 15) == [7, 8]
+}
+
+test "a recent read saves the trips that it would have taken alone" (start: Small, count: Small) {
+  var line = new_line(), alone = new_line()
+  line.add_read(ticket(1), cells(0, 20))
+  line.drain()
+  alone.add_read(ticket(1), cells(start, start + count))
+  alone.drain()
+  trips = line.stats.trips
+  expect line.recent(start, start + count) is not none and line.is_empty()
+  expect line.stats == Stats { trips, saved: alone.stats.trips }
 }
 
 // ## Trips saved
@@ -274,13 +365,13 @@ test "a refusal is a trip, and saves some if it answers several callers" {
   for _ in 0..3 { line.add_read(ticket(1), cells(0, 1)) }
   line.add_write(ticket(2), cells(0, 1), [7])
   _ = line.refuse(0, 1)
-  _ = line.start_trip()
+  _ = line.start_trip(now())
   expect line.finish_trip(:refused(3)) == [reply(2, :refused(3))]
   expect line.stats == Stats { trips: 2, saved: 2 }
 }
 
 fn Line.drain(edit self) {
-  while @start_trip() is some(:fetch(asked)) {
+  while @start_trip(now()) is some(:fetch(asked)) {
     _ = @finish_trip(:fetched(List.filled(asked.size(), u16(0))))
   }
 }
@@ -399,7 +490,7 @@ test "every trip is the first of the fewest that could fetch what the reads stil
 
   // Each round's reads arrive while a trip is under way, if there's one to make.
   for arrivals in rounds {
-    trip = line.start_trip()
+    trip = line.start_trip(now())
     var arrived = List<Needs>()
     for (start, count) in arrivals {
       wanted = cells(low + start, low + min(start + count, 18))
@@ -415,7 +506,7 @@ test "every trip is the first of the fewest that could fetch what the reads stil
     waiting += arrived
   }
 
-  while line.start_trip() is some(:fetch(asked)) {
+  while line.start_trip(now()) is some(:fetch(asked)) {
     model.check_trip(edit line, asked, edit waiting)
   }
 
