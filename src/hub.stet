@@ -131,7 +131,7 @@ pub fn Hub.submit(edit self, edit tx: Tx, tool: SessionId, request: Request) {
   claim before Line.add_read(line, queued, cells) {
     (old self).has_line(name, line)
       and queued == sender
-      and request.action is :read(start, count)
+      and request.action is :read(start, count) | :recent_read(start, count, _)
       and is_good_range(start, count)
       and (cells.start == start and cells.end == start + count)
   }
@@ -144,21 +144,41 @@ pub fn Hub.submit(edit self, edit tx: Tx, tool: SessionId, request: Request) {
       and (cells.start == start and stored == values)
   }
 
+  // Only a recent read is offered the values that are kept, with its own age and the clock's time.
+  claim before Line.read_recent(line, _, cells, age, now) {
+    (old self).has_line(name, line)
+      and request.action is :recent_read(start, count, age_ms)
+      and is_good_range(start, count)
+      and (cells.start == start and cells.end == start + count)
+      and age == Duration.from_ms(age_ms)
+      and last Clock.monotonic returned time
+      and time == now
+  }
+
   // The line gets its say on any request for 1 to 2,048 cells that exist.
   claim if (old @controllers).has(name) {
     match request.action {
       :read(start, count) => if is_good_range(start, count) { Line.add_read called }
+      :recent_read(start, count, _) => if is_good_range(start, count) {
+        Line.read_recent called and Line.add_read called == Line.read_recent returned none
+      }
       :write(start, values) => if is_good_range(start, values.size) { Line.add_write called }
       :stats => true
     }
   }
 
-  // It either joins a line once, or is answered at once and has no effect.
+  // It either joins a line once, or is answered at once. Then it has no effect, unless it saves
+  // trips.
   claim Line.add_read.calls.size + Line.add_write.calls.size <= 1
   claim if Line.add_read returned _ or Line.add_write returned _ {
     identical(@outboxes, old @outboxes) and every ticket: Ticket {
       @owes(name, ticket) == (old self).owes(name, ticket) + if ticket == sender { 1 } else { 0 }
     }
+  } else if Line.read_recent returned some(_) {
+    any Line.read_recent(_, _, _, _, _) returned found {
+      found is some(values)
+        and @has_delivered(old self, [Reply { ticket: sender, outcome: :cells(values) }])
+    } and every ticket: Ticket { @owes(name, ticket) == (old self).owes(name, ticket) }
   } else {
     identical(@controllers.get(name), (old @controllers).get(name)) and any reply: Reply {
       reply.ticket == sender
@@ -181,6 +201,15 @@ fn Hub.accept(edit self, edit tx: Tx, ticket: Ticket, request: Request) fails Fa
   edit controller = @controllers.get_to_edit(request.controller) else fail :offline
   match request.action {
     :read(start, count) => controller.line.add_read(ticket, messages.requested_cells(start, count))
+    :recent_read(start, count, age_ms) => {
+      wanted = messages.requested_cells(start, count)
+      age = Duration.from_ms(age_ms)
+      if controller.line.read_recent(ticket, wanted, age, Clock.monotonic()) is some(values) {
+        return @deliver(edit tx, [Reply { ticket, outcome: :cells(values) }])
+      }
+
+      controller.line.add_read(ticket, wanted)
+    }
     :write(start, values) =>
       controller.line.add_write(ticket, messages.requested_cells(start, values.size), values)
     :stats => return @deliver(edit tx, [Reply { ticket, outcome: :stats(controller.line.stats) }])

@@ -1847,3 +1847,136 @@ test "a shutdown doesn't reset it while a reply is still on its way" with scenar
     expect told.has("9100000001")
   })
 }
+
+// ## Recent reads
+
+fn recent(tag: Int, start: Int, count: Int, age: Int = 5000) -> Text {
+  request("15", tag, "{start.hex(4)} {count.hex(4)} {age.hex(4)}")
+}
+
+fn new_tool() -> Peer { Peer(["01 {codec.hex(tool_token)}"]) }
+
+// Expects this reply, with just these trips answered in the meantime.
+fn Peer.ask(edit self, body: Str, reply: Str, trips: [Text]) {
+  _ = Press.take_trips()
+  @send([body])
+  expect @next() == reply.replace(" ", "") and Press.take_trips() == trips
+}
+
+test "a recent read takes the newest values without a trip, and an ordinary one doesn't"
+    with scenarios {
+  with_running_press(() => {
+    var first = new_tool(), second = new_tool()
+    sent = "15 00000001 05 7072657373 000a 0002 1388"
+    first.ask(sent, "90 00000001 000a 000b", ["read 10-11"])
+    Press.set(11, 99)
+    second.ask(sent, "90 00000001 000a 000b", [])
+    expect_stats(1, 1)
+    first.ask(read_cells(2, 10, 2), "90 00000002 000a 0063", ["read 10-11"])
+    second.ask(sent, "90 00000001 000a 0063", [])
+  })
+}
+
+test "it takes a trip if the value is too old, and always with an age of 0" with scenarios {
+  with_running_press(() => {
+    var tool = new_tool()
+    tool.ask(read_cells(1, 10, 1), own_cells(1, 10, 1), ["read 10-10"])
+    wait(300ms)
+    tool.ask(recent(2, 10, 1, age: 100), own_cells(2, 10, 1), ["read 10-10"])
+    tool.ask(recent(3, 10, 1, age: 0), own_cells(3, 10, 1), ["read 10-10"])
+    tool.ask(recent(4, 10, 1, age: 65_535), own_cells(4, 10, 1), [])
+    wait(65s)
+    tool.ask(recent(5, 10, 1, age: 65_535), own_cells(5, 10, 1), [])
+    wait(535ms)
+    tool.ask(recent(6, 10, 1, age: 65_535), own_cells(6, 10, 1), ["read 10-10"])
+  })
+}
+
+test "its cells may come from several trips, but if one is missing they're all read"
+    with scenarios {
+  with_running_press(() => {
+    var tool = new_tool()
+    tool.ask(read_cells(1, 0, 10), own_cells(1, 0, 10), ["read 0-9"])
+    tool.ask(read_cells(2, 10, 10), own_cells(2, 10, 10), ["read 10-19"])
+    tool.ask(recent(3, 5, 10), own_cells(3, 5, 10), [])
+    tool.ask(recent(4, 15, 10), own_cells(4, 15, 10), ["read 15-24"])
+  })
+}
+
+test "it can use the cells between two watches, which go on taking their trips" with scenarios {
+  with_running_press(() => {
+    _ = send("a", [watch_cells(1, 0, 1, 200), watch_cells(2, 90, 1, 200)])
+    wait(1s)
+    _ = Press.take_trips()
+    exchange("b", [recent(1, 40, 10)], [own_cells(1, 40, 10)])
+    expect Press.take_trips() == ["read 0-90"]  // An exchange lasts for one period.
+    expect repeats(trips_during(1s), ["read 0-90"], 5)
+  })
+}
+
+test "it doesn't wait for a busy controller, and saves each trip that it would have taken"
+    with scenarios {
+  with_running_press(() => {
+    var tool = new_tool()
+    trips: List<Text> = ["read 0-124", "read 125-249", "read 250-299"]
+    tool.ask(read_cells(1, 0, 300), own_cells(1, 0, 300), trips)
+    Press.slow_down(1s)
+    exchange("a", [read_cells(1, 1000, 1)], [])
+    tool.ask(recent(2, 0, 300), own_cells(2, 0, 300), [])
+    wait(1s)
+    expect_frames("a", [own_cells(1, 1000, 1)])
+    expect_stats(4, 3)
+  })
+}
+
+test "a slow trip's values are already old when they arrive" with scenarios {
+  with_running_press(() => {
+    var tool = new_tool()
+    Press.slow_down(400ms)
+    tool.ask(read_cells(1, 5, 1), own_cells(1, 5, 1), ["read 5-5"])
+    tool.ask(recent(2, 5, 1, age: 300), own_cells(2, 5, 1), ["read 5-5"])
+    tool.ask(recent(3, 5, 1, age: 2000), own_cells(3, 5, 1), [])
+  })
+}
+
+test "it fails as a read does, and no refusal or earlier connection's value is kept"
+    with scenarios {
+  with_relay(() => {
+    layout = "03 007d 0001 0032 0032"
+    expect declare("press", layout) == ["80"]
+    sign_in("a")
+    exchange("a", [read_cells(1, 10, 1)], [])
+    exchange("press", [], ["a0 00000001 000a 0001"])
+    exchange("press", ["20 00000001 000a"], [])
+    expect_frames("a", [own_cells(1, 10, 1)])
+    exchange(
+      "a",
+      [recent(2, 10, 0), recent(3, 10, 2049), recent(4, 65_535, 2), recent(5, 50, 1)],
+      ["9f 00000002 02", "9f 00000003 02", "9f 00000004 02", "9f 00000005 03"],
+    )
+    for trip in ["00000002", "00000003"] {
+      exchange("a", [recent(6, 20, 1)], [])
+      expect_frames("press", ["a0 {trip} 0014 0001"])
+      exchange("press", ["2e {trip} 02"], [])
+      expect_frames("a", ["9e 00000006 02"])
+    }
+
+    exchange("a", [recent(7, 10, 1)], [own_cells(7, 10, 1)])
+    if each(true, false) {
+      close("press")
+      wait(100ms)
+      exchange("a", [recent(8, 10, 1), recent(9, 10, 0)], ["9f 00000008 01", "9f 00000009 01"])
+    }
+
+    expect declare("again", layout) == ["80"]
+    exchange("a", [recent(10, 10, 1, age: 65_535)], [])
+    expect_frames("again", ["a0 00000001 000a 0001"])
+  })
+}
+
+test "a malformed recent read closes the tool's connection" with scenarios {
+  with_press(() => {
+    fields = each("0000 0001", "0000 0001 13", "0000 0001 1388 00")
+    exchange("a", [request("15", 1, fields)], ["ff 01", "closed"])
+  })
+}

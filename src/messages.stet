@@ -14,7 +14,12 @@ pub fn requested_cells(start: u16, count: Size) -> Span fails Failure {
   Span.counted(start, count) else fail :bad_range
 }
 
-pub type Action = read(start: u16, count: u16) | write(start: u16, values: List<u16>) | stats
+pub type Action =
+  | read(start: u16, count: u16)
+  | recent_read(start: u16, count: u16, age_ms: u16)
+  | write(start: u16, values: List<u16>)
+  | stats
+
 pub data Request { tag: u32, controller: Text, action: Action }
 pub data WatchRequest { tag: u32, controller: Text, start: u16, count: u16, period: u16 }
 

@@ -170,6 +170,9 @@ spec fn spells_request(body: [u8], request: Request) -> Bool {
     and match request.action {
       :read(start, count) =>
         body[0] == 0x10 and rest.size == 4 and rest.be16(0) == start and rest.be16(2) == count
+      :recent_read(start, count, age_ms) => body[0] == 0x15
+        and rest.size == 6
+        and (rest.be16(0) == start and rest.be16(2) == count and rest.be16(4) == age_ms)
       :write(start, values) => body[0] == 0x11
         and rest.size >= 2
         and rest.be16(0) == start
@@ -195,6 +198,7 @@ fn parse_request(body: [u8]) -> Request? {
       0x10 => :read(input.be16(), input.be16())
       0x11 => :write(input.be16(), read_cells_to_end(edit input))
       0x12 => :stats
+      0x15 => :recent_read(input.be16(), input.be16(), input.be16())
       else => return none
     }
 
