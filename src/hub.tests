@@ -1,6 +1,7 @@
 // Runs random requests, answers and departures through the hub, and checks the rules in NOTES.md
 // against a model that knows nothing about how reads are combined.
 import sim
+import tasks
 import ./layout { ReadSize }
 import ./messages { Action, Outcome }
 import ./span { Span }
@@ -19,7 +20,7 @@ fn splits_a_pair(start: Int, end: Int) -> Bool {
 }
 
 // A fetched value says where it's from, which trip fetched it, and how many writes came before.
-data Origin { cell: Int, trip: Int, writes: Int }
+data Origin { cell: Int, trip: Int, writes: Int, session: SessionId, set_out: MonotonicTime }
 
 // ## The model
 
@@ -45,6 +46,7 @@ type Machine {
   writes_done: Size = 0,
   trip: Trip? = none,
   trip_count: Int = 0,
+  trip_set_out: MonotonicTime = MonotonicTime.distant_past(),
   origins: List<Origin> = [],  // Indexed by the value.
 }
 
@@ -74,12 +76,15 @@ fn Machine.send(
   start: Int,
   end: Int,
   is_write: Bool,
+  age_ms: u16? = none,  // A recent read has one.
 ) {
   relay.next_tag += 1
   tag = relay.next_tag
   values = List.filled(end - start, u16(tag))
   action: Action = if is_write {
     :write(u16(start), values)
+  } else if age_ms is some(age) {
+    :recent_read(u16(start), u16(end - start), age)
   } else {
     :read(u16(start), u16(end - start))
   }
@@ -93,12 +98,33 @@ fn Machine.send(
     expect outcomes == [:failed(:forbidden)]
   } else if is_write and splits_a_pair(start, end) {
     expect outcomes == [:failed(:splits_pair)]
+  } else if age_ms is some(age) and @recent_values(start, end, 1ms * age) is some(found) {
+    expect outcomes == [:cells(found)]
+    origins = found.map(value => @origins[value])
+    for i in 1..origins.size {
+      if pairs.has(origins[i - 1].cell) { expect origins[i - 1].trip == origins[i].trip }
+    }
   } else {
     expect outcomes == []
     ticket = Ticket { tool, tag }
     @unanswered.push(Sent { ticket, start, end, is_write, writes_before: @accepted_writes.size })
     if is_write { @accepted_writes.push(:store(Span { start, end }, values)) }
   }
+}
+
+// The newest value of each cell, if they're all young enough, from this connection, and from after
+// every write that has been accepted.
+fn Machine.recent_values(self, start: Int, end: Int, age: Duration) -> List<u16>? {
+  var values = List<u16>()
+  for cell in start..end {
+    value = try @origins.find_last_where(origin => origin.cell == cell)
+    Origin { writes, session, set_out, .. } = @origins[value]
+    if session != @session or writes != @accepted_writes.size { return none }
+    if set_out + age <= Clock.monotonic() { return none }
+    values.push(u16(value))
+  }
+
+  values
 }
 
 fn Machine.start_trip(edit self, edit relay: Relay) {
@@ -120,6 +146,7 @@ fn Machine.start_trip(edit self, edit relay: Relay) {
 
   @trip = trip
   @trip_count += 1
+  @trip_set_out = Clock.monotonic()
 }
 
 fn Machine.answer_trip(edit self, edit relay: Relay) {
@@ -128,7 +155,13 @@ fn Machine.answer_trip(edit self, edit relay: Relay) {
     :fetch(cells) => {
       first_value = @origins.size
       for cell in cells.start..cells.end {
-        @origins.push(Origin { cell, trip: @trip_count, writes: @writes_done })
+        @origins.push(Origin {
+          cell,
+          trip: @trip_count,
+          writes: @writes_done,
+          session: @session,
+          set_out: @trip_set_out,
+        })
       }
 
       :fetched(List.filled_by(cells.end - cells.start, i => u16(first_value + i)))
@@ -207,9 +240,12 @@ type ToolIndex = Int where 0 <= it < 3
 type Cell = Int where 0 <= it < cell_count
 type Count = Int where 1 <= it <= 9
 type MaxRead = Int where 2 <= it <= 12
+type Milliseconds = Int where 0 <= it <= 8
 
 type Step =
   | read(List<(ToolIndex, Cell, Count)>)
+  | recent_reads(ToolIndex, Count, Milliseconds)
+  | time_passes
   | write(ToolIndex, Cell, Count)
   | start_trip
   | answer_trip
@@ -237,6 +273,10 @@ test "every request gets the answer that it would get if each went alone, in ord
       :read(reads) => for (tool, start, count) in reads {
         machine.send(edit relay, relay.tools[tool], start, start + count, is_write: false)
       }
+      :recent_reads(tool, count, age) => for start in 0..cell_count {
+        machine.send(edit relay, relay.tools[tool], start, start + count, false, age_ms: u16(age))
+      }
+      :time_passes => _ = tasks.sleep(1ms)
       :write(tool, start, count) =>
         machine.send(edit relay, relay.tools[tool], start, start + count, is_write: true)
       :start_trip => machine.start_trip(edit relay)

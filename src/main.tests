@@ -1980,3 +1980,105 @@ test "a malformed recent read closes the tool's connection" with scenarios {
     exchange("a", [request("15", 1, fields)], ["ff 01", "closed"])
   })
 }
+
+// ## Recent reads among writes, and at the limits
+
+// Like `with_press`, but cells 0 and 1 have just been fetched, on the first trip.
+fn with_recent_values(scenario: fn()) {
+  with_press(() => {
+    exchange("b", [read_cells(0, 0, 2)], [])
+    expect_frames("press", ["a0 00000001 0000 0002"])
+    exchange("press", ["20 00000001 1000 1001"], [])
+    expect_frames("b", ["90 00000000 1000 1001"])
+    scenario()
+  })
+}
+
+test "a recent read waits for an earlier write, whoever sent it and whatever its cells"
+    with scenarios {
+  with_recent_values(() => {
+    cell = each("0001", "0030")
+    exchange(each("a", "b"), [recent(1, 0, 2), write(2, "{cell} 1111")], ["90 00000001 1000 1001"])
+    exchange("a", [recent(3, 0, 2)], [])
+    expect_frames("press", ["a1 00000002 {cell} 1111"])
+    exchange("press", ["21 00000002"], ["a0 00000003 0000 0002"])
+    exchange("press", ["20 00000003 2000 1111"], [])
+    expect receive("a").last() == "900000000320001111"
+  })
+}
+
+test "after a write it's fetched afresh, unless the write wasn't made" with scenarios {
+  with_recent_values(() => {
+    exchange("a", [write(1, "0020 1111"), write(2, "0000 1111")], ["9f 00000001 03"])
+    expect_frames("press", ["a1 00000002 0000 1111"])
+    exchange("press", ["2e 00000002 09"], [])
+    exchange("a", [recent(3, 0, 1)], ["9e 00000002 09", "90 00000003 1000"])
+
+    exchange("a", [write(4, "0000 1111")], [])
+    exchange("press", [], ["a1 00000003 0000 1111"])
+    exchange("press", ["21 00000003"], [])
+    exchange("a", [recent(5, each(0, 1), 1)], ["91 00000004"])
+    expect receive("press").size == 1
+  })
+}
+
+test "a new watch takes a trip, however recent its cells are" with scenarios {
+  with_recent_values(() => {
+    exchange("a", [watch(1, 0)], [watching(1)])
+    expect_frames("press", ["a0 00000002 0000 0001"])
+  })
+}
+
+test "a full line turns away only a recent read that would have to join it" with scenarios {
+  with_recent_values(() => {
+    for tool in 0..16 {
+      _ = write_bytes("tool-{tool}", framed("01 {codec.hex(tool_token)}"), 1ms)
+      _ = write_bytes("tool-{tool}", framed(read(1, "0030 0001")).repeat(256), 1ms)
+    }
+
+    exchange(
+      "a",
+      [recent(1, 0, 2), recent(2, 0, 3), recent(3, 0, 2, age: 0)],
+      ["90 00000001 1000 1001", "9f 00000002 05", "9f 00000003 05"],
+    )
+  })
+}
+
+test "a controller's values answer no read of another, and its writes spoil none" with scenarios {
+  with_recent_values(() => {
+    dial_in_lathe()
+    exchange("a", [to_lathe("15", 1, "0000 0001 1388"), to_lathe("11", 2, "0000 1111")], [])
+    expect_frames("lathe", ["a0 00000001 0000 0001"])
+    exchange("lathe", ["20 00000001 beef"], ["a1 00000002 0000 1111"])
+    exchange("lathe", ["21 00000002"], [])
+    exchange("b", [recent(1, 0, 1)], ["90 00000001 1000"])
+  })
+}
+
+test "a tool may send more than 256 recent reads at once" with scenarios {
+  with_recent_values(() => {
+    exchange(
+      "a",
+      List.filled_by(600, i => recent(i, 1, 1)),
+      List.filled_by(600, i => "90 {i.hex(8)} 1001"),
+    )
+    expect_stats(1, 600)
+  })
+}
+
+test "tools that write and read recent values at once each see their own writes" with scenarios {
+  with_running_press(() => {
+    _ = simulate(only: [], () => tasks.map_index(3, cell => {
+      var tool = new_tool()
+      for value in 101..104 {
+        // The first read is sent before the write is confirmed, and the second afterward.
+        tool.send([write(0, "{cell.hex(4)} {value.hex(4)}"), recent(1, 0, 3)])
+        expect tool.next() == "9100000000"
+        tool.send([recent(1, 0, 3)])
+        for _ in 0..2 {
+          expect tool.next() is some(body) and body[10 + 4 * cell..14 + 4 * cell] == value.hex(4)
+        }
+      }
+    }))
+  })
+}
