@@ -234,6 +234,7 @@ fn check_bursts(port: net.Port) {
       ("statistics", stats, 0x92),
       ("reads with no room", request(0x10, 0, [0, 1], "lathe"), 0x9f),
       ("writes with no room", request(0x11, 0, [0, 1], "lathe"), 0x9f),
+      ("recent reads with no room", request(0x15, 0, [0, 1, 65_535], "lathe"), 0x9f),
       ("forbidden reads", request(0x10, 0, [9, 1], "lathe"), 0x9f),
       ("reads of no cells", request(0x10, 0, [0, 0], "lathe"), 0x9f),
     ]
@@ -374,6 +375,43 @@ fn check_time_per_trip(port: net.Port) {
     Console.print("a trip for {name} reads took {taken}, against {short}")
     check(taken < short * 20, "long reads don't slow each trip many times over")
   }
+}
+
+// ## Recent reads
+
+// Every cell is fetched once. Then 16 tools each ask for all of them eight times over, in the
+// longest reads, while the lathe answers nothing.
+fn check_recent_reads(port: net.Port) {
+  starts = List.filled_by(32, i => 2048 * i)
+  layout = frame(concat([[0x03], words([32_000, 0])]))
+  with_connection(port, frame(concat([[0x02], lathe_token])) + layout, (edit lathe) => {
+    var readers = queue(port, starts.map(start => request(0x10, 0, [start, 2048], "lathe")))
+    cells = words(List.filled_by(65_536, cell => cell))
+    var fetched = 0, trips = 0
+    while fetched < 65_536 {
+      body = read_frame(edit lathe)
+      [start, count] = words_of(body[5..]) else panic("a read has two fields")
+      lathe.send(frame(concat([[0x20], body[1..5], cells[2 * start..2 * (start + count)]])))
+      (fetched, trips) = (fetched + count, trips + 1)
+    }
+
+    lathe.flush()
+    for _ in starts { _ = read_reply(edit readers[0].1, 0x90) }
+    with_tools(port, 16, (_, edit tool) => {
+      tool.send(
+        starts.flat_map(start => request(0x15, 0, [start, 2048, 65_535], "lathe")).repeat(8)
+      )
+      for start in starts.repeat(8) {
+        values = read_reply(edit tool, 0x90)
+        check(values == cells[2 * start..2 * (start + 2048)], "a recent read gets its own cells")
+      }
+    })
+
+    readers[0].1.send(request(0x12, 0, [], "lathe"))
+    saved = 32 - trips + 16 * 256
+    stats = words_of(read_reply(edit readers[0].1, 0x92))
+    check(stats == [0, 0, 0, trips, 0, 0, 0, saved], "each recent read saves a trip")
+  })
 }
 
 // ## Watches
@@ -540,6 +578,7 @@ fn run_tools(port: net.Port) {
   check_time_per_trip(port)
   check_long_reads(port)
   for parting in Parting.all { check_parting_writes(port, parting) }
+  check_recent_reads(port)
   check_watch_bursts(port)
   check_largest_watches(port)
   with_tools(port, 1, (_, edit tool) => write_the_most(edit tool))
