@@ -47,6 +47,13 @@ pub type Line {
   // The controller is only ever asked for a legal read.
   claim if @trip is some(:fetch(cells)) { @layout.is_legal_read(cells) }
 
+  // Only legal reads are kept, so a recent read never gets a forbidden cell or a torn pair.
+  claim every cell: Int {
+    if @latest.time_of(cell) is not none { @layout.may_read(cell) }
+  }
+
+  claim every first in @layout.pairs { @latest.time_of(first) == @latest.time_of(first + 1) }
+
   // A read that takes several trips never has just one half of a pair that it wants.
   claim every read in @reads {
     every first in @layout.pairs {
@@ -208,6 +215,10 @@ pub fn Line.add_read(edit self, ticket: Ticket, wanted: Span) fails Failure {
   }
 
   claim if fails { @reads == old @reads }
+  claim every other: Ticket {
+    @replies_owed(other)
+      == (old self).replies_owed(other) + if succeeds and other == ticket { 1 } else { 0 }
+  }
 
   if @layout.touches_gap(wanted) { fail :forbidden }
   if @waiting_count() >= max_waiting { fail :busy }
@@ -235,6 +246,8 @@ pub fn Line.read_recent(
   } else {
     identical(self, old self)
   }
+
+  claim every other: Ticket { @replies_owed(other) == (old self).replies_owed(other) }
 
   if not @writes.is_empty() or not @latest.is_recent(wanted, age, now) { return none }
   var served = WaitingRead(ticket, wanted, writes_before: @writes_finished).after_fetch(wanted)
