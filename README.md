@@ -1,5 +1,5 @@
 # Shared line to a controller
-A binary TCP relay that lets many tools share slow machine controllers. Each controller dials in and declares its largest read, its forbidden gaps and its two-cell values (*pairs*). The relay sends it one request (a *trip*) at a time. Reads that pile up meanwhile are combined into a few legal ones, and each caller gets its own cells back. Writes keep their order, and no read crosses one. A tool can also watch cells, and is then told when they change.
+A binary TCP relay that lets many tools share slow machine controllers. Each controller dials in and declares its largest read, its forbidden gaps and its two-cell values (*pairs*). The relay sends it one request (a *trip*) at a time. Reads that pile up meanwhile are combined into a few legal ones, and each caller gets its own cells back. Writes keep their order, and no read crosses one. A tool can also watch cells, and is then told when they change, or say that a recent value will do, and skip the line.
 
 ## Running it
     stet build
@@ -32,6 +32,7 @@ A tool may send requests without waiting. Replies come as they're ready, with th
 | A tool sends | The relay replies |
 |-|-|
 | Read: `10` tag:4, name, start:2, count:2 | `90` tag:4, value:2… |
+| Recent read: `15` tag:4, name, start:2, count:2, age:2 in milliseconds | The same |
 | Write: `11` tag:4, name, start:2, value:2… | `91` tag:4, once the controller has stored it |
 | Statistics: `12` tag:4, name | `92` tag:4, trips made:8, trips saved:8 (signed) |
 | | or `9e` tag:4, code:1, if the controller refused with that code |
@@ -40,6 +41,8 @@ A tool may send requests without waiting. Replies come as they're ready, with th
 | Stop: `14` the watch's tag:4 | `94` tag:4, even if there's no such watch |
 
 The failures are 1, the controller is offline; 2, a bad range of cells; 3, a forbidden cell; 4, a write to half of a pair; 5, too many requests are waiting, or there are too many watches; 6, the controller was lost after it was sent this write; 7, a period under 10; and 8, this connection has a watch with that tag. **After 6 the write may or may not have happened,** and the same goes for one that's unanswered when your connection ends. After 1 to 5 it hasn't.
+
+A recent read is answered at once, with the newest values that the relay has, if each of its cells was on a read trip that set out less than `age` ago. They may be from different trips. Otherwise it's an ordinary read, as it always is with an age of 0. **It never crosses a write,** even one to other cells: it joins the line if a write is waiting for that controller, and uses nothing from before a write that was stored, or from before the controller dialed in.
 
 Between a watch's `93` and its `94` come updates: `95` tag:4, and then `00` value:2…, or `01` failure:1, or `02` the controller's refusal code:1. The first result is always sent, and after that only changes are. Trouble doesn't end a watch, and a tool that reads slowly gets just the newest results. A watch is fetched at each multiple of its period, on one clock, so watches with the same period share their trips. It's also fetched after a write to its cells. A tool may have 1,024 watches, and a controller 4,096.
 
@@ -57,9 +60,10 @@ Before it closes a connection, the relay sends `ff` reason:1 if it can. The reas
 
 ## What's proved
 **A controller's line of waiting requests** (src/line.stet), for every layout and order of events:
-- No read that it makes touches a gap, exceeds the largest read or cuts a pair. No write touches a gap or half of a pair. A request is accepted unless it touches a gap, writes half of a pair or finds the line full.
-- A caller gets exactly the cells it asked for, each with the value that was fetched from that address. A read that fits in one trip comes from one, and a longer one gets both halves of a pair from the same trip.
-- A read gets cells only from trips that set out after it arrived, and after every earlier write had finished. No write overtakes a read or another write.
+- No read that it makes touches a gap, exceeds the largest read or cuts a pair. No write touches a gap or half of a pair. A request that has to wait is accepted unless it touches a gap, writes half of a pair or finds the line full.
+- A caller gets exactly the cells it asked for, each with the value that was fetched from that address. A read that waits comes from one trip if it fits in one, and a longer one gets both halves of a pair from the same trip.
+- A read that waits gets cells only from trips that set out after it arrived, and after every earlier write had finished. No write overtakes a read or another write.
+- A recent read is answered at once just when no write is waiting, and each of its cells was fetched since the last stored write, by a trip that set out less than its age ago. It gets each cell's newest value, no forbidden cell, and both halves of a pair from one trip. That changes nothing in the line but the statistics.
 - A write's caller is told what the controller said: stored, or refused with its code. If the controller is lost, a write that's under way is reported as unconfirmed, and every other request as offline.
 - A read is given the controller's refusal only if that trip was for just its own cells and their other halves.
 - There's one trip at a time, and one can always start if none is under way and something is waiting. The read at the front is on every read trip, and any answer that fits the trip is taken.
@@ -70,7 +74,8 @@ Before it closes a connection, the relay sends `ff` reason:1 if it can. The reas
 These know a request by its tool and its tag. So they don't tell apart two waiting requests that share both, and nor could the tool.
 
 **The hub,** which holds the lines and each tool's unsent replies (src/hub.stet):
-- A request is offered to the line that it names, just as it was sent, if that controller is online and the range is good. It either joins that line once, pushing nobody out, or is answered at once and changes no line. A write that's turned away is never reported as made or as unconfirmed.
+- A request is offered to the line that it names, just as it was sent, if that controller is online and the range is good. It either joins that line once, pushing nobody out, or is answered at once. If that's with a failure or the statistics, it changes no line. A write that's turned away is never reported as made or as unconfirmed.
+- Only a recent read is answered at once with values, and those are the ones that its line gave. It's offered to the line as an ordinary read just if the line gave none. The times that a line is given for a trip and for a recent read are the clock's, and a controller that dials in starts with no values.
 - Each of a line's replies to a request is queued once for the tool that asked, if it's still connected, and for no other. No two connections get the same id.
 - A controller's arrival, trips and loss, and the requests for it, change no other controller's line. When it's lost or replaced, all of its requests are answered, and its old connection can no longer start or finish a trip or make a watch fall due. Losing it gives failure 1 to every watch that's listed under its name.
 
@@ -91,20 +96,21 @@ Apart from trip numbers, the proofs stop at the loops in src/tool.stet and src/c
 - That a controller that has left or spoken unasked isn't sent the next trip.
 - That a tool that closes, stops sending or is reset has every whole write that reached the relay taken, in order.
 - Timeouts, even when the relay is held up, the limit of 256 requests for a tool, a full relay, reconnecting, and a shutdown that races with requests.
+- That a trip's time is taken before it's sent, and that an age of 0 always gives an ordinary read, which relies on the clock never going backward.
 - When watches fall due, their limits, and that a refused one is fetched separately.
 - That a watching tool that reads slowly holds up nobody, still has its requests, stops and close taken, and doesn't delay a shutdown.
 - The welcome, which failure a request is turned away with, the numbers of the failures and of the reasons for closing, that a good hello or layout is accepted, that the relay starts only if every token fits in a hello, and that no token is logged.
 
 These are tested by examples, or against a model on random requests:
 - That reads that wait together take the fewest trips possible, long or short and in any order, that the read at the front is the oldest, and that every request gets its turn.
-- That reads try again separately after a refusal, and the count of trips made and saved.
+- That reads try again separately after a refusal, and the count of trips made and saved, including by recent reads.
 - That a tool that leaves has its reads dropped from every line, and disturbs nothing else.
 - That a watch is never left wrong, never goes backward, shows nothing from before a write that its tool was told of, repeats no update, and has none outside its `93` and `94`. The proofs above cover only parts of that.
 - That adding a read to the hub copies no more for long requests, a large layout or many connections.
 
-test/run.stet runs the built relay with 100 tools, the largest layout, a line full of the longest reads and writes, tools that leave 5,000 writes behind, 70,000 numbered trips, and 4,096 of the longest watches. It fails if long writes, many gaps, long reads that wait through many trips or a burst of requests or watches at a full line slow the relay down many times over.
+test/run.stet runs the built relay with 100 tools, the largest layout, a line full of the longest reads and writes, tools that leave 5,000 writes behind, 70,000 numbered trips, the longest recent reads of every cell, and 4,096 of the longest watches. It fails if long writes, many gaps, long reads that wait through many trips or a burst of requests or watches at a full line slow the relay down many times over.
 
 It's checked at run time that a message fits in a frame, and that a tool, a watch or a controller that's looked up is there. Only a bug could fail those checks, and it would end one connection.
 
 ## The code
-In src/, `span` and `layout` say which reads are legal, `plan` combines them, `cell_set` tracks what each still lacks, and `waiting_read` and `line` keep the order and slice the answers. `watch` says when a watch's turn comes, and `outbox` holds what a tool has yet to be sent. None of those waits. `hub` is the state that connections share, and `session`, `tool` and `controller` serve the connections, using `frames`, `backlog`, `wire` and `messages`. `tokens` reads the two variables.
+In src/, `span` and `layout` say which reads are legal, `plan` combines them, `cell_set` tracks what each still lacks, `latest` holds the newest values and their times, and `waiting_read` and `line` keep the order and slice the answers. `watch` says when a watch's turn comes, and `outbox` holds what a tool has yet to be sent. None of those waits. `hub` is the state that connections share, and `session`, `tool` and `controller` serve the connections, using `frames`, `backlog`, `wire` and `messages`. `tokens` reads the two variables.
