@@ -59,30 +59,34 @@ A controller sends nothing else, and has to stop work on an old connection befor
 Before it closes a connection, the relay sends `ff` reason:1 if it can. The reasons are 1, a bad frame; 2, a bad token; 3, a bad layout; 4, this controller has dialed in again; 5, too slow; 6, try again later; and 7, shutting down. NOTES.md has the finer rules.
 
 ## What's proved
+A *request* here is a read, a recent read, a write or a call for statistics. A *fetch* is the read that the relay makes for a watch.
+
 **A controller's line of waiting requests** (src/line.stet), for every layout and order of events:
 - No read that it makes touches a gap, exceeds the largest read or cuts a pair. No write touches a gap or half of a pair. A request that has to wait is accepted unless it touches a gap, writes half of a pair or finds the line full.
 - A caller gets exactly the cells it asked for, each with the value that was fetched from that address. A read that waits comes from one trip if it fits in one, and a longer one gets both halves of a pair from the same trip.
 - A read that waits gets cells only from trips that set out after it arrived, and after every earlier write had finished. No write overtakes a read or another write.
-- A recent read is answered at once just when no write is waiting, and each of its cells was fetched since the last stored write, by a trip that set out less than its age ago. It gets each cell's newest value, no forbidden cell, and both halves of a pair from one trip. That changes nothing in the line but the statistics.
+- A recent read is answered at once if, and only if, no write is waiting or under way and all of its cells are fresh. A cell is fresh if its last trip set out less than `age` ago, and no write has been stored since. The read gets each cell's newest value, no forbidden cell, and both halves of a pair from one trip. That changes nothing in the line but the statistics.
 - A write's caller is told what the controller said: stored, or refused with its code. If the controller is lost, a write that's under way is reported as unconfirmed, and every other request as offline.
 - A read is given the controller's refusal only if that trip was for just its own cells and their other halves.
 - There's one trip at a time, and one can always start if none is under way and something is waiting. The read at the front is on every read trip, and any answer that fits the trip is taken.
 - No request is answered twice or lost, apart from the reads of a tool that has left and the fetch of a watch that has ended.
-- A watch's fetch is a read under all of these rules, but doesn't count toward a full line. A watch never has two fetches waiting, and a new one joins at the back. So at most one fetch of each is ahead of any request.
-- Nothing in it panics, unless a count overflows.
+- A fetch is a read under all of these rules, but doesn't count toward a full line. A watch never has two fetches waiting, and a new one joins at the back. That it then stays behind older reads is only tested.
+- No index or sum in it can panic, unless a count overflows.
 
-These know a request by its tool and its tag. So they don't tell apart two waiting requests that share both, and nor could the tool.
+The proofs know a request by its tool and its tag. So if a tool has two waiting with the same tag, they don't say which reply is for which.
 
 **The hub,** which holds the lines and each tool's unsent replies (src/hub.stet):
-- A request is offered to the line that it names, just as it was sent, if that controller is online and the range is good. It either joins that line once, pushing nobody out, or is answered at once. If that's with a failure or the statistics, it changes no line. A write that's turned away is never reported as made or as unconfirmed.
-- Only a recent read is answered at once with values, and those are the ones that its line gave. It's offered to the line as an ordinary read just if the line gave none. The times that a line is given for a trip and for a recent read are the clock's, and a controller that dials in starts with no values.
+- A read or a write is offered to the line that it names, just as it was sent, if that controller is online and the range is good. A request either joins that line once, pushing nobody out, or is answered at once. One that's turned away, or asks for statistics, changes no line. A write that's turned away is never reported as made or as unconfirmed.
+- An ordinary read is never answered at once with values. A recent read gets the fresh values that its line has, or else becomes an ordinary read. Ages are measured by the relay's clock, and a controller that dials in starts with no values.
 - Each of a line's replies to a request is queued once for the tool that asked, if it's still connected, and for no other. No two connections get the same id.
-- A controller's arrival, trips and loss, and the requests for it, change no other controller's line. When it's lost or replaced, all of its requests are answered, and its old connection can no longer start or finish a trip or make a watch fall due. Losing it gives failure 1 to every watch that's listed under its name.
+- A controller's arrival, trips and loss, and the requests for it, change no other controller's line. When it's lost or replaced, all of its requests are answered, and its old connection can no longer start or finish a trip or make a watch fall due. Losing it makes failure 1 the newest result of every watch that's listed under its name. It isn't proved that the tool is sent that before another result replaces it.
 
 **A tool's outbox and its watches** (src/outbox.stet, src/watch.stet):
-- Replies to requests are taken in order, and none is lost.
-- A watch has at most one unsent result, which is its newest and has a place in the queue. Posting it moves nothing that's queued. A watch isn't taken to have been sent a new result unless that was in a batch.
-- A watch's range and period are refused just as NOTES.md says, in that order.
+- Replies to requests are handed over for sending in order, and none is skipped.
+- A watch has at most one unsent result, which is its newest. A newer result takes the older one's place in the queue. It doesn't count as sent until it's handed over for sending.
+- The check of a new watch's range and period refuses only a bad range (failure 2), or else a period under 10 (failure 7).
+
+**A watch isn't proved from end to end.** It's only tested that the relay fetches the watch's own cells, from the controller every time, and that the update has the values that were fetched. Nor is it proved that starting or stopping a watch leaves waiting requests and their replies alone, and the tests cover only part of that.
 
 **The bytes and the tokens** (src/wire.stet, src/frames.stet, src/session.stet, src/controller.stet):
 - Replies, updates and trips are written as this page says, and whatever is accepted as a hello, layout, request, watch, stop or answer is read as it says. Every well-formed request, watch, stop and answer is read, and no frame can crash a parser.
@@ -91,7 +95,7 @@ These know a request by its tool and its tag. So they don't tell apart two waiti
 - A connection is served only if the library's check accepted the token in its first frame, against the list for its own kind. A controller is served under that token's name.
 
 ## What's only tested
-Apart from trip numbers, the proofs stop at the loops in src/tool.stet and src/controller.stet, which carry messages between the sockets, the parsers and the hub. So these are tested, on a simulated network with two controllers:
+The loops in src/tool.stet and src/controller.stet carry messages between the sockets, the parsers and the hub. Nothing about them is proved but the trip numbers. These are tested, on a simulated network with two controllers:
 - That those loops pass each message on, wake when there's work, and send a controller one request at a time.
 - That a controller that has left or spoken unasked isn't sent the next trip.
 - That a tool that closes, stops sending or is reset has every whole write that reached the relay taken, in order.
@@ -110,7 +114,7 @@ These are tested by examples, or against a model on random requests:
 
 test/run.stet runs the built relay with 100 tools, the largest layout, a line full of the longest reads and writes, tools that leave 5,000 writes behind, 70,000 numbered trips, the longest recent reads of every cell, and 4,096 of the longest watches. It fails if long writes, many gaps, long reads that wait through many trips or a burst of requests or watches at a full line slow the relay down many times over.
 
-It's checked at run time that a message fits in a frame, and that a tool, a watch or a controller that's looked up is there. Only a bug could fail those checks, and it would end one connection.
+It's checked at run time that a message fits in a frame, and that a tool, a watch, a fetch or a controller that's looked up is there. Only a bug could fail those checks, and it would end one connection.
 
 ## The code
 In src/, `span` and `layout` say which reads are legal, `plan` combines them, `cell_set` tracks what each still lacks, `latest` holds the newest values and their times, and `waiting_read` and `line` keep the order and slice the answers. `watch` says when a watch's turn comes, and `outbox` holds what a tool has yet to be sent. None of those waits. `hub` is the state that connections share, and `session`, `tool` and `controller` serve the connections, using `frames`, `backlog`, `wire` and `messages`. `tokens` reads the two variables.
