@@ -1396,11 +1396,21 @@ type FakePress {
   changed: Map<Int, Int> = Map(),
   filler: Int? = none,  // What every cell holds instead.
   bad_cell: Int? = none,
+  block_starts: List<Int> = [],  // It refuses a read that has one of these and the cell below.
   delay: Duration = 0s,
   trips: List<Text> = [],
 }
 
-shared port Press = FakePress { set, fill, refuse, slow_down, time_per_trip, answer, take_trips }
+shared port Press = FakePress {
+  set,
+  fill,
+  refuse,
+  refuse_across,
+  slow_down,
+  time_per_trip,
+  answer,
+  take_trips,
+}
 
 with Press = FakePress {}
 
@@ -1409,6 +1419,8 @@ fn FakePress.set(edit self, cell: Int, value: Int) { @changed[cell] = value }
 fn FakePress.fill(edit self, value: Int) { @filler = value }
 
 fn FakePress.refuse(edit self, cell: Int?) { @bad_cell = cell }
+
+fn FakePress.refuse_across(edit self, take block_starts: List<Int>) { @block_starts = block_starts }
 
 fn FakePress.slow_down(edit self, delay: Duration) { @delay = delay }
 
@@ -1424,6 +1436,7 @@ fn FakePress.answer(edit self, trip: Str) -> Text {
 
   @trips.push("read {start}-{start + count - 1}")
   if @bad_cell is some(cell) and start <= cell < start + count { return "2e {trip[2..10]} 02" }
+  if @block_starts.any(cell => start < cell < start + count) { return "2e {trip[2..10]} 02" }
   if @filler is some(value) { return "20 {trip[2..10]} {value.hex(4).repeat(count)}" }
   values = List.filled_by(count, i => (@changed.get(start + i) else start + i).hex(4))
   "20 {trip[2..10]} {values.join("")}"
@@ -1672,6 +1685,60 @@ test "tools that watch and write at once each see their own writes, and end with
 
       expect stored == 104 and last == update(0, "00 0068 0068 0068")
     }))
+  })
+}
+
+// ## Long reads that are refused
+
+// Sends these while the press holds back another answer. Returns the replies, sorted.
+fn read_together(reads: [Text]) -> List<Text> {
+  Press.slow_down(1s)
+  exchange("b", [read_cells(0, 60_000, 1)], [])
+  exchange("a", reads, [])
+  Press.slow_down(0s)
+  wait(1s)
+  receive("a").sorted()
+}
+
+fn long_and_short_read() -> List<Text> {
+  reads: List<Text> = [read_cells(1, 0, 400), read_cells(2, 90, 20)]
+  each(reads, reads.reversed())
+}
+
+test "a long read isn't refused because another shifted its trips" with scenarios {
+  with_running_press(100, () => {
+    Press.refuse_across([200])
+    expect read_together(long_and_short_read()) == [own_cells(1, 0, 400), own_cells(2, 90, 20)]
+  })
+}
+
+test "nor is a long watch" with scenarios {
+  with_running_press(100, () => {
+    Press.refuse_across([200])
+    told = send("a", [watch_cells(1, 0, 400, 100), watch_cells(2, 90, 20, 100)])
+    wait(2s)
+    expect (told + receive("a")).sorted() == [
+      watching(1),
+      watching(2),
+      update(1, "00 {addresses(0, 400)}"),
+      update(2, "00 {addresses(90, 20)}"),
+    ]
+  })
+}
+
+test "nor is one that was given cells while others tried again" with scenarios {
+  with_running_press(128, () => {
+    Press.refuse_across([128, 256])
+    expect read_together([read_cells(1, 100, 10), read_cells(2, 128, 10), read_cells(3, 128, 256)])
+      == [own_cells(1, 100, 10), own_cells(2, 128, 10), own_cells(3, 128, 256)]
+  })
+}
+
+test "a long read is refused once a trip that it would have sent alone is" with scenarios {
+  with_running_press(100, () => {
+    Press.refuse(250)
+    expect read_together(long_and_short_read()) == [own_cells(2, 90, 20), "9e0000000102"]
+    expect Press.take_trips().last() == "read 200-299"
   })
 }
 
