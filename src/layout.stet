@@ -140,6 +140,17 @@ pub spec fn Layout.has_nothing_extra(self, read: Span, wanted: Span) -> Bool {
   }
 }
 
+// Whether this is one of the trips that a read of `wanted` takes alone. Those lie end to end, from
+// its lowest cell.
+pub spec fn Layout.is_own_trip(self, trip: Span, wanted: Span) -> Bool {
+  decreases wanted.end - wanted.start
+
+  if not @has_no_forbidden_cell(wanted) { return false }
+  first = @first_piece(wanted)
+  trip == first
+    or (first.end < wanted.end and @is_own_trip(trip, Span { start: first.end, end: wanted.end }))
+}
+
 // ## The same rules, as the relay tests them
 
 pub fn Layout.touches_gap(self, cells: Span) -> Bool {

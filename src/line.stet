@@ -413,10 +413,14 @@ spec fn Line.carries_over(self, answer: Answer, later: WaitingRead) -> Bool {
   }
 }
 
-// Whether the trip that's under way has no cell that this caller's read could do without.
+// Whether the trip that's under way is one that this caller's read would have sent alone, and has
+// no cell that it could do without.
 spec fn Line.is_trip_of(self, ticket: Ticket) -> Bool {
   @trip is some(:fetch(asked)) and any read in @reads {
-    read.is_aboard and read.ticket == ticket and @layout.has_nothing_extra(asked, read.wanted)
+    read.is_aboard
+      and read.ticket == ticket
+      and @layout.is_own_trip(asked, read.wanted)
+      and @layout.has_nothing_extra(asked, read.wanted)
   }
 }
 
@@ -456,7 +460,7 @@ pub fn Line.finish_trip(edit self, answer: Answer) -> List<Reply> fails WrongAns
     every read in @reads { (old self).carries_over(answer, read) }
   }
 
-  // A read that gets no cells was refused by the controller, and not over someone else's cells.
+  // A read that gets no cells was refused by the controller, and not for someone else's sake.
   claim if succeeds and old @trip is some(:fetch(_)) {
     every reply in result {
       reply.outcome is :cells(_)

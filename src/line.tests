@@ -1,3 +1,4 @@
+import random
 import tasks
 import ./span { Boundary }
 
@@ -179,6 +180,66 @@ test "long reads that shared a refused trip try again separately, and keep their
   expect line.fetch(8, 10) == [reply(1, :cells([104, 105, 106, 107, 108, 109]))]
   expect line.fetch(0, 4) == []
   expect line.refuse(10, 12) == [reply(2, :refused(2))]
+}
+
+// A controller may refuse a read for any reason. This one refuses `sixths` in 6 of all the reads
+// that there are, and its seed says which.
+data Picky { layout: Layout, seed: u16, sixths: Int }
+
+fn Picky.answer(self, trip: Span) -> Answer {
+  var rng = random.new(@seed * 10_000 + trip.start * 100 + trip.end)
+  if rng.below(6) < @sixths { :refused(2) } else { :fetched(addresses(trip)) }
+}
+
+// The trips that a read takes when it has the line to itself.
+fn Picky.own_trips(self, wanted: Span) -> List<Span> {
+  var line = Line(@layout), trips = List<Span>()
+  line.add_read(ticket(0), wanted)
+  while line.start_trip(now()) is some(:fetch(trip)) {
+    trips.push(trip)
+    _ = line.finish_trip(:fetched(addresses(trip)))
+  }
+
+  trips
+}
+
+type Caller = reads | watches | was_refused
+type Crowd = List<(Caller, Cell, Count, Bool)> where it.size <= 8
+
+test "whatever a controller refuses, a read is refused only on a trip that it takes alone" (
+  max_read: MaxRead,
+  drawn_pairs: FewCells,
+  seed: u16,
+  crowd: Crowd,
+) {
+  pairs = if max_read == 1 { Set<Int>() } else { Set.of(drawn_pairs.map(cell => cell / 3 * 3)) }
+  layout = Layout.declare(max_read, [], pairs) else panic("a valid layout")
+  picky = Picky { layout, seed, sixths: each(1, 3) }
+  var line = Line(layout), waiting = Map<u32, Span>()
+  for at, (caller, start, count, has_trip_after) in crowd {
+    (tag, wanted) = (u32(at), cells(start, start + count))
+    waiting[tag] = wanted
+    if caller is :reads {
+      line.add_read(ticket(tag), wanted)
+    } else {
+      line.add_fetch(watch(tag), wanted, is_suspect: caller is :was_refused)
+    }
+
+    if has_trip_after { picky.check_trip(edit line, edit waiting) }
+  }
+
+  // Each read needs at most a trip for each cell, and one that's refused and tried again.
+  for _ in 0..15 * crowd.size { picky.check_trip(edit line, edit waiting) }
+  expect waiting.is_empty()
+}
+
+fn Picky.check_trip(self, edit line: Line, edit waiting: Map<u32, Span>) {
+  some(:fetch(trip)) = line.start_trip(now()) else return
+  for given in line.finish_trip(@answer(trip)) {
+    wanted = waiting.swap_remove(given.ticket.tag) else panic("a stray reply")
+    if given.outcome == :cells(addresses(wanted)) { continue }
+    expect given.outcome == :refused(2) and @own_trips(wanted).has(trip)
+  }
 }
 
 // ## The fetches of watches
