@@ -1,8 +1,7 @@
 # Notes
 
 ## Open questions
-- May a recent read be answered at once across a write? Its ticket doesn't mention writes, but rules 4, 5 and 8 forbid that, so the relay says no, even for a write to other cells. A controller that's written to often will answer few recent reads at once.
-- Does a write that the controller refused count for that? The relay says only while it waits. It changed nothing, so the values from before it may then be used again.
+None.
 
 ## Rules that must always hold
 1. I get exactly the cells that I asked for, and never someone else's answer.
@@ -19,6 +18,7 @@
 12. However many watches there are, my read or write waits for at most one fetch of each.
 13. I never get a value that's older than I allowed.
 14. My ordinary reads and my watches get their values from the controller every time.
+15. A read that my controller would serve if I were alone is never refused because of someone else's.
 
 ## Other rules
 - Every tool and controller needs a token, and any tool may read and write any controller.
@@ -30,7 +30,7 @@
 - A read never waits for company. It goes as soon as the controller is free, and the oldest waiting read is always on the next read trip.
 - Reads that wait between the same two writes take the fewest trips that could fetch what they still need, while the controller refuses nothing and nothing more arrives. No read that waits uses a trip that set out before it arrived.
 - A read that waits, and fits in one trip, comes from one trip. A longer one is spread over several, in any order, so only its pairs are sure to be from one moment. It can be on more trips than it would have taken alone.
-- If the controller refuses a combined read, the callers try again separately, apart from any who would have sent just that read.
+- A read's *own trips* are those that it would take if it were alone from the start. It's given a refusal only for the first of those that it still needs. After any other refusal it keeps the cells that it has, and tries again with its own trips.
 - A write that fails doesn't stop the requests after it. Wait for its reply if the next one depends on it.
 - A layout is refused if two pairs overlap, a pair is half forbidden or runs past the last cell, or it has pairs and a largest read of 1. Gaps may meet or overlap, even inside a pair, and nothing has to be in order.
 - Trips saved is what the requests would have taken one by one, less the trips made. A refused combined read counts against it, so it can be negative. It can be a little low while long reads are part done, and stays so if their tools leave. It may be an estimate if a long read is refused partway. Both counts start again when the controller dials in.
@@ -44,6 +44,7 @@
 
 ## Other rules for recent reads
 - A recent read is answered at once, with each cell's newest value, if all of its cells were fetched less than its age ago and since the last stored write, and no write to that controller is waiting or under way. Otherwise it's an ordinary read of all of its cells, as it always is with an age of 0.
+- A recent read never crosses a write, even one to other cells. A write that the controller refuses holds recent reads back only while it waits, and the values from before it may then be used again.
 - A value's age runs from when its trip set out to when the relay takes the request.
 - Every cell of a read trip that the controller answered with values counts, whoever it was for, and even if nobody asked for it. The cells of one answer may come from different trips, but a pair's halves don't.
 - Nothing is kept from before the controller last dialed in.
@@ -58,5 +59,5 @@
 - A watch's first result is always sent, and a later one only if it differs from the last update sent. Values are all of the watch's cells, from one fetch.
 - For a tool that reads slowly, the relay keeps only each watch's newest unsent result, beyond about 64 KB that it has begun to send. That takes the place of the one it replaces, so it can come before the reply to a write that it shows. The tool's requests are still taken meanwhile, and the 60 seconds for sending apply.
 - A watch's result is failure 1 as soon as its controller is offline, and failure 3 while the layout forbids one of its cells. Neither ends it. A controller that dials in over a live connection gives its watches failure 1 first, and then their new results.
-- If the controller refuses a watch's own read, the result is that refusal. Until it gets values or the controller dials in again, it's fetched separately: it shares a trip only with reads, or other refused watches, that would have sent just the same one.
+- If the controller refuses a watch's own trip, the result is that refusal. Until it gets values or the controller dials in again, it's fetched separately: it shares a trip only with reads, or other refused watches, that would have sent just the same one.
 - A watch ends when it's stopped, or when its tool closes, even just the sending side. No further trip sets out for it. A result that's unsent at a stop still comes before the stop's reply. A watch among a closed tool's remaining frames is dropped, like a read.

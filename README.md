@@ -67,7 +67,7 @@ A *request* here is a read, a recent read, a write or a call for statistics. A *
 - A read that waits gets cells only from trips that set out after it arrived, and after every earlier write had finished. No write overtakes a read or another write.
 - A recent read is answered at once if, and only if, no write is waiting or under way and all of its cells are fresh. A cell is fresh if its last trip set out less than `age` ago, and no write has been stored since. The read gets each cell's newest value, no forbidden cell, and both halves of a pair from one trip. That changes nothing in the line but the statistics.
 - A write's caller is told what the controller said: stored, or refused with its code. If the controller is lost, a write that's under way is reported as unconfirmed, and every other request as offline.
-- A read is given the controller's refusal only if that trip was for just its own cells and their other halves.
+- A read is given the controller's refusal only for one of the trips that it would take alone, which lie end to end from its lowest cell, and have just its own cells and their other halves. That a read which is alone does take those trips is only tested.
 - There's one trip at a time, and one can always start if none is under way and something is waiting. The read at the front is on every read trip, and any answer that fits the trip is taken.
 - No request is answered twice or lost, apart from the reads of a tool that has left and the fetch of a watch that has ended.
 - A fetch is a read under all of these rules, but doesn't count toward a full line. A watch never has two fetches waiting, and a new one joins at the back. That it then stays behind older reads is only tested.
@@ -107,7 +107,7 @@ The loops in src/tool.stet and src/controller.stet carry messages between the so
 
 These are tested by examples, or against a model on random requests:
 - That reads that wait together take the fewest trips possible, long or short and in any order, that the read at the front is the oldest, and that every request gets its turn.
-- That reads try again separately after a refusal, and the count of trips made and saved, including by recent reads.
+- That reads try again with their own trips after a refusal, whichever reads the controller refuses, and the count of trips made and saved, including by recent reads.
 - That a tool that leaves has its reads dropped from every line, and disturbs nothing else.
 - That a watch is never left wrong, never goes backward, shows nothing from before a write that its tool was told of, repeats no update, and has none outside its `93` and `94`. The proofs above cover only parts of that.
 - That adding a read to the hub copies no more for long requests, a large layout or many connections.

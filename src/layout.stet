@@ -143,6 +143,7 @@ pub spec fn Layout.has_nothing_extra(self, read: Span, wanted: Span) -> Bool {
 // Whether this is one of the trips that a read of `wanted` takes alone. Those lie end to end, from
 // its lowest cell.
 pub spec fn Layout.is_own_trip(self, trip: Span, wanted: Span) -> Bool {
+  claim if result { @is_legal_read(trip) and @has_nothing_extra(trip, wanted) }
   decreases wanted.end - wanted.start
 
   if not @has_no_forbidden_cell(wanted) { return false }
@@ -180,6 +181,27 @@ pub fn Layout.first_piece(self, cells: Span) -> Span {
   limit = start + @max_read
   if end <= limit { return Span { start, end } }
   Span { start, end: if @is_inside_pair(limit) { limit - 1 } else { limit } }
+}
+
+// Returns the trip that comes after this one, when a read of `wanted` is alone.
+pub fn Layout.own_trip_after(self, trip: Span, wanted: Span) -> Span {
+  proved require @is_own_trip(trip, wanted) and trip.end < wanted.end
+  claim @is_own_trip(result, wanted) and result.has(trip.end)
+
+  proof own_trips_continue(self, trip, wanted)
+  @first_piece(Span { start: trip.end, end: wanted.end })
+}
+
+proof fn own_trips_continue(layout: Layout, trip: Span, wanted: Span) {
+  require layout.is_own_trip(trip, wanted) and trip.end < wanted.end
+  claim wanted.start < trip.end
+  claim layout.is_own_trip(layout.first_piece(Span { start: trip.end, end: wanted.end }), wanted)
+  decreases wanted.end - wanted.start
+
+  first = layout.first_piece(wanted)
+  if trip != first {
+    own_trips_continue(layout, trip, Span { start: first.end, end: wanted.end })
+  }
 }
 
 // Returns the shortest read that has this cell: the cell alone, or its pair.

@@ -38,7 +38,7 @@ pub type Line {
   latest: Frozen<Latest>,
   pub readonly stats: Stats = Stats {},
 }
-  claim every read in @reads { read.is_servable(@layout) }
+  claim every read in @reads { read.is_servable(@layout) and read.knows_own_trip(@layout) }
 
   // A watch never has more than one fetch waiting, so a request waits for at most one of each.
   claim has_one_fetch_each(@reads)
@@ -222,7 +222,7 @@ pub fn Line.add_read(edit self, ticket: Ticket, wanted: Span) fails Failure {
 
   if @layout.touches_gap(wanted) { fail :forbidden }
   if @waiting_count() >= max_waiting { fail :busy }
-  @reads.push(WaitingRead(ticket, wanted, writes_before: @writes_finished + @writes.size))
+  @reads.push(WaitingRead(@layout, ticket, wanted, writes_before: @writes_finished + @writes.size))
 }
 
 // Whether a recent read of these cells is to be answered at once.
@@ -250,7 +250,8 @@ pub fn Line.read_recent(
   claim every other: Ticket { @replies_owed(other) == (old self).replies_owed(other) }
 
   if not @writes.is_empty() or not @latest.is_recent(wanted, age, now) { return none }
-  var served = WaitingRead(ticket, wanted, writes_before: @writes_finished).after_fetch(wanted)
+  var served =
+    WaitingRead(@layout, ticket, wanted, writes_before: @writes_finished).after_fetch(wanted)
   @stats.saved = add_trips(@stats.saved, served.count_own_trips(@layout))
   @latest.values_of(wanted)
 }
@@ -298,7 +299,7 @@ pub fn Line.add_fetch(edit self, ticket: Ticket, wanted: Span, is_suspect: Bool 
   if @layout.touches_gap(wanted) { fail :forbidden }
   if @fetching.has(ticket) { return }
   @fetching.add(ticket)
-  fetch = WaitingRead(ticket, wanted, writes_before: @writes_finished + @writes.size)
+  fetch = WaitingRead(@layout, ticket, wanted, writes_before: @writes_finished + @writes.size)
   @reads.push(WaitingRead { ..fetch, goes_alone: is_suspect, is_suspect })
 }
 
@@ -345,11 +346,12 @@ pub fn Line.start_trip(edit self, now: MonotonicTime) -> Trip? {
 // Returns the read to make for those that are due, of which the oldest is first.
 fn choose_read(layout: Layout, due: [WaitingRead]) -> Span {
   proved require not due.is_empty() and every read in due { read.is_servable(layout) }
+  proved require due[0].knows_own_trip(layout)
   proved require if layout.fits_in_one_read(due[0].wanted) { due[0].has_no_cells_yet() }
   claim layout.is_legal_read(result) and due[0].can_use(layout, result)
-  claim if due[0].goes_alone { result == due[0].next_piece(layout) }
+  claim if due[0].goes_alone { result == due[0].own_trip }
 
-  if due[0].goes_alone { return due[0].next_piece(layout) }
+  if due[0].goes_alone { return due[0].own_trip }
   var pieces = List<Span>(), loose = CellSet.new(), has_long_read = false
   for at, read in due {
     invariant if at == 0 { pieces.is_empty() } else { pieces.first() == due[0].least_piece(layout) }
@@ -564,6 +566,7 @@ fn Line.share_out(edit self, fetched: Span, values: [u16]) -> List<Reply> {
         outcome: :cells(@latest.values_of(served.wanted)),
       })
     } else {
+      served.advance_own_trip(@layout)
       waiting.push(served)
     }
   }
@@ -580,8 +583,9 @@ fn Line.share_out(edit self, fetched: Span, values: [u16]) -> List<Reply> {
   replies
 }
 
-// The controller may have objected to someone else's cells, or to ones that nobody wanted. So the
-// refusal goes only to reads that would have asked exactly the same, and the others try again.
+// The controller may have objected to someone else's cells, to ones that nobody wanted, or to where
+// the trip was cut. So the refusal goes only to reads that would have asked exactly the same if
+// they had been alone from the start, and the others try again with their own trips.
 fn Line.share_refusal(edit self, asked: Span, code: u8) -> List<Reply> {
   proved require @trip == :fetch(asked)
   claim every ticket: Ticket { @keeps_count_of(ticket, old self, result) }
@@ -596,7 +600,7 @@ fn Line.share_refusal(edit self, asked: Span, code: u8) -> List<Reply> {
         == @reads[..at].count(each => each.ticket == ticket)
     }
 
-    if read.asked_for(@layout, asked) {
+    if read.asked_for(asked) {
       replies.push(Reply { ticket: read.ticket, outcome: :refused(code) })
     } else {
       waiting.push(WaitingRead {

@@ -179,7 +179,7 @@ test "long reads that shared a refused trip try again separately, and keep their
   expect line.refuse(8, 12) == []
   expect line.fetch(8, 10) == [reply(1, :cells([104, 105, 106, 107, 108, 109]))]
   expect line.fetch(0, 4) == []
-  expect line.refuse(10, 12) == [reply(2, :refused(2))]
+  expect line.refuse(8, 12) == [reply(2, :refused(2))]
 }
 
 // A controller may refuse a read for any reason. This one refuses `sixths` in 6 of all the reads

@@ -9,16 +9,25 @@ import ./span { Boundary, Span }
 pub data WaitingRead {
   ticket: Ticket,
   wanted: Span,
-  writes_before: Int,        // How many writes the line had accepted when this read arrived.
+  writes_before: Int,  // How many writes the line had accepted when this read arrived.
   missing: Frozen<CellSet>,  // The wanted cells that no trip has fetched for it yet.
-  cells_counted: Size = 0,   // How far `count_own_trips` has got.
-  is_aboard: Bool = false,   // Whether the trip that's under way set out to fetch cells for it.
+  own_trip: Span,  // Of the trips that it would take alone, the first that it still needs.
+  cells_counted: Size = 0,  // How far `count_own_trips` has got.
+  is_aboard: Bool = false,  // Whether the trip that's under way set out to fetch cells for it.
   goes_alone: Bool = false,  // Whether the controller has refused a trip that it shared.
   is_suspect: Bool = false,  // Whether it's for a watch whose last fetch the controller refused.
 }
 
-pub fn WaitingRead.new(ticket: Ticket, wanted: Span, writes_before: Int) -> WaitingRead {
-  WaitingRead { ticket, wanted, writes_before, missing: Frozen.of(CellSet.of(wanted)) }
+pub fn WaitingRead.new(
+  layout: Layout,
+  ticket: Ticket,
+  wanted: Span,
+  writes_before: Int,
+) -> WaitingRead {
+  proved require layout.has_no_forbidden_cell(wanted)
+
+  missing = Frozen.of(CellSet.of(wanted))
+  WaitingRead { ticket, wanted, writes_before, missing, own_trip: layout.first_piece(wanted) }
 }
 
 pub spec fn WaitingRead.has_no_cells_yet(self) -> Bool {
@@ -50,12 +59,24 @@ pub fn WaitingRead.is_long(self, layout: Layout) -> Bool {
   layout.first_piece(@wanted).end < @wanted.end
 }
 
-// What the controller is asked next, if this read goes alone.
-pub fn WaitingRead.next_piece(self, layout: Layout) -> Span {
-  proved require not @is_complete() and layout.has_no_forbidden_cell(@wanted)
-  claim layout.is_legal_read(result) and result.has(@next_cell())
+// Whether `own_trip` is the one of its own trips that has its lowest missing cell.
+pub spec fn WaitingRead.knows_own_trip(self, layout: Layout) -> Bool {
+  layout.is_own_trip(@own_trip, @wanted) and @own_trip.has(@next_cell())
+}
 
-  layout.first_piece(Span { start: @next_cell(), end: @wanted.end })
+// Moves `own_trip` past those whose cells have all come, whichever trips they came on.
+pub fn WaitingRead.advance_own_trip(edit self, layout: Layout) {
+  proved require not @is_complete() and layout.is_own_trip(@own_trip, @wanted)
+  proved require @own_trip.start <= @next_cell()
+  claim identical(self, WaitingRead { ..old self, own_trip: @own_trip })
+  claim @knows_own_trip(layout)
+
+  next_cell = @next_cell()
+  while @own_trip.end <= next_cell {
+    invariant layout.is_own_trip(@own_trip, @wanted) and @own_trip.start <= next_cell
+
+    @own_trip = layout.own_trip_after(@own_trip, @wanted)
+  }
 }
 
 // The least that a trip has to fetch to give this read its next cell.
@@ -99,17 +120,13 @@ pub fn WaitingRead.can_use(self, layout: Layout, fetched: Span) -> Bool {
 // A suspect read is likely to be refused again, and whoever was aboard would have to try again
 // alone. So it shares only with reads that would have sent just the same trip.
 pub fn WaitingRead.may_board(self, layout: Layout, trip: Span, is_trip_suspect: Bool) -> Bool {
-  proved require not @is_complete() and layout.has_no_forbidden_cell(@wanted)
+  proved require layout.has_no_forbidden_cell(@wanted)
 
-  @can_use(layout, trip) and (not (@is_suspect or is_trip_suspect) or @next_piece(layout) == trip)
+  @can_use(layout, trip) and (not (@is_suspect or is_trip_suspect) or @own_trip == trip)
 }
 
 // Whether the trip that's under way is just what this read would have sent by itself.
-pub fn WaitingRead.asked_for(self, layout: Layout, trip: Span) -> Bool {
-  proved require not @is_complete() and layout.has_no_forbidden_cell(@wanted)
-
-  @is_aboard and @next_piece(layout) == trip
-}
+pub fn WaitingRead.asked_for(self, trip: Span) -> Bool { @is_aboard and @own_trip == trip }
 
 // Whether `later` lacks what this read lacks, apart from the cells that were fetched.
 pub spec fn WaitingRead.is_continued_by(self, later: WaitingRead, fetched: Span) -> Bool {
