@@ -1,15 +1,13 @@
-// Runs the built relay on real sockets, with many tools at once and the largest messages. The
-// program's path is in PROGRAM, and a free port is in PORT.
+// Runs the built relay on real sockets, with many tools at once and the largest messages.
 import exec
 import net
-import settings
 import tasks
 import unix
 import server/listener { Connection }
-
-const tool_token: Literal = "tool-token-0123456789"
-const controller_token: Literal = "press-token-0123456789"
-const lathe_token: Literal = "lathe-token-0123456789"
+import ./harness {
+  check, controller_token, frame, lathe_token, read_frame, read_past_watches, read_reply, request,
+  stop, tool_hello, with_connection, words, words_of,
+}
 
 // ## The controller's cells
 //
@@ -24,43 +22,6 @@ const gap_count = 12_286
 
 fn is_inside_pair(at: Int) -> Bool {
   first_pair < at < first_pair + 2 * pair_count and at % 2 == 1
-}
-
-fn check(holds: Bool, rule: Str) {
-  if not holds { panic("broken: {rule}") }
-}
-
-// ## Frames
-
-fn words(values: [Int]) -> List<u8> { values.flat_map(value => copy u16(value).be_bytes()[..]) }
-
-fn words_of(bytes: [u8]) -> List<Int> {
-  List.filled_by(bytes.size / 2, i => Int(bytes[2 * i]) * 256 + bytes[2 * i + 1])
-}
-
-fn frame(body: [u8]) -> List<u8> { concat([words([body.size]), body]) }
-
-fn read_frame(edit connection: Connection) -> List<u8> {
-  connection.read_exact(words_of(connection.read_exact(2))[0])
-}
-
-fn request(kind: u8, tag: Int, fields: [Int], to: Str = "press") -> List<u8> {
-  frame(concat([[kind], words([0, tag]), [u8(to.size)], to, words(fields)]))
-}
-
-// Returns what follows the tag of the next reply.
-fn read_reply(edit connection: Connection, kind: u8) -> List<u8> {
-  body = read_frame(edit connection)
-  check(body[0] == kind, "a reply is of the right kind")
-  copy body[5..]
-}
-
-fn with_connection<E>(port: net.Port, hello: [u8], use: fn(edit Connection) fails E) {
-  socket = net.connect("127.0.0.1", port)
-  var connection = listener.wrap_outgoing(socket.id(), 120s)
-  connection.send(hello)
-  check(read_frame(edit connection) == [0x80], "the relay welcomes a good token")
-  use(edit connection)
 }
 
 // ## The controller
@@ -97,8 +58,6 @@ fn answer_trips(edit connection: Connection) {
 }
 
 // ## The tools
-
-fn tool_hello() -> List<u8> { frame(concat([[0x01], tool_token])) }
 
 fn with_tools<E>(port: net.Port, count: Size, use: concurrent fn(Int, edit Connection) fails E) {
   hello = tool_hello()
@@ -486,8 +445,6 @@ fn stop_while_reading(edit tool: Connection) {
   _ = read_reply(edit tool, 0x92)
 }
 
-fn stop(tag: Int) -> List<u8> { frame(concat([[0x14], words([0, tag])])) }
-
 // Times 64 tools that each start and stop a watch 512 times.
 fn time_watch_burst(port: net.Port) -> Duration {
   start = Clock.monotonic()
@@ -557,15 +514,6 @@ fn check_shutdown(port: net.Port, stop_relay: fn()) {
   })
 }
 
-// Returns the next frame of this kind.
-fn read_past_watches(edit tool: Connection, kind: u8) -> List<u8> {
-  loop {
-    body = read_frame(edit tool)
-    if body[0] == kind { return body }
-    check(body[0] is 0x93..=0x95, "a tool is sent nothing else")
-  }
-}
-
 fn run_tools(port: net.Port) {
   with_tools(port, 100, (index, edit tool) => write_and_poll(index, edit tool))
   with_tools(port, 16, (index, edit tool) => flood_reads(index, edit tool))
@@ -585,24 +533,8 @@ fn run_tools(port: net.Port) {
 }
 
 fn main() {
-  program = Env.get("PROGRAM") else panic("PROGRAM isn't set")
-  port = settings.port("PORT") else panic("PORT isn't set")
-  command = exec.any_program(program, ["--listen", "127.0.0.1:{port}", "--timeout", "60s"])
-  tokens = [
-    exec.EnvVar { name: "TOOL_TOKENS", value: "panel:{tool_token}" },
-    exec.EnvVar {
-      name: "CONTROLLER_TOKENS",
-      value: "press:{controller_token},lathe:{lathe_token}",
-    },
-  ]
-  :started(relay) = exec.start(command, exec.Start {
-    output: :pipe,
-    error: :inherit,
-    settings: tokens,
-  }) else panic("the relay didn't start")
-
-  if Exec.stream(relay, :output)?.next() is none { panic("the relay didn't start") }
-
+  port = harness.port()
+  relay = harness.start_relay()
   with_connection(port, controller_hello(), (edit controller) => {
     tasks.cancel_when_with(
       edit controller,
