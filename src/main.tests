@@ -1197,15 +1197,16 @@ test "a shutdown lets the requests that were accepted finish" with scenarios {
   })
 }
 
-test "a shutdown waits up to ten seconds, and doesn't say that a write failed" with scenarios {
+test "a shutdown waits up to ten seconds, and doesn't say that a write failed if it was sent"
+    with scenarios {
   with_patient_relay("10m", () => {
-    exchange("a", [write(1, "0000 1111")], [])
+    exchange("a", [write(1, "0000 1111"), write(2, "0000 2222"), read(3, "0000 0001")], [])
     expect_frames("press", ["a1 00000001 0000 1111"])
     since = checkpoint()
     send_sigterm()
     expect since.exit_codes() == [0]
     expect 9000 < checkpoint().at - since.at <= 10_000
-    expect_frames("a", ["ff 07", "closed"])
+    expect_frames("a", ["9f 00000001 06", "9f 00000002 01", "9f 00000003 01", "ff 07", "closed"])
   })
 }
 
@@ -1912,6 +1913,97 @@ test "a shutdown doesn't reset it while a reply is still on its way" with scenar
     }, send_sigterm)
 
     expect told.has("9100000001")
+  })
+}
+
+// ## Any tool that's behind in a shutdown
+
+// The tool's system accepts less than this many long frames, and the relay's holds as many again.
+const frames_to_fall_behind = 8
+
+type LongFrames = Int where 0 <= it <= 40
+type CatchUpMs = Int where 100 <= it <= 9800
+type LateInput = nothing | a_read | part_of_a_read | a_bad_frame | a_flood
+
+// Has the tool start this many watches, whose first results are all that they have.
+fn Peer.start_long_watches(self, first_tag: Int, count: Int) {
+  @send(List.filled_by(count, i => watch(first_tag + i, 0, 2048)))
+  wait(10ms)
+}
+
+fn Peer.send_late(self, input: LateInput) {
+  late = framed(read(9, "0000 0001"))
+  _ = Net.write(@socket, match input {
+    :nothing => late[..0]
+    :a_read => late
+    :part_of_a_read => late[..5]
+    :a_bad_frame => framed("77")
+    :a_flood => late.repeat(20_000)
+  })
+}
+
+test "a tool that catches up in a shutdown gets every reply, whatever it sends first" (
+  updates: LongFrames?,
+  reads: LongFrames,
+  is_write_unfinished: Bool,
+  late_input: LateInput,
+  catch_up_ms: CatchUpMs,
+) with scenarios {
+  with_running_press(2048, () => {
+    Press.fill(7)
+    var tool = new_tool()
+    if updates is some(count) { tool.start_long_watches(0, count) }
+    if is_write_unfinished { Press.slow_down(400ms) }
+    tool.send(List.filled(reads, read_cells(1, 0, 2048)) + [write(2, "1388 0007")])
+    wait(200ms)
+
+    since = checkpoint()
+    (told, _) = tasks.all(() => {
+      wait(1ms * catch_up_ms)
+
+      // A tool whose system has every reply isn't waited for. If it then sends, a simulated system
+      // throws those replies away, which the relay can't prevent.
+      if (updates else 0) + reads >= frames_to_fall_behind { tool.send_late(late_input) }
+      tool.read_all()
+    }, send_sigterm)
+
+    expect told.count(body => body == "9000000001{"0007".repeat(2048)}") == reads
+    expect told.has("9100000002") and since.exit_codes() == [0]
+  })
+}
+
+test "one that never reads delays the exit only if it's owed a reply, and by 10 seconds at most" (
+  updates_before: LongFrames,
+  updates_after: LongFrames,
+  late_input: LateInput,
+) with scenarios {
+  with_running_press(2048, () => {
+    Press.fill(7)
+    tool = new_tool()
+    tool.start_long_watches(0, updates_before)
+
+    // The reply is sent together with the updates after it.
+    tool.send([request("12", 1, "")] + List.filled_by(updates_after, i => watch(100 + i, 0, 2048)))
+    wait(200ms)
+
+    since = checkpoint()
+    (taken, _) = tasks.all(
+      () => {
+        send_sigterm()
+        checkpoint().at - since.at
+      },
+      () => {
+        wait(100ms)
+        tool.send_late(late_input)
+      },
+    )
+
+    expect since.exit_codes() == [0]
+    expect if updates_before < frames_to_fall_behind {
+      taken < 2000
+    } else {
+      9800 < taken <= 10_000
+    }
   })
 }
 
