@@ -19,6 +19,7 @@ None.
 13. I never get a value that's older than I allowed.
 14. My ordinary reads and my watches get their values from the controller every time.
 15. A read that my controller would serve if I were alone is never refused because of someone else's.
+16. If I catch up within a shutdown's 10 seconds, I get the reply to every request that the relay accepted.
 
 ## Other rules
 - Every tool and controller needs a token, and any tool may read and write any controller.
@@ -40,7 +41,8 @@ None.
 - A connection that has signed in may be silent for any time. Before that, or partway through a frame, it has 60 seconds.
 - A relay with no room for another connection closes one that has spent 5 seconds without finishing its first frame. If there's none, the newcomer is told to try again later, even if it's a controller dialing in again.
 - If either variable has a token of over 255 bytes, the relay exits with code 2 before it listens. The message names the variable and the limit, and never shows the token.
-- On SIGTERM the relay takes no new requests, and gives the accepted ones up to 10 seconds to finish. It ends every watch, and doesn't wait for a trip that no request needs. A tool that's behind with its updates gets half a second to catch up, and may then be reset, unless that would lose the reply to a request.
+- On SIGTERM the relay takes no new requests, and gives the accepted ones up to 10 seconds to finish. It ends every watch, and doesn't wait for a trip that no request needs. A request that's still unfinished after 9.4 seconds fails as if its controller had been lost.
+- In a shutdown, the relay waits up to 9.95 seconds for a tool to receive the replies to its requests, and drops whatever it sends meanwhile. A reply counts as received once the tool's system has acknowledged it. A tool that's behind with nothing but updates gets half a second to catch up, and may then be reset.
 
 ## Other rules for recent reads
 - A recent read is answered at once, with each cell's newest value, if all of its cells were fetched less than its age ago and since the last stored write, and no write to that controller is waiting or under way. Otherwise it's an ordinary read of all of its cells, as it always is with an age of 0.

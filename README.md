@@ -48,6 +48,8 @@ Between a watch's `93` and its `94` come updates: `95` tag:4, and then `00` valu
 
 A tool may close without waiting, and every whole write that reaches the relay is still taken, in order. **But a reset connection can lose bytes on the way.** A tool's system resets it if the tool closes with anything unread, even the welcome, or if a reply or an update arrives after the close. Whatever it had yet to deliver is then lost, which is likely beyond about 64 KB. To send more than that, close just the sending side, and read until the relay closes. Only a reply shows that a write was made.
 
+On SIGTERM the relay takes no more requests, and waits up to 10 seconds for each tool's system to acknowledge the replies that it's owed. It can't see whether the tool has read them. A tool that sends after the relay has gone is reset: Linux still lets it read what had arrived, but some systems don't.
+
 | The relay sends a controller | The controller answers |
 |-|-|
 | Read: `a0` trip:4, start:2, count:2 | `20` trip:4, value:2… |
@@ -95,7 +97,7 @@ The proofs know a request by its tool and its tag. So if a tool has two waiting 
 - A connection is served only if the library's check accepted the token in its first frame, against the list for its own kind. A controller is served under that token's name.
 
 ## What's only tested
-The loops in src/tool.stet and src/controller.stet carry messages between the sockets, the parsers and the hub. Nothing about them is proved but the trip numbers. These are tested, on a simulated network with two controllers:
+The loops in src/tool.stet, src/backlog.stet and src/controller.stet carry messages between the sockets, the parsers and the hub. Nothing about them is proved but the trip numbers. These are tested, on a simulated network with two controllers:
 - That those loops pass each message on, wake when there's work, and send a controller one request at a time.
 - That a controller that has left or spoken unasked isn't sent the next trip.
 - That a tool that closes, stops sending or is reset has every whole write that reached the relay taken, in order.
@@ -103,6 +105,7 @@ The loops in src/tool.stet and src/controller.stet carry messages between the so
 - That a trip's time is taken before it's sent, and that an age of 0 always gives an ordinary read, which relies on the clock never going backward.
 - When watches fall due, their limits, and that a refused one is fetched separately.
 - That a watching tool that reads slowly holds up nobody, still has its requests, stops and close taken, and doesn't delay a shutdown.
+- That a tool that's behind in a shutdown gets every reply if it catches up in time, whatever it sends, and delays the exit only while it's owed one.
 - The welcome, which failure a request is turned away with, the numbers of the failures and of the reasons for closing, that a good hello or layout is accepted, that the relay starts only if every token fits in a hello, and that no token is logged.
 
 These are tested by examples, or against a model on random requests:
@@ -112,9 +115,9 @@ These are tested by examples, or against a model on random requests:
 - That a watch is never left wrong, never goes backward, shows nothing from before a write that its tool was told of, repeats no update, and has none outside its `93` and `94`. The proofs above cover only parts of that.
 - That adding a read to the hub copies no more for long requests, a large layout or many connections.
 
-test/run.stet runs the built relay with 100 tools, the largest layout, a line full of the longest reads and writes, tools that leave 5,000 writes behind, 70,000 numbered trips, the longest recent reads of every cell, and 4,096 of the longest watches. It fails if long writes, many gaps, long reads that wait through many trips or a burst of requests or watches at a full line slow the relay down many times over.
+test/run.stet runs the built relay with 100 tools, the largest layout, a line full of the longest reads and writes, tools that leave 5,000 writes behind, 70,000 numbered trips, the longest recent reads of every cell, and 4,096 of the longest watches. It fails if long writes, many gaps, long reads that wait through many trips or a burst of requests or watches at a full line slow the relay down many times over. test/shutdown.stet shuts it down while a tool is behind and still sending.
 
 It's checked at run time that a message fits in a frame, and that a tool, a watch, a fetch or a controller that's looked up is there. Only a bug could fail those checks, and it would end one connection.
 
 ## The code
-In src/, `span` and `layout` say which reads are legal, `plan` combines them, `cell_set` tracks what each still lacks, `latest` holds the newest values and their times, and `waiting_read` and `line` keep the order and slice the answers. `watch` says when a watch's turn comes, and `outbox` holds what a tool has yet to be sent. None of those waits. `hub` is the state that connections share, and `session`, `tool` and `controller` serve the connections, using `frames`, `backlog`, `wire` and `messages`. `tokens` reads the two variables.
+In src/, `span` and `layout` say which reads are legal, `plan` combines them, `cell_set` tracks what each still lacks, `latest` holds the newest values and their times, and `waiting_read` and `line` keep the order and slice the answers. `watch` says when a watch's turn comes, and `outbox` holds what a tool has yet to be sent. None of those waits. `hub` is the state that connections share, and `session`, `tool` and `controller` serve the connections, using `frames`, `backlog`, `shutdown`, `wire` and `messages`. `tokens` reads the two variables.

@@ -1,13 +1,17 @@
-// Sends to a tool that has watches, without waiting for it. Updates come unasked, and can fill its
-// socket at any time. `Connection.send` would then keep the relay from seeing its requests, its
-// stops and its close.
+// Sends to a tool, and knows which replies have yet to reach it.
+//
+// `Connection.send` waits until the socket has taken everything. Updates come unasked and can fill
+// it at any time, so that would keep the relay from seeing a watching tool's requests, its stops
+// and its close. It would also keep it from seeing any tool through a shutdown.
 import net
 import tasks
 import server/listener
 import ./messages { Reply }
+import ./shutdown
 import ./wire
 
 const write_timeout = 60s
+const shutdown_check_interval = 500ms
 const shutdown_grace = 500ms
 
 // How long to wait before trying a full socket again.
@@ -19,7 +23,6 @@ pub type Backlog {
   bytes: List<u8> = [],
   bytes_since_answer: Int = 0,  // How many have been added since the last reply to a request.
   last_progress: MonotonicTime,
-  is_in_use: Bool = false,
 }
 
 pub fn Backlog.new(socket: net.ConnId) -> Backlog {
@@ -28,63 +31,84 @@ pub fn Backlog.new(socket: net.ConnId) -> Backlog {
 
 pub fn Backlog.is_empty(self) -> Bool { @bytes.is_empty() }
 
-pub fn Backlog.start(edit self, replies: [Reply]) {
-  require @is_empty()
-
+pub fn Backlog.add(edit self, replies: [Reply]) {
+  if @is_empty() { @last_progress = Clock.monotonic() }
   for reply in replies {
     frame = wire.reply(reply)
     @bytes.extend(frame)
     @bytes_since_answer = if reply.ticket.is_watch { @bytes_since_answer + frame.size } else { 0 }
   }
-
-  @is_in_use = true
-  @last_progress = Clock.monotonic()
 }
 
 // Fails as `Connection.send` does, if the tool has gone or has accepted nothing for too long.
 pub fn Backlog.send_some(edit self) fails listener.EndReason {
   if @is_empty() { return }
   :sent(count) = Net.write_some(@socket, @bytes) else fail :aborted
-  @bytes.remove_range(0, count)
+  @count_as_accepted(count)
+}
+
+// Like `send_some`, but waits until it's all accepted, or a shutdown begins.
+pub fn Backlog.send_all(edit self) fails listener.EndReason {
+  @send_some()
+  while not @is_empty() and not listener.is_draining() {
+    (ending, count) = net.write_counted(@socket, @bytes, idle: shutdown_check_interval)
+    @count_as_accepted(count)
+    if ending is not (:sent | :timed_out) and not listener.is_draining() { fail :aborted }
+  }
+}
+
+fn Backlog.count_as_accepted(edit self, count: Size) fails listener.EndReason {
+  if count == @bytes.size { @bytes = [] } else { @bytes.remove_range(0, count) }
   if count > 0 { @last_progress = Clock.monotonic() }
   if Clock.monotonic() - @last_progress >= write_timeout { fail :aborted }
 }
 
 // A goodbye mustn't be sent partway through a frame, where it would pass for values.
-//
-// In a shutdown, the listener would then wait for the tool to receive everything. A tool that's
-// behind with its updates isn't given long for that.
 pub fn Backlog.finish(edit self) fails listener.EndReason {
-  if not @is_in_use { return }
+  @send_all()
+  if listener.is_draining() { shutdown.in_time_left(() => @wait_for_delivery()) }
+}
+
+// ## In a shutdown
+
+// Once the relay has closed, any input resets the connection, which loses whatever the tool's
+// system hasn't acknowledged. So a reply to a request is waited for as long as there's time.
+// Updates aren't given long.
+fn Backlog.wait_for_delivery(edit self) fails listener.EndReason {
   started = Clock.monotonic()
-  loop {
-    @send_some()
-    if listener.is_draining() {
-      if @is_empty() and Net.unacked_bytes(@socket) == 0 { return }
-      if Clock.monotonic() - started >= shutdown_grace { @try_to_hang_up() }
-    } else if @is_empty() {
-      return
+  while @undelivered_size() > 0 {
+    is_owed = @undelivered_size() > @bytes_since_answer
+    if not tasks.may_wait() or (not is_owed and Clock.monotonic() - started >= shutdown_grace) {
+      @hang_up()
     }
 
-    // A shutdown may have canceled this task.
-    if as_cleanup(() => tasks.sleep(retry_interval)) is not :woke { fail :aborted }
+    if @linger() is :peer_closed { _ = tasks.sleep(retry_interval) }
   }
 }
 
-// Whether a reset would lose the reply to a request.
-fn Backlog.has_undelivered_answer(self) -> Bool {
-  @bytes.size + Net.unacked_bytes(@socket) > @bytes_since_answer
+fn Backlog.undelivered_size(self) -> Int { @bytes.size + Net.unacked_bytes(@socket) }
+
+// Sends what it can, and then drops input for a moment, since the tool may read nothing until it
+// has finished sending.
+pub fn Backlog.linger(edit self) -> listener.WaitResult fails listener.EndReason {
+  @send_some()
+  if Net.peek(@socket) is :broken { fail :aborted }
+  var input = List<u8>()
+  tasks.limit_waits(
+    retry_interval,
+    () => loop {
+      match Net.read(@socket, edit input, wire.max_body_size) {
+        :ok(_) => input.clear()
+        :closed | :malformed => return :peer_closed
+        :timed_out | :canceled => return :timed_out
+      }
+    },
+  )
 }
 
-// Closes the connection if that loses no reply to a request. The system goes on delivering what it
-// has accepted, unless that ends partway through a frame.
-fn Backlog.try_to_hang_up(self) fails listener.EndReason {
-  if @is_empty() {
-    _ = Net.write_some(@socket, wire.goodbye(:shutting_down))
-  } else if @has_undelivered_answer() {
-    return
-  }
-
+// The system goes on delivering what it has accepted, unless that ends partway through a frame.
+fn Backlog.hang_up(self) fails listener.EndReason {
+  if @is_empty() { _ = Net.write_some(@socket, wire.goodbye(:shutting_down)) }
   Net.close(@socket)
   fail :aborted
 }

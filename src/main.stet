@@ -9,6 +9,7 @@ import tasks
 import server/listener
 import ./hub { Shared }
 import ./session
+import ./shutdown { Shutdown }
 import ./tokens
 
 data Options is cli.Cli {
@@ -29,7 +30,7 @@ fn run(listener_options: listener.Options) {
     started: Clock.monotonic(),
   }
 
-  with Shared = hub.new() {
+  with Shared = hub.new(), Shutdown = shutdown.new() {
     has_listened = listener.serve(
       address.host,
       address.port,
@@ -37,6 +38,7 @@ fn run(listener_options: listener.Options) {
       port => Console.line("listening on {address.line_with_port(port)}"),
       connection => session.serve(edit connection, settings),
       session.send_goodbye,
+      background: shutdown.start_at_signal,
     )
     if not has_listened { tasks.quit(1) }
   }

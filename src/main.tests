@@ -2007,6 +2007,21 @@ test "one that never reads delays the exit only if it's owed a reply, and by 10 
   })
 }
 
+test "nor does it once it has gone" with scenarios {
+  with_running_press(2048, () => {
+    tool = new_tool()
+    if each(true, false) { tool.start_long_watches(0, 1) }
+    tool.send(List.filled(each(10, 40), read_cells(1, 0, 2048)))
+    wait(200ms)
+    _ = tasks.all(expect_prompt_shutdown, () => {
+      wait(700ms)
+      if each(true, false) { Net.shutdown(tool.socket) }
+      wait(100ms)
+      Net.close(tool.socket)
+    })
+  })
+}
+
 // ## Recent reads
 
 fn recent(tag: Int, start: Int, count: Int, age: Int = 5000) -> Text {

@@ -7,6 +7,7 @@ import server/listener
 import ./controller
 import ./frames
 import ./hub
+import ./shutdown
 import ./tool
 import ./wire { Goodbye }
 
@@ -20,7 +21,7 @@ pub data Settings {
 pub const options: listener.Options = listener.Options {
   files_per_connection: 0,
   request_read_timeout: 60s,
-  shutdown_timeout: 10s,
+  shutdown_timeout: shutdown.timeout,
 }
 
 pub fn serve(edit connection: listener.Connection, settings: Settings) fails listener.EndReason {

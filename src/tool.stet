@@ -8,6 +8,7 @@ import ./backlog { Backlog, retry_interval }
 import ./frames
 import ./hub { Shared }
 import ./messages { Command, Reply, SessionId }
+import ./shutdown
 import ./wire { Goodbye }
 
 // A tool's further requests stay unread until it has been sent some replies. That bounds its
@@ -43,33 +44,48 @@ pub fn serve(edit connection: listener.Connection) {
 fn join_and_serve(edit connection: listener.Connection, edit backlog: Backlog) {
   var tool = join()
   tool.converse(edit connection, edit backlog) catch listener.EndReason(ending) {
-    if is_ended_by_peer(connection, ending) { tool.take_last_writes(frames.Leftovers(connection)) }
+    if is_ended_by_peer(connection, ending) {
+      tool.take_last_writes(frames.Leftovers(connection))
+    } else if listener.is_draining() {
+      shutdown.in_time_left(() => tool.wait_for_last_replies(edit backlog))
+      connection.mark_idle()
+      fail listener.EndReason.draining
+    }
+
     fail ending
   }
 }
 
 fn Tool.converse(edit self, edit connection: listener.Connection, edit backlog: Backlog) {
   connection.send(wire.welcome())
+  connection.flush()
   loop {
-    @send_replies(edit connection, edit backlog)
+    @send_replies(edit backlog)
     @submit_requests(() => frames.take_buffered(edit connection))
     @wait(edit connection, backlog)
   }
 }
 
-fn Tool.send_replies(edit self, edit connection: listener.Connection, edit backlog: Backlog) {
+fn Tool.send_replies(edit self, edit backlog: Backlog) {
   if backlog.is_empty() and @has_replies() {
     @take_replies()
-    if @has_watched {
-      connection.flush()
-      backlog.start(@sending)
-    } else {
-      connection.send(@sending.flat_map(reply => wire.reply(reply)))
-    }
+    backlog.add(@sending)
   }
 
-  backlog.send_some()
+  if @has_watched { backlog.send_some() } else { backlog.send_all() }
   if backlog.is_empty() { @count_as_sent() }
+}
+
+// In a shutdown, waits until the backlog has the reply to every request that was accepted.
+fn Tool.wait_for_last_replies(edit self, edit backlog: Backlog) {
+  shared_state.change(Shared, (state, _) => state.end_watches_of(@session))
+  @count_as_sent()
+  loop {
+    if @has_replies() { @take_replies() }
+    backlog.add(@sending)
+    @count_as_sent()
+    if @unanswered == 0 or not tasks.may_wait() or backlog.linger() is :peer_closed { return }
+  }
 }
 
 // A send is aborted if the tool has gone, but also if it's still there and has stopped reading.
@@ -106,10 +122,8 @@ fn Tool.may_submit(self) -> Bool {
 // Waits for a reply, or for more input if there's room for it.
 fn Tool.wait(self, edit connection: listener.Connection, backlog: Backlog) {
   wakeup = hub.wakeup(@session)
-  if @unanswered == 0 {
-    connection.mark_idle()
-    if listener.is_draining() { fail listener.EndReason.draining }
-  }
+  if listener.is_draining() { fail listener.EndReason.draining }
+  if @unanswered == 0 { connection.mark_idle() }
 
   // There may always be more updates. So it looks for input between batches, and lets others run.
   timeout = if not backlog.is_empty() {
@@ -128,7 +142,6 @@ fn Tool.wait(self, edit connection: listener.Connection, backlog: Backlog) {
       () => timeout == forever and @has_replies(),
     )
   } else {
-    connection.flush()
     event = connection.wait_for(wakeup, timeout, () => timeout == forever and @has_replies())
     if event is :peer_closed { fail listener.EndReason.closed }
   }

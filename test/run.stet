@@ -497,18 +497,21 @@ fn fall_behind(edit tool: Connection, watches_before: Int, watch_count: Int) {
 }
 
 // One tool has more unread than its own system holds, and another has more than both systems do.
-// Neither delays the shutdown.
+// Each has received its reply, so neither delays the shutdown.
 fn check_shutdown(port: net.Port, stop_relay: fn()) {
   with_running_lathe(port, () => {
     with_connection(port, tool_hello(), (edit behind) => {
       with_connection(port, tool_hello(), (edit stalled) => {
-        fall_behind(edit behind, 50, 50)
+        fall_behind(edit behind, 1, 50)
         fall_behind(edit stalled, 1, 1024)
         start = Clock.monotonic()
         stop_relay()
         check(Clock.monotonic() - start < 2s, "watches don't delay a shutdown")
         _ = read_past_watches(edit behind, 0x92)
-        check(read_frame(edit behind) == [0xff, 0x07], "the goodbye follows the updates")
+        check(
+          read_past_watches(edit behind, 0xff) == [0xff, 0x07],
+          "the goodbye follows the updates",
+        )
       })
     })
   })
