@@ -488,6 +488,51 @@ fn with_watches_waiting<E>(port: net.Port, tool_count: Size, use: fn() fails E) 
   for socket in take sockets { Net.close(socket) }
 }
 
+// The median wait for a read of one of the press's cells, over a second.
+fn median_wait(port: net.Port) -> Duration {
+  var waits = List<Duration>()
+  with_connection(port, tool_hello(), (edit tool) => {
+    started = Clock.monotonic()
+    while Clock.monotonic() - started < 1s {
+      sent = Clock.monotonic()
+      tool.send(request(0x10, 0, [0, 1]))
+      _ = read_reply(edit tool, 0x90)
+      waits.push(Clock.monotonic() - sent)
+    }
+  })
+
+  waits.sorted()[waits.size / 2]
+}
+
+// Each of 200 tools watches the lathe's changing cells and reads nothing. They then send as many of
+// the longest recent reads as they may.
+fn check_stalled_watchers(port: net.Port) {
+  with_running_lathe(port, () => {
+    var tools = List<(net.Conn, Connection)>()
+    for _ in 0..200 {
+      socket = net.connect("127.0.0.1", port)
+      var tool = listener.wrap_outgoing(socket.id(), 120s)
+      tool.send(tool_hello() + longest_watches(0, 1, 10))
+      _ = read_frame(edit tool)
+      tools.push((socket, tool))
+    }
+
+    _ = tasks.sleep(1500ms)
+    before = median_wait(port)
+    for edit tool in tools {
+      tool.1.send(request(0x15, 0, [0, 2048, 5000], "lathe").repeat(256))
+    }
+
+    _ = tasks.sleep(1s)
+    after = median_wait(port)
+    Console.print(
+      "a read took {after} beside stalled tools that are owed replies, against {before}"
+    )
+    check(after <= before * 5, "stalled tools don't slow another")
+    for _ in 0..256 { _ = read_past_watches(edit tools[0].1, 0x90) }
+  })
+}
+
 // Sends a request for statistics between two lots of watches, and reads nothing.
 fn fall_behind(edit tool: Connection, watches_before: Int, watch_count: Int) {
   tool.send(longest_watches(0, watches_before, 60_000))
@@ -532,6 +577,7 @@ fn run_tools(port: net.Port) {
   check_recent_reads(port)
   check_watch_bursts(port)
   check_largest_watches(port)
+  check_stalled_watchers(port)
   with_tools(port, 1, (_, edit tool) => write_the_most(edit tool))
 }
 
