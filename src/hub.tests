@@ -567,3 +567,45 @@ test "a short trip copies only a few of the values that are kept" {
     expect bytes < 32_768  // One value for each cell would take four times that.
   }
 }
+
+// Anything that can happen to a tool while it isn't reading.
+type Event = new_values | offline | dial_in | request | answer | watch | stop
+
+// Returns what `event` allocates, for a tool with an unsent update and this many unsent replies of
+// this many cells. A fetch for it is under way.
+fn bytes_for(event: Event, reply_count: Int, reply_size: u16) -> Int {
+  var plant = Plant { max_read: 2048, memory: List.filled(2048, u16(0)) }
+  plant.dial_in(false)
+  var tool = Dashboard { session: plant.relay.hub.add_tool() }
+  plant.act(edit tool, :watch(0, 0, 1, 10), 0)
+  for _ in 0..reply_count { plant.submit(tool.session, 0, :read(0, reply_size)) }
+  plant.settle()
+  plant.pass_time(10ms)
+  if event is :answer { plant.submit(tool.session, 0, :read(0, 1)) }
+  plant.next_trip()
+
+  layout = Layout.declare(1, [], Set()) else panic("a valid layout")
+  watch = WatchRequest { tag: 1, controller: "press", start: 0, count: 1, period: 10 }
+  stats = Request { tag: 0, controller: "press", action: :stats }
+  with Shared = shared_state.new(plant.relay.hub, Hub.visit_tables) {
+    sim.bytes_allocated(() => shared_state.change(Shared, (state, tx) => match event {
+      :new_values | :answer => state.finish_trip(edit tx, "press", plant.session, :fetched([7]))
+      :offline => state.detach(edit tx, "press", plant.session)
+      :dial_in => _ = state.attach(edit tx, "press", layout)
+      :request => state.submit(edit tx, tool.session, stats)
+      :watch => state.start_watch(edit tx, tool.session, watch)
+      :stop => state.stop_watch(edit tx, tool.session, 0)
+    }))
+  }
+}
+
+test "no change copies the cells that a tool has yet to be sent" {
+  event = each(Event.all)
+  expect bytes_for(event, 250, 2048) == bytes_for(event, 250, 1)
+}
+
+// Those come without limit, unlike its requests.
+test "a watch's newer result costs no more for a tool that's owed many replies" {
+  event = each(Event.new_values, Event.offline, Event.dial_in)
+  expect bytes_for(event, 250, 1) == bytes_for(event, 1, 1)
+}
