@@ -20,6 +20,7 @@ None.
 14. My ordinary reads and my watches get their values from the controller every time.
 15. A read that my controller would serve if I were alone is never refused because of someone else's.
 16. If I catch up within a shutdown's 10 seconds, I get the reply to every request that the relay accepted.
+17. A tool that stops reading holds up nobody else.
 
 ## Other rules
 - Every tool and controller needs a token, and any tool may read and write any controller.

@@ -8,7 +8,7 @@ import ./messages { Finding, Reply, Ticket }
 // cells of them are taken at once.
 const cells_per_batch = 32_768
 
-type Entry = reply(Reply) | update(Ticket)
+type Entry = reply(Frozen<Reply>) | update(Ticket)
 
 // One watch's results.
 data Feed { controller: Text, sent: Finding? = none, unsent: Finding? = none }
@@ -18,7 +18,10 @@ fn Feed.news(self) -> Finding? {
   if @unsent == @sent { none } else { @unsent }
 }
 
-pub type Outbox { queue: List<Entry> = [], feeds: Map<Ticket, Feed> = Map() }
+// Each change to the shared state copies the outbox that it edits, and a tool that has stopped
+// reading may be owed a megabyte. So a newer result leaves the queue alone, and adding to the queue
+// copies none of its replies.
+pub type Outbox { queue: Frozen<List<Entry>> = Frozen.of([]), feeds: Map<Ticket, Feed> = Map() }
   // An unsent result has just one place, so it's never forgotten and results never pile up.
   claim every watch: Ticket {
     @queue.count(entry => entry == :update(watch))
@@ -33,7 +36,7 @@ pub fn Outbox.is_empty(self) -> Bool { @queue.is_empty() }
 
 spec fn answers_in(entries: [Entry]) -> [Reply] {
   entries.filter_map(entry => if entry is :reply(reply) and not reply.ticket.is_watch {
-    reply
+    reply.value
   } else {
     none
   })
@@ -42,7 +45,10 @@ spec fn answers_in(entries: [Entry]) -> [Reply] {
 // The replies to reads, writes and requests for statistics.
 pub spec fn Outbox.answers(self) -> [Reply] { answers_in(@queue) }
 
-pub fn Outbox.add_reply(edit self, take reply: Reply) { @queue.push(:reply(reply)) }
+pub fn Outbox.add_reply(edit self, take reply: Reply) {
+  entry: Entry = :reply(Frozen.of(reply))
+  @queue.edit_value(queue => queue.push(entry))
+}
 
 // Whether `batch` has this watch's update, if there's a change in what it was last sent.
 spec fn is_sent_in(
@@ -68,28 +74,28 @@ pub fn Outbox.take_batch(edit self) -> List<Reply> {
   // A result counts as sent only if it was.
   claim every watch: Ticket { is_sent_in(result, watch, old @feeds, @feeds) }
 
-  var batch = List<Reply>(), cell_count = 0
-  entries = replace(edit @queue, [])
+  var batch = List<Reply>(), cell_count = 0, left = List<Entry>()
+  entries = replace(edit @queue, Frozen.of([])).into_owned()
   spec all = entries
   for at, entry in take entries {
     invariant every watch: Ticket {
-      @queue.count(each => each == :update(watch)) + all[at..].count(each => each == :update(watch))
+      left.count(each => each == :update(watch)) + all[at..].count(each => each == :update(watch))
         == if @feeds.get(watch) is some(feed) and feed.unsent is not none { 1 } else { 0 }
     }
 
-    invariant cell_count >= cells_per_batch or @queue.is_empty()
+    invariant cell_count >= cells_per_batch or left.is_empty()
     invariant answers_in(all[..at])
-      == batch.filter(reply => not reply.ticket.is_watch) + answers_in(@queue)
+      == batch.filter(reply => not reply.ticket.is_watch) + answers_in(left)
     invariant every watch: Ticket { newest_in(@feeds, watch) == newest_in(old @feeds, watch) }
     invariant every watch: Ticket { is_sent_in(batch, watch, old @feeds, @feeds) }
 
     if cell_count >= cells_per_batch {
-      @queue.push(entry)
+      left.push(entry)
       continue
     }
 
     match take entry {
-      :reply(reply) => batch.push(reply)
+      :reply(reply) => batch.push(reply.into_owned())
       :update(watch) => {
         edit feed = @feeds[watch]
         if feed.news() is some(finding) {
@@ -102,6 +108,7 @@ pub fn Outbox.take_batch(edit self) -> List<Reply> {
     }
   }
 
+  @queue = Frozen.of(left)
   batch
 }
 
@@ -139,7 +146,7 @@ pub fn Outbox.post(edit self, watch: Ticket, take finding: Finding) {
   claim @queue.has(:update(watch)) and @queue[..old @queue.size] == old @queue
 
   edit feed = @feeds[watch]
-  if feed.unsent is none { @queue.push(:update(watch)) }
+  if feed.unsent is none { @queue.edit_value(queue => queue.push(:update(watch))) }
   feed.unsent = finding
 }
 
@@ -150,8 +157,9 @@ pub fn Outbox.remove_watch(edit self, watch: Ticket, keeps_unsent: Bool) {
   if feed.unsent is none { return }
   at = @queue.find(:update(watch)) else panic("an unsent result has a place")
   if keeps_unsent and feed.news() is some(finding) {
-    @queue[at] = :reply(Reply { ticket: watch, outcome: :update(finding) })
+    entry: Entry = :reply(Frozen.of(Reply { ticket: watch, outcome: :update(finding) }))
+    @queue.edit_value(queue => queue[at] = entry)
   } else {
-    _ = @queue.remove(at)
+    _ = @queue.edit_value(queue => queue.remove(at))
   }
 }
