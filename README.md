@@ -115,7 +115,7 @@ These are tested by examples, or against a model on random requests:
 - That a watch is never left wrong, never goes backward, shows nothing from before a write that its tool was told of, repeats no update, and has none outside its `93` and `94`. The proofs above cover only parts of that.
 - That adding a read to the hub copies no more for long requests, a large layout or many connections, and that no change copies the cells that a tool has yet to be sent.
 
-test/run.stet runs the built relay with 100 tools, the largest layout, a line full of the longest reads and writes, tools that leave 5,000 writes behind, 70,000 numbered trips, the longest recent reads of every cell, and 4,096 of the longest watches. It fails if long writes, many gaps, long reads that wait through many trips, a burst of requests or watches at a full line, or 200 stalled tools that are owed long replies slow the relay down many times over. test/shutdown.stet shuts it down while a tool is behind and still sending.
+test/run.stet runs the built relay with 100 tools, the largest layout, a line full of the longest reads and writes, tools that leave 5,000 writes behind, 70,000 numbered trips, the longest recent reads of every cell, and 4,096 of the longest watches. It fails if long writes, many gaps, long reads that wait through many trips or a burst of requests or watches at a full line slow the relay down many times over. test/shutdown.stet shuts it down while a tool is behind and still sending, and test/stalled.stet times a read beside 200 stalled tools that are owed long replies.
 
 It's checked at run time that a message fits in a frame, and that a tool, a watch, a fetch or a controller that's looked up is there. Only a bug could fail those checks, and it would end one connection.
 

@@ -2,6 +2,7 @@
 import exec
 import net
 import settings
+import tasks
 import server/listener { Connection }
 
 const tool_token: Literal = "tool-token-0123456789"
@@ -56,6 +57,37 @@ pub fn with_connection<E>(port: net.Port, hello: [u8], use: fn(edit Connection) 
   connection.send(hello)
   check(read_frame(edit connection) == [0x80], "the relay welcomes a good token")
   use(edit connection)
+}
+
+// ## A controller without gaps or pairs
+
+// Fills each answer with its trip's number until it's sent a write, and then with what that stored.
+fn answer_with_trip_numbers(edit controller: Connection) {
+  var stored: Int? = none
+  loop {
+    body = read_frame(edit controller)
+    [_, trip, _, last] = words_of(body[1..]) else return
+    if body[0] == 0xa1 {
+      stored = last
+      controller.send(frame(concat([[0x21], body[1..5]])))
+    } else {
+      controller.send(frame(concat([[0x20], body[1..5], words([stored else trip]).repeat(last)])))
+    }
+  }
+}
+
+// Its largest read is 2,048.
+pub fn gapless_hello(token: Str) -> List<u8> {
+  frame(concat([[0x02], token])) + frame(concat([[0x03], words([2048, 0])]))
+}
+
+pub fn with_running<E>(port: net.Port, token: Str, use: fn() fails E) {
+  with_connection(port, gapless_hello(token), (edit controller) => {
+    tasks.cancel_when_with(edit controller, use, (edit lent) => {
+      answer_with_trip_numbers(edit lent) catch _ {}
+      _ = tasks.sleep(forever)
+    })
+  })
 }
 
 // ## The relay

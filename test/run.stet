@@ -5,8 +5,8 @@ import tasks
 import unix
 import server/listener { Connection }
 import ./harness {
-  check, controller_token, frame, lathe_token, read_frame, read_past_watches, read_reply, request,
-  stop, tool_hello, with_connection, words, words_of,
+  check, controller_token, frame, gapless_hello, lathe_token, read_frame, read_past_watches,
+  read_reply, request, stop, tool_hello, with_connection, with_running, words, words_of,
 }
 
 // ## The controller's cells
@@ -375,35 +375,6 @@ fn check_recent_reads(port: net.Port) {
 
 // ## Watches
 
-// Fills each answer with its trip's number until it's sent a write, and then with what that stored.
-fn answer_with_trip_numbers(edit lathe: Connection) {
-  var stored: Int? = none
-  loop {
-    body = read_frame(edit lathe)
-    [_, trip, _, last] = words_of(body[1..]) else return
-    if body[0] == 0xa1 {
-      stored = last
-      lathe.send(frame(concat([[0x21], body[1..5]])))
-    } else {
-      lathe.send(frame(concat([[0x20], body[1..5], words([stored else trip]).repeat(last)])))
-    }
-  }
-}
-
-// Its largest read is 2,048.
-fn gapless_lathe_hello() -> List<u8> {
-  frame(concat([[0x02], lathe_token])) + frame(concat([[0x03], words([2048, 0])]))
-}
-
-fn with_running_lathe<E>(port: net.Port, use: fn() fails E) {
-  with_connection(port, gapless_lathe_hello(), (edit lathe) => {
-    tasks.cancel_when_with(edit lathe, use, (edit lent) => {
-      answer_with_trip_numbers(edit lent) catch _ {}
-      _ = tasks.sleep(forever)
-    })
-  })
-}
-
 fn longest_watches(from: Int, to: Int, period: Int) -> List<u8> {
   List.filled_by(to - from, i => request(0x13, from + i, [0, 2048, period], "lathe")).join([])
 }
@@ -412,7 +383,7 @@ fn longest_watches(from: Int, to: Int, period: Int) -> List<u8> {
 // them read nothing for a while, and the fourth always has updates waiting.
 fn check_largest_watches(port: net.Port) {
   sevens = concat([[0x00], words([7]).repeat(2048)])
-  with_running_lathe(port, () => with_tools(port, 5, (index, edit tool) => {
+  with_running(port, lathe_token, () => with_tools(port, 5, (index, edit tool) => {
     if index == 4 { return read_and_then_write_sevens(edit tool) }
     tool.send(longest_watches(0, 1024, 10))
     if index == 3 { return stop_while_reading(edit tool) }
@@ -462,7 +433,7 @@ fn time_watch_burst(port: net.Port) -> Duration {
 
 // A tool can start and stop watches without limit, while every other connection waits.
 fn check_watch_bursts(port: net.Port) {
-  with_connection(port, gapless_lathe_hello(), (edit _) => {
+  with_connection(port, gapless_hello(lathe_token), (edit _) => {
     when_empty = time_watch_burst(port)
     fill_lathe(port)
     with_watches_waiting(port, 4, () => {
@@ -488,51 +459,6 @@ fn with_watches_waiting<E>(port: net.Port, tool_count: Size, use: fn() fails E) 
   for socket in take sockets { Net.close(socket) }
 }
 
-// The median wait for a read of one of the press's cells, over a second.
-fn median_wait(port: net.Port) -> Duration {
-  var waits = List<Duration>()
-  with_connection(port, tool_hello(), (edit tool) => {
-    started = Clock.monotonic()
-    while Clock.monotonic() - started < 1s {
-      sent = Clock.monotonic()
-      tool.send(request(0x10, 0, [0, 1]))
-      _ = read_reply(edit tool, 0x90)
-      waits.push(Clock.monotonic() - sent)
-    }
-  })
-
-  waits.sorted()[waits.size / 2]
-}
-
-// Each of 200 tools watches the lathe's changing cells and reads nothing. They then send as many of
-// the longest recent reads as they may.
-fn check_stalled_watchers(port: net.Port) {
-  with_running_lathe(port, () => {
-    var tools = List<(net.Conn, Connection)>()
-    for _ in 0..200 {
-      socket = net.connect("127.0.0.1", port)
-      var tool = listener.wrap_outgoing(socket.id(), 120s)
-      tool.send(tool_hello() + longest_watches(0, 1, 10))
-      _ = read_frame(edit tool)
-      tools.push((socket, tool))
-    }
-
-    _ = tasks.sleep(1500ms)
-    before = median_wait(port)
-    for edit tool in tools {
-      tool.1.send(request(0x15, 0, [0, 2048, 5000], "lathe").repeat(256))
-    }
-
-    _ = tasks.sleep(1s)
-    after = median_wait(port)
-    Console.print(
-      "a read took {after} beside stalled tools that are owed replies, against {before}"
-    )
-    check(after <= before * 5, "stalled tools don't slow another")
-    for _ in 0..256 { _ = read_past_watches(edit tools[0].1, 0x90) }
-  })
-}
-
 // Sends a request for statistics between two lots of watches, and reads nothing.
 fn fall_behind(edit tool: Connection, watches_before: Int, watch_count: Int) {
   tool.send(longest_watches(0, watches_before, 60_000))
@@ -544,7 +470,7 @@ fn fall_behind(edit tool: Connection, watches_before: Int, watch_count: Int) {
 // One tool has more unread than its own system holds, and another has more than both systems do.
 // Each has received its reply, so neither delays the shutdown.
 fn check_shutdown(port: net.Port, stop_relay: fn()) {
-  with_running_lathe(port, () => {
+  with_running(port, lathe_token, () => {
     with_connection(port, tool_hello(), (edit behind) => {
       with_connection(port, tool_hello(), (edit stalled) => {
         fall_behind(edit behind, 1, 50)
@@ -577,7 +503,6 @@ fn run_tools(port: net.Port) {
   check_recent_reads(port)
   check_watch_bursts(port)
   check_largest_watches(port)
-  check_stalled_watchers(port)
   with_tools(port, 1, (_, edit tool) => write_the_most(edit tool))
 }
 

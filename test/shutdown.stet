@@ -5,8 +5,8 @@ import tasks
 import unix
 import server/listener { Connection }
 import ./harness {
-  check, controller_token, frame, read_frame, read_past_watches, read_reply, request, stop,
-  tool_hello, with_connection, words, words_of,
+  check, controller_token, frame, gapless_hello, read_frame, read_past_watches, read_reply, request,
+  stop, tool_hello, with_connection, words, words_of,
 }
 
 // Starts a relay with a press whose largest read is 2,048, and one tool. The tool falls behind, and
@@ -16,9 +16,8 @@ fn shut_down<E>(
   afterward: fn(edit Connection) fails E,
 ) -> Duration {
   relay = harness.start_relay()
-  hello = frame(concat([[0x02], controller_token])) + frame(concat([[0x03], words([2048, 0])]))
   var taken = 0s
-  with_connection(harness.port(), hello, (edit press) => {
+  with_connection(harness.port(), gapless_hello(controller_token), (edit press) => {
     with_connection(harness.port(), tool_hello(), (edit tool) => {
       fall_behind(edit tool, edit press)
       _ = tasks.sleep(200ms)
