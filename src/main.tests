@@ -1309,6 +1309,25 @@ test "a watch is fetched again when its controller replaces its connection" with
   })
 }
 
+test "it's told so each time, even if the new layout forbids its cells" with scenarios {
+  with_relay(() => {
+    expect declare("press", "03 007d 0000") == ["80"]
+    sign_in("a")
+    exchange("a", ["13 00000001 05 7072657373 000a 0002 00c8"], ["93 00000001"])
+    exchange("press", [], ["a0 00000001 000a 0002"])
+    _ = send("press", ["20 00000001 000a 000b"])
+    expect_frames("a", ["95 00000001 00 000a 000b"])
+    for connection in ["second", "third"] {
+      expect declare(connection, "03 007d 0001 000b 000b") == ["80"]
+      expect_frames("a", ["95 00000001 01 01", "95 00000001 01 03"])
+    }
+
+    expect declare("fourth", "03 007d 0000") == ["80", "a000000001000a0002"]
+    _ = send("fourth", ["20 00000001 000a 000b"])
+    expect_frames("a", ["95 00000001 01 01", "95 00000001 00 000a 000b"])
+  })
+}
+
 test "a watch is turned away with the first failure that applies" with scenarios {
   with_press(() => {
     exchange("a", [watch(1, 0)], [watching(1)])
