@@ -308,7 +308,7 @@ test "every request gets the answer that it would get if each went alone, in ord
 // tools know only what they sent and what they've been told.
 
 // A watch, from the `watching` that a tool has read until the `stopped`.
-data Gauge { cells: Span, last: Finding? = none, values: List<u16> = [] }
+data Gauge { cells: Span, last: Finding? = none, values: List<u16> = [], times_offline: Int = 0 }
 
 type Dashboard {
   session: SessionId,
@@ -343,6 +343,7 @@ fn Dashboard.check_update(edit self, tag: u32, finding: Finding) {
   edit shown = @shown.get(tag) else panic("an update outside its watch")
   expect shown.last != finding
   shown.last = finding
+  if finding == :failed(:offline) { shown.times_offline += 1 }
   :values(values) = finding else return
   expect values.size == shown.cells.size()
   for i, value in values.value {
@@ -450,6 +451,33 @@ test "a watch never goes backward or behind a confirmed write, and is never left
   plant.pass_time(40ms)
   plant.next_trip()
   expect plant.trip is none and plant.relay.hub.watches.is_empty()
+}
+
+type FewWatchSteps = List<WatchStep> where it.size <= 6
+type WatchRounds = List<FewWatchSteps> where it.size <= 100
+
+// Even a tool that reads promptly is sent nothing until its own task runs, and the relay may do
+// several things before that.
+test "a watch is told that its controller was lost, whatever happens before it's next sent anything" (
+  max_read: MaxRead,
+  start: Cell,
+  count: Count,
+  rounds: WatchRounds,
+) {
+  var plant = Plant { max_read }
+  plant.dial_in(false)
+  var tool = Dashboard { session: plant.relay.hub.add_tool() }
+  var other = Dashboard { session: plant.relay.hub.add_tool() }
+  plant.act(edit tool, :watch(0, start, count, 10), 0)
+  tool.listen(edit plant.relay.hub)
+  for at, steps in rounds {
+    was_offline = tool.shown[0].last == :failed(:offline)
+    times_offline = tool.shown[0].times_offline
+    for i, step in steps { plant.act(edit other, step, 6 * at + i + 1) }
+    tool.listen(edit plant.relay.hub)
+    is_news = not was_offline and steps.any(step => step is :hang_up | :dial_in(_))
+    expect tool.shown[0].times_offline == times_offline + if is_news { 1 } else { 0 }
+  }
 }
 
 fn Plant.act(edit self, edit tool: Dashboard, step: WatchStep, number: Int) {
