@@ -60,7 +60,7 @@ None.
 - A watch falls due when it starts, when its controller dials in, at each multiple of its period since the relay started, and when a write to any of its cells is stored. It then joins the back of the line as a read, under every rule for reads, and counts as one in trips saved.
 - Watches that fall due together all join before the next trip is chosen. One whose last fetch is unfinished skips that turn, which is never made up.
 - A watch's first result is always sent, and a later one only if it differs from the last update sent. Values are all of the watch's cells, from one fetch.
-- For a tool that reads slowly, the relay keeps only each watch's newest unsent result, beyond about 64 KB that it has begun to send. That takes the place of the one it replaces, so it can come before the reply to a write that it shows. The tool's requests are still taken meanwhile, and the 60 seconds for sending apply.
+- For a tool that reads slowly, the relay keeps only each watch's newest unsent result, beyond about 64 KB that it has begun to send. That takes the place of the one it replaces, so it can come before the reply to a write that it shows. If any that it replaced was failure 1, that's sent once ahead of it. The tool's requests are still taken meanwhile, and the 60 seconds for sending apply.
 - A watch's result is failure 1 as soon as its controller is offline, and failure 3 while the layout forbids one of its cells. Neither ends it. A controller that dials in over a live connection gives its watches failure 1 first, and then their new results.
 - If the controller refuses a watch's own trip, the result is that refusal. Until it gets values or the controller dials in again, it's fetched separately: it shares a trip only with reads, or other refused watches, that would have sent just the same one.
 - A watch ends when it's stopped, or when its tool closes, even just the sending side. No further trip sets out for it. A result that's unsent at a stop still comes before the stop's reply. A watch among a closed tool's remaining frames is dropped, like a read.

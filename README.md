@@ -44,7 +44,7 @@ The failures are 1, the controller is offline; 2, a bad range of cells; 3, a for
 
 A recent read is answered at once, with the newest values that the relay has, if each of its cells was on a read trip that set out less than `age` ago. They may be from different trips. Otherwise it's an ordinary read, as it always is with an age of 0. **It never crosses a write,** even one to other cells: it joins the line if a write is waiting for that controller, and uses nothing from before a write that was stored, or from before the controller dialed in.
 
-Between a watch's `93` and its `94` come updates: `95` tag:4, and then `00` value:2…, or `01` failure:1, or `02` the controller's refusal code:1. The first result is always sent, and after that only changes are. Trouble doesn't end a watch, and a tool that reads slowly gets just the newest results. A watch is fetched at each multiple of its period, on one clock, so watches with the same period share their trips. It's also fetched after a write to its cells. A tool may have 1,024 watches, and a controller 4,096.
+Between a watch's `93` and its `94` come updates: `95` tag:4, and then `00` value:2…, or `01` failure:1, or `02` the controller's refusal code:1. The first result is always sent, and after that only changes are. Trouble doesn't end a watch, and a tool that reads slowly gets just the newest results, after failure 1 if the controller was lost meanwhile. A watch is fetched at each multiple of its period, on one clock, so watches with the same period share their trips. It's also fetched after a write to its cells. A tool may have 1,024 watches, and a controller 4,096.
 
 A tool may close without waiting, and every whole write that reaches the relay is still taken, in order. **But a reset connection can lose bytes on the way.** A tool's system resets it if the tool closes with anything unread, even the welcome, or if a reply or an update arrives after the close. Whatever it had yet to deliver is then lost, which is likely beyond about 64 KB. To send more than that, close just the sending side, and read until the relay closes. Only a reply shows that a write was made.
 
@@ -81,11 +81,11 @@ The proofs know a request by its tool and its tag. So if a tool has two waiting 
 - A read or a write is offered to the line that it names, just as it was sent, if that controller is online and the range is good. A request either joins that line once, pushing nobody out, or is answered at once. One that's turned away, or asks for statistics, changes no line. A write that's turned away is never reported as made or as unconfirmed.
 - An ordinary read is never answered at once with values. A recent read gets the fresh values that its line has, or else becomes an ordinary read. Ages are measured by the relay's clock, and a controller that dials in starts with no values.
 - Each of a line's replies to a request is queued once for the tool that asked, if it's still connected, and for no other. No two connections get the same id.
-- A controller's arrival, trips and loss, and the requests for it, change no other controller's line. When it's lost or replaced, all of its requests are answered, and its old connection can no longer start or finish a trip or make a watch fall due. Losing it makes failure 1 the newest result of every watch that's listed under its name. It isn't proved that the tool is sent that before another result replaces it.
+- A controller's arrival, trips and loss, and the requests for it, change no other controller's line. When it's lost or replaced, all of its requests are answered, and its old connection can no longer start or finish a trip or make a watch fall due. Losing it makes failure 1 the newest result of every watch that's listed under its name. That the tool is sent it, even if another result follows at once, is only tested.
 
 **A tool's outbox and its watches** (src/outbox.stet, src/watch.stet):
 - Replies to requests are handed over for sending in order, and none is skipped.
-- A watch has at most one unsent result, which is its newest. A newer result takes the older one's place in the queue. It doesn't count as sent until it's handed over for sending.
+- A watch has at most one place in the queue, which holds its newest result, and a newer one doesn't move it. A result doesn't count as sent until it's handed over for sending.
 - The check of a new watch's range and period refuses only a bad range (failure 2), or else a period under 10 (failure 7).
 
 **A watch isn't proved from end to end.** It's only tested that the relay fetches the watch's own cells, from the controller every time, and that the update has the values that were fetched. Nor is it proved that starting or stopping a watch leaves waiting requests and their replies alone, and the tests cover only part of that.

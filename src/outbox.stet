@@ -2,6 +2,9 @@
 //
 // A watch has at most one place in the queue, where its newest result is sent. So a result never
 // comes later than a reply that was queued after it, and a busy watch can't keep another waiting.
+//
+// A newer result replaces an unsent one, but doesn't hide the loss of the controller. That can be
+// followed by another result before the tool's task has had any chance to send it.
 import ./messages { Finding, Reply, Ticket }
 
 // Updates stay here until they can be sent, where newer ones replace them. So only about this many
@@ -11,11 +14,19 @@ const cells_per_batch = 32_768
 type Entry = reply(Frozen<Reply>) | update(Ticket)
 
 // One watch's results.
-data Feed { controller: Text, sent: Finding? = none, unsent: Finding? = none }
+data Feed {
+  controller: Text,
+  sent: Finding? = none,
+  unsent: Finding? = none,
+  was_offline: Bool = false,  // Whether any result since the one that was sent has been failure 1.
+}
 
-// The update to send, unless the result has gone back to what the tool was last told.
-fn Feed.news(self) -> Finding? {
-  if @unsent == @sent { none } else { @unsent }
+// The updates to send, leaving out any that would repeat what the tool was last told.
+fn Feed.news(self) -> List<Finding> {
+  var news = List<Finding>()
+  if @was_offline and @sent != :failed(:offline) { news.push(:failed(:offline)) }
+  if @unsent is some(newest) and newest != (news.last() else @sent) { news.push(newest) }
+  news
 }
 
 // Each change to the shared state copies the outbox that it edits, and a tool that has stopped
@@ -98,12 +109,13 @@ pub fn Outbox.take_batch(edit self) -> List<Reply> {
       :reply(reply) => batch.push(reply.into_owned())
       :update(watch) => {
         edit feed = @feeds[watch]
-        if feed.news() is some(finding) {
+        for finding in feed.news() {
           if finding is :values(values) { cell_count += values.size }
           batch.push(Reply { ticket: watch, outcome: :update(finding) })
         }
 
         feed.sent = feed.unsent.take()
+        feed.was_offline = false
       }
     }
   }
@@ -147,6 +159,7 @@ pub fn Outbox.post(edit self, watch: Ticket, take finding: Finding) {
 
   edit feed = @feeds[watch]
   if feed.unsent is none { @queue.edit_value(queue => queue.push(:update(watch))) }
+  if finding == :failed(:offline) { feed.was_offline = true }
   feed.unsent = finding
 }
 
@@ -156,10 +169,12 @@ pub fn Outbox.remove_watch(edit self, watch: Ticket, keeps_unsent: Bool) {
   feed = @feeds.swap_remove(watch) else return
   if feed.unsent is none { return }
   at = @queue.find(:update(watch)) else panic("an unsent result has a place")
-  if keeps_unsent and feed.news() is some(finding) {
-    entry: Entry = :reply(Frozen.of(Reply { ticket: watch, outcome: :update(finding) }))
-    @queue.edit_value(queue => queue[at] = entry)
+  last: List<Entry> = if keeps_unsent {
+    feed.news()
+      .map(finding => :reply(Frozen.of(Reply { ticket: watch, outcome: :update(finding) })))
   } else {
-    _ = @queue.edit_value(queue => queue.remove(at))
+    []
   }
+
+  @queue = Frozen.of(@queue[..at] + last + @queue[at + 1..])
 }

@@ -33,6 +33,20 @@ test "the first result is sent, and then only one that differs from the last tha
   expect outbox.is_empty()
 }
 
+test "failure 1 is sent once ahead of the results that replaced it, even at a stop" {
+  var outbox = with_watches(1)
+  outbox.post(watch(0), values(1))
+  _ = outbox.take_batch()
+  for value in [2, 1] {
+    outbox.post(watch(0), :failed(:offline))
+    outbox.post(watch(0), values(value))
+  }
+
+  outbox.add_reply(written())
+  if each(true, false) { outbox.remove_watch(watch(0), keeps_unsent: true) }
+  expect outbox.take_batch() == [update(0, :failed(:offline)), update(0, values(1)), written()]
+}
+
 test "results and replies keep their order" {
   var outbox = with_watches(2)
   outbox.post(watch(1), values(1))
