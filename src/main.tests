@@ -549,6 +549,21 @@ test "a loss is sent as a negative number" with scenarios {
   })
 }
 
+test "a refused trip whose only caller has gone is no loss" with scenarios {
+  with_relay(() => {
+    expect declare("press", "03 007d 0000") == ["80"]
+    sign_in("a")
+    sign_in("b")
+    is_watch = each(false, true)
+    _ = send("a", [if is_watch { watch(1, 5) } else { read_cells(1, 5, 1) }])
+    expect_frames("press", ["a0 00000001 0005 0001"])
+    if is_watch { exchange("a", [stop(1)], ["94 00000001"]) } else { close("a") }
+    wait(100ms)
+    exchange("press", ["2e 00000001 02"], [])
+    expect_stats(1, 0)
+  })
+}
+
 // ## Long reads
 
 // Starts the relay with a press of this layout, which has yet to answer a write of b's.
