@@ -472,6 +472,9 @@ pub fn Line.finish_trip(edit self, answer: Answer) -> List<Reply> fails WrongAns
     }
   }
 
+  // A trip whose callers have all left is neither a saving nor a loss, whatever its answer.
+  claim if not (old @reads).any(read => read.is_aboard) { @stats.saved == old @stats.saved }
+
   // No request is lost, or answered twice.
   claim if succeeds {
     every ticket: Ticket { @keeps_count_of(ticket, old self, result) }

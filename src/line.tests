@@ -454,6 +454,27 @@ test "trips made and saved add up to the trips of each read by itself" (reads: [
   expect together.stats.trips + together.stats.saved == trips_apart
 }
 
+type LoneStep = next_request(Small, Small, is_watch: Bool) | trip_starts | values | refusal | leaves
+
+test "reads that never wait together save nothing, whatever becomes of them" (steps: [LoneStep]) {
+  var line = new_line()
+  for step in steps {
+    match step {
+      :next_request(start, count, is_watch) => if line.is_empty() {
+        wanted = cells(start, start + count)
+        if is_watch { line.add_fetch(watch(1), wanted) } else { line.add_read(ticket(1), wanted) }
+      }
+      :trip_starts => _ = line.start_trip(now())
+      :values | :refusal => if line.trip is some(:fetch(asked)) {
+        _ = line.finish_trip(if step is :values { :fetched(addresses(asked)) } else { :refused(2) })
+      }
+      :leaves => _ = line.forget_reads_of(SessionId(1))
+    }
+
+    expect line.stats.saved == 0
+  }
+}
+
 // ## The fewest trips
 //
 // A model of a controller with 18 cells, which uses none of the line's code.
