@@ -35,7 +35,7 @@ None.
 - A read's *own trips* are those that it would take if it were alone from the start. It's given a refusal only for the first of those that it still needs. After any other refusal it keeps the cells that it has, and tries again with its own trips.
 - A write that fails doesn't stop the requests after it. Wait for its reply if the next one depends on it.
 - A layout is refused if two pairs overlap, a pair is half forbidden or runs past the last cell, or it has pairs and a largest read of 1. Gaps may meet or overlap, even inside a pair, and nothing has to be in order.
-- Trips saved is what the requests would have taken one by one, less the trips made. A refused combined read counts against it, so it can be negative. It can be a little low while long reads are part done, and stays so if their tools leave. It may be an estimate if a long read is refused partway. Both counts start again when the controller dials in.
+- Trips saved is what the requests would have taken one by one, less the trips made. A refused combined read counts against it, so it can be negative. A trip whose callers have all left is neither a saving nor a loss, even if it's refused. The count can be a little low while long reads are part done, and stays so if their tools leave. It may be an estimate if a long read is refused partway. Both counts start again when the controller dials in.
 - A controller that answers late or wrongly, or speaks unasked, is disconnected. If the relay itself was held up, an answer that has arrived by the time it looks isn't late. Whenever one is lost or dials in again, its waiting requests fail, and none is sent again.
 - At most 4,096 requests wait for one controller. A tool with 256 unanswered isn't read from until it has been sent some replies. One that leaves the relay unable to send to it for 60 seconds is disconnected, and no more of its writes are taken unless it had closed by then.
 - A tool that closes its connection, even just the sending side, has its reads dropped and is sent no more replies. Its whole writes are taken as if it had stayed, with at most 256 waiting at once. So one can still fail, unreported, and a later request on another connection can get ahead of the rest. A partial last frame is ignored, and a bad frame or a shutdown ends the taking.

@@ -70,6 +70,7 @@ A *request* here is a read, a recent read, a write or a call for statistics. A *
 - A recent read is answered at once if, and only if, no write is waiting or under way and all of its cells are fresh. A cell is fresh if its last trip set out less than `age` ago, and no write has been stored since. The read gets each cell's newest value, no forbidden cell, and both halves of a pair from one trip. That changes nothing in the line but the statistics.
 - A write's caller is told what the controller said: stored, or refused with its code. If the controller is lost, a write that's under way is reported as unconfirmed, and every other request as offline.
 - A read is given the controller's refusal only for one of the trips that it would take alone, which lie end to end from its lowest cell, and have just its own cells and their other halves. That a read which is alone does take those trips is only tested.
+- A trip whose callers have all left doesn't change trips saved.
 - There's one trip at a time, and one can always start if none is under way and something is waiting. The read at the front is on every read trip, and any answer that fits the trip is taken.
 - No request is answered twice or lost, apart from the reads of a tool that has left and the fetch of a watch that has ended.
 - A fetch is a read under all of these rules, but doesn't count toward a full line. A watch never has two fetches waiting, and a new one joins at the back. That it then stays behind older reads is only tested.

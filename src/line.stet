@@ -518,6 +518,11 @@ fn add_trips(count: Int, more: Int) -> Int {
   count.checked_add(more) else panic("a count of trips fits in 64 bits")
 }
 
+// What the read trip that's under way saves, if it does the work of this many.
+fn Line.trips_saved(self, trips_replaced: Int) -> Int {
+  if @reads.any(read => read.is_aboard) { add_trips(trips_replaced, -1) } else { 0 }
+}
+
 fn Line.finish_write(edit self, take outcome: Outcome) -> Reply {
   proved require @trip is some(:store(_, _))
 
@@ -574,11 +579,7 @@ fn Line.share_out(edit self, fetched: Span, values: [u16]) -> List<Reply> {
     }
   }
 
-  // A trip whose callers have all left is neither a saving nor a loss.
-  if @reads.any(read => read.is_aboard) {
-    @stats.saved = add_trips(@stats.saved, trips_replaced - 1)
-  }
-
+  @stats.saved = add_trips(@stats.saved, @trips_saved(trips_replaced))
   @reads = waiting
   @fetching = watches_among(@reads)
   @trip = none
@@ -614,13 +615,12 @@ fn Line.share_refusal(edit self, asked: Span, code: u8) -> List<Reply> {
     }
   }
 
+  // If everyone has to try again, the trip was wasted.
+  @stats.saved = add_trips(@stats.saved, @trips_saved(trips_replaced: replies.size))
   @reads = waiting
   @fetching = watches_among(@reads)
   @trip = none
   @stats.trips += 1
-
-  // If everyone has to try again, the trip was wasted.
-  @stats.saved = add_trips(@stats.saved, replies.size - 1)
   replies
 }
 
