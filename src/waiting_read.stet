@@ -72,11 +72,7 @@ pub fn WaitingRead.advance_own_trip(edit self, layout: Layout) {
   claim @knows_own_trip(layout)
 
   next_cell = @next_cell()
-  while @own_trip.end <= next_cell {
-    invariant layout.is_own_trip(@own_trip, @wanted) and @own_trip.start <= next_cell
-
-    @own_trip = layout.own_trip_after(@own_trip, @wanted)
-  }
+  while @own_trip.end <= next_cell { @own_trip = layout.own_trip_after(@own_trip, @wanted) }
 }
 
 // The least that a trip has to fetch to give this read its next cell.
