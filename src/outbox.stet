@@ -169,12 +169,11 @@ pub fn Outbox.remove_watch(edit self, watch: Ticket, keeps_unsent: Bool) {
   feed = @feeds.swap_remove(watch) else return
   if feed.unsent is none { return }
   at = @queue.find(:update(watch)) else panic("an unsent result has a place")
-  last: List<Entry> = if keeps_unsent {
-    feed.news()
-      .map(finding => :reply(Frozen.of(Reply { ticket: watch, outcome: :update(finding) })))
+  if keeps_unsent {
+    updates = feed.news().map(finding => Reply { ticket: watch, outcome: :update(finding) })
+    entries: List<Entry> = updates.map(update => :reply(Frozen.of(update)))
+    @queue = Frozen.of(@queue[..at] + entries + @queue[at + 1..])
   } else {
-    []
+    _ = @queue.edit_value(queue => queue.remove(at))
   }
-
-  @queue = Frozen.of(@queue[..at] + last + @queue[at + 1..])
 }
