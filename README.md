@@ -84,7 +84,7 @@ The proofs know a request by its tool and its tag. So if a tool has two waiting 
 - Each of a line's replies to a request is queued once for the tool that asked, if it's still connected, and for no other. No two connections get the same id.
 - A controller's arrival, trips and loss, and the requests for it, change no other controller's line. When it's lost or replaced, all of its requests are answered, and its old connection can no longer start or finish a trip or make a watch fall due. Losing it makes failure 1 the newest result of every watch that's listed under its name. That the tool is sent it, even if another result follows at once, is only tested.
 
-**A tool's outbox and its watches** (src/outbox.stet, src/watch.stet):
+**A tool's outbox and its watches** (src/outbox.stet, src/send_queue.stet, src/watch.stet):
 - Replies to requests are handed over for sending in order, and none is skipped.
 - A watch has at most one place in the queue, which holds its newest result, and a newer one doesn't move it. A result doesn't count as sent until it's handed over for sending.
 - The check of a new watch's range and period refuses only a bad range (failure 2), or else a period under 10 (failure 7).
@@ -121,4 +121,4 @@ test/run.stet runs the built relay with 100 tools, the largest layout, a line fu
 It's checked at run time that a message fits in a frame, and that a tool, a watch, a fetch or a controller that's looked up is there. Only a bug could fail those checks, and it would end one connection.
 
 ## The code
-In src/, `span` and `layout` say which reads are legal, `plan` combines them, `cell_set` tracks what each still lacks, `latest` holds the newest values and their times, and `waiting_read` and `line` keep the order and slice the answers. `watch` says when a watch's turn comes, and `outbox` holds what a tool has yet to be sent. None of those waits. `hub` is the state that connections share, and `session`, `tool` and `controller` serve the connections, using `frames`, `backlog`, `shutdown`, `wire` and `messages`. `tokens` reads the two variables.
+In src/, `span` and `layout` say which reads are legal, `plan` combines them, `cell_set` tracks what each still lacks, `latest` holds the newest values and their times, and `waiting_read` and `line` keep the order and slice the answers. `watch` says when a watch's turn comes, and `outbox` and `send_queue` hold what a tool has yet to be sent. None of those waits. `hub` is the state that connections share, and `session`, `tool` and `controller` serve the connections, using `frames`, `backlog`, `shutdown`, `wire` and `messages`. `tokens` reads the two variables.

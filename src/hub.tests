@@ -632,8 +632,9 @@ test "no change copies the cells that a tool has yet to be sent" {
   expect bytes_for(event, 250, 2048) == bytes_for(event, 250, 1)
 }
 
-// Those come without limit, unlike its requests.
+// Those come without limit, unlike its requests. Replies are frozen 16 at a time, so both of these
+// tools have as many that aren't.
 test "a watch's newer result costs no more for a tool that's owed many replies" {
   event = each(Event.new_values, Event.offline, Event.dial_in)
-  expect bytes_for(event, 250, 1) == bytes_for(event, 1, 1)
+  expect bytes_for(event, 241, 1) == bytes_for(event, 1, 1)
 }

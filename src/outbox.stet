@@ -6,12 +6,11 @@
 // A newer result replaces an unsent one, but doesn't hide the loss of the controller. That can be
 // followed by another result before the tool's task has had any chance to send it.
 import ./messages { Finding, Reply, Ticket }
+import ./send_queue { Entry, SendQueue }
 
 // Updates stay here until they can be sent, where newer ones replace them. So only about this many
 // cells of them are taken at once.
 const cells_per_batch = 32_768
-
-type Entry = reply(Frozen<Reply>) | update(Ticket)
 
 // One watch's results.
 data Feed {
@@ -29,13 +28,10 @@ fn Feed.news(self) -> List<Finding> {
   news
 }
 
-// Each change to the shared state copies the outbox that it edits, and a tool that has stopped
-// reading may be owed a megabyte. So a newer result leaves the queue alone, and adding to the queue
-// copies none of its replies.
-pub type Outbox { queue: Frozen<List<Entry>> = Frozen.of([]), feeds: Map<Ticket, Feed> = Map() }
+pub type Outbox { queue: SendQueue = SendQueue(), feeds: Map<Ticket, Feed> = Map() }
   // An unsent result has just one place, so it's never forgotten and results never pile up.
   claim every watch: Ticket {
-    @queue.count(entry => entry == :update(watch))
+    @queue.entries().count(entry => entry == :update(watch))
       == if @feeds.get(watch) is some(feed) and feed.unsent is not none { 1 } else { 0 }
   }
 
@@ -54,12 +50,9 @@ spec fn answers_in(entries: [Entry]) -> [Reply] {
 }
 
 // The replies to reads, writes and requests for statistics.
-pub spec fn Outbox.answers(self) -> [Reply] { answers_in(@queue) }
+pub spec fn Outbox.answers(self) -> [Reply] { answers_in(@queue.entries()) }
 
-pub fn Outbox.add_reply(edit self, take reply: Reply) {
-  entry: Entry = :reply(Frozen.of(reply))
-  @queue.edit_value(queue => queue.push(entry))
-}
+pub fn Outbox.add_reply(edit self, take reply: Reply) { @queue.push(:reply(Frozen.of(reply))) }
 
 // Whether `batch` has this watch's update, if there's a change in what it was last sent.
 spec fn is_sent_in(
@@ -86,7 +79,7 @@ pub fn Outbox.take_batch(edit self) -> List<Reply> {
   claim every watch: Ticket { is_sent_in(result, watch, old @feeds, @feeds) }
 
   var batch = List<Reply>(), cell_count = 0, left = List<Entry>()
-  entries = replace(edit @queue, Frozen.of([])).into_owned()
+  entries = @queue.take_all()
   spec all = entries
   for at, entry in take entries {
     invariant every watch: Ticket {
@@ -120,7 +113,7 @@ pub fn Outbox.take_batch(edit self) -> List<Reply> {
     }
   }
 
-  @queue = Frozen.of(left)
+  @queue = SendQueue(left)
   batch
 }
 
@@ -155,10 +148,11 @@ pub fn Outbox.post(edit self, watch: Ticket, take finding: Finding) {
   claim every other: Ticket { other == watch or @newest(other) == (old self).newest(other) }
 
   // Nothing moves, so what's queued afterward can't get ahead of it.
-  claim @queue.has(:update(watch)) and @queue[..old @queue.size] == old @queue
+  claim @queue.entries().has(:update(watch))
+    and @queue.entries()[..(old @queue).entries().size] == (old @queue).entries()
 
   edit feed = @feeds[watch]
-  if feed.unsent is none { @queue.edit_value(queue => queue.push(:update(watch))) }
+  if feed.unsent is none { @queue.push(:update(watch)) }
   if finding == :failed(:offline) { feed.was_offline = true }
   feed.unsent = finding
 }
@@ -168,12 +162,7 @@ pub fn Outbox.remove_watch(edit self, watch: Ticket, keeps_unsent: Bool) {
 
   feed = @feeds.swap_remove(watch) else return
   if feed.unsent is none { return }
-  at = @queue.find(:update(watch)) else panic("an unsent result has a place")
-  if keeps_unsent {
-    updates = feed.news().map(finding => Reply { ticket: watch, outcome: :update(finding) })
-    entries: List<Entry> = updates.map(update => :reply(Frozen.of(update)))
-    @queue = Frozen.of(@queue[..at] + entries + @queue[at + 1..])
-  } else {
-    _ = @queue.edit_value(queue => queue.remove(at))
-  }
+  last: List<Finding> = if keeps_unsent { feed.news() } else { [] }
+  updates = last.map(finding => Reply { ticket: watch, outcome: :update(finding) })
+  @queue.replace_update(watch, updates.map(update => Entry.reply(Frozen.of(update))))
 }
