@@ -44,7 +44,7 @@ The failures are 1, the controller is offline; 2, a bad range of cells; 3, a for
 
 A recent read is answered at once, with the newest values that the relay has, if each of its cells was on a read trip that set out less than `age` ago. They may be from different trips. Otherwise it's an ordinary read, as it always is with an age of 0. **It never crosses a write,** even one to other cells: it joins the line if a write is waiting for that controller, and uses nothing from before a write that was stored, or from before the controller dialed in.
 
-Between a watch's `93` and its `94` come updates: `95` tag:4, and then `00` value:2…, or `01` failure:1, or `02` the controller's refusal code:1. The first result is always sent, and after that only changes are. Trouble doesn't end a watch, and a tool that reads slowly gets just the newest results, after failure 1 if the controller was lost meanwhile. A watch is fetched at each multiple of its period, on one clock, so watches with the same period share their trips. It's also fetched after a write to its cells. A tool may have 1,024 watches, and a controller 4,096.
+Between a watch's `93` and its `94` come updates: `95` tag:4, and then `00` value:2…, or `01` failure:1, or `02` the controller's refusal code:1. The first result is always sent, and after that only changes are. Trouble doesn't end a watch. For a tool that reads slowly, a newer result replaces one that the relay hasn't begun to send, and follows failure 1 if the controller was lost meanwhile. A watch is fetched at each multiple of its period, on one clock, so watches with the same period share their trips. It's also fetched after a write to its cells. A tool may have 1,024 watches, and a controller 4,096.
 
 A tool may close without waiting, and every whole write that reaches the relay is still taken, in order. **But a reset connection can lose bytes on the way.** A tool's system resets it if the tool closes with anything unread, even the welcome, or if a reply or an update arrives after the close. Whatever it had yet to deliver is then lost, which is likely beyond about 64 KB. To send more than that, close just the sending side, and read until the relay closes. Only a reply shows that a write was made.
 
@@ -59,6 +59,12 @@ On SIGTERM the relay takes no more requests, and waits up to 10 seconds for each
 A controller sends nothing else, and has to stop work on an old connection before it dials in again.
 
 Before it closes a connection, the relay sends `ff` reason:1 if it can. The reasons are 1, a bad frame; 2, a bad token; 3, a bad layout; 4, this controller has dialed in again; 5, too slow; 6, try again later; and 7, shutting down. NOTES.md has the finer rules.
+
+## Limits
+- **A slow reader's updates and replies can be over a minute old.** The sockets hold some 300 KB that's never replaced. A recent read's age doesn't cover the time that its reply spends there.
+- **A watch of a cell that the controller never answers gets that controller dropped at every dial,** so it serves nobody. Declare such a cell as a gap.
+- **A cell that the controller always refuses spoils the combining around it,** even if nobody asks for it. Declare that as a gap too.
+- **A closed tool's remaining writes can be lost, unreported,** to a full line or a shutdown.
 
 ## What's proved
 A *request* here is a read, a recent read, a write or a call for statistics. A *fetch* is the read that the relay makes for a watch.
