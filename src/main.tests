@@ -72,6 +72,16 @@ fn with_press(scenario: fn()) {
   })
 }
 
+// Like `with_press`, but the press reads at most 125 cells, and has no gaps or pairs.
+fn with_plain_press(scenario: fn()) {
+  with_relay(() => {
+    expect declare("press", "03 007d 0000") == ["80"]
+    sign_in("a")
+    sign_in("b")
+    scenario()
+  })
+}
+
 // A request to the press.
 fn request(kind: Str, tag: Int, rest: Str) -> Text { "{kind} {tag.hex(8)} 05 7072657373 {rest}" }
 
@@ -317,6 +327,15 @@ test "a read that can't be made is refused, and the controller isn't asked" with
   })
 }
 
+test "an unknown or empty name is offline, and one that isn't UTF-8 is a bad frame" with scenarios {
+  with_plain_press(() => {
+    exchange("a", [to_lathe("12", 1, "")], ["9f 00000001 01"])
+    exchange("a", ["10 00000002 00 0000 0001"], ["9f 00000002 01"])
+    exchange("a", ["10 00000003 01 ff 0000 0001"], ["ff 01", "closed"])
+    expect_frames("press", [])
+  })
+}
+
 test "a reply doesn't wait for the rest of a later request" with scenarios {
   with_press(() => {
     second = framed(read(2, "ffff 0001"))
@@ -514,6 +533,18 @@ test "a controller's refusal is passed on with its code, and the line carries on
     exchange("press", ["2e 00000001 0b"], ["a0 00000002 0000 0001"])
     exchange("press", ["2e 00000002 0c"], [])
     expect_frames("a", ["9e 00000001 0b", "9e 00000002 0c"])
+  })
+}
+
+test "a closed tool's write is made even if the one before it is refused" with scenarios {
+  with_plain_press(() => {
+    exchange("a", [1, 2, 3].map(cell => write(cell, "000{cell} 0007")), [])
+    close("a")
+    expect_frames("press", ["a1 00000001 0001 0007"])
+    exchange("press", ["21 00000001"], ["a1 00000002 0002 0007"])
+    exchange("press", ["2e 00000002 02"], ["a1 00000003 0003 0007"])
+    exchange("press", ["21 00000003"], [])
+    expect_stats(3, 0)
   })
 }
 
@@ -1212,6 +1243,25 @@ test "a shutdown lets the requests that were accepted finish" with scenarios {
   })
 }
 
+test "a shutdown lets a long read take the rest of its trips" with scenarios {
+  with_relay(() => {
+    expect declare("press", "03 0064 0000") == ["80"]
+    sign_in("a")
+    exchange("a", [read_cells(1, 0, 300)], [])
+    expect_frames("press", ["a0 00000001 0000 0064"])
+    since = checkpoint()
+    _ = tasks.all(send_sigterm, () => {
+      wait(1s)
+      exchange("press", ["20 00000001 {addresses(0, 100)}"], ["a0 00000002 0064 0064"])
+      exchange("press", ["20 00000002 {addresses(100, 100)}"], ["a0 00000003 00c8 0064"])
+      exchange("press", ["20 00000003 {addresses(200, 100)}"], ["ff 07", "closed"])
+      expect_frames("a", [own_cells(1, 0, 300), "ff 07", "closed"])
+    })
+
+    expect since.exit_codes() == [0]
+  })
+}
+
 test "a shutdown waits up to ten seconds, and doesn't say that a write failed if it was sent"
     with scenarios {
   with_patient_relay("10m", () => {
@@ -1412,6 +1462,64 @@ test "no update follows a stop, and no trip sets out" with scenarios {
   })
 }
 
+test "stopping a tool's only watch leaves its waiting requests alone" with scenarios {
+  with_plain_press(() => {
+    exchange("a", [watch(1, 0)], [watching(1)])
+    expect_frames("press", ["a0 00000001 0000 0001"])
+    exchange("press", ["20 00000001 0000"], [])
+    expect_frames("a", [update(1, "00 0000")])
+
+    exchange("a", [read(1, "03e8 0001"), read(2, "07d0 0001"), write(3, "0bb8 0007")], [])
+    expect_frames("press", ["a0 00000002 03e8 0001"])
+    exchange("a", [stop(1)], ["94 00000001"])
+    exchange("press", ["20 00000002 03e8"], ["a0 00000003 07d0 0001"])
+    exchange("press", ["20 00000003 07d0"], ["a1 00000004 0bb8 0007"])
+    exchange("press", ["21 00000004"], [])
+    expect_frames("a", ["90 00000001 03e8", "90 00000002 07d0", "91 00000003"])
+  })
+}
+
+test "a watch that starts behind a write with its tag takes one trip, after the write"
+    with scenarios {
+  with_plain_press(() => {
+    exchange("a", [read(1, "03e8 0001"), write(2, "0005 0007")], [])
+    expect_frames("press", ["a0 00000001 03e8 0001"])
+    exchange("a", [watch(2, 5)], ["93 00000002"])
+    exchange("press", ["20 00000001 03e8"], ["a1 00000002 0005 0007"])
+    exchange("press", ["21 00000002"], ["a0 00000003 0005 0001"])
+    exchange("press", ["20 00000003 0007"], [])
+    expect_frames("a", ["90 00000001 03e8", "91 00000002", "95 00000002 00 0007"])
+  })
+}
+
+test "a watched cell that's never answered gets its controller dropped until it's a gap"
+    with scenarios {
+  with_relay(() => {
+    send_sigterm()
+    start(["--listen", "127.0.0.1:8090", "--timeout", "1s"])
+    expect declare("press", "03 007d 0000") == ["80"]
+    sign_in("a")
+    exchange("a", [watch(1, 7000)], [watching(1)])
+    expect_frames("press", ["a0 00000001 1b58 0001"])
+    wait(500ms)
+    expect_frames("press", [])
+    expect_frames("press", ["ff 05", "closed"])
+
+    expect declare("second", "03 007d 0000") == ["80", "a0000000011b580001"]
+    wait(600ms)
+    expect_frames("second", [])
+    expect_frames("second", ["ff 05", "closed"])
+    expect_frames("a", ["95 00000001 01 01"])
+
+    expect declare("third", "03 007d 0001 1b58 1b58") == ["80"]
+    expect_frames("a", ["95 00000001 01 03"])
+    exchange("a", [read(2, "0000 0001")], [])
+    expect_frames("third", ["a0 00000001 0000 0001"])
+    exchange("third", ["20 00000001 0000"], [])
+    expect_frames("a", ["90 00000002 0000"])
+  })
+}
+
 test "a tool that leaves has its watches ended or dropped, and its writes made" with scenarios {
   count = each(1, 300)
   with_press(
@@ -1505,8 +1613,9 @@ fn Peer.next(edit self) -> Text? {
   }
 }
 
-fn run_press(largest_read: Int) {
-  var press = Peer(["02 {codec.hex(press_token)}", "03 {largest_read.hex(4)} 0000"]) catch e {
+fn run_press(largest_read: Int, pairs: Str) {
+  layout = "03 {largest_read.hex(4)} 0000 {pairs}"
+  var press = Peer(["02 {codec.hex(press_token)}", layout]) catch e {
     panic("the press couldn't dial in: {e}")
   }
 
@@ -1518,7 +1627,7 @@ fn run_press(largest_read: Int) {
   _ = tasks.sleep(forever)
 }
 
-fn with_running_press(largest_read: Int = 125, scenario: fn()) {
+fn with_running_press(largest_read: Int = 125, pairs: Str = "", scenario: fn()) {
   with_relay(
     () => tasks.cancel_when(
       () => {
@@ -1526,7 +1635,7 @@ fn with_running_press(largest_read: Int = 125, scenario: fn()) {
         sign_in("b")
         scenario()
       },
-      () => run_press(largest_read),
+      () => run_press(largest_read, pairs),
     )
   )
 }
@@ -1557,6 +1666,18 @@ test "a watch is read in each period, and only a change is sent" with scenarios 
     Press.set(11, 100)
     expect trips_during(1s) == []
     expect_frames("a", [])
+  })
+}
+
+test "a watch of half a pair reads both cells, and is told only of its own" with scenarios {
+  with_running_press(pairs: "0007", () => {
+    exchange("a", [watch_cells(1, 8, 1, 100)], [watching(1), "95 00000001 00 0008"])
+    Press.set(7, 99)
+    wait(1s)
+    expect_frames("a", [])
+    Press.set(8, 99)
+    expect_frames("a", ["95 00000001 00 0063"])
+    expect Set.of(Press.take_trips()) == Set.of(["read 7-8"])
   })
 }
 
@@ -1673,6 +1794,22 @@ test "or until its controller dials in again" with scenarios {
     exchange("a", [watch(2, 3)], [update(1, "02 09"), watching(2)])
     if each(true, false) { close("press") }
     expect declare("again", "03 0008 0000") == ["80", "a00000000100000004"]
+  })
+}
+
+test "a refused watch that's stopped and started again shares its next trip" with scenarios {
+  with_plain_press(() => {
+    exchange("a", [watch(1, 50)], [watching(1)])
+    expect_frames("press", ["a0 00000001 0032 0001"])
+    exchange("press", ["2e 00000001 02"], [])
+    expect_frames("a", ["95 00000001 02 02"])
+
+    exchange("b", [read_cells(1, 60_000, 1)], [])
+    expect_frames("press", ["a0 00000002 ea60 0001"])
+    exchange("a", [stop(1), watch(1, 50), read(2, "0000 0001")], ["94 00000001", "93 00000001"])
+    exchange("press", ["20 00000002 ea60"], ["a0 00000003 0000 0033"])
+    exchange("press", ["20 00000003 {addresses(0, 51)}"], [])
+    expect_frames("a", ["95 00000001 00 0032", "90 00000002 0000"])
   })
 }
 
