@@ -11,7 +11,6 @@ import ./shutdown
 import ./wire
 
 const write_timeout = 60s
-const shutdown_check_interval = 500ms
 const shutdown_grace = 500ms
 
 // How long to wait before trying a full socket again.
@@ -51,7 +50,7 @@ pub fn Backlog.send_some(edit self) fails listener.EndReason {
 pub fn Backlog.send_all(edit self) fails listener.EndReason {
   @send_some()
   while not @is_empty() and not listener.is_draining() {
-    (ending, count) = net.write_counted(@socket, @bytes, idle: shutdown_check_interval)
+    (ending, count) = net.write_counted(@socket, @bytes, idle: shutdown.check_interval)
     @count_as_accepted(count)
     if ending is not (:sent | :timed_out) and not listener.is_draining() { fail :aborted }
   }

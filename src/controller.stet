@@ -1,4 +1,7 @@
 // Serves the connection of a controller that has signed in.
+//
+// It watches for a shutdown itself. If it were marked as idle, the listener could end it just after
+// a request had been accepted for it.
 import shared_state
 import server/listener
 import ./frames
@@ -6,11 +9,8 @@ import ./hub { Shared }
 import ./layout { Layout }
 import ./line
 import ./messages { Answer, SessionId, Trip }
+import ./shutdown
 import ./wire { Goodbye }
-
-// A controller's connection watches for a shutdown itself. If it were marked as idle, the listener
-// could end it just after a request had been accepted for it.
-const shutdown_check_interval = 500ms
 
 // However the connection ends, even in a panic, its Attachment is dropped and detaches it.
 unique type Attachment {
@@ -67,6 +67,7 @@ fn Attachment.make_trips(
 fn Attachment.wait_for_trip(edit self, edit connection: listener.Connection) -> Trip {
   loop {
     @check_listening(edit connection)
+    if listener.is_draining() { end_all_watches() }
     next_look = @keep_time()
     started = shared_state.change(Shared, (state, _) => state.start_trip(@name, @session))
     if started is some(trip) { return trip }
@@ -81,16 +82,18 @@ fn Attachment.wait_for_trip(edit self, edit connection: listener.Connection) -> 
   }
 }
 
-// Lets the watches whose turn has come fall due, and returns when to call it again. In a shutdown,
-// it ends them all instead.
+// A shutdown makes no more trips for watches. Each tool ends its own, but may not notice the signal
+// for seconds.
+fn end_all_watches() {
+  shared_state.change(Shared, (state, _) => state.end_all_watches())
+}
+
+// Lets the watches whose turn has come fall due. Returns when to look again, for the next turn or
+// for a shutdown.
 //
 // It's called just before a trip starts, so that they've all joined, and just before one finishes,
 // so that a turn that came during a fetch is skipped.
 fn Attachment.keep_time(edit self) -> MonotonicTime {
-  if listener.is_draining() {
-    shared_state.change(Shared, (state, _) => state.end_all_watches())
-  }
-
   now = Clock.monotonic() - @relay_started
   earlier = replace(edit @time_kept, now)
   var next_turn = @next_turn(earlier)
@@ -102,7 +105,7 @@ fn Attachment.keep_time(edit self) -> MonotonicTime {
     next_turn = @next_turn(now)
   }
 
-  @relay_started + min(next_turn, now + shutdown_check_interval)
+  @relay_started + min(next_turn, now + shutdown.check_interval)
 }
 
 fn Attachment.next_turn(self, time: Duration) -> Duration {
@@ -126,6 +129,7 @@ fn Attachment.wait_for_answer(
 ) -> List<u8> {
   deadline = Clock.monotonic() + timeout
   loop {
+    if listener.is_draining() { end_all_watches() }
     next_look = @keep_time()
     if frames.take_buffered(edit connection) is some(body) { return body }
     if listener.is_draining()

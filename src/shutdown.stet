@@ -6,6 +6,9 @@ import tasks
 pub const timeout = 10s
 const time_to_exit = 50ms
 
+// SIGTERM doesn't end a wait on a socket, so a connection that has to notice it looks this often.
+pub const check_interval = 500ms
+
 pub type Countdown { started: MonotonicTime? = none }
 
 pub shared port Shutdown = Countdown { start }
