@@ -1,8 +1,7 @@
 // Sends to a tool, and knows which replies have yet to reach it.
 //
-// `Connection.send` waits until the socket has taken everything. Updates come unasked and can fill
-// it at any time, so that would keep the relay from seeing a watching tool's requests, its stops
-// and its close. It would also keep it from seeing any tool through a shutdown.
+// This writes to the socket itself. `Connection.send` waits until the socket has taken everything,
+// and the relay would see neither the tool's input nor a shutdown in the meantime.
 import net
 import tasks
 import server/listener
@@ -16,10 +15,37 @@ const shutdown_grace = 500ms
 // How long to wait before trying a full socket again.
 pub const retry_interval = 10ms
 
+// A number of replies, in the two kinds that are limited separately. Updates aren't replies.
+pub data ReplyCount { to_requests: Size = 0, to_watches_and_stops: Size = 0 }
+
+pub fn ReplyCount.of(replies: [Reply]) -> ReplyCount {
+  ReplyCount {
+    to_requests: replies.count(reply => not reply.ticket.is_watch),
+    to_watches_and_stops: replies.count(
+      reply => reply.ticket.is_watch and reply.outcome is not :update(_)
+    ),
+  }
+}
+
+pub fn ReplyCount.plus(self, other: ReplyCount) -> ReplyCount {
+  ReplyCount {
+    to_requests: @to_requests + other.to_requests,
+    to_watches_and_stops: @to_watches_and_stops + other.to_watches_and_stops,
+  }
+}
+
+pub fn ReplyCount.minus(self, other: ReplyCount) -> ReplyCount {
+  ReplyCount {
+    to_requests: @to_requests - other.to_requests,
+    to_watches_and_stops: @to_watches_and_stops - other.to_watches_and_stops,
+  }
+}
+
 // The bytes that the socket hasn't accepted yet.
 pub type Backlog {
   socket: net.ConnId,
   bytes: List<u8> = [],
+  pub readonly unsent: ReplyCount = ReplyCount {},  // These count until `bytes` is empty again.
   bytes_since_answer: Int = 0,  // How many have been added since the last reply to a request.
   last_progress: MonotonicTime,
 }
@@ -32,6 +58,7 @@ pub fn Backlog.is_empty(self) -> Bool { @bytes.is_empty() }
 
 pub fn Backlog.add(edit self, replies: [Reply]) {
   if @is_empty() { @last_progress = Clock.monotonic() }
+  @unsent = @unsent.plus(ReplyCount.of(replies))
   for reply in replies {
     frame = wire.reply(reply)
     @bytes.extend(frame)
@@ -57,7 +84,12 @@ pub fn Backlog.send_all(edit self) fails listener.EndReason {
 }
 
 fn Backlog.count_as_accepted(edit self, count: Size) fails listener.EndReason {
-  if count == @bytes.size { @bytes = [] } else { @bytes.remove_range(0, count) }
+  if count == @bytes.size {
+    (@bytes, @unsent) = ([], ReplyCount {})
+  } else {
+    @bytes.remove_range(0, count)
+  }
+
   if count > 0 { @last_progress = Clock.monotonic() }
   if Clock.monotonic() - @last_progress >= write_timeout { fail :aborted }
 }

@@ -4,7 +4,7 @@ import net
 import shared_state
 import tasks
 import server/listener
-import ./backlog { Backlog, retry_interval }
+import ./backlog { Backlog, ReplyCount, retry_interval }
 import ./frames
 import ./hub { Shared }
 import ./messages { Command, Reply, SessionId }
@@ -13,14 +13,12 @@ import ./wire { Goodbye }
 
 // A tool's further requests stay unread until it has been sent some replies. That bounds its
 // outbox, and its share of a controller's line. Its watches and stops are counted separately.
-const max_unanswered = 256
+const max_replies_owed = 256
 
 // However the connection ends, even in a panic, its Tool is dropped and its outbox removed.
 unique type Tool {
   session: SessionId,
-  unanswered: Size = 0,
-  unanswered_watches: Size = 0,
-  sending: List<Reply> = [],  // These still count as unanswered.
+  awaited: ReplyCount = ReplyCount {},  // The replies that it has yet to take from the hub.
   has_watched: Bool = false,
   has_left: Bool = false,
 } cleanup leave(session)
@@ -61,30 +59,27 @@ fn Tool.converse(edit self, edit connection: listener.Connection, edit backlog: 
   connection.flush()
   loop {
     @send_replies(edit backlog)
-    @submit_requests(() => frames.take_buffered(edit connection))
+    @submit_commands(backlog.unsent, () => frames.take_buffered(edit connection))
     @wait(edit connection, backlog)
   }
 }
 
+// There are two ways to deal with a full socket. A tool that has never watched is sent only what it
+// asked for, so the relay waits for room, and goes on the moment that there's some. Updates come
+// unasked and can fill the socket at any time, so that wait would hide a watching tool's requests,
+// its stops and its close. Then the relay sends what fits, and `wait` brings it back to try again.
 fn Tool.send_replies(edit self, edit backlog: Backlog) {
-  if backlog.is_empty() and @has_replies() {
-    @take_replies()
-    backlog.add(@sending)
-  }
-
+  if backlog.is_empty() { backlog.add(@take_replies()) }
   if @has_watched { backlog.send_some() } else { backlog.send_all() }
-  if backlog.is_empty() { @count_as_sent() }
 }
 
 // In a shutdown, waits until the backlog has the reply to every request that was accepted.
 fn Tool.wait_for_last_replies(edit self, edit backlog: Backlog) {
   shared_state.change(Shared, (state, _) => state.end_watches_of(@session))
-  @count_as_sent()
   loop {
-    if @has_replies() { @take_replies() }
-    backlog.add(@sending)
-    @count_as_sent()
-    if @unanswered == 0 or not tasks.may_wait() or backlog.linger() is :peer_closed { return }
+    backlog.add(@take_replies())
+    if @awaited.to_requests == 0 or not tasks.may_wait() { return }
+    if backlog.linger() is :peer_closed { return }
   }
 }
 
@@ -102,12 +97,12 @@ fn is_ended_by_peer(connection: listener.Connection, ending: listener.EndReason)
 fn Tool.take_last_writes(edit self, take leftovers: frames.Leftovers) {
   @has_left = true
   shared_state.change(Shared, (state, _) => state.end_watches_of(@session))
-  @unanswered -= shared_state.change(Shared, (state, _) => state.forget_reads_of(@session))
+  @awaited.to_requests -= shared_state.change(Shared, (state, _) => state.forget_reads_of(@session))
+  nothing_unsent = ReplyCount {}
   while tasks.yield_now() and not listener.is_draining() {
-    if @has_replies() { @take_replies() }
-    @count_as_sent()
-    @submit_requests(() => leftovers.take_buffered())
-    if not @may_submit() {
+    _ = @take_replies()
+    @submit_commands(nothing_unsent, () => leftovers.take_buffered())
+    if not @may_submit(nothing_unsent) {
       _ = hub.wakeup(@session).wait_until(forever, () => @has_replies())
     } else if not leftovers.fill_buffer() {
       return
@@ -115,34 +110,41 @@ fn Tool.take_last_writes(edit self, take leftovers: frames.Leftovers) {
   }
 }
 
-fn Tool.may_submit(self) -> Bool {
-  max(@unanswered, @unanswered_watches) < max_unanswered and not listener.is_draining()
+fn Tool.may_submit(self, unsent: ReplyCount) -> Bool {
+  owed = @awaited.plus(unsent)
+  max(owed.to_requests, owed.to_watches_and_stops) < max_replies_owed and not listener.is_draining()
 }
 
-// Waits for a reply, or for more input if there's room for it.
-fn Tool.wait(self, edit connection: listener.Connection, backlog: Backlog) {
-  wakeup = hub.wakeup(@session)
-  if listener.is_draining() { fail listener.EndReason.draining }
-  if @unanswered == 0 { connection.mark_idle() }
+// What a tool's task can wait for. Input ends any of these, if there's room for it.
+table Wait    | timeout: Duration | ends_at_reply: Bool {
+  for_reply   | forever           | true
+  for_socket  | retry_interval    | false  // No reply is taken until the backlog has gone.
+  for_nothing | 0s                | false  // It only looks for input.
+}
 
-  // There may always be more updates. So it looks for input between batches, and lets others run.
-  timeout = if not backlog.is_empty() {
-    retry_interval
+fn Tool.wait(self, edit connection: listener.Connection, backlog: Backlog) {
+  if listener.is_draining() { fail listener.EndReason.draining }
+  if @awaited.plus(backlog.unsent).to_requests == 0 { connection.mark_idle() }
+
+  wait: Wait = if not backlog.is_empty() {
+    :for_socket
   } else if @has_watched and @has_replies() {
+    // There may always be more updates. So it looks for input between batches, and lets others run.
     _ = tasks.yield_now()
-    0s
+    :for_nothing
   } else {
-    forever
+    :for_reply
   }
 
-  if @may_submit() {
+  wakeup = hub.wakeup(@session)
+  if @may_submit(backlog.unsent) {
     _ = connection.wait_for_more_input_or(
       wakeup,
-      timeout,
-      () => timeout == forever and @has_replies(),
+      wait.timeout,
+      () => wait.ends_at_reply and @has_replies(),
     )
   } else {
-    event = connection.wait_for(wakeup, timeout, () => timeout == forever and @has_replies())
+    event = connection.wait_for(wakeup, wait.timeout, () => wait.ends_at_reply and @has_replies())
     if event is :peer_closed { fail listener.EndReason.closed }
   }
 }
@@ -151,13 +153,17 @@ fn Tool.has_replies(self) -> Bool {
   shared_state.read(Shared, state => state.has_replies(@session))
 }
 
-// A change copies each line that it edits, so the requests that have arrived all share one.
-fn Tool.submit_requests(edit self, next_frame: fn() -> List<u8>?) {
+// A change copies each line that it edits, so the commands that have arrived all share one.
+fn Tool.submit_commands(edit self, unsent: ReplyCount, next_frame: fn() -> List<u8>?) {
   var commands = List<Command>(), has_bad_frame = false
-  while not has_bad_frame and @may_submit() and next_frame() is some(body) {
+  while not has_bad_frame and @may_submit(unsent) and next_frame() is some(body) {
     if wire.parse_command(body) is some(command) {
       if @has_left and not is_write(command) { continue }
-      if command is :request(_) { @unanswered += 1 } else { @unanswered_watches += 1 }
+      match command {
+        :request(_) => @awaited.to_requests += 1
+        :watch(_) | :stop(_) => @awaited.to_watches_and_stops += 1
+      }
+
       if command is :watch(_) { @has_watched = true }
       commands.push(command)
     } else {
@@ -185,13 +191,9 @@ fn is_write(command: Command) -> Bool {
   command is :request(request) and request.action is :write(_, _)
 }
 
-fn Tool.take_replies(edit self) {
-  @sending += shared_state.change(Shared, (state, _) => state.take_replies(@session))
-}
-
-fn Tool.count_as_sent(edit self) {
-  for reply in replace(edit @sending, []) {
-    if reply.outcome is :update(_) { continue }
-    if reply.ticket.is_watch { @unanswered_watches -= 1 } else { @unanswered -= 1 }
-  }
+fn Tool.take_replies(edit self) -> List<Reply> {
+  if not @has_replies() { return [] }
+  replies = shared_state.change(Shared, (state, _) => state.take_replies(@session))
+  @awaited = @awaited.minus(ReplyCount.of(replies))
+  replies
 }
