@@ -3,14 +3,12 @@
 // This writes to the socket itself. `Connection.send` waits until the socket has taken everything,
 // and the relay would see neither the tool's input nor a shutdown in the meantime.
 import net
-import tasks
 import server/listener
 import ./messages { Reply }
 import ./shutdown
 import ./wire
 
 const write_timeout = 60s
-const shutdown_grace = 500ms
 
 // How long to wait before trying a full socket again.
 pub const retry_interval = 10ms
@@ -43,7 +41,7 @@ pub fn ReplyCount.minus(self, other: ReplyCount) -> ReplyCount {
 
 // The bytes that the socket hasn't accepted yet.
 pub type Backlog {
-  socket: net.ConnId,
+  pub readonly socket: net.ConnId,
   bytes: List<u8> = [],
   pub readonly unsent: ReplyCount = ReplyCount {},  // These count until `bytes` is empty again.
   bytes_since_answer: Int = 0,  // How many have been added since the last reply to a request.
@@ -94,52 +92,10 @@ fn Backlog.count_as_accepted(edit self, count: Size) fails listener.EndReason {
   if Clock.monotonic() - @last_progress >= write_timeout { fail :aborted }
 }
 
-// A goodbye mustn't be sent partway through a frame, where it would pass for values.
-pub fn Backlog.finish(edit self) fails listener.EndReason {
-  @send_all()
-  if listener.is_draining() { shutdown.in_time_left(() => @wait_for_delivery()) }
-}
-
-// ## In a shutdown
-
-// Once the relay has closed, any input resets the connection, which loses whatever the tool's
-// system hasn't acknowledged. So a reply to a request is waited for as long as there's time.
-// Updates aren't given long.
-fn Backlog.wait_for_delivery(edit self) fails listener.EndReason {
-  started = Clock.monotonic()
-  while @undelivered_size() > 0 {
-    is_owed = @undelivered_size() > @bytes_since_answer
-    if not tasks.may_wait() or (not is_owed and Clock.monotonic() - started >= shutdown_grace) {
-      @hang_up()
-    }
-
-    if @linger() is :peer_closed { _ = tasks.sleep(retry_interval) }
-  }
-}
-
+// How many bytes the tool's system has yet to acknowledge, including those in the socket.
 fn Backlog.undelivered_size(self) -> Int { @bytes.size + Net.unacked_bytes(@socket) }
 
-// Sends what it can, and then drops input for a moment, since the tool may read nothing until it
-// has finished sending.
-pub fn Backlog.linger(edit self) -> listener.WaitResult fails listener.EndReason {
-  @send_some()
-  if Net.peek(@socket) is :broken { fail :aborted }
-  var input = List<u8>()
-  tasks.limit_waits(
-    retry_interval,
-    () => loop {
-      match Net.read(@socket, edit input, wire.max_body_size) {
-        :ok(_) => input.clear()
-        :closed | :malformed => return :peer_closed
-        :timed_out | :canceled => return :timed_out
-      }
-    },
-  )
-}
+pub fn Backlog.is_delivered(self) -> Bool { @undelivered_size() == 0 }
 
-// The system goes on delivering what it has accepted, unless that ends partway through a frame.
-fn Backlog.hang_up(self) fails listener.EndReason {
-  if @is_empty() { _ = Net.write_some(@socket, wire.goodbye(:shutting_down)) }
-  Net.close(@socket)
-  fail :aborted
-}
+// Whether the reply to a request is among what's undelivered.
+pub fn Backlog.owes_reply(self) -> Bool { @undelivered_size() > @bytes_since_answer }

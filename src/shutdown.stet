@@ -1,5 +1,11 @@
-// The time that tools have to catch up after SIGTERM. The listener's own limit is no use for that:
-// it cancels an idle connection at once, and any other before the time is up.
+// The clock of a shutdown, which begins at SIGTERM.
+//
+// Each controller's connection goes on making trips until no request needs one. If that takes 9.4
+// seconds, the listener cancels it, which fails its requests as any loss of a controller does. Each
+// tool's connection takes the steps in tool_shutdown.stet.
+//
+// Those need a deadline of their own. The listener's is no use for them, since it cancels an idle
+// connection at once, and any other before the time is up.
 import net
 import tasks
 

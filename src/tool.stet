@@ -1,5 +1,7 @@
 // Serves the connection of a tool that has signed in. It may send many requests without waiting,
 // and is sent each reply when that's ready.
+part tool_shutdown
+
 import net
 import shared_state
 import tasks
@@ -32,22 +34,30 @@ fn leave(session: SessionId) {
 }
 
 pub fn serve(edit connection: listener.Connection) {
-  var backlog = Backlog(connection.socket)
-  join_and_serve(edit connection, edit backlog) catch ending {
-    backlog.finish()
+  var tool = join(), backlog = Backlog(connection.socket)
+  tool.serve_until_shutdown(edit connection, edit backlog) catch ending {
+    // It leaves the hub first, since sending the rest may take a minute. The rest has to go, or a
+    // goodbye could come partway through a frame and pass for values.
+    _ = take tool
+    backlog.send_all()
+    if listener.is_draining() { deliver_in_shutdown(edit backlog) }
     fail ending
   }
+
+  shut_down(tool, edit connection, edit backlog)
 }
 
-fn join_and_serve(edit connection: listener.Connection, edit backlog: Backlog) {
-  var tool = join()
-  tool.converse(edit connection, edit backlog) catch listener.EndReason(ending) {
+// Fails if the connection ends for any other reason.
+fn Tool.serve_until_shutdown(
+  edit self,
+  edit connection: listener.Connection,
+  edit backlog: Backlog,
+) {
+  @converse(edit connection, edit backlog) catch listener.EndReason(ending) {
     if is_ended_by_peer(connection, ending) {
-      tool.take_last_writes(frames.Leftovers(connection))
+      @take_last_writes(frames.Leftovers(connection))
     } else if listener.is_draining() {
-      shutdown.in_time_left(() => tool.wait_for_last_replies(edit backlog))
-      connection.mark_idle()
-      fail listener.EndReason.draining
+      return
     }
 
     fail ending
@@ -73,16 +83,6 @@ fn Tool.send_replies(edit self, edit backlog: Backlog) {
   if @has_watched { backlog.send_some() } else { backlog.send_all() }
 }
 
-// In a shutdown, waits until the backlog has the reply to every request that was accepted.
-fn Tool.wait_for_last_replies(edit self, edit backlog: Backlog) {
-  shared_state.change(Shared, (state, _) => state.end_watches_of(@session))
-  loop {
-    backlog.add(@take_replies())
-    if @awaited.to_requests == 0 or not tasks.may_wait() { return }
-    if backlog.linger() is :peer_closed { return }
-  }
-}
-
 // A send is aborted if the tool has gone, but also if it's still there and has stopped reading.
 fn is_ended_by_peer(connection: listener.Connection, ending: listener.EndReason) -> Bool {
   match ending {
@@ -96,7 +96,7 @@ fn is_ended_by_peer(connection: listener.Connection, ending: listener.EndReason)
 // its replies only serve to make room.
 fn Tool.take_last_writes(edit self, take leftovers: frames.Leftovers) {
   @has_left = true
-  shared_state.change(Shared, (state, _) => state.end_watches_of(@session))
+  @end_watches()
   @awaited.to_requests -= shared_state.change(Shared, (state, _) => state.forget_reads_of(@session))
   nothing_unsent = ReplyCount {}
   while tasks.yield_now() and not listener.is_draining() {
@@ -108,6 +108,10 @@ fn Tool.take_last_writes(edit self, take leftovers: frames.Leftovers) {
       return
     }
   }
+}
+
+fn Tool.end_watches(self) {
+  shared_state.change(Shared, (state, _) => state.end_watches_of(@session))
 }
 
 fn Tool.may_submit(self, unsent: ReplyCount) -> Bool {
