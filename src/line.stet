@@ -78,10 +78,6 @@ pub type Line {
     }
   }
 
-  claim every read in @reads {
-    if read.is_suspect { read.goes_alone }
-  }
-
   // No write overtakes a read.
   claim every read in @reads {
     @writes_finished <= read.writes_before <= @writes_finished + @writes.size
@@ -300,7 +296,7 @@ pub fn Line.add_fetch(edit self, ticket: Ticket, wanted: Span, is_suspect: Bool 
   if @fetching.has(ticket) { return }
   @fetching.add(ticket)
   fetch = WaitingRead(@layout, ticket, wanted, writes_before: @writes_finished + @writes.size)
-  @reads.push(WaitingRead { ..fetch, goes_alone: is_suspect, is_suspect })
+  @reads.push(WaitingRead { ..fetch, sharing: if is_suspect { :suspect } else { :combined } })
 }
 
 // ## A trip sets out
@@ -336,7 +332,7 @@ pub fn Line.start_trip(edit self, now: MonotonicTime) -> Trip? {
   @reads = @reads.map(read => WaitingRead {
     ..read,
     is_aboard: read.writes_before == @writes_finished
-      and read.may_board(@layout, cells, due[0].is_suspect),
+      and read.may_board(@layout, cells, due[0].sharing is :suspect),
   })
 
   @trip = :fetch(cells)
@@ -349,14 +345,14 @@ fn choose_read(layout: Layout, due: [WaitingRead]) -> Span {
   proved require due[0].knows_own_trip(layout)
   proved require if layout.fits_in_one_read(due[0].wanted) { due[0].has_no_cells_yet() }
   claim layout.is_legal_read(result) and due[0].can_use(layout, result)
-  claim if due[0].goes_alone { result == due[0].own_trip }
+  claim if due[0].sharing is not :combined { result == due[0].own_trip }
 
-  if due[0].goes_alone { return due[0].own_trip }
+  if due[0].sharing is not :combined { return due[0].own_trip }
   var pieces = List<Span>(), loose = CellSet.new(), has_long_read = false
   for at, read in due {
     invariant if at == 0 { pieces.is_empty() } else { pieces.first() == due[0].least_piece(layout) }
 
-    if read.goes_alone { continue }
+    if read.sharing is not :combined { continue }
     pieces.push(read.least_piece(layout))
     if read.is_long(layout) {
       loose.add_all(read.missing)
@@ -607,11 +603,7 @@ fn Line.share_refusal(edit self, asked: Span, code: u8) -> List<Reply> {
     if read.asked_for(asked) {
       replies.push(Reply { ticket: read.ticket, outcome: :refused(code) })
     } else {
-      waiting.push(WaitingRead {
-        ..read,
-        is_aboard: false,
-        goes_alone: read.goes_alone or read.is_aboard,
-      })
+      waiting.push(read.after_refusal())
     }
   }
 

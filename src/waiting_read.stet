@@ -6,6 +6,12 @@ import ./layout { Layout }
 import ./messages { Ticket }
 import ./span { Boundary, Span }
 
+// How freely a read shares its trips.
+pub type Sharing =
+  | combined  // Its trips are planned together with other reads'.
+  | retrying  // A trip that it shared was refused. It asks for its own trips, and may board others.
+  | suspect   // It's for a watch whose last fetch was refused. It's only ever on its own trips.
+
 pub data WaitingRead {
   ticket: Ticket,
   wanted: Span,
@@ -14,8 +20,7 @@ pub data WaitingRead {
   own_trip: Span,  // Of the trips that it would take alone, the first that it still needs.
   cells_counted: Size = 0,  // How far `count_own_trips` has got.
   is_aboard: Bool = false,  // Whether the trip that's under way set out to fetch cells for it.
-  goes_alone: Bool = false,  // Whether the controller has refused a trip that it shared.
-  is_suspect: Bool = false,  // Whether it's for a watch whose last fetch the controller refused.
+  sharing: Sharing = :combined,
 }
 
 pub fn WaitingRead.new(
@@ -118,7 +123,7 @@ pub fn WaitingRead.can_use(self, layout: Layout, fetched: Span) -> Bool {
 pub fn WaitingRead.may_board(self, layout: Layout, trip: Span, is_trip_suspect: Bool) -> Bool {
   proved require layout.has_no_forbidden_cell(@wanted)
 
-  @can_use(layout, trip) and (not (@is_suspect or is_trip_suspect) or @own_trip == trip)
+  @can_use(layout, trip) and (not (@sharing is :suspect or is_trip_suspect) or @own_trip == trip)
 }
 
 // Whether the trip that's under way is just what this read would have sent by itself.
@@ -145,4 +150,10 @@ pub fn WaitingRead.after_fetch(self, fetched: Span) -> WaitingRead {
   claim @is_continued_by(result, fetched)
 
   WaitingRead { ..self, missing: Frozen.of(@missing.without(fetched)), is_aboard: false }
+}
+
+// Returns this read as it is once a trip has been refused that it didn't ask for.
+pub fn WaitingRead.after_refusal(self) -> WaitingRead {
+  sharing: Sharing = if @is_aboard and @sharing is :combined { :retrying } else { @sharing }
+  WaitingRead { ..self, is_aboard: false, sharing }
 }
