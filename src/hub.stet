@@ -145,7 +145,7 @@ pub fn Hub.submit(edit self, edit tx: Tx, tool: SessionId, request: Request) {
   }
 
   // Only a recent read is offered the values that are kept, with its own age and the clock's time.
-  claim before Line.read_recent(line, _, cells, age, now) {
+  claim before Line.read_recent(line, cells, age, now) {
     (old self).has_line(name, line)
       and request.action is :recent_read(start, count, age_ms)
       and is_good_range(start, count)
@@ -175,7 +175,7 @@ pub fn Hub.submit(edit self, edit tx: Tx, tool: SessionId, request: Request) {
       @owes(name, ticket) == (old self).owes(name, ticket) + if ticket == sender { 1 } else { 0 }
     }
   } else if Line.read_recent returned some(_) {
-    any Line.read_recent(_, _, _, _, _) returned found {
+    any Line.read_recent(_, _, _, _) returned found {
       found is some(values)
         and @has_delivered(old self, [Reply { ticket: sender, outcome: :cells(values) }])
     } and every ticket: Ticket { @owes(name, ticket) == (old self).owes(name, ticket) }
@@ -204,7 +204,7 @@ fn Hub.accept(edit self, edit tx: Tx, ticket: Ticket, request: Request) fails Fa
     :recent_read(start, count, age_ms) => {
       wanted = messages.requested_cells(start, count)
       age = Duration.from_ms(age_ms)
-      if controller.line.read_recent(ticket, wanted, age, Clock.monotonic()) is some(values) {
+      if controller.line.read_recent(wanted, age, Clock.monotonic()) is some(values) {
         return @deliver(edit tx, [Reply { ticket, outcome: :cells(values) }])
       }
 

@@ -183,8 +183,36 @@ pub fn Layout.first_piece(self, cells: Span) -> Span {
   Span { start, end: if @is_inside_pair(limit) { limit - 1 } else { limit } }
 }
 
+// Moves `trip` on through the own trips of a read of `wanted`, to the one that has `cell` or else
+// to the last. Returns how many it passed.
+pub fn Layout.pass_own_trips(self, edit trip: Span, wanted: Span, cell: Int) -> Size {
+  proved require @is_own_trip(trip, wanted)
+  claim @is_own_trip(trip, wanted)
+  claim if old trip.start <= cell < wanted.end { trip.has(cell) }
+  claim result <= trip.end - old trip.end
+  claim terminates
+
+  var passed = 0
+  while trip.end <= cell and trip.end < wanted.end {
+    decreases wanted.end - trip.end
+
+    trip = @own_trip_after(trip, wanted)
+    passed += 1
+  }
+
+  passed
+}
+
+// How many trips a read of `wanted` takes alone.
+pub fn Layout.count_own_trips(self, wanted: Span) -> Int {
+  proved require @has_no_forbidden_cell(wanted)
+
+  var trip = @first_piece(wanted)
+  @pass_own_trips(edit trip, wanted, wanted.end) + 1
+}
+
 // Returns the trip that comes after this one, when a read of `wanted` is alone.
-pub fn Layout.own_trip_after(self, trip: Span, wanted: Span) -> Span {
+fn Layout.own_trip_after(self, trip: Span, wanted: Span) -> Span {
   proved require @is_own_trip(trip, wanted) and trip.end < wanted.end
   claim @is_own_trip(result, wanted) and result.has(trip.end)
 

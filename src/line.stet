@@ -38,7 +38,7 @@ pub type Line {
   latest: Frozen<Latest>,
   pub readonly stats: Stats = Stats {},
 }
-  claim every read in @reads { read.is_servable(@layout) and read.knows_own_trip(@layout) }
+  claim every read in @reads { read.is_servable(@layout) and read.knows_own_trips(@layout) }
 
   // A watch never has more than one fetch waiting, so a request waits for at most one of each.
   claim has_one_fetch_each(@reads)
@@ -229,13 +229,7 @@ pub spec fn Line.has_recent(self, wanted: Span, age: Duration, now: MonotonicTim
 }
 
 // Returns none if it has to be an ordinary read.
-pub fn Line.read_recent(
-  edit self,
-  ticket: Ticket,
-  wanted: Span,
-  age: Duration,
-  now: MonotonicTime,
-) -> List<u16>? {
+pub fn Line.read_recent(edit self, wanted: Span, age: Duration, now: MonotonicTime) -> List<u16>? {
   claim (result is not none) == (old self).has_recent(wanted, age, now)
   claim if result is some(values) {
     @latest.holds(wanted, values) and identical(self, Line { ..old self, stats: @stats })
@@ -246,9 +240,7 @@ pub fn Line.read_recent(
   claim every other: Ticket { @replies_owed(other) == (old self).replies_owed(other) }
 
   if not @writes.is_empty() or not @latest.is_recent(wanted, age, now) { return none }
-  var served =
-    WaitingRead(@layout, ticket, wanted, writes_before: @writes_finished).after_fetch(wanted)
-  @stats.saved = add_trips(@stats.saved, served.count_own_trips(@layout))
+  @stats.saved = add_trips(@stats.saved, @layout.count_own_trips(wanted))
   @latest.values_of(wanted)
 }
 
@@ -342,7 +334,7 @@ pub fn Line.start_trip(edit self, now: MonotonicTime) -> Trip? {
 // Returns the read to make for those that are due, of which the oldest is first.
 fn choose_read(layout: Layout, due: [WaitingRead]) -> Span {
   proved require not due.is_empty() and every read in due { read.is_servable(layout) }
-  proved require due[0].knows_own_trip(layout)
+  proved require due[0].knows_own_trips(layout)
   proved require if layout.fits_in_one_read(due[0].wanted) { due[0].has_no_cells_yet() }
   claim layout.is_legal_read(result) and due[0].can_use(layout, result)
   claim if due[0].sharing is not :combined { result == due[0].own_trip }

@@ -305,7 +305,7 @@ test "a suspect fetch shares only with reads that would have sent just the same 
 // ## Recent reads
 
 fn Line.recent(edit self, start: Boundary, end: Boundary, age: Duration = 5s) -> List<u16>? {
-  @read_recent(ticket(9), cells(start, end), age, now())
+  @read_recent(cells(start, end), age, now())
 }
 
 // A line that has just fetched cells 0 to 3, of which only the first and last were asked for.

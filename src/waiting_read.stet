@@ -1,4 +1,9 @@
 // One caller's read, which may take several trips to fill, in any order. The line keeps the values.
+//
+// Its *own trips* are those that it would take alone. It keeps two places among them, which part
+// when cells come out of order. `own_trip` goes by which cells it lacks, since that's what to ask
+// for. `uncounted_trip` goes by how many it has, so that shared trips are credited as they're made,
+// and not only once its lowest cell has come.
 must only panic explicitly
 
 import ./cell_set { CellSet }
@@ -15,11 +20,11 @@ pub type Sharing =
 pub data WaitingRead {
   ticket: Ticket,
   wanted: Span,
-  writes_before: Int,  // How many writes the line had accepted when this read arrived.
+  writes_before: Int,        // How many writes the line had accepted when this read arrived.
   missing: Frozen<CellSet>,  // The wanted cells that no trip has fetched for it yet.
-  own_trip: Span,  // Of the trips that it would take alone, the first that it still needs.
-  cells_counted: Size = 0,  // How far `count_own_trips` has got.
-  is_aboard: Bool = false,  // Whether the trip that's under way set out to fetch cells for it.
+  own_trip: Span,            // The first of its own trips that it still needs.
+  uncounted_trip: Span,      // The first of its own trips that isn't yet in the statistics.
+  is_aboard: Bool = false,   // Whether the trip that's under way set out to fetch cells for it.
   sharing: Sharing = :combined,
 }
 
@@ -32,7 +37,8 @@ pub fn WaitingRead.new(
   proved require layout.has_no_forbidden_cell(wanted)
 
   missing = Frozen.of(CellSet.of(wanted))
-  WaitingRead { ticket, wanted, writes_before, missing, own_trip: layout.first_piece(wanted) }
+  first = layout.first_piece(wanted)
+  WaitingRead { ticket, wanted, writes_before, missing, own_trip: first, uncounted_trip: first }
 }
 
 pub spec fn WaitingRead.has_no_cells_yet(self) -> Bool {
@@ -64,20 +70,35 @@ pub fn WaitingRead.is_long(self, layout: Layout) -> Bool {
   layout.first_piece(@wanted).end < @wanted.end
 }
 
-// Whether `own_trip` is the one of its own trips that has its lowest missing cell.
-pub spec fn WaitingRead.knows_own_trip(self, layout: Layout) -> Bool {
-  layout.is_own_trip(@own_trip, @wanted) and @own_trip.has(@next_cell())
+// Whether both places are among its own trips, with `own_trip` at its lowest missing cell.
+pub spec fn WaitingRead.knows_own_trips(self, layout: Layout) -> Bool {
+  layout.is_own_trip(@own_trip, @wanted)
+    and @own_trip.has(@next_cell())
+    and layout.is_own_trip(@uncounted_trip, @wanted)
 }
 
 // Moves `own_trip` past those whose cells have all come, whichever trips they came on.
 pub fn WaitingRead.advance_own_trip(edit self, layout: Layout) {
   proved require not @is_complete() and layout.is_own_trip(@own_trip, @wanted)
-  proved require @own_trip.start <= @next_cell()
+  proved require @own_trip.start <= @next_cell() and layout.is_own_trip(@uncounted_trip, @wanted)
   claim identical(self, WaitingRead { ..old self, own_trip: @own_trip })
-  claim @knows_own_trip(layout)
+  claim @knows_own_trips(layout)
 
   next_cell = @next_cell()
-  while @own_trip.end <= next_cell { @own_trip = layout.own_trip_after(@own_trip, @wanted) }
+  _ = layout.pass_own_trips(edit @own_trip, @wanted, next_cell)
+}
+
+// Returns how many more of its own trips it would have taken to get as many cells as it now has.
+// It's called after each trip that it was aboard, so that each of its own is counted once.
+pub fn WaitingRead.count_own_trips(edit self, layout: Layout) -> Int {
+  proved require layout.is_own_trip(@uncounted_trip, @wanted)
+  claim identical(self, WaitingRead { ..old self, uncounted_trip: @uncounted_trip })
+  claim layout.is_own_trip(@uncounted_trip, @wanted)
+  claim terminates
+
+  missing_count = @missing.count()
+  passed = layout.pass_own_trips(edit @uncounted_trip, @wanted, @wanted.end - missing_count)
+  if missing_count == 0 { passed + 1 } else { passed }  // The last is never passed.
 }
 
 // The least that a trip has to fetch to give this read its next cell.
@@ -87,28 +108,6 @@ pub fn WaitingRead.least_piece(self, layout: Layout) -> Span {
   claim if layout.fits_in_one_read(@wanted) { result.covers(@wanted) }
 
   if @is_long(layout) { layout.piece_at(@next_cell()) } else { layout.first_piece(@wanted) }
-}
-
-// By itself, this read would have made a series of trips from its low end. Returns how many more of
-// those it would have taken to get as many cells as it now has, so that each is counted once.
-pub fn WaitingRead.count_own_trips(edit self, layout: Layout) -> Int {
-  proved require layout.has_no_forbidden_cell(@wanted)
-  claim self == WaitingRead { ..old self, cells_counted: @cells_counted }
-  claim terminates
-
-  received = @wanted.size() - @missing.count()
-  var trips = 0
-  while @cells_counted < received {
-    decreases received - @cells_counted
-
-    piece = layout.first_piece(Span { start: @wanted.start + @cells_counted, end: @wanted.end })
-    reached = min(piece.end, @wanted.end) - @wanted.start
-    if reached > received { break }
-    @cells_counted = reached
-    trips += 1
-  }
-
-  trips
 }
 
 pub fn WaitingRead.can_use(self, layout: Layout, fetched: Span) -> Bool {
