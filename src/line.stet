@@ -112,7 +112,7 @@ pub type Line {
   claim every method { identical(@layout, old @layout) }
 
   // A waiting read is never altered, except by being given cells.
-  claim every method except [add_read, add_fetch, finish_trip, share_out] {
+  claim every method except [add_read, add_fetch, finish_trip, finish_read] {
     every read in @reads {
       any was in old @reads {
         read.is_same_request(was) and identical(read.missing, was.missing)
@@ -121,7 +121,7 @@ pub type Line {
   }
 
   // Only the controller's answers change what the cells are known to hold.
-  claim every method except [finish_trip, finish_write, share_out] { @latest == old @latest }
+  claim every method except [finish_trip, finish_read, finish_write] { @latest == old @latest }
 
   // A read boards only as a trip sets out, so it never gets cells from before it arrived.
   claim every method except [start_trip] {
@@ -136,7 +136,7 @@ pub type Line {
   }
 
   // A trip is under way until it's answered, so a write that was sent is never taken for unsent.
-  claim every method except [start_trip, finish_trip, finish_write, share_out, share_refusal] {
+  claim every method except [start_trip, finish_trip, finish_read, finish_write] {
     @trip == old @trip
   }
 
@@ -494,8 +494,8 @@ pub fn Line.finish_trip(edit self, answer: Answer) -> List<Reply> fails WrongAns
 
   match (@trip, answer) {
     (some(:fetch(fetched)), :fetched(values)) if values.size == fetched.size() =>
-      @share_out(fetched, values)
-    (some(:fetch(asked)), :refused(code)) => @share_refusal(asked, code)
+      @finish_read(fetched, answer)
+    (some(:fetch(asked)), :refused(_)) => @finish_read(asked, answer)
     (some(:store(_, _)), :stored) => [@finish_write(:written)]
     (some(:store(_, _)), :refused(code)) => [@finish_write(:refused(code))]
     else => fail WrongAnswer {}
@@ -504,11 +504,6 @@ pub fn Line.finish_trip(edit self, answer: Answer) -> List<Reply> fails WrongAns
 
 fn add_trips(count: Int, more: Int) -> Int {
   count.checked_add(more) else panic("a count of trips fits in 64 bits")
-}
-
-// What the read trip that's under way saves, if it does the work of this many.
-fn Line.trips_saved(self, trips_replaced: Int) -> Int {
-  if @reads.any(read => read.is_aboard) { add_trips(trips_replaced, -1) } else { 0 }
 }
 
 fn Line.finish_write(edit self, take outcome: Outcome) -> Reply {
@@ -522,26 +517,50 @@ fn Line.finish_write(edit self, take outcome: Outcome) -> Reply {
   Reply { ticket: write.ticket, outcome }
 }
 
-fn Line.share_out(edit self, fetched: Span, values: [u16]) -> List<Reply> {
-  proved require @trip == :fetch(fetched) and values.size == fetched.size()
+// Shares out the answer to a read trip among the reads that are aboard.
+//
+// If it's a refusal, the controller may have objected to someone else's cells, to ones that nobody
+// wanted, or to where the trip was cut. So that goes only to reads that would have asked exactly
+// the same if they had been alone from the start, and the others try again with their own trips.
+fn Line.finish_read(edit self, asked: Span, answer: Answer) -> List<Reply> {
+  proved require @trip == :fetch(asked)
+  proved require answer is :refused(_)
+    or (answer is :fetched(values) and values.size == asked.size())
   claim every ticket: Ticket { @keeps_count_of(ticket, old self, result) }
-  claim @latest.is_updated(old @latest, fetched, values, @trip_set_out)
+  claim if answer is :fetched(values) {
+    @latest.is_updated(old @latest, asked, values, @trip_set_out)
+  } else {
+    @latest == old @latest
+  }
 
-  // Each reply has exactly the cells that its own caller asked for.
+  // Each reply has exactly the cells that its own caller asked for, or the refusal of its own trip.
   claim every reply in result {
-    reply.outcome is :cells(cells)
-      and (old self).completes_read(fetched, values, reply.ticket, cells)
+    if answer is :fetched(values) {
+      reply.outcome is :cells(cells)
+        and (old self).completes_read(asked, values, reply.ticket, cells)
+    } else {
+      answer is :refused(code)
+        and reply.outcome == :refused(code)
+        and (old self).is_trip_of(reply.ticket)
+    }
   }
 
   // A read that needs more trips has been given just the cells that were fetched for it.
   claim every read in @reads {
     any was in old @reads {
-      (identical(read, was) and not was.is_aboard)
-        or (was.is_aboard and read.is_same_request(was) and was.is_continued_by(read, fetched))
+      if answer is :fetched(_) {
+        (identical(read, was) and not was.is_aboard)
+          or (was.is_aboard and read.is_same_request(was) and was.is_continued_by(read, asked))
+      } else {
+        read.is_same_request(was) and identical(read.missing, was.missing)
+      }
     }
   }
 
-  @latest.edit_value(latest => latest.keep(fetched, values, @trip_set_out))
+  if answer is :fetched(values) {
+    @latest.edit_value(latest => latest.keep(asked, values, @trip_set_out))
+  }
+
   var replies = List<Reply>(), waiting = List<WaitingRead>(), trips_replaced = 0
   for at, read in @reads {
     invariant every ticket: Ticket {
@@ -549,58 +568,39 @@ fn Line.share_out(edit self, fetched: Span, values: [u16]) -> List<Reply> {
         == @reads[..at].count(each => each.ticket == ticket)
     }
 
+    invariant every kept in waiting {
+      every later in @reads[at..] { kept.writes_before <= later.writes_before }
+    }
+
     if not read.is_aboard {
       waiting.push(read)
-      continue
-    }
-
-    var served = read.after_fetch(fetched)
-    trips_replaced = add_trips(trips_replaced, served.count_own_trips(@layout))
-    if served.is_complete() {
-      replies.push(Reply {
-        ticket: served.ticket,
-        outcome: :cells(@latest.values_of(served.wanted)),
-      })
+    } else if answer is :refused(code) {
+      if read.own_trip == asked {
+        replies.push(Reply { ticket: read.ticket, outcome: :refused(code) })
+        trips_replaced = add_trips(trips_replaced, 1)
+      } else {
+        waiting.push(read.after_refusal())
+      }
     } else {
-      served.advance_own_trip(@layout)
-      waiting.push(served)
+      var served = read.after_fetch(asked)
+      trips_replaced = add_trips(trips_replaced, served.count_own_trips(@layout))
+      if served.is_complete() {
+        replies.push(Reply {
+          ticket: served.ticket,
+          outcome: :cells(@latest.values_of(served.wanted)),
+        })
+      } else {
+        served.advance_own_trip(@layout)
+        waiting.push(served)
+      }
     }
   }
 
-  @stats.saved = add_trips(@stats.saved, @trips_saved(trips_replaced))
-  @reads = waiting
-  @fetching = watches_among(@reads)
-  @trip = none
-  @stats.trips += 1
-  replies
-}
-
-// The controller may have objected to someone else's cells, to ones that nobody wanted, or to where
-// the trip was cut. So the refusal goes only to reads that would have asked exactly the same if
-// they had been alone from the start, and the others try again with their own trips.
-fn Line.share_refusal(edit self, asked: Span, code: u8) -> List<Reply> {
-  proved require @trip == :fetch(asked)
-  claim every ticket: Ticket { @keeps_count_of(ticket, old self, result) }
-  claim every reply in result {
-    reply.outcome == :refused(code) and (old self).is_trip_of(reply.ticket)
+  // If everyone has to try again, the trip was wasted. If they've all left, it doesn't count.
+  if @reads.any(read => read.is_aboard) {
+    @stats.saved = add_trips(@stats.saved, add_trips(trips_replaced, -1))
   }
 
-  var replies = List<Reply>(), waiting = List<WaitingRead>()
-  for at, read in @reads {
-    invariant every ticket: Ticket {
-      replies.count(reply => reply.ticket == ticket) + waiting.count(each => each.ticket == ticket)
-        == @reads[..at].count(each => each.ticket == ticket)
-    }
-
-    if read.asked_for(asked) {
-      replies.push(Reply { ticket: read.ticket, outcome: :refused(code) })
-    } else {
-      waiting.push(read.after_refusal())
-    }
-  }
-
-  // If everyone has to try again, the trip was wasted.
-  @stats.saved = add_trips(@stats.saved, @trips_saved(trips_replaced: replies.size))
   @reads = waiting
   @fetching = watches_among(@reads)
   @trip = none

@@ -125,9 +125,6 @@ pub fn WaitingRead.may_board(self, layout: Layout, trip: Span, is_trip_suspect: 
   @can_use(layout, trip) and (not (@sharing is :suspect or is_trip_suspect) or @own_trip == trip)
 }
 
-// Whether the trip that's under way is just what this read would have sent by itself.
-pub fn WaitingRead.asked_for(self, trip: Span) -> Bool { @is_aboard and @own_trip == trip }
-
 // Whether `later` lacks what this read lacks, apart from the cells that were fetched.
 pub spec fn WaitingRead.is_continued_by(self, later: WaitingRead, fetched: Span) -> Bool {
   every cell: Int {
@@ -151,8 +148,8 @@ pub fn WaitingRead.after_fetch(self, fetched: Span) -> WaitingRead {
   WaitingRead { ..self, missing: Frozen.of(@missing.without(fetched)), is_aboard: false }
 }
 
-// Returns this read as it is once a trip has been refused that it didn't ask for.
+// Returns this read as it is once a trip that it shared has been refused.
 pub fn WaitingRead.after_refusal(self) -> WaitingRead {
-  sharing: Sharing = if @is_aboard and @sharing is :combined { :retrying } else { @sharing }
+  sharing: Sharing = if @sharing is :suspect { :suspect } else { :retrying }
   WaitingRead { ..self, is_aboard: false, sharing }
 }
