@@ -8,7 +8,7 @@ import ./messages {
   Answer, Failure, Finding, Outcome, Reply, Request, SessionId, Ticket, Trip, WatchRequest,
 }
 import ./outbox { Outbox }
-import ./watch { Watch }
+import ./watch { Schedule, Watch }
 
 pub shared port Shared = SharedState<Hub>
 
@@ -17,7 +17,7 @@ data Controller { session: SessionId, line: Line }
 pub type Hub {
   controllers: Table<Text, Controller> = Table(),
   outboxes: Table<SessionId, Outbox> = Table(),
-  watches: Table<Text, List<Watch>> = Table(),  // Oldest first, by their controller's name.
+  schedule: Schedule = Schedule(),
   session_count: Int = 0,
 }
   // No id is given out twice, or a new tool could get the reply to a write of one that has left.
@@ -26,7 +26,7 @@ pub type Hub {
 fn Hub.visit_tables(edit self, edit visitor: Visitor) {
   @controllers.visit(edit visitor)
   @outboxes.visit(edit visitor)
-  @watches.visit(edit visitor)
+  @schedule.visit(edit visitor)
 }
 
 pub fn new() -> SharedState<Hub> { shared_state.new(Hub {}, Hub.visit_tables) }
@@ -253,10 +253,6 @@ pub fn Hub.take_replies(edit self, tool: SessionId) -> List<Reply> {
 
 // ## Watches
 
-fn Hub.watches_on(self, name: Str) -> [Watch] {
-  if @watches.get(name) is some(watches) { watches } else { [] }
-}
-
 pub fn Hub.start_watch(edit self, edit tx: Tx, tool: SessionId, request: WatchRequest) {
   ticket = Ticket { tool, tag: request.tag, is_watch: true }
   added = @add_watch(ticket, request) catch failure {
@@ -271,9 +267,8 @@ fn Hub.add_watch(edit self, ticket: Ticket, request: WatchRequest) -> Watch fail
   added = Watch(ticket, request)
   if @outboxes.at(ticket.tool).controller_of(ticket) is not none { fail :tag_in_use }
   if @outboxes.at(ticket.tool).watch_count() >= watch.max_per_tool { fail :busy }
-  if @watches_on(request.controller).size >= watch.max_per_controller { fail :busy }
+  @schedule.add(request.controller, added)
   @outboxes.at_to_edit(ticket.tool).add_watch(ticket, request.controller)
-  @watches.get_or_insert(request.controller, []).push(added)
   added
 }
 
@@ -304,21 +299,16 @@ fn Hub.end_watch(edit self, tool: SessionId, tag: u32, keeps_unsent: Bool) {
   ticket = Ticket { tool, tag, is_watch: true }
   name: Text = @outboxes.at(tool).controller_of(ticket) else return
   @outboxes.at_to_edit(tool).remove_watch(ticket, keeps_unsent)
-  edit watches = @watches.at_to_edit(name)
-  at = watches.find_last_where(each => each.ticket == ticket) else panic("a watch is listed")
-  _ = watches.remove(at)
-  if watches.is_empty() { @watches.remove(name) }
+  @schedule.remove(name, ticket)
   if edit @controllers.get_to_edit(name) is some(controller) {
     controller.line.forget_fetch(ticket)
   }
 }
 
-// When a watch on this controller next falls due by the clock, if it has any.
 pub fn Hub.next_turn(self, name: Str, time: Duration) -> Duration? {
-  @watches_on(name).map(each => each.next_turn(time)).min()
+  @schedule.next_turn(name, time)
 }
 
-// A watch that has had several turns in this time takes just one.
 pub fn Hub.pass_time(
   edit self,
   edit tx: Tx,
@@ -331,7 +321,7 @@ pub fn Hub.pass_time(
   claim if not (old self).is_attached(name, session) { identical(self, old self) }
 
   if not @is_attached(name, session) { return }
-  @fall_due(edit tx, name, @watches_on(name).filter(each => each.next_turn(earlier) <= now))
+  @fall_due(edit tx, name, @schedule.due_between(name, earlier, now))
 }
 
 // Each of these watches joins the line, or else is told why it can't.
@@ -354,8 +344,8 @@ fn Hub.fall_due(edit self, edit tx: Tx, name: Str, due: [Watch]) {
 fn Hub.add_fetch(edit self, name: Str, due: Watch) fails Failure {
   edit controller = @controllers.get_to_edit(name) else fail :offline
 
-  // Values replace a refusal, and so does the failure that comes before a controller dials in
-  // again.
+  // A watch is fetched separately while its newest result is a refusal. Nothing has to clear that:
+  // values replace the result, and so does failure 1 before its controller dials in again.
   is_suspect = @outboxes.at(due.ticket.tool).is_refused(due.ticket)
   controller.line.add_fetch(due.ticket, due.cells, is_suspect)
 }
@@ -392,7 +382,7 @@ pub fn Hub.attach(edit self, edit tx: Tx, name: Str, layout: Layout) -> SessionI
   // Its line is new, apart from the fetches of its watches.
   claim Hub.fall_due called
   claim before Hub.fall_due(hub, _, _, due) {
-    hub.has_line(name, Line(layout)) and due == (old self).watches_on(name)
+    hub.has_line(name, Line(layout)) and due == (old @schedule).on(name)
   }
 
   claim match (old @controllers).get(name) {
@@ -404,7 +394,7 @@ pub fn Hub.attach(edit self, edit tx: Tx, name: Str, layout: Layout) -> SessionI
   session = @new_session()
   @controllers.put(name, Controller { session, line: Line(layout) })
   tx.log_after_commit("controller {name} is online")
-  @fall_due(edit tx, name, copy @watches_on(name))
+  @fall_due(edit tx, name, copy @schedule.on(name))
   session
 }
 
@@ -423,13 +413,13 @@ pub fn Hub.detach(edit self, edit tx: Tx, name: Str, session: SessionId) {
 
   // No watch is left showing the values of a controller that's gone.
   claim if (old self).is_attached(name, session) {
-    every each in @watches_on(name) { @result_of(each.ticket) == :failed(:offline) }
+    every each in @schedule.on(name) { @result_of(each.ticket) == :failed(:offline) }
   }
 
   if not @is_attached(name, session) { return }
   @deliver(edit tx, @controllers.at(name).line.abandon())
   @controllers.remove(name)
-  watches = copy @watches_on(name)
+  watches = copy @schedule.on(name)
   for at, each in watches {
     invariant every earlier in watches[..at] { @result_of(earlier.ticket) == :failed(:offline) }
 
@@ -502,6 +492,6 @@ pub fn Hub.finish_trip(edit self, edit tx: Tx, name: Str, session: SessionId, an
   replies = answered.finish_trip(answer)
   @deliver(edit tx, replies)
   if answer is :stored and written is some(cells) {
-    @fall_due(edit tx, name, @watches_on(name).filter(each => each.cells.overlaps(cells)))
+    @fall_due(edit tx, name, @schedule.due_after_write(name, cells))
   }
 }

@@ -450,7 +450,7 @@ test "a watch never goes backward or behind a confirmed write, and is never left
 
   plant.pass_time(40ms)
   plant.next_trip()
-  expect plant.trip is none and plant.relay.hub.watches.is_empty()
+  expect plant.trip is none and plant.relay.hub.schedule.is_empty()
 }
 
 type FewWatchSteps = List<WatchStep> where it.size <= 6
