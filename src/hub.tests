@@ -411,6 +411,17 @@ fn Plant.truth(self, cells: Span) -> Finding {
   :values(Frozen.of(copy @memory[cells.start..cells.end]))
 }
 
+// The schedule and the outboxes have the same watches, and the line has a fetch for no other.
+fn expect_watches_in_step(hub: Hub) {
+  scheduled = hub.schedule.on("press").map(each => each.ticket)
+  fed = hub.outboxes.keys().flat_map(tool => hub.outboxes.at(tool).watches())
+  expect scheduled.size == fed.size and Set.of(scheduled) == Set.of(fed)
+  controller = hub.controllers.get("press") else return
+  for waiting in controller.line.abandon() {
+    if waiting.ticket.is_watch { expect scheduled.has(waiting.ticket) }
+  }
+}
+
 type Tag = Int where 0 <= it < 3
 type Period = Int where 10 <= it <= 40
 
@@ -437,7 +448,10 @@ test "a watch never goes backward or behind a confirmed write, and is never left
   var plant = Plant { max_read }
   plant.dial_in(false)
   var tools = List.filled_by(3, _ => Dashboard { session: plant.relay.hub.add_tool() })
-  for at, (index, step) in steps { plant.act(edit tools[index], step, at + 1) }
+  for at, (index, step) in steps {
+    plant.act(edit tools[index], step, at + 1)
+    expect_watches_in_step(plant.relay.hub)
+  }
 
   plant.settle()
   plant.pass_time(40ms)
