@@ -4,7 +4,7 @@
 // and the relay would see neither the tool's input nor a shutdown in the meantime.
 import net
 import server/listener
-import ./messages { Reply }
+import ./messages { Message }
 import ./shutdown
 import ./wire
 
@@ -16,11 +16,11 @@ pub const retry_interval = 10ms
 // A number of replies, in the two kinds that are limited separately. Updates aren't replies.
 pub data ReplyCount { to_requests: Size = 0, to_watches_and_stops: Size = 0 }
 
-pub fn ReplyCount.of(replies: [Reply]) -> ReplyCount {
+pub fn ReplyCount.of(messages: [Message]) -> ReplyCount {
   ReplyCount {
-    to_requests: replies.count(reply => not reply.ticket.is_watch),
-    to_watches_and_stops: replies.count(
-      reply => reply.ticket.is_watch and reply.outcome is not :update(_)
+    to_requests: messages.count(message => not message.ticket.is_watch),
+    to_watches_and_stops: messages.count(
+      message => message.ticket.is_watch and message.content is not :update(_)
     ),
   }
 }
@@ -54,13 +54,13 @@ pub fn Backlog.new(socket: net.ConnId) -> Backlog {
 
 pub fn Backlog.is_empty(self) -> Bool { @bytes.is_empty() }
 
-pub fn Backlog.add(edit self, replies: [Reply]) {
+pub fn Backlog.add(edit self, messages: [Message]) {
   if @is_empty() { @last_progress = Clock.monotonic() }
-  @unsent = @unsent.plus(ReplyCount.of(replies))
-  for reply in replies {
-    frame = wire.reply(reply)
+  @unsent = @unsent.plus(ReplyCount.of(messages))
+  for message in messages {
+    frame = wire.message(message)
     @bytes.extend(frame)
-    @bytes_since_answer = if reply.ticket.is_watch { @bytes_since_answer + frame.size } else { 0 }
+    @bytes_since_answer = if message.ticket.is_watch { @bytes_since_answer + frame.size } else { 0 }
   }
 }
 

@@ -7,7 +7,7 @@ import tasks
 import ./layout { Layout }
 import ./line { Line }
 import ./messages {
-  Answer, Failure, Finding, Outcome, Reply, Request, SessionId, Ticket, Trip, WatchRequest,
+  Answer, Completion, Failure, Finding, Message, Request, SessionId, Ticket, Trip, WatchRequest,
 }
 import ./outbox { Outbox }
 import ./watch { Schedule, Watch }
@@ -54,7 +54,7 @@ spec fn Hub.keeps_others(self, before: Hub, name: Str) -> Bool {
 
 // Whether each tool that's connected has been given those of `replies` that are its own, once each
 // and in order, and nothing else.
-spec fn Hub.has_delivered(self, before: Hub, replies: [Reply]) -> Bool {
+spec fn Hub.has_delivered(self, before: Hub, replies: [Message]) -> Bool {
   every tool: SessionId {
     match before.outboxes.get(tool) {
       some(was) => @outboxes.get(tool) is some(now)
@@ -64,6 +64,10 @@ spec fn Hub.has_delivered(self, before: Hub, replies: [Reply]) -> Bool {
       none => @outboxes.get(tool) is none
     }
   }
+}
+
+spec fn as_replies(completions: [Completion]) -> [Message] {
+  completions.map(done => Message { ticket: done.ticket, content: :outcome(done.outcome) })
 }
 
 spec fn Hub.keeps_other_outboxes(self, before: Hub, tool: SessionId) -> Bool {
@@ -76,9 +80,13 @@ spec fn Hub.has_line(self, name: Str, line: Line) -> Bool {
   @controllers.get(name) is some(controller) and identical(controller.line, line)
 }
 
-// How many replies this controller's line owes to this ticket.
+// How many completions this controller's line owes to this ticket.
 spec fn Hub.owes(self, name: Str, ticket: Ticket) -> Int {
-  if @controllers.get(name) is some(controller) { controller.line.replies_owed(ticket) } else { 0 }
+  if @controllers.get(name) is some(controller) {
+    controller.line.completions_owed(ticket)
+  } else {
+    0
+  }
 }
 
 spec fn Hub.result_of(self, watched: Ticket) -> Finding? {
@@ -91,21 +99,29 @@ spec fn is_good_range(start: Int, count: Int) -> Bool {
 
 // ## From the lines to the outboxes
 
-// A line's answer to a fetch becomes its watch's result.
-fn Hub.deliver(edit self, edit tx: Tx, take replies: List<Reply>) {
-  claim @has_delivered(old self, old replies)
+// A request's outcome is its reply, and a fetch's is its watch's result.
+fn Hub.deliver(edit self, edit tx: Tx, take completions: List<Completion>) {
+  proved require every done in completions {
+    if done.ticket.is_watch { done.outcome is not :written }
+  }
+
+  claim @has_delivered(old self, as_replies(old completions))
   claim identical(@controllers, old @controllers)
 
-  for reply in take replies {
-    if reply.ticket.is_watch {
-      @report(edit tx, reply.ticket, finding_of(take reply.outcome))
+  for done in take completions {
+    Completion { ticket, outcome } = take done
+    if ticket.is_watch {
+      @report(edit tx, ticket, Finding.of(outcome))
     } else {
-      @queue_reply(edit tx, reply)
+      @queue_reply(edit tx, Message { ticket, content: :outcome(outcome) })
     }
   }
 }
 
-fn Hub.queue_reply(edit self, edit tx: Tx, take reply: Reply) {
+fn Hub.queue_reply(edit self, edit tx: Tx, take reply: Message) {
+  claim @has_delivered(old self, [old reply])
+  claim identical(@controllers, old @controllers)
+
   tool = reply.ticket.tool
   edit unsent = @outboxes.get_to_edit(tool) else return  // The tool has left.
   unsent.add_reply(reply)

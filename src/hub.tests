@@ -50,6 +50,11 @@ type Machine {
   origins: List<Origin> = [],  // Indexed by the value.
 }
 
+fn outcome_of(reply: Message) -> Outcome {
+  :outcome(outcome) = reply.content else panic("only reads and writes were sent")
+  outcome
+}
+
 fn Machine.dial_in(edit self, edit relay: Relay) {
   earlier = @session
   layout = Layout.declare(@max_read, [Span { start: gap, end: gap + 1 }], Set.of(pairs))
@@ -91,7 +96,7 @@ fn Machine.send(
 
   relay.hub.submit(edit relay.tx, tool, Request { tag, controller: @name, action })
 
-  outcomes = relay.hub.take_replies(tool).map(reply => reply.outcome)
+  outcomes = relay.hub.take_messages(tool).map(outcome_of)
   if not @is_online {
     expect outcomes == [:failed(:offline)]
   } else if start <= gap < end {
@@ -180,10 +185,10 @@ fn Machine.answer_trip(edit self, edit relay: Relay) {
 fn Machine.take_replies(edit self, edit relay: Relay) -> List<(Sent, Outcome)> {
   var answered = List<(Sent, Outcome)>()
   for tool in relay.tools {
-    for reply in relay.hub.take_replies(tool) {
+    for reply in relay.hub.take_messages(tool) {
       expect reply.ticket.tool == tool
       at = @unanswered.find_where(sent => sent.ticket == reply.ticket) else panic("a stray reply")
-      answered.push((@unanswered.remove(at), reply.outcome))
+      answered.push((@unanswered.remove(at), outcome_of(reply)))
     }
   }
 
@@ -319,21 +324,21 @@ type Dashboard {
 }
 
 fn Dashboard.listen(edit self, edit hub: Hub) {
-  while hub.has_replies(@session) {
-    for reply in hub.take_replies(@session) {
-      tag = reply.ticket.tag
-      match reply.outcome {
+  while hub.has_messages(@session) {
+    for message in hub.take_messages(@session) {
+      tag = message.ticket.tag
+      match message.content {
         :watching => {
           expect @shown.put(tag, Gauge { cells: @asked.remove(0) }) is none
         }
-        :failed(:tag_in_use) => {
+        :outcome(:failed(:tag_in_use)) => {
           expect @shown.has(tag)
           _ = @asked.remove(0)
         }
         :stopped => @shown.swap_remove(tag)
-        :written => @stored.push(@writes[tag])
+        :outcome(:written) => @stored.push(@writes[tag])
         :update(finding) => @check_update(tag, finding)
-        else => { expect not reply.ticket.is_watch }
+        else => { expect not message.ticket.is_watch }
       }
     }
   }
@@ -573,7 +578,7 @@ fn loaded_hub(load: Load, size: u16) -> Hub {
     hub.finish_trip(edit tx, "press", session, :fetched(List.filled(size - 1, u16(0))))
   }
 
-  expect not hub.has_replies(tool)
+  expect not hub.has_messages(tool)
   hub
 }
 

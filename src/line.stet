@@ -17,7 +17,7 @@ must only panic explicitly
 import ./cell_set { CellSet }
 import ./latest { Latest }
 import ./layout { Layout }
-import ./messages { Answer, Failure, Outcome, Reply, SessionId, Stats, Ticket, Trip }
+import ./messages { Answer, Completion, Failure, Outcome, SessionId, Stats, Ticket, Trip }
 import ./plan
 import ./span { Span }
 import ./waiting_read { WaitingRead }
@@ -109,6 +109,8 @@ pub type Line {
   // The controller is sent a start and the values, so those have to end where the cells do.
   claim every write in @writes { write.values.size == write.cells.end - write.cells.start }
 
+  claim every write in @writes { not write.ticket.is_watch }
+
   claim every method { identical(@layout, old @layout) }
 
   // A waiting read is never altered, except by being given cells.
@@ -185,14 +187,14 @@ fn Line.waiting_count(self) -> Int {
   @reads.size - @fetching.size + @writes.size
 }
 
-pub spec fn Line.replies_owed(self, ticket: Ticket) -> Int {
+pub spec fn Line.completions_owed(self, ticket: Ticket) -> Int {
   @reads.count(read => read.ticket == ticket) + @writes.count(write => write.ticket == ticket)
 }
 
-// Whether each reply that was owed before has either been given, or is still owed.
-spec fn Line.keeps_count_of(self, ticket: Ticket, before: Line, given: [Reply]) -> Bool {
-  given.count(reply => reply.ticket == ticket) + @replies_owed(ticket)
-    == before.replies_owed(ticket)
+// Whether each completion that was owed before has either been given, or is still owed.
+spec fn Line.keeps_count_of(self, ticket: Ticket, before: Line, given: [Completion]) -> Bool {
+  given.count(done => done.ticket == ticket) + @completions_owed(ticket)
+    == before.completions_owed(ticket)
 }
 
 // ## Requests arrive
@@ -212,8 +214,8 @@ pub fn Line.add_read(edit self, ticket: Ticket, wanted: Span) fails Failure {
 
   claim if fails { @reads == old @reads }
   claim every other: Ticket {
-    @replies_owed(other)
-      == (old self).replies_owed(other) + if succeeds and other == ticket { 1 } else { 0 }
+    @completions_owed(other)
+      == (old self).completions_owed(other) + if succeeds and other == ticket { 1 } else { 0 }
   }
 
   if @layout.touches_gap(wanted) { fail :forbidden }
@@ -237,7 +239,9 @@ pub fn Line.read_recent(edit self, wanted: Span, age: Duration, now: MonotonicTi
     identical(self, old self)
   }
 
-  claim every other: Ticket { @replies_owed(other) == (old self).replies_owed(other) }
+  claim every other: Ticket {
+    @completions_owed(other) == (old self).completions_owed(other)
+  }
 
   if not @writes.is_empty() or not @latest.is_recent(wanted, age, now) { return none }
   @stats.saved = add_trips(@stats.saved, @layout.count_own_trips(wanted))
@@ -246,7 +250,7 @@ pub fn Line.read_recent(edit self, wanted: Span, age: Duration, now: MonotonicTi
 
 pub fn Line.add_write(edit self, ticket: Ticket, cells: Span, take values: List<u16>)
     fails Failure {
-  require values.size == cells.size()
+  require values.size == cells.size() and not ticket.is_watch
   claim succeeds
     == (@layout.has_no_forbidden_cell(cells)
       and @layout.has_only_whole_pairs(cells)
@@ -301,7 +305,9 @@ pub fn Line.start_trip(edit self, now: MonotonicTime) -> Trip? {
   claim if result is some(:fetch(cells)) { @layout.is_legal_read(cells) }
   claim @trip == if result is none { old @trip } else { result }
   claim @trip_set_out == if result is none { old @trip_set_out } else { now }
-  claim every ticket: Ticket { @replies_owed(ticket) == (old self).replies_owed(ticket) }
+  claim every ticket: Ticket {
+    @completions_owed(ticket) == (old self).completions_owed(ticket)
+  }
 
   // A read boards only as a trip sets out, and no trip sets out for nobody.
   claim if result is none { @reads == old @reads }
@@ -414,8 +420,8 @@ spec fn Line.is_trip_of(self, ticket: Ticket) -> Bool {
   }
 }
 
-// Returns the replies that the answer completes.
-pub fn Line.finish_trip(edit self, answer: Answer) -> List<Reply> fails WrongAnswer {
+// Returns what the answer completes.
+pub fn Line.finish_trip(edit self, answer: Answer) -> List<Completion> fails WrongAnswer {
   // An answer is taken if it fits the trip, which it ends. Any other changes nothing.
   claim succeeds == match (old @trip, answer) {
     (some(:fetch(cells)), :fetched(values)) => values.size == cells.end - cells.start
@@ -427,11 +433,11 @@ pub fn Line.finish_trip(edit self, answer: Answer) -> List<Reply> fails WrongAns
 
   // A caller gets exactly its own cells, each with the value that was fetched from that address.
   claim if succeeds {
-    every reply in result {
-      if reply.outcome is :cells(cells) {
+    every done in result {
+      if done.outcome is :cells(cells) {
         old @trip is some(:fetch(fetched))
           and answer is :fetched(values)
-          and (old self).completes_read(fetched, values, reply.ticket, cells)
+          and (old self).completes_read(fetched, values, done.ticket, cells)
       }
     }
   }
@@ -452,11 +458,11 @@ pub fn Line.finish_trip(edit self, answer: Answer) -> List<Reply> fails WrongAns
 
   // A read that gets no cells was refused by the controller, and not for someone else's sake.
   claim if succeeds and old @trip is some(:fetch(_)) {
-    every reply in result {
-      reply.outcome is :cells(_)
+    every done in result {
+      done.outcome is :cells(_)
         or (answer is :refused(code)
-          and reply.outcome == :refused(code)
-          and (old self).is_trip_of(reply.ticket))
+          and done.outcome == :refused(code)
+          and (old self).is_trip_of(done.ticket))
     }
   }
 
@@ -470,20 +476,20 @@ pub fn Line.finish_trip(edit self, answer: Answer) -> List<Reply> fails WrongAns
 
   // A write is confirmed only when the controller has stored it.
   claim if succeeds {
-    every reply in result {
-      if reply.outcome is :written {
+    every done in result {
+      if done.outcome is :written {
         answer is :stored
           and old @trip is some(:store(_, _))
-          and reply.ticket == (old @writes)[0].ticket
+          and done.ticket == (old @writes)[0].ticket
       }
     }
   }
 
   // The caller of a write is told just what the controller said, and nobody else is told anything.
   claim if succeeds and old @trip is some(:store(_, _)) {
-    result is [reply]
-      and reply.ticket == (old @writes)[0].ticket
-      and reply.outcome == if answer is :refused(code) { :refused(code) } else { :written }
+    result is [done]
+      and done.ticket == (old @writes)[0].ticket
+      and done.outcome == if answer is :refused(code) { :refused(code) } else { :written }
   }
 
   claim if succeeds and old @trip is some(:store(_, _)) {
@@ -506,7 +512,7 @@ fn add_trips(count: Int, more: Int) -> Int {
   count.checked_add(more) else panic("a count of trips fits in 64 bits")
 }
 
-fn Line.finish_write(edit self, take outcome: Outcome) -> Reply {
+fn Line.finish_write(edit self, take outcome: Outcome) -> Completion {
   proved require @trip is some(:store(_, _))
 
   if outcome is :written { @latest = Frozen.of(Latest()) }
@@ -514,7 +520,7 @@ fn Line.finish_write(edit self, take outcome: Outcome) -> Reply {
   @writes_finished += 1
   @trip = none
   @stats.trips += 1
-  Reply { ticket: write.ticket, outcome }
+  Completion { ticket: write.ticket, outcome }
 }
 
 // Shares out the answer to a read trip among the reads that are aboard.
@@ -522,7 +528,7 @@ fn Line.finish_write(edit self, take outcome: Outcome) -> Reply {
 // If it's a refusal, the controller may have objected to someone else's cells, to ones that nobody
 // wanted, or to where the trip was cut. So that goes only to reads that would have asked exactly
 // the same if they had been alone from the start, and the others try again with their own trips.
-fn Line.finish_read(edit self, asked: Span, answer: Answer) -> List<Reply> {
+fn Line.finish_read(edit self, asked: Span, answer: Answer) -> List<Completion> {
   proved require @trip == :fetch(asked)
   proved require answer is :refused(_)
     or (answer is :fetched(values) and values.size == asked.size())
@@ -533,15 +539,14 @@ fn Line.finish_read(edit self, asked: Span, answer: Answer) -> List<Reply> {
     @latest == old @latest
   }
 
-  // Each reply has exactly the cells that its own caller asked for, or the refusal of its own trip.
-  claim every reply in result {
+  // Each caller gets exactly the cells that it asked for, or the refusal of its own trip.
+  claim every done in result {
     if answer is :fetched(values) {
-      reply.outcome is :cells(cells)
-        and (old self).completes_read(asked, values, reply.ticket, cells)
+      done.outcome is :cells(cells) and (old self).completes_read(asked, values, done.ticket, cells)
     } else {
       answer is :refused(code)
-        and reply.outcome == :refused(code)
-        and (old self).is_trip_of(reply.ticket)
+        and done.outcome == :refused(code)
+        and (old self).is_trip_of(done.ticket)
     }
   }
 
@@ -561,10 +566,11 @@ fn Line.finish_read(edit self, asked: Span, answer: Answer) -> List<Reply> {
     @latest.edit_value(latest => latest.keep(asked, values, @trip_set_out))
   }
 
-  var replies = List<Reply>(), waiting = List<WaitingRead>(), trips_replaced = 0
+  var completions = List<Completion>(), waiting = List<WaitingRead>(), trips_replaced = 0
   for at, read in @reads {
     invariant every ticket: Ticket {
-      replies.count(reply => reply.ticket == ticket) + waiting.count(each => each.ticket == ticket)
+      completions.count(done => done.ticket == ticket)
+          + waiting.count(each => each.ticket == ticket)
         == @reads[..at].count(each => each.ticket == ticket)
     }
 
@@ -576,7 +582,7 @@ fn Line.finish_read(edit self, asked: Span, answer: Answer) -> List<Reply> {
       waiting.push(read)
     } else if answer is :refused(code) {
       if read.own_trip == asked {
-        replies.push(Reply { ticket: read.ticket, outcome: :refused(code) })
+        completions.push(Completion { ticket: read.ticket, outcome: :refused(code) })
         trips_replaced = add_trips(trips_replaced, 1)
       } else {
         waiting.push(read.after_refusal())
@@ -585,7 +591,7 @@ fn Line.finish_read(edit self, asked: Span, answer: Answer) -> List<Reply> {
       var served = read.after_fetch(asked)
       trips_replaced = add_trips(trips_replaced, served.count_own_trips(@layout))
       if served.is_complete() {
-        replies.push(Reply {
+        completions.push(Completion {
           ticket: served.ticket,
           outcome: :cells(@latest.values_of(served.wanted)),
         })
@@ -605,7 +611,7 @@ fn Line.finish_read(edit self, asked: Span, answer: Answer) -> List<Reply> {
   @fetching = watches_among(@reads)
   @trip = none
   @stats.trips += 1
-  replies
+  completions
 }
 
 // ## A watch ends, or a tool or the controller leaves
@@ -640,23 +646,24 @@ pub fn Line.has_reads_of(self, tool: SessionId) -> Bool {
   @reads.any(read => read.ticket.tool == tool)
 }
 
-// Returns a reply for every request that's still waiting.
-pub fn Line.abandon(self) -> List<Reply> {
+// Fails every request and fetch that's still waiting.
+pub fn Line.abandon(self) -> List<Completion> {
   claim every ticket: Ticket {
-    result.count(reply => reply.ticket == ticket) == @replies_owed(ticket)
+    result.count(done => done.ticket == ticket) == @completions_owed(ticket)
   }
 
   // A write that has been sent may have happened, so it's never said to have failed.
   claim if @trip is some(:store(_, _)) {
-    result[0] == Reply { ticket: @writes[0].ticket, outcome: :failed(:unconfirmed) }
+    result[0] == Completion { ticket: @writes[0].ticket, outcome: :failed(:unconfirmed) }
   }
 
   // Nothing else is said to have happened, or left in doubt.
-  claim every at, reply in result {
-    (at == 0 and @trip is some(:store(_, _))) or reply.outcome == :failed(:offline)
+  claim every at, done in result {
+    (at == 0 and @trip is some(:store(_, _))) or done.outcome == :failed(:offline)
   }
 
-  var replies = @writes.map(write => Reply { ticket: write.ticket, outcome: :failed(:offline) })
-  if @trip is some(:store(_, _)) { replies[0].outcome = :failed(:unconfirmed) }
-  replies + @reads.map(read => Reply { ticket: read.ticket, outcome: :failed(:offline) })
+  var completions =
+    @writes.map(write => Completion { ticket: write.ticket, outcome: :failed(:offline) })
+  if @trip is some(:store(_, _)) { completions[0].outcome = :failed(:unconfirmed) }
+  completions + @reads.map(read => Completion { ticket: read.ticket, outcome: :failed(:offline) })
 }

@@ -6,7 +6,9 @@ fn cells(start: Boundary, end: Boundary) -> Span { Span { start, end } }
 
 fn ticket(tag: u32) -> Ticket { Ticket { tool: SessionId(1), tag } }
 
-fn reply(tag: u32, take outcome: Outcome) -> Reply { Reply { ticket: ticket(tag), outcome } }
+fn done(tag: u32, take outcome: Outcome) -> Completion {
+  Completion { ticket: ticket(tag), outcome }
+}
 
 // A test's clock moves only when it sleeps.
 fn now() -> MonotonicTime { Clock.monotonic() }
@@ -17,7 +19,7 @@ fn new_line() -> Line {
 }
 
 // Expects the next trip to fetch these cells, and answers that each holds 100 plus its address.
-fn Line.fetch(edit self, start: Boundary, end: Boundary) -> List<Reply> {
+fn Line.fetch(edit self, start: Boundary, end: Boundary) -> List<Completion> {
   expect @start_trip(now()) == :fetch(cells(start, end))
   @finish_trip(:fetched(List.filled_by(end - start, i => u16(100 + start + i))))
 }
@@ -28,21 +30,21 @@ test "nearby reads share a trip, and each gets its own cells" {
   var line = new_line()
   line.add_read(ticket(1), cells(3, 5))
   line.add_read(ticket(2), cells(1, 2))
-  expect line.fetch(1, 5) == [reply(1, :cells([103, 104])), reply(2, :cells([101]))]
+  expect line.fetch(1, 5) == [done(1, :cells([103, 104])), done(2, :cells([101]))]
   expect line.start_trip(now()) is none
 }
 
 test "half of a pair is cut from a read of the whole pair" {
   var line = new_line()
   line.add_read(ticket(1), cells(14, 15))
-  expect line.fetch(13, 15) == [reply(1, :cells([114]))]
+  expect line.fetch(13, 15) == [done(1, :cells([114]))]
 }
 
 test "a long read takes several trips, and isn't cut inside a pair" {
   var line = new_line()
   line.add_read(ticket(1), cells(10, 16))
   expect line.fetch(10, 13) == []
-  expect line.fetch(13, 16) == [reply(1, :cells([110, 111, 112, 113, 114, 115]))]
+  expect line.fetch(13, 16) == [done(1, :cells([110, 111, 112, 113, 114, 115]))]
 }
 
 test "long reads that overlap share their trips, but a short read isn't spread over two" {
@@ -51,7 +53,7 @@ test "long reads that overlap share their trips, but a short read isn't spread o
   line.add_read(ticket(2), cells(1, 8))
   line.add_read(ticket(3), cells(3, 5))
   expect line.fetch(0, 3) == []
-  expect line.fetch(3, 7) == [reply(3, :cells([103, 104]))]
+  expect line.fetch(3, 7) == [done(3, :cells([103, 104]))]
   expect line.fetch(7, 8).map(each => each.ticket.tag) == [1, 2]
 }
 
@@ -61,8 +63,8 @@ test "a read doesn't join a trip that has set out" {
   expect line.start_trip(now()) == :fetch(cells(0, 1))
   line.add_read(ticket(2), cells(0, 1))
   expect line.start_trip(now()) is none
-  expect line.finish_trip(:fetched([7])) == [reply(1, :cells([7]))]
-  expect line.fetch(0, 1) == [reply(2, :cells([100]))]
+  expect line.finish_trip(:fetched([7])) == [done(1, :cells([7]))]
+  expect line.fetch(0, 1) == [done(2, :cells([100]))]
 }
 
 test "a read is refused if it touches a gap, or the line is full" {
@@ -79,13 +81,13 @@ test "an answer has to have as many cells as were asked for" {
   line.add_read(ticket(1), cells(0, 2))
   _ = line.start_trip(now())
   expect line.finish_trip(:fetched(each([7], [7, 8, 9]))) fails WrongAnswer {}
-  expect line.abandon() == [reply(1, :failed(:offline))]
+  expect line.abandon() == [done(1, :failed(:offline))]
 }
 
 // ## Writes
 
 // Expects the next trip to be this write, and confirms it.
-fn Line.store(edit self, start: Boundary, values: [u16]) -> List<Reply> {
+fn Line.store(edit self, start: Boundary, values: [u16]) -> List<Completion> {
   expect @start_trip(now()) == :store(cells(start, start + values.size), values)
   @finish_trip(:stored)
 }
@@ -98,11 +100,11 @@ test "reads aren't combined across a write, even one to other cells" {
   line.add_read(ticket(4), cells(1, 2))
   line.add_write(ticket(5), cells(1, 2), [8])
   line.add_write(ticket(6), cells(0, 1), [9])
-  expect line.fetch(0, 1) == [reply(1, :cells([100]))]
-  expect line.store(30, [7]) == [reply(2, :written)]
-  expect line.fetch(0, 2) == [reply(3, :cells([100])), reply(4, :cells([101]))]
-  expect line.store(1, [8]) == [reply(5, :written)]
-  expect line.store(0, [9]) == [reply(6, :written)]
+  expect line.fetch(0, 1) == [done(1, :cells([100]))]
+  expect line.store(30, [7]) == [done(2, :written)]
+  expect line.fetch(0, 2) == [done(3, :cells([100])), done(4, :cells([101]))]
+  expect line.store(1, [8]) == [done(5, :written)]
+  expect line.store(0, [9]) == [done(6, :written)]
 }
 
 test "a write waits for the whole of a long read" {
@@ -111,7 +113,7 @@ test "a write waits for the whole of a long read" {
   expect line.fetch(0, 4) == []
   line.add_write(ticket(2), cells(4, 5), [7])
   expect line.fetch(4, 5).size == 1
-  expect line.store(4, [7]) == [reply(2, :written)]
+  expect line.store(4, [7]) == [done(2, :written)]
 }
 
 test "a write is refused if it touches a gap or half of a pair" {
@@ -120,12 +122,12 @@ test "a write is refused if it touches a gap or half of a pair" {
   expect line.add_write(ticket(1), cells(12, 14), [1, 2]) fails :splits_pair
   expect line.add_write(ticket(1), cells(14, 15), [1]) fails :splits_pair
   line.add_write(ticket(1), cells(13, 15), [1, 2])
-  expect line.store(13, [1, 2]) == [reply(1, :written)]
+  expect line.store(13, [1, 2]) == [done(1, :written)]
 }
 
 // ## Refusals
 
-fn Line.refuse(edit self, start: Boundary, end: Boundary) -> List<Reply> {
+fn Line.refuse(edit self, start: Boundary, end: Boundary) -> List<Completion> {
   expect @start_trip(now()) == :fetch(cells(start, end))
   @finish_trip(:refused(2))
 }
@@ -137,19 +139,19 @@ test "one caller's bad cell doesn't spoil the reads that shared its trip" {
   line.add_read(ticket(3), cells(3, 4))
   line.add_read(ticket(4), cells(0, 4))
   line.add_write(ticket(5), cells(0, 1), [7])
-  expect line.refuse(0, 4) == [reply(4, :refused(2))]
-  expect line.fetch(0, 1) == [reply(1, :cells([100]))]
-  expect line.refuse(3, 4) == [reply(2, :refused(2)), reply(3, :refused(2))]
-  expect line.store(0, [7]) == [reply(5, :written)]
+  expect line.refuse(0, 4) == [done(4, :refused(2))]
+  expect line.fetch(0, 1) == [done(1, :cells([100]))]
+  expect line.refuse(3, 4) == [done(2, :refused(2)), done(3, :refused(2))]
+  expect line.store(0, [7]) == [done(5, :written)]
 }
 
 test "reads that shared a refused trip stay apart, even after another refusal" {
   var line = new_line()
   for cell in 0..3 { line.add_read(ticket(u32(cell)), cells(cell, cell + 1)) }
   expect line.refuse(0, 3) == []
-  expect line.refuse(0, 1) == [reply(0, :refused(2))]
-  expect line.fetch(1, 2) == [reply(1, :cells([101]))]
-  expect line.fetch(2, 3) == [reply(2, :cells([102]))]
+  expect line.refuse(0, 1) == [done(0, :refused(2))]
+  expect line.fetch(1, 2) == [done(1, :cells([101]))]
+  expect line.fetch(2, 3) == [done(2, :cells([102]))]
 }
 
 test "a read that shared a refused trip isn't combined with one that didn't" {
@@ -158,16 +160,16 @@ test "a read that shared a refused trip isn't combined with one that didn't" {
   line.add_read(ticket(2), cells(5, 6))
   line.add_read(ticket(3), cells(3, 4))
   expect line.refuse(0, 4) == []
-  expect line.fetch(0, 1) == [reply(1, :cells([100]))]
-  expect line.fetch(5, 6) == [reply(2, :cells([105]))]
-  expect line.refuse(3, 4) == [reply(3, :refused(2))]
+  expect line.fetch(0, 1) == [done(1, :cells([100]))]
+  expect line.fetch(5, 6) == [done(2, :cells([105]))]
+  expect line.refuse(3, 4) == [done(3, :refused(2))]
 }
 
 test "a long read that's refused partway gets no cells" {
   var line = new_line()
   line.add_read(ticket(1), cells(0, 6))
   expect line.fetch(0, 4) == []
-  expect line.refuse(4, 6) == [reply(1, :refused(2))]
+  expect line.refuse(4, 6) == [done(1, :refused(2))]
   expect line.start_trip(now()) is none
 }
 
@@ -177,9 +179,9 @@ test "long reads that shared a refused trip try again separately, and keep their
   line.add_read(ticket(2), cells(0, 12))
   expect line.fetch(4, 8) == []
   expect line.refuse(8, 12) == []
-  expect line.fetch(8, 10) == [reply(1, :cells([104, 105, 106, 107, 108, 109]))]
+  expect line.fetch(8, 10) == [done(1, :cells([104, 105, 106, 107, 108, 109]))]
   expect line.fetch(0, 4) == []
-  expect line.refuse(8, 12) == [reply(2, :refused(2))]
+  expect line.refuse(8, 12) == [done(2, :refused(2))]
 }
 
 // A controller may refuse a read for any reason. This one refuses `sixths` in 6 of all the reads
@@ -246,14 +248,16 @@ fn Picky.check_trip(self, edit line: Line, edit waiting: Map<u32, Span>) {
 
 fn watch(tag: u32) -> Ticket { Ticket { ..ticket(tag), is_watch: true } }
 
-fn found(tag: u32, take outcome: Outcome) -> Reply { Reply { ticket: watch(tag), outcome } }
+fn found(tag: u32, take outcome: Outcome) -> Completion {
+  Completion { ticket: watch(tag), outcome }
+}
 
 test "a fetch shares a trip as a read does, even with a read that has its tag" {
   var line = new_line()
   line.add_fetch(watch(1), cells(0, 1))
   line.add_read(ticket(1), cells(2, 3))
   expect line.add_fetch(watch(2), cells(19, 21)) fails :forbidden
-  expect line.fetch(0, 3) == [found(1, :cells([100])), reply(1, :cells([102]))]
+  expect line.fetch(0, 3) == [found(1, :cells([100])), done(1, :cells([102]))]
   expect line.stats == Stats { trips: 1, saved: 1 }
 }
 
@@ -265,7 +269,7 @@ test "a watch skips its turns until its last fetch has finished, and then goes t
   line.add_fetch(watch(1), cells(0, 6))
   expect line.refuse(4, 6) == [found(1, :refused(2))]
   line.add_fetch(watch(1), cells(0, 6))
-  expect line.store(0, [7]) == [reply(2, :written)]
+  expect line.store(0, [7]) == [done(2, :written)]
   expect line.fetch(0, 4) == [] and line.fetch(4, 6).size == 1
   expect line.start_trip(now()) is none
 }
@@ -286,7 +290,7 @@ test "a fetch that's forgotten gives nothing to a new watch with its tag" {
   _ = line.start_trip(now())
   line.forget_fetch(watch(1))
   line.add_fetch(watch(1), cells(9, 10))
-  expect line.finish_trip(:fetched([7])) == [reply(1, :cells([7]))]
+  expect line.finish_trip(:fetched([7])) == [done(1, :cells([7]))]
   expect line.fetch(9, 10) == [found(1, :cells([109]))]
 }
 
@@ -298,7 +302,7 @@ test "a suspect fetch shares only with reads that would have sent just the same 
   line.add_read(ticket(4), cells(2, 3))
   line.add_fetch(watch(5), cells(0, 4), is_suspect: true)
   expect line.refuse(0, 4) == [found(1, :refused(2)), found(5, :refused(2))]
-  expect line.fetch(0, 3) == [reply(2, :cells([100])), reply(4, :cells([102]))]
+  expect line.fetch(0, 3) == [done(2, :cells([100])), done(4, :cells([102]))]
   expect line.fetch(1, 2) == [found(3, :cells([101]))]
 }
 
@@ -427,7 +431,7 @@ test "a refusal is a trip, and saves some if it answers several callers" {
   line.add_write(ticket(2), cells(0, 1), [7])
   _ = line.refuse(0, 1)
   _ = line.start_trip(now())
-  expect line.finish_trip(:refused(3)) == [reply(2, :refused(3))]
+  expect line.finish_trip(:refused(3)) == [done(2, :refused(3))]
   expect line.stats == Stats { trips: 2, saved: 2 }
 }
 
@@ -542,7 +546,7 @@ fn Model.check_trip(self, edit line: Line, trip: Span, edit reads: List<Needs>) 
   expect line.finish_trip(:fetched(addresses(trip)))
     == reads
       .filter(read => read.spans.is_empty())
-      .map(read => reply(read.tag, :cells(addresses(read.wanted))))
+      .map(read => done(read.tag, :cells(addresses(read.wanted))))
   reads.retain(read => not read.spans.is_empty())
 }
 

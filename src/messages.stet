@@ -45,20 +45,33 @@ pub data Stats {
   saved: Int = 0,   // How many more it would have taken to relay each request by itself.
 }
 
+// How a read, a write or a fetch ended.
+pub type Outcome = cells(List<u16>) | written | refused(code: u8) | failed(Failure)
+
+// What a controller's line gives back for each thing that waited in it.
+pub data Completion { ticket: Ticket, outcome: Outcome }
+
 // A watch's result.
 pub type Finding = values(Frozen<List<u16>>) | failed(Failure) | refused(code: u8)
 
-pub type Outcome =
-  | cells(List<u16>)
-  | written
-  | stats(Stats)
-  | refused(code: u8)
-  | failed(Failure)
-  | watching
-  | update(Finding)
-  | stopped
+// A fetch is a read, so it's never `:written`.
+pub fn Finding.of(take outcome: Outcome) -> Finding {
+  proved require outcome is not :written
 
-pub data Reply { ticket: Ticket, outcome: Outcome }
+  match take outcome {
+    :cells(values) => :values(Frozen.of(values))
+    :refused(code) => :refused(code)
+    :failed(failure) => :failed(failure)
+    :written => never
+  }
+}
+
+// Each of these but an update is the reply to a command. One that's turned away has the outcome
+// `:failed`.
+pub type Content = outcome(Outcome) | stats(Stats) | watching | stopped | update(Finding)
+
+// Anything that a tool is sent between its welcome and its goodbye.
+pub data Message { ticket: Ticket, content: Content }
 
 // ## With a controller
 

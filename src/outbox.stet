@@ -5,7 +5,7 @@
 //
 // A newer result replaces an unsent one, but doesn't hide the loss of the controller. That can be
 // followed by another result before the tool's task has had any chance to send it.
-import ./messages { Finding, Reply, Ticket }
+import ./messages { Finding, Message, Ticket }
 import ./send_queue { Entry, SendQueue }
 
 // Updates stay here until they can be sent, where newer ones replace them. So only about this many
@@ -41,29 +41,29 @@ pub fn Outbox.new() -> Outbox { Outbox {} }
 
 pub fn Outbox.is_empty(self) -> Bool { @queue.is_empty() }
 
-spec fn answers_in(entries: [Entry]) -> [Reply] {
-  entries.filter_map(entry => if entry is :reply(reply) and not reply.ticket.is_watch {
-    reply.value
+spec fn answers_in(entries: [Entry]) -> [Message] {
+  entries.filter_map(entry => if entry is :message(message) and not message.ticket.is_watch {
+    message.value
   } else {
     none
   })
 }
 
 // The replies to reads, writes and requests for statistics.
-pub spec fn Outbox.answers(self) -> [Reply] { answers_in(@queue.entries()) }
+pub spec fn Outbox.answers(self) -> [Message] { answers_in(@queue.entries()) }
 
-pub fn Outbox.add_reply(edit self, take reply: Reply) { @queue.push(:reply(Frozen.of(reply))) }
+pub fn Outbox.add_reply(edit self, take reply: Message) { @queue.push(:message(Frozen.of(reply))) }
 
 // Whether `batch` has this watch's update, if there's a change in what it was last sent.
 spec fn is_sent_in(
-  batch: [Reply],
+  batch: [Message],
   watch: Ticket,
   before: Map<Ticket, Feed>,
   after: Map<Ticket, Feed>,
 ) -> Bool {
   if before.get(watch) is some(was) and after.get(watch) is some(now) and now.sent != was.sent {
-    any reply in batch {
-      reply.ticket == watch and reply.outcome is :update(finding) and now.sent == finding
+    any message in batch {
+      message.ticket == watch and message.content is :update(finding) and now.sent == finding
     }
   } else {
     true
@@ -71,14 +71,14 @@ spec fn is_sent_in(
 }
 
 // Returns the next things to send.
-pub fn Outbox.take_batch(edit self) -> List<Reply> {
-  claim (old self).answers() == result.filter(reply => not reply.ticket.is_watch) + @answers()
+pub fn Outbox.take_batch(edit self) -> List<Message> {
+  claim (old self).answers() == result.filter(message => not message.ticket.is_watch) + @answers()
   claim every watch: Ticket { @newest(watch) == (old self).newest(watch) }
 
   // A result counts as sent only if it was.
   claim every watch: Ticket { is_sent_in(result, watch, old @feeds, @feeds) }
 
-  var batch = List<Reply>(), cell_count = 0, left = List<Entry>()
+  var batch = List<Message>(), cell_count = 0, left = List<Entry>()
   entries = @queue.take_all()
   spec all = entries
   for at, entry in take entries {
@@ -89,7 +89,7 @@ pub fn Outbox.take_batch(edit self) -> List<Reply> {
 
     invariant cell_count >= cells_per_batch or left.is_empty()
     invariant answers_in(all[..at])
-      == batch.filter(reply => not reply.ticket.is_watch) + answers_in(left)
+      == batch.filter(message => not message.ticket.is_watch) + answers_in(left)
     invariant every watch: Ticket { newest_in(@feeds, watch) == newest_in(old @feeds, watch) }
     invariant every watch: Ticket { is_sent_in(batch, watch, old @feeds, @feeds) }
 
@@ -99,12 +99,12 @@ pub fn Outbox.take_batch(edit self) -> List<Reply> {
     }
 
     match take entry {
-      :reply(reply) => batch.push(reply.into_owned())
+      :message(message) => batch.push(message.into_owned())
       :update(watch) => {
         edit feed = @feeds[watch]
         for finding in feed.news() {
           if finding is :values(values) { cell_count += values.size }
-          batch.push(Reply { ticket: watch, outcome: :update(finding) })
+          batch.push(Message { ticket: watch, content: :update(finding) })
         }
 
         feed.sent = feed.unsent.take()
@@ -163,6 +163,6 @@ pub fn Outbox.remove_watch(edit self, watch: Ticket, keeps_unsent: Bool) {
   feed = @feeds.swap_remove(watch) else return
   if feed.unsent is none { return }
   last: List<Finding> = if keeps_unsent { feed.news() } else { [] }
-  updates = last.map(finding => Reply { ticket: watch, outcome: :update(finding) })
-  @queue.replace_update(watch, updates.map(update => Entry.reply(Frozen.of(update))))
+  updates = last.map(finding => Message { ticket: watch, content: :update(finding) })
+  @queue.replace_update(watch, updates.map(update => Entry.message(Frozen.of(update))))
 }

@@ -6,12 +6,12 @@ fn values(value: Int, count: Size = 1) -> Finding {
   :values(Frozen.of(List.filled(count, u16(value))))
 }
 
-fn update(tag: Int, take finding: Finding) -> Reply {
-  Reply { ticket: watch(tag), outcome: :update(finding) }
+fn update(tag: Int, take finding: Finding) -> Message {
+  Message { ticket: watch(tag), content: :update(finding) }
 }
 
-fn written() -> Reply {
-  Reply { ticket: Ticket { tool: SessionId(1), tag: 0 }, outcome: :written }
+fn written() -> Message {
+  Message { ticket: Ticket { tool: SessionId(1), tag: 0 }, content: :outcome(:written) }
 }
 
 fn with_watches(count: Int) -> Outbox {

@@ -1,13 +1,13 @@
 // The order in which a tool is to be sent things.
 //
 // Each change to the shared state copies the outbox that it edits, and a tool that has stopped
-// reading may be owed a megabyte. So the replies are Frozen, and so are all but the last few
+// reading may be owed a megabyte. So the messages are Frozen, and so are all but the last few
 // entries. Those are frozen together, since a connection's task copies a Frozen to edit it.
-import ./messages { Reply, Ticket }
+import ./messages { Message, Ticket }
 
 const max_newer = 16
 
-pub type Entry = reply(Frozen<Reply>) | update(Ticket)
+pub type Entry = message(Frozen<Message>) | update(Ticket)
 
 pub type SendQueue { older: Frozen<List<Entry>>, newer: List<Entry> = [] }
 

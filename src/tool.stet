@@ -9,7 +9,7 @@ import server/listener
 import ./backlog { Backlog, ReplyCount, retry_interval }
 import ./frames
 import ./hub { Shared }
-import ./messages { Command, Reply, SessionId }
+import ./messages { Command, Message, SessionId }
 import ./shutdown
 import ./wire { Goodbye }
 
@@ -68,7 +68,7 @@ fn Tool.converse(edit self, edit connection: listener.Connection, edit backlog: 
   connection.send(wire.welcome())
   connection.flush()
   loop {
-    @send_replies(edit backlog)
+    @send_messages(edit backlog)
     @submit_commands(backlog.unsent, () => frames.take_buffered(edit connection))
     @wait(edit connection, backlog)
   }
@@ -78,8 +78,8 @@ fn Tool.converse(edit self, edit connection: listener.Connection, edit backlog: 
 // asked for, so the relay waits for room, and goes on the moment that there's some. Updates come
 // unasked and can fill the socket at any time, so that wait would hide a watching tool's requests,
 // its stops and its close. Then the relay sends what fits, and `wait` brings it back to try again.
-fn Tool.send_replies(edit self, edit backlog: Backlog) {
-  if backlog.is_empty() { backlog.add(@take_replies()) }
+fn Tool.send_messages(edit self, edit backlog: Backlog) {
+  if backlog.is_empty() { backlog.add(@take_messages()) }
   if @has_watched { backlog.send_some() } else { backlog.send_all() }
 }
 
@@ -100,10 +100,10 @@ fn Tool.take_last_writes(edit self, take leftovers: frames.Leftovers) {
   @awaited.to_requests -= shared_state.change(Shared, (state, _) => state.forget_reads_of(@session))
   nothing_unsent = ReplyCount {}
   while tasks.yield_now() and not listener.is_draining() {
-    _ = @take_replies()
+    _ = @take_messages()
     @submit_commands(nothing_unsent, () => leftovers.take_buffered())
     if not @may_submit(nothing_unsent) {
-      _ = hub.wakeup(@session).wait_until(forever, () => @has_replies())
+      _ = hub.wakeup(@session).wait_until(forever, () => @has_messages())
     } else if not leftovers.fill_buffer() {
       return
     }
@@ -120,9 +120,9 @@ fn Tool.may_submit(self, unsent: ReplyCount) -> Bool {
 }
 
 // What a tool's task can wait for. Input ends any of these, if there's room for it.
-table Wait    | timeout: Duration | ends_at_reply: Bool {
-  for_reply   | forever           | true
-  for_socket  | retry_interval    | false  // No reply is taken until the backlog has gone.
+table Wait    | timeout: Duration | ends_at_message: Bool {
+  for_message | forever           | true
+  for_socket  | retry_interval    | false  // No message is taken until the backlog has gone.
   for_nothing | 0s                | false  // It only looks for input.
 }
 
@@ -132,12 +132,12 @@ fn Tool.wait(self, edit connection: listener.Connection, backlog: Backlog) {
 
   wait: Wait = if not backlog.is_empty() {
     :for_socket
-  } else if @has_watched and @has_replies() {
+  } else if @has_watched and @has_messages() {
     // There may always be more updates. So it looks for input between batches, and lets others run.
     _ = tasks.yield_now()
     :for_nothing
   } else {
-    :for_reply
+    :for_message
   }
 
   wakeup = hub.wakeup(@session)
@@ -145,16 +145,17 @@ fn Tool.wait(self, edit connection: listener.Connection, backlog: Backlog) {
     _ = connection.wait_for_more_input_or(
       wakeup,
       wait.timeout,
-      () => wait.ends_at_reply and @has_replies(),
+      () => wait.ends_at_message and @has_messages(),
     )
   } else {
-    event = connection.wait_for(wakeup, wait.timeout, () => wait.ends_at_reply and @has_replies())
+    event =
+      connection.wait_for(wakeup, wait.timeout, () => wait.ends_at_message and @has_messages())
     if event is :peer_closed { fail listener.EndReason.closed }
   }
 }
 
-fn Tool.has_replies(self) -> Bool {
-  shared_state.read(Shared, state => state.has_replies(@session))
+fn Tool.has_messages(self) -> Bool {
+  shared_state.read(Shared, state => state.has_messages(@session))
 }
 
 // A change copies each line that it edits, so the commands that have arrived all share one.
@@ -195,9 +196,9 @@ fn is_write(command: Command) -> Bool {
   command is :request(request) and request.action is :write(_, _)
 }
 
-fn Tool.take_replies(edit self) -> List<Reply> {
-  if not @has_replies() { return [] }
-  replies = shared_state.change(Shared, (state, _) => state.take_replies(@session))
-  @awaited = @awaited.minus(ReplyCount.of(replies))
-  replies
+fn Tool.take_messages(edit self) -> List<Message> {
+  if not @has_messages() { return [] }
+  messages = shared_state.change(Shared, (state, _) => state.take_messages(@session))
+  @awaited = @awaited.minus(ReplyCount.of(messages))
+  messages
 }

@@ -24,7 +24,7 @@ fn shut_down(take tool: Tool, edit connection: listener.Connection, edit backlog
 // Waits until the backlog has the reply to every request that was accepted.
 fn Tool.collect_last_replies(edit self, edit backlog: Backlog) {
   loop {
-    backlog.add(@take_replies())
+    backlog.add(@take_messages())
     if @awaited.to_requests == 0 or not tasks.may_wait() { return }
     if send_and_drop_input(edit backlog) is :peer_closed { return }
   }

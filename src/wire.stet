@@ -2,7 +2,9 @@
 // first byte says what kind of message it is. Numbers are big-endian.
 import cursor
 import ./layout { Layout, ReadSize }
-import ./messages { Action, Answer, Command, Finding, Outcome, Reply, Request, Trip, WatchRequest }
+import ./messages {
+  Action, Answer, Command, Content, Finding, Message, Request, Trip, WatchRequest,
+}
 import ./span { Span }
 
 pub const max_body_size = 0xffff
@@ -280,33 +282,33 @@ fn finding_bytes(finding: Finding) -> List<u8> {
   }
 }
 
-spec fn reply_body(tag: u32, outcome: Outcome) -> [u8] {
-  match outcome {
-    :cells(values) => [0x90] + field(tag, 4) + value_fields(values)
-    :written => [0x91] + field(tag, 4)
+spec fn message_body(tag: u32, content: Content) -> [u8] {
+  match content {
+    :outcome(:cells(values)) => [0x90] + field(tag, 4) + value_fields(values)
+    :outcome(:written) => [0x91] + field(tag, 4)
+    :outcome(:refused(code)) => [0x9e] + field(tag, 4) + [code]
+    :outcome(:failed(failure)) => [0x9f] + field(tag, 4) + [failure.code]
     :stats(stats) =>
       [0x92] + field(tag, 4) + field(stats.trips, 8) + field(stats.saved.floor_mod(1 << 64), 8)
-    :refused(code) => [0x9e] + field(tag, 4) + [code]
-    :failed(failure) => [0x9f] + field(tag, 4) + [failure.code]
     :watching => [0x93] + field(tag, 4)
     :stopped => [0x94] + field(tag, 4)
     :update(finding) => [0x95] + field(tag, 4) + finding_fields(finding)
   }
 }
 
-pub fn reply(reply: Reply) -> List<u8> {
-  claim is_frame_of(result, reply_body(reply.ticket.tag, reply.outcome))
+pub fn message(message: Message) -> List<u8> {
+  claim is_frame_of(result, message_body(message.ticket.tag, message.content))
 
-  tag = reply.ticket.tag
-  match reply.outcome {
-    :cells(values) => numbered_frame(0x90, tag, cell_bytes(values))
-    :written => numbered_frame(0x91, tag, [])
+  tag = message.ticket.tag
+  match message.content {
+    :outcome(:cells(values)) => numbered_frame(0x90, tag, cell_bytes(values))
+    :outcome(:written) => numbered_frame(0x91, tag, [])
+    :outcome(:refused(code)) => numbered_frame(0x9e, tag, [code])
+    :outcome(:failed(failure)) => numbered_frame(0x9f, tag, [failure.code])
     :stats(stats) => numbered_frame(0x92, tag, concat([
       u64(stats.trips).be_bytes(),
       u64.wrap(stats.saved).be_bytes(),
     ]))
-    :refused(code) => numbered_frame(0x9e, tag, [code])
-    :failed(failure) => numbered_frame(0x9f, tag, [failure.code])
     :watching => numbered_frame(0x93, tag, [])
     :stopped => numbered_frame(0x94, tag, [])
     :update(finding) => numbered_frame(0x95, tag, finding_bytes(finding))

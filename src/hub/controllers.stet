@@ -15,7 +15,7 @@ pub fn Hub.attach(edit self, edit tx: Tx, name: Str, layout: Layout) -> SessionI
   }
 
   claim match (old @controllers).get(name) {
-    some(earlier) => @has_delivered(old self, earlier.line.abandon())
+    some(earlier) => @has_delivered(old self, as_replies(earlier.line.abandon()))
     none => @has_delivered(old self, [])
   }
 
@@ -35,7 +35,8 @@ pub fn Hub.is_attached(self, name: Str, session: SessionId) -> Bool {
 pub fn Hub.detach(edit self, edit tx: Tx, name: Str, session: SessionId) {
   claim @keeps_others(old self, name)
   claim if (old @controllers).get(name) is some(controller) and controller.session == session {
-    @controllers.get(name) is none and @has_delivered(old self, controller.line.abandon())
+    @controllers.get(name) is none
+      and @has_delivered(old self, as_replies(controller.line.abandon()))
   } else {
     identical(self, old self)
   }
@@ -107,10 +108,10 @@ pub fn Hub.finish_trip(edit self, edit tx: Tx, name: Str, session: SessionId, an
   }
 
   claim if succeeds {
-    any Line.finish_trip(_, _) returned replies {
-      @has_delivered(old self, replies) and every ticket: Ticket {
+    any Line.finish_trip(_, _) returned completions {
+      @has_delivered(old self, as_replies(completions)) and every ticket: Ticket {
         ticket.is_watch
-          or @owes(name, ticket) + replies.count(reply => reply.ticket == ticket)
+          or @owes(name, ticket) + completions.count(done => done.ticket == ticket)
             == (old self).owes(name, ticket)
       }
     }
@@ -118,8 +119,8 @@ pub fn Hub.finish_trip(edit self, edit tx: Tx, name: Str, session: SessionId, an
 
   edit answered = @line_to_edit(name, session)
   written = answered.cells_being_written()
-  replies = answered.finish_trip(answer)
-  @deliver(edit tx, replies)
+  completions = answered.finish_trip(answer)
+  @deliver(edit tx, completions)
   if answer is :stored and written is some(cells) {
     @fall_due(edit tx, name, @schedule.due_after_write(name, cells))
   }

@@ -88,16 +88,17 @@ pub fn Hub.submit(edit self, edit tx: Tx, tool: SessionId, request: Request) {
     }
   } else if Line.read_recent returned some(_) {
     any Line.read_recent(_, _, _, _) returned found {
-      found is some(values)
-        and @has_delivered(old self, [Reply { ticket: sender, outcome: :cells(values) }])
+      found is some(values) and @has_delivered(old self, [
+        Message { ticket: sender, content: :outcome(:cells(values)) },
+      ])
     } and every ticket: Ticket { @owes(name, ticket) == (old self).owes(name, ticket) }
   } else {
-    identical(@controllers.get(name), (old @controllers).get(name)) and any reply: Reply {
+    identical(@controllers.get(name), (old @controllers).get(name)) and any reply: Message {
       reply.ticket == sender
         and if request.action is :stats and (old @controllers).has(name) {
-          reply.outcome is :stats(_)
+          reply.content is :stats(_)
         } else {
-          reply.outcome is :failed(failure) and failure != :unconfirmed
+          reply.content is :outcome(:failed(failure)) and failure != :unconfirmed
         }
         and @has_delivered(old self, [reply])
     }
@@ -105,7 +106,7 @@ pub fn Hub.submit(edit self, edit tx: Tx, tool: SessionId, request: Request) {
 
   ticket = Ticket { tool, tag: request.tag }
   @accept(edit tx, ticket, request) catch failure {
-    @deliver(edit tx, [Reply { ticket, outcome: :failed(failure) }])
+    @queue_reply(edit tx, Message { ticket, content: :outcome(:failed(failure)) })
   }
 }
 
@@ -117,25 +118,26 @@ fn Hub.accept(edit self, edit tx: Tx, ticket: Ticket, request: Request) fails Fa
       wanted = messages.requested_cells(start, count)
       age = Duration.from_ms(age_ms)
       if controller.line.read_recent(wanted, age, Clock.monotonic()) is some(values) {
-        return @deliver(edit tx, [Reply { ticket, outcome: :cells(values) }])
+        return @queue_reply(edit tx, Message { ticket, content: :outcome(:cells(values)) })
       }
 
       controller.line.add_read(ticket, wanted)
     }
     :write(start, values) =>
       controller.line.add_write(ticket, messages.requested_cells(start, values.size), values)
-    :stats => return @deliver(edit tx, [Reply { ticket, outcome: :stats(controller.line.stats) }])
+    :stats =>
+      return @queue_reply(edit tx, Message { ticket, content: :stats(controller.line.stats) })
   }
 
   tx.wake_all(wakeup(controller.session))
 }
 
-pub fn Hub.has_replies(self, tool: SessionId) -> Bool { not @outboxes.at(tool).is_empty() }
+pub fn Hub.has_messages(self, tool: SessionId) -> Bool { not @outboxes.at(tool).is_empty() }
 
-pub fn Hub.take_replies(edit self, tool: SessionId) -> List<Reply> {
+pub fn Hub.take_messages(edit self, tool: SessionId) -> List<Message> {
   claim (old @outboxes).get(tool) is some(was)
     and @outboxes.get(tool) is some(now)
-    and was.answers() == result.filter(reply => not reply.ticket.is_watch) + now.answers()
+    and was.answers() == result.filter(message => not message.ticket.is_watch) + now.answers()
   claim @keeps_other_outboxes(old self, tool)
   claim identical(@controllers, old @controllers)
 

@@ -14,10 +14,10 @@ part of hub
 pub fn Hub.start_watch(edit self, edit tx: Tx, tool: SessionId, request: WatchRequest) {
   ticket = Ticket { tool, tag: request.tag, is_watch: true }
   added = @add_watch(ticket, request) catch failure {
-    return @queue_reply(edit tx, Reply { ticket, outcome: :failed(failure) })
+    return @queue_reply(edit tx, Message { ticket, content: :outcome(:failed(failure)) })
   }
 
-  @queue_reply(edit tx, Reply { ticket, outcome: :watching })
+  @queue_reply(edit tx, Message { ticket, content: :watching })
   @fall_due(edit tx, request.controller, [added])
 }
 
@@ -32,7 +32,8 @@ fn Hub.add_watch(edit self, ticket: Ticket, request: WatchRequest) -> Watch fail
 
 pub fn Hub.stop_watch(edit self, edit tx: Tx, tool: SessionId, tag: u32) {
   @end_watch(tool, tag, keeps_unsent: true)
-  @queue_reply(edit tx, Reply { ticket: Ticket { tool, tag, is_watch: true }, outcome: :stopped })
+  ticket = Ticket { tool, tag, is_watch: true }
+  @queue_reply(edit tx, Message { ticket, content: :stopped })
 }
 
 pub fn Hub.end_all_watches(edit self) {
@@ -106,15 +107,6 @@ fn Hub.add_fetch(edit self, name: Str, due: Watch) fails Failure {
   // values replace the result, and so does failure 1 before its controller dials in again.
   is_suspect = @outboxes.at(due.ticket.tool).is_refused(due.ticket)
   controller.line.add_fetch(due.ticket, due.cells, is_suspect)
-}
-
-fn finding_of(take outcome: Outcome) -> Finding {
-  match take outcome {
-    :cells(values) => :values(Frozen.of(values))
-    :refused(code) => :refused(code)
-    :failed(failure) => :failed(failure)
-    :written | :stats(_) | :watching | :update(_) | :stopped => panic("a fetch is a read")
-  }
 }
 
 fn Hub.report(edit self, edit tx: Tx, ticket: Ticket, take finding: Finding) {
