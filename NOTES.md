@@ -14,7 +14,7 @@ None.
 8. I never get a value that was older than I allowed when the relay took my request. Only a recent read allows any age, so any other read, and any watch, uses no trip that set out before it joined the line.
 9. My watch is never left wrong: if its cells stop changing and I keep reading, my last update comes to show them, or says why it can't.
 10. My watch never goes backward, and once I've been told that my write is stored, no later update on that connection has data from before it.
-11. However many watches there are, my read or write waits for at most one fetch of each.
+11. However many watches there are, my read or write waits for at most one poll of each.
 12. A tool that stops reading holds up nobody else.
 
 ## Other rules
@@ -39,7 +39,7 @@ None.
 - A read's *own trips* are those that it would take if it were alone from the start. It's given a refusal only for the first of those that it still needs. After any other refusal it keeps the cells that it has, and tries again with its own trips.
 - A write is never split or combined. The controller may refuse one that's too large for it.
 - A write that fails doesn't stop the requests after it. Wait for its reply if the next one depends on it.
-- At most 4,096 requests wait for one controller, not counting the fetches of watches.
+- At most 4,096 requests wait for one controller, not counting the polls of watches.
 
 ### Recent reads
 - A value's age runs from when its trip set out to when the relay takes the request.
@@ -49,14 +49,14 @@ None.
 
 ### Watches
 - A watch is turned away with the first failure that applies, in the order 2, 7, 8, 5. Any name may be watched, and all tools together may have 4,096 watches on it. A watch may have the same tag as a request.
-- A watch also falls due when it starts, and when its controller dials in. It then joins the back of the line as a read, under every rule for reads, and its values are all from that one fetch.
-- Watches that fall due together all join before the next trip is chosen. One whose last fetch is unfinished skips that turn, which is never made up.
+- A watch also falls due when it starts, and when its controller dials in. It then joins the back of the line as a read, under every rule for reads, and its values are all from that one poll.
+- Watches that fall due together all join before the next trip is chosen. One whose last poll is unfinished skips that turn, which is never made up.
 - A watch's result is failure 1 as soon as its controller is offline, and failure 3 while the layout forbids one of its cells. A controller that dials in over a live connection gives its watches failure 1 first, and then their new results.
-- If the controller refuses a watch's own trip, the result is that refusal. Until it gets values or the controller dials in again, it's fetched separately: it shares a trip only with reads, or other refused watches, that would have sent just the same one.
+- If the controller refuses a watch's own trip, the result is that refusal. Until it gets values or the controller dials in again, it's polled separately: it shares a trip only with reads, or other refused watches, that would have sent just the same one.
 - A watch ends when it's stopped, or when its tool closes, and no further trip sets out for it. A result that's unsent at a stop still comes before the stop's reply.
 
 ### Trips saved
-- Trips saved is what the requests and fetches would have taken one by one, less the trips made. A recent read that's served at once saves all the trips that it would have taken alone.
+- Trips saved is what the requests and polls would have taken one by one, less the trips made. A recent read that's served at once saves all the trips that it would have taken alone.
 - A refused combined read counts against it, so it can be negative. A trip whose callers have all left is neither a saving nor a loss, even if it's refused.
 - The count can be a little low while long reads are part done, and stays so if their tools leave. It may be an estimate if a long read is refused partway.
 - Both counts start again when the controller dials in.

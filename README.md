@@ -44,7 +44,7 @@ The failures are 1, the controller is offline; 2, a bad range of cells; 3, a for
 
 A recent read is answered at once, with the newest values that the relay has, if each of its cells was on a read trip that set out less than `age` ago. They may be from different trips. Otherwise it's an ordinary read, as it always is with an age of 0. **It never crosses a write,** even one to other cells: it joins the line if a write is waiting for that controller, and uses nothing from before a write that was stored, or from before the controller dialed in.
 
-Between a watch's `93` and its `94` come updates: `95` tag:4, and then `00` value:2…, or `01` failure:1, or `02` the controller's refusal code:1. The first result is always sent, and after that only changes are. Trouble doesn't end a watch. For a tool that reads slowly, a newer result replaces one that the relay hasn't begun to send, and follows failure 1 if the controller was lost meanwhile. A watch is fetched at each multiple of its period, on one clock, so watches with the same period share their trips. It's also fetched after a write to its cells. A tool may have 1,024 watches, and a controller 4,096.
+Between a watch's `93` and its `94` come updates: `95` tag:4, and then `00` value:2…, or `01` failure:1, or `02` the controller's refusal code:1. The first result is always sent, and after that only changes are. Trouble doesn't end a watch. For a tool that reads slowly, a newer result replaces one that the relay hasn't begun to send, and follows failure 1 if the controller was lost meanwhile. A watch is polled at each multiple of its period, on one clock, so watches with the same period share their trips. It's also polled after a write to its cells. A tool may have 1,024 watches, and a controller 4,096.
 
 A tool may close without waiting, and every whole write that reaches the relay is still taken, in order. **But a reset connection can lose bytes on the way.** A tool's system resets it if the tool closes with anything unread, even the welcome, or if a reply or an update arrives after the close. Whatever it had yet to deliver is then lost, which is likely beyond about 64 KB. To send more than that, close just the sending side, and read until the relay closes. Only a reply shows that a write was made.
 
@@ -67,7 +67,7 @@ Before it closes a connection, the relay sends `ff` reason:1 if it can. The reas
 - **A closed tool's remaining writes can be lost, unreported,** to a full line or a shutdown.
 
 ## What's proved
-A *request* here is a read, a recent read, a write or a call for statistics. A *fetch* is the read that the relay makes for a watch.
+A *request* here is a read, a recent read, a write or a call for statistics. A *poll* is the read that the relay makes for a watch.
 
 **A controller's line of waiting requests** (src/line.stet), for every layout and order of events:
 - No read that it makes touches a gap, exceeds the largest read or cuts a pair. No write touches a gap or half of a pair. A request that has to wait is accepted unless it touches a gap, writes half of a pair or finds the line full.
@@ -78,8 +78,8 @@ A *request* here is a read, a recent read, a write or a call for statistics. A *
 - A read is given the controller's refusal only for one of the trips that it would take alone, which lie end to end from its lowest cell, and have just its own cells and their other halves. That a read which is alone does take those trips is only tested.
 - A trip whose callers have all left doesn't change trips saved.
 - There's one trip at a time, and one can always start if none is under way and something is waiting. The read at the front is on every read trip, and any answer that fits the trip is taken.
-- No request is answered twice or lost, apart from the reads of a tool that has left and the fetch of a watch that has ended.
-- A fetch is a read under all of these rules, but doesn't count toward a full line. A watch never has two fetches waiting, and a new one joins at the back. That it then stays behind older reads is only tested.
+- No request is answered twice or lost, apart from the reads of a tool that has left and the poll of a watch that has ended.
+- A poll is a read under all of these rules, but doesn't count toward a full line. A watch never has two fetches waiting, and a new one joins at the back. That it then stays behind older reads is only tested.
 - No index or sum in it can panic, unless a count overflows.
 
 The proofs know a request by its tool and its tag. So if a tool has two waiting with the same tag, they don't say which reply is for which.
@@ -95,7 +95,7 @@ The proofs know a request by its tool and its tag. So if a tool has two waiting 
 - A watch has at most one place in the queue, which holds its newest result, and a newer one doesn't move it. A result doesn't count as sent until it's handed over for sending.
 - The check of a new watch's range and period refuses only a bad range (failure 2), or else a period under 10 (failure 7).
 
-**A watch isn't proved from end to end.** It's only tested that the relay fetches the watch's own cells, from the controller every time, and that the update has the values that were fetched. Nor is it proved that starting or stopping a watch leaves waiting requests and their replies alone, and the tests cover only part of that.
+**A watch isn't proved from end to end.** It's only tested that the relay polls the watch's own cells, from the controller every time, and that the update has the values that were fetched. Nor is it proved that starting or stopping a watch leaves waiting requests and their replies alone, and the tests cover only part of that.
 
 **The bytes and the tokens** (src/wire.stet, src/frames.stet, src/session.stet, src/controller.stet):
 - Replies, updates and trips are written as this page says, and whatever is accepted as a hello, layout, request, watch, stop or answer is read as it says. Every well-formed request, watch, stop and answer is read, and no frame can crash a parser.
@@ -110,7 +110,7 @@ The loops in src/tool.stet, src/backlog.stet and src/controller.stet carry messa
 - That a tool that closes, stops sending or is reset has every whole write that reached the relay taken, in order.
 - Timeouts, even when the relay is held up, the limit of 256 requests for a tool, a full relay, reconnecting, and a shutdown that races with requests.
 - That a trip's time is taken before it's sent, and that an age of 0 always gives an ordinary read, which relies on the clock never going backward.
-- When watches fall due, their limits, and that a refused one is fetched separately.
+- When watches fall due, their limits, and that a refused one is polled separately.
 - That a watching tool that reads slowly holds up nobody, still has its requests, stops and close taken, and doesn't delay a shutdown.
 - That a tool that's behind in a shutdown gets every reply if it catches up in time, whatever it sends, and delays the exit only while it's owed one.
 - The welcome, which failure a request is turned away with, the numbers of the failures and of the reasons for closing, that a good hello or layout is accepted, that the relay starts only if every token fits in a hello, and that no token is logged.
@@ -124,7 +124,7 @@ These are tested by examples, or against a model on random requests:
 
 test/run.stet runs the built relay with 100 tools, the largest layout, a line full of the longest reads and writes, tools that leave 5,000 writes behind, 70,000 numbered trips, the longest recent reads of every cell, and 4,096 of the longest watches. It fails if long writes, many gaps, long reads that wait through many trips or a burst of requests or watches at a full line slow the relay down many times over. test/shutdown.stet shuts it down while a tool is behind and still sending, and test/stalled.stet times a read beside 200 stalled tools that are owed long replies.
 
-It's checked at run time that a message fits in a frame, and that a tool, a watch, a fetch or a controller that's looked up is there. Only a bug could fail those checks, and it would end one connection.
+It's checked at run time that a message fits in a frame, and that a tool, a watch, a poll or a controller that's looked up is there. Only a bug could fail those checks, and it would end one connection.
 
 ## The code
 In src/, `span` and `layout` say which reads are legal, `plan` combines them, `cell_set` tracks what each still lacks, `latest` holds the newest values and their times, and `waiting_read` and `line` keep the order and slice the answers. `watch` says when a watch's turn comes, and `outbox` and `send_queue` hold what a tool has yet to be sent. None of those waits. `hub` is the state that connections share, and `session`, `tool` and `controller` serve the connections, using `frames`, `backlog`, `shutdown`, `wire` and `messages`. `tokens` reads the two variables.

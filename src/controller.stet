@@ -92,7 +92,7 @@ fn end_all_watches() {
 // for a shutdown.
 //
 // It's called just before a trip starts, so that they've all joined, and just before one finishes,
-// so that a turn that came during a fetch is skipped.
+// so that a turn that came during a poll is skipped.
 fn Attachment.keep_time(edit self) -> MonotonicTime {
   now = Clock.monotonic() - @relay_started
   earlier = replace(edit @time_kept, now)

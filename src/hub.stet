@@ -99,7 +99,7 @@ spec fn is_good_range(start: Int, count: Int) -> Bool {
 
 // ## From the lines to the outboxes
 
-// A request's outcome is its reply, and a fetch's is its watch's result.
+// A request's outcome is its reply, and a poll's is its watch's result.
 fn Hub.deliver(edit self, edit tx: Tx, take completions: List<Completion>) {
   proved require every done in completions {
     if done.ticket.is_watch { done.outcome is not :written }

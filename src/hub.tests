@@ -113,7 +113,7 @@ fn Machine.send(
     expect outcomes == []
     ticket = Ticket { tool, tag }
     @unanswered.push(Sent { ticket, start, end, is_write, writes_before: @accepted_writes.size })
-    if is_write { @accepted_writes.push(:store(Span { start, end }, values)) }
+    if is_write { @accepted_writes.push(:write(Span { start, end }, values)) }
   }
 }
 
@@ -137,7 +137,7 @@ fn Machine.start_trip(edit self, edit relay: Relay) {
   trip = relay.hub.start_trip(@name, @session) else return
   expect @trip is none
   match trip {
-    :fetch(cells) => {
+    :read(cells) => {
       expect cells.end - cells.start <= @max_read and not (cells.start <= gap < cells.end)
       expect not splits_a_pair(cells.start, cells.end)
       oldest = @unanswered.first_where(sent => not sent.is_write) else panic("a trip for nobody")
@@ -146,7 +146,7 @@ fn Machine.start_trip(edit self, edit relay: Relay) {
         expect cells.start <= oldest.start and oldest.end <= cells.end
       }
     }
-    :store(_, _) => { expect trip == @accepted_writes[@writes_done] }
+    :write(_, _) => { expect trip == @accepted_writes[@writes_done] }
   }
 
   @trip = trip
@@ -156,8 +156,8 @@ fn Machine.start_trip(edit self, edit relay: Relay) {
 
 fn Machine.answer_trip(edit self, edit relay: Relay) {
   answer: Answer = match (@trip.take() else return) {
-    :fetch(cells) if @has_bad_cell and cells.start <= bad_cell < cells.end => :refused(2)
-    :fetch(cells) => {
+    :read(cells) if @has_bad_cell and cells.start <= bad_cell < cells.end => :refused(2)
+    :read(cells) => {
       first_value = @origins.size
       for cell in cells.start..cells.end {
         @origins.push(Origin {
@@ -171,7 +171,7 @@ fn Machine.answer_trip(edit self, edit relay: Relay) {
 
       :fetched(List.filled_by(cells.end - cells.start, i => u16(first_value + i)))
     }
-    :store(_, _) => {
+    :write(_, _) => {
       @writes_done += 1
       :stored
     }
@@ -221,7 +221,7 @@ fn Machine.check_reply(self, sent: Sent, outcome: Outcome) {
 }
 
 fn Machine.check_abandoned(edit self, edit relay: Relay) {
-  is_writing = @trip.take() is some(:store(_, _))
+  is_writing = @trip.take() is some(:write(_, _))
   for (sent, outcome) in @take_replies(edit relay) {
     was_sent = is_writing and sent.is_write and sent.writes_before == @writes_done
     expect outcome == :failed(if was_sent { :unconfirmed } else { :offline })
@@ -390,9 +390,9 @@ fn Plant.next_trip(edit self) {
   if not @is_online { return }
   if @trip is some(trip) {
     answer: Answer = match trip {
-      :fetch(cells) if @has_bad_cell and cells.has(bad_cell) => :refused(2)
-      :fetch(cells) => :fetched(@memory[cells.start..cells.end])
-      :store(cells, values) => {
+      :read(cells) if @has_bad_cell and cells.has(bad_cell) => :refused(2)
+      :read(cells) => :fetched(@memory[cells.start..cells.end])
+      :write(cells, values) => {
         @memory[cells.start] = max(@memory[cells.start], values[0])
         :stored
       }
@@ -416,7 +416,7 @@ fn Plant.truth(self, cells: Span) -> Finding {
   :values(Frozen.of(copy @memory[cells.start..cells.end]))
 }
 
-// The schedule and the outboxes have the same watches, and the line has a fetch for no other.
+// The schedule and the outboxes have the same watches, and the line has a poll for no other.
 fn expect_watches_in_step(hub: Hub) {
   scheduled = hub.schedule.on("press").map(each => each.ticket)
   fed = hub.outboxes.keys().flat_map(tool => hub.outboxes.at(tool).watches())
@@ -619,7 +619,7 @@ test "a short trip copies only a few of the values that are kept" {
 type Event = new_values | offline | dial_in | request | answer | watch | stop
 
 // Returns what `event` allocates, for a tool with an unsent update and this many unsent replies of
-// this many cells. A fetch for it is under way.
+// this many cells. A poll for it is under way.
 fn bytes_for(event: Event, reply_count: Int, reply_size: u16) -> Int {
   var plant = Plant { max_read: 2048, memory: List.filled(2048, u16(0)) }
   plant.dial_in(false)

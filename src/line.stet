@@ -11,7 +11,8 @@
 // A recent read is answered at once from those values, if they're new enough and that crosses no
 // write. A write can change any cell, so the line forgets them all when one is stored.
 //
-// A watch's fetch is a read like any other, but it takes up none of the room for requests.
+// A poll is the read that's made for a watch. It's like any other, but takes up none of the room
+// for requests.
 must only panic explicitly
 
 import ./cell_set { CellSet }
@@ -31,7 +32,7 @@ pub type Line {
   layout: Frozen<Layout>,
   reads: List<WaitingRead> = [],    // Oldest first.
   writes: List<WaitingWrite> = [],  // Oldest first. One stays here until the controller answers it.
-  fetching: Set<Ticket> = Set(),    // The watches that have a fetch among the reads.
+  polling: Set<Ticket> = Set(),     // The watches that have a poll among the reads.
   writes_finished: Size = 0,
   trip: Trip? = none,
   trip_set_out: MonotonicTime = MonotonicTime.distant_past(),
@@ -40,12 +41,12 @@ pub type Line {
 }
   claim every read in @reads { read.is_servable(@layout) and read.knows_own_trips(@layout) }
 
-  // A watch never has more than one fetch waiting, so a request waits for at most one of each.
-  claim has_one_fetch_each(@reads)
-  claim are_watches_among(@fetching, @reads)
+  // A watch never has more than one poll waiting, so a request waits for at most one of each.
+  claim has_one_poll_each(@reads)
+  claim are_watches_among(@polling, @reads)
 
   // The controller is only ever asked for a legal read.
-  claim if @trip is some(:fetch(cells)) { @layout.is_legal_read(cells) }
+  claim if @trip is some(:read(cells)) { @layout.is_legal_read(cells) }
 
   // Only legal reads are kept, so a recent read never gets a forbidden cell or a torn pair.
   claim every cell: Int {
@@ -67,14 +68,14 @@ pub type Line {
   claim every read in @reads {
     if @layout.fits_in_one_read(read.wanted) {
       read.has_no_cells_yet()
-        and if read.is_aboard and @trip is some(:fetch(cells)) { cells.covers(read.wanted) }
+        and if read.is_aboard and @trip is some(:read(cells)) { cells.covers(read.wanted) }
     }
   }
 
   // A read is aboard only if the trip has a cell that it lacks.
   claim every read in @reads {
     if read.is_aboard {
-      @trip is some(:fetch(cells)) and any cell in cells.start..cells.end { read.missing.has(cell) }
+      @trip is some(:read(cells)) and any cell in cells.start..cells.end { read.missing.has(cell) }
     }
   }
 
@@ -83,7 +84,7 @@ pub type Line {
     @writes_finished <= read.writes_before <= @writes_finished + @writes.size
   }
 
-  claim if @trip is some(:store(_, _)) {
+  claim if @trip is some(:write(_, _)) {
     every read in @reads { read.writes_before > @writes_finished }
   }
 
@@ -98,7 +99,7 @@ pub type Line {
   }
 
   // No write overtakes another.
-  claim if @trip is some(:store(cells, values)) {
+  claim if @trip is some(:write(cells, values)) {
     @writes.first() is some(write) and write.cells == cells and write.values == values
   }
 
@@ -114,7 +115,7 @@ pub type Line {
   claim every method { identical(@layout, old @layout) }
 
   // A waiting read is never altered, except by being given cells.
-  claim every method except [add_read, add_fetch, finish_trip, finish_read] {
+  claim every method except [add_read, add_poll, finish_trip, finish_read] {
     every read in @reads {
       any was in old @reads {
         read.is_same_request(was) and identical(read.missing, was.missing)
@@ -144,7 +145,7 @@ pub type Line {
 
   claim every method except [start_trip] { @trip_set_out == old @trip_set_out }
 
-spec fn has_one_fetch_each(reads: [WaitingRead]) -> Bool {
+spec fn has_one_poll_each(reads: [WaitingRead]) -> Bool {
   every ticket: Ticket {
     if ticket.is_watch { reads.count(read => read.ticket == ticket) <= 1 }
   }
@@ -157,7 +158,7 @@ spec fn are_watches_among(watches: Set<Ticket>, reads: [WaitingRead]) -> Bool {
 }
 
 fn watches_among(reads: [WaitingRead]) -> Set<Ticket> {
-  proved require has_one_fetch_each(reads)
+  proved require has_one_poll_each(reads)
   claim are_watches_among(result, reads)
 
   var watches = Set<Ticket>()
@@ -184,7 +185,7 @@ pub fn Line.is_empty(self) -> Bool { @reads.is_empty() and @writes.is_empty() }
 fn Line.waiting_count(self) -> Int {
   claim result == @reads.count(read => not read.ticket.is_watch) + @writes.size
 
-  @reads.size - @fetching.size + @writes.size
+  @reads.size - @polling.size + @writes.size
 }
 
 pub spec fn Line.completions_owed(self, ticket: Ticket) -> Int {
@@ -270,8 +271,8 @@ pub fn Line.add_write(edit self, ticket: Ticket, cells: Span, take values: List<
   @writes.push(WaitingWrite { ticket, cells, values: Frozen.of(values) })
 }
 
-// A watch has fallen due. It skips this turn if its last fetch is unfinished.
-pub fn Line.add_fetch(edit self, ticket: Ticket, wanted: Span, is_suspect: Bool = false)
+// A watch has fallen due. It skips this turn if its last poll is unfinished.
+pub fn Line.add_poll(edit self, ticket: Ticket, wanted: Span, is_suspect: Bool = false)
     fails Failure {
   require ticket.is_watch
   claim succeeds == @layout.has_no_forbidden_cell(wanted)
@@ -289,10 +290,10 @@ pub fn Line.add_fetch(edit self, ticket: Ticket, wanted: Span, is_suspect: Bool 
   }
 
   if @layout.touches_gap(wanted) { fail :forbidden }
-  if @fetching.has(ticket) { return }
-  @fetching.add(ticket)
-  fetch = WaitingRead(@layout, ticket, wanted, writes_before: @writes_finished + @writes.size)
-  @reads.push(WaitingRead { ..fetch, sharing: if is_suspect { :suspect } else { :combined } })
+  if @polling.has(ticket) { return }
+  @polling.add(ticket)
+  poll = WaitingRead(@layout, ticket, wanted, writes_before: @writes_finished + @writes.size)
+  @reads.push(WaitingRead { ..poll, sharing: if is_suspect { :suspect } else { :combined } })
 }
 
 // ## A trip sets out
@@ -302,7 +303,7 @@ pub fn Line.can_start_trip(self) -> Bool { @trip is none and not @is_empty() }
 // Returns what to ask the controller, or none if nothing is waiting or it has yet to answer.
 pub fn Line.start_trip(edit self, now: MonotonicTime) -> Trip? {
   claim (result is not none) == (old @trip is none and old @reads.size + old @writes.size > 0)
-  claim if result is some(:fetch(cells)) { @layout.is_legal_read(cells) }
+  claim if result is some(:read(cells)) { @layout.is_legal_read(cells) }
   claim @trip == if result is none { old @trip } else { result }
   claim @trip_set_out == if result is none { old @trip_set_out } else { now }
   claim every ticket: Ticket {
@@ -311,10 +312,10 @@ pub fn Line.start_trip(edit self, now: MonotonicTime) -> Trip? {
 
   // A read boards only as a trip sets out, and no trip sets out for nobody.
   claim if result is none { @reads == old @reads }
-  claim if result is some(:fetch(_)) { @reads.any(read => read.is_aboard) }
+  claim if result is some(:read(_)) { @reads.any(read => read.is_aboard) }
 
   // Busy cells can't keep the read at the front waiting.
-  claim if result is some(:fetch(_)) {
+  claim if result is some(:read(_)) {
     @reads[0].is_aboard and @reads[0].ticket == (old @reads)[0].ticket
   }
 
@@ -322,7 +323,7 @@ pub fn Line.start_trip(edit self, now: MonotonicTime) -> Trip? {
   @trip_set_out = now
   due = @reads.filter(read => read.writes_before == @writes_finished)
   if due.is_empty() {
-    @trip = :store(@writes[0].cells, @writes[0].values)
+    @trip = :write(@writes[0].cells, @writes[0].values)
     return @trip
   }
 
@@ -333,7 +334,7 @@ pub fn Line.start_trip(edit self, now: MonotonicTime) -> Trip? {
       and read.may_board(@layout, cells, due[0].sharing is :suspect),
   })
 
-  @trip = :fetch(cells)
+  @trip = :read(cells)
   @trip
 }
 
@@ -369,7 +370,7 @@ fn choose_read(layout: Layout, due: [WaitingRead]) -> Span {
 
 // The cells of the write that's under way, if one is.
 pub fn Line.cells_being_written(self) -> Span? {
-  if @trip is some(:store(cells, _)) { cells } else { none }
+  if @trip is some(:write(cells, _)) { cells } else { none }
 }
 
 // The controller's answer isn't one to the request that it was sent.
@@ -401,7 +402,7 @@ spec fn Line.completes_read(
 spec fn Line.carries_over(self, answer: Answer, later: WaitingRead) -> Bool {
   any read in @reads {
     later.is_same_request(read)
-      and if read.is_aboard and @trip is some(:fetch(fetched)) and answer is :fetched(_) {
+      and if read.is_aboard and @trip is some(:read(fetched)) and answer is :fetched(_) {
         read.is_continued_by(later, fetched)
       } else {
         identical(later.missing, read.missing)
@@ -412,7 +413,7 @@ spec fn Line.carries_over(self, answer: Answer, later: WaitingRead) -> Bool {
 // Whether the trip that's under way is one that this caller's read would have sent alone, and has
 // no cell that it could do without.
 spec fn Line.is_trip_of(self, ticket: Ticket) -> Bool {
-  @trip is some(:fetch(asked)) and any read in @reads {
+  @trip is some(:read(asked)) and any read in @reads {
     read.is_aboard
       and read.ticket == ticket
       and @layout.is_own_trip(asked, read.wanted)
@@ -424,8 +425,8 @@ spec fn Line.is_trip_of(self, ticket: Ticket) -> Bool {
 pub fn Line.finish_trip(edit self, answer: Answer) -> List<Completion> fails WrongAnswer {
   // An answer is taken if it fits the trip, which it ends. Any other changes nothing.
   claim succeeds == match (old @trip, answer) {
-    (some(:fetch(cells)), :fetched(values)) => values.size == cells.end - cells.start
-    (some(:store(_, _)), :stored) | (some(_), :refused(_)) => true
+    (some(:read(cells)), :fetched(values)) => values.size == cells.end - cells.start
+    (some(:write(_, _)), :stored) | (some(_), :refused(_)) => true
     else => false
   }
 
@@ -435,7 +436,7 @@ pub fn Line.finish_trip(edit self, answer: Answer) -> List<Completion> fails Wro
   claim if succeeds {
     every done in result {
       if done.outcome is :cells(cells) {
-        old @trip is some(:fetch(fetched))
+        old @trip is some(:read(fetched))
           and answer is :fetched(values)
           and (old self).completes_read(fetched, values, done.ticket, cells)
       }
@@ -443,7 +444,7 @@ pub fn Line.finish_trip(edit self, answer: Answer) -> List<Completion> fails Wro
   }
 
   // Every trip's values are kept until a write is stored, and nothing else changes what's kept.
-  claim if succeeds and old @trip is some(:fetch(fetched)) and answer is :fetched(values) {
+  claim if succeeds and old @trip is some(:read(fetched)) and answer is :fetched(values) {
     @latest.is_updated(old @latest, fetched, values, old @trip_set_out)
   } else if succeeds and answer is :stored {
     @latest.is_blank()
@@ -457,7 +458,7 @@ pub fn Line.finish_trip(edit self, answer: Answer) -> List<Completion> fails Wro
   }
 
   // A read that gets no cells was refused by the controller, and not for someone else's sake.
-  claim if succeeds and old @trip is some(:fetch(_)) {
+  claim if succeeds and old @trip is some(:read(_)) {
     every done in result {
       done.outcome is :cells(_)
         or (answer is :refused(code)
@@ -479,31 +480,31 @@ pub fn Line.finish_trip(edit self, answer: Answer) -> List<Completion> fails Wro
     every done in result {
       if done.outcome is :written {
         answer is :stored
-          and old @trip is some(:store(_, _))
+          and old @trip is some(:write(_, _))
           and done.ticket == (old @writes)[0].ticket
       }
     }
   }
 
   // The caller of a write is told just what the controller said, and nobody else is told anything.
-  claim if succeeds and old @trip is some(:store(_, _)) {
+  claim if succeeds and old @trip is some(:write(_, _)) {
     result is [done]
       and done.ticket == (old @writes)[0].ticket
       and done.outcome == if answer is :refused(code) { :refused(code) } else { :written }
   }
 
-  claim if succeeds and old @trip is some(:store(_, _)) {
+  claim if succeeds and old @trip is some(:write(_, _)) {
     @writes == (old @writes)[1..] and @writes_finished == old @writes_finished + 1
   } else {
     @writes == old @writes and @writes_finished == old @writes_finished
   }
 
   match (@trip, answer) {
-    (some(:fetch(fetched)), :fetched(values)) if values.size == fetched.size() =>
+    (some(:read(fetched)), :fetched(values)) if values.size == fetched.size() =>
       @finish_read(fetched, answer)
-    (some(:fetch(asked)), :refused(_)) => @finish_read(asked, answer)
-    (some(:store(_, _)), :stored) => [@finish_write(:written)]
-    (some(:store(_, _)), :refused(code)) => [@finish_write(:refused(code))]
+    (some(:read(asked)), :refused(_)) => @finish_read(asked, answer)
+    (some(:write(_, _)), :stored) => [@finish_write(:written)]
+    (some(:write(_, _)), :refused(code)) => [@finish_write(:refused(code))]
     else => fail WrongAnswer {}
   }
 }
@@ -513,7 +514,7 @@ fn add_trips(count: Int, more: Int) -> Int {
 }
 
 fn Line.finish_write(edit self, take outcome: Outcome) -> Completion {
-  proved require @trip is some(:store(_, _))
+  proved require @trip is some(:write(_, _))
 
   if outcome is :written { @latest = Frozen.of(Latest()) }
   write = @writes.remove(0)
@@ -529,7 +530,7 @@ fn Line.finish_write(edit self, take outcome: Outcome) -> Completion {
 // wanted, or to where the trip was cut. So that goes only to reads that would have asked exactly
 // the same if they had been alone from the start, and the others try again with their own trips.
 fn Line.finish_read(edit self, asked: Span, answer: Answer) -> List<Completion> {
-  proved require @trip == :fetch(asked)
+  proved require @trip == :read(asked)
   proved require answer is :refused(_)
     or (answer is :fetched(values) and values.size == asked.size())
   claim every ticket: Ticket { @keeps_count_of(ticket, old self, result) }
@@ -608,7 +609,7 @@ fn Line.finish_read(edit self, asked: Span, answer: Answer) -> List<Completion> 
   }
 
   @reads = waiting
-  @fetching = watches_among(@reads)
+  @polling = watches_among(@reads)
   @trip = none
   @stats.trips += 1
   completions
@@ -616,18 +617,18 @@ fn Line.finish_read(edit self, asked: Span, answer: Answer) -> List<Completion> 
 
 // ## A watch ends, or a tool or the controller leaves
 
-pub fn Line.forget_fetch(edit self, ticket: Ticket) {
+pub fn Line.forget_poll(edit self, ticket: Ticket) {
   require ticket.is_watch
   claim @reads == (old @reads).filter(read => read.ticket != ticket)
 
-  if not @fetching.has(ticket) { return }
-  at = @reads.find_last_where(read => read.ticket == ticket) else panic("the fetch is waiting")
+  if not @polling.has(ticket) { return }
+  at = @reads.find_last_where(read => read.ticket == ticket) else panic("the poll is waiting")
   prove @reads == @reads[..at] + [@reads[at]] + @reads[at + 1..]
   prove @reads[..at].count(read => read.ticket == ticket) == 0
   prove @reads[..at].filter(read => read.ticket != ticket) == @reads[..at]
   prove @reads[at + 1..].filter(read => read.ticket != ticket) == @reads[at + 1..]
   _ = @reads.remove(at)
-  @fetching.swap_remove(ticket)
+  @polling.swap_remove(ticket)
 }
 
 // Nobody wants the tool's reads any more, and this returns how many there were. Its writes were
@@ -638,7 +639,7 @@ pub fn Line.forget_reads_of(edit self, tool: SessionId) -> Size {
 
   count = @reads.size
   @reads.retain(read => read.ticket.tool != tool)
-  @fetching = watches_among(@reads)
+  @polling = watches_among(@reads)
   count - @reads.size
 }
 
@@ -646,24 +647,24 @@ pub fn Line.has_reads_of(self, tool: SessionId) -> Bool {
   @reads.any(read => read.ticket.tool == tool)
 }
 
-// Fails every request and fetch that's still waiting.
+// Fails every request and poll that's still waiting.
 pub fn Line.abandon(self) -> List<Completion> {
   claim every ticket: Ticket {
     result.count(done => done.ticket == ticket) == @completions_owed(ticket)
   }
 
   // A write that has been sent may have happened, so it's never said to have failed.
-  claim if @trip is some(:store(_, _)) {
+  claim if @trip is some(:write(_, _)) {
     result[0] == Completion { ticket: @writes[0].ticket, outcome: :failed(:unconfirmed) }
   }
 
   // Nothing else is said to have happened, or left in doubt.
   claim every at, done in result {
-    (at == 0 and @trip is some(:store(_, _))) or done.outcome == :failed(:offline)
+    (at == 0 and @trip is some(:write(_, _))) or done.outcome == :failed(:offline)
   }
 
   var completions =
     @writes.map(write => Completion { ticket: write.ticket, outcome: :failed(:offline) })
-  if @trip is some(:store(_, _)) { completions[0].outcome = :failed(:unconfirmed) }
+  if @trip is some(:write(_, _)) { completions[0].outcome = :failed(:unconfirmed) }
   completions + @reads.map(read => Completion { ticket: read.ticket, outcome: :failed(:offline) })
 }

@@ -20,7 +20,7 @@ fn new_line() -> Line {
 
 // Expects the next trip to fetch these cells, and answers that each holds 100 plus its address.
 fn Line.fetch(edit self, start: Boundary, end: Boundary) -> List<Completion> {
-  expect @start_trip(now()) == :fetch(cells(start, end))
+  expect @start_trip(now()) == :read(cells(start, end))
   @finish_trip(:fetched(List.filled_by(end - start, i => u16(100 + start + i))))
 }
 
@@ -60,7 +60,7 @@ test "long reads that overlap share their trips, but a short read isn't spread o
 test "a read doesn't join a trip that has set out" {
   var line = new_line()
   line.add_read(ticket(1), cells(0, 1))
-  expect line.start_trip(now()) == :fetch(cells(0, 1))
+  expect line.start_trip(now()) == :read(cells(0, 1))
   line.add_read(ticket(2), cells(0, 1))
   expect line.start_trip(now()) is none
   expect line.finish_trip(:fetched([7])) == [done(1, :cells([7]))]
@@ -88,7 +88,7 @@ test "an answer has to have as many cells as were asked for" {
 
 // Expects the next trip to be this write, and confirms it.
 fn Line.store(edit self, start: Boundary, values: [u16]) -> List<Completion> {
-  expect @start_trip(now()) == :store(cells(start, start + values.size), values)
+  expect @start_trip(now()) == :write(cells(start, start + values.size), values)
   @finish_trip(:stored)
 }
 
@@ -128,7 +128,7 @@ test "a write is refused if it touches a gap or half of a pair" {
 // ## Refusals
 
 fn Line.refuse(edit self, start: Boundary, end: Boundary) -> List<Completion> {
-  expect @start_trip(now()) == :fetch(cells(start, end))
+  expect @start_trip(now()) == :read(cells(start, end))
   @finish_trip(:refused(2))
 }
 
@@ -197,7 +197,7 @@ fn Picky.answer(self, trip: Span) -> Answer {
 fn Picky.own_trips(self, wanted: Span) -> List<Span> {
   var line = Line(@layout), trips = List<Span>()
   line.add_read(ticket(0), wanted)
-  while line.start_trip(now()) is some(:fetch(trip)) {
+  while line.start_trip(now()) is some(:read(trip)) {
     trips.push(trip)
     _ = line.finish_trip(:fetched(addresses(trip)))
   }
@@ -224,7 +224,7 @@ test "whatever a controller refuses, a read is refused only on a trip that it ta
     if caller is :reads {
       line.add_read(ticket(tag), wanted)
     } else {
-      line.add_fetch(watch(tag), wanted, is_suspect: caller is :was_refused)
+      line.add_poll(watch(tag), wanted, is_suspect: caller is :was_refused)
     }
 
     if has_trip_after { picky.check_trip(edit line, edit waiting) }
@@ -236,7 +236,7 @@ test "whatever a controller refuses, a read is refused only on a trip that it ta
 }
 
 fn Picky.check_trip(self, edit line: Line, edit waiting: Map<u32, Span>) {
-  some(:fetch(trip)) = line.start_trip(now()) else return
+  some(:read(trip)) = line.start_trip(now()) else return
   for given in line.finish_trip(@answer(trip)) {
     wanted = waiting.swap_remove(given.ticket.tag) else panic("a stray reply")
     if given.outcome == :cells(addresses(wanted)) { continue }
@@ -244,7 +244,7 @@ fn Picky.check_trip(self, edit line: Line, edit waiting: Map<u32, Span>) {
   }
 }
 
-// ## The fetches of watches
+// ## The polls of watches
 
 fn watch(tag: u32) -> Ticket { Ticket { ..ticket(tag), is_watch: true } }
 
@@ -252,55 +252,55 @@ fn found(tag: u32, take outcome: Outcome) -> Completion {
   Completion { ticket: watch(tag), outcome }
 }
 
-test "a fetch shares a trip as a read does, even with a read that has its tag" {
+test "a poll shares a trip as a read does, even with a read that has its tag" {
   var line = new_line()
-  line.add_fetch(watch(1), cells(0, 1))
+  line.add_poll(watch(1), cells(0, 1))
   line.add_read(ticket(1), cells(2, 3))
-  expect line.add_fetch(watch(2), cells(19, 21)) fails :forbidden
+  expect line.add_poll(watch(2), cells(19, 21)) fails :forbidden
   expect line.fetch(0, 3) == [found(1, :cells([100])), done(1, :cells([102]))]
   expect line.stats == Stats { trips: 1, saved: 1 }
 }
 
-test "a watch skips its turns until its last fetch has finished, and then goes to the back" {
+test "a watch skips its turns until its last poll has finished, and then goes to the back" {
   var line = new_line()
-  line.add_fetch(watch(1), cells(0, 6))
+  line.add_poll(watch(1), cells(0, 6))
   expect line.fetch(0, 4) == []
   line.add_write(ticket(2), cells(0, 1), [7])
-  line.add_fetch(watch(1), cells(0, 6))
+  line.add_poll(watch(1), cells(0, 6))
   expect line.refuse(4, 6) == [found(1, :refused(2))]
-  line.add_fetch(watch(1), cells(0, 6))
+  line.add_poll(watch(1), cells(0, 6))
   expect line.store(0, [7]) == [done(2, :written)]
   expect line.fetch(0, 4) == [] and line.fetch(4, 6).size == 1
   expect line.start_trip(now()) is none
 }
 
-test "fetches neither take nor need the room for requests" {
+test "polls neither take nor need the room for requests" {
   var line = new_line()
-  line.add_fetch(watch(1), cells(0, 1))
+  line.add_poll(watch(1), cells(0, 1))
   for _ in 0..4096 { line.add_read(ticket(1), cells(0, 1)) }
-  line.add_fetch(watch(2), cells(0, 1))
+  line.add_poll(watch(2), cells(0, 1))
   expect line.add_read(ticket(2), cells(0, 1)) fails :busy
   expect line.fetch(0, 1).size == 4098
 }
 
-test "a fetch that's forgotten gives nothing to a new watch with its tag" {
+test "a poll that's forgotten gives nothing to a new watch with its tag" {
   var line = new_line()
-  line.add_fetch(watch(1), cells(0, 1))
+  line.add_poll(watch(1), cells(0, 1))
   line.add_read(ticket(1), cells(0, 1))
   _ = line.start_trip(now())
-  line.forget_fetch(watch(1))
-  line.add_fetch(watch(1), cells(9, 10))
+  line.forget_poll(watch(1))
+  line.add_poll(watch(1), cells(9, 10))
   expect line.finish_trip(:fetched([7])) == [done(1, :cells([7]))]
   expect line.fetch(9, 10) == [found(1, :cells([109]))]
 }
 
 test "a suspect fetch shares only with reads that would have sent just the same trip" {
   var line = new_line()
-  line.add_fetch(watch(1), cells(0, 4), is_suspect: true)
+  line.add_poll(watch(1), cells(0, 4), is_suspect: true)
   line.add_read(ticket(2), cells(0, 1))
-  line.add_fetch(watch(3), cells(1, 2), is_suspect: true)
+  line.add_poll(watch(3), cells(1, 2), is_suspect: true)
   line.add_read(ticket(4), cells(2, 3))
-  line.add_fetch(watch(5), cells(0, 4), is_suspect: true)
+  line.add_poll(watch(5), cells(0, 4), is_suspect: true)
   expect line.refuse(0, 4) == [found(1, :refused(2)), found(5, :refused(2))]
   expect line.fetch(0, 3) == [done(2, :cells([100])), done(4, :cells([102]))]
   expect line.fetch(1, 2) == [found(3, :cells([101]))]
@@ -316,7 +316,7 @@ fn Line.recent(edit self, start: Boundary, end: Boundary, age: Duration = 5s) ->
 fn line_with_values() -> Line {
   var line = new_line()
   line.add_read(ticket(1), cells(0, 1))
-  line.add_fetch(watch(2), cells(3, 4))
+  line.add_poll(watch(2), cells(3, 4))
   _ = line.fetch(0, 4)
   line
 }
@@ -436,7 +436,7 @@ test "a refusal is a trip, and saves some if it answers several callers" {
 }
 
 fn Line.drain(edit self) {
-  while @start_trip(now()) is some(:fetch(asked)) {
+  while @start_trip(now()) is some(:read(asked)) {
     _ = @finish_trip(:fetched(List.filled(asked.size(), u16(0))))
   }
 }
@@ -466,10 +466,10 @@ test "reads that never wait together save nothing, whatever becomes of them" (st
     match step {
       :next_request(start, count, is_watch) => if line.is_empty() {
         wanted = cells(start, start + count)
-        if is_watch { line.add_fetch(watch(1), wanted) } else { line.add_read(ticket(1), wanted) }
+        if is_watch { line.add_poll(watch(1), wanted) } else { line.add_read(ticket(1), wanted) }
       }
       :trip_starts => _ = line.start_trip(now())
-      :values | :refusal => if line.trip is some(:fetch(asked)) {
+      :values | :refusal => if line.trip is some(:read(asked)) {
         _ = line.finish_trip(if step is :values { :fetched(addresses(asked)) } else { :refused(2) })
       }
       :leaves => _ = line.forget_reads_of(SessionId(1))
@@ -588,11 +588,11 @@ test "every trip is the first of the fewest that could fetch what the reads stil
       arrived.push(needs)
     }
 
-    if trip is some(:fetch(asked)) { model.check_trip(edit line, asked, edit waiting) }
+    if trip is some(:read(asked)) { model.check_trip(edit line, asked, edit waiting) }
     waiting += arrived
   }
 
-  while line.start_trip(now()) is some(:fetch(asked)) {
+  while line.start_trip(now()) is some(:read(asked)) {
     model.check_trip(edit line, asked, edit waiting)
   }
 

@@ -1364,7 +1364,7 @@ test "a watch follows its controller as that comes, goes and changes its layout"
   })
 }
 
-test "a watch is fetched again when its controller replaces its connection" with scenarios {
+test "a watch is polled again when its controller replaces its connection" with scenarios {
   with_press(() => {
     exchange("a", [watch(1, 0)], [watching(1)])
     expect_frames("press", ["a0 00000001 0000 0001"])
@@ -1708,7 +1708,7 @@ fn Peer.trips_saved(edit self) -> Int {
   Int(@next()?.last_bytes(16).parse_digits(16) else panic("no statistics"))
 }
 
-test "a write to a watch's cells has it fetched at once" with scenarios {
+test "a write to a watch's cells has it polled at once" with scenarios {
   with_running_press(() => {
     exchange("a", [watch(1, 10, 2)], [watching(1), update(1, "00 000a 000b")])
     _ = Press.take_trips()
@@ -1733,7 +1733,7 @@ test "a write that's refused doesn't" with scenarios {
   })
 }
 
-test "a turn that comes during a watch's fetch is never made up" with scenarios {
+test "a turn that comes during a watch's poll is never made up" with scenarios {
   with_running_press(() => {
     Press.slow_down(150ms)
     _ = send("a", [watch_cells(1, 0, 1, 100)])
@@ -1754,7 +1754,7 @@ test "a watch that falls due during a trip joins ahead of a later write" with sc
   })
 }
 
-test "a read or a write waits for at most one fetch of each watch" with scenarios {
+test "a read or a write waits for at most one poll of each watch" with scenarios {
   with_running_press(() => {
     Press.slow_down(50ms)
     _ = send("a", List.filled_by(4, i => watch_cells(i, 1000 * i, 1, 10)))
@@ -1769,7 +1769,7 @@ test "a read or a write waits for at most one fetch of each watch" with scenario
   })
 }
 
-test "a watch that's refused is fetched separately until it gets values" with scenarios {
+test "a watch that's refused is polled separately until it gets values" with scenarios {
   with_running_press(() => {
     Press.refuse(50)
     exchange(
@@ -2018,7 +2018,7 @@ test "a shutdown doesn't wait for watches, or for a trip that's only for them" w
   })
 }
 
-test "a request in a shutdown waits for no more fetches, and causes none" with scenarios {
+test "a request in a shutdown waits for no more polls, and causes none" with scenarios {
   with_press(() => {
     exchange("a", [watch(1, 0), watch_cells(2, 0x30, 1, 10)], [watching(1), watching(2)])
     exchange("a", [write(3, "0000 1111")], [])

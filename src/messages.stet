@@ -45,7 +45,7 @@ pub data Stats {
   saved: Int = 0,   // How many more it would have taken to relay each request by itself.
 }
 
-// How a read, a write or a fetch ended.
+// How a read, a write or a poll ended.
 pub type Outcome = cells(List<u16>) | written | refused(code: u8) | failed(Failure)
 
 // What a controller's line gives back for each thing that waited in it.
@@ -54,7 +54,7 @@ pub data Completion { ticket: Ticket, outcome: Outcome }
 // A watch's result.
 pub type Finding = values(Frozen<List<u16>>) | failed(Failure) | refused(code: u8)
 
-// A fetch is a read, so it's never `:written`.
+// A poll is a read, so it's never `:written`.
 pub fn Finding.of(take outcome: Outcome) -> Finding {
   proved require outcome is not :written
 
@@ -75,6 +75,7 @@ pub data Message { ticket: Ticket, content: Content }
 
 // ## With a controller
 
-// One request to a controller.
-pub type Trip = fetch(Span) | store(Span, List<u16>)
+// One request to a controller, which fetches cells or stores them.
+pub type Trip = read(Span) | write(Span, List<u16>)
+
 pub type Answer = fetched(List<u16>) | stored | refused(code: u8)

@@ -15,7 +15,7 @@ import ./span { Boundary, Span }
 pub type Sharing =
   | combined  // Its trips are planned together with other reads'.
   | retrying  // A trip that it shared was refused. It asks for its own trips, and may board others.
-  | suspect   // It's for a watch whose last fetch was refused. It's only ever on its own trips.
+  | suspect   // It's for a watch whose last poll was refused. It's only ever on its own trips.
 
 pub data WaitingRead {
   ticket: Ticket,

@@ -319,9 +319,9 @@ pub fn message(message: Message) -> List<u8> {
 
 spec fn trip_body(number: u32, trip: Trip) -> [u8] {
   match trip {
-    :fetch(cells) =>
+    :read(cells) =>
       [0xa0] + field(number, 4) + field(cells.start, 2) + field(cells.end - cells.start, 2)
-    :store(cells, values) =>
+    :write(cells, values) =>
       [0xa1] + field(number, 4) + field(cells.start, 2) + value_fields(values)
   }
 }
@@ -330,8 +330,8 @@ pub fn trip(number: u32, trip: Trip) -> List<u8> {
   claim is_frame_of(result, trip_body(number, trip))
 
   match trip {
-    :fetch(cells) => numbered_frame(0xa0, number, cell_bytes([u16(cells.start), u16(cells.size())]))
-    :store(cells, values) =>
+    :read(cells) => numbered_frame(0xa0, number, cell_bytes([u16(cells.start), u16(cells.size())]))
+    :write(cells, values) =>
       numbered_frame(0xa1, number, concat([u16(cells.start).be_bytes(), cell_bytes(values)]))
   }
 }

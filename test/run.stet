@@ -71,8 +71,8 @@ fn check_pairs(start: Int, count: Int, values: [Int]) {
   }
 }
 
-// Each tool writes a cell of its own, reads it back, and polls cells that the others poll too.
-fn write_and_poll(index: Int, edit tool: Connection) {
+// Each tool writes a cell of its own, reads it back, and reads cells that the others read too.
+fn write_and_read(index: Int, edit tool: Connection) {
   for round in 1..=5 {
     tool.send(request(0x11, 0, [index, round]))
     _ = read_reply(edit tool, 0x91)
@@ -489,7 +489,7 @@ fn check_shutdown(port: net.Port, stop_relay: fn()) {
 }
 
 fn run_tools(port: net.Port) {
-  with_tools(port, 100, (index, edit tool) => write_and_poll(index, edit tool))
+  with_tools(port, 100, (index, edit tool) => write_and_read(index, edit tool))
   with_tools(port, 16, (index, edit tool) => flood_reads(index, edit tool))
   with_tools(port, 1, (_, edit tool) => check_savings(edit tool))
   shortest_writes = time_write_flood(port, 1)

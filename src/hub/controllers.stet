@@ -8,7 +8,7 @@ pub fn Hub.attach(edit self, edit tx: Tx, name: Str, layout: Layout) -> SessionI
   claim old @session_count < Int(result) <= @session_count
   claim @controllers.get(name)?.session == result
 
-  // Its line is new, apart from the fetches of its watches.
+  // Its line is new, apart from the polls of its watches.
   claim Hub.fall_due called
   claim before Hub.fall_due(hub, _, _, due) {
     hub.has_line(name, Line(layout)) and due == (old @schedule).on(name)

@@ -3,10 +3,10 @@
 // Each watch is recorded in up to three places, since it's looked up in three ways:
 // - `Hub.schedule` has its cells and its period, under its controller's name.
 // - Its tool's `Outbox.feeds` has its results, and that name.
-// - Its controller's `Line.fetching` has it just while a fetch for it is waiting.
+// - Its controller's `Line.polling` has it just while a poll for it is waiting.
 //
 // Only `add_watch` puts it in the first two, and only `end_watch` takes it out, of all three. Each
-// does that in one change, and a tool's watches are ended before its outbox goes. A fetch is added
+// does that in one change, and a tool's watches are ended before its outbox goes. A poll is added
 // only for a watch in the schedule, and the line drops it once it's finished. So any watch that's
 // found in the schedule or in a line has a feed to report to.
 part of hub
@@ -53,15 +53,13 @@ pub fn Hub.end_watches_of(edit self, tool: SessionId) {
 
 fn Hub.end_watch(edit self, tool: SessionId, tag: u32, keeps_unsent: Bool) {
   claim @keeps_other_outboxes(old self, tool) and @has_delivered(old self, [])
-  claim before Line.forget_fetch(_, forgotten) { forgotten == Ticket { tool, tag, is_watch: true } }
+  claim before Line.forget_poll(_, forgotten) { forgotten == Ticket { tool, tag, is_watch: true } }
 
   ticket = Ticket { tool, tag, is_watch: true }
   name: Text = @outboxes.at(tool).controller_of(ticket) else return
   @outboxes.at_to_edit(tool).remove_watch(ticket, keeps_unsent)
   @schedule.remove(name, ticket)
-  if edit @controllers.get_to_edit(name) is some(controller) {
-    controller.line.forget_fetch(ticket)
-  }
+  if edit @controllers.get_to_edit(name) is some(controller) { controller.line.forget_poll(ticket) }
 }
 
 pub fn Hub.next_turn(self, name: Str, time: Duration) -> Duration? {
@@ -92,7 +90,7 @@ fn Hub.fall_due(edit self, edit tx: Tx, name: Str, due: [Watch]) {
   }
 
   for each in due {
-    @add_fetch(name, each) catch failure { @report(edit tx, each.ticket, :failed(failure)) }
+    @add_poll(name, each) catch failure { @report(edit tx, each.ticket, :failed(failure)) }
   }
 
   if not due.is_empty() and @controllers.get(name)?.session is some(session) {
@@ -100,13 +98,13 @@ fn Hub.fall_due(edit self, edit tx: Tx, name: Str, due: [Watch]) {
   }
 }
 
-fn Hub.add_fetch(edit self, name: Str, due: Watch) fails Failure {
+fn Hub.add_poll(edit self, name: Str, due: Watch) fails Failure {
   edit controller = @controllers.get_to_edit(name) else fail :offline
 
-  // A watch is fetched separately while its newest result is a refusal. Nothing has to clear that:
+  // A watch is polled separately while its newest result is a refusal. Nothing has to clear that:
   // values replace the result, and so does failure 1 before its controller dials in again.
   is_suspect = @outboxes.at(due.ticket.tool).is_refused(due.ticket)
-  controller.line.add_fetch(due.ticket, due.cells, is_suspect)
+  controller.line.add_poll(due.ticket, due.cells, is_suspect)
 }
 
 fn Hub.report(edit self, edit tx: Tx, ticket: Ticket, take finding: Finding) {
