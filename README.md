@@ -40,9 +40,9 @@ A tool may send requests without waiting. Replies come as they're ready, with th
 | Watch: `13` tag:4, name, start:2, count:2, period:2 in milliseconds | `93` tag:4, or `9f` tag:4, failure:1 |
 | Stop: `14` the watch's tag:4 | `94` tag:4, even if there's no such watch |
 
-The failures are 1, the controller is offline; 2, a bad range of cells; 3, a forbidden cell; 4, a write to half of a pair; 5, too many requests are waiting, or there are too many watches; 6, the controller was lost after it was sent this write; 7, a period under 10; and 8, this connection has a watch with that tag. **After 6 the write may or may not have happened,** and the same goes for one that's unanswered when your connection ends. After 1 to 5 it hasn't.
+The failures are 1, the controller is offline; 2, a bad range of cells; 3, a forbidden cell; 4, a write to half of a pair; 5, too many requests are waiting, or there are too many watches; 6, the controller was lost after it was sent this write; 7, a period under 10; and 8, this connection has a watch with that tag. **After 6 the write may or may not have happened,** and the same goes for one that has had no reply when your connection ends. After 1 to 5 it hasn't.
 
-A recent read is answered at once, with the newest values that the relay has, if each of its cells was on a read trip that set out less than `age` ago. They may be from different trips. Otherwise it's an ordinary read, as it always is with an age of 0. **It never crosses a write,** even one to other cells: it joins the line if a write is waiting for that controller, and uses nothing from before a write that was stored, or from before the controller dialed in.
+A recent read is served at once, with the newest values that the relay has, if each of its cells was on a read trip that set out less than `age` ago. They may be from different trips. Otherwise it's an ordinary read, as it always is with an age of 0. **It never crosses a write,** even one to other cells: it joins the line if a write is waiting for that controller, and uses nothing from before a write that was stored, or from before the controller dialed in.
 
 Between a watch's `93` and its `94` come updates: `95` tag:4, and then `00` value:2…, or `01` failure:1, or `02` the controller's refusal code:1. The first result is always sent, and after that only changes are. Trouble doesn't end a watch. For a tool that reads slowly, a newer result replaces one that the relay hasn't begun to send, and follows failure 1 if the controller was lost meanwhile. A watch is polled at each multiple of its period, on one clock, so watches with the same period share their trips. It's also polled after a write to its cells. A tool may have 1,024 watches, and a controller 4,096.
 
@@ -73,22 +73,22 @@ A *request* here is a read, a recent read, a write or a call for statistics. A *
 - No read that it makes touches a gap, exceeds the largest read or cuts a pair. No write touches a gap or half of a pair. A request that has to wait is accepted unless it touches a gap, writes half of a pair or finds the line full.
 - A caller gets exactly the cells it asked for, each with the value that was fetched from that address. A read that waits comes from one trip if it fits in one, and a longer one gets both halves of a pair from the same trip.
 - A read that waits gets cells only from trips that set out after it arrived, and after every earlier write had finished. No write overtakes a read or another write.
-- A recent read is answered at once if, and only if, no write is waiting or under way and all of its cells are fresh. A cell is fresh if its last trip set out less than `age` ago, and no write has been stored since. The read gets each cell's newest value, no forbidden cell, and both halves of a pair from one trip. That changes nothing in the line but the statistics.
+- A recent read is served at once if, and only if, no write is waiting or under way and all of its cells are fresh. A cell is fresh if its last trip set out less than `age` ago, and no write has been stored since. The read gets each cell's newest value, no forbidden cell, and both halves of a pair from one trip. That changes nothing in the line but the statistics.
 - A write's caller is told what the controller said: stored, or refused with its code. If the controller is lost, a write that's under way is reported as unconfirmed, and every other request as offline.
 - A read is given the controller's refusal only for one of the trips that it would take alone, which lie end to end from its lowest cell, and have just its own cells and their other halves. That a read which is alone does take those trips is only tested.
 - A trip whose callers have all left doesn't change trips saved.
 - There's one trip at a time, and one can always start if none is under way and something is waiting. The read at the front is on every read trip, and any answer that fits the trip is taken.
-- No request is answered twice or lost, apart from the reads of a tool that has left and the poll of a watch that has ended.
-- A poll is a read under all of these rules, but doesn't count toward a full line. A watch never has two fetches waiting, and a new one joins at the back. That it then stays behind older reads is only tested.
+- No request gets two replies or is lost, apart from the reads of a tool that has left and the poll of a watch that has ended.
+- A poll is a read under all of these rules, but doesn't count toward a full line. A watch never has two polls waiting, and a new one joins at the back. That it then stays behind older reads is only tested.
 - No index or sum in it can panic, unless a count overflows.
 
 The proofs know a request by its tool and its tag. So if a tool has two waiting with the same tag, they don't say which reply is for which.
 
 **The hub,** which holds the lines and each tool's unsent replies (src/hub.stet):
-- A read or a write is offered to the line that it names, just as it was sent, if that controller is online and the range is good. A request either joins that line once, pushing nobody out, or is answered at once. One that's turned away, or asks for statistics, changes no line. A write that's turned away is never reported as made or as unconfirmed.
-- An ordinary read is never answered at once with values. A recent read gets the fresh values that its line has, or else becomes an ordinary read. Ages are measured by the relay's clock, and a controller that dials in starts with no values.
+- A read or a write is offered to the line that it names, just as it was sent, if that controller is online and the range is good. A request either joins that line once, pushing nobody out, or gets its reply at once. One that's turned away, or asks for statistics, changes no line. A write that's turned away is never reported as made or as unconfirmed.
+- An ordinary read is never served at once with values. A recent read gets the fresh values that its line has, or else becomes an ordinary read. Ages are measured by the relay's clock, and a controller that dials in starts with no values.
 - Each of a line's replies to a request is queued once for the tool that asked, if it's still connected, and for no other. No two connections get the same id.
-- A controller's arrival, trips and loss, and the requests for it, change no other controller's line. When it's lost or replaced, all of its requests are answered, and its old connection can no longer start or finish a trip or make a watch fall due. Losing it makes failure 1 the newest result of every watch that's listed under its name. That the tool is sent it, even if another result follows at once, is only tested.
+- A controller's arrival, trips and loss, and the requests for it, change no other controller's line. When it's lost or replaced, all of its requests get replies, and its old connection can no longer start or finish a trip or make a watch fall due. Losing it makes failure 1 the newest result of every watch that's listed under its name. That the tool is sent it, even if another result follows at once, is only tested.
 
 **A tool's outbox and its watches** (src/outbox.stet, src/send_queue.stet, src/watch.stet):
 - Replies to requests are handed over for sending in order, and none is skipped.

@@ -44,7 +44,7 @@ pub type Backlog {
   pub readonly socket: net.ConnId,
   bytes: List<u8> = [],
   pub readonly unsent: ReplyCount = ReplyCount {},  // These count until `bytes` is empty again.
-  bytes_since_answer: Int = 0,  // How many have been added since the last reply to a request.
+  bytes_since_reply: Int = 0,  // How many have been added since the last reply to a request.
   last_progress: MonotonicTime,
 }
 
@@ -60,7 +60,7 @@ pub fn Backlog.add(edit self, messages: [Message]) {
   for message in messages {
     frame = wire.message(message)
     @bytes.extend(frame)
-    @bytes_since_answer = if message.ticket.is_watch { @bytes_since_answer + frame.size } else { 0 }
+    @bytes_since_reply = if message.ticket.is_watch { @bytes_since_reply + frame.size } else { 0 }
   }
 }
 
@@ -98,4 +98,4 @@ fn Backlog.undelivered_size(self) -> Int { @bytes.size + Net.unacked_bytes(@sock
 pub fn Backlog.is_delivered(self) -> Bool { @undelivered_size() == 0 }
 
 // Whether the reply to a request is among what's undelivered.
-pub fn Backlog.owes_reply(self) -> Bool { @undelivered_size() > @bytes_since_answer }
+pub fn Backlog.owes_reply(self) -> Bool { @undelivered_size() > @bytes_since_reply }

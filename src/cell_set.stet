@@ -1,5 +1,5 @@
 // The cells that a read has yet to be given, which may be scattered. With a bit for each cell, the
-// work on a set doesn't depend on how many pieces it's in.
+// work on a set doesn't depend on how scattered it is.
 must only panic explicitly
 
 import bitset { BitSet }

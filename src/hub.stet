@@ -7,7 +7,7 @@ import tasks
 import ./layout { Layout }
 import ./line { Line }
 import ./messages {
-  Answer, Completion, Failure, Finding, Message, Request, SessionId, Ticket, Trip, WatchRequest,
+  Answer, Completion, Failure, WatchResult, Message, Request, SessionId, Ticket, Trip, WatchRequest,
 }
 import ./outbox { Outbox }
 import ./watch { Schedule, Watch }
@@ -58,8 +58,8 @@ spec fn Hub.has_delivered(self, before: Hub, replies: [Message]) -> Bool {
   every tool: SessionId {
     match before.outboxes.get(tool) {
       some(was) => @outboxes.get(tool) is some(now)
-        and now.answers()
-          == was.answers()
+        and now.request_replies()
+          == was.request_replies()
             + replies.filter(reply => reply.ticket.tool == tool and not reply.ticket.is_watch)
       none => @outboxes.get(tool) is none
     }
@@ -89,7 +89,7 @@ spec fn Hub.owes(self, name: Str, ticket: Ticket) -> Int {
   }
 }
 
-spec fn Hub.result_of(self, watched: Ticket) -> Finding? {
+spec fn Hub.result_of(self, watched: Ticket) -> WatchResult? {
   if @outboxes.get(watched.tool) is some(unsent) { unsent.newest(watched) } else { none }
 }
 
@@ -111,7 +111,7 @@ fn Hub.deliver(edit self, edit tx: Tx, take completions: List<Completion>) {
   for done in take completions {
     Completion { ticket, outcome } = take done
     if ticket.is_watch {
-      @report(edit tx, ticket, Finding.of(outcome))
+      @report(edit tx, ticket, WatchResult.of(outcome))
     } else {
       @queue_reply(edit tx, Message { ticket, content: :outcome(outcome) })
     }

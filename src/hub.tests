@@ -41,7 +41,7 @@ type Machine {
   has_bad_cell: Bool,
   session: SessionId = SessionId(0),
   is_online: Bool = false,
-  unanswered: List<Sent> = [],
+  waiting: List<Sent> = [],
   accepted_writes: List<Trip> = [],
   writes_done: Size = 0,
   trip: Trip? = none,
@@ -112,7 +112,7 @@ fn Machine.send(
   } else {
     expect outcomes == []
     ticket = Ticket { tool, tag }
-    @unanswered.push(Sent { ticket, start, end, is_write, writes_before: @accepted_writes.size })
+    @waiting.push(Sent { ticket, start, end, is_write, writes_before: @accepted_writes.size })
     if is_write { @accepted_writes.push(:write(Span { start, end }, values)) }
   }
 }
@@ -140,7 +140,7 @@ fn Machine.start_trip(edit self, edit relay: Relay) {
     :read(cells) => {
       expect cells.end - cells.start <= @max_read and not (cells.start <= gap < cells.end)
       expect not splits_a_pair(cells.start, cells.end)
-      oldest = @unanswered.first_where(sent => not sent.is_write) else panic("a trip for nobody")
+      oldest = @waiting.first_where(sent => not sent.is_write) else panic("a trip for nobody")
       expect cells.start < oldest.end and oldest.start < cells.end
       if @fits_in_one_trip(oldest) {
         expect cells.start <= oldest.start and oldest.end <= cells.end
@@ -183,16 +183,16 @@ fn Machine.answer_trip(edit self, edit relay: Relay) {
 
 // Pairs each reply with its request, which mustn't have had one before.
 fn Machine.take_replies(edit self, edit relay: Relay) -> List<(Sent, Outcome)> {
-  var answered = List<(Sent, Outcome)>()
+  var replied = List<(Sent, Outcome)>()
   for tool in relay.tools {
     for reply in relay.hub.take_messages(tool) {
       expect reply.ticket.tool == tool
-      at = @unanswered.find_where(sent => sent.ticket == reply.ticket) else panic("a stray reply")
-      answered.push((@unanswered.remove(at), outcome_of(reply)))
+      at = @waiting.find_where(sent => sent.ticket == reply.ticket) else panic("a stray reply")
+      replied.push((@waiting.remove(at), outcome_of(reply)))
     }
   }
 
-  answered
+  replied
 }
 
 // A read that starts or ends inside a pair needs room for the other half.
@@ -227,14 +227,14 @@ fn Machine.check_abandoned(edit self, edit relay: Relay) {
     expect outcome == :failed(if was_sent { :unconfirmed } else { :offline })
   }
 
-  expect @unanswered == []
+  expect @waiting == []
   @accepted_writes.truncate(@writes_done)
 }
 
 fn Relay.replace_tool(edit self, index: Size, edit machines: [Machine]) {
   tool = @tools[index]
   @hub.remove_tool(tool)
-  for edit machine in machines { machine.unanswered.retain(sent => sent.ticket.tool != tool) }
+  for edit machine in machines { machine.waiting.retain(sent => sent.ticket.tool != tool) }
   @tools[index] = @hub.add_tool()
 }
 
@@ -259,7 +259,7 @@ type Step =
   | hang_up
   | dial_in
 
-test "every request gets the answer that it would get if each went alone, in order" (
+test "every request gets the reply that it would get if each went alone, in order" (
   max_reads: (MaxRead, MaxRead),
   has_bad_cell: Bool,
   steps: List<(MachineIndex, Step)>,
@@ -303,7 +303,7 @@ test "every request gets the answer that it would get if each went alone, in ord
       machine.answer_trip(edit relay)
     }
 
-    expect machine.unanswered == [] and machine.writes_done == machine.accepted_writes.size
+    expect machine.waiting == [] and machine.writes_done == machine.accepted_writes.size
   }
 }
 
@@ -313,7 +313,12 @@ test "every request gets the answer that it would get if each went alone, in ord
 // tools know only what they sent and what they've been told.
 
 // A watch, from the `watching` that a tool has read until the `stopped`.
-data Gauge { cells: Span, last: Finding? = none, values: List<u16> = [], times_offline: Int = 0 }
+data Gauge {
+  cells: Span,
+  last: WatchResult? = none,
+  values: List<u16> = [],
+  times_offline: Int = 0,
+}
 
 type Dashboard {
   session: SessionId,
@@ -337,19 +342,19 @@ fn Dashboard.listen(edit self, edit hub: Hub) {
         }
         :stopped => @shown.swap_remove(tag)
         :outcome(:written) => @stored.push(@writes[tag])
-        :update(finding) => @check_update(tag, finding)
+        :update(watch_result) => @check_update(tag, watch_result)
         else => { expect not message.ticket.is_watch }
       }
     }
   }
 }
 
-fn Dashboard.check_update(edit self, tag: u32, finding: Finding) {
+fn Dashboard.check_update(edit self, tag: u32, watch_result: WatchResult) {
   edit shown = @shown.get(tag) else panic("an update outside its watch")
-  expect shown.last != finding
-  shown.last = finding
-  if finding == :failed(:offline) { shown.times_offline += 1 }
-  :values(values) = finding else return
+  expect shown.last != watch_result
+  shown.last = watch_result
+  if watch_result == :failed(:offline) { shown.times_offline += 1 }
+  :values(values) = watch_result else return
   expect values.size == shown.cells.size()
   for i, value in values.value {
     expect value % 32 == shown.cells.start + i
@@ -409,7 +414,7 @@ fn Plant.settle(edit self) {
   while @trip is not none { @next_trip() }
 }
 
-fn Plant.truth(self, cells: Span) -> Finding {
+fn Plant.truth(self, cells: Span) -> WatchResult {
   if not @is_online { return :failed(:offline) }
   if @has_gap and cells.has(gap) { return :failed(:forbidden) }
   if @has_bad_cell and cells.has(bad_cell) { return :refused(2) }
@@ -616,7 +621,7 @@ test "a short trip copies only a few of the values that are kept" {
 }
 
 // Anything that can happen to a tool while it isn't reading.
-type Event = new_values | offline | dial_in | request | answer | watch | stop
+type Event = new_values | offline | dial_in | request | reply | watch | stop
 
 // Returns what `event` allocates, for a tool with an unsent update and this many unsent replies of
 // this many cells. A poll for it is under way.
@@ -628,7 +633,7 @@ fn bytes_for(event: Event, reply_count: Int, reply_size: u16) -> Int {
   for _ in 0..reply_count { plant.submit(tool.session, 0, :read(0, reply_size)) }
   plant.settle()
   plant.pass_time(10ms)
-  if event is :answer { plant.submit(tool.session, 0, :read(0, 1)) }
+  if event is :reply { plant.submit(tool.session, 0, :read(0, 1)) }
   plant.next_trip()
 
   layout = Layout.declare(1, [], Set()) else panic("a valid layout")
@@ -636,7 +641,7 @@ fn bytes_for(event: Event, reply_count: Int, reply_size: u16) -> Int {
   stats = Request { tag: 0, controller: "press", action: :stats }
   with Shared = shared_state.new(plant.relay.hub, Hub.visit_tables) {
     sim.bytes_allocated(() => shared_state.change(Shared, (state, tx) => match event {
-      :new_values | :answer => state.finish_trip(edit tx, "press", plant.session, :fetched([7]))
+      :new_values | :reply => state.finish_trip(edit tx, "press", plant.session, :fetched([7]))
       :offline => state.detach(edit tx, "press", plant.session)
       :dial_in => _ = state.attach(edit tx, "press", layout)
       :request => state.submit(edit tx, tool.session, stats)

@@ -147,7 +147,7 @@ pub spec fn Layout.is_own_trip(self, trip: Span, wanted: Span) -> Bool {
   decreases wanted.end - wanted.start
 
   if not @has_no_forbidden_cell(wanted) { return false }
-  first = @first_piece(wanted)
+  first = @first_own_trip(wanted)
   trip == first
     or (first.end < wanted.end and @is_own_trip(trip, Span { start: first.end, end: wanted.end }))
 }
@@ -168,9 +168,9 @@ pub fn Layout.splits_pair(self, cells: Span) -> Bool {
   @is_inside_pair(cells.start) or @is_inside_pair(cells.end)
 }
 
-// Returns the first read that it would take to fetch `cells`. It may have one cell more at either
+// Returns the first trip that a read of `cells` takes alone. It may have one cell more at either
 // end, to make a pair whole.
-pub fn Layout.first_piece(self, cells: Span) -> Span {
+pub fn Layout.first_own_trip(self, cells: Span) -> Span {
   proved require @has_no_forbidden_cell(cells)
   claim @is_legal_read(result)
   claim result.has(cells.start) and @has_nothing_extra(result, cells)
@@ -207,7 +207,7 @@ pub fn Layout.pass_own_trips(self, edit trip: Span, wanted: Span, cell: Int) -> 
 pub fn Layout.count_own_trips(self, wanted: Span) -> Int {
   proved require @has_no_forbidden_cell(wanted)
 
-  var trip = @first_piece(wanted)
+  var trip = @first_own_trip(wanted)
   @pass_own_trips(edit trip, wanted, wanted.end) + 1
 }
 
@@ -217,25 +217,25 @@ fn Layout.own_trip_after(self, trip: Span, wanted: Span) -> Span {
   claim @is_own_trip(result, wanted) and result.has(trip.end)
 
   proof own_trips_continue(self, trip, wanted)
-  @first_piece(Span { start: trip.end, end: wanted.end })
+  @first_own_trip(Span { start: trip.end, end: wanted.end })
 }
 
 proof fn own_trips_continue(layout: Layout, trip: Span, wanted: Span) {
   require layout.is_own_trip(trip, wanted) and trip.end < wanted.end
   claim wanted.start < trip.end
-  claim layout.is_own_trip(layout.first_piece(Span { start: trip.end, end: wanted.end }), wanted)
+  claim layout.is_own_trip(layout.first_own_trip(Span { start: trip.end, end: wanted.end }), wanted)
   decreases wanted.end - wanted.start
 
-  first = layout.first_piece(wanted)
+  first = layout.first_own_trip(wanted)
   if trip != first {
     own_trips_continue(layout, trip, Span { start: first.end, end: wanted.end })
   }
 }
 
-// Returns the shortest read that has this cell: the cell alone, or its pair.
+// Returns the smallest piece that has this cell, for plan.stet: the cell alone, or its pair.
 pub fn Layout.piece_at(self, cell: Int) -> Span {
   proved require @may_read(cell)
   claim @is_legal_read(result) and result.has(cell)
 
-  @first_piece(Span { start: cell, end: cell + 1 })
+  @first_own_trip(Span { start: cell, end: cell + 1 })
 }

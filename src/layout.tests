@@ -24,13 +24,13 @@ test "a layout is refused if a pair could never be read whole" {
   expect declare(8, [cells(0, 5), cells(6, 9)], [4]) is none
 }
 
-test "a piece is as long as it can be without cutting a pair" {
+test "a read's first own trip is as long as it can be without cutting a pair" {
   layout = declare(4, [], [3, 10]) else panic("a valid layout")
-  expect layout.first_piece(cells(5, 7)) == cells(5, 7)
-  expect layout.first_piece(cells(5, 99)) == cells(5, 9)
-  expect layout.first_piece(cells(0, 99)) == cells(0, 3)
-  expect layout.first_piece(cells(4, 5)) == cells(3, 5)
-  expect layout.first_piece(cells(9, 11)) == cells(9, 12)
-  expect layout.first_piece(cells(7, 11)) == cells(7, 10)
-  expect layout.first_piece(cells(65_535, 65_536)) == cells(65_535, 65_536)
+  expect layout.first_own_trip(cells(5, 7)) == cells(5, 7)
+  expect layout.first_own_trip(cells(5, 99)) == cells(5, 9)
+  expect layout.first_own_trip(cells(0, 99)) == cells(0, 3)
+  expect layout.first_own_trip(cells(4, 5)) == cells(3, 5)
+  expect layout.first_own_trip(cells(9, 11)) == cells(9, 12)
+  expect layout.first_own_trip(cells(7, 11)) == cells(7, 10)
+  expect layout.first_own_trip(cells(65_535, 65_536)) == cells(65_535, 65_536)
 }

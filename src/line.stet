@@ -1,14 +1,14 @@
 // The requests that wait for one controller, and the one trip that may be under way. Nothing here
 // waits or uses a port.
 //
-// Writes go in the order they arrived. A read is due once the writes that arrived before it have
-// finished, and the next write goes only when no read is due. So only reads that arrived between
+// Writes go in the order they arrived. A read is ready once the writes that arrived before it have
+// finished, and the next write goes only when no read is ready. So only reads that arrived between
 // the same two writes are ever combined.
 //
-// A long read is answered from the values that the line keeps, once each of its cells has been on a
+// A long read is served from the values that the line keeps, once each of its cells has been on a
 // trip that it was aboard. A later trip may have replaced some, which only makes them fresher.
 //
-// A recent read is answered at once from those values, if they're new enough and that crosses no
+// A recent read is served at once from those values, if they're new enough and that crosses no
 // write. A write can change any cell, so the line forgets them all when one is stored.
 //
 // A poll is the read that's made for a watch. It's like any other, but takes up none of the room
@@ -224,7 +224,7 @@ pub fn Line.add_read(edit self, ticket: Ticket, wanted: Span) fails Failure {
   @reads.push(WaitingRead(@layout, ticket, wanted, writes_before: @writes_finished + @writes.size))
 }
 
-// Whether a recent read of these cells is to be answered at once.
+// Whether a recent read of these cells is to be served at once.
 pub spec fn Line.has_recent(self, wanted: Span, age: Duration, now: MonotonicTime) -> Bool {
   @writes.is_empty() and every cell in wanted.start..wanted.end {
     @latest.time_of(cell) is some(set_out) and now - set_out < age
@@ -321,35 +321,39 @@ pub fn Line.start_trip(edit self, now: MonotonicTime) -> Trip? {
 
   if not @can_start_trip() { return none }
   @trip_set_out = now
-  due = @reads.filter(read => read.writes_before == @writes_finished)
-  if due.is_empty() {
+  ready = @reads.filter(read => read.writes_before == @writes_finished)
+  if ready.is_empty() {
     @trip = :write(@writes[0].cells, @writes[0].values)
     return @trip
   }
 
-  cells = choose_read(@layout, due)
+  cells = choose_read(@layout, ready)
   @reads = @reads.map(read => WaitingRead {
     ..read,
     is_aboard: read.writes_before == @writes_finished
-      and read.may_board(@layout, cells, due[0].sharing is :suspect),
+      and read.may_board(@layout, cells, ready[0].sharing is :suspect),
   })
 
   @trip = :read(cells)
   @trip
 }
 
-// Returns the read to make for those that are due, of which the oldest is first.
-fn choose_read(layout: Layout, due: [WaitingRead]) -> Span {
-  proved require not due.is_empty() and every read in due { read.is_servable(layout) }
-  proved require due[0].knows_own_trips(layout)
-  proved require if layout.fits_in_one_read(due[0].wanted) { due[0].has_no_cells_yet() }
-  claim layout.is_legal_read(result) and due[0].can_use(layout, result)
-  claim if due[0].sharing is not :combined { result == due[0].own_trip }
+// Returns the read to make for those that are ready, of which the oldest is first.
+fn choose_read(layout: Layout, ready: [WaitingRead]) -> Span {
+  proved require not ready.is_empty() and every read in ready { read.is_servable(layout) }
+  proved require ready[0].knows_own_trips(layout)
+  proved require if layout.fits_in_one_read(ready[0].wanted) { ready[0].has_no_cells_yet() }
+  claim layout.is_legal_read(result) and ready[0].can_use(layout, result)
+  claim if ready[0].sharing is not :combined { result == ready[0].own_trip }
 
-  if due[0].sharing is not :combined { return due[0].own_trip }
+  if ready[0].sharing is not :combined { return ready[0].own_trip }
   var pieces = List<Span>(), loose = CellSet.new(), has_long_read = false
-  for at, read in due {
-    invariant if at == 0 { pieces.is_empty() } else { pieces.first() == due[0].least_piece(layout) }
+  for at, read in ready {
+    invariant if at == 0 {
+      pieces.is_empty()
+    } else {
+      pieces.first() == ready[0].least_piece(layout)
+    }
 
     if read.sharing is not :combined { continue }
     pieces.push(read.least_piece(layout))
@@ -470,7 +474,7 @@ pub fn Line.finish_trip(edit self, answer: Answer) -> List<Completion> fails Wro
   // A trip whose callers have all left is neither a saving nor a loss, whatever its answer.
   claim if not (old @reads).any(read => read.is_aboard) { @stats.saved == old @stats.saved }
 
-  // No request is lost, or answered twice.
+  // No request is lost, or completed twice.
   claim if succeeds {
     every ticket: Ticket { @keeps_count_of(ticket, old self, result) }
   }

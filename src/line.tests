@@ -294,7 +294,7 @@ test "a poll that's forgotten gives nothing to a new watch with its tag" {
   expect line.fetch(9, 10) == [found(1, :cells([109]))]
 }
 
-test "a suspect fetch shares only with reads that would have sent just the same trip" {
+test "a suspect poll shares only with reads that would have sent just the same trip" {
   var line = new_line()
   line.add_poll(watch(1), cells(0, 4), is_suspect: true)
   line.add_read(ticket(2), cells(0, 1))
@@ -425,7 +425,7 @@ test "a shared trip that's refused counts against the savings" {
   expect line.stats == Stats { trips: 3, saved: -1 }
 }
 
-test "a refusal is a trip, and saves some if it answers several callers" {
+test "a refusal is a trip, and saves some if it goes to several callers" {
   var line = new_line()
   for _ in 0..3 { line.add_read(ticket(1), cells(0, 1)) }
   line.add_write(ticket(2), cells(0, 1), [7])

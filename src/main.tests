@@ -2389,7 +2389,7 @@ test "a full line turns away only a recent read that would have to join it" with
   })
 }
 
-test "a controller's values answer no read of another, and its writes spoil none" with scenarios {
+test "a controller's values serve no read of another, and its writes spoil none" with scenarios {
   with_recent_values(() => {
     dial_in_lathe()
     exchange("a", [to_lathe("15", 1, "0000 0001 1388"), to_lathe("11", 2, "0000 1111")], [])

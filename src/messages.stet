@@ -52,10 +52,10 @@ pub type Outcome = cells(List<u16>) | written | refused(code: u8) | failed(Failu
 pub data Completion { ticket: Ticket, outcome: Outcome }
 
 // A watch's result.
-pub type Finding = values(Frozen<List<u16>>) | failed(Failure) | refused(code: u8)
+pub type WatchResult = values(Frozen<List<u16>>) | failed(Failure) | refused(code: u8)
 
 // A poll is a read, so it's never `:written`.
-pub fn Finding.of(take outcome: Outcome) -> Finding {
+pub fn WatchResult.of(take outcome: Outcome) -> WatchResult {
   proved require outcome is not :written
 
   match take outcome {
@@ -68,7 +68,7 @@ pub fn Finding.of(take outcome: Outcome) -> Finding {
 
 // Each of these but an update is the reply to a command. One that's turned away has the outcome
 // `:failed`.
-pub type Content = outcome(Outcome) | stats(Stats) | watching | stopped | update(Finding)
+pub type Content = outcome(Outcome) | stats(Stats) | watching | stopped | update(WatchResult)
 
 // Anything that a tool is sent between its welcome and its goodbye.
 pub data Message { ticket: Ticket, content: Content }

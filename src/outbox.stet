@@ -5,7 +5,7 @@
 //
 // A newer result replaces an unsent one, but doesn't hide the loss of the controller. That can be
 // followed by another result before the tool's task has had any chance to send it.
-import ./messages { Finding, Message, Ticket }
+import ./messages { WatchResult, Message, Ticket }
 import ./send_queue { Entry, SendQueue }
 
 // Updates stay here until they can be sent, where newer ones replace them. So only about this many
@@ -15,14 +15,14 @@ const cells_per_batch = 32_768
 // One watch's results.
 data Feed {
   controller: Text,
-  sent: Finding? = none,
-  unsent: Finding? = none,
+  sent: WatchResult? = none,
+  unsent: WatchResult? = none,
   was_offline: Bool = false,  // Whether any result since the one that was sent has been failure 1.
 }
 
 // The updates to send, leaving out any that would repeat what the tool was last told.
-fn Feed.news(self) -> List<Finding> {
-  var news = List<Finding>()
+fn Feed.news(self) -> List<WatchResult> {
+  var news = List<WatchResult>()
   if @was_offline and @sent != :failed(:offline) { news.push(:failed(:offline)) }
   if @unsent is some(newest) and newest != (news.last() else @sent) { news.push(newest) }
   news
@@ -41,7 +41,7 @@ pub fn Outbox.new() -> Outbox { Outbox {} }
 
 pub fn Outbox.is_empty(self) -> Bool { @queue.is_empty() }
 
-spec fn answers_in(entries: [Entry]) -> [Message] {
+spec fn request_replies_in(entries: [Entry]) -> [Message] {
   entries.filter_map(entry => if entry is :message(message) and not message.ticket.is_watch {
     message.value
   } else {
@@ -50,7 +50,7 @@ spec fn answers_in(entries: [Entry]) -> [Message] {
 }
 
 // The replies to reads, writes and requests for statistics.
-pub spec fn Outbox.answers(self) -> [Message] { answers_in(@queue.entries()) }
+pub spec fn Outbox.request_replies(self) -> [Message] { request_replies_in(@queue.entries()) }
 
 pub fn Outbox.add_reply(edit self, take reply: Message) { @queue.push(:message(Frozen.of(reply))) }
 
@@ -63,7 +63,9 @@ spec fn is_sent_in(
 ) -> Bool {
   if before.get(watch) is some(was) and after.get(watch) is some(now) and now.sent != was.sent {
     any message in batch {
-      message.ticket == watch and message.content is :update(finding) and now.sent == finding
+      message.ticket == watch
+        and message.content is :update(watch_result)
+        and now.sent == watch_result
     }
   } else {
     true
@@ -72,7 +74,8 @@ spec fn is_sent_in(
 
 // Returns the next things to send.
 pub fn Outbox.take_batch(edit self) -> List<Message> {
-  claim (old self).answers() == result.filter(message => not message.ticket.is_watch) + @answers()
+  claim (old self).request_replies()
+    == result.filter(message => not message.ticket.is_watch) + @request_replies()
   claim every watch: Ticket { @newest(watch) == (old self).newest(watch) }
 
   // A result counts as sent only if it was.
@@ -88,8 +91,8 @@ pub fn Outbox.take_batch(edit self) -> List<Message> {
     }
 
     invariant cell_count >= cells_per_batch or left.is_empty()
-    invariant answers_in(all[..at])
-      == batch.filter(message => not message.ticket.is_watch) + answers_in(left)
+    invariant request_replies_in(all[..at])
+      == batch.filter(message => not message.ticket.is_watch) + request_replies_in(left)
     invariant every watch: Ticket { newest_in(@feeds, watch) == newest_in(old @feeds, watch) }
     invariant every watch: Ticket { is_sent_in(batch, watch, old @feeds, @feeds) }
 
@@ -102,9 +105,9 @@ pub fn Outbox.take_batch(edit self) -> List<Message> {
       :message(message) => batch.push(message.into_owned())
       :update(watch) => {
         edit feed = @feeds[watch]
-        for finding in feed.news() {
-          if finding is :values(values) { cell_count += values.size }
-          batch.push(Message { ticket: watch, content: :update(finding) })
+        for watch_result in feed.news() {
+          if watch_result is :values(values) { cell_count += values.size }
+          batch.push(Message { ticket: watch, content: :update(watch_result) })
         }
 
         feed.sent = feed.unsent.take()
@@ -127,9 +130,9 @@ pub fn Outbox.watches(self) -> List<Ticket> { @feeds.keys() }
 pub fn Outbox.controller_of(self, watch: Ticket) -> Str? { (try @feeds.get(watch)).controller[..] }
 
 // A watch's latest result, whether or not that has been sent.
-pub fn Outbox.newest(self, watch: Ticket) -> Finding? { newest_in(@feeds, watch) }
+pub fn Outbox.newest(self, watch: Ticket) -> WatchResult? { newest_in(@feeds, watch) }
 
-fn newest_in(feeds: Map<Ticket, Feed>, watch: Ticket) -> Finding? {
+fn newest_in(feeds: Map<Ticket, Feed>, watch: Ticket) -> WatchResult? {
   feed = try feeds.get(watch)
   feed.unsent else feed.sent
 }
@@ -142,9 +145,9 @@ pub fn Outbox.add_watch(edit self, watch: Ticket, controller: Str) {
   @feeds[watch] = Feed { controller }
 }
 
-pub fn Outbox.post(edit self, watch: Ticket, take finding: Finding) {
+pub fn Outbox.post(edit self, watch: Ticket, take watch_result: WatchResult) {
   require @feeds.has(watch)
-  claim @newest(watch) == old finding and @answers() == (old self).answers()
+  claim @newest(watch) == old watch_result and @request_replies() == (old self).request_replies()
   claim every other: Ticket { other == watch or @newest(other) == (old self).newest(other) }
 
   // Nothing moves, so what's queued afterward can't get ahead of it.
@@ -153,16 +156,16 @@ pub fn Outbox.post(edit self, watch: Ticket, take finding: Finding) {
 
   edit feed = @feeds[watch]
   if feed.unsent is none { @queue.push(:update(watch)) }
-  if finding == :failed(:offline) { feed.was_offline = true }
-  feed.unsent = finding
+  if watch_result == :failed(:offline) { feed.was_offline = true }
+  feed.unsent = watch_result
 }
 
 pub fn Outbox.remove_watch(edit self, watch: Ticket, keeps_unsent: Bool) {
-  claim not @feeds.has(watch) and @answers() == (old self).answers()
+  claim not @feeds.has(watch) and @request_replies() == (old self).request_replies()
 
   feed = @feeds.swap_remove(watch) else return
   if feed.unsent is none { return }
-  last: List<Finding> = if keeps_unsent { feed.news() } else { [] }
-  updates = last.map(finding => Message { ticket: watch, content: :update(finding) })
+  last: List<WatchResult> = if keeps_unsent { feed.news() } else { [] }
+  updates = last.map(watch_result => Message { ticket: watch, content: :update(watch_result) })
   @queue.replace_update(watch, updates.map(update => Entry.message(Frozen.of(update))))
 }

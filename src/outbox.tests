@@ -2,12 +2,12 @@ import ./messages { SessionId }
 
 fn watch(tag: Int) -> Ticket { Ticket { tool: SessionId(1), tag: u32(tag), is_watch: true } }
 
-fn values(value: Int, count: Size = 1) -> Finding {
+fn values(value: Int, count: Size = 1) -> WatchResult {
   :values(Frozen.of(List.filled(count, u16(value))))
 }
 
-fn update(tag: Int, take finding: Finding) -> Message {
-  Message { ticket: watch(tag), content: :update(finding) }
+fn update(tag: Int, take watch_result: WatchResult) -> Message {
+  Message { ticket: watch(tag), content: :update(watch_result) }
 }
 
 fn written() -> Message {

@@ -1,4 +1,7 @@
 // Combines the reads that callers are waiting for into as few legal ones as possible.
+//
+// A *piece* is a run of cells that has to come from one trip: all of a read that fits in one, or
+// else a single cell or pair of a longer read.
 must only panic explicitly
 
 import bitset { BitSet }

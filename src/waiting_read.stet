@@ -37,7 +37,7 @@ pub fn WaitingRead.new(
   proved require layout.has_no_forbidden_cell(wanted)
 
   missing = Frozen.of(CellSet.of(wanted))
-  first = layout.first_piece(wanted)
+  first = layout.first_own_trip(wanted)
   WaitingRead { ticket, wanted, writes_before, missing, own_trip: first, uncounted_trip: first }
 }
 
@@ -67,7 +67,7 @@ pub fn WaitingRead.is_long(self, layout: Layout) -> Bool {
   proved require layout.has_no_forbidden_cell(@wanted)
   claim result == not layout.fits_in_one_read(@wanted)
 
-  layout.first_piece(@wanted).end < @wanted.end
+  layout.first_own_trip(@wanted).end < @wanted.end
 }
 
 // Whether both places are among its own trips, with `own_trip` at its lowest missing cell.
@@ -107,7 +107,7 @@ pub fn WaitingRead.least_piece(self, layout: Layout) -> Span {
   claim layout.is_legal_read(result) and result.has(@next_cell())
   claim if layout.fits_in_one_read(@wanted) { result.covers(@wanted) }
 
-  if @is_long(layout) { layout.piece_at(@next_cell()) } else { layout.first_piece(@wanted) }
+  if @is_long(layout) { layout.piece_at(@next_cell()) } else { layout.first_own_trip(@wanted) }
 }
 
 pub fn WaitingRead.can_use(self, layout: Layout, fetched: Span) -> Bool {

@@ -3,7 +3,7 @@
 import cursor
 import ./layout { Layout, ReadSize }
 import ./messages {
-  Action, Answer, Command, Content, Finding, Message, Request, Trip, WatchRequest,
+  Action, Answer, Command, Content, WatchResult, Message, Request, Trip, WatchRequest,
 }
 import ./span { Span }
 
@@ -264,18 +264,18 @@ pub fn parse_command(body: [u8]) -> Command? {
   }
 }
 
-spec fn finding_fields(finding: Finding) -> [u8] {
-  match finding {
+spec fn watch_result_fields(watch_result: WatchResult) -> [u8] {
+  match watch_result {
     :values(values) => [0x00] + value_fields(values)
     :failed(failure) => [0x01, failure.code]
     :refused(code) => [0x02, code]
   }
 }
 
-fn finding_bytes(finding: Finding) -> List<u8> {
-  claim result == finding_fields(finding)
+fn watch_result_bytes(watch_result: WatchResult) -> List<u8> {
+  claim result == watch_result_fields(watch_result)
 
-  match finding {
+  match watch_result {
     :values(values) => concat([[0x00], cell_bytes(values)])
     :failed(failure) => [0x01, failure.code]
     :refused(code) => [0x02, code]
@@ -292,7 +292,7 @@ spec fn message_body(tag: u32, content: Content) -> [u8] {
       [0x92] + field(tag, 4) + field(stats.trips, 8) + field(stats.saved.floor_mod(1 << 64), 8)
     :watching => [0x93] + field(tag, 4)
     :stopped => [0x94] + field(tag, 4)
-    :update(finding) => [0x95] + field(tag, 4) + finding_fields(finding)
+    :update(watch_result) => [0x95] + field(tag, 4) + watch_result_fields(watch_result)
   }
 }
 
@@ -311,7 +311,7 @@ pub fn message(message: Message) -> List<u8> {
     ]))
     :watching => numbered_frame(0x93, tag, [])
     :stopped => numbered_frame(0x94, tag, [])
-    :update(finding) => numbered_frame(0x95, tag, finding_bytes(finding))
+    :update(watch_result) => numbered_frame(0x95, tag, watch_result_bytes(watch_result))
   }
 }
 

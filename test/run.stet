@@ -167,7 +167,7 @@ fn fill_lathe(port: net.Port) {
   })
 }
 
-// Times 64 tools that each send 1,024 of a request that's answered at once.
+// Times 64 tools that each send 1,024 of a request that gets its reply at once.
 fn time_burst(port: net.Port, sent: [u8], reply_kind: u8) -> Duration {
   start = Clock.monotonic()
   with_tools(

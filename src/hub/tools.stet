@@ -79,7 +79,7 @@ pub fn Hub.submit(edit self, edit tx: Tx, tool: SessionId, request: Request) {
     }
   }
 
-  // It either joins a line once, or is answered at once. Then it has no effect, unless it saves
+  // It either joins a line once, or gets its reply at once. Then it has no effect, unless it saves
   // trips.
   claim Line.add_read.calls.size + Line.add_write.calls.size <= 1
   claim if Line.add_read returned _ or Line.add_write returned _ {
@@ -137,7 +137,8 @@ pub fn Hub.has_messages(self, tool: SessionId) -> Bool { not @outboxes.at(tool).
 pub fn Hub.take_messages(edit self, tool: SessionId) -> List<Message> {
   claim (old @outboxes).get(tool) is some(was)
     and @outboxes.get(tool) is some(now)
-    and was.answers() == result.filter(message => not message.ticket.is_watch) + now.answers()
+    and was.request_replies()
+      == result.filter(message => not message.ticket.is_watch) + now.request_replies()
   claim @keeps_other_outboxes(old self, tool)
   claim identical(@controllers, old @controllers)
 

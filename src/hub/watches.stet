@@ -107,13 +107,13 @@ fn Hub.add_poll(edit self, name: Str, due: Watch) fails Failure {
   controller.line.add_poll(due.ticket, due.cells, is_suspect)
 }
 
-fn Hub.report(edit self, edit tx: Tx, ticket: Ticket, take finding: Finding) {
-  claim @result_of(ticket) == old finding and @has_delivered(old self, [])
+fn Hub.report(edit self, edit tx: Tx, ticket: Ticket, take watch_result: WatchResult) {
+  claim @result_of(ticket) == old watch_result and @has_delivered(old self, [])
   claim every other: Ticket {
     other == ticket or @result_of(other) == (old self).result_of(other)
   }
 
-  if @outboxes.at(ticket.tool).newest(ticket) == finding { return }
-  @outboxes.at_to_edit(ticket.tool).post(ticket, finding)
+  if @outboxes.at(ticket.tool).newest(ticket) == watch_result { return }
+  @outboxes.at_to_edit(ticket.tool).post(ticket, watch_result)
   tx.wake_all(wakeup(ticket.tool))
 }
