@@ -7,7 +7,7 @@ import tasks
 import ./layout { Layout }
 import ./line { Line }
 import ./messages {
-  Answer, Completion, Failure, WatchResult, Message, Request, SessionId, Ticket, Trip, WatchRequest,
+  Answer, Completion, Failure, Message, Request, SessionId, Ticket, Trip, WatchRequest, WatchResult,
 }
 import ./outbox { Outbox }
 import ./watch { Schedule, Watch }

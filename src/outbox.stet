@@ -5,7 +5,7 @@
 //
 // A newer result replaces an unsent one, but doesn't hide the loss of the controller. That can be
 // followed by another result before the tool's task has had any chance to send it.
-import ./messages { WatchResult, Message, Ticket }
+import ./messages { Message, Ticket, WatchResult }
 import ./send_queue { Entry, SendQueue }
 
 // Updates stay here until they can be sent, where newer ones replace them. So only about this many

@@ -3,7 +3,7 @@
 import cursor
 import ./layout { Layout, ReadSize }
 import ./messages {
-  Action, Answer, Command, Content, WatchResult, Message, Request, Trip, WatchRequest,
+  Action, Answer, Command, Content, Message, Request, Trip, WatchRequest, WatchResult,
 }
 import ./span { Span }
 
