@@ -49,8 +49,12 @@ fn send(connection: Str, bodies: [Text]) -> List<Text> {
 
 fn receive(connection: Str) -> List<Text> { send(connection, []) }
 
+fn tool_hello(token: Str = tool_token) -> Text { "01 {codec.hex(token)}" }
+
+fn controller_hello(token: Str) -> Text { "02 {codec.hex(token)}" }
+
 fn declare(connection: Str, layout: Str) -> List<Text> {
-  send(connection, ["02 {codec.hex(press_token)}", layout])
+  send(connection, [controller_hello(press_token), layout])
 }
 
 // The press reads at most 8 cells, forbids 0x20 and 0x21, and has pairs at 0x07 and 0x12.
@@ -58,9 +62,7 @@ fn dial_in(connection: Str) {
   expect declare(connection, "03 0008 0001 0020 0021 0007 0012") == ["80"]
 }
 
-fn sign_in(connection: Str) {
-  expect send(connection, ["01 {codec.hex(tool_token)}"]) == ["80"]
-}
+fn sign_in(connection: Str) { expect send(connection, [tool_hello()]) == ["80"] }
 
 // Starts the relay with the press dialed in, and the tools "a" and "b" signed in.
 fn with_press(scenario: fn()) {
@@ -82,12 +84,19 @@ fn with_plain_press(scenario: fn()) {
   })
 }
 
-// A request to the press.
-fn request(kind: Str, tag: Int, rest: Str) -> Text { "{kind} {tag.hex(8)} 05 7072657373 {rest}" }
+fn request(kind: Str, tag: Int, rest: Str, to: Str = "press") -> Text {
+  "{kind} {tag.hex(8)} {to.size.hex(2)} {codec.hex(to)} {rest}"
+}
 
-fn read(tag: Int, start_and_count: Str) -> Text { request("10", tag, start_and_count) }
+fn read(tag: Int, start: Int, count: Int, to: Str = "press") -> Text {
+  request("10", tag, "{start.hex(4)} {count.hex(4)}", to)
+}
 
-fn write(tag: Int, start_and_values: Str) -> Text { request("11", tag, start_and_values) }
+fn write(tag: Int, start_and_values: Str, to: Str = "press") -> Text {
+  request("11", tag, start_and_values, to)
+}
+
+fn stats(tag: Int, to: Str = "press") -> Text { request("12", tag, "", to) }
 
 // Sends frames, and expects exactly these to come back.
 fn exchange(connection: Str, bodies: [Text], expected: [Text]) {
@@ -100,16 +109,16 @@ fn expect_frames(connection: Str, expected: [Text]) { exchange(connection, [], e
 
 test "a controller needs its token" with scenarios {
   with_relay(() => {
-    expect send("stranger", ["02 {codec.hex("guess")}"]) == ["ff02", "closed"]
+    expect send("stranger", [controller_hello("guess")]) == ["ff02", "closed"]
     dial_in("press")
   })
 }
 
 test "a tool's token and a controller's can't stand in for each other" with scenarios {
   with_relay(() => {
-    expect send("a", ["01 {codec.hex(press_token)}"]) == ["ff02", "closed"]
-    expect send("b", ["02 {codec.hex(tool_token)}"]) == ["ff02", "closed"]
-    expect send("c", [read(1, "0000 0001")]) == ["ff01", "closed"]
+    expect send("a", [tool_hello(press_token)]) == ["ff02", "closed"]
+    expect send("b", [controller_hello(tool_token)]) == ["ff02", "closed"]
+    expect send("c", [read(1, 0, 1)]) == ["ff01", "closed"]
   })
 }
 
@@ -120,7 +129,7 @@ test "no token is logged or sent back, whether it's right or wrong" with scenari
     sign_in("a")
     almost = tool_token[..tool_token.size - 1]
     for i, token in ["", almost, "{tool_token}0", press_token] {
-      expect send("guess-{i}", ["01 {codec.hex(token)}"]) == ["ff02", "closed"]
+      expect send("guess-{i}", [tool_hello(token)]) == ["ff02", "closed"]
     }
 
     send_sigterm()
@@ -172,8 +181,8 @@ test "the relay starts just if every token can sign in, however it's written" wi
       }
     } else {
       start(["TOOL_TOKENS={value}", "CONTROLLER_TOKENS={value}"])
-      exchange("a", ["01 {codec.hex(token)}"], ["80"])
-      exchange("press", ["02 {codec.hex(token)}", "03 0008 0000"], ["80"])
+      exchange("a", [tool_hello(token)], ["80"])
+      exchange("press", [controller_hello(token), "03 0008 0000"], ["80"])
     }
   })
 }
@@ -245,12 +254,12 @@ test "a full relay tells a newcomer to try later, and drops nobody who has signe
     sign_in("b")
     exchange("a", [write(1, "0000 1111")], [])
     expect_frames("press", ["a1 00000001 0000 1111"])
-    exchange("c", ["01 {codec.hex(tool_token)}"], ["ff 06", "closed"])
+    exchange("c", [tool_hello()], ["ff 06", "closed"])
     exchange("press", ["21 00000001"], [])
     expect_frames("a", ["91 00000001"])
 
     wait(2m)
-    exchange("d", ["01 {codec.hex(tool_token)}"], ["ff 06", "closed"])
+    exchange("d", [tool_hello()], ["ff 06", "closed"])
     for name in ["press", "lathe", "a", "b"] { expect_frames(name, []) }
     close("b")
     wait(1s)
@@ -280,9 +289,9 @@ test "nor can strangers who stop anywhere else in a hello" with scenarios {
 
 test "reads that wait for a busy controller share its next trip" with scenarios {
   with_press(() => {
-    exchange("a", [read(1, "0030 0001")], [])
-    exchange("a", [read(2, "0000 0002")], [])
-    exchange("b", [read(2, "0004 0001")], [])
+    exchange("a", [read(1, 0x30, 1)], [])
+    exchange("a", [read(2, 0, 2)], [])
+    exchange("b", [read(2, 4, 1)], [])
     expect_frames("press", ["a0 00000001 0030 0001"])
     exchange("press", ["20 00000001 beef"], ["a0 00000002 0000 0005"])
     exchange("press", ["20 00000002 1000 1001 1002 1003 1004"], [])
@@ -293,11 +302,9 @@ test "reads that wait for a busy controller share its next trip" with scenarios 
 
 test "tools that read at once with the same tag each get their own cell" with scenarios {
   with_press(() => {
-    exchange("a", [read(1, "0030 0001")], [])
+    exchange("a", [read(1, 0x30, 1)], [])
     for i in 0..3 { sign_in("tool-{i}") }
-    _ = simulate(only: [], () => tasks.map_index(3, i => send("tool-{i}", [
-      read(1, "000{i} 0001"),
-    ])))
+    _ = simulate(only: [], () => tasks.map_index(3, i => send("tool-{i}", [read(1, i, 1)])))
     expect_frames("press", ["a0 00000001 0030 0001"])
     exchange("press", ["20 00000001 beef"], ["a0 00000002 0000 0003"])
     exchange("press", ["20 00000002 1000 1001 1002"], [])
@@ -309,7 +316,7 @@ test "two reads can share the largest trip" with scenarios {
   with_relay(() => {
     expect declare("press", "03 7d00 0000") == ["80"]
     sign_in("a")
-    exchange("a", [read(1, "0000 0001"), read(2, "7cff 0001")], [])
+    exchange("a", [read(1, 0, 1), read(2, 0x7cff, 1)], [])
     expect_frames("press", ["a0 00000001 0000 7d00"])
     exchange("press", ["20 00000001 1111 {"0000".repeat(31_998)} 2222"], [])
     expect_frames("a", ["90 00000001 1111", "90 00000002 2222"])
@@ -319,17 +326,17 @@ test "two reads can share the largest trip" with scenarios {
 test "a read that can't be made is refused, and the controller isn't asked" with scenarios {
   with_press(() => {
     exchange("a", ["10 00000001 01 78 0000 0001"], ["9f 00000001 01"])
-    exchange("a", [read(2, "0000 0000")], ["9f 00000002 02"])
-    exchange("a", [read(3, "ffff 0002")], ["9f 00000003 02"])
-    exchange("a", [read(4, "0100 0801")], ["9f 00000004 02"])
-    exchange("a", [read(5, "0021 0001")], ["9f 00000005 03"])
+    exchange("a", [read(2, 0, 0)], ["9f 00000002 02"])
+    exchange("a", [read(3, 0xffff, 2)], ["9f 00000003 02"])
+    exchange("a", [read(4, 0x100, 0x801)], ["9f 00000004 02"])
+    exchange("a", [read(5, 0x21, 1)], ["9f 00000005 03"])
     expect_frames("press", [])
   })
 }
 
 test "an unknown or empty name is offline, and one that isn't UTF-8 is a bad frame" with scenarios {
   with_plain_press(() => {
-    exchange("a", [to_lathe("12", 1, "")], ["9f 00000001 01"])
+    exchange("a", [stats(1, to: "lathe")], ["9f 00000001 01"])
     exchange("a", ["10 00000002 00 0000 0001"], ["9f 00000002 01"])
     exchange("a", ["10 00000003 01 ff 0000 0001"], ["ff 01", "closed"])
     expect_frames("press", [])
@@ -338,8 +345,8 @@ test "an unknown or empty name is offline, and one that isn't UTF-8 is a bad fra
 
 test "a reply doesn't wait for the rest of a later request" with scenarios {
   with_press(() => {
-    second = framed(read(2, "ffff 0001"))
-    expect send_bytes("a", concat([framed(read(1, "0000 0001")), second[..5]])) == []
+    second = framed(read(2, 0xffff, 1))
+    expect send_bytes("a", concat([framed(read(1, 0, 1)), second[..5]])) == []
     expect_frames("press", ["a0 00000001 0000 0001"])
     exchange("press", ["20 00000001 beef"], [])
     expect_frames("a", ["90 00000001 beef"])
@@ -350,7 +357,7 @@ test "a reply doesn't wait for the rest of a later request" with scenarios {
 
 test "a malformed request closes the tool's connection" with scenarios {
   with_press(() => {
-    exchange("a", [read(1, "0000 0001 00")], ["ff 01", "closed"])
+    exchange("a", [read(1, 0, 1) + "00"], ["ff 01", "closed"])
     exchange("b", [request("77", 1, "")], ["ff 01", "closed"])
     expect_frames("press", [])
   })
@@ -366,7 +373,7 @@ test "a write before a malformed request is made, and one after it isn't" with s
 
 test "a controller that answers wrongly is dropped, and its answer isn't used" with scenarios {
   with_press(() => {
-    exchange("a", [read(1, "0000 0001")], [])
+    exchange("a", [read(1, 0, 1)], [])
     expect_frames("press", ["a0 00000001 0000 0001"])
     answer = each(
       "20 00000002 beef",
@@ -386,16 +393,16 @@ test "a controller that speaks when it hasn't been asked is dropped" with scenar
 
 test "the reads for a controller that leaves are told so" with scenarios {
   with_press(() => {
-    exchange("a", [read(1, "0000 0001"), read(2, "0030 0001")], [])
+    exchange("a", [read(1, 0, 1), read(2, 0x30, 1)], [])
     close("press")
     expect_frames("a", ["9f 00000001 01", "9f 00000002 01"])
-    exchange("a", [read(3, "0000 0001")], ["9f 00000003 01"])
+    exchange("a", [read(3, 0, 1)], ["9f 00000003 01"])
   })
 }
 
 test "a connection that's replaced during a trip is told so at once" with scenarios {
   with_press(() => {
-    exchange("a", [read(1, "0000 0001")], [])
+    exchange("a", [read(1, 0, 1)], [])
     expect_frames("press", ["a0 00000001 0000 0001"])
     dial_in("again")
     expect_frames("press", ["ff 04", "closed"])
@@ -404,10 +411,10 @@ test "a connection that's replaced during a trip is told so at once" with scenar
 
 test "a late answer on a replaced connection reaches nobody" with scenarios {
   with_press(() => {
-    exchange("a", [read(1, "0000 0001")], [])
+    exchange("a", [read(1, 0, 1)], [])
     expect_frames("press", ["a0 00000001 0000 0001"])
     dial_in("again")
-    exchange("a", [read(2, "0000 0001")], ["9f 00000001 01"])
+    exchange("a", [read(2, 0, 1)], ["9f 00000001 01"])
     expect_frames("again", ["a0 00000001 0000 0001"])
     exchange("press", ["20 00000001 dead"], ["ff 04", "closed"])
     exchange("again", ["20 00000001 beef"], [])
@@ -419,14 +426,14 @@ test "a late answer on a replaced connection reaches nobody" with scenarios {
 
 test "a write is confirmed by the controller, and a later read is fetched afresh" with scenarios {
   with_press(() => {
-    exchange("a", [read(1, "0007 0002"), write(2, "0007 1234 5678")], [])
+    exchange("a", [read(1, 7, 2), write(2, "0007 1234 5678")], [])
     expect_frames("press", ["a0 00000001 0007 0002"])
     exchange("press", ["20 00000001 0000 0000"], ["a1 00000002 0007 1234 5678"])
     expect_frames("a", ["90 00000001 0000 0000"])
     exchange("press", ["21 00000002"], [])
     expect_frames("a", ["91 00000002"])
 
-    exchange("b", [read(1, "0007 0002")], [])
+    exchange("b", [read(1, 7, 2)], [])
     expect_frames("press", ["a0 00000003 0007 0002"])
     exchange("press", ["20 00000003 1234 5678"], [])
     expect_frames("b", ["90 00000001 1234 5678"])
@@ -480,7 +487,7 @@ fn answer_ahead(count: Int, first_part_size: Int) {
   with_relay(() => {
     expect declare("press", "03 7d00 0000") == ["80"]
     sign_in("a")
-    reads = [read(1, "0000 0001"), read(2, "{(count - 1).hex(4)} 0001")]
+    reads = [read(1, 0, 1), read(2, count - 1, 1)]
     exchange("a", reads[..] + [write(3, "0000 2222")], [])
     expect_frames("press", ["a0 00000001 0000 {count.hex(4)}"])
 
@@ -505,7 +512,7 @@ test "a write isn't sent to a controller that has spoken or left in the meantime
   with_press(() => {
     is_busy = each(true, false)
     if is_busy {
-      exchange("b", [read(1, "0000 0001")], [])
+      exchange("b", [read(1, 0, 1)], [])
       expect_frames("press", ["a0 00000001 0000 0001"])
     }
 
@@ -528,7 +535,7 @@ test "a write isn't sent to a controller that has spoken or left in the meantime
 
 test "a controller's refusal is passed on with its code, and the line carries on" with scenarios {
   with_press(() => {
-    exchange("a", [write(1, "0000 1111"), read(2, "0000 0001")], [])
+    exchange("a", [write(1, "0000 1111"), read(2, 0, 1)], [])
     expect_frames("press", ["a1 00000001 0000 1111"])
     exchange("press", ["2e 00000001 0b"], ["a0 00000002 0000 0001"])
     exchange("press", ["2e 00000002 0c"], [])
@@ -552,31 +559,31 @@ test "a closed tool's write is made even if the one before it is refused" with s
 
 test "any tool can see the trips made and saved, without waiting in line" with scenarios {
   with_press(() => {
-    exchange("a", [read(1, "0000 0001"), read(2, "0001 0001"), read(3, "0002 0001")], [])
+    exchange("a", [read(1, 0, 1), read(2, 1, 1), read(3, 2, 1)], [])
     expect_frames("press", ["a0 00000001 0000 0003"])
-    exchange("b", [request("12", 1, "")], ["92 00000001 0000000000000000 0000000000000000"])
+    exchange("b", [stats(1)], ["92 00000001 0000000000000000 0000000000000000"])
     exchange("press", ["20 00000001 1000 1001 1002"], [])
-    exchange("b", [request("12", 2, "")], ["92 00000002 0000000000000001 0000000000000002"])
+    exchange("b", [stats(2)], ["92 00000002 0000000000000001 0000000000000002"])
   })
 }
 
 test "the counts start again when a controller dials in" with scenarios {
   with_press(() => {
-    exchange("a", [read(1, "0000 0001"), read(2, "0001 0001")], [])
+    exchange("a", [read(1, 0, 1), read(2, 1, 1)], [])
     expect_frames("press", ["a0 00000001 0000 0002"])
     exchange("press", ["20 00000001 1000 1001"], [])
-    exchange("b", [request("12", 1, "")], ["92 00000001 0000000000000001 0000000000000001"])
+    exchange("b", [stats(1)], ["92 00000001 0000000000000001 0000000000000001"])
     dial_in("again")
-    exchange("b", [request("12", 2, "")], ["92 00000002 0000000000000000 0000000000000000"])
+    exchange("b", [stats(2)], ["92 00000002 0000000000000000 0000000000000000"])
   })
 }
 
 test "a loss is sent as a negative number" with scenarios {
   with_press(() => {
-    exchange("a", [read(1, "0000 0001"), read(2, "0002 0001")], [])
+    exchange("a", [read(1, 0, 1), read(2, 2, 1)], [])
     expect_frames("press", ["a0 00000001 0000 0003"])
     exchange("press", ["2e 00000001 01"], ["a0 00000002 0000 0001"])
-    exchange("b", [request("12", 1, "")], ["92 00000001 0000000000000001 ffffffffffffffff"])
+    exchange("b", [stats(1)], ["92 00000001 0000000000000001 ffffffffffffffff"])
   })
 }
 
@@ -586,7 +593,7 @@ test "a refused trip whose only caller has gone is no loss" with scenarios {
     sign_in("a")
     sign_in("b")
     is_watch = each(false, true)
-    _ = send("a", [if is_watch { watch(1, 5) } else { read_cells(1, 5, 1) }])
+    _ = send("a", [if is_watch { watch(1, 5) } else { read(1, 5, 1) }])
     expect_frames("press", ["a0 00000001 0005 0001"])
     if is_watch { exchange("a", [stop(1)], ["94 00000001"]) } else { close("a") }
     wait(100ms)
@@ -607,10 +614,6 @@ fn behind_a_write(layout: Str, scenario: fn()) {
     expect_frames("press", ["a1 00000001 ffff 0000"])
     scenario()
   })
-}
-
-fn read_cells(tag: Int, start: Int, count: Int) -> Text {
-  read(tag, "{start.hex(4)} {count.hex(4)}")
 }
 
 // The values of cells that each hold their own address.
@@ -649,14 +652,14 @@ fn answer_all() -> List<(Text, List<Text>)> {
 }
 
 fn expect_stats(trips: Int, saved: Int) {
-  exchange("b", [request("12", 0, "")], ["92 00000000 {trips.hex(16)} {saved.hex(16)}"])
+  exchange("b", [stats(0)], ["92 00000000 {trips.hex(16)} {saved.hex(16)}"])
 }
 
 test "ten long reads that overlap take five trips, from high to low or low to high" with scenarios {
   behind_a_write("03 007d 0000", () => {
     var starts = List.filled_by(10, i => 10 * i)
     if each(true, false) { starts.reverse() }
-    exchange("a", starts.map(start => read_cells(start, start, 500)), [])
+    exchange("a", starts.map(start => read(start, start, 500)), [])
     answered = answer_all()
     expect answered.size == 5
     expect answered.flat_map(((_, replies)) => replies).sorted()
@@ -667,7 +670,7 @@ test "ten long reads that overlap take five trips, from high to low or low to hi
 
 test "a long read shares with an older one that starts higher, which ends first" with scenarios {
   behind_a_write("03 007d 0000", () => {
-    exchange("a", [read_cells(1, 1000, 2048), read_cells(2, 0, 2048)], [])
+    exchange("a", [read(1, 1000, 2048), read(2, 0, 2048)], [])
     answered = answer_all()
     expect answered.size == 25
     expect answered[16].1 == [own_cells(1, 1000, 2048)]
@@ -681,9 +684,9 @@ test "a read of the same block a moment later shares all but the trip under way"
     expect declare("press", "03 000a 0000") == ["80"]
     sign_in("a")
     sign_in("b")
-    exchange("a", [read_cells(1, 0, 40)], [])
+    exchange("a", [read(1, 0, 40)], [])
     expect_frames("press", ["a0 00000001 0000 000a"])
-    exchange("b", [read_cells(1, 0, 40)], [])
+    exchange("b", [read(1, 0, 40)], [])
 
     // Each answer is filled with its trip's number.
     values = List.filled_by(6, trip => trip.hex(4).repeat(10))
@@ -701,7 +704,7 @@ test "a read of the same block a moment later shares all but the trip under way"
 
 test "long reads share their trips without cutting a pair" with scenarios {
   behind_a_write("03 000a 0000 0009", () => {
-    exchange("a", [read_cells(1, 5, 20), read_cells(2, 0, 20)], [])
+    exchange("a", [read(1, 5, 20), read(2, 0, 20)], [])
     answered = answer_all()
     expect answered.map(((trip, _)) => cells_of(trip)) == [(0, 9), (9, 10), (19, 6)]
     expect answered[2].1 == [own_cells(1, 5, 20), own_cells(2, 0, 20)]
@@ -710,7 +713,7 @@ test "long reads share their trips without cutting a pair" with scenarios {
 
 test "long reads share nothing across a write" with scenarios {
   behind_a_write("03 000a 0000 0009", () => {
-    exchange("a", [read_cells(1, 5, 20), write(2, "0064 1111"), read_cells(3, 0, 20)], [])
+    exchange("a", [read(1, 5, 20), write(2, "0064 1111"), read(3, 0, 20)], [])
     expect answer_all().map(((_, replies)) => replies)
       == [[], [own_cells(1, 5, 20)], ["9100000002"], [], [], [own_cells(3, 0, 20)]]
   })
@@ -720,19 +723,17 @@ test "long reads share nothing across a write" with scenarios {
 
 // The lathe reads at most 2 cells, and forbids none.
 fn dial_in_lathe() {
-  expect send("lathe", ["02 {codec.hex(lathe_token)}", "03 0002 0000"]) == ["80"]
+  expect send("lathe", [controller_hello(lathe_token), "03 0002 0000"]) == ["80"]
 }
-
-fn to_lathe(kind: Str, tag: Int, rest: Str) -> Text { "{kind} {tag.hex(8)} 05 6c61746865 {rest}" }
 
 test "each controller has its own line, layout and counts" with scenarios {
   with_press(() => {
     dial_in_lathe()
-    exchange("a", [write(1, "0000 1111"), read(2, "0020 0001")], ["9f 00000002 03"])
+    exchange("a", [write(1, "0000 1111"), read(2, 0x20, 1)], ["9f 00000002 03"])
     expect_frames("press", ["a1 00000001 0000 1111"])
 
     // The lathe doesn't wait for the press's write.
-    exchange("a", [to_lathe("10", 3, "0020 0003")], [])
+    exchange("a", [read(3, 0x20, 3, to: "lathe")], [])
     expect_frames("lathe", ["a0 00000001 0020 0002"])
     exchange("lathe", ["20 00000001 2020 2021"], ["a0 00000002 0022 0001"])
     exchange("lathe", ["20 00000002 2022"], [])
@@ -740,18 +741,18 @@ test "each controller has its own line, layout and counts" with scenarios {
 
     exchange("press", ["21 00000001"], [])
     expect_frames("a", ["91 00000001"])
-    exchange("b", [request("12", 1, "")], ["92 00000001 0000000000000001 0000000000000000"])
-    exchange("b", [to_lathe("12", 2, "")], ["92 00000002 0000000000000002 0000000000000000"])
+    exchange("b", [stats(1)], ["92 00000001 0000000000000001 0000000000000000"])
+    exchange("b", [stats(2, to: "lathe")], ["92 00000002 0000000000000002 0000000000000000"])
   })
 }
 
 test "losing one controller leaves another's requests alone" with scenarios {
   with_press(() => {
     dial_in_lathe()
-    exchange("a", [read(1, "0000 0001")], [])
+    exchange("a", [read(1, 0, 1)], [])
     expect_frames("press", ["a0 00000001 0000 0001"])
     wait(3s)
-    exchange("a", [to_lathe("11", 2, "0000 2222"), to_lathe("10", 3, "0000 0001")], [])
+    exchange("a", [write(2, "0000 2222", to: "lathe"), read(3, 0, 1, to: "lathe")], [])
     expect_frames("lathe", ["a1 00000001 0000 2222"])
     match each("leaves", "answers wrongly", "is too slow", "dials in again") {
       "leaves" => close("press")
@@ -770,8 +771,8 @@ test "losing one controller leaves another's requests alone" with scenarios {
 test "controllers that answer at once each reach their own callers" with scenarios {
   with_press(() => {
     dial_in_lathe()
-    exchange("a", [read(1, "0000 0001")], [])
-    exchange("b", [to_lathe("10", 1, "0000 0001")], [])
+    exchange("a", [read(1, 0, 1)], [])
+    exchange("b", [read(1, 0, 1, to: "lathe")], [])
     for name in ["press", "lathe"] { expect_frames(name, ["a0 00000001 0000 0001"]) }
     _ = simulate(
       only: [],
@@ -789,7 +790,7 @@ test "controllers that answer at once each reach their own callers" with scenari
 
 test "a controller that doesn't finish its answer in five seconds is dropped" with scenarios {
   with_press(() => {
-    exchange("a", [write(1, "0000 1111"), read(2, "0000 0001")], [])
+    exchange("a", [write(1, "0000 1111"), read(2, 0, 1)], [])
     expect_frames("press", ["a1 00000001 0000 1111"])
     wait(4s)
     expect send_bytes("press", from_hex(each("", "0005 21"))) == []
@@ -886,7 +887,7 @@ test "after a delay of the relay's, an answer counts if all of it has arrived" w
     expect declare("press", "03 7d00 0000") == ["80"]
     sign_in("a")
     count = each(1, 2045, 32_000)
-    exchange("a", [read(1, "0000 0001"), read(2, "{(count - 1).hex(4)} 0001")], [])
+    exchange("a", [read(1, 0, 1), read(2, count - 1, 1)], [])
     expect_frames("press", ["a0 00000001 0000 {count.hex(4)}"])
 
     answer = framed("20 00000001 {"1111".repeat(count)}")
@@ -913,16 +914,16 @@ test "a --timeout that no controller could meet is refused" with scenarios {
 test "a tool isn't taken for slow while it waits for a slow controller" with scenarios {
   with_patient_relay("10m", () => {
     sign_in("b")
-    exchange("b", [read(1, "0030 0001")], [])
+    exchange("b", [read(1, 0x30, 1)], [])
     expect_frames("press", ["a0 00000001 0030 0001"])
 
     // The last of these stays half read until there's room for it.
-    requests = List.filled_by(257, i => read(i, "0000 0001")).flat_map(body => framed(body))
+    requests = List.filled_by(257, i => read(i, 0, 1)).flat_map(body => framed(body))
     expect send_bytes("a", requests[..requests.size - 3]) == []
     wait(30s)
     expect send_bytes("a", requests[requests.size - 3..]) == []
     wait(2m)
-    exchange("b", [read(2, "0000 0001")], [])
+    exchange("b", [read(2, 0, 1)], [])
 
     exchange("press", ["20 00000001 1000"], ["a0 00000002 0000 0001"])
     exchange("press", ["20 00000002 2000"], ["a0 00000003 0000 0001"])
@@ -941,7 +942,7 @@ test "silence is fine once signed in, but not before, or partway through a frame
     wait(3s)
     for name in ["stranger", "b"] { expect_frames(name, ["ff 05", "closed"]) }
     wait(4m)
-    exchange("a", [read(1, "0000 0001")], [])
+    exchange("a", [read(1, 0, 1)], [])
     expect_frames("press", ["a0 00000001 0000 0001"])
   })
 }
@@ -958,7 +959,7 @@ test "a frame's 60 seconds don't start again with each byte" with scenarios {
 
 test "a tool's replies aren't held back by its requests that wait for room" with scenarios {
   with_press(() => {
-    exchange("a", [write(0, "0000 1111")] + List.filled(300, read(1, "0000 0001")), [])
+    exchange("a", [write(0, "0000 1111")] + List.filled(300, read(1, 0, 1)), [])
     expect_frames("press", ["a1 00000001 0000 1111"])
     exchange("press", ["21 00000001"], ["a0 00000002 0000 0001"])
     expect_frames("a", ["91 00000000"])
@@ -967,10 +968,10 @@ test "a tool's replies aren't held back by its requests that wait for room" with
 
 test "a tool's 257th request waits for room, and doesn't hold up another tool" with scenarios {
   with_press(() => {
-    exchange("b", [read(1, "0030 0001")], [])
+    exchange("b", [read(1, 0x30, 1)], [])
     expect_frames("press", ["a0 00000001 0030 0001"])
-    exchange("a", List.filled_by(300, i => read(i, "0000 0001")), [])
-    exchange("b", [read(2, "0001 0001")], [])
+    exchange("a", List.filled_by(300, i => read(i, 0, 1)), [])
+    exchange("b", [read(2, 1, 1)], [])
     exchange("press", ["20 00000001 1000"], ["a0 00000002 0000 0002"])
     exchange("press", ["20 00000002 2000 2001"], ["a0 00000003 0000 0001"])
     expect_frames("b", ["90 00000001 1000", "90 00000002 2001"])
@@ -989,12 +990,8 @@ test "the 4,097th request for a controller is refused, and other lines carry on"
         == []
     }
 
-    exchange(
-      "a",
-      [read(1, "0000 0001"), write(2, "0000 2222")],
-      ["9f 00000001 05", "9f 00000002 05"],
-    )
-    exchange("a", [to_lathe("10", 3, "0000 0001")], [])
+    exchange("a", [read(1, 0, 1), write(2, "0000 2222")], ["9f 00000001 05", "9f 00000002 05"])
+    exchange("a", [read(3, 0, 1, to: "lathe")], [])
     expect_frames("lathe", ["a0 00000001 0000 0001"])
   })
 }
@@ -1004,10 +1001,10 @@ test "a tool that stops reading doesn't hold up another" with scenarios {
     expect declare("press", "03 0800 0000") == ["80"]
     sign_in("a")
     sign_in("b")
-    exchange("a", List.filled_by(100, i => read(i, "0000 0800")), [])
+    exchange("a", List.filled_by(100, i => read(i, 0, 0x800)), [])
     expect_frames("press", ["a0 00000001 0000 0800"])
     exchange("press", ["20 00000001 {"1000".repeat(2048)}"], [])  // That's 400 KB for a.
-    exchange("b", [read(1, "0000 0001")], [])
+    exchange("b", [read(1, 0, 1)], [])
     expect_frames("press", ["a0 00000002 0000 0001"])
     exchange("press", ["20 00000002 2000"], [])
     expect_frames("b", ["90 00000001 2000"])
@@ -1022,18 +1019,18 @@ test "a tool that stops reading doesn't hold up another" with scenarios {
 
 test "a tool that leaves has its reads dropped, and its writes made" with scenarios {
   with_press(() => {
-    reads = List.filled_by(each(1, 255), i => read(i, "0100 0800"))
-    exchange("a", [read(0, "0030 0001")], [])
+    reads = List.filled_by(each(1, 255), i => read(i, 0x100, 0x800))
+    exchange("a", [read(0, 0x30, 1)], [])
     expect_frames("press", ["a0 00000001 0030 0001"])
     exchange("a", [write(999, "0000 1111")] + reads, [])
-    exchange("b", [read(1, "0000 0001")], [])
+    exchange("b", [read(1, 0, 1)], [])
     close("a")
     wait(100ms)
     exchange("press", ["20 00000001 beef"], ["a1 00000002 0000 1111"])
     exchange("press", ["21 00000002"], ["a0 00000003 0000 0001"])
     exchange("press", ["20 00000003 1111"], [])
     expect_frames("b", ["90 00000001 1111"])
-    exchange("b", [request("12", 2, "")], ["92 00000002 0000000000000003 0000000000000000"])
+    exchange("b", [stats(2)], ["92 00000002 0000000000000003 0000000000000000"])
   })
 }
 
@@ -1067,7 +1064,7 @@ type Parting = closes | stops_sending | resets
 // Connects a tool that sends these bytes and reads nothing. It leaves once `meanwhile` has run.
 fn send_and_leave(bytes: [u8], parting: Parting, meanwhile: fn(), afterward: fn()) {
   socket = net.connect("127.0.0.1", scenarios.port)
-  expect Net.write(socket, framed("01 {codec.hex(tool_token)}")) is :sent
+  expect Net.write(socket, framed(tool_hello())) is :sent
   var welcome = List<u8>()
   expect Net.read(socket, edit welcome, 3) is :ok(3)
   expect Net.write(socket, bytes) is :sent
@@ -1095,8 +1092,8 @@ test "however a tool leaves, its whole writes are made in order, and nothing els
     bodies += numbered_writes(count, count + 100 * writes)
     count += 100 * writes
     bodies += List.filled(100 * fillers, match filler {
-      :reads => read(0, "1388 0001")
-      :stats => request("12", 0, "")
+      :reads => read(0, 0x1388, 1)
+      :stats => stats(0)
       :forbidden_writes => write(0, "0020 0000")
     })
   }
@@ -1125,7 +1122,7 @@ test "however a tool leaves, its whole writes are made in order, and nothing els
 
 test "a closed tool's read and its partial last frame are left out" with scenarios {
   with_press(() => {
-    bodies = numbered_writes(0, 300) + [read(0, "1388 0001"), numbered_write(300)]
+    bodies = numbered_writes(0, 300) + [read(0, 0x1388, 1), numbered_write(300)]
     expect send_bytes("a", all_framed(bodies) + framed(numbered_write(301))[..5]) == []
     close("a")
     expect_frames("press", [numbered_trip(0)])
@@ -1149,11 +1146,11 @@ test "a tool's writes are made if the relay finds an answer and its close at onc
 test "a closed tool has 256 requests waiting, however long the controller takes" with scenarios {
   with_patient_relay("10m", () => {
     sign_in("b")
-    exchange("a", [numbered_write(0)] + List.filled(100, read(0, "0000 0001")), [])
+    exchange("a", [numbered_write(0)] + List.filled(100, read(0, 0, 1)), [])
     exchange("a", numbered_writes(1, 300), [])
     close("a")
     wait(5m)
-    exchange("b", [read(1, "0000 0001")], [])
+    exchange("b", [read(1, 0, 1)], [])
     expect_frames("press", [numbered_trip(0)])
     expect confirm_writes(0, 256) == ["a00000010100000001"]
     exchange("press", ["20 00000101 beef"], ["a1 00000102 0200 0100"])
@@ -1183,7 +1180,7 @@ test "tools that close at once each have their writes made in order" with scenar
 test "a shutdown ends the taking of a closed tool's writes" with scenarios {
   with_press(() => {
     dial_in_lathe()
-    for_lathe = List.filled(255, to_lathe("11", 0, "0000 2222"))
+    for_lathe = List.filled(255, write(0, "0000 2222", to: "lathe"))
     exchange("a", [numbered_write(0)] + for_lathe + [numbered_write(1)], [])
     close("a")
     expect_frames("press", [numbered_trip(0)])
@@ -1203,10 +1200,10 @@ fn leave_while_relay_is_sending(parting: Parting, delay: Duration, expected: [u8
   with_relay(() => {
     expect declare("press", "03 0800 0000") == ["80"]
     sign_in("b")
-    exchange("b", [read(1, "0000 0001")], [])
+    exchange("b", [read(1, 0, 1)], [])
     expect_frames("press", ["a0 00000001 0000 0001"])
     send_and_leave(
-      all_framed(List.filled(256, read(0, "0000 0800")) + [write(1, "0000 1111")]),
+      all_framed(List.filled(256, read(0, 0, 0x800)) + [write(1, "0000 1111")]),
       parting,
       () => {
         exchange("press", ["20 00000001 beef"], ["a0 00000002 0000 0800"])
@@ -1228,7 +1225,7 @@ test "one that was already dropped for not reading doesn't" with scenarios {
 
 test "a shutdown lets the requests that were accepted finish" with scenarios {
   with_press(() => {
-    exchange("a", [write(1, "0000 1111"), read(2, "0000 0001")], [])
+    exchange("a", [write(1, "0000 1111"), read(2, 0, 1)], [])
     expect_frames("press", ["a1 00000001 0000 1111"])
     since = checkpoint()
     _ = tasks.all(send_sigterm, () => {
@@ -1247,7 +1244,7 @@ test "a shutdown lets a long read take the rest of its trips" with scenarios {
   with_relay(() => {
     expect declare("press", "03 0064 0000") == ["80"]
     sign_in("a")
-    exchange("a", [read_cells(1, 0, 300)], [])
+    exchange("a", [read(1, 0, 300)], [])
     expect_frames("press", ["a0 00000001 0000 0064"])
     since = checkpoint()
     _ = tasks.all(send_sigterm, () => {
@@ -1265,7 +1262,7 @@ test "a shutdown lets a long read take the rest of its trips" with scenarios {
 test "a shutdown waits up to ten seconds, and doesn't say that a write failed if it was sent"
     with scenarios {
   with_patient_relay("10m", () => {
-    exchange("a", [write(1, "0000 1111"), write(2, "0000 2222"), read(3, "0000 0001")], [])
+    exchange("a", [write(1, "0000 1111"), write(2, "0000 2222"), read(3, 0, 1)], [])
     expect_frames("press", ["a1 00000001 0000 1111"])
     since = checkpoint()
     send_sigterm()
@@ -1301,7 +1298,7 @@ test "a write that's accepted just as a shutdown begins is still made" with scen
 
 test "whenever a shutdown begins, each write is either confirmed or never taken" with scenarios {
   with_press(() => {
-    exchange("b", [read(1, "0000 0001")], [])
+    exchange("b", [read(1, 0, 1)], [])
     expect_frames("press", ["a0 00000001 0000 0001"])
     exchange("press", ["20 00000001 beef"], [])
 
@@ -1319,12 +1316,10 @@ test "whenever a shutdown begins, each write is either confirmed or never taken"
 
 // ## Starting and ending a watch
 
-fn watch_cells(tag: Int, start: Int, count: Int, period: Int) -> Text {
-  request("13", tag, "{start.hex(4)} {count.hex(4)} {period.hex(4)}")
+// The usual period doesn't come round during a test.
+fn watch(tag: Int, start: Int, count: Int = 1, period: Int = 60_000, to: Str = "press") -> Text {
+  request("13", tag, "{start.hex(4)} {count.hex(4)} {period.hex(4)}", to)
 }
-
-// A watch whose period doesn't come round during a test.
-fn watch(tag: Int, start: Int, count: Int = 1) -> Text { watch_cells(tag, start, count, 60_000) }
 
 fn stop(tag: Int) -> Text { "14 {tag.hex(8)}" }
 
@@ -1334,7 +1329,7 @@ fn update(tag: Int, result: Str) -> Text { "95{tag.hex(8)}{result.replace(" ", "
 
 test "a watch gets its first values, and isn't taken for a read with its tag" with scenarios {
   with_press(() => {
-    exchange("a", [watch(7, 0, 2), read(7, "0003 0001")], ["93 00000007"])
+    exchange("a", [watch(7, 0, 2), read(7, 3, 1)], ["93 00000007"])
     expect_frames("press", ["a0 00000001 0000 0004"])
     exchange("press", ["20 00000001 1000 1001 1002 1003"], [])
     expect_frames("a", ["95 00000007 00 1000 1001", "90 00000007 1003"])
@@ -1397,12 +1392,12 @@ test "a watch is turned away with the first failure that applies" with scenarios
   with_press(() => {
     exchange("a", [watch(1, 0)], [watching(1)])
     for (start, count) in [(0, 0), (0, 2049), (65_535, 2)] {
-      exchange("a", [watch_cells(1, start, count, 9)], ["9f 00000001 02"])
+      exchange("a", [watch(1, start, count, 9)], ["9f 00000001 02"])
     }
 
-    exchange("a", [watch_cells(1, 0, 1, each(0, 9))], ["9f 00000001 07"])
-    exchange("a", [watch_cells(1, 5, 1, 10)], ["9f 00000001 08"])
-    exchange("a", [to_lathe("13", 1, "0000 0001 000a")], ["9f 00000001 08"])
+    exchange("a", [watch(1, 0, 1, each(0, 9))], ["9f 00000001 07"])
+    exchange("a", [watch(1, 5, 1, 10)], ["9f 00000001 08"])
+    exchange("a", [watch(1, 0, 1, 10, to: "lathe")], ["9f 00000001 08"])
 
     // The first goes on, and its tag is free once it's stopped.
     expect_frames("press", ["a0 00000001 0000 0001"])
@@ -1428,15 +1423,14 @@ test "a tool has 1,024 watches and a name 4,096, which leave room for requests" 
       sign_in("tool-{tool}")
       exchange(
         "tool-{tool}",
-        List.filled_by(1025, i => watch(i, 0))
-          + [watch(0, 0), to_lathe("13", 1024, "0000 0001 000a")],
+        List.filled_by(1025, i => watch(i, 0)) + [watch(0, 0), watch(1024, 0, 1, 10, to: "lathe")],
         List.filled_by(1024, watching) + ["9f 00000400 05", "9f 00000000 08", "9f 00000400 05"],
       )
     }
 
-    exchange("tool-0", [write(1, "0000 1111"), read(2, "0000 0001")], [])
-    exchange("a", [watch(1, 0), read(2, "0000 0001")], ["9f 00000001 05"])
-    exchange("a", [to_lathe("13", 3, "0000 0001 000a")], [watching(3), update(3, "01 01")])
+    exchange("tool-0", [write(1, "0000 1111"), read(2, 0, 1)], [])
+    exchange("a", [watch(1, 0), read(2, 0, 1)], ["9f 00000001 05"])
+    exchange("a", [watch(3, 0, 1, 10, to: "lathe")], [watching(3), update(3, "01 01")])
     expect_frames("press", ["a0 00000001 0000 0001"])
     exchange("press", ["20 00000001 1000"], ["a0 00000002 0000 0001"])
     exchange("press", ["20 00000002 1000"], ["a1 00000003 0000 1111"])
@@ -1469,7 +1463,7 @@ test "stopping a tool's only watch leaves its waiting requests alone" with scena
     exchange("press", ["20 00000001 0000"], [])
     expect_frames("a", [update(1, "00 0000")])
 
-    exchange("a", [read(1, "03e8 0001"), read(2, "07d0 0001"), write(3, "0bb8 0007")], [])
+    exchange("a", [read(1, 0x3e8, 1), read(2, 0x7d0, 1), write(3, "0bb8 0007")], [])
     expect_frames("press", ["a0 00000002 03e8 0001"])
     exchange("a", [stop(1)], ["94 00000001"])
     exchange("press", ["20 00000002 03e8"], ["a0 00000003 07d0 0001"])
@@ -1482,7 +1476,7 @@ test "stopping a tool's only watch leaves its waiting requests alone" with scena
 test "a watch that starts behind a write with its tag takes one trip, after the write"
     with scenarios {
   with_plain_press(() => {
-    exchange("a", [read(1, "03e8 0001"), write(2, "0005 0007")], [])
+    exchange("a", [read(1, 0x3e8, 1), write(2, "0005 0007")], [])
     expect_frames("press", ["a0 00000001 03e8 0001"])
     exchange("a", [watch(2, 5)], ["93 00000002"])
     exchange("press", ["20 00000001 03e8"], ["a1 00000002 0005 0007"])
@@ -1513,7 +1507,7 @@ test "a watched cell that's never answered gets its controller dropped until it'
 
     expect declare("third", "03 007d 0001 1b58 1b58") == ["80"]
     expect_frames("a", ["95 00000001 01 03"])
-    exchange("a", [read(2, "0000 0001")], [])
+    exchange("a", [read(2, 0, 1)], [])
     expect_frames("third", ["a0 00000001 0000 0001"])
     exchange("third", ["20 00000001 0000"], [])
     expect_frames("a", ["90 00000002 0000"])
@@ -1615,7 +1609,7 @@ fn Peer.next(edit self) -> Text? {
 
 fn run_press(largest_read: Int, pairs: Str) {
   layout = "03 {largest_read.hex(4)} 0000 {pairs}"
-  var press = Peer(["02 {codec.hex(press_token)}", layout]) catch e {
+  var press = Peer([controller_hello(press_token), layout]) catch e {
     panic("the press couldn't dial in: {e}")
   }
 
@@ -1671,7 +1665,7 @@ test "a watch is read in each period, and only a change is sent" with scenarios 
 
 test "a watch of half a pair reads both cells, and is told only of its own" with scenarios {
   with_running_press(pairs: "0007", () => {
-    exchange("a", [watch_cells(1, 8, 1, 100)], [watching(1), "95 00000001 00 0008"])
+    exchange("a", [watch(1, 8, 1, 100)], [watching(1), "95 00000001 00 0008"])
     Press.set(7, 99)
     wait(1s)
     expect_frames("a", [])
@@ -1688,23 +1682,23 @@ test "watches share their trips, whenever each of them started" with scenarios {
       _ = tasks.sleep(37ms * i)
       exchange(
         "tool-{i}",
-        [watch_cells(1, 10 * i, 2, 500)],
+        [watch(1, 10 * i, 2, 500)],
         [watching(1), update(1, "00 {addresses(10 * i, 2)}")],
       )
     })
 
-    var asker = Peer(["01 {codec.hex(tool_token)}"])
+    var asker = Peer([tool_hello()])
     before = asker.trips_saved()
     expect repeats(trips_during(3s), ["read 0-91"], 6)
     expect asker.trips_saved() == before + 6 * 9
 
-    exchange("a", [watch_cells(1, 100, 1, 250)], [watching(1), update(1, "00 0064")])
+    exchange("a", [watch(1, 100, 1, 250)], [watching(1), update(1, "00 0064")])
     expect repeats(trips_during(3s), ["read 0-100", "read 100-100"], 6)
   })
 }
 
 fn Peer.trips_saved(edit self) -> Int {
-  @send([request("12", 0, "")])
+  @send([stats(0)])
   Int(@next()?.last_bytes(16).parse_digits(16) else panic("no statistics"))
 }
 
@@ -1736,7 +1730,7 @@ test "a write that's refused doesn't" with scenarios {
 test "a turn that comes during a watch's poll is never made up" with scenarios {
   with_running_press(() => {
     Press.slow_down(150ms)
-    _ = send("a", [watch_cells(1, 0, 1, 100)])
+    _ = send("a", [watch(1, 0, 1, 100)])
     wait(1s)
     expect repeats(trips_during(2s), ["read 0-0"], 10)
   })
@@ -1744,9 +1738,9 @@ test "a turn that comes during a watch's poll is never made up" with scenarios {
 
 test "a watch that falls due during a trip joins ahead of a later write" with scenarios {
   with_press(() => {
-    exchange("a", [watch_cells(1, 0, 1, 3000)], [watching(1)])
+    exchange("a", [watch(1, 0, 1, 3000)], [watching(1)])
     expect_frames("press", ["a0 00000001 0000 0001"])
-    exchange("b", [read(1, "0030 0001")], [])
+    exchange("b", [read(1, 0x30, 1)], [])
     exchange("press", ["20 00000001 1000"], ["a0 00000002 0030 0001"])
     wait(3s)
     exchange("b", [write(2, "0001 1111")], [])
@@ -1757,10 +1751,9 @@ test "a watch that falls due during a trip joins ahead of a later write" with sc
 test "a read or a write waits for at most one poll of each watch" with scenarios {
   with_running_press(() => {
     Press.slow_down(50ms)
-    _ = send("a", List.filled_by(4, i => watch_cells(i, 1000 * i, 1, 10)))
+    _ = send("a", List.filled_by(4, i => watch(i, 1000 * i, 1, 10)))
     wait(5s + 10ms * each(0..5))
-    (sent, trip) =
-      each((write(1, "1388 0005"), "write 5000"), (read_cells(1, 5000, 1), "read 5000-5000"))
+    (sent, trip) = each((write(1, "1388 0005"), "write 5000"), (read(1, 5000, 1), "read 5000-5000"))
     _ = Press.take_trips()
     _ = send("b", [sent])
     wait(1s)
@@ -1774,7 +1767,7 @@ test "a watch that's refused is polled separately until it gets values" with sce
     Press.refuse(50)
     exchange(
       "a",
-      [0, 10, 50].map(cell => watch_cells(cell, cell, 1, 100)),
+      [0, 10, 50].map(cell => watch(cell, cell, 1, 100)),
       [0, 10, 50].map(watching)
         + [update(0, "00 0000"), update(10, "00 000a"), update(50, "02 02")],
     )
@@ -1804,9 +1797,9 @@ test "a refused watch that's stopped and started again shares its next trip" wit
     exchange("press", ["2e 00000001 02"], [])
     expect_frames("a", ["95 00000001 02 02"])
 
-    exchange("b", [read_cells(1, 60_000, 1)], [])
+    exchange("b", [read(1, 60_000, 1)], [])
     expect_frames("press", ["a0 00000002 ea60 0001"])
-    exchange("a", [stop(1), watch(1, 50), read(2, "0000 0001")], ["94 00000001", "93 00000001"])
+    exchange("a", [stop(1), watch(1, 50), read(2, 0, 1)], ["94 00000001", "93 00000001"])
     exchange("press", ["20 00000002 ea60"], ["a0 00000003 0000 0033"])
     exchange("press", ["20 00000003 {addresses(0, 51)}"], [])
     expect_frames("a", ["95 00000001 00 0032", "90 00000002 0000"])
@@ -1817,7 +1810,7 @@ test "a tool that watches may be silent for any time, but has 60 seconds for eac
     with scenarios {
   with_patient_relay("10m", () => {
     exchange("a", [watch(1, 0)], [watching(1)])
-    if each(true, false) { exchange("a", [read(2, "0030 0001")], []) }
+    if each(true, false) { exchange("a", [read(2, 0x30, 1)], []) }
     wait(2m)
 
     // For a while, it's always partway through one frame or another.
@@ -1840,7 +1833,7 @@ test "tools that watch and write at once each see their own writes, and end with
     with scenarios {
   with_running_press(() => {
     _ = simulate(only: [], () => tasks.map_index(3, cell => {
-      var tool = Peer(["01 {codec.hex(tool_token)}"]), stored = 0, last = ""
+      var tool = Peer([tool_hello()]), stored = 0, last = ""
       tool.send(
         [watch(0, 0, 3)] + List.filled_by(4, i => write(i + 1, "000{cell} {(101 + i).hex(4)}"))
       )
@@ -1865,7 +1858,7 @@ test "tools that watch and write at once each see their own writes, and end with
 // Sends these while the press holds back another answer. Returns the replies, sorted.
 fn read_together(reads: [Text]) -> List<Text> {
   Press.slow_down(1s)
-  exchange("b", [read_cells(0, 60_000, 1)], [])
+  exchange("b", [read(0, 60_000, 1)], [])
   exchange("a", reads, [])
   Press.slow_down(0s)
   wait(1s)
@@ -1873,7 +1866,7 @@ fn read_together(reads: [Text]) -> List<Text> {
 }
 
 fn long_and_short_read() -> List<Text> {
-  reads: List<Text> = [read_cells(1, 0, 400), read_cells(2, 90, 20)]
+  reads: List<Text> = [read(1, 0, 400), read(2, 90, 20)]
   each(reads, reads.reversed())
 }
 
@@ -1887,7 +1880,7 @@ test "a long read isn't refused because another shifted its trips" with scenario
 test "nor is a long watch" with scenarios {
   with_running_press(100, () => {
     Press.refuse_across([200])
-    told = send("a", [watch_cells(1, 0, 400, 100), watch_cells(2, 90, 20, 100)])
+    told = send("a", [watch(1, 0, 400, 100), watch(2, 90, 20, 100)])
     wait(2s)
     expect (told + receive("a")).sorted() == [
       watching(1),
@@ -1901,7 +1894,7 @@ test "nor is a long watch" with scenarios {
 test "nor is one that was given cells while others tried again" with scenarios {
   with_running_press(128, () => {
     Press.refuse_across([128, 256])
-    expect read_together([read_cells(1, 100, 10), read_cells(2, 128, 10), read_cells(3, 128, 256)])
+    expect read_together([read(1, 100, 10), read(2, 128, 10), read(3, 128, 256)])
       == [own_cells(1, 100, 10), own_cells(2, 128, 10), own_cells(3, 128, 256)]
   })
 }
@@ -1920,8 +1913,8 @@ const largest_watches = 24  // One update of each is more than a socket holds.
 
 // Returns a tool that reads nothing, while its watches change until the relay can send it no more.
 fn stalled_tool() -> Peer {
-  tool = Peer(["01 {codec.hex(tool_token)}"])
-  tool.send(List.filled_by(largest_watches, i => watch_cells(i, 0, 2048, 200)))
+  tool = Peer([tool_hello()])
+  tool.send(List.filled_by(largest_watches, i => watch(i, 0, 2048, 200)))
   for value in 100..105 {
     Press.fill(value)
     wait(200ms)
@@ -1943,7 +1936,7 @@ test "a tool that stops reading holds up nobody, and then gets each watch's newe
     with scenarios {
   with_running_press(2048, () => {
     var tool = stalled_tool()
-    exchange("b", [read(1, "0000 0001")], ["90 00000001 0068"])
+    exchange("b", [read(1, 0, 1)], ["90 00000001 0068"])
     Press.fill(7)
     wait(1s)
     told = tool.read_all()
@@ -2007,11 +2000,7 @@ fn expect_prompt_shutdown() {
 
 test "a shutdown doesn't wait for watches, or for a trip that's only for them" with scenarios {
   with_patient_relay("10m", () => {
-    exchange(
-      "a",
-      List.filled_by(4, i => watch_cells(i, 1000 * i, 1, 10)),
-      List.filled_by(4, watching),
-    )
+    exchange("a", List.filled_by(4, i => watch(i, 1000 * i, 1, 10)), List.filled_by(4, watching))
     expect_frames("press", ["a0 00000001 0000 0001"])
     expect_prompt_shutdown()
     for name in ["a", "press"] { expect_frames(name, ["ff 07", "closed"]) }
@@ -2020,7 +2009,7 @@ test "a shutdown doesn't wait for watches, or for a trip that's only for them" w
 
 test "a request in a shutdown waits for no more polls, and causes none" with scenarios {
   with_press(() => {
-    exchange("a", [watch(1, 0), watch_cells(2, 0x30, 1, 10)], [watching(1), watching(2)])
+    exchange("a", [watch(1, 0), watch(2, 0x30, 1, 10)], [watching(1), watching(2)])
     exchange("a", [write(3, "0000 1111")], [])
     expect_frames("press", ["a0 00000001 0000 0001"])
     _ = tasks.all(send_sigterm, () => {
@@ -2069,8 +2058,8 @@ test "one that reads again gets whole frames and a goodbye, and longer if it's o
 
 test "a shutdown doesn't reset it while a reply is still on its way" with scenarios {
   with_running_press(2048, () => {
-    var tool = Peer(["01 {codec.hex(tool_token)}"])
-    tool.send(List.filled_by(each(8, 15, 16, 17), i => watch_cells(i, 0, 2048, 200)))
+    var tool = Peer([tool_hello()])
+    tool.send(List.filled_by(each(8, 15, 16, 17), i => watch(i, 0, 2048, 200)))
     wait(10ms)
     tool.send([write(1, "1000 0001")])
     for value in 100..105 {
@@ -2103,7 +2092,7 @@ fn Peer.start_long_watches(self, first_tag: Int, count: Int) {
 }
 
 fn Peer.send_late(self, input: LateInput) {
-  late = framed(read(9, "0000 0001"))
+  late = framed(read(9, 0, 1))
   _ = Net.write(@socket, match input {
     :nothing => late[..0]
     :a_read => late
@@ -2125,7 +2114,7 @@ test "a tool that catches up in a shutdown gets every reply, whatever it sends f
     var tool = new_tool()
     if updates is some(count) { tool.start_long_watches(0, count) }
     if is_write_unfinished { Press.slow_down(400ms) }
-    tool.send(List.filled(reads, read_cells(1, 0, 2048)) + [write(2, "1388 0007")])
+    tool.send(List.filled(reads, read(1, 0, 2048)) + [write(2, "1388 0007")])
     wait(200ms)
 
     since = checkpoint()
@@ -2154,7 +2143,7 @@ test "one that never reads delays the exit only if it's owed a reply, and by 10 
     tool.start_long_watches(0, updates_before)
 
     // The reply is sent together with the updates after it.
-    tool.send([request("12", 1, "")] + List.filled_by(updates_after, i => watch(100 + i, 0, 2048)))
+    tool.send([stats(1)] + List.filled_by(updates_after, i => watch(100 + i, 0, 2048)))
     wait(200ms)
 
     since = checkpoint()
@@ -2182,7 +2171,7 @@ test "nor does it once it has gone" with scenarios {
   with_running_press(2048, () => {
     tool = new_tool()
     if each(true, false) { tool.start_long_watches(0, 1) }
-    tool.send(List.filled(each(10, 40), read_cells(1, 0, 2048)))
+    tool.send(List.filled(each(10, 40), read(1, 0, 2048)))
     wait(200ms)
     _ = tasks.all(expect_prompt_shutdown, () => {
       wait(700ms)
@@ -2195,11 +2184,11 @@ test "nor does it once it has gone" with scenarios {
 
 // ## Recent reads
 
-fn recent(tag: Int, start: Int, count: Int, age: Int = 5000) -> Text {
-  request("15", tag, "{start.hex(4)} {count.hex(4)} {age.hex(4)}")
+fn recent(tag: Int, start: Int, count: Int, age: Int = 5000, to: Str = "press") -> Text {
+  request("15", tag, "{start.hex(4)} {count.hex(4)} {age.hex(4)}", to)
 }
 
-fn new_tool() -> Peer { Peer(["01 {codec.hex(tool_token)}"]) }
+fn new_tool() -> Peer { Peer([tool_hello()]) }
 
 // Expects this reply, with just these trips answered in the meantime.
 fn Peer.ask(edit self, body: Str, reply: Str, trips: [Text]) {
@@ -2217,7 +2206,7 @@ test "a recent read takes the newest values without a trip, and an ordinary one 
     Press.set(11, 99)
     second.ask(sent, "90 00000001 000a 000b", [])
     expect_stats(1, 1)
-    first.ask(read_cells(2, 10, 2), "90 00000002 000a 0063", ["read 10-11"])
+    first.ask(read(2, 10, 2), "90 00000002 000a 0063", ["read 10-11"])
     second.ask(sent, "90 00000001 000a 0063", [])
   })
 }
@@ -2225,7 +2214,7 @@ test "a recent read takes the newest values without a trip, and an ordinary one 
 test "it takes a trip if the value is too old, and always with an age of 0" with scenarios {
   with_running_press(() => {
     var tool = new_tool()
-    tool.ask(read_cells(1, 10, 1), own_cells(1, 10, 1), ["read 10-10"])
+    tool.ask(read(1, 10, 1), own_cells(1, 10, 1), ["read 10-10"])
     wait(300ms)
     tool.ask(recent(2, 10, 1, age: 100), own_cells(2, 10, 1), ["read 10-10"])
     tool.ask(recent(3, 10, 1, age: 0), own_cells(3, 10, 1), ["read 10-10"])
@@ -2241,8 +2230,8 @@ test "its cells may come from several trips, but if one is missing they're all r
     with scenarios {
   with_running_press(() => {
     var tool = new_tool()
-    tool.ask(read_cells(1, 0, 10), own_cells(1, 0, 10), ["read 0-9"])
-    tool.ask(read_cells(2, 10, 10), own_cells(2, 10, 10), ["read 10-19"])
+    tool.ask(read(1, 0, 10), own_cells(1, 0, 10), ["read 0-9"])
+    tool.ask(read(2, 10, 10), own_cells(2, 10, 10), ["read 10-19"])
     tool.ask(recent(3, 5, 10), own_cells(3, 5, 10), [])
     tool.ask(recent(4, 15, 10), own_cells(4, 15, 10), ["read 15-24"])
   })
@@ -2250,7 +2239,7 @@ test "its cells may come from several trips, but if one is missing they're all r
 
 test "it can use the cells between two watches, which go on taking their trips" with scenarios {
   with_running_press(() => {
-    _ = send("a", [watch_cells(1, 0, 1, 200), watch_cells(2, 90, 1, 200)])
+    _ = send("a", [watch(1, 0, 1, 200), watch(2, 90, 1, 200)])
     wait(1s)
     _ = Press.take_trips()
     exchange("b", [recent(1, 40, 10)], [own_cells(1, 40, 10)])
@@ -2264,9 +2253,9 @@ test "it doesn't wait for a busy controller, and saves each trip that it would h
   with_running_press(() => {
     var tool = new_tool()
     trips: List<Text> = ["read 0-124", "read 125-249", "read 250-299"]
-    tool.ask(read_cells(1, 0, 300), own_cells(1, 0, 300), trips)
+    tool.ask(read(1, 0, 300), own_cells(1, 0, 300), trips)
     Press.slow_down(1s)
-    exchange("a", [read_cells(1, 1000, 1)], [])
+    exchange("a", [read(1, 1000, 1)], [])
     tool.ask(recent(2, 0, 300), own_cells(2, 0, 300), [])
     wait(1s)
     expect_frames("a", [own_cells(1, 1000, 1)])
@@ -2278,7 +2267,7 @@ test "a slow trip's values are already old when they arrive" with scenarios {
   with_running_press(() => {
     var tool = new_tool()
     Press.slow_down(400ms)
-    tool.ask(read_cells(1, 5, 1), own_cells(1, 5, 1), ["read 5-5"])
+    tool.ask(read(1, 5, 1), own_cells(1, 5, 1), ["read 5-5"])
     tool.ask(recent(2, 5, 1, age: 300), own_cells(2, 5, 1), ["read 5-5"])
     tool.ask(recent(3, 5, 1, age: 2000), own_cells(3, 5, 1), [])
   })
@@ -2290,7 +2279,7 @@ test "it fails as a read does, and no refusal or earlier connection's value is k
     layout = "03 007d 0001 0032 0032"
     expect declare("press", layout) == ["80"]
     sign_in("a")
-    exchange("a", [read_cells(1, 10, 1)], [])
+    exchange("a", [read(1, 10, 1)], [])
     exchange("press", [], ["a0 00000001 000a 0001"])
     exchange("press", ["20 00000001 000a"], [])
     expect_frames("a", [own_cells(1, 10, 1)])
@@ -2331,7 +2320,7 @@ test "a malformed recent read closes the tool's connection" with scenarios {
 // Like `with_press`, but cells 0 and 1 have just been fetched, on the first trip.
 fn with_recent_values(scenario: fn()) {
   with_press(() => {
-    exchange("b", [read_cells(0, 0, 2)], [])
+    exchange("b", [read(0, 0, 2)], [])
     expect_frames("press", ["a0 00000001 0000 0002"])
     exchange("press", ["20 00000001 1000 1001"], [])
     expect_frames("b", ["90 00000000 1000 1001"])
@@ -2377,8 +2366,8 @@ test "a new watch takes a trip, however recent its cells are" with scenarios {
 test "a full line turns away only a recent read that would have to join it" with scenarios {
   with_recent_values(() => {
     for tool in 0..16 {
-      _ = write_bytes("tool-{tool}", framed("01 {codec.hex(tool_token)}"), 1ms)
-      _ = write_bytes("tool-{tool}", framed(read(1, "0030 0001")).repeat(256), 1ms)
+      _ = write_bytes("tool-{tool}", framed(tool_hello()), 1ms)
+      _ = write_bytes("tool-{tool}", framed(read(1, 0x30, 1)).repeat(256), 1ms)
     }
 
     exchange(
@@ -2392,7 +2381,7 @@ test "a full line turns away only a recent read that would have to join it" with
 test "a controller's values serve no read of another, and its writes spoil none" with scenarios {
   with_recent_values(() => {
     dial_in_lathe()
-    exchange("a", [to_lathe("15", 1, "0000 0001 1388"), to_lathe("11", 2, "0000 1111")], [])
+    exchange("a", [recent(1, 0, 1, to: "lathe"), write(2, "0000 1111", to: "lathe")], [])
     expect_frames("lathe", ["a0 00000001 0000 0001"])
     exchange("lathe", ["20 00000001 beef"], ["a1 00000002 0000 1111"])
     exchange("lathe", ["21 00000002"], [])
