@@ -57,27 +57,28 @@ fn declare(connection: Str, layout: Str) -> List<Text> {
   send(connection, [controller_hello(press_token), layout])
 }
 
-// The press reads at most 8 cells, forbids 0x20 and 0x21, and has pairs at 0x07 and 0x12.
-fn dial_in(connection: Str) {
-  expect declare(connection, "03 0008 0001 0020 0021 0007 0012") == ["80"]
+// It reads at most 8 cells, forbids 0x20 and 0x21, and has pairs at 0x07 and 0x12.
+const usual_layout = "03 0008 0001 0020 0021 0007 0012"
+
+// It reads at most 125 cells, and has no gaps or pairs.
+const plain_layout = "03 007d 0000"
+
+fn dial_in(connection: Str, layout: Str = usual_layout) {
+  expect declare(connection, layout) == ["80"]
 }
 
 fn sign_in(connection: Str) { expect send(connection, [tool_hello()]) == ["80"] }
 
-// Starts the relay with the press dialed in, and the tools "a" and "b" signed in.
-fn with_press(scenario: fn()) {
+// Starts the relay with the press dialed in, and the tools "a" and "b" signed in. `timeout` is
+// for --timeout.
+fn with_press(layout: Str = usual_layout, timeout: Str? = none, scenario: fn()) {
   with_relay(() => {
-    dial_in("press")
-    sign_in("a")
-    sign_in("b")
-    scenario()
-  })
-}
+    if timeout is some(time) {
+      send_sigterm()
+      start(["--listen", "127.0.0.1:8090", "--timeout", time])
+    }
 
-// Like `with_press`, but the press reads at most 125 cells, and has no gaps or pairs.
-fn with_plain_press(scenario: fn()) {
-  with_relay(() => {
-    expect declare("press", "03 007d 0000") == ["80"]
+    dial_in("press", layout)
     sign_in("a")
     sign_in("b")
     scenario()
@@ -225,10 +226,7 @@ test "a bad layout is refused, and leaves the connected controller alone" with s
 test "a shutdown doesn't wait for an idle connection" with scenarios {
   with_relay(() => {
     dial_in("press")
-    since = checkpoint()
-    send_sigterm()
-    expect since.exit_codes() == [0]
-    expect checkpoint().at - since.at < 3000
+    expect_prompt_shutdown()
     expect receive("press") == ["ff07", "closed"]
   })
 }
@@ -313,9 +311,7 @@ test "tools that read at once with the same tag each get their own cell" with sc
 }
 
 test "two reads can share the largest trip" with scenarios {
-  with_relay(() => {
-    expect declare("press", "03 7d00 0000") == ["80"]
-    sign_in("a")
+  with_press("03 7d00 0000", () => {
     exchange("a", [read(1, 0, 1), read(2, 0x7cff, 1)], [])
     expect_frames("press", ["a0 00000001 0000 7d00"])
     exchange("press", ["20 00000001 1111 {"0000".repeat(31_998)} 2222"], [])
@@ -335,7 +331,7 @@ test "a read that can't be made is refused, and the controller isn't asked" with
 }
 
 test "an unknown or empty name is offline, and one that isn't UTF-8 is a bad frame" with scenarios {
-  with_plain_press(() => {
+  with_press(plain_layout, () => {
     exchange("a", [stats(1, to: "lathe")], ["9f 00000001 01"])
     exchange("a", ["10 00000002 00 0000 0001"], ["9f 00000002 01"])
     exchange("a", ["10 00000003 01 ff 0000 0001"], ["ff 01", "closed"])
@@ -484,9 +480,7 @@ test "a write isn't sent to a controller that has said more than it was asked" w
 // Has the press answer a read of `count` cells in two parts, while a write waits. It goes on to
 // confirm that write, which it hasn't been sent.
 fn answer_ahead(count: Int, first_part_size: Int) {
-  with_relay(() => {
-    expect declare("press", "03 7d00 0000") == ["80"]
-    sign_in("a")
+  with_press("03 7d00 0000", () => {
     reads = [read(1, 0, 1), read(2, count - 1, 1)]
     exchange("a", reads[..] + [write(3, "0000 2222")], [])
     expect_frames("press", ["a0 00000001 0000 {count.hex(4)}"])
@@ -544,7 +538,7 @@ test "a controller's refusal is passed on with its code, and the line carries on
 }
 
 test "a closed tool's write is made even if the one before it is refused" with scenarios {
-  with_plain_press(() => {
+  with_press(plain_layout, () => {
     exchange("a", [1, 2, 3].map(cell => write(cell, "000{cell} 0007")), [])
     close("a")
     expect_frames("press", ["a1 00000001 0001 0007"])
@@ -561,9 +555,9 @@ test "any tool can see the trips made and saved, without waiting in line" with s
   with_press(() => {
     exchange("a", [read(1, 0, 1), read(2, 1, 1), read(3, 2, 1)], [])
     expect_frames("press", ["a0 00000001 0000 0003"])
-    exchange("b", [stats(1)], ["92 00000001 0000000000000000 0000000000000000"])
+    expect_stats(0, 0)
     exchange("press", ["20 00000001 1000 1001 1002"], [])
-    exchange("b", [stats(2)], ["92 00000002 0000000000000001 0000000000000002"])
+    expect_stats(1, 2)
   })
 }
 
@@ -572,9 +566,9 @@ test "the counts start again when a controller dials in" with scenarios {
     exchange("a", [read(1, 0, 1), read(2, 1, 1)], [])
     expect_frames("press", ["a0 00000001 0000 0002"])
     exchange("press", ["20 00000001 1000 1001"], [])
-    exchange("b", [stats(1)], ["92 00000001 0000000000000001 0000000000000001"])
+    expect_stats(1, 1)
     dial_in("again")
-    exchange("b", [stats(2)], ["92 00000002 0000000000000000 0000000000000000"])
+    expect_stats(0, 0)
   })
 }
 
@@ -588,10 +582,7 @@ test "a loss is sent as a negative number" with scenarios {
 }
 
 test "a refused trip whose only caller has gone is no loss" with scenarios {
-  with_relay(() => {
-    expect declare("press", "03 007d 0000") == ["80"]
-    sign_in("a")
-    sign_in("b")
+  with_press(plain_layout, () => {
     is_watch = each(false, true)
     _ = send("a", [if is_watch { watch(1, 5) } else { read(1, 5, 1) }])
     expect_frames("press", ["a0 00000001 0005 0001"])
@@ -606,10 +597,7 @@ test "a refused trip whose only caller has gone is no loss" with scenarios {
 
 // Starts the relay with a press of this layout, which has yet to answer a write of b's.
 fn behind_a_write(layout: Str, scenario: fn()) {
-  with_relay(() => {
-    expect declare("press", layout) == ["80"]
-    sign_in("a")
-    sign_in("b")
+  with_press(layout, () => {
     exchange("b", [write(0, "ffff 0000")], [])
     expect_frames("press", ["a1 00000001 ffff 0000"])
     scenario()
@@ -651,12 +639,13 @@ fn answer_all() -> List<(Text, List<Text>)> {
   answered
 }
 
-fn expect_stats(trips: Int, saved: Int) {
-  exchange("b", [stats(0)], ["92 00000000 {trips.hex(16)} {saved.hex(16)}"])
+// Has the tool "b" ask for a controller's statistics.
+fn expect_stats(trips: Int, saved: Int, of: Str = "press") {
+  exchange("b", [stats(1, of)], ["92 00000001 {trips.hex(16)} {saved.hex(16)}"])
 }
 
 test "ten long reads that overlap take five trips, from high to low or low to high" with scenarios {
-  behind_a_write("03 007d 0000", () => {
+  behind_a_write(plain_layout, () => {
     var starts = List.filled_by(10, i => 10 * i)
     if each(true, false) { starts.reverse() }
     exchange("a", starts.map(start => read(start, start, 500)), [])
@@ -669,7 +658,7 @@ test "ten long reads that overlap take five trips, from high to low or low to hi
 }
 
 test "a long read shares with an older one that starts higher, which ends first" with scenarios {
-  behind_a_write("03 007d 0000", () => {
+  behind_a_write(plain_layout, () => {
     exchange("a", [read(1, 1000, 2048), read(2, 0, 2048)], [])
     answered = answer_all()
     expect answered.size == 25
@@ -680,10 +669,7 @@ test "a long read shares with an older one that starts higher, which ends first"
 }
 
 test "a read of the same block a moment later shares all but the trip under way" with scenarios {
-  with_relay(() => {
-    expect declare("press", "03 000a 0000") == ["80"]
-    sign_in("a")
-    sign_in("b")
+  with_press("03 000a 0000", () => {
     exchange("a", [read(1, 0, 40)], [])
     expect_frames("press", ["a0 00000001 0000 000a"])
     exchange("b", [read(1, 0, 40)], [])
@@ -741,8 +727,8 @@ test "each controller has its own line, layout and counts" with scenarios {
 
     exchange("press", ["21 00000001"], [])
     expect_frames("a", ["91 00000001"])
-    exchange("b", [stats(1)], ["92 00000001 0000000000000001 0000000000000000"])
-    exchange("b", [stats(2, to: "lathe")], ["92 00000002 0000000000000002 0000000000000000"])
+    expect_stats(1, 0)
+    expect_stats(2, 0, of: "lathe")
   })
 }
 
@@ -801,18 +787,8 @@ test "a controller that doesn't finish its answer in five seconds is dropped" wi
   })
 }
 
-fn with_patient_relay(timeout: Str, scenario: fn()) {
-  with_relay(() => {
-    send_sigterm()
-    start(["--listen", "127.0.0.1:8090", "--timeout", timeout])
-    dial_in("press")
-    sign_in("a")
-    scenario()
-  })
-}
-
 test "--timeout gives a controller longer" with scenarios {
-  with_patient_relay("2m", () => {
+  with_press(timeout: "2m", () => {
     exchange("a", [write(1, "0000 1111")], [])
     expect_frames("press", ["a1 00000001 0000 1111"])
     wait(110s)
@@ -822,7 +798,7 @@ test "--timeout gives a controller longer" with scenarios {
 }
 
 test "--timeout also holds for a trip that follows straight on from another" with scenarios {
-  with_patient_relay("2m", () => {
+  with_press(timeout: "2m", () => {
     exchange("a", [write(1, "0000 1111"), write(2, "0000 2222")], [])
     expect_frames("press", ["a1 00000001 0000 1111"])
     exchange("press", ["21 00000001"], ["a1 00000002 0000 2222"])
@@ -840,7 +816,7 @@ test "every trip gets all of --timeout and no more, whatever came before it" (
   answer_times: FewAnswerTimes,
   are_queued: Bool,
 ) with scenarios {
-  with_patient_relay("2m", () => {
+  with_press(timeout: "2m", () => {
     writes = List.filled_by(answer_times.size + 1, i => write(i + 1, "0000 1111"))
     exchange("a", if are_queued { writes } else { [writes[0]] }, [])
     expect_frames("press", ["a1 00000001 0000 1111"])
@@ -883,9 +859,7 @@ test "a controller that answers in time isn't blamed for the relay's own delay" 
 }
 
 test "after a delay of the relay's, an answer counts if all of it has arrived" with scenarios {
-  with_relay(() => {
-    expect declare("press", "03 7d00 0000") == ["80"]
-    sign_in("a")
+  with_press("03 7d00 0000", () => {
     count = each(1, 2045, 32_000)
     exchange("a", [read(1, 0, 1), read(2, count - 1, 1)], [])
     expect_frames("press", ["a0 00000001 0000 {count.hex(4)}"])
@@ -912,13 +886,12 @@ test "a --timeout that no controller could meet is refused" with scenarios {
 }
 
 test "a tool isn't taken for slow while it waits for a slow controller" with scenarios {
-  with_patient_relay("10m", () => {
-    sign_in("b")
+  with_press(timeout: "10m", () => {
     exchange("b", [read(1, 0x30, 1)], [])
     expect_frames("press", ["a0 00000001 0030 0001"])
 
     // The last of these stays half read until there's room for it.
-    requests = List.filled_by(257, i => read(i, 0, 1)).flat_map(body => framed(body))
+    requests = all_framed(List.filled_by(257, i => read(i, 0, 1)))
     expect send_bytes("a", requests[..requests.size - 3]) == []
     wait(30s)
     expect send_bytes("a", requests[requests.size - 3..]) == []
@@ -997,10 +970,7 @@ test "the 4,097th request for a controller is refused, and other lines carry on"
 }
 
 test "a tool that stops reading doesn't hold up another" with scenarios {
-  with_relay(() => {
-    expect declare("press", "03 0800 0000") == ["80"]
-    sign_in("a")
-    sign_in("b")
+  with_press("03 0800 0000", () => {
     exchange("a", List.filled_by(100, i => read(i, 0, 0x800)), [])
     expect_frames("press", ["a0 00000001 0000 0800"])
     exchange("press", ["20 00000001 {"1000".repeat(2048)}"], [])  // That's 400 KB for a.
@@ -1030,7 +1000,7 @@ test "a tool that leaves has its reads dropped, and its writes made" with scenar
     exchange("press", ["21 00000002"], ["a0 00000003 0000 0001"])
     exchange("press", ["20 00000003 1111"], [])
     expect_frames("b", ["90 00000001 1111"])
-    exchange("b", [stats(2)], ["92 00000002 0000000000000003 0000000000000000"])
+    expect_stats(3, 0)
   })
 }
 
@@ -1063,15 +1033,12 @@ type Parting = closes | stops_sending | resets
 
 // Connects a tool that sends these bytes and reads nothing. It leaves once `meanwhile` has run.
 fn send_and_leave(bytes: [u8], parting: Parting, meanwhile: fn(), afterward: fn()) {
-  socket = net.connect("127.0.0.1", scenarios.port)
-  expect Net.write(socket, framed(tool_hello())) is :sent
-  var welcome = List<u8>()
-  expect Net.read(socket, edit welcome, 3) is :ok(3)
-  expect Net.write(socket, bytes) is :sent
+  tool = new_tool()
+  expect Net.write(tool.socket, bytes) is :sent
   wait(100ms)
   meanwhile()
-  if parting is :resets { Net.reset_on_close(socket) }
-  if parting is :stops_sending { Net.shutdown(socket) } else { Net.close(socket) }
+  if parting is :resets { Net.reset_on_close(tool.socket) }
+  if parting is :stops_sending { Net.shutdown(tool.socket) } else { Net.close(tool.socket) }
   wait(100ms)
   afterward()
 }
@@ -1144,8 +1111,7 @@ test "a tool's writes are made if the relay finds an answer and its close at onc
 }
 
 test "a closed tool has 256 requests waiting, however long the controller takes" with scenarios {
-  with_patient_relay("10m", () => {
-    sign_in("b")
+  with_press(timeout: "10m", () => {
     exchange("a", [numbered_write(0)] + List.filled(100, read(0, 0, 1)), [])
     exchange("a", numbered_writes(1, 300), [])
     close("a")
@@ -1184,22 +1150,14 @@ test "a shutdown ends the taking of a closed tool's writes" with scenarios {
     exchange("a", [numbered_write(0)] + for_lathe + [numbered_write(1)], [])
     close("a")
     expect_frames("press", [numbered_trip(0)])
-    since = checkpoint()
-    _ = tasks.all(send_sigterm, () => {
-      wait(1s)
-      exchange("press", ["21 00000001"], ["ff 07", "closed"])
-    })
-
-    expect since.exit_codes() == [0]
+    a_second_into_shutdown(() => { exchange("press", ["21 00000001"], ["ff 07", "closed"]) })
   })
 }
 
 // A tool asks for a megabyte of replies, which it doesn't read, and then for a write. It leaves
 // after `delay`, and the press should then be sent `expected`.
 fn leave_while_relay_is_sending(parting: Parting, delay: Duration, expected: [u8]) {
-  with_relay(() => {
-    expect declare("press", "03 0800 0000") == ["80"]
-    sign_in("b")
+  with_press("03 0800 0000", () => {
     exchange("b", [read(1, 0, 1)], [])
     expect_frames("press", ["a0 00000001 0000 0001"])
     send_and_leave(
@@ -1227,41 +1185,31 @@ test "a shutdown lets the requests that were accepted finish" with scenarios {
   with_press(() => {
     exchange("a", [write(1, "0000 1111"), read(2, 0, 1)], [])
     expect_frames("press", ["a1 00000001 0000 1111"])
-    since = checkpoint()
-    _ = tasks.all(send_sigterm, () => {
-      wait(1s)
+    a_second_into_shutdown(() => {
       exchange("a", [write(3, "0000 2222")], [])  // This one is too late.
       exchange("press", ["21 00000001"], ["a0 00000002 0000 0001"])
       exchange("press", ["20 00000002 1111"], ["ff 07", "closed"])
       expect_frames("a", ["91 00000001", "90 00000002 1111", "ff 07", "closed"])
     })
-
-    expect since.exit_codes() == [0]
   })
 }
 
 test "a shutdown lets a long read take the rest of its trips" with scenarios {
-  with_relay(() => {
-    expect declare("press", "03 0064 0000") == ["80"]
-    sign_in("a")
+  with_press("03 0064 0000", () => {
     exchange("a", [read(1, 0, 300)], [])
     expect_frames("press", ["a0 00000001 0000 0064"])
-    since = checkpoint()
-    _ = tasks.all(send_sigterm, () => {
-      wait(1s)
+    a_second_into_shutdown(() => {
       exchange("press", ["20 00000001 {addresses(0, 100)}"], ["a0 00000002 0064 0064"])
       exchange("press", ["20 00000002 {addresses(100, 100)}"], ["a0 00000003 00c8 0064"])
       exchange("press", ["20 00000003 {addresses(200, 100)}"], ["ff 07", "closed"])
       expect_frames("a", [own_cells(1, 0, 300), "ff 07", "closed"])
     })
-
-    expect since.exit_codes() == [0]
   })
 }
 
 test "a shutdown waits up to ten seconds, and doesn't say that a write failed if it was sent"
     with scenarios {
-  with_patient_relay("10m", () => {
+  with_press(timeout: "10m", () => {
     exchange("a", [write(1, "0000 1111"), write(2, "0000 2222"), read(3, 0, 1)], [])
     expect_frames("press", ["a1 00000001 0000 1111"])
     since = checkpoint()
@@ -1344,11 +1292,11 @@ test "a watch follows its controller as that comes, goes and changes its layout"
     exchange("a", [watch(1, 5)], [watching(1), update(1, "01 01")])
     for has_gap in [false, true, false] {
       if has_gap {
-        expect declare("press", "03 007d 0001 0005 0005") == ["80"]
+        dial_in("press", "03 007d 0001 0005 0005")
         expect_frames("a", [update(1, "01 03")])
         expect_frames("press", [])
       } else {
-        expect declare("press", "03 007d 0000") == ["80", "a00000000100050001"]
+        expect declare("press", plain_layout) == ["80", "a00000000100050001"]
         exchange("press", ["20 00000001 0005"], [])
         expect_frames("a", [update(1, "00 0005")])
       }
@@ -1370,19 +1318,17 @@ test "a watch is polled again when its controller replaces its connection" with 
 }
 
 test "it's told so each time, even if the new layout forbids its cells" with scenarios {
-  with_relay(() => {
-    expect declare("press", "03 007d 0000") == ["80"]
-    sign_in("a")
+  with_press(plain_layout, () => {
     exchange("a", ["13 00000001 05 7072657373 000a 0002 00c8"], ["93 00000001"])
     exchange("press", [], ["a0 00000001 000a 0002"])
     _ = send("press", ["20 00000001 000a 000b"])
     expect_frames("a", ["95 00000001 00 000a 000b"])
     for connection in ["second", "third"] {
-      expect declare(connection, "03 007d 0001 000b 000b") == ["80"]
+      dial_in(connection, "03 007d 0001 000b 000b")
       expect_frames("a", ["95 00000001 01 01", "95 00000001 01 03"])
     }
 
-    expect declare("fourth", "03 007d 0000") == ["80", "a000000001000a0002"]
+    expect declare("fourth", plain_layout) == ["80", "a000000001000a0002"]
     _ = send("fourth", ["20 00000001 000a 000b"])
     expect_frames("a", ["95 00000001 01 01", "95 00000001 00 000a 000b"])
   })
@@ -1418,7 +1364,7 @@ test "a malformed watch or stop closes the tool's connection" with scenarios {
 }
 
 test "a tool has 1,024 watches and a name 4,096, which leave room for requests" with scenarios {
-  with_patient_relay("10m", () => {
+  with_press(timeout: "10m", () => {
     for tool in 0..4 {
       sign_in("tool-{tool}")
       exchange(
@@ -1457,7 +1403,7 @@ test "no update follows a stop, and no trip sets out" with scenarios {
 }
 
 test "stopping a tool's only watch leaves its waiting requests alone" with scenarios {
-  with_plain_press(() => {
+  with_press(plain_layout, () => {
     exchange("a", [watch(1, 0)], [watching(1)])
     expect_frames("press", ["a0 00000001 0000 0001"])
     exchange("press", ["20 00000001 0000"], [])
@@ -1475,7 +1421,7 @@ test "stopping a tool's only watch leaves its waiting requests alone" with scena
 
 test "a watch that starts behind a write with its tag takes one trip, after the write"
     with scenarios {
-  with_plain_press(() => {
+  with_press(plain_layout, () => {
     exchange("a", [read(1, 0x3e8, 1), write(2, "0005 0007")], [])
     expect_frames("press", ["a0 00000001 03e8 0001"])
     exchange("a", [watch(2, 5)], ["93 00000002"])
@@ -1488,24 +1434,20 @@ test "a watch that starts behind a write with its tag takes one trip, after the 
 
 test "a watched cell that's never answered gets its controller dropped until it's a gap"
     with scenarios {
-  with_relay(() => {
-    send_sigterm()
-    start(["--listen", "127.0.0.1:8090", "--timeout", "1s"])
-    expect declare("press", "03 007d 0000") == ["80"]
-    sign_in("a")
+  with_press(plain_layout, timeout: "1s", () => {
     exchange("a", [watch(1, 7000)], [watching(1)])
     expect_frames("press", ["a0 00000001 1b58 0001"])
     wait(500ms)
     expect_frames("press", [])
     expect_frames("press", ["ff 05", "closed"])
 
-    expect declare("second", "03 007d 0000") == ["80", "a0000000011b580001"]
+    expect declare("second", plain_layout) == ["80", "a0000000011b580001"]
     wait(600ms)
     expect_frames("second", [])
     expect_frames("second", ["ff 05", "closed"])
     expect_frames("a", ["95 00000001 01 01"])
 
-    expect declare("third", "03 007d 0001 1b58 1b58") == ["80"]
+    dial_in("third", "03 007d 0001 1b58 1b58")
     expect_frames("a", ["95 00000001 01 03"])
     exchange("a", [read(2, 0, 1)], [])
     expect_frames("third", ["a0 00000001 0000 0001"])
@@ -1687,7 +1629,7 @@ test "watches share their trips, whenever each of them started" with scenarios {
       )
     })
 
-    var asker = Peer([tool_hello()])
+    var asker = new_tool()
     before = asker.trips_saved()
     expect repeats(trips_during(3s), ["read 0-91"], 6)
     expect asker.trips_saved() == before + 6 * 9
@@ -1791,7 +1733,7 @@ test "or until its controller dials in again" with scenarios {
 }
 
 test "a refused watch that's stopped and started again shares its next trip" with scenarios {
-  with_plain_press(() => {
+  with_press(plain_layout, () => {
     exchange("a", [watch(1, 50)], [watching(1)])
     expect_frames("press", ["a0 00000001 0032 0001"])
     exchange("press", ["2e 00000001 02"], [])
@@ -1808,7 +1750,7 @@ test "a refused watch that's stopped and started again shares its next trip" wit
 
 test "a tool that watches may be silent for any time, but has 60 seconds for each frame"
     with scenarios {
-  with_patient_relay("10m", () => {
+  with_press(timeout: "10m", () => {
     exchange("a", [watch(1, 0)], [watching(1)])
     if each(true, false) { exchange("a", [read(2, 0x30, 1)], []) }
     wait(2m)
@@ -1833,7 +1775,7 @@ test "tools that watch and write at once each see their own writes, and end with
     with scenarios {
   with_running_press(() => {
     _ = simulate(only: [], () => tasks.map_index(3, cell => {
-      var tool = Peer([tool_hello()]), stored = 0, last = ""
+      var tool = new_tool(), stored = 0, last = ""
       tool.send(
         [watch(0, 0, 3)] + List.filled_by(4, i => write(i + 1, "000{cell} {(101 + i).hex(4)}"))
       )
@@ -1913,7 +1855,7 @@ const largest_watches = 24  // One update of each is more than a socket holds.
 
 // Returns a tool that reads nothing, while its watches change until the relay can send it no more.
 fn stalled_tool() -> Peer {
-  tool = Peer([tool_hello()])
+  tool = new_tool()
   tool.send(List.filled_by(largest_watches, i => watch(i, 0, 2048, 200)))
   for value in 100..105 {
     Press.fill(value)
@@ -1991,6 +1933,17 @@ test "it's dropped after 60 seconds, unless it reads something" with scenarios {
 
 // ## Watches in a shutdown
 
+// Sends SIGTERM, runs `scenario` a second later, and expects the relay to exit cleanly.
+fn a_second_into_shutdown(scenario: fn()) {
+  since = checkpoint()
+  _ = tasks.all(send_sigterm, () => {
+    wait(1s)
+    scenario()
+  })
+
+  expect since.exit_codes() == [0]
+}
+
 fn expect_prompt_shutdown() {
   since = checkpoint()
   send_sigterm()
@@ -1999,7 +1952,7 @@ fn expect_prompt_shutdown() {
 }
 
 test "a shutdown doesn't wait for watches, or for a trip that's only for them" with scenarios {
-  with_patient_relay("10m", () => {
+  with_press(timeout: "10m", () => {
     exchange("a", List.filled_by(4, i => watch(i, 1000 * i, 1, 10)), List.filled_by(4, watching))
     expect_frames("press", ["a0 00000001 0000 0001"])
     expect_prompt_shutdown()
@@ -2012,8 +1965,7 @@ test "a request in a shutdown waits for no more polls, and causes none" with sce
     exchange("a", [watch(1, 0), watch(2, 0x30, 1, 10)], [watching(1), watching(2)])
     exchange("a", [write(3, "0000 1111")], [])
     expect_frames("press", ["a0 00000001 0000 0001"])
-    _ = tasks.all(send_sigterm, () => {
-      wait(1s)
+    a_second_into_shutdown(() => {
       exchange("press", ["20 00000001 beef"], ["a1 00000002 0000 1111"])
       exchange("press", ["21 00000002"], ["ff 07", "closed"])
       expect_frames("a", ["91 00000003", "ff 07", "closed"])
@@ -2058,7 +2010,7 @@ test "one that reads again gets whole frames and a goodbye, and longer if it's o
 
 test "a shutdown doesn't reset it while a reply is still on its way" with scenarios {
   with_running_press(2048, () => {
-    var tool = Peer([tool_hello()])
+    var tool = new_tool()
     tool.send(List.filled_by(each(8, 15, 16, 17), i => watch(i, 0, 2048, 200)))
     wait(10ms)
     tool.send([write(1, "1000 0001")])
@@ -2277,7 +2229,7 @@ test "it fails as a read does, and no refusal or earlier connection's value is k
     with scenarios {
   with_relay(() => {
     layout = "03 007d 0001 0032 0032"
-    expect declare("press", layout) == ["80"]
+    dial_in("press", layout)
     sign_in("a")
     exchange("a", [read(1, 10, 1)], [])
     exchange("press", [], ["a0 00000001 000a 0001"])
@@ -2302,7 +2254,7 @@ test "it fails as a read does, and no refusal or earlier connection's value is k
       exchange("a", [recent(8, 10, 1), recent(9, 10, 0)], ["9f 00000008 01", "9f 00000009 01"])
     }
 
-    expect declare("again", layout) == ["80"]
+    dial_in("again", layout)
     exchange("a", [recent(10, 10, 1, age: 65_535)], [])
     expect_frames("again", ["a0 00000001 000a 0001"])
   })
