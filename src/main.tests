@@ -278,7 +278,7 @@ test "strangers who send two bytes can't keep a controller out" with scenarios {
   dial_in_past_strangers(from_hex("0014"))
 }
 
-test "nor can strangers who stop anywhere else in a hello" with scenarios {
+test "strangers who stop anywhere in a hello can't keep a controller out" with scenarios {
   hello = framed(each("01", "02") + "61".repeat(each(8, 255)))
   dial_in_past_strangers(hello[..each(0, 1, 2, 3, 4, hello.size - 1)])
 }
@@ -497,7 +497,8 @@ test "bytes that follow an answer of 4 KB don't confirm the next write" with sce
   answer_ahead(2045, 1)
 }
 
-test "nor do they after an answer that ends near any likely size of buffer" with scenarios {
+test "bytes that follow an answer near any likely size of buffer don't confirm the next write"
+    with scenarios {
   buffer_size = 1 << each(9..16)
   answer_ahead(buffer_size / 2 - each(2..=4), each(0..=2))
 }
@@ -561,7 +562,7 @@ test "any tool can see the trips made and saved, without waiting in line" with s
   })
 }
 
-test "the counts start again when a controller dials in" with scenarios {
+test "the counts of trips start again when a controller dials in" with scenarios {
   with_press(() => {
     exchange("a", [read(1, 0, 1), read(2, 1, 1)], [])
     expect_frames("press", ["a0 00000001 0000 0002"])
@@ -572,7 +573,7 @@ test "the counts start again when a controller dials in" with scenarios {
   })
 }
 
-test "a loss is sent as a negative number" with scenarios {
+test "a loss of trips is sent as a negative number saved" with scenarios {
   with_press(() => {
     exchange("a", [read(1, 0, 1), read(2, 2, 1)], [])
     expect_frames("press", ["a0 00000001 0000 0003"])
@@ -581,7 +582,7 @@ test "a loss is sent as a negative number" with scenarios {
   })
 }
 
-test "a refused trip whose only caller has gone is no loss" with scenarios {
+test "a refused trip whose only caller has gone doesn't count against trips saved" with scenarios {
   with_press(plain_layout, () => {
     is_watch = each(false, true)
     _ = send("a", [if is_watch { watch(1, 5) } else { read(1, 5, 1) }])
@@ -1177,7 +1178,7 @@ test "a tool that leaves while the relay can't send to it has its writes made" w
   leave_while_relay_is_sending(each(Parting.all), 1s, framed("a1 00000003 0000 1111"))
 }
 
-test "one that was already dropped for not reading doesn't" with scenarios {
+test "a tool that was dropped for not reading has no more of its writes made" with scenarios {
   leave_while_relay_is_sending(:closes, 70s, [])
 }
 
@@ -1317,7 +1318,8 @@ test "a watch is polled again when its controller replaces its connection" with 
   })
 }
 
-test "it's told so each time, even if the new layout forbids its cells" with scenarios {
+test "a watch gets failure 1 at each new dial, even if the new layout forbids its cells"
+    with scenarios {
   with_press(plain_layout, () => {
     exchange("a", ["13 00000001 05 7072657373 000a 0002 00c8"], ["93 00000001"])
     exchange("press", [], ["a0 00000001 000a 0002"])
@@ -1660,7 +1662,7 @@ test "a write to a watch's cells has it polled at once" with scenarios {
   })
 }
 
-test "a write that's refused doesn't" with scenarios {
+test "a refused write to a watch's cells doesn't have it polled" with scenarios {
   with_press(() => {
     exchange("a", [watch(1, 0), write(2, "0000 1111")], [watching(1)])
     expect_frames("press", ["a0 00000001 0000 0001"])
@@ -1721,7 +1723,7 @@ test "a watch that's refused is polled separately until it gets values" with sce
   })
 }
 
-test "or until its controller dials in again" with scenarios {
+test "a refused watch shares its trips once its controller has dialed in again" with scenarios {
   with_press(() => {
     exchange("a", [watch(1, 0)], [watching(1)])
     expect_frames("press", ["a0 00000001 0000 0001"])
@@ -1819,7 +1821,7 @@ test "a long read isn't refused because another shifted its trips" with scenario
   })
 }
 
-test "nor is a long watch" with scenarios {
+test "a long watch isn't refused because another shifted its trips" with scenarios {
   with_running_press(100, () => {
     Press.refuse_across([200])
     told = send("a", [watch(1, 0, 400, 100), watch(2, 90, 20, 100)])
@@ -1833,7 +1835,8 @@ test "nor is a long watch" with scenarios {
   })
 }
 
-test "nor is one that was given cells while others tried again" with scenarios {
+test "a long read isn't refused because it was given cells while others tried again"
+    with scenarios {
   with_running_press(128, () => {
     Press.refuse_across([128, 256])
     expect read_together([read(1, 100, 10), read(2, 128, 10), read(3, 128, 256)])
@@ -1874,7 +1877,7 @@ fn Peer.read_all(edit self) -> List<Text> {
 
 fn filled_update(tag: Int, value: Int) -> Text { update(tag, "00 {value.hex(4).repeat(2048)}") }
 
-test "a tool that stops reading holds up nobody, and then gets each watch's newest result"
+test "a stalled watching tool holds up nobody, and then gets each watch's newest result"
     with scenarios {
   with_running_press(2048, () => {
     var tool = stalled_tool()
@@ -1889,7 +1892,8 @@ test "a tool that stops reading holds up nobody, and then gets each watch's newe
   })
 }
 
-test "its write is made meanwhile, and no older values follow the reply" with scenarios {
+test "a stalled watching tool's write is made, and no older values follow the reply"
+    with scenarios {
   with_running_press(2048, () => {
     var tool = stalled_tool()
     tool.send([write(1, "1000 0001")])
@@ -1902,7 +1906,7 @@ test "its write is made meanwhile, and no older values follow the reply" with sc
   })
 }
 
-test "no trip sets out for it once it has stopped its watches or left" with scenarios {
+test "no trip sets out for a stalled tool once it has stopped its watches or left" with scenarios {
   with_running_press(2048, () => {
     var tool = stalled_tool()
     stops = List.filled_by(largest_watches, stop)
@@ -1915,7 +1919,8 @@ test "no trip sets out for it once it has stopped its watches or left" with scen
   })
 }
 
-test "it's dropped after 60 seconds, unless it reads something" with scenarios {
+test "a stalled watching tool is dropped after 60 seconds, unless it reads something"
+    with scenarios {
   with_running_press(2048, () => {
     var tool = stalled_tool()
     wait(55s)
@@ -1989,7 +1994,7 @@ test "a shutdown doesn't wait for a tool that has stopped reading its updates" w
   })
 }
 
-test "one that reads again gets whole frames and a goodbye, and longer if it's owed a reply"
+test "a tool that reads again in a shutdown gets whole frames, a goodbye and time for a reply"
     with scenarios {
   with_running_press(2048, () => {
     var tool = stalled_tool()
@@ -2008,7 +2013,7 @@ test "one that reads again gets whole frames and a goodbye, and longer if it's o
   })
 }
 
-test "a shutdown doesn't reset it while a reply is still on its way" with scenarios {
+test "a shutdown doesn't reset a watching tool while a reply is still on its way" with scenarios {
   with_running_press(2048, () => {
     var tool = new_tool()
     tool.send(List.filled_by(each(8, 15, 16, 17), i => watch(i, 0, 2048, 200)))
@@ -2084,7 +2089,7 @@ test "a tool that catches up in a shutdown gets every reply, whatever it sends f
   })
 }
 
-test "one that never reads delays the exit only if it's owed a reply, and by 10 seconds at most" (
+test "a tool that never reads delays the exit only if owed a reply, and by 10 seconds at most" (
   updates_before: LongFrames,
   updates_after: LongFrames,
   late_input: LateInput,
@@ -2119,7 +2124,7 @@ test "one that never reads delays the exit only if it's owed a reply, and by 10 
   })
 }
 
-test "nor does it once it has gone" with scenarios {
+test "a tool that's owed replies stops delaying a shutdown once it has gone" with scenarios {
   with_running_press(2048, () => {
     tool = new_tool()
     if each(true, false) { tool.start_long_watches(0, 1) }
@@ -2163,7 +2168,8 @@ test "a recent read takes the newest values without a trip, and an ordinary one 
   })
 }
 
-test "it takes a trip if the value is too old, and always with an age of 0" with scenarios {
+test "a recent read takes a trip if the value is too old, and always with an age of 0"
+    with scenarios {
   with_running_press(() => {
     var tool = new_tool()
     tool.ask(read(1, 10, 1), own_cells(1, 10, 1), ["read 10-10"])
@@ -2178,7 +2184,7 @@ test "it takes a trip if the value is too old, and always with an age of 0" with
   })
 }
 
-test "its cells may come from several trips, but if one is missing they're all read"
+test "a recent read may use several trips, but if one cell is missing they're all read"
     with scenarios {
   with_running_press(() => {
     var tool = new_tool()
@@ -2189,7 +2195,8 @@ test "its cells may come from several trips, but if one is missing they're all r
   })
 }
 
-test "it can use the cells between two watches, which go on taking their trips" with scenarios {
+test "a recent read can use the cells between two watches, which go on taking their trips"
+    with scenarios {
   with_running_press(() => {
     _ = send("a", [watch(1, 0, 1, 200), watch(2, 90, 1, 200)])
     wait(1s)
@@ -2200,7 +2207,7 @@ test "it can use the cells between two watches, which go on taking their trips" 
   })
 }
 
-test "it doesn't wait for a busy controller, and saves each trip that it would have taken"
+test "a recent read doesn't wait for a busy controller, and saves each of its own trips"
     with scenarios {
   with_running_press(() => {
     var tool = new_tool()
@@ -2215,7 +2222,7 @@ test "it doesn't wait for a busy controller, and saves each trip that it would h
   })
 }
 
-test "a slow trip's values are already old when they arrive" with scenarios {
+test "a slow trip's values can be too old for a recent read when they arrive" with scenarios {
   with_running_press(() => {
     var tool = new_tool()
     Press.slow_down(400ms)
@@ -2225,7 +2232,7 @@ test "a slow trip's values are already old when they arrive" with scenarios {
   })
 }
 
-test "it fails as a read does, and no refusal or earlier connection's value is kept"
+test "a recent read fails as a read does, and uses no refusal or earlier connection's value"
     with scenarios {
   with_relay(() => {
     layout = "03 007d 0001 0032 0032"
@@ -2293,7 +2300,7 @@ test "a recent read waits for an earlier write, whoever sent it and whatever its
   })
 }
 
-test "after a write it's fetched afresh, unless the write wasn't made" with scenarios {
+test "after a write a recent read takes a trip, unless the write wasn't made" with scenarios {
   with_recent_values(() => {
     exchange("a", [write(1, "0020 1111"), write(2, "0000 1111")], ["9f 00000001 03"])
     expect_frames("press", ["a1 00000002 0000 1111"])
@@ -2330,7 +2337,8 @@ test "a full line turns away only a recent read that would have to join it" with
   })
 }
 
-test "a controller's values serve no read of another, and its writes spoil none" with scenarios {
+test "a controller's values serve no recent read of another, and its writes spoil none"
+    with scenarios {
   with_recent_values(() => {
     dial_in_lathe()
     exchange("a", [recent(1, 0, 1, to: "lathe"), write(2, "0000 1111", to: "lathe")], [])
