@@ -1,13 +1,22 @@
-// These tests run the real main on a simulated network and clock. They write each frame's body in
-// hex, as README.md gives it, and use none of the relay's own code to read or write one.
-import codec
-import net
+// Runs the real main on a simulated network and clock, and tests its settings. The other tests that
+// do so are in scenes/, by subject, and what they share is in scenes/helpers/.
 import tasks
 import server/scenarios { checkpoint, close, send_sigterm, start, wait, write_bytes }
+import ./scenes/helpers/connections {
+  declare, dial_in, dial_in_lathe, exchange, expect_frames, expect_stats, receive, send, send_bytes,
+  sign_in, with_press,
+}
+import ./scenes/helpers/fake_press {
+  FakePress, Press, largest_watches, repeats, stalled_tool, trips_during, with_running_press,
+}
+import ./scenes/helpers/frames {
+  addresses, all_framed, cells_of, controller_hello, framed, from_hex, lathe_token, own_cells,
+  plain_layout, press_token, read, recent, request, stats, stop, tool_hello, tool_token, update,
+  watch, watching, write,
+}
+import ./scenes/helpers/peers { Peer, new_tool }
 
-const press_token = "press-token-0123456789"
-const lathe_token = "lathe-token-0123456789"
-const tool_token = "tool-token-0123456789"
+with Press = FakePress {}
 
 const relay_settings: [Str; 4] = [
   "--listen",
@@ -16,95 +25,7 @@ const relay_settings: [Str; 4] = [
   "CONTROLLER_TOKENS=press:{press_token},lathe:{lathe_token}",
 ]
 
-fn with_relay(scenario: fn()) { scenarios.run(main, settings: relay_settings, scenario) }
-
-// Spaces are ignored.
-fn from_hex(hex: Str) -> List<u8> { codec.from_hex(hex.replace(" ", "")) else panic("bad hex") }
-
-fn framed(hex: Str) -> List<u8> {
-  body = from_hex(hex)
-  concat([u16(body.size).be_bytes(), body])
-}
-
-fn all_framed(bodies: [Text]) -> List<u8> { bodies.flat_map(body => framed(body)) }
-
-// Sends bytes, and returns the bodies that arrive within a moment, then "closed" if it was closed.
-fn send_bytes(connection: Str, bytes: [u8]) -> List<Text> {
-  reply = write_bytes(connection, bytes, 200ms)
-  received = reply.bytes()
-  var bodies = List<Text>(), at = 0
-  while received.be16(at) is some(size) {
-    bodies.push(codec.hex(received[at + 2..at + 2 + size]))
-    at += 2 + size
-  }
-
-  expect at == received.size
-  if reply.is_closed() { bodies.push("closed") }
-  bodies
-}
-
-fn send(connection: Str, bodies: [Text]) -> List<Text> {
-  send_bytes(connection, all_framed(bodies))
-}
-
-fn receive(connection: Str) -> List<Text> { send(connection, []) }
-
-fn tool_hello(token: Str = tool_token) -> Text { "01 {codec.hex(token)}" }
-
-fn controller_hello(token: Str) -> Text { "02 {codec.hex(token)}" }
-
-fn declare(connection: Str, layout: Str) -> List<Text> {
-  send(connection, [controller_hello(press_token), layout])
-}
-
-// It reads at most 8 cells, forbids 0x20 and 0x21, and has pairs at 0x07 and 0x12.
-const usual_layout = "03 0008 0001 0020 0021 0007 0012"
-
-// It reads at most 125 cells, and has no gaps or pairs.
-const plain_layout = "03 007d 0000"
-
-fn dial_in(connection: Str, layout: Str = usual_layout) {
-  expect declare(connection, layout) == ["80"]
-}
-
-fn sign_in(connection: Str) { expect send(connection, [tool_hello()]) == ["80"] }
-
-// Starts the relay with the press dialed in, and the tools "a" and "b" signed in. `timeout` is
-// for --timeout.
-fn with_press(layout: Str = usual_layout, timeout: Str? = none, scenario: fn()) {
-  with_relay(() => {
-    if timeout is some(time) {
-      send_sigterm()
-      start(["--listen", "127.0.0.1:8090", "--timeout", time])
-    }
-
-    dial_in("press", layout)
-    sign_in("a")
-    sign_in("b")
-    scenario()
-  })
-}
-
-fn request(kind: Str, tag: Int, rest: Str, to: Str = "press") -> Text {
-  "{kind} {tag.hex(8)} {to.size.hex(2)} {codec.hex(to)} {rest}"
-}
-
-fn read(tag: Int, start: Int, count: Int, to: Str = "press") -> Text {
-  request("10", tag, "{start.hex(4)} {count.hex(4)}", to)
-}
-
-fn write(tag: Int, start_and_values: Str, to: Str = "press") -> Text {
-  request("11", tag, start_and_values, to)
-}
-
-fn stats(tag: Int, to: Str = "press") -> Text { request("12", tag, "", to) }
-
-// Sends frames, and expects exactly these to come back.
-fn exchange(connection: Str, bodies: [Text], expected: [Text]) {
-  expect send(connection, bodies) == expected.map(body => body.replace(" ", ""))
-}
-
-fn expect_frames(connection: Str, expected: [Text]) { exchange(connection, [], expected) }
+pub fn with_relay(scenario: fn()) { scenarios.run(main, settings: relay_settings, scenario) }
 
 // ## Connecting
 
@@ -605,20 +526,6 @@ fn behind_a_write(layout: Str, scenario: fn()) {
   })
 }
 
-// The values of cells that each hold their own address.
-fn addresses(start: Int, count: Int) -> Text {
-  List.filled_by(count, i => (start + i).hex(4)).join("")
-}
-
-fn own_cells(tag: Int, start: Int, count: Int) -> Text { "90{tag.hex(8)}{addresses(start, count)}" }
-
-// The start and count of a read that the press was sent.
-fn cells_of(trip: Str) -> (Int, Int) {
-  [start, count] = [trip[10..14], trip[14..]].filter_map(field => field.parse_digits(16))
-    else panic("a read has two fields")
-  (Int(start), Int(count))
-}
-
 // Confirms the write, and answers every trip after it. Returns each of those, with what a was sent
 // once it had been answered.
 fn answer_all() -> List<(Text, List<Text>)> {
@@ -638,11 +545,6 @@ fn answer_all() -> List<(Text, List<Text>)> {
   }
 
   answered
-}
-
-// Has the tool "b" ask for a controller's statistics.
-fn expect_stats(trips: Int, saved: Int, of: Str = "press") {
-  exchange("b", [stats(1, of)], ["92 00000001 {trips.hex(16)} {saved.hex(16)}"])
 }
 
 test "ten long reads that overlap take five trips, from high to low or low to high" with scenarios {
@@ -707,11 +609,6 @@ test "long reads share nothing across a write" with scenarios {
 }
 
 // ## Two controllers
-
-// The lathe reads at most 2 cells, and forbids none.
-fn dial_in_lathe() {
-  expect send("lathe", [controller_hello(lathe_token), "03 0002 0000"]) == ["80"]
-}
 
 test "each controller has its own line, layout and counts" with scenarios {
   with_press(() => {
@@ -1148,9 +1045,9 @@ test "a shutdown ends the taking of a closed tool's writes" with scenarios {
   with_press(() => {
     dial_in_lathe()
     for_lathe = List.filled(255, write(0, "0000 2222", to: "lathe"))
-    exchange("a", [numbered_write(0)] + for_lathe + [numbered_write(1)], [])
+    exchange("a", [write(0, "0100 0000")] + for_lathe + [write(1, "0101 0001")], [])
     close("a")
-    expect_frames("press", [numbered_trip(0)])
+    expect_frames("press", ["a1 00000001 0100 0000"])
     a_second_into_shutdown(() => { exchange("press", ["21 00000001"], ["ff 07", "closed"]) })
   })
 }
@@ -1264,17 +1161,6 @@ test "whenever a shutdown begins, each write is either confirmed or never taken"
 }
 
 // ## Starting and ending a watch
-
-// The usual period doesn't come round during a test.
-fn watch(tag: Int, start: Int, count: Int = 1, period: Int = 60_000, to: Str = "press") -> Text {
-  request("13", tag, "{start.hex(4)} {count.hex(4)} {period.hex(4)}", to)
-}
-
-fn stop(tag: Int) -> Text { "14 {tag.hex(8)}" }
-
-fn watching(tag: Int) -> Text { "93{tag.hex(8)}" }
-
-fn update(tag: Int, result: Str) -> Text { "95{tag.hex(8)}{result.replace(" ", "")}" }
 
 test "a watch gets its first values, and isn't taken for a read with its tag" with scenarios {
   with_press(() => {
@@ -1471,122 +1357,6 @@ test "a tool that leaves has its watches ended or dropped, and its writes made" 
 }
 
 // ## Watches, with a press that answers by itself
-
-// Cell i holds i, until that's changed.
-type FakePress {
-  changed: Map<Int, Int> = Map(),
-  filler: Int? = none,  // What every cell holds instead.
-  bad_cell: Int? = none,
-  block_starts: List<Int> = [],  // It refuses a read that has one of these and the cell below.
-  delay: Duration = 0s,
-  trips: List<Text> = [],
-}
-
-shared port Press = FakePress {
-  set,
-  fill,
-  refuse,
-  refuse_across,
-  slow_down,
-  time_per_trip,
-  answer,
-  take_trips,
-}
-
-with Press = FakePress {}
-
-fn FakePress.set(edit self, cell: Int, value: Int) { @changed[cell] = value }
-
-fn FakePress.fill(edit self, value: Int) { @filler = value }
-
-fn FakePress.refuse(edit self, cell: Int?) { @bad_cell = cell }
-
-fn FakePress.refuse_across(edit self, take block_starts: List<Int>) { @block_starts = block_starts }
-
-fn FakePress.slow_down(edit self, delay: Duration) { @delay = delay }
-
-fn FakePress.time_per_trip(self) -> Duration { @delay }
-
-fn FakePress.answer(edit self, trip: Str) -> Text {
-  (start, count) = cells_of(trip)
-  if trip.starts_with("a1") {
-    @trips.push("write {start}")
-    @set(start, count)  // It's only sent writes of one cell.
-    return "21 {trip[2..10]}"
-  }
-
-  @trips.push("read {start}-{start + count - 1}")
-  if @bad_cell is some(cell) and start <= cell < start + count { return "2e {trip[2..10]} 02" }
-  if @block_starts.any(cell => start < cell < start + count) { return "2e {trip[2..10]} 02" }
-  if @filler is some(value) { return "20 {trip[2..10]} {value.hex(4).repeat(count)}" }
-  values = List.filled_by(count, i => (@changed.get(start + i) else start + i).hex(4))
-  "20 {trip[2..10]} {values.join("")}"
-}
-
-// The trips that it has answered since this was last called.
-fn FakePress.take_trips(edit self) -> List<Text> { replace(edit @trips, []) }
-
-// A connection that a test reads a frame at a time, without any pause.
-type Peer { socket: net.Conn, input: List<u8> = [] }
-
-fn Peer.new(hello: [Text]) -> Peer {
-  var peer = Peer { socket: net.connect("127.0.0.1", scenarios.port) }
-  peer.send(hello)
-  expect peer.next() == "80"
-  peer
-}
-
-fn Peer.send(self, bodies: [Text]) { _ = Net.write(@socket, all_framed(bodies)) }
-
-// Returns none if the connection ends.
-fn Peer.next(edit self) -> Text? {
-  loop {
-    if @input.be16(0) is some(size) and @input.size >= 2 + Int(size) {
-      body = codec.hex(@input[2..2 + Int(size)])
-      @input.remove_range(0, 2 + Int(size))
-      return body
-    }
-
-    if Net.read(@socket, edit @input, 8192) is not :ok(_) { return none }
-  }
-}
-
-fn run_press(largest_read: Int, pairs: Str) {
-  layout = "03 {largest_read.hex(4)} 0000 {pairs}"
-  var press = Peer([controller_hello(press_token), layout]) catch e {
-    panic("the press couldn't dial in: {e}")
-  }
-
-  while press.next() is some(trip) and trip != "ff07" {
-    _ = tasks.sleep(Press.time_per_trip())
-    press.send([Press.answer(trip)])
-  }
-
-  _ = tasks.sleep(forever)
-}
-
-fn with_running_press(largest_read: Int = 125, pairs: Str = "", scenario: fn()) {
-  with_relay(
-    () => tasks.cancel_when(
-      () => {
-        sign_in("a")
-        sign_in("b")
-        scenario()
-      },
-      () => run_press(largest_read, pairs),
-    )
-  )
-}
-
-fn trips_during(time: Duration) -> List<Text> {
-  _ = Press.take_trips()
-  wait(time)
-  Press.take_trips()
-}
-
-fn repeats(trips: [Text], pattern: [Text], count: Size) -> Bool {
-  trips == pattern.repeat(count) or trips == pattern.reversed().repeat(count)
-}
 
 test "a watch is read in each period, and only a change is sent" with scenarios {
   with_running_press(() => {
@@ -1854,27 +1624,6 @@ test "a long read is refused once a trip that it would have sent alone is" with 
 
 // ## Watches of a tool that reads slowly
 
-const largest_watches = 24  // One update of each is more than a socket holds.
-
-// Returns a tool that reads nothing, while its watches change until the relay can send it no more.
-fn stalled_tool() -> Peer {
-  tool = new_tool()
-  tool.send(List.filled_by(largest_watches, i => watch(i, 0, 2048, 200)))
-  for value in 100..105 {
-    Press.fill(value)
-    wait(200ms)
-  }
-
-  tool
-}
-
-// Reads until nothing has come for a second.
-fn Peer.read_all(edit self) -> List<Text> {
-  var bodies = List<Text>()
-  while tasks.limit_waits(1s, () => @next()) is some(body) { bodies.push(body) }
-  bodies
-}
-
 fn filled_update(tag: Int, value: Int) -> Text { update(tag, "00 {value.hex(4).repeat(2048)}") }
 
 test "a stalled watching tool holds up nobody, and then gets each watch's newest result"
@@ -2140,12 +1889,6 @@ test "a tool that's owed replies stops delaying a shutdown once it has gone" wit
 }
 
 // ## Recent reads
-
-fn recent(tag: Int, start: Int, count: Int, age: Int = 5000, to: Str = "press") -> Text {
-  request("15", tag, "{start.hex(4)} {count.hex(4)} {age.hex(4)}", to)
-}
-
-fn new_tool() -> Peer { Peer([tool_hello()]) }
 
 // Expects this reply, with just these trips answered in the meantime.
 fn Peer.ask(edit self, body: Str, reply: Str, trips: [Text]) {
