@@ -1,7 +1,7 @@
 // Runs the real main on a simulated network and clock, and tests its settings. The other tests that
 // do so are in scenes/, by subject, and what they share is in scenes/helpers/.
 import tasks
-import server/scenarios { checkpoint, close, send_sigterm, start, wait, write_bytes }
+import server/scenarios { close, send_sigterm, start, wait, write_bytes }
 import ./scenes/helpers/connections {
   declare, dial_in, dial_in_lathe, exchange, expect_frames, expect_stats, receive, send, send_bytes,
   sign_in, with_press,
@@ -10,9 +10,8 @@ import ./scenes/helpers/fake_press {
   FakePress, Press, largest_watches, repeats, stalled_tool, trips_during, with_running_press,
 }
 import ./scenes/helpers/frames {
-  addresses, all_framed, cells_of, controller_hello, framed, from_hex, lathe_token, own_cells,
-  plain_layout, press_token, read, recent, request, stats, stop, tool_hello, tool_token, update,
-  watch, watching, write,
+  addresses, all_framed, controller_hello, framed, from_hex, lathe_token, own_cells, plain_layout,
+  press_token, read, recent, stats, stop, tool_hello, tool_token, update, watch, watching, write,
 }
 import ./scenes/helpers/peers { Peer, new_tool }
 
@@ -28,39 +27,6 @@ const relay_settings: [Str; 4] = [
 pub fn with_relay(scenario: fn()) { scenarios.run(main, settings: relay_settings, scenario) }
 
 // ## Connecting
-
-test "a controller needs its token" with scenarios {
-  with_relay(() => {
-    expect send("stranger", [controller_hello("guess")]) == ["ff02", "closed"]
-    dial_in("press")
-  })
-}
-
-test "a tool's token and a controller's can't stand in for each other" with scenarios {
-  with_relay(() => {
-    expect send("a", [tool_hello(press_token)]) == ["ff02", "closed"]
-    expect send("b", [controller_hello(tool_token)]) == ["ff02", "closed"]
-    expect send("c", [read(1, 0, 1)]) == ["ff01", "closed"]
-  })
-}
-
-test "no token is logged or sent back, whether it's right or wrong" with scenarios {
-  with_relay(() => {
-    since = checkpoint()
-    dial_in("press")
-    sign_in("a")
-    almost = tool_token[..tool_token.size - 1]
-    for i, token in ["", almost, "{tool_token}0", press_token] {
-      expect send("guess-{i}", [tool_hello(token)]) == ["ff02", "closed"]
-    }
-
-    send_sigterm()
-    expect since.was_logged("controller press is online")
-    for token in [almost, press_token, lathe_token] {
-      expect not since.was_logged(token) and not since.output().contains(token)
-    }
-  })
-}
 
 // Expects the relay to refuse this value of a variable, without listening or showing the token.
 fn expect_too_long(variable: Str, value: Str, token: Str) {
@@ -109,38 +75,12 @@ test "the relay starts just if every token can sign in, however it's written" wi
   })
 }
 
-test "a first frame that isn't a hello closes the connection" with scenarios {
-  with_relay(() => {
-    expect send("empty", [""]) == ["ff01", "closed"]
-    expect send("unknown", ["77"]) == ["ff01", "closed"]
-    expect send_bytes("large", from_hex("0101 02")) == ["ff01", "closed"]
-    expect send("largest", ["01" + "61".repeat(255)]) == ["ff02", "closed"]  // This is a hello.
-  })
-}
-
 test "a controller that dials in again replaces its old connection" with scenarios {
   with_relay(() => {
     dial_in("first")
     dial_in("second")
     expect receive("first") == ["ff04", "closed"]
     expect receive("second") == []
-  })
-}
-
-test "a bad layout is refused, and leaves the connected controller alone" with scenarios {
-  with_relay(() => {
-    dial_in("press")
-    layouts = [
-      "04 0008 0000",                 // another kind of frame
-      "03 0000 0000",                 // no largest read
-      "03 7d01 0000",                 // a read whose answer wouldn't fit in a frame
-      "03 0008 0001 0020",            // half a gap
-      "03 0008 0001 0021 0020",       // a backward gap
-      "03 0008 0000 00",              // half an address
-      "03 0008 0001 0020 0021 0021",  // a pair that's half forbidden
-    ]
-    for i, layout in layouts { expect declare("bad-{i}", layout) == ["ff03", "closed"] }
-    expect receive("press") == []
   })
 }
 
@@ -152,133 +92,11 @@ fn small_main() -> u8 {
   0
 }
 
-fn with_small_relay(scenario: fn()) {
+pub fn with_small_relay(scenario: fn()) {
   scenarios.run(small_main, settings: relay_settings, scenario)
 }
 
-test "a full relay tells a newcomer to try later, and drops nobody who has signed in"
-    with scenarios {
-  with_small_relay(() => {
-    dial_in("press")
-    dial_in_lathe()
-    sign_in("a")
-    sign_in("b")
-    exchange("a", [write(1, "0000 1111")], [])
-    expect_frames("press", ["a1 00000001 0000 1111"])
-    exchange("c", [tool_hello()], ["ff 06", "closed"])
-    exchange("press", ["21 00000001"], [])
-    expect_frames("a", ["91 00000001"])
-
-    wait(2m)
-    exchange("d", [tool_hello()], ["ff 06", "closed"])
-    for name in ["press", "lathe", "a", "b"] { expect_frames(name, []) }
-    close("b")
-    wait(1s)
-    sign_in("e")
-  })
-}
-
-// Fills the relay with strangers who each send these bytes and stop. The press still gets in.
-fn dial_in_past_strangers(bytes: [u8]) {
-  with_small_relay(() => {
-    for i in 0..4 { expect send_bytes("stranger-{i}", bytes) == [] }
-    wait(6s)
-    dial_in("press")
-  })
-}
-
-test "strangers who send two bytes can't keep a controller out" with scenarios {
-  dial_in_past_strangers(from_hex("0014"))
-}
-
-test "strangers who stop anywhere in a hello can't keep a controller out" with scenarios {
-  hello = framed(each("01", "02") + "61".repeat(each(8, 255)))
-  dial_in_past_strangers(hello[..each(0, 1, 2, 3, 4, hello.size - 1)])
-}
-
 // ## Reads
-
-test "reads that wait for a busy controller share its next trip" with scenarios {
-  with_press(() => {
-    exchange("a", [read(1, 0x30, 1)], [])
-    exchange("a", [read(2, 0, 2)], [])
-    exchange("b", [read(2, 4, 1)], [])
-    expect_frames("press", ["a0 00000001 0030 0001"])
-    exchange("press", ["20 00000001 beef"], ["a0 00000002 0000 0005"])
-    exchange("press", ["20 00000002 1000 1001 1002 1003 1004"], [])
-    expect_frames("a", ["90 00000001 beef", "90 00000002 1000 1001"])
-    expect_frames("b", ["90 00000002 1004"])
-  })
-}
-
-test "tools that read at once with the same tag each get their own cell" with scenarios {
-  with_press(() => {
-    exchange("a", [read(1, 0x30, 1)], [])
-    for i in 0..3 { sign_in("tool-{i}") }
-    _ = simulate(only: [], () => tasks.map_index(3, i => send("tool-{i}", [read(1, i, 1)])))
-    expect_frames("press", ["a0 00000001 0030 0001"])
-    exchange("press", ["20 00000001 beef"], ["a0 00000002 0000 0003"])
-    exchange("press", ["20 00000002 1000 1001 1002"], [])
-    for i in 0..3 { expect_frames("tool-{i}", ["90 00000001 100{i}"]) }
-  })
-}
-
-test "two reads can share the largest trip" with scenarios {
-  with_press("03 7d00 0000", () => {
-    exchange("a", [read(1, 0, 1), read(2, 0x7cff, 1)], [])
-    expect_frames("press", ["a0 00000001 0000 7d00"])
-    exchange("press", ["20 00000001 1111 {"0000".repeat(31_998)} 2222"], [])
-    expect_frames("a", ["90 00000001 1111", "90 00000002 2222"])
-  })
-}
-
-test "a read that can't be made is refused, and the controller isn't asked" with scenarios {
-  with_press(() => {
-    exchange("a", ["10 00000001 01 78 0000 0001"], ["9f 00000001 01"])
-    exchange("a", [read(2, 0, 0)], ["9f 00000002 02"])
-    exchange("a", [read(3, 0xffff, 2)], ["9f 00000003 02"])
-    exchange("a", [read(4, 0x100, 0x801)], ["9f 00000004 02"])
-    exchange("a", [read(5, 0x21, 1)], ["9f 00000005 03"])
-    expect_frames("press", [])
-  })
-}
-
-test "an unknown or empty name is offline, and one that isn't UTF-8 is a bad frame" with scenarios {
-  with_press(plain_layout, () => {
-    exchange("a", [stats(1, to: "lathe")], ["9f 00000001 01"])
-    exchange("a", ["10 00000002 00 0000 0001"], ["9f 00000002 01"])
-    exchange("a", ["10 00000003 01 ff 0000 0001"], ["ff 01", "closed"])
-    expect_frames("press", [])
-  })
-}
-
-test "a reply doesn't wait for the rest of a later request" with scenarios {
-  with_press(() => {
-    second = framed(read(2, 0xffff, 1))
-    expect send_bytes("a", concat([framed(read(1, 0, 1)), second[..5]])) == []
-    expect_frames("press", ["a0 00000001 0000 0001"])
-    exchange("press", ["20 00000001 beef"], [])
-    expect_frames("a", ["90 00000001 beef"])
-    expect send_bytes("a", second[5..]) == []
-    expect_frames("press", ["a0 00000002 ffff 0001"])
-  })
-}
-
-test "a malformed request closes the tool's connection" with scenarios {
-  with_press(() => {
-    exchange("a", [read(1, 0, 1) + "00"], ["ff 01", "closed"])
-    exchange("b", [request("77", 1, "")], ["ff 01", "closed"])
-    expect_frames("press", [])
-  })
-}
-
-test "a write before a malformed request is made, and one after it isn't" with scenarios {
-  with_press(() => {
-    exchange("a", [write(1, "0000 1111"), "77", write(2, "0000 2222")], ["ff 01", "closed"])
-    expect_frames("press", ["a1 00000001 0000 1111"])
-    exchange("press", ["21 00000001"], [])
-  })
-}
 
 test "a controller that answers wrongly is dropped, and its answer isn't used" with scenarios {
   with_press(() => {
@@ -332,37 +150,6 @@ test "a late answer on a replaced connection reaches nobody" with scenarios {
 }
 
 // ## Writes
-
-test "a write is confirmed by the controller, and a later read is fetched afresh" with scenarios {
-  with_press(() => {
-    exchange("a", [read(1, 7, 2), write(2, "0007 1234 5678")], [])
-    expect_frames("press", ["a0 00000001 0007 0002"])
-    exchange("press", ["20 00000001 0000 0000"], ["a1 00000002 0007 1234 5678"])
-    expect_frames("a", ["90 00000001 0000 0000"])
-    exchange("press", ["21 00000002"], [])
-    expect_frames("a", ["91 00000002"])
-
-    exchange("b", [read(1, 7, 2)], [])
-    expect_frames("press", ["a0 00000003 0007 0002"])
-    exchange("press", ["20 00000003 1234 5678"], [])
-    expect_frames("b", ["90 00000001 1234 5678"])
-  })
-}
-
-test "a write that can't be made is refused, and the controller isn't asked" with scenarios {
-  with_press(() => {
-    exchange("a", [write(1, "0000")], ["9f 00000001 02"])
-    exchange("a", [write(2, "ffff 0001 0002")], ["9f 00000002 02"])
-    for count in [2049, 32_761] {  // The second fills a frame.
-      exchange("a", [write(2, "0100" + "0000".repeat(count))], ["9f 00000002 02"])
-    }
-
-    exchange("a", [write(3, "001f 0001 0002")], ["9f 00000003 03"])
-    exchange("a", [write(4, "0008 0001")], ["9f 00000004 04"])
-    exchange("a", [write(5, "0000 00")], ["ff 01", "closed"])
-    expect_frames("press", [])
-  })
-}
 
 test "a write that was sent but not answered is unconfirmed, and isn't sent again" with scenarios {
   with_press(() => {
@@ -436,99 +223,6 @@ test "a write isn't sent to a controller that has spoken or left in the meantime
 
     wait(2s)
     expect_frames("a", ["9f 00000001 01"])
-  })
-}
-
-// ## Long reads
-
-// Starts the relay with a press of this layout, which has yet to answer a write of b's.
-fn behind_a_write(layout: Str, scenario: fn()) {
-  with_press(layout, () => {
-    exchange("b", [write(0, "ffff 0000")], [])
-    expect_frames("press", ["a1 00000001 ffff 0000"])
-    scenario()
-  })
-}
-
-// Confirms the write, and answers every trip after it. Returns each of those, with what a was sent
-// once it had been answered.
-fn answer_all() -> List<(Text, List<Text>)> {
-  var trips = send("press", ["21 00000001"]), answered = List<(Text, List<Text>)>()
-  expect_frames("b", ["91 00000000"])
-  while trips is [trip] {
-    answer = if trip.starts_with("a1") {
-      "21 {trip[2..10]}"
-    } else {
-      (start, count) = cells_of(trip)
-      "20 {trip[2..10]} {addresses(start, count)}"
-    }
-
-    next = send("press", [answer])
-    answered.push((trip, receive("a")))
-    trips = next
-  }
-
-  answered
-}
-
-test "ten long reads that overlap take five trips, from high to low or low to high" with scenarios {
-  behind_a_write(plain_layout, () => {
-    var starts = List.filled_by(10, i => 10 * i)
-    if each(true, false) { starts.reverse() }
-    exchange("a", starts.map(start => read(start, start, 500)), [])
-    answered = answer_all()
-    expect answered.size == 5
-    expect answered.flat_map(((_, replies)) => replies).sorted()
-      == starts.sorted().map(start => own_cells(start, start, 500))
-    expect_stats(6, 35)
-  })
-}
-
-test "a long read shares with an older one that starts higher, which ends first" with scenarios {
-  behind_a_write(plain_layout, () => {
-    exchange("a", [read(1, 1000, 2048), read(2, 0, 2048)], [])
-    answered = answer_all()
-    expect answered.size == 25
-    expect answered[16].1 == [own_cells(1, 1000, 2048)]
-    expect answered[24].1 == [own_cells(2, 0, 2048)]
-    expect_stats(26, 9)
-  })
-}
-
-test "a read of the same block a moment later shares all but the trip under way" with scenarios {
-  with_press("03 000a 0000", () => {
-    exchange("a", [read(1, 0, 40)], [])
-    expect_frames("press", ["a0 00000001 0000 000a"])
-    exchange("b", [read(1, 0, 40)], [])
-
-    // Each answer is filled with its trip's number.
-    values = List.filled_by(6, trip => trip.hex(4).repeat(10))
-    for trip in 1..5 {
-      next = "a0 {(trip + 1).hex(8)} {(trip % 4 * 10).hex(4)} 000a"
-      exchange("press", ["20 {trip.hex(8)} {values[trip]}"], [next])
-    }
-
-    exchange("press", ["20 00000005 {values[5]}"], [])
-    expect_frames("a", ["90 00000001 {values[1..5].join("")}"])
-    expect_frames("b", ["90 00000001 {values[5]} {values[2..5].join("")}"])
-    expect_stats(5, 3)
-  })
-}
-
-test "long reads share their trips without cutting a pair" with scenarios {
-  behind_a_write("03 000a 0000 0009", () => {
-    exchange("a", [read(1, 5, 20), read(2, 0, 20)], [])
-    answered = answer_all()
-    expect answered.map(((trip, _)) => cells_of(trip)) == [(0, 9), (9, 10), (19, 6)]
-    expect answered[2].1 == [own_cells(1, 5, 20), own_cells(2, 0, 20)]
-  })
-}
-
-test "long reads share nothing across a write" with scenarios {
-  behind_a_write("03 000a 0000 0009", () => {
-    exchange("a", [read(1, 5, 20), write(2, "0064 1111"), read(3, 0, 20)], [])
-    expect answer_all().map(((_, replies)) => replies)
-      == [[], [own_cells(1, 5, 20)], ["9100000002"], [], [], [own_cells(3, 0, 20)]]
   })
 }
 
@@ -725,30 +419,6 @@ test "a tool isn't taken for slow while it waits for a slow controller" with sce
     exchange("press", ["20 00000003 3000"], [])
     expect_frames("a", List.filled_by(256, i => "90 {i.hex(8)} 2000") + ["90 00000100 3000"])
     expect_frames("b", ["90 00000001 1000", "90 00000002 2000"])
-  })
-}
-
-test "silence is fine once signed in, but not before, or partway through a frame" with scenarios {
-  with_press(() => {
-    expect_frames("stranger", [])
-    expect send_bytes("b", from_hex("00")) == []
-    wait(58s)
-    for name in ["stranger", "b"] { expect_frames(name, []) }
-    wait(3s)
-    for name in ["stranger", "b"] { expect_frames(name, ["ff 05", "closed"]) }
-    wait(4m)
-    exchange("a", [read(1, 0, 1)], [])
-    expect_frames("press", ["a0 00000001 0000 0001"])
-  })
-}
-
-test "a frame's 60 seconds don't start again with each byte" with scenarios {
-  with_press(() => {
-    for name in ["stranger", "a"] { expect send_bytes(name, from_hex("00")) == [] }
-    wait(40s)
-    for name in ["stranger", "a"] { expect send_bytes(name, from_hex("20")) == [] }
-    wait(21s)
-    for name in ["stranger", "a"] { expect_frames(name, ["ff 05", "closed"]) }
   })
 }
 
@@ -1076,13 +746,6 @@ test "a watch is turned away with the first failure that applies" with scenarios
   })
 }
 
-test "a malformed watch or stop closes the tool's connection" with scenarios {
-  with_press(() => {
-    body = each(request("13", 1, "0000 0001"), watch(1, 0) + "00", "14 000001", stop(1) + "00")
-    exchange("a", [body], ["ff 01", "closed"])
-  })
-}
-
 test "a tool has 1,024 watches and a name 4,096, which leave room for requests" with scenarios {
   with_press(timeout: "10m", () => {
     for tool in 0..4 {
@@ -1299,29 +962,6 @@ test "a read or a write waits for at most one poll of each watch" with scenarios
   })
 }
 
-test "a tool that watches may be silent for any time, but has 60 seconds for each frame"
-    with scenarios {
-  with_press(timeout: "10m", () => {
-    exchange("a", [watch(1, 0)], [watching(1)])
-    if each(true, false) { exchange("a", [read(2, 0x30, 1)], []) }
-    wait(2m)
-
-    // For a while, it's always partway through one frame or another.
-    frame = framed(stop(9))
-    expect send_bytes("a", frame[..3]) == []
-    for _ in 0..4 {
-      wait(25s)
-      expect send_bytes("a", frame[3..] + frame[..3]) == ["9400000009"]
-    }
-
-    _ = send("press", ["20 00000001 beef"])
-    wait(58s)
-    expect_frames("a", [update(1, "00 beef")])
-    wait(3s)
-    expect_frames("a", ["ff 05", "closed"])
-  })
-}
-
 test "tools that watch and write at once each see their own writes, and end with everyone's"
     with scenarios {
   with_running_press(() => {
@@ -1528,13 +1168,6 @@ test "a recent read fails as a read does, and uses no refusal or earlier connect
     dial_in("again", layout)
     exchange("a", [recent(10, 10, 1, age: 65_535)], [])
     expect_frames("again", ["a0 00000001 000a 0001"])
-  })
-}
-
-test "a malformed recent read closes the tool's connection" with scenarios {
-  with_press(() => {
-    fields = each("0000 0001", "0000 0001 13", "0000 0001 1388 00")
-    exchange("a", [request("15", 1, fields)], ["ff 01", "closed"])
   })
 }
 
