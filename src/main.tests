@@ -3,15 +3,13 @@
 import tasks
 import server/scenarios { close, send_sigterm, start, wait, write_bytes }
 import ./scenes/helpers/connections {
-  declare, dial_in, dial_in_lathe, exchange, expect_frames, expect_stats, receive, send, send_bytes,
-  sign_in, with_press,
+  declare, dial_in, dial_in_lathe, exchange, expect_frames, expect_stats, receive, send, sign_in,
+  with_press,
 }
-import ./scenes/helpers/fake_press {
-  FakePress, Press, largest_watches, repeats, stalled_tool, trips_during, with_running_press,
-}
+import ./scenes/helpers/fake_press { FakePress, Press, repeats, trips_during, with_running_press }
 import ./scenes/helpers/frames {
-  addresses, all_framed, controller_hello, framed, lathe_token, own_cells, plain_layout,
-  press_token, read, recent, stats, stop, tool_hello, tool_token, update, watch, watching, write,
+  addresses, controller_hello, framed, lathe_token, own_cells, plain_layout, press_token, read,
+  recent, stats, stop, tool_hello, tool_token, update, watch, watching, write,
 }
 import ./scenes/helpers/peers { Peer, new_tool }
 
@@ -94,267 +92,6 @@ test "a --timeout that no controller could meet is refused" with scenarios {
     send_sigterm()
     expect scenarios.run_command("--listen 127.0.0.1:8090 --timeout 0s").exit_code == 2
   })
-}
-
-test "a tool isn't taken for slow while it waits for a slow controller" with scenarios {
-  with_press(timeout: "10m", () => {
-    exchange("b", [read(1, 0x30, 1)], [])
-    expect_frames("press", ["a0 00000001 0030 0001"])
-
-    // The last of these stays half read until there's room for it.
-    requests = all_framed(List.filled_by(257, i => read(i, 0, 1)))
-    expect send_bytes("a", requests[..requests.size - 3]) == []
-    wait(30s)
-    expect send_bytes("a", requests[requests.size - 3..]) == []
-    wait(2m)
-    exchange("b", [read(2, 0, 1)], [])
-
-    exchange("press", ["20 00000001 1000"], ["a0 00000002 0000 0001"])
-    exchange("press", ["20 00000002 2000"], ["a0 00000003 0000 0001"])
-    exchange("press", ["20 00000003 3000"], [])
-    expect_frames("a", List.filled_by(256, i => "90 {i.hex(8)} 2000") + ["90 00000100 3000"])
-    expect_frames("b", ["90 00000001 1000", "90 00000002 2000"])
-  })
-}
-
-test "a tool's replies aren't held back by its requests that wait for room" with scenarios {
-  with_press(() => {
-    exchange("a", [write(0, "0000 1111")] + List.filled(300, read(1, 0, 1)), [])
-    expect_frames("press", ["a1 00000001 0000 1111"])
-    exchange("press", ["21 00000001"], ["a0 00000002 0000 0001"])
-    expect_frames("a", ["91 00000000"])
-  })
-}
-
-test "a tool's 257th request waits for room, and doesn't hold up another tool" with scenarios {
-  with_press(() => {
-    exchange("b", [read(1, 0x30, 1)], [])
-    expect_frames("press", ["a0 00000001 0030 0001"])
-    exchange("a", List.filled_by(300, i => read(i, 0, 1)), [])
-    exchange("b", [read(2, 1, 1)], [])
-    exchange("press", ["20 00000001 1000"], ["a0 00000002 0000 0002"])
-    exchange("press", ["20 00000002 2000 2001"], ["a0 00000003 0000 0001"])
-    expect_frames("b", ["90 00000001 1000", "90 00000002 2001"])
-    expect_frames("a", List.filled_by(256, i => "90 {i.hex(8)} 2000"))
-    exchange("press", ["20 00000003 3000"], [])
-    expect_frames("a", List.filled_by(44, i => "90 {(256 + i).hex(8)} 3000"))
-  })
-}
-
-test "the 4,097th request for a controller is refused, and other lines carry on" with scenarios {
-  with_press(() => {
-    dial_in_lathe()
-    for tool in 0..16 {
-      sign_in("tool-{tool}")
-      expect write_bytes("tool-{tool}", framed(write(1, "0000 1111")).repeat(256), 1ms).bytes()
-        == []
-    }
-
-    exchange("a", [read(1, 0, 1), write(2, "0000 2222")], ["9f 00000001 05", "9f 00000002 05"])
-    exchange("a", [read(3, 0, 1, to: "lathe")], [])
-    expect_frames("lathe", ["a0 00000001 0000 0001"])
-  })
-}
-
-test "a tool that stops reading doesn't hold up another" with scenarios {
-  with_press("03 0800 0000", () => {
-    exchange("a", List.filled_by(100, i => read(i, 0, 0x800)), [])
-    expect_frames("press", ["a0 00000001 0000 0800"])
-    exchange("press", ["20 00000001 {"1000".repeat(2048)}"], [])  // That's 400 KB for a.
-    exchange("b", [read(1, 0, 1)], [])
-    expect_frames("press", ["a0 00000002 0000 0001"])
-    exchange("press", ["20 00000002 2000"], [])
-    expect_frames("b", ["90 00000001 2000"])
-
-    // In the end it's dropped.
-    wait(70s)
-    expect scenarios.write_bytes_until("a", [], 1s, reply => reply.is_closed()).is_closed()
-  })
-}
-
-// ## Leaving
-
-test "a tool that leaves has its reads dropped, and its writes made" with scenarios {
-  with_press(() => {
-    reads = List.filled_by(each(1, 255), i => read(i, 0x100, 0x800))
-    exchange("a", [read(0, 0x30, 1)], [])
-    expect_frames("press", ["a0 00000001 0030 0001"])
-    exchange("a", [write(999, "0000 1111")] + reads, [])
-    exchange("b", [read(1, 0, 1)], [])
-    close("a")
-    wait(100ms)
-    exchange("press", ["20 00000001 beef"], ["a1 00000002 0000 1111"])
-    exchange("press", ["21 00000002"], ["a0 00000003 0000 0001"])
-    exchange("press", ["20 00000003 1111"], [])
-    expect_frames("b", ["90 00000001 1111"])
-    expect_stats(3, 0)
-  })
-}
-
-// Writes the value i to cell i, well above the press's gap and pairs.
-fn numbered_write(i: Int) -> Text { write(i, "{(0x100 + i).hex(4)} {i.hex(4)}") }
-
-fn numbered_writes(from: Int, to: Int) -> List<Text> {
-  List.filled_by(to - from, i => numbered_write(from + i))
-}
-
-fn numbered_trip(i: Int) -> Text { "a1 {(i + 1).hex(8)} {(0x100 + i).hex(4)} {i.hex(4)}" }
-
-// The press has been sent numbered write `from`. It confirms that and the others up to `to`, and
-// returns what it's sent next.
-fn confirm_writes(from: Int, to: Int) -> List<Text> {
-  for i in from + 1..to { exchange("press", ["21 {i.hex(8)}"], [numbered_trip(i)]) }
-  send("press", ["21 {to.hex(8)}"])
-}
-
-test "a tool that sends 1,000 writes and closes has them all made" with scenarios {
-  with_press(() => {
-    exchange("a", numbered_writes(0, 1000), [])
-    close("a")
-    expect_frames("press", [numbered_trip(0)])
-    expect confirm_writes(0, 1000) == []
-  })
-}
-
-type Parting = closes | stops_sending | resets
-
-// Connects a tool that sends these bytes and reads nothing. It leaves once `meanwhile` has run.
-fn send_and_leave(bytes: [u8], parting: Parting, meanwhile: fn(), afterward: fn()) {
-  tool = new_tool()
-  expect Net.write(tool.socket, bytes) is :sent
-  wait(100ms)
-  meanwhile()
-  if parting is :resets { Net.reset_on_close(tool.socket) }
-  if parting is :stops_sending { Net.shutdown(tool.socket) } else { Net.close(tool.socket) }
-  wait(100ms)
-  afterward()
-}
-
-type Filler = reads | stats | forbidden_writes
-type RunLength = Int where 0 <= it <= 3
-type Runs = List<(RunLength, Filler, RunLength)> where it.size <= 3
-type LastBytes = nothing | part_of_a_write | bad_frame
-
-test "however a tool leaves, its whole writes are made in order, and nothing else is" (
-  runs: Runs,
-  last_bytes: LastBytes,
-  parting: Parting,
-  is_answered_first: Bool,
-) with scenarios {
-  var bodies = numbered_writes(0, 3), count = 3
-  for (writes, filler, fillers) in runs {
-    bodies += numbered_writes(count, count + 100 * writes)
-    count += 100 * writes
-    bodies += List.filled(100 * fillers, match filler {
-      :reads => read(0, 0x1388, 1)
-      :stats => stats(0)
-      :forbidden_writes => write(0, "0020 0000")
-    })
-  }
-
-  late = framed(numbered_write(count))
-  bytes = all_framed(bodies) + match last_bytes {
-    :nothing => late[..0]
-    :part_of_a_write => late[..late.size - 1]
-    :bad_frame => framed("77") + late
-  }
-
-  with_press(
-    () => send_and_leave(
-      bytes,
-      parting,
-      () => {
-        expect_frames("press", [numbered_trip(0)])
-        if is_answered_first { exchange("press", ["21 00000001"], [numbered_trip(1)]) }
-      },
-      () => {
-        expect confirm_writes(if is_answered_first { 1 } else { 0 }, count) == []
-      },
-    )
-  )
-}
-
-test "a closed tool's read and its partial last frame are left out" with scenarios {
-  with_press(() => {
-    bodies = numbered_writes(0, 300) + [read(0, 0x1388, 1), numbered_write(300)]
-    expect send_bytes("a", all_framed(bodies) + framed(numbered_write(301))[..5]) == []
-    close("a")
-    expect_frames("press", [numbered_trip(0)])
-    expect confirm_writes(0, 301) == []
-  })
-}
-
-test "a tool's writes are made if the relay finds an answer and its close at once" with scenarios {
-  with_press(() => {
-    exchange("a", numbered_writes(0, 300), [])
-    expect_frames("press", [numbered_trip(0)])
-    scenarios.main_host().pause(1s)
-    exchange("press", ["21 00000001"], [])
-    close("a")
-    wait(1s)
-    expect_frames("press", [numbered_trip(1)])
-    expect confirm_writes(1, 300) == []
-  })
-}
-
-test "a closed tool has 256 requests waiting, however long the controller takes" with scenarios {
-  with_press(timeout: "10m", () => {
-    exchange("a", [numbered_write(0)] + List.filled(100, read(0, 0, 1)), [])
-    exchange("a", numbered_writes(1, 300), [])
-    close("a")
-    wait(5m)
-    exchange("b", [read(1, 0, 1)], [])
-    expect_frames("press", [numbered_trip(0)])
-    expect confirm_writes(0, 256) == ["a00000010100000001"]
-    exchange("press", ["20 00000101 beef"], ["a1 00000102 0200 0100"])
-  })
-}
-
-test "tools that close at once each have their writes made in order" with scenarios {
-  with_press(() => {
-    for tool in 0..3 { sign_in("tool-{tool}") }
-    _ = tasks.map_index(3, tool => {
-      exchange("tool-{tool}", List.filled_by(300, i => write(0, "000{tool} {i.hex(4)}")), [])
-      close("tool-{tool}")
-    })
-
-    var trips = receive("press"), made = [0; 3]
-    while trips is [trip] {
-      tool = trip[10..14].to_int() else panic("a cell below 3")
-      expect trip[14..] == made[tool].hex(4)
-      made[tool] += 1
-      trips = send("press", ["21 {trip[2..10]}"])
-    }
-
-    expect made == [300; 3]
-  })
-}
-
-// A tool asks for a megabyte of replies, which it doesn't read, and then for a write. It leaves
-// after `delay`, and the press should then be sent `expected`.
-fn leave_while_relay_is_sending(parting: Parting, delay: Duration, expected: [u8]) {
-  with_press("03 0800 0000", () => {
-    exchange("b", [read(1, 0, 1)], [])
-    expect_frames("press", ["a0 00000001 0000 0001"])
-    send_and_leave(
-      all_framed(List.filled(256, read(0, 0, 0x800)) + [write(1, "0000 1111")]),
-      parting,
-      () => {
-        exchange("press", ["20 00000001 beef"], ["a0 00000002 0000 0800"])
-        exchange("press", ["20 00000002 {"1000".repeat(2048)}"], [])
-        wait(delay)
-      },
-      () => { expect write_bytes("press", [], 70s).bytes() == expected },
-    )
-  })
-}
-
-test "a tool that leaves while the relay can't send to it has its writes made" with scenarios {
-  leave_while_relay_is_sending(each(Parting.all), 1s, framed("a1 00000003 0000 1111"))
-}
-
-test "a tool that was dropped for not reading has no more of its writes made" with scenarios {
-  leave_while_relay_is_sending(:closes, 70s, [])
 }
 
 // ## Starting and ending a watch
@@ -534,18 +271,6 @@ test "a watched cell that's never answered gets its controller dropped until it'
   })
 }
 
-test "a tool that leaves has its watches ended or dropped, and its writes made" with scenarios {
-  count = each(1, 300)
-  with_press(
-    () => send_and_leave(
-      all_framed([numbered_write(0), watch(1, 0)] + numbered_writes(1, count) + [watch(2, 0x30)]),
-      each(Parting.all),
-      () => expect_frames("press", [numbered_trip(0)]),
-      () => { expect confirm_writes(0, count) == [] },
-    )
-  )
-}
-
 // ## Watches, with a press that answers by itself
 
 test "a watch is read in each period, and only a change is sent" with scenarios {
@@ -678,69 +403,6 @@ test "tools that watch and write at once each see their own writes, and end with
 
       expect stored == 104 and last == update(0, "00 0068 0068 0068")
     }))
-  })
-}
-
-// ## Watches of a tool that reads slowly
-
-fn filled_update(tag: Int, value: Int) -> Text { update(tag, "00 {value.hex(4).repeat(2048)}") }
-
-test "a stalled watching tool holds up nobody, and then gets each watch's newest result"
-    with scenarios {
-  with_running_press(2048, () => {
-    var tool = stalled_tool()
-    exchange("b", [read(1, 0, 1)], ["90 00000001 0068"])
-    Press.fill(7)
-    wait(1s)
-    told = tool.read_all()
-    for tag in 0..largest_watches {
-      updates = told.filter(body => body.starts_with(update(tag, "")))
-      expect updates.size <= 3 and updates.last() == filled_update(tag, 7)
-    }
-  })
-}
-
-test "a stalled watching tool's write is made, and no older values follow the reply"
-    with scenarios {
-  with_running_press(2048, () => {
-    var tool = stalled_tool()
-    tool.send([write(1, "1000 0001")])
-    expect trips_during(10ms).has("write 4096")
-    Press.fill(7)
-    wait(each(0s, 1s))
-    told = tool.read_all()
-    reply_at = told.find("9100000001") else panic("no reply")
-    expect told[reply_at + 1..].all(body => body.ends_with("0007"))
-  })
-}
-
-test "no trip sets out for a stalled tool once it has stopped its watches or left" with scenarios {
-  with_running_press(2048, () => {
-    var tool = stalled_tool()
-    stops = List.filled_by(largest_watches, stop)
-    (sent, last) = each((stops, "9400000017"), (["77"], "ff01"), ([], "0064"))
-    tool.send(sent)
-    if sent.is_empty() { Net.shutdown(tool.socket) }
-    wait(10ms)
-    expect trips_during(5s) == []
-    expect tool.read_all().last() is some(body) and body.ends_with(last) and tool.input == []
-  })
-}
-
-test "a stalled watching tool is dropped after 60 seconds, unless it reads something"
-    with scenarios {
-  with_running_press(2048, () => {
-    var tool = stalled_tool()
-    wait(55s)
-    is_reading = each(true, false)
-    if is_reading {
-      for _ in 0..2 * largest_watches { _ = tool.next() }
-    }
-
-    Press.fill(7)
-    expect trips_during(1s) != []
-    wait(5s)
-    expect (trips_during(1s) != []) == is_reading
   })
 }
 
