@@ -5,8 +5,9 @@ import tasks
 import unix
 import server/listener { Connection }
 import ./harness {
-  check, controller_token, frame, gapless_hello, lathe_token, read_frame, read_past_watches,
-  read_reply, request, stop, tool_hello, with_connection, with_running, words, words_of,
+  Peer, check, controller_hello, fetched, lathe_token, new_tool, press_token, read_frame,
+  read_past_watches, read_reply, request, stop, stored, with_controller, with_running, with_tool,
+  words, words_of,
 }
 
 // ## The controller's cells
@@ -26,12 +27,12 @@ fn is_inside_pair(at: Int) -> Bool {
 
 // ## The controller
 
-fn controller_hello() -> List<u8> {
-  gaps = List.filled_by(2 * gap_count, i => first_gap + i / 2 * 2)
+fn press_hello() -> List<u8> {
+  gaps = List.filled_by(gap_count, i => (first_gap + 2 * i, first_gap + 2 * i))
   pairs = List.filled_by(pair_count, i => first_pair + 2 * i)
-  layout = concat([[0x03], words([max_read, gap_count] + gaps + pairs)])
-  check(layout.size == 0xffff, "the layout is the largest")
-  concat([frame(concat([[0x02], controller_token])), frame(layout)])
+  hello = controller_hello(press_token, max_read, gaps, pairs)
+  check(hello.be16(3 + press_token.size) == 0xffff, "the layout is the largest")
+  hello
 }
 
 fn answer_trips(edit connection: Connection) {
@@ -43,7 +44,7 @@ fn answer_trips(edit connection: Connection) {
     rest = words_of(body[7..])
     if body[0] == 0xa1 {
       for i, value in rest { memory[start + i] = value }
-      connection.send(frame(concat([[0x21], body[1..5]])))
+      connection.send(stored(body))
       continue
     }
 
@@ -53,15 +54,14 @@ fn answer_trips(edit connection: Connection) {
     check(start + count <= first_gap or (count == 1 and start % 2 == 1), "no read touches a gap")
     values =
       List.filled_by(count, i => if start + i < first_pair { memory[start + i] } else { trip })
-    connection.send(frame(concat([[0x20], body[1..5], words(values)])))
+    connection.send(fetched(body, words(values)))
   }
 }
 
 // ## The tools
 
 fn with_tools<E>(port: net.Port, count: Size, use: concurrent fn(Int, edit Connection) fails E) {
-  hello = tool_hello()
-  _ = tasks.map_index(count, i => with_connection(port, hello, (edit tool) => use(i, edit tool)))
+  _ = tasks.map_index(count, i => with_tool(port, (edit tool) => use(i, edit tool)))
 }
 
 fn check_pairs(start: Int, count: Int, values: [Int]) {
@@ -152,12 +152,7 @@ fn check_reads_between_gaps(port: net.Port, time_for_writes: Duration) {
 //
 // The lathe doesn't answer here, so its line stays as full as it's made. It forbids cell 9.
 
-fn lathe_hello() -> List<u8> {
-  concat([
-    frame(concat([[0x02], lathe_token])),
-    frame(concat([[0x03], words([max_read, 1, 9, 9])])),
-  ])
-}
+fn lathe_hello() -> List<u8> { controller_hello(lathe_token, max_read, gaps: [(9, 9)]) }
 
 // Leaves 4,096 writes waiting. The reply to the last request shows that the others were accepted.
 fn fill_lathe(port: net.Port) {
@@ -185,7 +180,7 @@ fn time_burst(port: net.Port, sent: [u8], reply_kind: u8) -> Duration {
 // While the relay works on a burst, every other controller and tool waits. So a full line mustn't
 // add to the cost of any request that it can be sent without limit.
 fn check_bursts(port: net.Port) {
-  with_connection(port, lathe_hello(), (edit _) => {
+  with_controller(port, lathe_hello(), (edit _) => {
     stats = request(0x12, 0, [], "lathe")
     when_empty = time_burst(port, stats, 0x92)
     fill_lathe(port)
@@ -211,15 +206,15 @@ type Parting = closes | stops_sending
 
 // The tool sends more writes than a line holds, and leaves before the lathe has answered any.
 fn check_parting_writes(port: net.Port, parting: Parting) {
-  with_connection(port, lathe_hello(), (edit lathe) => {
-    with_connection(port, tool_hello(), (edit tool) => {
+  with_controller(port, lathe_hello(), (edit lathe) => {
+    with_tool(port, (edit tool) => {
       tool.send(List.filled_by(5000, i => request(0x11, i, [10 + i, i], "lathe")).join([]))
       if parting is :stops_sending { Net.shutdown(tool.socket) } else { Net.close(tool.socket) }
       _ = tasks.sleep(500ms)
       for i in 0..5000 {
         body = read_frame(edit lathe)
         check(body == concat([[0xa1], words([0, i + 1, 10 + i, i])]), "no write is lost")
-        lathe.send(frame(concat([[0x21], body[1..5]])))
+        lathe.send(stored(body))
       }
 
       lathe.flush()
@@ -230,14 +225,14 @@ fn check_parting_writes(port: net.Port, parting: Parting) {
 // ## Trip numbers
 
 fn check_trip_numbers(port: net.Port) {
-  with_connection(port, lathe_hello(), (edit lathe) => {
-    with_connection(port, tool_hello(), (edit tool) => {
+  with_controller(port, lathe_hello(), (edit lathe) => {
+    with_tool(port, (edit tool) => {
       for batch in 0..280 {
         tool.send(request(0x11, 0, [0, 0], "lathe").repeat(250))
         for i in 1..=250 {
           body = read_frame(edit lathe)
           check(body.be32(1) == u32(250 * batch + i), "trips are numbered from 1 to 70,000")
-          lathe.send(frame(concat([[0x21], body[1..5]])))
+          lathe.send(stored(body))
         }
 
         for _ in 0..250 { _ = read_reply(edit tool, 0x91) }
@@ -249,15 +244,12 @@ fn check_trip_numbers(port: net.Port) {
 // ## Long reads that wait through many trips
 
 // Leaves these requests waiting in order, on as many connections as that takes.
-fn queue(port: net.Port, requests: [List<u8>]) -> List<(net.Conn, Connection)> {
-  var tools = List<(net.Conn, Connection)>()
+fn queue(port: net.Port, requests: [List<u8>]) -> List<Peer> {
+  var tools = List<Peer>()
   for batch in requests.chunks(255) {
-    socket = net.connect("127.0.0.1", port)
-    var tool = listener.wrap_outgoing(socket.id(), 120s)
-    tool.send(concat([tool_hello(), batch.join([]), request(0x12, 0, [], "lathe")]))
-    _ = read_frame(edit tool)
-    _ = read_reply(edit tool, 0x92)
-    tools.push((socket, tool))
+    var tool = new_tool(port, batch.join([]) + request(0x12, 0, [], "lathe"))
+    _ = read_reply(edit tool.connection, 0x92)
+    tools.push(tool)
   }
 
   tools
@@ -272,7 +264,7 @@ fn answer_reads(edit lathe: Connection) -> Int {
     if body[0] == 0xa1 { return trips }
     trips += 1
     [start, count] = words_of(body[5..]) else panic("a read has two fields")
-    lathe.send(frame(concat([[0x20], body[1..5], words(List.filled_by(count, i => start + i))])))
+    lathe.send(fetched(body, words(List.filled_by(count, i => start + i))))
   }
 }
 
@@ -282,26 +274,25 @@ fn Timing.per_trip(self) -> Duration { @taken / @trips }
 
 // Times the reads, each a start and a count, once they're all waiting behind a write.
 fn time_reads(port: net.Port, largest_read: Int, reads: [(Int, Int)]) -> Timing {
-  layout = frame(concat([[0x03], words([largest_read, 0])]))
   write = request(0x11, 0, [0, 0], "lathe")
   var timing = Timing { taken: 0s, trips: 0 }
-  with_connection(port, frame(concat([[0x02], lathe_token])) + layout, (edit lathe) => {
+  with_controller(port, controller_hello(lathe_token, largest_read), (edit lathe) => {
     var writers = queue(port, [write])
     var tools = queue(
       port,
       List.filled_by(reads.size, tag => request(0x10, tag, [reads[tag].0, reads[tag].1], "lathe")),
     )
     start = Clock.monotonic()
-    lathe.send(frame(concat([[0x21], read_frame(edit lathe)[1..5]])))
+    lathe.send(stored(read_frame(edit lathe)))
     lathe.flush()
-    _ = read_reply(edit writers[0].1, 0x91)
-    writers[0].1.send(write)  // This one marks the end.
+    _ = read_reply(edit writers[0].connection, 0x91)
+    writers[0].connection.send(write)  // This one marks the end.
     trips = answer_reads(edit lathe)
     timing = Timing { taken: Clock.monotonic() - start, trips }
 
     for index, batch in reads.chunks(255).list() {
       for _ in batch {
-        fields = words_of(read_frame(edit tools[index].1)[3..])
+        fields = words_of(read_frame(edit tools[index].connection)[3..])
         (first, count) = reads[fields[0]]
         check(fields[1..] == List.filled_by(count, i => first + i), "a read gets its own cells")
       }
@@ -342,20 +333,19 @@ fn check_time_per_trip(port: net.Port) {
 // longest reads, while the lathe answers nothing.
 fn check_recent_reads(port: net.Port) {
   starts = List.filled_by(32, i => 2048 * i)
-  layout = frame(concat([[0x03], words([32_000, 0])]))
-  with_connection(port, frame(concat([[0x02], lathe_token])) + layout, (edit lathe) => {
+  with_controller(port, controller_hello(lathe_token, 32_000), (edit lathe) => {
     var readers = queue(port, starts.map(start => request(0x10, 0, [start, 2048], "lathe")))
     cells = words(List.filled_by(65_536, cell => cell))
-    var fetched = 0, trips = 0
-    while fetched < 65_536 {
+    var cells_read = 0, trips = 0
+    while cells_read < 65_536 {
       body = read_frame(edit lathe)
       [start, count] = words_of(body[5..]) else panic("a read has two fields")
-      lathe.send(frame(concat([[0x20], body[1..5], cells[2 * start..2 * (start + count)]])))
-      (fetched, trips) = (fetched + count, trips + 1)
+      lathe.send(fetched(body, cells[2 * start..2 * (start + count)]))
+      (cells_read, trips) = (cells_read + count, trips + 1)
     }
 
     lathe.flush()
-    for _ in starts { _ = read_reply(edit readers[0].1, 0x90) }
+    for _ in starts { _ = read_reply(edit readers[0].connection, 0x90) }
     with_tools(port, 16, (_, edit tool) => {
       tool.send(
         starts.flat_map(start => request(0x15, 0, [start, 2048, 65_535], "lathe")).repeat(8)
@@ -366,9 +356,9 @@ fn check_recent_reads(port: net.Port) {
       }
     })
 
-    readers[0].1.send(request(0x12, 0, [], "lathe"))
+    readers[0].connection.send(request(0x12, 0, [], "lathe"))
     saved = 32 - trips + 16 * 256
-    stats = words_of(read_reply(edit readers[0].1, 0x92))
+    stats = words_of(read_reply(edit readers[0].connection, 0x92))
     check(stats == [0, 0, 0, trips, 0, 0, 0, saved], "each recent read saves a trip")
   })
 }
@@ -433,7 +423,7 @@ fn time_watch_burst(port: net.Port) -> Duration {
 
 // A tool can start and stop watches without limit, while every other connection waits.
 fn check_watch_bursts(port: net.Port) {
-  with_connection(port, gapless_hello(lathe_token), (edit _) => {
+  with_controller(port, controller_hello(lathe_token), (edit _) => {
     when_empty = time_watch_burst(port)
     fill_lathe(port)
     with_watches_waiting(port, 4, () => {
@@ -446,17 +436,15 @@ fn check_watch_bursts(port: net.Port) {
 
 // Runs `use` while this many tools each have 1,000 watches.
 fn with_watches_waiting<E>(port: net.Port, tool_count: Size, use: fn() fails E) {
-  var sockets = List<net.Conn>()
+  var tools = List<Peer>()
   for _ in 0..tool_count {
-    socket = net.connect("127.0.0.1", port)
-    var tool = listener.wrap_outgoing(socket.id(), 120s)
-    tool.send(tool_hello() + longest_watches(0, 1000, 10))
-    for _ in 0..=1000 { _ = read_frame(edit tool) }
-    sockets.push(socket)
+    var tool = new_tool(port, longest_watches(0, 1000, 10))
+    for _ in 0..1000 { _ = read_frame(edit tool.connection) }
+    tools.push(tool)
   }
 
   use()
-  for socket in take sockets { Net.close(socket) }
+  _ = take tools
 }
 
 // Sends a request for statistics between two lots of watches, and reads nothing.
@@ -471,8 +459,8 @@ fn fall_behind(edit tool: Connection, watches_before: Int, watch_count: Int) {
 // Each has received its reply, so neither delays the shutdown.
 fn check_shutdown(port: net.Port, stop_relay: fn()) {
   with_running(port, lathe_token, () => {
-    with_connection(port, tool_hello(), (edit behind) => {
-      with_connection(port, tool_hello(), (edit stalled) => {
+    with_tool(port, (edit behind) => {
+      with_tool(port, (edit stalled) => {
         fall_behind(edit behind, 1, 50)
         fall_behind(edit stalled, 1, 1024)
         start = Clock.monotonic()
@@ -491,7 +479,7 @@ fn check_shutdown(port: net.Port, stop_relay: fn()) {
 fn run_tools(port: net.Port) {
   with_tools(port, 100, (index, edit tool) => write_and_read(index, edit tool))
   with_tools(port, 16, (index, edit tool) => flood_reads(index, edit tool))
-  with_tools(port, 1, (_, edit tool) => check_savings(edit tool))
+  with_tool(port, (edit tool) => check_savings(edit tool))
   shortest_writes = time_write_flood(port, 1)
   check_write_floods(port, shortest_writes)
   check_reads_between_gaps(port, shortest_writes)
@@ -503,13 +491,13 @@ fn run_tools(port: net.Port) {
   check_recent_reads(port)
   check_watch_bursts(port)
   check_largest_watches(port)
-  with_tools(port, 1, (_, edit tool) => write_the_most(edit tool))
+  with_tool(port, (edit tool) => write_the_most(edit tool))
 }
 
 fn main() {
   port = harness.port()
   relay = harness.start_relay()
-  with_connection(port, controller_hello(), (edit controller) => {
+  with_controller(port, press_hello(), (edit controller) => {
     tasks.cancel_when_with(
       edit controller,
       () => run_tools(port),

@@ -5,8 +5,8 @@ import tasks
 import unix
 import server/listener { Connection }
 import ./harness {
-  check, controller_token, frame, gapless_hello, read_frame, read_past_watches, read_reply, request,
-  stop, tool_hello, with_connection, words, words_of,
+  check, controller_hello, fetched, press_token, read_frame, read_past_watches, read_reply, request,
+  stop, stored, with_controller, with_tool, words, words_of,
 }
 
 // Starts a relay with a press whose largest read is 2,048, and one tool. The tool falls behind, and
@@ -17,8 +17,8 @@ fn shut_down<E>(
 ) -> Duration {
   relay = harness.start_relay()
   var taken = 0s
-  with_connection(harness.port(), gapless_hello(controller_token), (edit press) => {
-    with_connection(harness.port(), tool_hello(), (edit tool) => {
+  with_controller(harness.port(), controller_hello(press_token), (edit press) => {
+    with_tool(harness.port(), (edit tool) => {
       fall_behind(edit tool, edit press)
       _ = tasks.sleep(200ms)
       start = Clock.monotonic()
@@ -36,8 +36,12 @@ fn shut_down<E>(
 fn answer_trip(edit press: Connection, value: Int) -> Bool {
   body = read_frame(edit press)
   is_write = body[0] == 0xa1
-  values = if is_write { List<u8>() } else { words([value]).repeat(words_of(body[7..])[0]) }
-  press.send(frame(concat([[body[0] - 0x80], body[1..5], values])))
+  if is_write {
+    press.send(stored(body))
+  } else {
+    press.send(fetched(body, words([value]).repeat(words_of(body[7..])[0])))
+  }
+
   is_write
 }
 
