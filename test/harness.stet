@@ -38,6 +38,11 @@ pub fn read_reply(edit connection: Connection, kind: u8) -> List<u8> {
   copy body[5..]
 }
 
+// Watches of the lathe's first 2,048 cells, with these tags.
+pub fn longest_watches(from: Int, to: Int, period: Int) -> List<u8> {
+  List.filled_by(to - from, i => request(0x13, from + i, [0, 2048, period], "lathe")).join([])
+}
+
 pub fn stop(tag: Int) -> List<u8> { frame(concat([[0x14], words([0, tag])])) }
 
 // A controller's first two frames. Each gap is its first cell and its last.

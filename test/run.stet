@@ -5,9 +5,9 @@ import tasks
 import unix
 import server/listener { Connection }
 import ./harness {
-  Peer, check, controller_hello, fetched, lathe_token, new_tool, press_token, read_frame,
-  read_past_watches, read_reply, request, stop, stored, with_controller, with_running, with_tool,
-  words, words_of,
+  Peer, check, controller_hello, fetched, lathe_token, longest_watches, new_tool, press_token,
+  read_frame, read_past_watches, read_reply, request, stop, stored, with_controller, with_running,
+  with_tool, words, words_of,
 }
 
 // ## The controller's cells
@@ -365,10 +365,6 @@ fn check_recent_reads(port: net.Port) {
 
 // ## Watches
 
-fn longest_watches(from: Int, to: Int, period: Int) -> List<u8> {
-  List.filled_by(to - from, i => request(0x13, from + i, [0, 2048, period], "lathe")).join([])
-}
-
 // Four tools have all the watches that a name can, as long and as frequent as they can be. Three of
 // them read nothing for a while, and the fourth always has updates waiting.
 fn check_largest_watches(port: net.Port) {
@@ -447,35 +443,6 @@ fn with_watches_waiting<E>(port: net.Port, tool_count: Size, use: fn() fails E) 
   _ = take tools
 }
 
-// Sends a request for statistics between two lots of watches, and reads nothing.
-fn fall_behind(edit tool: Connection, watches_before: Int, watch_count: Int) {
-  tool.send(longest_watches(0, watches_before, 60_000))
-  _ = tasks.sleep(300ms)
-  tool.send(request(0x12, 0, [], "lathe") + longest_watches(watches_before, watch_count, 60_000))
-  _ = tasks.sleep(300ms)
-}
-
-// One tool has more unread than its own system holds, and another has more than both systems do.
-// Each has received its reply, so neither delays the shutdown.
-fn check_shutdown(port: net.Port, stop_relay: fn()) {
-  with_running(port, lathe_token, () => {
-    with_tool(port, (edit behind) => {
-      with_tool(port, (edit stalled) => {
-        fall_behind(edit behind, 1, 50)
-        fall_behind(edit stalled, 1, 1024)
-        start = Clock.monotonic()
-        stop_relay()
-        check(Clock.monotonic() - start < 2s, "watches don't delay a shutdown")
-        _ = read_past_watches(edit behind, 0x92)
-        check(
-          read_past_watches(edit behind, 0xff) == [0xff, 0x07],
-          "the goodbye follows the updates",
-        )
-      })
-    })
-  })
-}
-
 fn run_tools(port: net.Port) {
   with_tools(port, 100, (index, edit tool) => write_and_read(index, edit tool))
   with_tools(port, 16, (index, edit tool) => flood_reads(index, edit tool))
@@ -509,8 +476,5 @@ fn main() {
 
   // On Windows, :term is a kill.
   if Process.system() is :windows { return }
-  check_shutdown(
-    port,
-    () => check(exec.stop(relay, :term, 10s) is :exited(0), "the relay stops cleanly"),
-  )
+  check(exec.stop(relay, :term, 10s) is :exited(0), "the relay stops cleanly")
 }

@@ -5,8 +5,9 @@ import tasks
 import unix
 import server/listener { Connection }
 import ./harness {
-  check, controller_hello, fetched, press_token, read_frame, read_past_watches, read_reply, request,
-  stop, stored, with_controller, with_tool, words, words_of,
+  check, controller_hello, fetched, lathe_token, longest_watches, press_token, read_frame,
+  read_past_watches, read_reply, request, stop, stored, with_controller, with_running, with_tool,
+  words, words_of,
 }
 
 // Starts a relay with a press whose largest read is 2,048, and one tool. The tool falls behind, and
@@ -103,10 +104,42 @@ fn check_owed_nothing() {
   check(taken < 2s, "a tool that's owed no reply doesn't delay a shutdown")
 }
 
+// Sends a request for statistics after the first of this many watches, and reads nothing.
+fn fall_behind_after_a_reply(edit tool: Connection, watch_count: Int) {
+  tool.send(longest_watches(0, 1, 60_000))
+  _ = tasks.sleep(300ms)
+  tool.send(request(0x12, 0, [], "lathe") + longest_watches(1, watch_count, 60_000))
+  _ = tasks.sleep(300ms)
+}
+
+// One tool has more unread than its own system holds, and another has more than both systems do.
+// Each has received its reply, so neither delays the shutdown.
+fn check_behind_after_replies() {
+  port = harness.port()
+  relay = harness.start_relay()
+  with_running(port, lathe_token, () => {
+    with_tool(port, (edit behind) => {
+      with_tool(port, (edit stalled) => {
+        fall_behind_after_a_reply(edit behind, 50)
+        fall_behind_after_a_reply(edit stalled, 1024)
+        start = Clock.monotonic()
+        check(exec.stop(relay, :term, 10s) is :exited(0), "the relay stops cleanly")
+        check(Clock.monotonic() - start < 2s, "watches don't delay a shutdown")
+        _ = read_past_watches(edit behind, 0x92)
+        check(
+          read_past_watches(edit behind, 0xff) == [0xff, 0x07],
+          "the goodbye follows the updates",
+        )
+      })
+    })
+  })
+}
+
 fn main() {
   // On Windows, :term is a kill.
   if Process.system() is :windows { return }
   check_owed_nothing()
+  check_behind_after_replies()
   for changes in [35, 50, 70] { check_behind_with_updates(changes) }
   for has_watched in [false, true] { check_behind_with_reads(has_watched) }
 }
